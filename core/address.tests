@@ -1,0 +1,59 @@
+fn resolved(link: Str) -> Text {
+  match resolve("https://a.test/news/today?page=2", link) {
+    :web(address) => address.text
+    :not_web => "not web"
+    :malformed => "malformed"
+  }
+}
+
+test resolved {
+  "sport"                     => "https://a.test/news/sport"
+  "../about#staff"            => "https://a.test/about"
+  "#top"                      => "https://a.test/news/today?page=2"
+  "?page=3"                   => "https://a.test/news/today?page=3"
+  "//cdn.test/a.css"          => "https://cdn.test/a.css"
+  "HTTP://A.Test:80"          => "http://a.test/"
+  "http://a.test:443/?"       => "http://a.test:443/"
+  "/%7eann/a%2fb/%2E%2e/c%3f" => "https://a.test/~ann/c%3F"
+  " /café menu\n/1 "          => "https://a.test/caf%C3%A9%20menu/1"
+  "\\docs\\a?b=\\"            => "https://a.test/docs/a?b=%5C"
+  "/100%"                     => "https://a.test/100%25"
+  "/?b=2&a=%7e"               => "https://a.test/?b=2&a=%7e"
+  "/wiki/Talk:Moon"           => "https://a.test/wiki/Talk:Moon"
+  "12:30.html"                => "https://a.test/news/12:30.html"
+  "mailto:ann@a.test"         => "not web"
+  "JavaScript:go('a b')"      => "not web"
+  "http://"                   => "malformed"
+  "http://a b/"               => "malformed"
+}
+
+fn site_of(text: Str) -> Text? { parse(text)?.site }
+
+test site_of {
+  "http://www.a.test/"   => "a.test"
+  "https://a.test/x"     => "a.test"
+  "https://a.test:8443/" => "a.test:8443"
+  "https://blog.a.test"  => "blog.a.test"
+  "a.test/x"             => none
+  "ftp://a.test/"        => none
+}
+
+table Piece | text: Str {
+  slash     | "/"
+  backslash | "\\"
+  dot       | "."
+  percent   | "%"
+  two       | "2"
+  letter    | "e"
+  mark      | "?"
+  colon     | ":"
+  at        | "@"
+  space     | " "
+  accent    | "é"
+  scheme    | "http://"
+}
+
+test "an address that was resolved reads back unchanged" (pieces: List<Piece>) {
+  link = pieces.map(piece => piece.text).join("")
+  if resolve("http://a.test/b/c", link) is :web(address) { expect parse(address.text) == address }
+}
