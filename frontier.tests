@@ -1,0 +1,98 @@
+const home = "http://a.test/"
+
+fn start(allowance: Size = 100) -> Crawl { Crawl.new([home], Settings { allowance }) }
+
+// Takes the next fetch, which has to be of `expected`.
+fn Crawl.take_next(edit self, expected: Str) -> Int {
+  fetch = @next() else panic("nothing was handed out")
+  expect fetch.address == expected
+  fetch.id
+}
+
+fn Crawl.visit(edit self, expected: Str, content: Content = Content {}) {
+  id = @take_next(expected)
+  @accept(id, content)
+}
+
+fn Crawl.reason(self, text: Str) -> Reason? { @look_up(text)?.reason }
+
+test "a page's files go ahead of pages that were found earlier, wherever they're served from" {
+  var crawl = start()
+  crawl.visit(home, Content { links: ["a", "b"] })
+  crawl.visit("http://a.test/a", Content { embedded: ["//cdn.test/a.css", "a.png"] })
+  crawl.visit("http://cdn.test/a.css", Content { embedded: ["font.woff"] })
+  crawl.visit("http://a.test/a.png")
+  crawl.visit("http://cdn.test/font.woff")
+  crawl.visit("http://a.test/b")
+  expect crawl.next() is none
+}
+
+test "a link that's later embedded goes first, and only once" {
+  var crawl = start()
+  crawl.visit(home, Content { links: ["a", "b", "big.png", "//cdn.test/c.png"] })
+  expect crawl.reason("http://cdn.test/c.png") == :other_site
+  crawl.visit("http://a.test/a", Content { embedded: ["big.png", "//cdn.test/c.png", "big.png"] })
+  crawl.visit("http://a.test/big.png")
+  crawl.visit("http://cdn.test/c.png")
+  crawl.visit("http://a.test/b", Content { links: ["/", "a#top"], embedded: ["big.png"] })
+  expect crawl.next() is none
+}
+
+test "a file that redirects is still a file, and a page that does is still a page" {
+  var crawl = start()
+  crawl.visit(home, Content { links: ["moved"], embedded: ["a.png"] })
+  file = crawl.take_next("http://a.test/a.png")
+  crawl.redirect(file, "//cdn.test/a.png")
+  crawl.visit("http://cdn.test/a.png")
+  page = crawl.take_next("http://a.test/moved")
+  crawl.redirect(page, "//b.test/")
+  expect crawl.next() is none and crawl.reason("http://b.test") == :other_site
+}
+
+test "an endless chain of embedded files is cut off, until a page embeds the rest itself" {
+  var crawl = Crawl.new([home], Settings { allowance: 100, max_nesting: 1 })
+  crawl.visit(home, Content { links: ["a"], embedded: ["1.css"] })
+  crawl.visit("http://a.test/1.css", Content { embedded: ["2.css"] })
+  crawl.visit("http://a.test/2.css", Content { embedded: ["3.css"] })
+  expect crawl.reason("http://a.test/3.css") == :nested_too_deeply
+  crawl.visit("http://a.test/a", Content { embedded: ["3.css"] })
+  crawl.visit("http://a.test/3.css")
+}
+
+test "each address that's left out has its reason" {
+  var crawl = start(allowance: 2)
+  crawl.visit(home, Content { links: ["gone", "late", "mailto:a@a.test", "http://", "//b.test"] })
+  expect crawl.look_up("http://a.test/late")?.status == :pending
+  id = crawl.take_next("http://a.test/gone")
+  crawl.give_up(id, "404")
+
+  expect crawl.next() is none
+  expect crawl.look_up("HTTP://a.test:80/gone#x") == Record {
+    address: "http://a.test/gone",
+    status: :skipped,
+    reason: :fetch_failed,
+    detail: "404",
+    found_on: home,
+  }
+
+  expect crawl.reason("http://a.test/late") == :allowance_spent
+  expect crawl.reason("mailto:a@a.test") == :not_web
+  expect crawl.reason("http://") == :malformed
+  expect crawl.reason("http://b.test/") == :other_site
+  expect crawl.discovered() == 6 and crawl.record(6) is none and crawl.record(-1) is none
+}
+
+test "a fetch can only be reported once, and only after it's handed out" {
+  var crawl = start()
+  expect crawl.accept(0, Content {}) fails :not_in_flight(0)
+  crawl.visit(home)
+  expect crawl.accept(0, Content { links: ["a"] }) fails :not_in_flight(0)
+  expect crawl.redirect(-1, "a") fails :not_in_flight(-1)
+  expect crawl.give_up(7, "late") fails :not_in_flight(7)
+  expect crawl.discovered() == 1
+}
+
+test "a seed has to be a whole address, and counts once" {
+  expect Crawl.new(["a.test"], Settings { allowance: 1 }) fails :bad_seed("a.test")
+  expect Crawl.new([home, "http://A.test"], Settings { allowance: 1 }).discovered() == 1
+}
