@@ -6,12 +6,14 @@ pub module
 import ./core/address { Address }
 import ./core/ledger { Id, Ledger, Refusal }
 
+export const default_max_nesting = 8
+
 pub data Settings {
   // The most fetches to hand out, counting pages, embedded files and fetches that fail.
   allowance: Size,
   // How many embedded files or redirects may stand between a page and a file that it needs. Files
   // go first, so an endless chain of them would otherwise hold up every page.
-  max_nesting: Size = 8,
+  max_nesting: Size = default_max_nesting,
 }
 
 // Why an address is being fetched.

@@ -1,0 +1,134 @@
+package frontier
+
+import (
+	"errors"
+	"fmt"
+	"slices"
+	"sync"
+	"testing"
+)
+
+const home = "http://a.test/"
+
+func start(t *testing.T, settings Settings) *Crawl {
+	t.Helper()
+	crawl, err := New([]string{home}, settings)
+	must(t, err)
+	t.Cleanup(crawl.Close)
+	return crawl
+}
+
+func must(t *testing.T, err error) {
+	t.Helper()
+	if err != nil {
+		t.Fatal(err)
+	}
+}
+
+func take(t *testing.T, crawl *Crawl, address string, purpose Purpose) int64 {
+	t.Helper()
+	fetch, err := crawl.Next()
+	must(t, err)
+	if fetch == nil || fetch.Address != address || fetch.Purpose != purpose {
+		t.Fatalf("got %+v, want the %s %s", fetch, purpose, address)
+	}
+	return fetch.ID
+}
+
+func TestEachKindOfReportIsRecorded(t *testing.T) {
+	crawl := start(t, DefaultSettings(4))
+	must(t, crawl.Accept(take(t, crawl, home, Seed), Content{
+		Links:    []string{"caf\xe9", "", "tel:1", "//b.test", "http://"},
+		Embedded: []string{"a.png"},
+	}))
+	must(t, crawl.GiveUp(take(t, crawl, home+"a.png", File), "404"))
+	must(t, crawl.Redirect(take(t, crawl, home+"caf%E9", Page), "cafe"))
+	must(t, crawl.Accept(take(t, crawl, home+"cafe", Page), Content{Links: []string{"menu"}}))
+
+	var got []Record
+	for record, err := range crawl.Records() {
+		must(t, err)
+		got = append(got, record)
+	}
+	want := []Record{
+		{Address: home, Status: Fetched},
+		{Address: home + "a.png", Status: Skipped, Reason: FetchFailed, Detail: "404", FoundOn: home},
+		{Address: home + "caf%E9", Status: Fetched, FoundOn: home},
+		{Address: "tel:1", Status: Skipped, Reason: NotWeb, FoundOn: home},
+		{Address: "http://b.test/", Status: Skipped, Reason: OtherSite, FoundOn: home},
+		{Address: "http://", Status: Skipped, Reason: Malformed, FoundOn: home},
+		{Address: home + "cafe", Status: Fetched, FoundOn: home + "caf%E9"},
+		{Address: home + "menu", Status: Skipped, Reason: AllowanceSpent, FoundOn: home + "cafe"},
+	}
+	if !slices.Equal(got, want) {
+		t.Errorf("got  %+v\nwant %+v", got, want)
+	}
+}
+
+func TestMistakesAreErrors(t *testing.T) {
+	if _, err := New([]string{"a.test"}, DefaultSettings(1)); !errors.Is(err, ErrBadSeed) {
+		t.Errorf("a bad seed gave %v", err)
+	}
+	if _, err := New([]string{home}, DefaultSettings(-1)); !errors.Is(err, ErrStopped) {
+		t.Errorf("a negative allowance gave %v", err)
+	}
+
+	crawl := start(t, DefaultSettings(1))
+	if err := crawl.GiveUp(-5, ""); !errors.Is(err, ErrNotInFlight) {
+		t.Errorf("an unknown fetch gave %v", err)
+	}
+	if record, err := crawl.LookUp(""); record != nil || err != nil {
+		t.Errorf("an unknown address gave %v, %v", record, err)
+	}
+	take(t, crawl, home, Seed)
+
+	crawl.Close()
+	if _, err := crawl.Next(); !errors.Is(err, ErrClosed) {
+		t.Errorf("a closed crawl gave %v", err)
+	}
+}
+
+func TestWorkersShareACrawl(t *testing.T) {
+	const allowance = 2000
+	crawl := start(t, DefaultSettings(allowance))
+	var links []string
+	for i := range 2 * allowance {
+		links = append(links, fmt.Sprint("/page/", i))
+	}
+	must(t, crawl.Accept(take(t, crawl, home, Seed), Content{Links: links}))
+
+	handedOut := make(chan string, 2*allowance)
+	var workers sync.WaitGroup
+	for range 8 {
+		workers.Add(1)
+		go func() {
+			defer workers.Done()
+			for {
+				fetch, err := crawl.Next()
+				if fetch != nil {
+					handedOut <- fetch.Address
+					err = crawl.Accept(fetch.ID, Content{Embedded: []string{"/logo.png"}})
+				}
+				if err != nil {
+					t.Error(err)
+				}
+				if fetch == nil || err != nil {
+					return
+				}
+			}
+		}()
+	}
+	workers.Wait()
+	close(handedOut)
+
+	seen := map[string]bool{home: true}
+	for address := range handedOut {
+		if seen[address] {
+			t.Errorf("%s was handed out twice", address)
+		}
+		seen[address] = true
+	}
+	if len(seen) != allowance {
+		t.Errorf("%d fetches were handed out, want %d", len(seen), allowance)
+	}
+}

@@ -1,0 +1,2 @@
+#include "lib/frontier_rt.c"
+#include "lib/frontier_try.c"
