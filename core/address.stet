@@ -7,10 +7,13 @@ pub type Address {
   pub readonly text: Text,
   // The host without a leading "www.", and the port if it isn't the scheme's usual one.
   pub readonly site: Text,
+  // The path, without any parameters at its end.
   pub readonly path: Text,
-  // What follows the "?", or nothing.
-  pub readonly query: Text,
+  // Those of the query, after those of the path, as in "/shop;jsessionid=1F".
+  pub readonly parameters: List<Parameter>,
 }
+
+pub data Parameter { name: Text, value: Text }
 
 pub type Link = web(Address) | not_web | malformed
 
@@ -67,12 +70,23 @@ fn normalize(absolute: Str) -> Address? {
   // A query stays as it was written, since only its server knows how to read it.
   query = parts.query else ""
   mark = if query == "" { "" } else { "?" }
+  name_start = (path.find_last('/') else panic("a web address's path begins with a slash")) + 1
+  (name, path_parameters) = path[name_start..].cut(';')
   Address {
     text: "{scheme}://{user}{host}{port_suffix}{path}{mark}{query}",
     site: "{host.trim_prefix("www.")}{port_suffix}",
-    path,
-    query,
+    path: path[..name_start + name.size],
+    parameters: parameters_in(path_parameters else "") + parameters_in(query),
   }
+}
+
+const separators = ascii_set("&;")
+
+fn parameters_in(text: Str) -> List<Parameter> {
+  text.split_in(separators).filter(pair => pair != "").map(pair => {
+    (name, value) = pair.cut('=')
+    Parameter { name, value: value else "" }
+  })
 }
 
 // Decodes the escapes that RFC 3986 calls needless, and puts the rest in upper case.

@@ -38,6 +38,13 @@ test site_of {
   "ftp://a.test/"        => none
 }
 
+test "parameters come from the end of the path and from the query" {
+  address = parse("http://a.test/a;b/shop;session=1F?size=m&&new;q=a=b") else panic("it's valid")
+  expect address.path == "/a;b/shop"
+  expect address.parameters.map(it => "{it.name}:{it.value}")
+    == ["session:1F", "size:m", "new:", "q:a=b"]
+}
+
 table Piece | text: Str {
   slash     | "/"
   backslash | "\\"
