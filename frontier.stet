@@ -4,16 +4,36 @@
 pub module
 
 import ./core/address { Address }
+import ./core/group { Group }
 import ./core/ledger { Id, Ledger, Refusal }
+import ./core/material
+import ./core/site { GroupId, Policy, Site }
+import ./core/turns { Turns }
 
+export const default_min_sample = 20
+export const default_min_new_bytes = 100
+export const default_max_shapes = 256
 export const default_max_nesting = 8
+
+pub type Positive = Size where it >= 1
 
 pub data Settings {
   // The most fetches to hand out, counting pages, embedded files and fetches that fail.
   allowance: Size,
+  // A group is set aside once this many of its pages in a row have yielded nothing new.
+  min_sample: Positive = default_min_sample,
+  // How much unseen content makes a page or a file new. A calendar's heading shouldn't be enough.
+  min_new_bytes: Size = default_min_new_bytes,
+  // How many shapes a site has room for, before further ones share catch-alls. A top folder has
+  // room for a quarter as many, and a folder inside that, or one page's parameters, a sixteenth.
+  max_shapes: Positive = default_max_shapes,
   // How many embedded files or redirects may stand between a page and a file that it needs. Files
   // go first, so an endless chain of them would otherwise hold up every page.
   max_nesting: Size = default_max_nesting,
+}
+
+fn Settings.policy(self) -> Policy {
+  Policy { min_sample: @min_sample, min_new_bytes: @min_new_bytes, max_shapes: @max_shapes }
 }
 
 // Why an address is being fetched.
@@ -21,8 +41,15 @@ pub type Purpose = seed | page | file
 
 pub data Fetch { id: Int, address: Text, purpose: Purpose }
 
+pub type Block = material.Block
+
 // What the crawler found in a page or a file. Addresses may be relative to the one it fetched.
-pub data Content { links: List<Text> = [], embedded: List<Text> = [] }
+pub data Content {
+  links: List<Text> = [],
+  embedded: List<Text> = [],
+  // A block for each paragraph of a page, or one for the whole of a picture.
+  fingerprint: List<Block> = [],
+}
 
 pub type Status = pending | in_flight | fetched | skipped
 
@@ -32,6 +59,7 @@ pub table Reason    | description: Str {
   malformed         | "not a valid address"
   nested_too_deeply | "behind too long a chain of embedded files"
   fetch_failed      | "the fetch failed"
+  set_aside         | "its group stopped yielding new material"
   allowance_spent   | "the allowance ran out"
 }
 
@@ -41,9 +69,11 @@ pub data Record {
   status: Status,
   // Only a skipped address has a reason.
   reason: Reason? = none,
+  // The site and shape of a page's group, as in "a.test/news/*". Other addresses have none.
+  group: Text? = none,
   // What the crawler said about a fetch that failed.
   detail: Text = "",
-  // The page or file that led to it. A seed has none.
+  // The page or file that led to it, unless it's here as a seed.
   found_on: Text? = none,
 }
 
@@ -58,12 +88,18 @@ Problem is Shown {
   }
 }
 
-// How an address was reached.
+// A page's group, with its site's position among the crawl's sites.
+data Place { site: Size, group: GroupId }
+
+// How an address was reached, and where it counts.
 type Trail {
   found_on: Id? = none,
   // This is 0 for a page, 1 for a file that a page embeds, 2 for one that such a file embeds, and
   // so on.
   nesting: Size = 0,
+  // Only a page of one of the crawl's sites has a place.
+  place: Place? = none,
+  was_credited: Bool = false,
 }
 
 pub type Crawl {
@@ -71,24 +107,30 @@ pub type Crawl {
   ledger: Ledger,
   // One for each address in the ledger.
   trails: List<Trail> = [],
-  sites: Set<Text> = Set(),
+  // Seeds don't wait in their groups, so that none is ever set aside.
   seeds: Deque<Id> = Deque(),
-  pages: Deque<Id> = Deque(),
+  // By name, as in "a.test".
+  sites: Map<Text, Site> = Map(),
+  site_turns: Turns = Turns.new(),
 }
 
 // Starts a crawl of the sites that the seeds are on.
 export fn Crawl.new(seeds: [Text], settings: Settings) -> Crawl fails Problem {
   var crawl = Crawl { settings, ledger: Ledger.new(settings.allowance) }
   for text in seeds {
-    seed = address.parse(text) else fail Problem.bad_seed(text)
-    crawl.sites.add(seed.site)
-    if crawl.ledger.find(seed.text) is none {
-      id = crawl.discover(seed.text, none, Trail {})
-      crawl.seeds.push_back(id)
-    }
+    crawl.add_seed(address.parse(text) else fail Problem.bad_seed(text))
   }
 
   crawl
+}
+
+fn Crawl.add_seed(edit self, seed: Address) {
+  if @ledger.find(seed.text) is not none { return }
+
+  site = @sites.position_or_insert(seed.site, Site.new(@settings.policy()))
+  group = @sites.value_at(site).group_for(seed)
+  id = @discover(seed.text, none, Trail { place: Place { site, group } })
+  @seeds.push_back(id)
 }
 
 // Hands out the next fetch, or none if there's nothing to fetch now. The crawl is over when it
@@ -105,14 +147,16 @@ export fn Crawl.next(edit self) -> Fetch? {
   Fetch { id, address: @ledger.address(id), purpose }
 }
 
-// A page that was embedded after it was queued has gone out as a file, so it's passed over.
 fn Crawl.choose_page(edit self) -> (Id, Purpose)? {
   while @seeds.pop_front() is some(id) {
+    // A seed that another one embeds has gone out as a file.
     if @ledger.states[id] is :waiting_page { return (id, :seed) }
   }
 
-  while @pages.pop_front() is some(id) {
-    if @ledger.states[id] is :waiting_page { return (id, :page) }
+  while @site_turns.next() is some(site) {
+    choice = @sites.value_at(site).choose(@ledger) else continue
+    @site_turns.join(site, choice.cost)
+    return (choice.id, :page)
   }
 
   none
@@ -121,7 +165,8 @@ fn Crawl.choose_page(edit self) -> (Id, Purpose)? {
 // Reports a page or a file that was fetched and kept.
 export fn Crawl.accept(edit self, fetch_id: Int, content: Content) fails Problem {
   id = @in_flight_id(fetch_id)
-  @ledger.finish(id, none)
+  @count_fetch(id)
+  @weigh(id, content.fingerprint)
   for link in content.embedded { @follow_embedded(id, link) }
   for link in content.links { @follow_link(id, link) }
 }
@@ -129,7 +174,7 @@ export fn Crawl.accept(edit self, fetch_id: Int, content: Content) fails Problem
 // Reports that the server answered with another address.
 export fn Crawl.redirect(edit self, fetch_id: Int, target: Str) fails Problem {
   id = @in_flight_id(fetch_id)
-  @ledger.finish(id, none)
+  @count_fetch(id)
   if @trails[id].nesting > 0 { @follow_embedded(id, target) } else { @follow_link(id, target) }
 }
 
@@ -137,6 +182,7 @@ export fn Crawl.redirect(edit self, fetch_id: Int, target: Str) fails Problem {
 export fn Crawl.give_up(edit self, fetch_id: Int, why: Str) fails Problem {
   id = @in_flight_id(fetch_id)
   @ledger.finish(id, why)
+  if @trails[id].place is some(place) { @sites.value_at(place.site).count_failure(place.group) }
 }
 
 fn Crawl.in_flight_id(self, fetch_id: Int) -> Id fails Problem {
@@ -144,23 +190,65 @@ fn Crawl.in_flight_id(self, fetch_id: Int) -> Id fails Problem {
   fetch_id
 }
 
+fn Crawl.count_fetch(edit self, id: Id) {
+  @ledger.finish(id, none)
+  if @trails[id].place is some(place) { @sites.value_at(place.site).count_fetch(place.group) }
+}
+
+// New material counts for its own page, and for the page that led to it. That keeps an index or a
+// gallery going, though it has few words of its own.
+fn Crawl.weigh(edit self, id: Id, fingerprint: [Block]) {
+  page = @page_behind(id)
+  if not @sites.value_at(@place_of(page).site).absorb(fingerprint) { return }
+
+  @credit(page)
+  if page == id and @trails[id].found_on is some(source) { @credit(@page_behind(source)) }
+}
+
+// Returns the page that a file was embedded in, or a page itself.
+fn Crawl.page_behind(self, id: Id) -> Id {
+  var at = id
+  while @trails[at].nesting > 0 {
+    at = @trails[at].found_on else panic("a file is always found on something")
+  }
+
+  at
+}
+
+fn Crawl.place_of(self, page: Id) -> Place {
+  @trails[page].place else panic("a page that was handed out has a place")
+}
+
+// A page is only credited once. Otherwise a trap's first page, whose menu leads to the whole site,
+// would keep the trap going.
+fn Crawl.credit(edit self, page: Id) {
+  if @trails[page].was_credited { return }
+
+  @trails[page].was_credited = true
+  place = @place_of(page)
+  @sites.value_at(place.site).credit(place.group)
+  @site_turns.join(place.site)
+}
+
 fn Crawl.follow_link(edit self, found_on: Id, link: Str) {
-  trail = Trail { found_on }
-  target = @resolve(link, trail, found_on) else return
+  target = @resolve(found_on, link) else return
   if @ledger.find(target.text) is not none { return }
 
-  if @sites.has(target.site) {
-    id = @discover(target.text, none, trail)
-    @pages.push_back(id)
-  } else {
-    _ = @discover(target.text, :other_site, trail)
+  site = @sites.position(target.site) else {
+    _ = @discover(target.text, :other_site, Trail { found_on })
+    return
   }
+
+  group = @sites.value_at(site).group_for(target)
+  id = @discover(target.text, none, Trail { found_on, place: Place { site, group } })
+  @sites.value_at(site).queue(group, id)
+  @site_turns.join(site)
 }
 
 // A page needs its files wherever they're served from, so the site doesn't matter here.
 fn Crawl.follow_embedded(edit self, found_on: Id, link: Str) {
+  target = @resolve(found_on, link) else return
   trail = Trail { found_on, nesting: @trails[found_on].nesting + 1 }
-  target = @resolve(link, trail, found_on) else return
   if @trails[found_on].nesting > @settings.max_nesting {
     _ = @discover(target.text, :nested_too_deeply, trail)
     return
@@ -171,14 +259,14 @@ fn Crawl.follow_embedded(edit self, found_on: Id, link: Str) {
 }
 
 // Returns the address that a link leads to. If there's none, it records the link as it was written.
-fn Crawl.resolve(edit self, link: Str, trail: Trail, base: Id) -> Address? {
-  refusal: Refusal = match address.resolve(@ledger.address(base), link) {
+fn Crawl.resolve(edit self, found_on: Id, link: Str) -> Address? {
+  refusal: Refusal = match address.resolve(@ledger.address(found_on), link) {
     :web(target) => return target
     :not_web => :not_web
     :malformed => :malformed
   }
 
-  _ = @discover(link, refusal, trail)
+  _ = @discover(link, refusal, Trail { found_on })
   none
 }
 
@@ -202,6 +290,7 @@ export fn Crawl.record(self, index: Int) -> Record? {
     address: @ledger.address(index),
     status,
     reason,
+    group: @trails[index].place.map(place => @group_name(place)),
     detail: if @ledger.states[index] is :failed(why) { why } else { "" },
     found_on: @trails[index].found_on.map(id => copy @ledger.address(id)),
   }
@@ -218,9 +307,24 @@ fn Crawl.standing(self, id: Id) -> (Status, Reason?) {
     :fetched => (:fetched, none)
     :failed(_) => (:skipped, :fetch_failed)
     :refused(refusal) => (:skipped, reason_for(refusal))
+    :waiting_page if @is_set_aside(id) => (:skipped, :set_aside)
     :waiting_page | :waiting_file if @ledger.is_spent() => (:skipped, :allowance_spent)
     :waiting_page | :waiting_file => (:pending, none)
   }
+}
+
+fn Crawl.is_set_aside(self, id: Id) -> Bool {
+  trail = @trails[id]
+  is_seed = trail.found_on is none
+  not is_seed and trail.place is some(place) and @group_at(place).is_set_aside()
+}
+
+fn Crawl.group_at(self, place: Place) -> read Group {
+  @sites.value_at(place.site).groups.value_at(place.group)
+}
+
+fn Crawl.group_name(self, place: Place) -> Text {
+  "{@sites.key_at(place.site)}{@sites.value_at(place.site).groups.key_at(place.group)}"
 }
 
 table reason_for(refusal: Refusal) -> Reason {

@@ -71,6 +71,7 @@ test "each address that's left out has its reason" {
     address: "http://a.test/gone",
     status: :skipped,
     reason: :fetch_failed,
+    group: "a.test/*",
     detail: "404",
     found_on: home,
   }

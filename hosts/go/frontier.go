@@ -7,6 +7,8 @@ package frontier
 import "C"
 
 import (
+	"crypto/sha256"
+	"encoding/binary"
 	"errors"
 	"sync"
 	"unsafe"
@@ -23,15 +25,21 @@ var (
 
 // Settings are described in README.md. Start from DefaultSettings.
 type Settings struct {
-	Allowance  int64
-	MaxNesting int64
+	Allowance   int64
+	MinSample   int64
+	MinNewBytes int64
+	MaxShapes   int64
+	MaxNesting  int64
 }
 
 // DefaultSettings returns the usual settings for a crawl of at most allowance fetches.
 func DefaultSettings(allowance int64) Settings {
 	return Settings{
-		Allowance:  allowance,
-		MaxNesting: C.frontier_default_max_nesting,
+		Allowance:   allowance,
+		MinSample:   C.frontier_default_min_sample,
+		MinNewBytes: C.frontier_default_min_new_bytes,
+		MaxShapes:   C.frontier_default_max_shapes,
+		MaxNesting:  C.frontier_default_max_nesting,
 	}
 }
 
@@ -62,6 +70,19 @@ type Fetch struct {
 type Content struct {
 	Links    []string
 	Embedded []string
+	// Fingerprint has a block for each paragraph of a page, or one for the whole of a picture.
+	Fingerprint []Block
+}
+
+// A Block stands for a piece of content: any good hash of it, and its size in bytes.
+type Block struct {
+	Hash, Size uint64
+}
+
+// BlockOf returns the Block for a piece of content.
+func BlockOf(content []byte) Block {
+	digest := sha256.Sum256(content)
+	return Block{Hash: binary.BigEndian.Uint64(digest[:]), Size: uint64(len(content))}
 }
 
 // A Crawl may be used by any number of goroutines at once.
@@ -78,8 +99,11 @@ func New(seeds []string, settings Settings) (*Crawl, error) {
 		list := k.texts(seeds)
 		lentSeeds := C.frontier_TextSlice{data: list.data, size: list.size}
 		lentSettings := C.frontier_Settings{
-			allowance:   C.int64_t(settings.Allowance),
-			max_nesting: C.int64_t(settings.MaxNesting),
+			allowance:     C.int64_t(settings.Allowance),
+			min_sample:    C.int64_t(settings.MinSample),
+			min_new_bytes: C.int64_t(settings.MinNewBytes),
+			max_shapes:    C.int64_t(settings.MaxShapes),
+			max_nesting:   C.int64_t(settings.MaxNesting),
 		}
 
 		result := newResult[C.frontier_CrawlOrProblem](k)
@@ -139,9 +163,13 @@ type outcome = C.frontier_NothingOrProblem
 // Accept reports a page or a file that was fetched and kept.
 func (c *Crawl) Accept(id int64, content Content) error {
 	return c.report(func(k *call, result *outcome) C.frontier_TryStatus {
+		blocks, count := lend(k, content.Fingerprint, func(block Block) C.frontier_Block {
+			return C.frontier_Block{hash: C.uint64_t(block.Hash), size: C.uint64_t(block.Size)}
+		})
 		lent := C.frontier_Content{
-			links:    k.texts(content.Links),
-			embedded: k.texts(content.Embedded),
+			links:       k.texts(content.Links),
+			embedded:    k.texts(content.Embedded),
+			fingerprint: C.frontier_BlockList{data: blocks, size: count},
 		}
 		return C.frontier_try_Crawl_accept(k.heap, k.crawl, C.int64_t(id), &lent, result)
 	})

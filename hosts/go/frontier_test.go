@@ -51,14 +51,14 @@ func TestEachKindOfReportIsRecorded(t *testing.T) {
 		got = append(got, record)
 	}
 	want := []Record{
-		{Address: home, Status: Fetched},
+		{Address: home, Status: Fetched, Group: "a.test/"},
 		{Address: home + "a.png", Status: Skipped, Reason: FetchFailed, Detail: "404", FoundOn: home},
-		{Address: home + "caf%E9", Status: Fetched, FoundOn: home},
+		{Address: home + "caf%E9", Status: Fetched, Group: "a.test/*", FoundOn: home},
 		{Address: "tel:1", Status: Skipped, Reason: NotWeb, FoundOn: home},
 		{Address: "http://b.test/", Status: Skipped, Reason: OtherSite, FoundOn: home},
 		{Address: "http://", Status: Skipped, Reason: Malformed, FoundOn: home},
-		{Address: home + "cafe", Status: Fetched, FoundOn: home + "caf%E9"},
-		{Address: home + "menu", Status: Skipped, Reason: AllowanceSpent, FoundOn: home + "cafe"},
+		{Address: home + "cafe", Status: Fetched, Group: "a.test/*", FoundOn: home + "caf%E9"},
+		{Address: home + "menu", Status: Skipped, Reason: AllowanceSpent, Group: "a.test/*", FoundOn: home + "cafe"},
 	}
 	if !slices.Equal(got, want) {
 		t.Errorf("got  %+v\nwant %+v", got, want)
@@ -107,7 +107,10 @@ func TestWorkersShareACrawl(t *testing.T) {
 				fetch, err := crawl.Next()
 				if fetch != nil {
 					handedOut <- fetch.Address
-					err = crawl.Accept(fetch.ID, Content{Embedded: []string{"/logo.png"}})
+					err = crawl.Accept(fetch.ID, Content{
+						Embedded:    []string{"/logo.png"},
+						Fingerprint: []Block{{Hash: uint64(fetch.ID), Size: 500}},
+					})
 				}
 				if err != nil {
 					t.Error(err)

@@ -31,6 +31,7 @@ const (
 	Malformed       Reason = "malformed"
 	NestedTooDeeply Reason = "nested_too_deeply"
 	FetchFailed     Reason = "fetch_failed"
+	SetAside        Reason = "set_aside"
 	AllowanceSpent  Reason = "allowance_spent"
 )
 
@@ -40,6 +41,7 @@ var reasons = [...]Reason{
 	C.frontier_Reason_malformed:         Malformed,
 	C.frontier_Reason_nested_too_deeply: NestedTooDeeply,
 	C.frontier_Reason_fetch_failed:      FetchFailed,
+	C.frontier_Reason_set_aside:         SetAside,
 	C.frontier_Reason_allowance_spent:   AllowanceSpent,
 }
 
@@ -49,9 +51,11 @@ type Record struct {
 	Status  Status `json:"status"`
 	// Only a skipped address has a Reason.
 	Reason Reason `json:"reason,omitempty"`
+	// Group is the site and shape of a page's group, as in "a.test/news/*".
+	Group string `json:"group,omitempty"`
 	// Detail is what the crawler said about a fetch that failed.
 	Detail string `json:"detail,omitempty"`
-	// FoundOn is the page or file that led to it. A seed has none.
+	// FoundOn is the page or file that led to it, unless it's here as a seed.
 	FoundOn string `json:"found_on,omitempty"`
 }
 
@@ -103,6 +107,9 @@ func goRecord(from *C.frontier_Record) *Record {
 	}
 	if from.reason.is_some {
 		record.Reason = reasons[from.reason.value]
+	}
+	if from.group.is_some {
+		record.Group = goString(&from.group.value)
 	}
 	if from.found_on.is_some {
 		record.FoundOn = goString(&from.found_on.value)

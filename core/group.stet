@@ -1,0 +1,43 @@
+// The pages of one shape on one site, and how much new material they've been yielding.
+
+import ./ledger { Id }
+
+pub type SampleSize = Size where it >= 1
+
+pub type Group {
+  pub readonly min_sample: SampleSize,
+  queue: Deque<Id> = Deque(),
+  pub readonly fetched: Int = 0,
+  // How many of the fetched pages had new material, or led to some.
+  pub readonly productive: Int = 0,
+  // How many pages have been fetched since the group last yielded anything.
+  pub readonly dull_streak: Int = 0,
+  failure_streak: Int = 0,
+}
+
+pub fn Group.new(min_sample: SampleSize) -> Group { Group { min_sample } }
+
+pub fn Group.is_set_aside(self) -> Bool { @dull_streak >= @min_sample }
+
+// What a fetch costs in turns. On average it's the number of fetches for each productive one.
+pub fn Group.cost(self) -> Int { 1 + @dull_streak + @failure_streak }
+
+pub fn Group.push(edit self, id: Id) { @queue.push_back(id) }
+
+pub fn Group.pop_oldest(edit self) -> Id? { @queue.pop_front() }
+
+// Counts a page as dull. It may be credited at once, or when something that it led to is fetched.
+pub fn Group.count_fetch(edit self) {
+  @fetched += 1
+  @dull_streak += 1
+  @failure_streak = 0
+}
+
+// A failure slows the group down, but says nothing about its material. Otherwise a server that's
+// down for a minute would have its groups set aside.
+pub fn Group.count_failure(edit self) { @failure_streak += 1 }
+
+pub fn Group.credit(edit self) {
+  @productive += 1
+  @dull_streak = 0
+}

@@ -1,0 +1,26 @@
+// Remembers the content that a site has already given, to tell how much of a page is new.
+
+// A piece of content, such as a paragraph or a whole picture, and its size in bytes.
+pub data Block { hash: u64, size: u64 }
+
+pub type Material { seen: Set<u64> = Set() }
+
+pub fn Material.new() -> Material { Material {} }
+
+// Remembers the blocks, and returns how many of their bytes hadn't been seen.
+pub fn Material.absorb(edit self, fingerprint: [Block]) -> i128 {
+  var new_bytes: i128 = 0
+  for block in fingerprint {
+    if @seen.add(block.hash) { new_bytes += block.size }
+  }
+
+  new_bytes
+}
+
+test "a block is only new once, even within a page" {
+  var material = Material.new()
+  menu = Block { hash: 1, size: 500 }
+  expect material.absorb([menu, menu, Block { hash: 2, size: 30 }]) == 530
+  expect material.absorb([menu, Block { hash: 3, size: 7 }]) == 7
+  expect material.absorb([]) == 0
+}

@@ -1,0 +1,106 @@
+import frontier { Content, Crawl }
+import ./web { article, count_of, hollow, home, number_after, numbered, picture, quick, run }
+
+test "an endless calendar is set aside after its sample, and the news is all fetched" {
+  var crawl = Crawl.new([home], quick())
+  fetches = run(edit crawl, path => {
+    if number_after(path, "/month/") is some(n) { return hollow(path, ["/month/{n + 1}"]) }
+    article(path, ["/month/0"] + numbered("/news/", 40))
+  })
+
+  expect count_of(fetches, "/news/") == 40 and count_of(fetches, "/month/") == 5
+  expect crawl.look_up("{home}month/5") is some(record)
+    and record.reason == :set_aside
+    and record.group == `a.test/month/{n}`
+}
+
+test "a calendar is followed for as long as it has events" {
+  var crawl = Crawl.new(["{home}month/0"], quick())
+  fetches = run(edit crawl, path => {
+    n = number_after(path, "/month/") else panic("there are only months")
+    links: List<Text> = ["/month/{n + 1}"]
+    if n <= 50 and n % 5 == 0 { article(path, links) } else { hollow(path, links) }
+  })
+
+  expect fetches.size == 51 + 5
+}
+
+test "a gallery with no words is kept going by its pictures, but not by one that repeats" {
+  are_different = each(true, false)
+  var crawl = Crawl.new(["{home}photo/0"], quick())
+  fetches = run(edit crawl, path => {
+    n = number_after(path, "/photo/") else return picture(if are_different { path } else { "dot" })
+    Content { ..hollow(path, ["/photo/{(n + 1) % 30}"]), embedded: ["/img/{n}.jpg"] }
+  })
+
+  expect count_of(fetches, "/photo/") == if are_different { 30 } else { 1 + 5 }
+  expect count_of(fetches, "/img/") == count_of(fetches, "/photo/")
+}
+
+test "an index with no words is kept going by the pages that it leads to" {
+  var crawl = Crawl.new(["{home}index/0"], quick())
+  fetches = run(edit crawl, path => {
+    n = number_after(path, "/index/") else return article(path)
+    hollow(path, ["/index/{(n + 1) % 30}"] + numbered("/story/{n}/", 10))
+  })
+
+  expect count_of(fetches, "/story/") == 300
+}
+
+test "a trap isn't kept going by a menu that leads to the rest of the site" {
+  var crawl = Crawl.new(["{home}month/0"], quick())
+  fetches = run(edit crawl, path => {
+    n = number_after(path, "/month/") else return article(path)
+    hollow(path, ["/month/{n + 1}"] + numbered("/news/", 100))
+  })
+
+  expect count_of(fetches, "/news/") == 100 and count_of(fetches, "/month/") == 1 + 5
+}
+
+test "most of a small allowance goes to the group that yields most" {
+  var crawl = Crawl.new([home], quick(allowance: 101))
+  fetches = run(edit crawl, path => {
+    if number_after(path, "/tag/") is some(n) and n % 5 != 0 { return hollow(path) }
+    article(path, numbered("/tag/", 200) + numbered("/news/", 200))
+  })
+
+  expect 70 <= count_of(fetches, "/news/") <= 80
+}
+
+test "a trap whose pages all look new only gets its share, of its site and of the crawl" {
+  var crawl = Crawl.new([home, "http://b.test/"], quick(allowance: 102))
+  fetches = run(edit crawl, path => {
+    if path == "/" {
+      return article(path, ["/babble/0"] + numbered("/news/", 100))
+    }
+
+    if path == "http://b.test/" { return article(path, numbered("/story/", 100)) }
+    if path.starts_with("/babble/") { article(path, numbered(path, 10)) } else { article(path) }
+  })
+
+  expect count_of(fetches, "/story/") == 50 and count_of(fetches, "/news/") == 25
+}
+
+test "fetches that fail are no part of a group's sample" {
+  var crawl = Crawl.new([home], quick())
+  while crawl.next() is some(fetch) {
+    if fetch.address == home {
+      crawl.accept(fetch.id, article("home", numbered("/news/", 30)))
+    } else {
+      crawl.give_up(fetch.id, "503")
+    }
+  }
+
+  expect crawl.look_up("{home}news/29")?.reason == :fetch_failed
+}
+
+test "every seed is fetched, however dull its group is" {
+  var crawl = Crawl.new(numbered("{home}page/", 12), quick())
+  for _ in 0..8 {
+    fetch = crawl.next() else panic("there are seeds left")
+    crawl.accept(fetch.id, hollow("same"))
+  }
+
+  expect crawl.look_up("{home}page/11")?.status == :pending
+  expect run(edit crawl, path => hollow(path)).size == 4
+}
