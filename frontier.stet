@@ -12,6 +12,8 @@ import ./core/turns { Turns }
 
 export const default_min_sample = 20
 export const default_min_new_bytes = 100
+export const default_sample_every = 50
+export const default_closing_samples = 3
 export const default_max_shapes = 256
 export const default_max_nesting = 8
 
@@ -24,6 +26,10 @@ pub data Settings {
   min_sample: Positive = default_min_sample,
   // How much unseen content makes a page or a file new. A calendar's heading shouldn't be enough.
   min_new_bytes: Size = default_min_new_bytes,
+  // A site's set-aside groups get one fetch for every this many of its other pages.
+  sample_every: Positive = default_sample_every,
+  // When a site has nothing else to fetch, each set-aside group is sampled up to this many times.
+  closing_samples: Size = default_closing_samples,
   // How many shapes a site has room for, before further ones share catch-alls. A top folder has
   // room for a quarter as many, and a folder inside that, or one page's parameters, a sixteenth.
   max_shapes: Positive = default_max_shapes,
@@ -33,11 +39,17 @@ pub data Settings {
 }
 
 fn Settings.policy(self) -> Policy {
-  Policy { min_sample: @min_sample, min_new_bytes: @min_new_bytes, max_shapes: @max_shapes }
+  Policy {
+    min_sample: @min_sample,
+    min_new_bytes: @min_new_bytes,
+    max_shapes: @max_shapes,
+    sample_every: @sample_every,
+    closing_samples: @closing_samples,
+  }
 }
 
-// Why an address is being fetched.
-pub type Purpose = seed | page | file
+// Why an address is being fetched. A sample is a page of a group that's set aside.
+pub type Purpose = seed | page | sample | file
 
 pub data Fetch { id: Int, address: Text, purpose: Purpose }
 
@@ -156,7 +168,7 @@ fn Crawl.choose_page(edit self) -> (Id, Purpose)? {
   while @site_turns.next() is some(site) {
     choice = @sites.value_at(site).choose(@ledger) else continue
     @site_turns.join(site, choice.cost)
-    return (choice.id, :page)
+    return (choice.id, if choice.is_sample { :sample } else { :page })
   }
 
   none

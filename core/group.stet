@@ -1,5 +1,6 @@
 // The pages of one shape on one site, and how much new material they've been yielding.
 
+import random { Rng }
 import ./ledger { Id }
 
 pub type SampleSize = Size where it >= 1
@@ -13,6 +14,8 @@ pub type Group {
   // How many pages have been fetched since the group last yielded anything.
   pub readonly dull_streak: Int = 0,
   failure_streak: Int = 0,
+  // How often it has been sampled since it was last set aside.
+  pub readonly samples: Int = 0,
 }
 
 pub fn Group.new(min_sample: SampleSize) -> Group { Group { min_sample } }
@@ -25,6 +28,21 @@ pub fn Group.cost(self) -> Int { 1 + @dull_streak + @failure_streak }
 pub fn Group.push(edit self, id: Id) { @queue.push_back(id) }
 
 pub fn Group.pop_oldest(edit self) -> Id? { @queue.pop_front() }
+
+pub fn Group.has_queue(self) -> Bool { not @queue.is_empty() }
+
+// A sample is drawn at random, since the oldest pages are the most like those that were dull.
+pub fn Group.pop_random(edit self, edit rng: Rng) -> Id {
+  require @has_queue()
+
+  at = rng.below(@queue.size)
+  id = @queue[at]
+  @queue[at] = @queue[@queue.size - 1]
+  @queue.pop_back()
+  id
+}
+
+pub fn Group.count_sample(edit self) { @samples += 1 }
 
 // Counts a page as dull. It may be credited at once, or when something that it led to is fetched.
 pub fn Group.count_fetch(edit self) {
@@ -40,4 +58,5 @@ pub fn Group.count_failure(edit self) { @failure_streak += 1 }
 pub fn Group.credit(edit self) {
   @productive += 1
   @dull_streak = 0
+  @samples = 0
 }

@@ -1,5 +1,6 @@
 // Sorts one site's pages into groups, and chooses which of them goes next.
 
+import random { Rng }
 import ./address { Address }
 import ./group { Group, SampleSize }
 import ./ledger { Id, Ledger }
@@ -10,7 +11,14 @@ import ./turns { Turns }
 // A group's position among its site's groups.
 pub type GroupId = Size
 
-pub data Policy { min_sample: SampleSize, min_new_bytes: Size, max_shapes: shapes.Limit }
+// The crawl's Settings describe these.
+pub data Policy {
+  min_sample: SampleSize,
+  min_new_bytes: Size,
+  max_shapes: shapes.Limit,
+  sample_every: Size,
+  closing_samples: Size,
+}
 
 pub type Site {
   policy: Policy,
@@ -19,10 +27,13 @@ pub type Site {
   pub readonly groups: Map<Text, Group> = Map(),
   turns: Turns = Turns.new(),
   material: Material = Material.new(),
+  pages_since_sample: Int = 0,
+  // The seed is fixed, so that the same reports always lead to the same crawl.
+  rng: Rng = random.new(1),
 }
 
 // A page to fetch, and what it costs the site in turns.
-pub data Choice { id: Id, cost: Int }
+pub data Choice { id: Id, cost: Int, is_sample: Bool }
 
 pub fn Site.new(policy: Policy) -> Site { Site { policy, shapes: Shapes.new(policy.max_shapes) } }
 
@@ -39,14 +50,49 @@ pub fn Site.queue(edit self, group: GroupId, id: Id) {
 
 // Takes the next page off its queue, or returns none if the site has nothing worth fetching now.
 pub fn Site.choose(edit self, ledger: Ledger) -> Choice? {
+  if @pages_since_sample >= @policy.sample_every {
+    @pages_since_sample = 0
+    if @choose_sample(ledger, none) is some(sample) { return sample }
+  }
+
   while @turns.next() is some(group) {
     id = @pop_waiting(group, ledger) else continue
     cost = @groups.value_at(group).cost()
     @turns.join(group, cost)
-    return Choice { id, cost }
+    @pages_since_sample += 1
+    return Choice { id, cost, is_sample: false }
+  }
+
+  // Without this, a group that's set aside near the end would never get a second look.
+  @choose_sample(ledger, @policy.closing_samples)
+}
+
+// Takes a page from the set-aside group that has had the fewest samples, if that's under `limit`.
+fn Site.choose_sample(edit self, ledger: Ledger, limit: Size?) -> Choice? {
+  while @least_sampled() is some(position) {
+    edit group = @groups.value_at(position)
+    if limit is some(most) and group.samples >= most { return none }
+
+    id = group.pop_random(edit @rng)
+    if ledger.states[id] is :waiting_page {
+      group.count_sample()
+      return Choice { id, cost: 1, is_sample: true }
+    }
   }
 
   none
+}
+
+fn Site.least_sampled(self) -> GroupId? {
+  var least: GroupId? = none
+  for position in 0..@groups.size {
+    group = @groups.value_at(position)
+    if not group.is_set_aside() or not group.has_queue() { continue }
+    if least is some(other) and @groups.value_at(other).samples <= group.samples { continue }
+    least = position
+  }
+
+  least
 }
 
 // A page that was embedded after it was queued has gone out as a file, so it's passed over.

@@ -5,8 +5,10 @@ import xxh
 
 pub const home = "http://a.test/"
 
-// Settings under which a group is set aside after five dull pages.
-pub fn quick(allowance: Size = 1000) -> Settings { Settings { allowance, min_sample: 5 } }
+// Settings under which a group is set aside after five dull pages, and isn't sampled.
+pub fn quick(allowance: Size = 1000) -> Settings {
+  Settings { allowance, min_sample: 5, sample_every: 1_000_000, closing_samples: 0 }
+}
 
 fn block(text: Str, size: u64) -> Block { Block { hash: xxh.xxh64(text), size } }
 

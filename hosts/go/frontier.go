@@ -25,21 +25,25 @@ var (
 
 // Settings are described in README.md. Start from DefaultSettings.
 type Settings struct {
-	Allowance   int64
-	MinSample   int64
-	MinNewBytes int64
-	MaxShapes   int64
-	MaxNesting  int64
+	Allowance      int64
+	MinSample      int64
+	MinNewBytes    int64
+	SampleEvery    int64
+	ClosingSamples int64
+	MaxShapes      int64
+	MaxNesting     int64
 }
 
 // DefaultSettings returns the usual settings for a crawl of at most allowance fetches.
 func DefaultSettings(allowance int64) Settings {
 	return Settings{
-		Allowance:   allowance,
-		MinSample:   C.frontier_default_min_sample,
-		MinNewBytes: C.frontier_default_min_new_bytes,
-		MaxShapes:   C.frontier_default_max_shapes,
-		MaxNesting:  C.frontier_default_max_nesting,
+		Allowance:      allowance,
+		MinSample:      C.frontier_default_min_sample,
+		MinNewBytes:    C.frontier_default_min_new_bytes,
+		SampleEvery:    C.frontier_default_sample_every,
+		ClosingSamples: C.frontier_default_closing_samples,
+		MaxShapes:      C.frontier_default_max_shapes,
+		MaxNesting:     C.frontier_default_max_nesting,
 	}
 }
 
@@ -47,15 +51,17 @@ func DefaultSettings(allowance int64) Settings {
 type Purpose string
 
 const (
-	Seed Purpose = "seed"
-	Page Purpose = "page"
-	File Purpose = "file"
+	Seed   Purpose = "seed"
+	Page   Purpose = "page"
+	Sample Purpose = "sample" // a page of a group that's set aside
+	File   Purpose = "file"
 )
 
 var purposes = [...]Purpose{
-	C.frontier_Purpose_seed: Seed,
-	C.frontier_Purpose_page: Page,
-	C.frontier_Purpose_file: File,
+	C.frontier_Purpose_seed:   Seed,
+	C.frontier_Purpose_page:   Page,
+	C.frontier_Purpose_sample: Sample,
+	C.frontier_Purpose_file:   File,
 }
 
 // A Fetch is an address to fetch, and the ID to report it by.
@@ -99,11 +105,13 @@ func New(seeds []string, settings Settings) (*Crawl, error) {
 		list := k.texts(seeds)
 		lentSeeds := C.frontier_TextSlice{data: list.data, size: list.size}
 		lentSettings := C.frontier_Settings{
-			allowance:     C.int64_t(settings.Allowance),
-			min_sample:    C.int64_t(settings.MinSample),
-			min_new_bytes: C.int64_t(settings.MinNewBytes),
-			max_shapes:    C.int64_t(settings.MaxShapes),
-			max_nesting:   C.int64_t(settings.MaxNesting),
+			allowance:       C.int64_t(settings.Allowance),
+			min_sample:      C.int64_t(settings.MinSample),
+			min_new_bytes:   C.int64_t(settings.MinNewBytes),
+			sample_every:    C.int64_t(settings.SampleEvery),
+			closing_samples: C.int64_t(settings.ClosingSamples),
+			max_shapes:      C.int64_t(settings.MaxShapes),
+			max_nesting:     C.int64_t(settings.MaxNesting),
 		}
 
 		result := newResult[C.frontier_CrawlOrProblem](k)
