@@ -4,10 +4,9 @@
 pub module
 
 import ./core/address { Address }
-import ./core/group { Group }
 import ./core/ledger { Id, Ledger, Refusal }
 import ./core/material
-import ./core/site { GroupId, Policy, Site }
+import ./core/site { Policy, Site }
 import ./core/turns { Turns }
 
 export const default_min_sample = 20
@@ -100,8 +99,8 @@ Problem is Shown {
   }
 }
 
-// A page's group, with its site's position among the crawl's sites.
-data Place { site: Size, group: GroupId }
+// A site's position among the crawl's sites.
+type SiteId = Size
 
 // How an address was reached, and where it counts.
 type Trail {
@@ -109,8 +108,8 @@ type Trail {
   // This is 0 for a page, 1 for a file that a page embeds, 2 for one that such a file embeds, and
   // so on.
   nesting: Size = 0,
-  // Only a page of one of the crawl's sites has a place.
-  place: Place? = none,
+  // Only a page of one of the crawl's sites has this.
+  site: SiteId? = none,
   was_credited: Bool = false,
 }
 
@@ -140,8 +139,8 @@ fn Crawl.add_seed(edit self, seed: Address) {
   if @ledger.find(seed.text) is not none { return }
 
   site = @sites.position_or_insert(seed.site, Site.new(@settings.policy()))
-  group = @sites.value_at(site).group_for(seed)
-  id = @discover(seed.text, none, Trail { place: Place { site, group } })
+  id = @discover(seed.text, none, Trail { site })
+  @sites.value_at(site).admit(id, address.request_of(seed.text))
   @seeds.push_back(id)
 }
 
@@ -194,7 +193,7 @@ export fn Crawl.redirect(edit self, fetch_id: Int, target: Str) fails Problem {
 export fn Crawl.give_up(edit self, fetch_id: Int, why: Str) fails Problem {
   id = @in_flight_id(fetch_id)
   @ledger.finish(id, why)
-  if @trails[id].place is some(place) { @sites.value_at(place.site).count_failure(place.group) }
+  if @trails[id].site is some(site) { @sites.value_at(site).count_failure(id) }
 }
 
 fn Crawl.in_flight_id(self, fetch_id: Int) -> Id fails Problem {
@@ -204,14 +203,14 @@ fn Crawl.in_flight_id(self, fetch_id: Int) -> Id fails Problem {
 
 fn Crawl.count_fetch(edit self, id: Id) {
   @ledger.finish(id, none)
-  if @trails[id].place is some(place) { @sites.value_at(place.site).count_fetch(place.group) }
+  if @trails[id].site is some(site) { @sites.value_at(site).count_fetch(id) }
 }
 
 // New material counts for its own page, and for the page that led to it. That keeps an index or a
 // gallery going, though it has few words of its own.
 fn Crawl.weigh(edit self, id: Id, fingerprint: [Block]) {
   page = @page_behind(id)
-  if not @sites.value_at(@place_of(page).site).absorb(fingerprint) { return }
+  if not @sites.value_at(@site_of(page)).absorb(fingerprint) { return }
 
   @credit(page)
   if page == id and @trails[id].found_on is some(source) { @credit(@page_behind(source)) }
@@ -227,8 +226,8 @@ fn Crawl.page_behind(self, id: Id) -> Id {
   at
 }
 
-fn Crawl.place_of(self, page: Id) -> Place {
-  @trails[page].place else panic("a page that was handed out has a place")
+fn Crawl.site_of(self, page: Id) -> SiteId {
+  @trails[page].site else panic("a page that was handed out has a site")
 }
 
 // A page is only credited once. Otherwise a trap's first page, whose menu leads to the whole site,
@@ -237,9 +236,9 @@ fn Crawl.credit(edit self, page: Id) {
   if @trails[page].was_credited { return }
 
   @trails[page].was_credited = true
-  place = @place_of(page)
-  @sites.value_at(place.site).credit(place.group)
-  @site_turns.join(place.site)
+  site = @site_of(page)
+  @sites.value_at(site).credit(page)
+  @site_turns.join(site)
 }
 
 fn Crawl.follow_link(edit self, found_on: Id, link: Str) {
@@ -251,9 +250,9 @@ fn Crawl.follow_link(edit self, found_on: Id, link: Str) {
     return
   }
 
-  group = @sites.value_at(site).group_for(target)
-  id = @discover(target.text, none, Trail { found_on, place: Place { site, group } })
-  @sites.value_at(site).queue(group, id)
+  id = @discover(target.text, none, Trail { found_on, site })
+  @sites.value_at(site).admit(id, address.request_of(target.text))
+  @sites.value_at(site).queue(id)
   @site_turns.join(site)
 }
 
@@ -302,7 +301,7 @@ export fn Crawl.record(self, index: Int) -> Record? {
     address: @ledger.address(index),
     status,
     reason,
-    group: @trails[index].place.map(place => @group_name(place)),
+    group: @group_name(index),
     detail: if @ledger.states[index] is :failed(why) { why } else { "" },
     found_on: @trails[index].found_on.map(id => copy @ledger.address(id)),
   }
@@ -328,15 +327,12 @@ fn Crawl.standing(self, id: Id) -> (Status, Reason?) {
 fn Crawl.is_set_aside(self, id: Id) -> Bool {
   trail = @trails[id]
   is_seed = trail.found_on is none
-  not is_seed and trail.place is some(place) and @group_at(place).is_set_aside()
+  not is_seed and trail.site is some(site) and @sites.value_at(site).group_of(id).is_set_aside()
 }
 
-fn Crawl.group_at(self, place: Place) -> read Group {
-  @sites.value_at(place.site).groups.value_at(place.group)
-}
-
-fn Crawl.group_name(self, place: Place) -> Text {
-  "{@sites.key_at(place.site)}{@sites.value_at(place.site).groups.key_at(place.group)}"
+fn Crawl.group_name(self, id: Id) -> Text? {
+  site = try @trails[id].site
+  "{@sites.key_at(site)}{@sites.value_at(site).shape_of(id)}"
 }
 
 table reason_for(refusal: Refusal) -> Reason {

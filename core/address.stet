@@ -7,10 +7,14 @@ pub type Address {
   pub readonly text: Text,
   // The host without a leading "www.", and the port if it isn't the scheme's usual one.
   pub readonly site: Text,
+}
+
+// What an address asks its site for.
+pub data Request {
   // The path, without any parameters at its end.
-  pub readonly path: Text,
-  // Those of the query, after those of the path, as in "/shop;jsessionid=1F".
-  pub readonly parameters: List<Parameter>,
+  path: Text,
+  // Those of the path, as in "/shop;jsessionid=1F", and then those of the query.
+  parameters: List<Parameter> = [],
 }
 
 pub data Parameter { name: Text, value: Text }
@@ -70,13 +74,21 @@ fn normalize(absolute: Str) -> Address? {
   // A query stays as it was written, since only its server knows how to read it.
   query = parts.query else ""
   mark = if query == "" { "" } else { "?" }
-  name_start = (path.find_last('/') else panic("a web address's path begins with a slash")) + 1
-  (name, path_parameters) = path[name_start..].cut(';')
   Address {
     text: "{scheme}://{user}{host}{port_suffix}{path}{mark}{query}",
     site: "{host.trim_prefix("www.")}{port_suffix}",
+  }
+}
+
+// Takes apart the text of an Address.
+pub fn request_of(text: Str) -> Request {
+  after_scheme = text.cut_text("://").1 else panic("an address has a scheme")
+  (path, query) = after_scheme[after_scheme.find_or_end('/')..].cut('?')
+  name_start = (path.find_last('/') else panic("an address has a path")) + 1
+  (name, path_parameters) = path[name_start..].cut(';')
+  Request {
     path: path[..name_start + name.size],
-    parameters: parameters_in(path_parameters else "") + parameters_in(query),
+    parameters: parameters_in(path_parameters else "") + parameters_in(query else ""),
   }
 }
 

@@ -39,9 +39,9 @@ test site_of {
 }
 
 test "parameters come from the end of the path and from the query" {
-  address = parse("http://a.test/a;b/shop;session=1F?size=m&&new;q=a=b") else panic("it's valid")
-  expect address.path == "/a;b/shop"
-  expect address.parameters.map(it => "{it.name}:{it.value}")
+  request = request_of("http://a.test/a;b/shop;session=1F?size=m&&new;q=a=b")
+  expect request.path == "/a;b/shop"
+  expect request.parameters.map(it => "{it.name}:{it.value}")
     == ["session:1F", "size:m", "new:", "q:a=b"]
 }
 
@@ -62,5 +62,8 @@ table Piece | text: Str {
 
 test "an address that was resolved reads back unchanged" (pieces: List<Piece>) {
   link = pieces.map(piece => piece.text).join("")
-  if resolve("http://a.test/b/c", link) is :web(address) { expect parse(address.text) == address }
+  if resolve("http://a.test/b/c", link) is :web(address) {
+    expect parse(address.text) == address
+    expect request_of(address.text).path.starts_with("/")
+  }
 }

@@ -3,7 +3,7 @@
 // Each shape is owed a sample of fetches, so a trap mustn't be able to make endless shapes. A site,
 // a folder and a page each have room for only so many, and later ones share a catch-all shape.
 
-import ./address { Address }
+import ./address { Request }
 
 pub type Limit = Size where it >= 1
 
@@ -19,10 +19,10 @@ data Area { name: Text, room: Int }
 
 pub fn Shapes.new(limit: Limit) -> Shapes { Shapes { limit } }
 
-pub fn Shapes.shape_of(edit self, address: Address) -> Text {
-  has_parameters = not address.parameters.is_empty()
-  path = path_pattern(address.path, has_parameters)
-  shape = if has_parameters { "{path}?{parameter_names(address)}" } else { copy path }
+pub fn Shapes.shape_of(edit self, request: Request) -> Text {
+  has_parameters = not request.parameters.is_empty()
+  path = path_pattern(request.path, has_parameters)
+  shape = if has_parameters { "{path}?{parameter_names(request)}" } else { copy path }
   if @known.has(shape) { return shape }
 
   areas = @areas_around(path, has_parameters)
@@ -88,8 +88,8 @@ fn split_extension(name: Str) -> (Str, Str) {
   if is_extension { (name[..dot], name[dot..]) } else { (name, "") }
 }
 
-fn parameter_names(address: Address) -> Text {
-  var names = address.parameters.map(parameter => word_pattern(parameter.name))
+fn parameter_names(request: Request) -> Text {
+  var names = request.parameters.map(parameter => word_pattern(parameter.name))
   names.sort()
   names.dedup()
   names.join("&")

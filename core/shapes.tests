@@ -1,7 +1,8 @@
 import ./address
 
 fn Shapes.add(edit self, path: Str) -> Text {
-  @shape_of(address.parse("http://a.test{path}") else panic("the test's address is invalid"))
+  whole = address.parse("http://a.test{path}") else panic("the test's address is invalid")
+  @shape_of(address.request_of(whole.text))
 }
 
 fn shape(path: Str) -> Text {

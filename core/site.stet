@@ -1,7 +1,7 @@
 // Sorts one site's pages into groups, and chooses which of them goes next.
 
 import random { Rng }
-import ./address { Address }
+import ./address { Request }
 import ./group { Group, SampleSize }
 import ./ledger { Id, Ledger }
 import ./material { Block, Material }
@@ -9,7 +9,7 @@ import ./shapes { Shapes }
 import ./turns { Turns }
 
 // A group's position among its site's groups.
-pub type GroupId = Size
+type GroupId = Size
 
 // The crawl's Settings describe these.
 pub data Policy {
@@ -25,6 +25,7 @@ pub type Site {
   shapes: Shapes,
   // By shape.
   pub readonly groups: Map<Text, Group> = Map(),
+  members: Map<Id, GroupId> = Map(),
   turns: Turns = Turns.new(),
   material: Material = Material.new(),
   pages_since_sample: Int = 0,
@@ -37,13 +38,18 @@ pub data Choice { id: Id, cost: Int, is_sample: Bool }
 
 pub fn Site.new(policy: Policy) -> Site { Site { policy, shapes: Shapes.new(policy.max_shapes) } }
 
-// Returns the group that an address belongs in, which is opened if it's the first of its shape.
-pub fn Site.group_for(edit self, address: Address) -> GroupId {
-  shape = @shapes.shape_of(address)
-  @groups.position_or_insert(shape, Group.new(@policy.min_sample))
+// Puts a page in the group for its shape, without queuing it.
+pub fn Site.admit(edit self, id: Id, request: Request) {
+  shape = @shapes.shape_of(request)
+  @members[id] = @groups.position_or_insert(shape, Group.new(@policy.min_sample))
 }
 
-pub fn Site.queue(edit self, group: GroupId, id: Id) {
+pub fn Site.group_of(self, id: Id) -> read Group { @groups.value_at(@members[id]) }
+
+pub fn Site.shape_of(self, id: Id) -> Str { @groups.key_at(@members[id]) }
+
+pub fn Site.queue(edit self, id: Id) {
+  group = @members[id]
   @groups.value_at(group).push(id)
   @turns.join(group)
 }
@@ -111,12 +117,13 @@ pub fn Site.absorb(edit self, fingerprint: [Block]) -> Bool {
   @material.absorb(fingerprint) >= @policy.min_new_bytes
 }
 
-pub fn Site.count_fetch(edit self, group: GroupId) { @groups.value_at(group).count_fetch() }
+pub fn Site.count_fetch(edit self, id: Id) { @groups.value_at(@members[id]).count_fetch() }
 
-pub fn Site.count_failure(edit self, group: GroupId) { @groups.value_at(group).count_failure() }
+pub fn Site.count_failure(edit self, id: Id) { @groups.value_at(@members[id]).count_failure() }
 
-// Counts one of a group's pages as productive, which brings the group back if it was set aside.
-pub fn Site.credit(edit self, group: GroupId) {
+// Counts a page as productive, which brings its group back if it was set aside.
+pub fn Site.credit(edit self, id: Id) {
+  group = @members[id]
   @groups.value_at(group).credit()
   @turns.join(group)
 }
