@@ -11,6 +11,7 @@ import ./core/turns { Turns }
 
 export const default_min_sample = 20
 export const default_min_new_bytes = 100
+export const default_min_agreements = 5
 export const default_sample_every = 50
 export const default_closing_samples = 3
 export const default_max_shapes = 256
@@ -25,6 +26,8 @@ pub data Settings {
   min_sample: Positive = default_min_sample,
   // How much unseen content makes a page or a file new. A calendar's heading shouldn't be enough.
   min_new_bytes: Size = default_min_new_bytes,
+  // A parameter is ignored once this many pairs of pages have been the same in spite of it.
+  min_agreements: Positive = default_min_agreements,
   // A site's set-aside groups get one fetch for every this many of its other pages.
   sample_every: Positive = default_sample_every,
   // When a site has nothing else to fetch, each set-aside group is sampled up to this many times.
@@ -41,6 +44,7 @@ fn Settings.policy(self) -> Policy {
   Policy {
     min_sample: @min_sample,
     min_new_bytes: @min_new_bytes,
+    min_agreements: @min_agreements,
     max_shapes: @max_shapes,
     sample_every: @sample_every,
     closing_samples: @closing_samples,
@@ -71,6 +75,7 @@ pub table Reason    | description: Str {
   nested_too_deeply | "behind too long a chain of embedded files"
   fetch_failed      | "the fetch failed"
   set_aside         | "its group stopped yielding new material"
+  repeat            | "the same as a fetched page, but for ignored parameters"
   allowance_spent   | "the allowance ran out"
 }
 
@@ -177,7 +182,7 @@ fn Crawl.choose_page(edit self) -> (Id, Purpose)? {
 export fn Crawl.accept(edit self, fetch_id: Int, content: Content) fails Problem {
   id = @in_flight_id(fetch_id)
   @count_fetch(id)
-  @weigh(id, content.fingerprint)
+  @weigh(id, content)
   for link in content.embedded { @follow_embedded(id, link) }
   for link in content.links { @follow_link(id, link) }
 }
@@ -208,9 +213,16 @@ fn Crawl.count_fetch(edit self, id: Id) {
 
 // New material counts for its own page, and for the page that led to it. That keeps an index or a
 // gallery going, though it has few words of its own.
-fn Crawl.weigh(edit self, id: Id, fingerprint: [Block]) {
+fn Crawl.weigh(edit self, id: Id, content: Content) {
   page = @page_behind(id)
-  if not @sites.value_at(@site_of(page)).absorb(fingerprint) { return }
+  edit home = @sites.value_at(@site_of(page))
+  is_new = home.absorb(content.fingerprint)
+  if page == id and not content.fingerprint.is_empty() {
+    digest = material.digest_of(content.fingerprint, content.embedded)
+    home.observe(id, address.request_of(@ledger.address(id)), digest, is_new)
+  }
+
+  if not is_new { return }
 
   @credit(page)
   if page == id and @trails[id].found_on is some(source) { @credit(@page_behind(source)) }
@@ -318,16 +330,18 @@ fn Crawl.standing(self, id: Id) -> (Status, Reason?) {
     :fetched => (:fetched, none)
     :failed(_) => (:skipped, :fetch_failed)
     :refused(refusal) => (:skipped, reason_for(refusal))
-    :waiting_page if @is_set_aside(id) => (:skipped, :set_aside)
+    :waiting_page if @why_set_aside(id) is some(reason) => (:skipped, reason)
     :waiting_page | :waiting_file if @ledger.is_spent() => (:skipped, :allowance_spent)
     :waiting_page | :waiting_file => (:pending, none)
   }
 }
 
-fn Crawl.is_set_aside(self, id: Id) -> Bool {
-  trail = @trails[id]
-  is_seed = trail.found_on is none
-  not is_seed and trail.site is some(site) and @sites.value_at(site).group_of(id).is_set_aside()
+// Returns none if a waiting page will get its turn.
+fn Crawl.why_set_aside(self, id: Id) -> Reason? {
+  home = @sites.value_at(try @trails[id].site)
+  is_seed = @trails[id].found_on is none
+  if is_seed or not home.group_of(id).is_set_aside() { return none }
+  if home.is_with_repeats(id) and home.is_repeat(id, @ledger) { :repeat } else { :set_aside }
 }
 
 fn Crawl.group_name(self, id: Id) -> Text? {

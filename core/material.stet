@@ -1,5 +1,7 @@
 // Remembers the content that a site has already given, to tell how much of a page is new.
 
+import xxh
+
 // A piece of content, such as a paragraph or a whole picture, and its size in bytes.
 pub data Block { hash: u64, size: u64 }
 
@@ -15,6 +17,15 @@ pub fn Material.absorb(edit self, fingerprint: [Block]) -> i128 {
   }
 
   new_bytes
+}
+
+// Returns a hash of all that a reader sees of a page. Its links are left out, and so is whatever
+// follows a ";" in its files' addresses, since that's where sites put a session's id.
+pub fn digest_of(fingerprint: [Block], embedded: [Text]) -> u64 {
+  var hash = xxh.Xxh64.new()
+  for block in fingerprint { hash.add(block.hash.le_bytes()) }
+  for link in embedded { hash.add("{link.cut(';').0}\n") }
+  hash.digest()
 }
 
 test "a block is only new once, even within a page" {

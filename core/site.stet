@@ -5,16 +5,21 @@ import ./address { Request }
 import ./group { Group, SampleSize }
 import ./ledger { Id, Ledger }
 import ./material { Block, Material }
+import ./parameters { Parameters }
 import ./shapes { Shapes }
 import ./turns { Turns }
 
 // A group's position among its site's groups.
 type GroupId = Size
 
+// Ends the shape of a group of repeats. No address has that shape, since its braces are escaped.
+const repeats_mark = `?{repeats}`
+
 // The crawl's Settings describe these.
 pub data Policy {
   min_sample: SampleSize,
   min_new_bytes: Size,
+  min_agreements: Size,
   max_shapes: shapes.Limit,
   sample_every: Size,
   closing_samples: Size,
@@ -28,6 +33,7 @@ pub type Site {
   members: Map<Id, GroupId> = Map(),
   turns: Turns = Turns.new(),
   material: Material = Material.new(),
+  pub readonly parameters: Parameters,
   pages_since_sample: Int = 0,
   // The seed is fixed, so that the same reports always lead to the same crawl.
   rng: Rng = random.new(1),
@@ -36,11 +42,21 @@ pub type Site {
 // A page to fetch, and what it costs the site in turns.
 pub data Choice { id: Id, cost: Int, is_sample: Bool }
 
-pub fn Site.new(policy: Policy) -> Site { Site { policy, shapes: Shapes.new(policy.max_shapes) } }
+pub fn Site.new(policy: Policy) -> Site {
+  Site {
+    policy,
+    shapes: Shapes.new(policy.max_shapes),
+    parameters: Parameters.new(policy.min_agreements),
+  }
+}
 
 // Puts a page in the group for its shape, without queuing it.
 pub fn Site.admit(edit self, id: Id, request: Request) {
   shape = @shapes.shape_of(request)
+  @assign(id, shape)
+}
+
+fn Site.assign(edit self, id: Id, shape: Str) {
   @members[id] = @groups.position_or_insert(shape, Group.new(@policy.min_sample))
 }
 
@@ -61,6 +77,18 @@ pub fn Site.choose(edit self, ledger: Ledger) -> Choice? {
     if @choose_sample(ledger, none) is some(sample) { return sample }
   }
 
+  loop {
+    if @choose_by_turns(ledger) is some(choice) { return choice }
+
+    // Without this, a group that's set aside near the end would never get a second look.
+    if @choose_sample(ledger, @policy.closing_samples) is some(sample) { return sample }
+
+    // Looking for a sample may have moved repeats into a group that isn't set aside.
+    if @turns.is_empty() { return none }
+  }
+}
+
+fn Site.choose_by_turns(edit self, ledger: Ledger) -> Choice? {
   while @turns.next() is some(group) {
     id = @pop_waiting(group, ledger) else continue
     cost = @groups.value_at(group).cost()
@@ -69,19 +97,17 @@ pub fn Site.choose(edit self, ledger: Ledger) -> Choice? {
     return Choice { id, cost, is_sample: false }
   }
 
-  // Without this, a group that's set aside near the end would never get a second look.
-  @choose_sample(ledger, @policy.closing_samples)
+  none
 }
 
 // Takes a page from the set-aside group that has had the fewest samples, if that's under `limit`.
 fn Site.choose_sample(edit self, ledger: Ledger, limit: Size?) -> Choice? {
   while @least_sampled() is some(position) {
-    edit group = @groups.value_at(position)
-    if limit is some(most) and group.samples >= most { return none }
+    if limit is some(most) and @groups.value_at(position).samples >= most { return none }
 
-    id = group.pop_random(edit @rng)
-    if ledger.states[id] is :waiting_page {
-      group.count_sample()
+    id = @groups.value_at(position).pop_random(edit @rng)
+    if @screen(id, ledger) {
+      @groups.value_at(position).count_sample()
       return Choice { id, cost: 1, is_sample: true }
     }
   }
@@ -101,15 +127,46 @@ fn Site.least_sampled(self) -> GroupId? {
   least
 }
 
-// A page that was embedded after it was queued has gone out as a file, so it's passed over.
 fn Site.pop_waiting(edit self, group: GroupId, ledger: Ledger) -> Id? {
   if @groups.value_at(group).is_set_aside() { return none }
 
   while @groups.value_at(group).pop_oldest() is some(id) {
-    if ledger.states[id] is :waiting_page { return id }
+    if @screen(id, ledger) { return id }
   }
 
   none
+}
+
+// Returns whether a page that was just taken off its queue should be fetched now.
+//
+// A repeat isn't dropped, but moved to a group of repeats. That group has to show that it yields
+// nothing, as any other does, so a parameter that was ignored too soon is found out.
+fn Site.screen(edit self, id: Id, ledger: Ledger) -> Bool {
+  // A page that was embedded after it was queued has gone out as a file.
+  if ledger.states[id] is not :waiting_page { return false }
+  if @is_with_repeats(id) or not @is_repeat(id, ledger) { return true }
+
+  @assign(id, "{@scope_of(id)}{repeats_mark}")
+  @queue(id)
+  false
+}
+
+pub fn Site.is_with_repeats(self, id: Id) -> Bool { @shape_of(id).ends_with(repeats_mark) }
+
+// Returns whether a page differs only in ignored parameters from one that was fetched.
+pub fn Site.is_repeat(self, id: Id, ledger: Ledger) -> Bool {
+  scope = @scope_of(id)
+  if not @parameters.ignores_any(scope) { return false }
+
+  // An address with no parameters is the one that people will look for in the archive.
+  request = address.request_of(ledger.address(id))
+  not request.parameters.is_empty() and @parameters.is_repeat(scope, request)
+}
+
+fn Site.scope_of(self, id: Id) -> Str { shapes.path_of(@shape_of(id)) }
+
+pub fn Site.observe(edit self, id: Id, request: Request, digest: u64, is_new: Bool) {
+  @parameters.observe(copy @scope_of(id), request, digest, is_new)
 }
 
 // Remembers what a page or a file holds, and returns whether enough of that is new to the site.

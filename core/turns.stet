@@ -16,6 +16,8 @@ fn is_before(a: Turn, b: Turn) -> Bool { (a.due, a.ticket) < (b.due, b.ticket) }
 
 pub fn Turns.new() -> Turns { Turns {} }
 
+pub fn Turns.is_empty(self) -> Bool { @line.is_empty() }
+
 // Puts a player in line, unless it's there already. With a `cost`, it waits that much longer.
 pub fn Turns.join(edit self, player: Size, cost: Int = 0) {
   if not @players_in_line.add(player) { return }

@@ -28,6 +28,7 @@ type Settings struct {
 	Allowance      int64
 	MinSample      int64
 	MinNewBytes    int64
+	MinAgreements  int64
 	SampleEvery    int64
 	ClosingSamples int64
 	MaxShapes      int64
@@ -40,6 +41,7 @@ func DefaultSettings(allowance int64) Settings {
 		Allowance:      allowance,
 		MinSample:      C.frontier_default_min_sample,
 		MinNewBytes:    C.frontier_default_min_new_bytes,
+		MinAgreements:  C.frontier_default_min_agreements,
 		SampleEvery:    C.frontier_default_sample_every,
 		ClosingSamples: C.frontier_default_closing_samples,
 		MaxShapes:      C.frontier_default_max_shapes,
@@ -108,6 +110,7 @@ func New(seeds []string, settings Settings) (*Crawl, error) {
 			allowance:       C.int64_t(settings.Allowance),
 			min_sample:      C.int64_t(settings.MinSample),
 			min_new_bytes:   C.int64_t(settings.MinNewBytes),
+			min_agreements:  C.int64_t(settings.MinAgreements),
 			sample_every:    C.int64_t(settings.SampleEvery),
 			closing_samples: C.int64_t(settings.ClosingSamples),
 			max_shapes:      C.int64_t(settings.MaxShapes),

@@ -32,6 +32,7 @@ const (
 	NestedTooDeeply Reason = "nested_too_deeply"
 	FetchFailed     Reason = "fetch_failed"
 	SetAside        Reason = "set_aside"
+	Repeat          Reason = "repeat"
 	AllowanceSpent  Reason = "allowance_spent"
 )
 
@@ -42,6 +43,7 @@ var reasons = [...]Reason{
 	C.frontier_Reason_nested_too_deeply: NestedTooDeeply,
 	C.frontier_Reason_fetch_failed:      FetchFailed,
 	C.frontier_Reason_set_aside:         SetAside,
+	C.frontier_Reason_repeat:            Repeat,
 	C.frontier_Reason_allowance_spent:   AllowanceSpent,
 }
 
