@@ -1,0 +1,85 @@
+// Says what has become of each address.
+
+part of frontier
+
+pub type Status = pending | in_flight | fetched | skipped
+
+pub table Reason    | description: Str {
+  other_site        | "not on a seed's site"
+  not_web           | "not http or https"
+  malformed         | "not a valid address"
+  nested_too_deeply | "behind too long a chain of embedded files"
+  fetch_failed      | "the fetch failed"
+  set_aside         | "its group stopped yielding new material"
+  repeat            | "the same as a fetched page, but for ignored parameters"
+  allowance_spent   | "the allowance ran out"
+}
+
+// What has become of an address.
+pub data Record {
+  address: Text,
+  status: Status,
+  // Only a skipped address has a reason.
+  reason: Reason? = none,
+  // The site and shape of a page's group, as in "a.test/news/*". Other addresses have none.
+  group: Text? = none,
+  // What the crawler said about a fetch that failed.
+  detail: Text = "",
+  // The page or file that led to it, unless it's here as a seed.
+  found_on: Text? = none,
+}
+
+// How many addresses have been discovered.
+export fn Crawl.discovered(self) -> Size { @ledger.states.size }
+
+// Returns the record of the address that was discovered `index`th, counting from 0.
+export fn Crawl.record(self, index: Int) -> Record? {
+  if not 0 <= index < @discovered() { return none }
+
+  (status, reason) = @standing(index)
+  Record {
+    address: @ledger.address(index),
+    status,
+    reason,
+    group: @group_name(index),
+    detail: if @ledger.states[index] is :failed(why) { why } else { "" },
+    found_on: @trails[index].found_on.map(id => copy @ledger.address(id)),
+  }
+}
+
+// Returns the record of a whole address, however it's spelled, or none if it wasn't discovered.
+export fn Crawl.look_up(self, text: Str) -> Record? {
+  @record(try @ledger.find(address.parse(text)?.text else text))
+}
+
+fn Crawl.standing(self, id: Id) -> (Status, Reason?) {
+  match @ledger.states[id] {
+    :in_flight => (:in_flight, none)
+    :fetched => (:fetched, none)
+    :failed(_) => (:skipped, :fetch_failed)
+    :refused(refusal) => (:skipped, reason_for(refusal))
+    :waiting_page if @why_set_aside(id) is some(reason) => (:skipped, reason)
+    :waiting_page | :waiting_file if @ledger.is_spent() => (:skipped, :allowance_spent)
+    :waiting_page | :waiting_file => (:pending, none)
+  }
+}
+
+// Returns none if a waiting page will get its turn.
+fn Crawl.why_set_aside(self, id: Id) -> Reason? {
+  home = @sites.value_at(try @trails[id].site)
+  is_seed = @trails[id].found_on is none
+  if is_seed or not home.group_of(id).is_set_aside() { return none }
+  if home.is_with_repeats(id) and home.is_repeat(id, @ledger) { :repeat } else { :set_aside }
+}
+
+fn Crawl.group_name(self, id: Id) -> Text? {
+  site = try @trails[id].site
+  "{@sites.key_at(site)}{@sites.value_at(site).shape_of(id)}"
+}
+
+table reason_for(refusal: Refusal) -> Reason {
+  :other_site        => :other_site
+  :not_web           => :not_web
+  :malformed         => :malformed
+  :nested_too_deeply => :nested_too_deeply
+}

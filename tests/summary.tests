@@ -1,0 +1,56 @@
+import frontier { Content, Crawl, Settings }
+import ./web { article, hollow, home, number_after, numbered, quick, run }
+
+test "the explanation says where the allowance went, what was learned and what was left out" {
+  var crawl = Crawl.new([home], Settings { ..quick(allowance: 40), min_agreements: 2 })
+  _ = run(edit crawl, path => {
+    if number_after(path, "/month/") is some(n) { return hollow(path, ["/month/{n + 1}"]) }
+    if path.starts_with("/about") { return article("about") }
+    if path != "/" { return article(path) }
+    links = numbered("/news/", 30) + numbered("/about?from=", 20)
+    article(path, links + ["/month/0", "//b.test/", "//c.test/", "tel:\n1"])
+  })
+
+  expect crawl.explain() == """
+    Spent 40 of 40 fetches.
+    Addresses: 40 fetched, 0 in flight, 0 pending, 20 skipped.
+
+    Pages fetched:
+         26  a.test/news/\{n}: 26 yielded new material
+          5  a.test/month/\{n}: 0 yielded new material; set aside, as the last 5 didn't
+          5  a.test/about?\{repeats}: 0 yielded new material; set aside, as the last 5 didn't
+          3  a.test/about?from: 1 yielded new material
+          1  a.test/: 1 yielded new material
+
+    Parameters that make no difference:
+             from in a.test/about: 7 pairs of pages were the same
+
+    Left out:
+         12  a.test/about?\{repeats}: the same as a fetched page, but for ignored parameters
+               such as http://a.test/about?from=8
+          4  a.test/news/\{n}: the allowance ran out
+               such as http://a.test/news/26
+          2  not on a seed's site
+               such as http://b.test/
+          1  not http or https
+               such as tel:?1
+          1  a.test/month/\{n}: its group stopped yielding new material
+               such as http://a.test/month/5
+
+    """
+}
+
+test "a crawl that's under way counts what's in flight and what's pending" {
+  var crawl = Crawl.new(numbered(home, 3), quick())
+  _ = crawl.next()
+  expect crawl.explain()
+    == "Spent 1 of 1,000 fetches.\nAddresses: 0 fetched, 1 in flight, 2 pending, 0 skipped.\n"
+}
+
+test "a long link is cut short in the explanation, and whole in its record" {
+  link = "data:{"é".repeat(500)}"
+  var crawl = Crawl.new([home], quick())
+  _ = run(edit crawl, _ => Content { embedded: [link] })
+  expect crawl.explain().ends_with("such as data:{"é".repeat(97)}...\n")
+  expect crawl.record(1)?.address == link
+}
