@@ -99,18 +99,24 @@ fn Crawl.ignored_parameters(self) -> List<IgnoredParameter> {
 // Returns the summary in words, for a curator to read.
 export fn Crawl.explain(self) -> Text {
   summary = @summary()
-  var text =
-    "Spent {summary.spent.with_commas()} of {summary.allowance.with_noun("fetch", "fetches")}.\n"
-  text.add(
-    "Addresses: {summary.fetched.with_commas()} fetched, {summary.in_flight.with_commas()} in flight, "
-  )
-  text.add("{summary.pending.with_commas()} pending, {summary.skipped.with_commas()} skipped.\n")
-
+  var text = totals(summary)
   yields = summary.groups.filter(group => group.fetched > 0).sorted_by(group => -group.fetched)
   text.add(section("Pages fetched", yields.map(yield_line)))
   text.add(section("Parameters that make no difference", summary.ignored.map(ignored_line)))
   text.add(section("Left out", summary.omissions.map(omission_lines)))
   text
+}
+
+fn totals(summary: Summary) -> Text {
+  counts = [
+    "{summary.fetched.with_commas()} fetched",
+    "{summary.in_flight.with_commas()} in flight",
+    "{summary.pending.with_commas()} pending",
+    "{summary.skipped.with_commas()} skipped",
+  ]
+
+  allowance = summary.allowance.with_noun("fetch", "fetches")
+  "Spent {summary.spent.with_commas()} of {allowance}.\nAddresses: {counts.join(", ")}.\n"
 }
 
 fn section(title: Str, lines: [Text]) -> Text {
