@@ -38,7 +38,8 @@ pub data Settings {
   // room for a quarter as many, and a folder inside that, or one page's parameters, a sixteenth.
   max_shapes: Positive = default_max_shapes,
   // How many embedded files or redirects may stand between a page and a file that it needs. Files
-  // go first, so an endless chain of them would otherwise hold up every page.
+  // go first, so an endless chain of them would otherwise hold up every page. It's also how many
+  // redirects in a row may lead to a page, before further ones count against their group.
   max_nesting: Size = default_max_nesting,
 }
 
@@ -88,6 +89,8 @@ type Trail {
   // This is 0 for a page, 1 for a file that a page embeds, 2 for one that such a file embeds, and
   // so on.
   nesting: Size = 0,
+  // How many redirects in a row led to a page.
+  redirects: Size = 0,
   // Only a page of one of the crawl's sites has this.
   site: SiteId? = none,
   was_credited: Bool = false,
@@ -156,17 +159,31 @@ fn Crawl.choose_page(edit self) -> (Id, Purpose)? {
 // Reports a page or a file that was fetched and kept.
 export fn Crawl.accept(edit self, fetch_id: Int, content: Content) fails Problem {
   id = @in_flight_id(fetch_id)
-  @count_fetch(id)
+  @ledger.finish(id, none)
+  if @trails[id].site is some(site) { @sites.value_at(site).count_fetch(id) }
   @weigh(id, content)
   for link in content.embedded { @follow_embedded(id, link) }
-  for link in content.links { @follow_link(id, link) }
+  for link in content.links { _ = @follow_link(id, link, 0) }
 }
 
 // Reports that the server answered with another address.
 export fn Crawl.redirect(edit self, fetch_id: Int, target: Str) fails Problem {
   id = @in_flight_id(fetch_id)
-  @count_fetch(id)
-  if @trails[id].nesting > 0 { @follow_embedded(id, target) } else { @follow_link(id, target) }
+  @ledger.finish(id, none)
+  site = @trails[id].site else {
+    @follow_embedded(id, target)
+    return
+  }
+
+  // A redirect to a page that will have its turn isn't dull, since that page is yet to be judged.
+  // Otherwise a site that sends every link on to https would be set aside.
+  redirects = @trails[id].redirects + 1
+  next = @follow_link(id, target, redirects)
+  if next is some(page) and @standing(page).0 is :pending and redirects <= @settings.max_nesting {
+    @sites.value_at(site).count_redirect(id)
+  } else {
+    @sites.value_at(site).count_fetch(id)
+  }
 }
 
 // Reports a fetch that failed, or that the crawler wouldn't make. It isn't handed out again.
@@ -179,11 +196,6 @@ export fn Crawl.give_up(edit self, fetch_id: Int, why: Str) fails Problem {
 fn Crawl.in_flight_id(self, fetch_id: Int) -> Id fails Problem {
   if @ledger.states.get(fetch_id) is not :in_flight { fail :not_in_flight(fetch_id) }
   fetch_id
-}
-
-fn Crawl.count_fetch(edit self, id: Id) {
-  @ledger.finish(id, none)
-  if @trails[id].site is some(site) { @sites.value_at(site).count_fetch(id) }
 }
 
 // New material counts for its own page, and for the page that led to it. That keeps an index or a
@@ -228,19 +240,18 @@ fn Crawl.credit(edit self, page: Id) {
   @site_turns.join(site)
 }
 
-fn Crawl.follow_link(edit self, found_on: Id, link: Str) {
-  target = @resolve(found_on, link) else return
-  if @ledger.find(target.text) is not none { return }
+// Records a link, and returns its id if it's a web address.
+fn Crawl.follow_link(edit self, found_on: Id, link: Str, redirects: Size) -> Id? {
+  target = try @resolve(found_on, link)
+  if @ledger.find(target.text) is some(known) { return known }
 
-  site = @sites.position(target.site) else {
-    _ = @discover(target.text, :other_site, Trail { found_on })
-    return
-  }
-
-  id = @discover(target.text, none, Trail { found_on, site })
+  site =
+    @sites.position(target.site) else return @discover(target.text, :other_site, Trail { found_on })
+  id = @discover(target.text, none, Trail { found_on, redirects, site })
   @sites.value_at(site).admit(id, address.request_of(target.text))
   @sites.value_at(site).queue(id)
   @site_turns.join(site)
+  id
 }
 
 // A page needs its files wherever they're served from, so the site doesn't matter here.

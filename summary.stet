@@ -21,7 +21,7 @@ pub data GroupYield {
   fetched: Int,
   // How many of those had new material, or led to some.
   productive: Int,
-  // How many have been fetched since the group last yielded anything.
+  // How many dull ones have been fetched since the group last yielded anything.
   dull_streak: Int,
   is_set_aside: Bool,
 }

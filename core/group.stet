@@ -11,7 +11,7 @@ pub type Group {
   pub readonly fetched: Int = 0,
   // How many of the fetched pages had new material, or led to some.
   pub readonly productive: Int = 0,
-  // How many pages have been fetched since the group last yielded anything.
+  // How many dull pages have been fetched since the group last yielded anything.
   pub readonly dull_streak: Int = 0,
   failure_streak: Int = 0,
   // How often it has been sampled since it was last set aside.
@@ -48,6 +48,12 @@ pub fn Group.count_sample(edit self) { @samples += 1 }
 pub fn Group.count_fetch(edit self) {
   @fetched += 1
   @dull_streak += 1
+  @failure_streak = 0
+}
+
+// Counts a fetch that only passed the crawl on to another page.
+pub fn Group.count_redirect(edit self) {
+  @fetched += 1
   @failure_streak = 0
 }
 

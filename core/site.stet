@@ -176,6 +176,8 @@ pub fn Site.absorb(edit self, fingerprint: [Block]) -> Bool {
 
 pub fn Site.count_fetch(edit self, id: Id) { @groups.value_at(@members[id]).count_fetch() }
 
+pub fn Site.count_redirect(edit self, id: Id) { @groups.value_at(@members[id]).count_redirect() }
+
 pub fn Site.count_failure(edit self, id: Id) { @groups.value_at(@members[id]).count_failure() }
 
 // Counts a page as productive, which brings its group back if it was set aside.

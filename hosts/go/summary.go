@@ -23,7 +23,7 @@ type GroupYield struct {
 	Fetched int64
 	// Productive is how many of those had new material, or led to some.
 	Productive int64
-	// DullStreak is how many have been fetched since the group last yielded anything.
+	// DullStreak is how many dull ones have been fetched since the group last yielded anything.
 	DullStreak int64
 	IsSetAside bool
 }
