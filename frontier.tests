@@ -93,6 +93,9 @@ test "a fetch can only be reported once, and only after it's handed out" {
   expect crawl.discovered() == 1
 }
 
+expect "{Problem.bad_seed("a.test")}" == "the seed a.test isn't a whole http or https address"
+expect "{Problem.not_in_flight(7)}" == "fetch 7 wasn't handed out, or was already reported"
+
 test "a seed has to be a whole address, and counts once" {
   expect Crawl.new(["a.test"], Settings { allowance: 1 }) fails :bad_seed("a.test")
   expect Crawl.new([home, "http://A.test"], Settings { allowance: 1 }).discovered() == 1

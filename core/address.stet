@@ -82,6 +82,8 @@ fn normalize(absolute: Str) -> Address? {
 
 // Takes apart the text of an Address.
 pub fn request_of(text: Str) -> Request {
+  require text.cut_text("://").1 is some(rest) and rest.has('/')
+
   after_scheme = text.cut_text("://").1 else panic("an address has a scheme")
   (path, query) = after_scheme[after_scheme.find_or_end('/')..].cut('?')
   name_start = (path.find_last('/') else panic("an address has a path")) + 1
