@@ -107,6 +107,8 @@ pub type Crawl {
   sites: Map<Text, Site> = Map(),
   site_turns: Turns = Turns.new(),
 }
+  claim @ledger.allowance == @settings.allowance
+  claim every pub method { @ledger.follows(old @ledger) }
 
 // Starts a crawl of the sites that the seeds are on.
 export fn Crawl.new(seeds: [Text], settings: Settings) -> Crawl fails Problem {
@@ -130,6 +132,20 @@ fn Crawl.add_seed(edit self, seed: Address) {
 // Hands out the next fetch, or none if there's nothing to fetch now. The crawl is over when it
 // returns none and every fetch has been reported.
 export fn Crawl.next(edit self) -> Fetch? {
+  // No page goes out while a file is waiting, and a waiting file is only refused by the allowance.
+  spec had_file = (old @ledger).states.any(state => state is :waiting_file(_))
+  claim (result is some(fetch) and fetch.purpose == :file)
+    == (had_file and not (old @ledger).is_spent())
+  claim if had_file and result is some(fetch) { (old @ledger).states[fetch.id] is :waiting_file(_) }
+
+  // Each fetch is of an address that was never handed out, and is paid for from the allowance.
+  claim if result is some(fetch) {
+    not (old @ledger).states[fetch.id].was_handed_out()
+      and @ledger.states[fetch.id] is :in_flight
+      and fetch.address == @ledger.address(fetch.id)
+      and @ledger.spent == (old @ledger).spent + 1 <= @settings.allowance
+  }
+
   if @ledger.is_spent() { return none }
   if @ledger.has_waiting_file() {
     id = @ledger.hand_out_file()

@@ -59,8 +59,8 @@ fn Crawl.standing(self, id: Id) -> (Status, Reason?) {
     :failed(_) => (:skipped, :fetch_failed)
     :refused(refusal) => (:skipped, reason_for(refusal))
     :waiting_page if @why_set_aside(id) is some(reason) => (:skipped, reason)
-    :waiting_page | :waiting_file if @ledger.is_spent() => (:skipped, :allowance_spent)
-    :waiting_page | :waiting_file => (:pending, none)
+    :waiting_page | :waiting_file(_) if @ledger.is_spent() => (:skipped, :allowance_spent)
+    :waiting_page | :waiting_file(_) => (:pending, none)
   }
 }
 

@@ -17,10 +17,15 @@ pub type Group {
   // How often it has been sampled since it was last set aside.
   pub readonly samples: Int = 0,
 }
+  claim 0 <= @dull_streak <= @fetched
 
 pub fn Group.new(min_sample: SampleSize) -> Group { Group { min_sample } }
 
-pub fn Group.is_set_aside(self) -> Bool { @dull_streak >= @min_sample }
+pub fn Group.is_set_aside(self) -> Bool {
+  claim if result { @fetched >= @min_sample }
+
+  @dull_streak >= @min_sample
+}
 
 // What a fetch costs in turns. On average it's the number of fetches for each productive one.
 pub fn Group.cost(self) -> Int { 1 + @dull_streak + @failure_streak }

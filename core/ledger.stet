@@ -7,9 +7,19 @@ pub type Id = Size
 // Why an address was turned away when it was discovered.
 pub type Refusal = other_site | not_web | malformed | nested_too_deeply
 
-pub type State = waiting_page | waiting_file | in_flight | fetched | failed(Text) | refused(Refusal)
+// A waiting file has its position in the line of files.
+pub type State =
+  | waiting_page
+  | waiting_file(Size)
+  | in_flight
+  | fetched
+  | failed(Text)
+  | refused(Refusal)
 
 pub fn State.was_handed_out(self) -> Bool { self is :in_flight | :fetched | :failed(_) }
+
+// Whether a page that embeds this address can count on its going out before any other page.
+pub fn State.is_provided_for(self) -> Bool { self is :waiting_file(_) or @was_handed_out() }
 
 pub type Ledger {
   addresses: Set<Text> = Set(),
@@ -19,6 +29,32 @@ pub type Ledger {
   next_file: Size = 0,
   pub readonly allowance: Size,
   pub readonly spent: Size = 0,
+}
+  claim @addresses.size == @states.size
+
+  // The allowance covers every address that was ever handed out.
+  claim @spent == @states.count(state => state.was_handed_out()) and @spent <= @allowance
+
+  // The line has exactly the files that are waiting.
+  claim @next_file <= @files.size
+  claim every at in @next_file..@files.size {
+    @files[at] < @states.size and @states[@files[at]] == :waiting_file(at)
+  }
+  claim every id, state in @states {
+    if state is :waiting_file(at) { @next_file <= at < @files.size and @files[at] == id }
+  }
+
+  claim every method { @follows(old self) }
+
+// No address is forgotten, none that was handed out can wait again, and no file loses its place.
+pub spec fn Ledger.follows(self, earlier: Ledger) -> Bool {
+  @allowance == earlier.allowance
+    and @states.size >= earlier.states.size
+    and every id, state in earlier.states {
+      @address(id) == earlier.address(id)
+        and (not state.was_handed_out() or @states[id].was_handed_out())
+        and (not state.is_provided_for() or @states[id].is_provided_for())
+    }
 }
 
 pub fn Ledger.new(allowance: Size) -> Ledger { Ledger { allowance } }
@@ -43,9 +79,9 @@ pub fn Ledger.add(edit self, address: Str, refusal: Refusal?) -> Id {
 // Puts an address ahead of all pages, whatever was decided about it as a link. Returns false if
 // it's already there, or has been handed out.
 pub fn Ledger.queue_file(edit self, id: Id) -> Bool {
-  if @states[id] is :waiting_file or @states[id].was_handed_out() { return false }
+  if @states[id].is_provided_for() { return false }
 
-  @states[id] = :waiting_file
+  @states[id] = :waiting_file(@files.size)
   @files.push(id)
   true
 }
