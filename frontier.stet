@@ -5,7 +5,7 @@ pub module
 
 part records, summary
 
-import ./core/address { Address }
+import ./core/address { Address, Link }
 import ./core/ledger { Id, Ledger, Refusal }
 import ./core/material
 import ./core/site { Policy, Site }
@@ -108,6 +108,7 @@ pub type Crawl {
   site_turns: Turns = Turns.new(),
 }
   claim @ledger.allowance == @settings.allowance
+  claim every _, home in @sites { home.policy.min_sample == @settings.min_sample }
   claim every pub method { @ledger.follows(old @ledger) }
 
 // Starts a crawl of the sites that the seeds are on.
@@ -135,7 +136,7 @@ export fn Crawl.next(edit self) -> Fetch? {
   // No page goes out while a file is waiting, and a waiting file is only refused by the allowance.
   spec had_file = (old @ledger).states.any(state => state is :waiting_file(_))
   claim (result is some(fetch) and fetch.purpose == :file)
-    == (had_file and not (old @ledger).is_spent())
+    == (had_file and (old @ledger).spent < @settings.allowance)
   claim if had_file and result is some(fetch) { (old @ledger).states[fetch.id] is :waiting_file(_) }
 
   // Each fetch is of an address that was never handed out, and is paid for from the allowance.
@@ -174,28 +175,92 @@ fn Crawl.choose_page(edit self) -> (Id, Purpose)? {
 
 // Reports a page or a file that was fetched and kept.
 export fn Crawl.accept(edit self, fetch_id: Int, content: Content) fails Problem {
+  claim succeeds == ((old @ledger).states.get(fetch_id) is :in_flight)
+  claim if succeeds { @ledger.states[fetch_id] is :fetched }
+
+  // Whatever it names is recorded, and a page's files are all in line or already handed out.
+  claim if succeeds {
+    (old self).resolve_all(fetch_id, content.links).all(link => @ledger.has(link.text()))
+  }
+
+  claim if succeeds {
+    every file in (old self).resolve_all(fetch_id, content.embedded) {
+      @ledger.has(file.text())
+        and (file is not :web(_)
+          or (old @trails)[fetch_id].nesting > 0
+          or @ledger.provides_for(file.text()))
+    }
+  }
+
   id = @in_flight_id(fetch_id)
+  files = @resolve_all(id, content.embedded)
+  links = @resolve_all(id, content.links)
   @ledger.finish(id, none)
   if @trails[id].site is some(site) { @sites.value_at(site).count_fetch(id) }
   @weigh(id, content)
-  for link in content.embedded { @follow_embedded(id, link) }
-  for link in content.links { _ = @follow_link(id, link, 0) }
+  @follow_files(id, files)
+  @follow_links(id, links)
+}
+
+fn Crawl.resolve_all(self, found_on: Int, links: [Text]) -> List<Link> {
+  claim result.size == links.size
+  claim every at, link in links {
+    result[at] == address.resolve(@ledger.address(found_on), link)
+  }
+
+  links.map(link => address.resolve(@ledger.address(found_on), link))
+}
+
+fn Crawl.follow_files(edit self, found_on: Id, files: [Link]) {
+  claim @ledger.follows(old @ledger)
+  claim every file in files { @ledger.has(file.text()) }
+  claim if (old @trails)[found_on].nesting == 0 {
+    every file in files { file is not :web(_) or @ledger.provides_for(file.text()) }
+  }
+
+  nesting = @trails[found_on].nesting + 1
+  for at, file in files {
+    invariant @ledger.follows(old @ledger)
+    invariant every done in files[..at] { @ledger.has(done.text()) }
+    invariant every done in files[..at] {
+      done is not :web(_) or nesting > 1 or @ledger.provides_for(done.text())
+    }
+
+    @follow_file(file, Trail { found_on, nesting })
+  }
+}
+
+fn Crawl.follow_links(edit self, found_on: Id, links: [Link]) {
+  claim @ledger.follows(old @ledger)
+  claim every link in links { @ledger.has(link.text()) }
+
+  for at, link in links {
+    invariant @ledger.follows(old @ledger)
+    invariant every done in links[..at] { @ledger.has(done.text()) }
+
+    _ = @follow_link(link, Trail { found_on })
+  }
 }
 
 // Reports that the server answered with another address.
 export fn Crawl.redirect(edit self, fetch_id: Int, target: Str) fails Problem {
+  claim if succeeds {
+    @ledger.has(address.resolve((old @ledger).address(fetch_id), target).text())
+  }
+
   id = @in_flight_id(fetch_id)
+  link = address.resolve(@ledger.address(id), target)
   @ledger.finish(id, none)
   site = @trails[id].site else {
-    @follow_embedded(id, target)
+    @follow_file(link, Trail { found_on: id, nesting: @trails[id].nesting + 1 })
     return
   }
 
   // A redirect to a page that will have its turn isn't dull, since that page is yet to be judged.
   // Otherwise a site that sends every link on to https would be set aside.
   redirects = @trails[id].redirects + 1
-  next = @follow_link(id, target, redirects)
-  if next is some(page) and @standing(page).0 is :pending and redirects <= @settings.max_nesting {
+  next = @follow_link(link, Trail { found_on: id, redirects })
+  if @standing(next).0 is :pending and redirects <= @settings.max_nesting {
     @sites.value_at(site).count_redirect(id)
   } else {
     @sites.value_at(site).count_fetch(id)
@@ -256,14 +321,15 @@ fn Crawl.credit(edit self, page: Id) {
   @site_turns.join(site)
 }
 
-// Records a link, and returns its id if it's a web address.
-fn Crawl.follow_link(edit self, found_on: Id, link: Str, redirects: Size) -> Id? {
-  target = try @resolve(found_on, link)
-  if @ledger.find(target.text) is some(known) { return known }
+// Records a link, queues it if it's a new page of one of the crawl's sites, and returns its id.
+fn Crawl.follow_link(edit self, link: Link, trail: Trail) -> Id {
+  claim @ledger.follows(old @ledger) and @ledger.has(link.text())
 
-  site =
-    @sites.position(target.site) else return @discover(target.text, :other_site, Trail { found_on })
-  id = @discover(target.text, none, Trail { found_on, redirects, site })
+  if @ledger.find(link.text()) is some(known) { return known }
+
+  :web(target) = link else return @discover(link.text(), refusal_of(link), trail)
+  site = @sites.position(target.site) else return @discover(target.text, :other_site, trail)
+  id = @discover(target.text, none, Trail { ..trail, site })
   @sites.value_at(site).admit(id, address.request_of(target.text))
   @sites.value_at(site).queue(id)
   @site_turns.join(site)
@@ -271,32 +337,26 @@ fn Crawl.follow_link(edit self, found_on: Id, link: Str, redirects: Size) -> Id?
 }
 
 // A page needs its files wherever they're served from, so the site doesn't matter here.
-fn Crawl.follow_embedded(edit self, found_on: Id, link: Str) {
-  target = @resolve(found_on, link) else return
-  trail = Trail { found_on, nesting: @trails[found_on].nesting + 1 }
-  if @trails[found_on].nesting > @settings.max_nesting {
-    _ = @discover(target.text, :nested_too_deeply, trail)
-    return
-  }
+fn Crawl.follow_file(edit self, file: Link, trail: Trail) {
+  claim @ledger.follows(old @ledger) and @ledger.has(file.text())
+  claim if file is :web(_) and trail.nesting <= 1 { @ledger.provides_for(file.text()) }
 
-  id = @discover(target.text, none, trail)
-  if @ledger.queue_file(id) { @trails[id] = trail }
+  is_too_deep = trail.nesting - 1 > @settings.max_nesting
+  refusal = refusal_of(file) else if is_too_deep { :nested_too_deeply } else { none }
+  id = @discover(file.text(), refusal, trail)
+  if refusal is none and @ledger.queue_file(id) { @trails[id] = trail }
 }
 
-// Returns the address that a link leads to. If there's none, it records the link as it was written.
-fn Crawl.resolve(edit self, found_on: Id, link: Str) -> Address? {
-  refusal: Refusal = match address.resolve(@ledger.address(found_on), link) {
-    :web(target) => return target
-    :not_web => :not_web
-    :malformed => :malformed
-  }
-
-  _ = @discover(link, refusal, Trail { found_on })
-  none
+table refusal_of(link: Link) -> Refusal? {
+  :web(_)       => none
+  :not_web(_)   => :not_web
+  :malformed(_) => :malformed
 }
 
 // Records an address if it's new, and returns its id.
 fn Crawl.discover(edit self, text: Str, refusal: Refusal?, trail: Trail) -> Id {
+  claim @ledger.follows(old @ledger) and @ledger.find(text) == result
+
   if @ledger.find(text) is some(known) { return known }
 
   @trails.push(trail)

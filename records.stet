@@ -34,6 +34,22 @@ export fn Crawl.discovered(self) -> Size { @ledger.states.size }
 
 // Returns the record of the address that was discovered `index`th, counting from 0.
 export fn Crawl.record(self, index: Int) -> Record? {
+  claim (result is not none) == (0 <= index < @ledger.states.size)
+  claim if result is some(record) {
+    state = @ledger.states[index]
+    record.address == @ledger.address(index)
+      and (record.status == :fetched) == (state is :fetched)
+      and (record.status == :in_flight) == (state is :in_flight)
+      and (record.status == :skipped) == (record.reason is not none)
+      and (record.reason != :allowance_spent or @ledger.spent == @settings.allowance)
+  }
+
+  // Nothing is left out for its group's sake until the group has had its sample.
+  claim if result is some(record) and record.reason is :set_aside | :repeat {
+    @trails[index].site is some(site)
+      and @sites.value_at(site).group_of(index).fetched >= @settings.min_sample
+  }
+
   if not 0 <= index < @discovered() { return none }
 
   (status, reason) = @standing(index)

@@ -19,19 +19,28 @@ pub data Request {
 
 pub data Parameter { name: Text, value: Text }
 
-pub type Link = web(Address) | not_web | malformed
+// A link that doesn't lead to a web address is kept as it was written.
+pub type Link = web(Address) | not_web(Text) | malformed(Text)
+
+pub fn Link.text(self) -> Str {
+  match self {
+    :web(address) => address.text
+    :not_web(written) | :malformed(written) => written
+  }
+}
 
 // Reads a link that was found at the address `base`.
 pub fn resolve(base: Str, link: Str) -> Link {
   cleaned = as_browsers_read(link)
   scheme = scheme_of(cleaned)
-  if scheme is some(name) and usual_port(name) is none { return :not_web }
+  if scheme is some(name) and usual_port(name) is none { return :not_web(link) }
 
   // A browser reads "12:30.html" as a file's name, but RFC 3986 needs "./" before it.
   needs_dot = scheme is none and cleaned.cut('?').0.cut('/').0.has(':')
-  repaired = url.repair(if needs_dot { "./{cleaned}" } else { cleaned }) else return :malformed
-  absolute = url.resolve(base, repaired) else return :malformed
-  :web(normalize(absolute) else return :malformed)
+  repaired =
+    url.repair(if needs_dot { "./{cleaned}" } else { cleaned }) else return :malformed(link)
+  absolute = url.resolve(base, repaired) else return :malformed(link)
+  :web(normalize(absolute) else return :malformed(link))
 }
 
 // Reads an address that has to be whole, such as a seed.

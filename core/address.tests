@@ -1,8 +1,8 @@
 fn resolved(link: Str) -> Text {
   match resolve("https://a.test/news/today?page=2", link) {
     :web(address) => address.text
-    :not_web => "not web"
-    :malformed => "malformed"
+    :not_web(_) => "not web"
+    :malformed(_) => "malformed"
   }
 }
 

@@ -53,6 +53,7 @@ pub spec fn Ledger.follows(self, earlier: Ledger) -> Bool {
     and every id, state in earlier.states {
       @address(id) == earlier.address(id)
         and (not state.was_handed_out() or @states[id].was_handed_out())
+        and (state is not :fetched or @states[id] is :fetched)
         and (not state.is_provided_for() or @states[id].is_provided_for())
     }
 }
@@ -62,6 +63,12 @@ pub fn Ledger.new(allowance: Size) -> Ledger { Ledger { allowance } }
 pub fn Ledger.find(self, address: Str) -> Id? { @addresses.position(address) }
 
 pub fn Ledger.address(self, id: Id) -> Str { @addresses.key_at(id) }
+
+pub spec fn Ledger.has(self, address: Str) -> Bool { @addresses.has(address) }
+
+pub spec fn Ledger.provides_for(self, address: Str) -> Bool {
+  @find(address) is some(id) and @states[id] is not :waiting_page | :refused(_)
+}
 
 pub fn Ledger.is_spent(self) -> Bool { @spent >= @allowance }
 

@@ -26,7 +26,7 @@ pub data Policy {
 }
 
 pub type Site {
-  policy: Policy,
+  pub readonly policy: Policy,
   shapes: Shapes,
   // By shape.
   pub readonly groups: Map<Text, Group> = Map(),
@@ -38,6 +38,7 @@ pub type Site {
   // The seed is fixed, so that the same reports always lead to the same crawl.
   rng: Rng = random.new(1),
 }
+  claim every _, group in @groups { group.min_sample == @policy.min_sample }
 
 // A page to fetch, and what it costs the site in turns.
 pub data Choice { id: Id, cost: Int, is_sample: Bool }
