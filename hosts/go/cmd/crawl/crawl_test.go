@@ -37,7 +37,7 @@ func crawlDemo(t *testing.T, allowance int64, workers int) (*frontier.Crawl, []*
 }
 
 func TestTheDemoSiteIsPreservedWithAllowanceToSpare(t *testing.T) {
-	for _, workers := range []int{1, 8} {
+	for _, workers := range []int{1, 8, 64} {
 		t.Run(fmt.Sprint(workers, " workers"), func(t *testing.T) {
 			crawl, requests := crawlDemo(t, 5000, workers)
 			served := map[string]bool{}
