@@ -12,3 +12,19 @@
 4. The crawl never goes over its allowance, and no address is handed out twice.
 5. The crawl doesn't end while an address is pending.
 6. An endless part of a site can't keep the rest from being fetched.
+
+## Other rules
+- A site is a seed's host and port, with or without `www.`, over http or https. Pages of other hosts are skipped, even subdomains and a host that a seed redirects to.
+- Embedded files are fetched from any host, and go ahead of every site's pages. Seeds come next, and are never set aside.
+- An address that was waiting or skipped as a link is fetched as a file if a page embeds it, unless its fetch already failed.
+- Addresses that differ only in a fragment, the case of the scheme or host, a usual port, dot segments or needless escapes in the path are the same. A query is kept in the order that it was written.
+- A host that isn't ASCII is malformed, so the crawler has to convert it. Bytes in a link that aren't UTF-8 are percent-encoded.
+- A shape keeps the words of its folders and the names of its parameters. A number or a date is `{n}`, and an id or a page's own name is `*`. A top folder has room for a quarter of MaxShapes, and a folder inside that, or one page's parameters, for a sixteenth.
+- A page yields new material if it has enough itself, if one of its files does, or if a page that was first found on it does. It counts once, and brings its group back if that was set aside.
+- Sites take turns, and so do a site's groups. A group that has had n dull or failed fetches in a row gets one turn for every n + 1 of a group that has had none.
+- A failed fetch is listed as skipped, isn't handed out again, and is no part of a group's sample.
+- A redirect is dull unless its target is pending. It's also dull once more than MaxNesting have come in a row.
+- Parameters are learned for each path's shape, from pages whose fingerprints and embedded files match exactly. One isn't ignored if that would confuse pages already seen to differ, and it counts again once over a tenth of the comparisons go against it.
+- An address that differs from a fetched one only in ignored parameters moves to a group of repeats, such as `/forum?{repeats}`, which gets a minimum sample like any other. An address with no parameters is never a repeat.
+- Skipped isn't always final: a set-aside address may yet be sampled, or be pending again.
+- The same calls in the same order give the same crawl.
