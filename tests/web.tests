@@ -1,6 +1,6 @@
 // Helps tests to make up sites, and to crawl them.
 
-import frontier { Block, Content, Crawl, Fetch, Settings }
+import frontier { Block, Content, Crawl, Fetch, Record, Settings }
 import xxh
 
 pub const home = "http://a.test/"
@@ -10,7 +10,7 @@ pub fn quick(allowance: Size = 1000) -> Settings {
   Settings { allowance, min_sample: 5, sample_every: 1_000_000, closing_samples: 0 }
 }
 
-fn block(text: Str, size: u64) -> Block { Block { hash: xxh.xxh64(text), size } }
+pub fn block(text: Str, size: u64) -> Block { Block { hash: xxh.xxh64(text), size } }
 
 // A page with a menu, a heading and a few hundred words about `subject`.
 pub fn article(subject: Str, links: [Text] = []) -> Content {
@@ -37,7 +37,7 @@ pub fn number_after(path: Str, start: Str) -> Int? { (try path.strip_prefix(star
 pub fn run(edit crawl: Crawl, serve: fn(Str) -> Content) -> List<Fetch> {
   var fetches = List<Fetch>()
   while crawl.next() is some(fetch) {
-    crawl.accept(fetch.id, serve(fetch.address.trim_prefix("http://a.test")))
+    crawl.accept(fetch.id, serve(fetch.address.trim_prefix("http://a.test").trim_prefix("https://a.test")))
     fetches.push(fetch)
   }
 
@@ -46,4 +46,27 @@ pub fn run(edit crawl: Crawl, serve: fn(Str) -> Content) -> List<Fetch> {
 
 pub fn count_of(fetches: [Fetch], part: Str) -> Int {
   fetches.count(fetch => fetch.address.contains(part))
+}
+
+pub const front = "https://a.test/"
+
+// A page with the menu and 2,000 bytes of its own.
+pub fn good(subject: Str, links: [Text] = []) -> Content {
+  Content { links: copy links, fingerprint: [block("menu", 900), block(subject, 2000)] }
+}
+
+// Serves "/news/1" to "/news/500", each of which links the next.
+pub fn news(path: Str) -> Content? {
+  n = try number_after(path, "/news/")
+  good(path, if n < 500 { ["/news/{n + 1}"] } else { [] })
+}
+
+// Returns the path and query of a whole address.
+pub fn path_of(address: Str) -> Str {
+  rest = address.cut_text("://").1 else panic("the address isn't whole")
+  rest[rest.find_or_end('/')..]
+}
+
+pub fn records_of(crawl: Crawl) -> List<Record> {
+  List.filled_by(crawl.discovered(), index => crawl.record(index) else panic("it was discovered"))
 }
