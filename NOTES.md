@@ -4,19 +4,24 @@
 - **What is a content fingerprint?** One hash of a whole page can't expose a calendar, since each empty month has its own heading. So a fingerprint is a list of blocks, each with a hash and a size. A crawler that only has one digest sends one block, and then only exact copies count as old.
 - **What is an accepted page?** Any that the crawler reports as fetched, even if it has nothing new. It's in the archive, so it needs its pictures and styles.
 - **Does the allowance cover pictures and styles?** Here it does, and it's one number for the whole crawl. So the last pages of a crawl that runs out may lack some files, which are listed as skipped.
+- **Is a style's long run of dull files real?** It can't be told from a list of missing ones. A file with new material gets ten times the usual sample for what it embeds, so a font that comes after 200 dull files in a row is left out.
 
 ## Rules that must always hold
-1. An accepted page's pictures and styles are handed out ahead of further pages from that site.
+1. An accepted page's own pictures and styles are handed out ahead of further pages from that site.
 2. No group is set aside before its minimum sample has been fetched.
 3. Every discovered address is fetched, pending or skipped with a recorded reason.
 4. The crawl never goes over its allowance, and no address is handed out twice.
 5. The crawl doesn't end while an address is pending.
-6. An endless part of a site can't keep the rest from being fetched.
+6. An endless part of a site, whether pages or files, can't keep the rest of the crawl from being fetched.
 
 ## Other rules
 - A site is a seed's host and port, with or without `www.`, over http or https. Pages of other hosts are skipped, even subdomains and a host that a seed redirects to.
 - Embedded files are fetched from any host, and go ahead of every site's pages. Seeds come next, and are never set aside.
 - An address that was waiting or skipped as a link is fetched as a file if a page embeds it, unless its fetch already failed.
+- A page's own files, and whatever they redirect to within MaxNesting, are never left out for being dull. Nor is a file that a page links to.
+- A family of files is kept for each site. What a dull file embeds stays in that file's own family, unless that's the family of a file with new material.
+- A family that's set aside isn't sampled. It comes back if one of its files that was in flight has new material, and a file that's left out is fetched if a family that's still going embeds it.
+- A file's redirect is dull unless its target is pending. A file that fails is no part of its family's sample.
 - Addresses that differ only in a fragment, the case of the scheme or host, a usual port, dot segments or needless escapes in the path are the same. A query is kept in the order that it was written.
 - A host that isn't ASCII is malformed, so the crawler has to convert it. Bytes in a link that aren't UTF-8 are percent-encoded.
 - A shape keeps the words of its folders and the names of its parameters. A number or a date is `{n}`, and an id or a page's own name is `*`. A top folder has room for a quarter of MaxShapes, and a folder inside that, or one page's parameters, for a sixteenth.

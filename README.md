@@ -91,16 +91,22 @@ A crawl is kept in memory, and isn't saved. One of 500 made-up sites, with 1.2 m
 
 A trap that makes up new text for every page looks like new material. It's never set aside, though its groups only get their share of the fetches.
 
+## Files that embed files
+A page's own files always go first. Those that only other files embed, such as a style's fonts, go ahead of pages too, but they're judged in families. A family is what one list of embedded addresses leads to, so all the copies of a "not found" page share one.
+
+- A family is set aside once MinSample of its files in a row have had nothing new, or ten times as many if the file that embeds them had new material. The rest are skipped as `dull_files`.
+- If every file of a chain looks new, one limit stops it: **on each site, 100 files that are three or more steps from their page may lead on to further files.** A page's own style is one step, a style that it imports is two, and a redirect is a step too. After those 100, such a file ends its family, and the rest of that and whatever it embeds are skipped as `endless_files`. Fonts and pictures embed nothing, so any number of them are fetched.
+
 ## What's proved
 For every call that returns:
-- When a page is accepted, each web address that it embeds is put in line, unless it was already handed out. No page is handed out while a file is in line.
+- When a page is accepted, each web address that it embeds is put in line, unless it was already handed out, and is never withdrawn. No page is handed out while a file is in line.
 - No address is reported as set aside, or as a repeat, until its group's count of fetches has reached the minimum sample. That the right fetches are counted is only tested.
 - Every link, embedded file and redirect that's reported gets a record, and no record is dropped. A record has a reason exactly when it's skipped. That it's the right reason, and that a link is resolved to the right address, are only tested.
 - No address is handed out twice, and no more are handed out than the allowance.
 
 ## What's only tested
 - That the crawl doesn't end while an address is pending. This and the rules above are audited on crawls of a web that answers at random.
-- Shapes, the measuring of new material, each group's share of the fetches, sampling, the learning of parameters and the explanation.
+- Shapes, families of files, the measuring of new material, each group's share of the fetches, sampling, the learning of parameters and the explanation.
 - The Go package and the crawler.
 
 Indexes and arithmetic are checked at run time. If a bug fails such a check, the call returns `ErrStopped` and that crawl is lost, but the process goes on.
@@ -109,6 +115,6 @@ Indexes and arithmetic are checked at run time. If a bug fails such a check, the
 | Path | What's there |
 |-|-|
 | frontier.stet, records.stet, summary.stet | The library's calls |
-| core/ | Addresses, shapes, groups, turns, parameters and the ledger of addresses |
+| core/ | Addresses, shapes, groups, families, turns, parameters and the ledger of addresses |
 | tests/ | Whole crawls of made-up sites |
 | hosts/go/ | The Go package, and the crawler in cmd/crawl |

@@ -6,6 +6,7 @@ pub module
 part records, summary
 
 import ./core/address { Address, Link }
+import ./core/families { Families, FamilyId, Source }
 import ./core/ledger { Id, Ledger, Refusal }
 import ./core/material
 import ./core/site { Policy, Site }
@@ -93,6 +94,8 @@ type Trail {
   redirects: Size = 0,
   // Only a page of one of the crawl's sites has this.
   site: SiteId? = none,
+  // Only a file that another file embeds has this. It's passed on by a redirect.
+  family: FamilyId? = none,
   was_credited: Bool = false,
 }
 
@@ -106,6 +109,7 @@ pub type Crawl {
   // By name, as in "a.test".
   sites: Map<Text, Site> = Map(),
   site_turns: Turns = Turns.new(),
+  families: Families,
 }
   claim @ledger.allowance == @settings.allowance
   claim every _, home in @sites { home.policy.min_sample == @settings.min_sample }
@@ -113,7 +117,12 @@ pub type Crawl {
 
 // Starts a crawl of the sites that the seeds are on.
 export fn Crawl.new(seeds: [Text], settings: Settings) -> Crawl fails Problem {
-  var crawl = Crawl { settings, ledger: Ledger.new(settings.allowance) }
+  var crawl = Crawl {
+    settings,
+    ledger: Ledger.new(settings.allowance),
+    families: Families.new(settings.min_sample),
+  }
+
   for text in seeds {
     crawl.add_seed(address.parse(text) else fail Problem.bad_seed(text))
   }
@@ -197,8 +206,9 @@ export fn Crawl.accept(edit self, fetch_id: Int, content: Content) fails Problem
   links = @resolve_all(id, content.links)
   @ledger.finish(id, none)
   if @trails[id].site is some(site) { @sites.value_at(site).count_fetch(id) }
-  @weigh(id, content)
-  @follow_files(id, files)
+  is_new = @weigh(id, content)
+  family = if @trails[id].nesting > 0 { @weigh_file(id, content, files, is_new) } else { none }
+  @follow_files(id, files, family)
   @follow_links(id, links)
 }
 
@@ -211,10 +221,10 @@ fn Crawl.resolve_all(self, found_on: Int, links: [Text]) -> List<Link> {
   links.map(link => address.resolve(@ledger.address(found_on), link))
 }
 
-fn Crawl.follow_files(edit self, found_on: Id, files: [Link]) {
+fn Crawl.follow_files(edit self, found_on: Id, files: [Link], family: FamilyId?) {
   claim @ledger.follows(old @ledger)
   claim every file in files { @ledger.has(file.text()) }
-  claim if (old @trails)[found_on].nesting == 0 {
+  claim if (old @trails)[found_on].nesting == 0 and family is none {
     every file in files { file is not :web(_) or @ledger.provides_for(file.text()) }
   }
 
@@ -223,10 +233,10 @@ fn Crawl.follow_files(edit self, found_on: Id, files: [Link]) {
     invariant @ledger.follows(old @ledger)
     invariant every done in files[..at] { @ledger.has(done.text()) }
     invariant every done in files[..at] {
-      done is not :web(_) or nesting > 1 or @ledger.provides_for(done.text())
+      done is not :web(_) or nesting > 1 or family is not none or @ledger.provides_for(done.text())
     }
 
-    @follow_file(file, Trail { found_on, nesting })
+    _ = @follow_file(file, Trail { found_on, nesting, family })
   }
 }
 
@@ -252,7 +262,7 @@ export fn Crawl.redirect(edit self, fetch_id: Int, target: Str) fails Problem {
   link = address.resolve(@ledger.address(id), target)
   @ledger.finish(id, none)
   site = @trails[id].site else {
-    @follow_file(link, Trail { found_on: id, nesting: @trails[id].nesting + 1 })
+    @redirect_file(id, link)
     return
   }
 
@@ -264,6 +274,17 @@ export fn Crawl.redirect(edit self, fetch_id: Int, target: Str) fails Problem {
     @sites.value_at(site).count_redirect(id)
   } else {
     @sites.value_at(site).count_fetch(id)
+  }
+}
+
+fn Crawl.redirect_file(edit self, id: Id, target: Link) {
+  claim @ledger.follows(old @ledger) and @ledger.has(target.text())
+
+  family = @trails[id].family
+  next = @follow_file(target, Trail { found_on: id, nesting: @trails[id].nesting + 1, family })
+  if family is some(own) and @standing(next).0 is not :pending {
+    @families.count_fetch(own, false)
+    @settle_families()
   }
 }
 
@@ -280,8 +301,8 @@ fn Crawl.in_flight_id(self, fetch_id: Int) -> Id fails Problem {
 }
 
 // New material counts for its own page, and for the page that led to it. That keeps an index or a
-// gallery going, though it has few words of its own.
-fn Crawl.weigh(edit self, id: Id, content: Content) {
+// gallery going, though it has few words of its own. Returns whether there was any.
+fn Crawl.weigh(edit self, id: Id, content: Content) -> Bool {
   page = @page_behind(id)
   edit home = @sites.value_at(@site_of(page))
   is_new = home.absorb(content.fingerprint)
@@ -290,10 +311,60 @@ fn Crawl.weigh(edit self, id: Id, content: Content) {
     home.observe(id, address.request_of(@ledger.address(id)), digest, is_new)
   }
 
-  if not is_new { return }
+  if not is_new { return false }
 
   @credit(page)
   if page == id and @trails[id].found_on is some(source) { @credit(@page_behind(source)) }
+  true
+}
+
+// Counts a file for its own family, and returns the family of the files that it embeds, if any.
+fn Crawl.weigh_file(edit self, id: Id, content: Content, files: [Link], is_new: Bool) -> FamilyId? {
+  claim @ledger.follows(old @ledger)
+
+  source = Source {
+    site: @site_of(@page_behind(id)),
+    family: @trails[id].family,
+    nesting: @trails[id].nesting,
+    is_new,
+    files_digest: material.files_digest(content.embedded),
+  }
+
+  if source.family is some(own) { @families.count_fetch(own, is_new) }
+  under = if files.is_empty() { none } else { @families.family_under(source) }
+  if under is some(family) and files.any(file => @is_further(file)) {
+    @families.count_source(source, family)
+  }
+
+  @settle_families()
+  under
+}
+
+// Returns whether following a file would add to what's fetched.
+fn Crawl.is_further(self, file: Link) -> Bool {
+  if file is not :web(_) { return false }
+
+  id = @ledger.find(file.text()) else return true
+  @ledger.states[id] is :waiting_page | :refused(_)
+}
+
+// Withdraws the files of families that have just been refused, and queues those of any that a file
+// in flight has brought back.
+fn Crawl.settle_families(edit self) {
+  claim @ledger.follows(old @ledger)
+
+  for family in @families.take_changed() {
+    for id in @families.members(family) {
+      // It may have been embedded again since it joined.
+      if @trails[id].family != family { continue }
+
+      if @families.refusal(family) is some(refusal) {
+        @ledger.withdraw_file(id, refusal)
+      } else if @ledger.states[id].depends_on_family() {
+        _ = @ledger.queue_file(id, is_firm: false)
+      }
+    }
+  }
 }
 
 // Returns the page that a file was embedded in, or a page itself.
@@ -325,7 +396,16 @@ fn Crawl.credit(edit self, page: Id) {
 fn Crawl.follow_link(edit self, link: Link, trail: Trail) -> Id {
   claim @ledger.follows(old @ledger) and @ledger.has(link.text())
 
-  if @ledger.find(link.text()) is some(known) { return known }
+  if @ledger.find(link.text()) is some(known) {
+    // What a page links to isn't lost because a file happened to embed it first.
+    if @ledger.states[known].depends_on_family()
+        and trail.found_on is some(source)
+        and @trails[source].nesting == 0 {
+      _ = @ledger.queue_file(known, is_firm: true)
+    }
+
+    return known
+  }
 
   :web(target) = link else return @discover(link.text(), refusal_of(link), trail)
   site = @sites.position(target.site) else return @discover(target.text, :other_site, trail)
@@ -336,15 +416,52 @@ fn Crawl.follow_link(edit self, link: Link, trail: Trail) -> Id {
   id
 }
 
-// A page needs its files wherever they're served from, so the site doesn't matter here.
-fn Crawl.follow_file(edit self, file: Link, trail: Trail) {
+// Records a file, queues it unless it's refused, and returns its id. A page needs its files
+// wherever they're served from, so the site doesn't matter here.
+fn Crawl.follow_file(edit self, file: Link, trail: Trail) -> Id {
   claim @ledger.follows(old @ledger) and @ledger.has(file.text())
-  claim if file is :web(_) and trail.nesting <= 1 { @ledger.provides_for(file.text()) }
+  claim if file is :web(_) and trail.nesting <= 1 and trail.family is none {
+    @ledger.provides_for(file.text())
+  }
 
   is_too_deep = trail.nesting - 1 > @settings.max_nesting
   refusal = refusal_of(file) else if is_too_deep { :nested_too_deeply } else { none }
+  if refusal is none and trail.family is some(family) {
+    return @join_family(file.text(), family, trail)
+  }
+
   id = @discover(file.text(), refusal, trail)
-  if refusal is none and @ledger.queue_file(id) { @trails[id] = trail }
+  if refusal is none and @ledger.queue_file(id, is_firm: true) { @trails[id] = trail }
+  id
+}
+
+// Follows a file that another file embeds.
+fn Crawl.join_family(edit self, text: Str, family: FamilyId, trail: Trail) -> Id {
+  claim @ledger.follows(old @ledger) and @ledger.has(text)
+
+  refusal = @families.refusal(family)
+  id = @ledger.find(text) else {
+    added = @discover(text, refusal, trail)
+    if refusal is none { _ = @ledger.queue_file(added, is_firm: false) }
+    @families.add(family, added)
+    return added
+  }
+
+  if refusal is not none { return id }
+
+  // A style's font isn't left at the mercy of an error page that happened to embed it first.
+  is_rescued = @ledger.states[id].depends_on_family()
+    and @families.is_trusted(family)
+    and @trails[id].family is some(earlier)
+    and not @families.is_trusted(earlier)
+
+  // A page that's waiting is wanted for its own sake.
+  if @ledger.queue_file(id, is_firm: @ledger.states[id] is :waiting_page) or is_rescued {
+    @trails[id] = trail
+    @families.add(family, id)
+  }
+
+  id
 }
 
 table refusal_of(link: Link) -> Refusal? {

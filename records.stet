@@ -13,6 +13,8 @@ pub table Reason    | description: Str {
   set_aside         | "its group stopped yielding new material"
   repeat            | "the same as a fetched page, but for ignored parameters"
   allowance_spent   | "the allowance ran out"
+  dull_files        | "only embedded by other files, and those like it yielded nothing new"
+  endless_files     | "only embedded by other files, in a chain that seems endless"
 }
 
 // What has become of an address.
@@ -98,4 +100,6 @@ table reason_for(refusal: Refusal) -> Reason {
   :not_web           => :not_web
   :malformed         => :malformed
   :nested_too_deeply => :nested_too_deeply
+  :dull_files        => :dull_files
+  :endless_files     => :endless_files
 }

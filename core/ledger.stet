@@ -4,13 +4,15 @@
 // An address's position in the order of discovery.
 pub type Id = Size
 
-// Why an address was turned away when it was discovered.
-pub type Refusal = other_site | not_web | malformed | nested_too_deeply
+// Why an address was turned away.
+pub type Refusal = other_site | not_web | malformed | nested_too_deeply | dull_files | endless_files
 
-// A waiting file has its position in the line of files.
+// A position in the line of files. A file whose place is firm can't be withdrawn.
+pub data Place { at: Size, is_firm: Bool }
+
 pub type State =
   | waiting_page
-  | waiting_file(Size)
+  | waiting_file(Place)
   | in_flight
   | fetched
   | failed(Text)
@@ -19,12 +21,20 @@ pub type State =
 pub fn State.was_handed_out(self) -> Bool { self is :in_flight | :fetched | :failed(_) }
 
 // Whether a page that embeds this address can count on its going out before any other page.
-pub fn State.is_provided_for(self) -> Bool { self is :waiting_file(_) or @was_handed_out() }
+pub fn State.is_provided_for(self) -> Bool {
+  (self is :waiting_file(place) and place.is_firm) or @was_handed_out()
+}
+
+// Whether it's a file that is fetched or left out with its family.
+pub fn State.depends_on_family(self) -> Bool {
+  (self is :waiting_file(place) and not place.is_firm)
+    or self is :refused(:dull_files | :endless_files)
+}
 
 pub type Ledger {
   addresses: Set<Text> = Set(),
   pub readonly states: List<State> = [],
-  // Every embedded file that was ever queued. Those from `next_file` on are still waiting.
+  // The line of embedded files. Those from `next_file` on are still waiting.
   files: List<Id> = [],
   next_file: Size = 0,
   pub readonly allowance: Size,
@@ -38,15 +48,17 @@ pub type Ledger {
   // The line has exactly the files that are waiting.
   claim @next_file <= @files.size
   claim every at in @next_file..@files.size {
-    @files[at] < @states.size and @states[@files[at]] == :waiting_file(at)
+    @files[at] < @states.size and @states[@files[at]] is :waiting_file(place) and place.at == at
   }
   claim every id, state in @states {
-    if state is :waiting_file(at) { @next_file <= at < @files.size and @files[at] == id }
+    if state is :waiting_file(place) {
+      @next_file <= place.at < @files.size and @files[place.at] == id
+    }
   }
 
   claim every method { @follows(old self) }
 
-// No address is forgotten, none that was handed out can wait again, and no file loses its place.
+// No address is forgotten, none that was handed out can wait again, and no firm place is lost.
 pub spec fn Ledger.follows(self, earlier: Ledger) -> Bool {
   @allowance == earlier.allowance
     and @states.size >= earlier.states.size
@@ -67,7 +79,7 @@ pub fn Ledger.address(self, id: Id) -> Str { @addresses.key_at(id) }
 pub spec fn Ledger.has(self, address: Str) -> Bool { @addresses.has(address) }
 
 pub spec fn Ledger.provides_for(self, address: Str) -> Bool {
-  @find(address) is some(id) and @states[id] is not :waiting_page | :refused(_)
+  @find(address) is some(id) and @states[id].is_provided_for()
 }
 
 pub fn Ledger.is_spent(self) -> Bool { @spent >= @allowance }
@@ -83,14 +95,31 @@ pub fn Ledger.add(edit self, address: Str, refusal: Refusal?) -> Id {
   @states.size - 1
 }
 
-// Puts an address ahead of all pages, whatever was decided about it as a link. Returns false if
-// it's already there, or has been handed out.
-pub fn Ledger.queue_file(edit self, id: Id) -> Bool {
+// Puts an address ahead of all pages, whatever was decided about it as a link, or makes its place
+// firm. Returns whether that changed anything.
+pub fn Ledger.queue_file(edit self, id: Id, is_firm: Bool) -> Bool {
   if @states[id].is_provided_for() { return false }
+  if @states[id] is :waiting_file(place) {
+    @states[id] = :waiting_file(Place { at: place.at, is_firm })
+    return is_firm
+  }
 
-  @states[id] = :waiting_file(@files.size)
+  @states[id] = :waiting_file(Place { at: @files.size, is_firm })
   @files.push(id)
   true
+}
+
+// Takes a file out of line, unless its place is firm. The last in line gets that place.
+pub fn Ledger.withdraw_file(edit self, id: Id, refusal: Refusal) {
+  :waiting_file(place) = @states[id] else return
+  if place.is_firm { return }
+
+  last = @files[@files.size - 1]
+  is_firm = @states[last].is_provided_for()
+  @files[place.at] = last
+  @files.pop()
+  @states[last] = :waiting_file(Place { at: place.at, is_firm })
+  @states[id] = :refused(refusal)
 }
 
 pub fn Ledger.hand_out_file(edit self) -> Id {

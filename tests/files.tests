@@ -1,6 +1,6 @@
 // Crawls sites whose files embed further files.
 
-import frontier { Content, Crawl, Settings }
+import frontier { Content, Crawl, Fetch, Settings }
 import ./web { block, count_of, front, good, hollow, news, numbered, path_of, records_of, run }
 
 fn file(subject: Str, embedded: [Text] = [], size: u64 = 500) -> Content {
@@ -77,7 +77,14 @@ test "no endless chain of files costs the crawl a page or a real font" (
 ) {
   set_time_limit(120s)
   styled_page = "/story/{styled % 30}"
-  var crawl = Crawl.new([front, "https://b.test/"], Settings { allowance: 600 })
+
+  // Files that look new and have nothing in common have to be followed a step from each page, as an
+  // imported style's fonts are.
+  are_unrelated =
+    chain.is_on_every_page and not chain.is_relative and chain.look is :new_beside_menu | :all_new
+
+  allowance = 600 + if are_unrelated { 31 * chain.width } else { 0 }
+  var crawl = Crawl.new([front, "https://b.test/"], Settings { allowance })
   fetches = run(edit crawl, path => {
     if path.starts_with("/img/") { return chain.serve(path) }
     if path == "/a.css" {
@@ -97,7 +104,7 @@ test "no endless chain of files costs the crawl a page or a real font" (
   })
 
   expect count_of(fetches.filter(fetch => fetch.purpose == :page), "/story/") == 60
-  expect fetches.size < 600 and crawl.summary().pending == 0
+  expect fetches.size < allowance and crawl.summary().pending == 0
 
   at = fetches.find_where(fetch => path_of(fetch.address) == "/a.css") else panic("it's embedded")
   next_page = fetches[at..].find_where(fetch => fetch.purpose != :file) else fetches.size - at
@@ -108,3 +115,109 @@ test "no endless chain of files costs the crawl a page or a real font" (
     expect count_of(fetches, "/x.css") <= 20
   }
 }
+
+// Crawls a front page that embeds "/a.css" and links "/last", and returns the fetches.
+fn with_style(edit crawl: Crawl, serve: fn(Str) -> Content) -> List<Fetch> {
+  run(edit crawl, path => match path {
+    "/" => Content { ..good(path, ["/last"]), embedded: ["/a.css"] }
+    else => serve(path)
+  })
+}
+
+fn start() -> Crawl { Crawl.new([front], Settings { allowance: 20_000 }) }
+
+test "a chain whose files all look new is cut off, however wide it is" {
+  width = each(3, 60)
+  var crawl = start()
+  fetches = with_style(edit crawl, path => {
+    if path == "/last" { good(path) } else { file(path, numbered("", width).map(n => "{n}/a.css")) }
+  })
+
+  expect count_of(fetches, "a.css") == 1 + width + 100 + 1
+  expect crawl.summary().omissions.map(omission => omission.reason) == [:endless_files]
+  expect crawl.explain().contains("in a chain that seems endless")
+}
+
+test "a style's fonts are fetched after a run of missing pictures, unless it's very long" {
+  (missing, fonts) = each((199, 1000), (200, 0), (1000, 0))
+  var crawl = start()
+  fetches = with_style(edit crawl, path => {
+    if path == "/a.css" {
+      return file(path, numbered("/gone/", missing) + numbered("/font/", 1000))
+    }
+
+    if path.starts_with("/gone/") { hollow("not found") } else { file(path) }
+  })
+
+  expect count_of(fetches, "/font/") == fonts and count_of(fetches, "/gone/") == min(missing, 200)
+  expect fetches.last()?.address == "{front}last"
+  expect crawl.explain().contains("those like it yielded nothing new") == (fonts == 0)
+}
+
+test "a file that was left out is fetched once a page or a style wants it" {
+  wanted = "/gone/99"
+  last = each(
+    good("last", [wanted]),
+    Content { ..good("last"), embedded: [wanted] },
+    Content { ..good("last"), embedded: ["/b.css"] },
+  )
+
+  var crawl = start()
+  fetches = with_style(edit crawl, path => match path {
+    "/a.css" => file(path, numbered("/gone/", 100), size: 20)
+    "/b.css" => file(path, [wanted])
+    "/last" => last
+    else => hollow("not found")
+  })
+
+  expect count_of(fetches, "/gone/") == 20 + 1 and count_of(fetches, wanted) == 1
+  expect crawl.look_up("{front}gone/98")?.reason == :dull_files
+}
+
+test "a waiting file isn't set aside with its family if a page or a style wants it" {
+  wanted = "/gone/99"
+  (links, embedded) =
+    each<(List<Text>, List<Text>)>(([wanted], []), ([], [wanted]), ([], ["/b.css"]))
+  var crawl = start()
+  fetches = run(edit crawl, path => match path {
+    "/" => Content { ..good(path, links), embedded: ["/a.css"] + embedded }
+    "/a.css" => file(path, numbered("/gone/", 100), size: 20)
+    "/b.css" => file(path, [wanted])
+    else => hollow("not found")
+  })
+
+  expect count_of(fetches, "/gone/") == 20 + 1 and count_of(fetches, wanted) == 1
+}
+
+test "a file that was in flight brings its family back" {
+  var crawl = start()
+  crawl.accept(crawl.take_id(), Content { ..good("front"), embedded: ["/a.css"] })
+  crawl.accept(crawl.take_id(), file("a", numbered("/pictures/", 100), size: 20))
+  slow = crawl.take_id()
+  expect run(edit crawl, _ => hollow("not found")).size == 20
+
+  crawl.accept(slow, file("a picture"))
+  expect run(edit crawl, path => file(path)).size == 79
+}
+
+test "redirects count against a family, but never against a page's own files" {
+  var crawl = start(), own = 0, inner = 0
+  crawl.accept(crawl.take_id(), Content { embedded: ["/a.css"] + numbered("/own/", 100) })
+  crawl.accept(crawl.take_id(), file("a", numbered("/inner/", 100), size: 20))
+  while crawl.next() is some(fetch) {
+    path = path_of(fetch.address)
+    if path.starts_with("/own/") {
+      crawl.redirect(fetch.id, "/cdn{path}")
+    } else if path.starts_with("/inner/") {
+      crawl.redirect(fetch.id, "/")
+      inner += 1
+    } else {
+      crawl.accept(fetch.id, file("the same picture"))
+      own += 1
+    }
+  }
+
+  expect own == 100 and inner == 20
+}
+
+fn Crawl.take_id(edit self) -> Int { @next()?.id else panic("nothing was handed out") }

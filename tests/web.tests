@@ -37,7 +37,10 @@ pub fn number_after(path: Str, start: Str) -> Int? { (try path.strip_prefix(star
 pub fn run(edit crawl: Crawl, serve: fn(Str) -> Content) -> List<Fetch> {
   var fetches = List<Fetch>()
   while crawl.next() is some(fetch) {
-    crawl.accept(fetch.id, serve(fetch.address.trim_prefix("http://a.test").trim_prefix("https://a.test")))
+    crawl.accept(
+      fetch.id,
+      serve(fetch.address.trim_prefix("http://a.test").trim_prefix("https://a.test")),
+    )
     fetches.push(fetch)
   }
 

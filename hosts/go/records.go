@@ -34,6 +34,8 @@ const (
 	SetAside        Reason = "set_aside"
 	Repeat          Reason = "repeat"
 	AllowanceSpent  Reason = "allowance_spent"
+	DullFiles       Reason = "dull_files"
+	EndlessFiles    Reason = "endless_files"
 )
 
 var reasons = [...]Reason{
@@ -45,6 +47,8 @@ var reasons = [...]Reason{
 	C.frontier_Reason_set_aside:         SetAside,
 	C.frontier_Reason_repeat:            Repeat,
 	C.frontier_Reason_allowance_spent:   AllowanceSpent,
+	C.frontier_Reason_dull_files:        DullFiles,
+	C.frontier_Reason_endless_files:     EndlessFiles,
 }
 
 // A Record tells the story of one address.
