@@ -1,0 +1,53 @@
+// Crawls sites that have shown very many shapes by the time that a good section is found.
+
+import frontier { Content, Crawl, Settings }
+import ./web { count_of, front, good, hollow, news, number_after, run }
+
+const maze: List<Text> = ["about/", "contact/", "help/", "terms/", "jobs/"]
+
+// Spells a number in letters, so that an address with it has no digits.
+fn word(n: Int) -> Text {
+  "{n}".bytes.map(digit => "{Char(digit - '0' + 'a')}").join("")
+}
+
+fn number_of(letters: Str) -> Int {
+  var n = 0
+  for letter in letters.bytes { n = 10 * n + Int(letter - 'a') }
+  n
+}
+
+test "reports that are found after a maze of relative links are all fetched" {
+  set_time_limit(120s)
+  var crawl = Crawl.new([front], Settings { allowance: 20_000 })
+  fetches = run(edit crawl, path => {
+    if path == "/" { return good(path, ["/news/1"] + maze) }
+    if path == "/news/500" {
+      return good(path, List.filled_by(300, n => "/reports/{n + 1}.html"))
+    }
+
+    if path.starts_with("/reports/") { return good(path) }
+    news(path) else hollow(path, maze)
+  })
+
+  expect count_of(fetches, "/news/") == 500 and count_of(fetches, "/reports/") == 300
+  expect fetches.size <= 3000
+}
+
+test "a blog's PDFs aren't judged by the feeds under its posts" {
+  set_time_limit(120s)
+  var crawl = Crawl.new([front], Settings { allowance: 20_000 })
+  fetches = run(edit crawl, path => {
+    if path == "/" { return good(path, ["/post-{word(1)}/"]) }
+    if path.ends_with("/feed/") { return hollow(path) }
+
+    n = number_of(path.strip_prefix("/post-")?.trim_suffix("/") else return good(path))
+    var links: List<Text> = ["feed/"]
+    if n < 2000 { links.push("/post-{word(n + 1)}/") }
+    if 1001 <= n <= 1100 { links.push("/uploads/2019/05/report-{n}.pdf") }
+    good(path, links)
+  })
+
+  feeds = count_of(fetches, "/feed/")
+  expect count_of(fetches, "/post-") - feeds == 2000 and count_of(fetches, ".pdf") == 100
+  expect feeds <= 500
+}
