@@ -62,3 +62,20 @@ test "a site's shapes are bounded whatever its addresses are" {
   // Each of the 16 fills at most two folders and a page, and a folder has two catch-alls.
   expect 16 < found.size <= 16 + 2 * (16 + 4 + 1) + 16
 }
+
+type Folder = a | b | c
+
+// No two of these should ever be judged together.
+const endings: List<Text> = ["7.html", "help.html", "help/", "7/", "feed", "feed.xml", "report.pdf"]
+
+data Found { folders: List<Folder>, ending: u8, has_query: Bool }
+
+test "addresses that end differently never share a shape" (limit: u8, addresses: List<Found>) {
+  var shapes = Shapes.new(1 + limit % 20), ending_of = Map<Text, Text>()
+  for found in addresses {
+    folders = found.folders.map(folder => "/{folder.name}").join("")
+    ending = endings[found.ending % endings.size]
+    given = shapes.add("{folders}/{ending}{if found.has_query { "?q=1" } else { "" }}")
+    expect ending_of.get_or_insert(given, ending) == ending
+  }
+}

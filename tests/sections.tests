@@ -51,3 +51,70 @@ test "a blog's PDFs aren't judged by the feeds under its posts" {
   expect count_of(fetches, "/post-") - feeds == 2000 and count_of(fetches, ".pdf") == 100
   expect feeds <= 500
 }
+
+// Dull pages that use up shapes.
+type Trap = maze | feeds | feed_files | made_up_names
+
+// Returns the links into a trap from the post numbered `n`.
+fn Trap.entrances(self, n: Int) -> List<Text> {
+  match self {
+    :maze => if n == 0 { maze } else { [] }
+    :feeds => ["feed/"]
+    :feed_files => ["feed.xml"]
+    :made_up_names => made_up(n)
+  }
+}
+
+// Returns the links of the trap's `n`th page.
+fn Trap.onward(self, n: Int) -> List<Text> {
+  match self {
+    :maze => maze
+    :feeds | :feed_files => []
+    :made_up_names => made_up(n)
+  }
+}
+
+fn made_up(n: Int) -> List<Text> {
+  ["../{word(n)}/{word(n)}/x.{word(n)}", "{word(n)}/y.{word(n)}"]
+}
+
+type Section = reports | pdfs | stories | topics
+
+fn Section.address(self, n: Int) -> Text {
+  match self {
+    :reports => "late/{n}.html"
+    :pdfs => "late/2019/05/report-{word(n)}.pdf"
+    :stories => "late/{n}/"
+    :topics => "late.php?t={n}"
+  }
+}
+
+type Room = Int where 1 <= it <= 64
+
+test "a good section is all fetched, whatever used up the shapes and wherever it did" (
+  trap: Trap,
+  section: Section,
+  max_shapes: Room,
+  depth: u8,
+) {
+  set_time_limit(120s)
+  root = ["/", "/en/", "/en/blog/"][depth % 3]
+  var crawl = Crawl.new([front], Settings { allowance: 3000, min_sample: 3, max_shapes })
+  var posts = 0, dull = 0
+  fetches = run(edit crawl, path => {
+    if path == "/" { return good(path, ["{root}post-a/"]) }
+    if path.contains("late") { return good(path) }
+    if path != "{root}post-{word(posts)}/" {
+      dull += 1
+      return hollow(path, trap.onward(dull))
+    }
+
+    entrances = trap.entrances(posts)
+    posts += 1
+    if posts < 150 { return good(path, entrances + ["{root}post-{word(posts)}/"]) }
+    good(path, List.filled_by(30, n => "{root}{section.address(n)}"))
+  })
+
+  expect count_of(fetches, "late") == 30
+  expect fetches.size < 3000
+}
