@@ -84,12 +84,22 @@ func check(err error) {
 | MinAgreements | 5 | A parameter is ignored once this many pairs of pages have been the same in spite of it |
 | SampleEvery | 50 | A site's set-aside groups get one fetch for every this many of its other pages |
 | ClosingSamples | 3 | When a site has nothing else to fetch, each set-aside group is sampled up to this many times |
-| MaxShapes | 256 | How many shapes a site has room for, before further ones share catch-alls such as `/shop?*` |
+| MaxShapes | 256 | How many shapes a site has room for, before further ones share catch-alls such as `/shop?*` (see below) |
 | MaxNesting | 8 | How long a chain of embedded files or redirects may be |
 
 A crawl is kept in memory, and isn't saved. One of 500 made-up sites, with 1.2 million fetches and 10 million addresses, took 77 seconds and 2.8 GB (`go test -run Large -sites 500`).
 
 A trap that makes up new text for every page looks like new material. It's never set aside, though its groups only get their share of the fetches.
+
+## Which addresses may share a group
+Once a site or one of its folders has no room for more shapes, addresses of further shapes there share catch-alls. Two of them may only share if they're alike in all of these ways:
+
+- Both are directly in the full folder, or both are deeper. On a full site, both have no folder, one folder, or several.
+- Both names are numbers, or neither is.
+- They have the same kind of ending: a slash, no extension, `.pdf`, a page (such as `.html` or `.php`), a feed (`.xml`, `.rss`), a document (`.doc`, `.csv`), media (`.jpg`, `.mp3`), or any other extension. core/shapes.stet has the lists.
+- Both have parameters, or neither has.
+
+So `/reports/7.html` is never judged by `/jobs/about/help/`, nor a PDF by a feed. On a full site, the first 16 sections that would share a catch-all (a sixteenth of MaxShapes) also get a group each, such as `/reports/{n}.html`. After those, the top folder is written `{any}`, and `/reports/annual/` can't be told from `/some-post/feed/`. There are only so many catch-alls, so a trap can't earn endless samples.
 
 ## Files that embed files
 A page's own files always go first. Those that only other files embed, such as a style's fonts, go ahead of pages too, but they're judged in families. A family is what one list of embedded addresses leads to, so all the copies of a "not found" page share one.

@@ -2,6 +2,7 @@
 //
 // Each shape is owed a sample of fetches, so a trap mustn't be able to make endless shapes. A site,
 // a folder and a page each have room for only so many, and later ones share a catch-all shape.
+// A folder has a fixed few of those, one for each way that an address can end.
 
 import ./address { Request }
 
@@ -12,9 +13,11 @@ pub type Shapes {
   known: Set<Text> = Set(),
   // How many of the known shapes are in each area, by the area's name.
   counts: Map<Text, Int> = Map(),
+  // For each of the site's own catch-alls, the sections that were kept out of it.
+  sections: Map<Text, Set<Text>> = Map(),
 }
 
-// A part of a site, which is named as its catch-all shape begins.
+// A part of a site. A folder's name ends in "/**", and a page's is its path's pattern.
 data Area { name: Text, room: Int }
 
 pub fn Shapes.new(limit: Limit) -> Shapes { Shapes { limit } }
@@ -27,7 +30,13 @@ pub fn Shapes.shape_of(edit self, request: Request) -> Text {
 
   areas = @areas_around(path, has_parameters)
   if areas.last_where(area => (@counts.get(area.name) else 0) >= area.room) is some(full) {
-    return if has_parameters { "{full.name}?*" } else { full.name }
+    shared = match full.name.strip_suffix("/**") {
+      none => path
+      some("") => @section_of(path)
+      some(folder) => catch_all(folder, path[folder.size..])
+    }
+
+    return if has_parameters { "{shared}?*" } else { shared }
   }
 
   for area in areas { @counts.increment(area.name) }
@@ -43,13 +52,64 @@ fn Shapes.areas_around(self, path: Str, has_parameters: Bool) -> List<Area> {
     areas.push(Area { name: "/{segments[1]}/**", room: @limit.ceil_div(4) })
   }
 
-  narrow_room = @limit.ceil_div(16)
+  narrow_room = @narrow_room()
   if segments.size > 3 {
     areas.push(Area { name: "/{segments[1]}/{segments[2]}/**", room: narrow_room })
   }
 
   if has_parameters { areas.push(Area { name: path, room: narrow_room }) }
   areas
+}
+
+fn Shapes.narrow_room(self) -> Int { @limit.ceil_div(16) }
+
+// Returns the shape of a path on a site that's full. The first few sections that would share a
+// catch-all keep their top folder and their pages' names, so a late one is judged by itself.
+fn Shapes.section_of(edit self, path: Str) -> Text {
+  segments = path.trim_suffix("/").split('/').list()
+  top = if segments.size > 2 { "/{segments[1]}" } else { "" }
+  (inner, name) = split_name(path[top.size..])
+  section = joined(top, inner, name)
+  shared = catch_all(if top == "" { "" } else { `/{any}` }, path[top.size..])
+
+  room = @narrow_room()
+  edit kept_out = @sections.get_or_insert(shared, Set())
+  if kept_out.size < room { kept_out.add(section) }
+  if kept_out.has(section) { section } else { shared }
+}
+
+// Returns the catch-all for the rest of a path's pattern, after `folder`. It keeps whether there
+// are further folders, whether the name is a number, and what kind of ending that has.
+fn catch_all(folder: Str, rest: Str) -> Text {
+  (inner, name) = split_name(rest)
+  (stem, extension) = split_extension(name.trim_suffix("/"))
+  ending = if name.ends_with("/") { "/" } else { kind_of(extension.lower_ascii()) }
+  joined(folder, inner, "{if stem == `{n}` { stem } else { "*" }}{ending}")
+}
+
+// Extensions are sorted into kinds, since a trap can make them up.
+table kind_of(extension: Str) -> Str {
+  ""     => ""
+  ".pdf" => ".pdf"
+  ".html" or ".htm" or ".php" or ".asp" or ".aspx" or ".jsp" => `.{page}`
+  ".xml" or ".rss" or ".atom" or ".json" or ".ics" => `.{feed}`
+  ".doc" or ".docx" or ".odt" or ".rtf" or ".txt" or ".epub" => `.{document}`
+  ".xls" or ".xlsx" or ".ods" or ".csv" or ".ppt" or ".pptx" => `.{document}`
+  ".jpg" or ".jpeg" or ".png" or ".gif" or ".webp" or ".svg" => `.{media}`
+  ".mp3" or ".mp4" or ".ogg" or ".wav" or ".webm" or ".mov" => `.{media}`
+  else   => `.{other}`
+}
+
+// Returns a pattern's folders, and its last name with any slash that follows.
+fn split_name(pattern: Str) -> (Str, Str) {
+  slash = pattern.trim_suffix("/").find_last('/') else 0
+  (pattern[..slash], pattern[slash + 1..])
+}
+
+// Writes any `inner` folders as "**", which takes in the star of a name that follows.
+fn joined(folder: Str, inner: Str, name: Str) -> Text {
+  if inner == "" { return "{folder}/{name}" }
+  if name.starts_with("*") { "{folder}/*{name}" } else { "{folder}/**/{name}" }
 }
 
 // Returns a shape without its parameters' names.

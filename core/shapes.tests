@@ -59,8 +59,9 @@ test "a site's shapes are bounded whatever its addresses are" {
     }
   }
 
-  // Each of the 16 fills at most two folders and a page, and a folder has two catch-alls.
-  expect 16 < found.size <= 16 + 2 * (16 + 4 + 1) + 16
+  // The 16 fill at most 16 inner folders or pages, 4 top folders and the site. These addresses end
+  // in four ways under an inner folder, and otherwise three. The site also keeps a section of each.
+  expect 16 < found.size <= 16 + 4 * 16 + 3 * 4 + 3 * 2
 }
 
 type Folder = a | b | c
@@ -78,4 +79,33 @@ test "addresses that end differently never share a shape" (limit: u8, addresses:
     given = shapes.add("{folders}/{ending}{if found.has_query { "?q=1" } else { "" }}")
     expect ending_of.get_or_insert(given, ending) == ending
   }
+}
+
+test "a full site keeps the first few sections of each kind apart, and the rest share" {
+  var shapes = Shapes.new(1)
+  expect shapes.add("/about") == "/*" and shapes.add("/") == "/"
+  expect shapes.add("/jobs/about/help/") == "/jobs/**/"
+  expect shapes.add("/help/about/jobs/") == `/{any}/**/`
+  expect shapes.add("/jobs/help/help/help/") == "/jobs/**/"
+  expect shapes.add("/reports/7.html") == `/reports/{n}.html`
+  expect shapes.add("/minutes/7.HTM") == `/{any}/{n}.{page}`
+  expect shapes.add("/uploads/2019/05/report-1.pdf") == "/uploads/**.pdf"
+  expect shapes.add("/topic.php?t=1") == "/topic.php?*"
+  expect shapes.add("/cal.php?month=1") == `/*.{page}?*`
+}
+
+test "made-up folders, names, extensions and parameters soon stop earning shapes" {
+  var shapes = Shapes.new(16), found = Set<Text>(), early = 0
+  for n in 0..500 {
+    word = "q" + "{n}".bytes.map(digit => "{Char(digit - '0' + 'a')}").join("")
+    for start in ["", "/{word}", "/{word}/{word}", "/a", "/a/{word}", "/a/b/{word}"] {
+      for ending in ["/{word}.{word}", "/{word}/", "/{n}.{word}", "/{word}?{word}=1"] {
+        found.add(shapes.add("{start}{ending}"))
+      }
+    }
+
+    if n == 100 { early = found.size }
+  }
+
+  expect found.size == early < 60
 }

@@ -99,10 +99,12 @@ test "a good section is all fetched, whatever used up the shapes and wherever it
 ) {
   set_time_limit(120s)
   root = ["/", "/en/", "/en/blog/"][depth % 3]
-  var crawl = Crawl.new([front], Settings { allowance: 3000, min_sample: 3, max_shapes })
+
+  // The posts end as a maze's pages do, so they have to get their shape before the site is full.
+  seed = "https://a.test{root}post-a/"
+  var crawl = Crawl.new([seed], Settings { allowance: 3000, min_sample: 3, max_shapes })
   var posts = 0, dull = 0
   fetches = run(edit crawl, path => {
-    if path == "/" { return good(path, ["{root}post-a/"]) }
     if path.contains("late") { return good(path) }
     if path != "{root}post-{word(posts)}/" {
       dull += 1
