@@ -1,5 +1,7 @@
 import frontier { Content, Crawl, Settings }
-import ./web { article, count_of, hollow, home, number_after, numbered, picture, run }
+import ./web {
+  article, block, count_of, front, good, hollow, home, number_after, numbered, picture, run,
+}
 
 const usual = Settings { allowance: 5000 }
 
@@ -50,4 +52,38 @@ test "an address with no parameters is fetched even if a copy of it was" {
 
   expect fetches.any(fetch => fetch.address == "{home}news/1")
   expect crawl.look_up("{home}news/1")?.group == `a.test/news/{n}`
+}
+
+fn ignored_names(crawl: Crawl) -> List<Text> { crawl.summary().ignored.map(found => found.name) }
+
+test "a forum's session id is learned though its pages show the time" {
+  var crawl = Crawl.new([front], Settings { allowance: 20_000 }), served = 0, topics = Set<Int>()
+  fetches = run(edit crawl, path => {
+    served += 1
+    topic = number_after(path.cut('&').0, "/topic.php?t=")
+    var linked = List.filled_by(10, n => n + 1)
+    if topic is some(n) {
+      topics.add(n)
+      linked = [1, 2, 3] + List.filled_by(7, step => n - 3 + step).filter(t => 1 <= t <= 500)
+    }
+
+    var page = good("topic {topic else 0}", linked.map(t => "/topic.php?t={t}&sid={served}"))
+    page.fingerprint.push(block("time {served}", 40))
+    page
+  })
+
+  expect topics.size == 500 and fetches.size <= 700
+  expect ignored_names(crawl) == ["sid"]
+}
+
+test "a calendar's month still counts once the months are empty" {
+  var crawl = Crawl.new([front], Settings { allowance: 20_000 })
+  fetches = run(edit crawl, path => {
+    n = number_after(path, "/cal?month=") else return good(path, ["/cal?month=1"])
+    links: List<Text> = ["/cal?month={n + 1}"]
+    if n <= 12 { good(path, links) } else { hollow(path, links) }
+  })
+
+  expect crawl.look_up("{front}cal?month=12")?.status == :fetched and fetches.size <= 100
+  expect ignored_names(crawl) == []
 }
