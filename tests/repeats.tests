@@ -87,3 +87,78 @@ test "a calendar's month still counts once the months are empty" {
   expect crawl.look_up("{front}cal?month=12")?.status == :fetched and fetches.size <= 100
   expect ignored_names(crawl) == []
 }
+
+// What tells one of a forum's topics from another.
+type Body = one_block | short_lines | only_picture
+
+data Forum {
+  body: Body,
+  // How many bytes differ each time that a page is served. It's too few to be new material.
+  noise: u64 where it < 100,
+  // Each is made up afresh for every page's links.
+  has_two_ids: Bool,
+  has_changing_link: Bool,
+}
+
+fn Forum.serve(self, topic: Int, served: Int) -> Content {
+  ids = if @has_two_ids { "sid={served}&at={served}" } else { "sid={served}" }
+  linked = [0, topic / 2, max(topic - 1, 0), (topic + 1) % 60]
+  var page = hollow("forum", linked.map(other => "/topic?t={other}&{ids}"))
+  match @body {
+    :one_block => page.fingerprint.push(block("topic {topic}", 100))
+    :short_lines => for line in 0..5 { page.fingerprint.push(block("{topic} {line}", 30)) }
+    :only_picture => page.embedded.push("/picture/{topic}")
+  }
+
+  if @noise > 0 { page.fingerprint.insert(1, block("time {served}", @noise)) }
+  if @has_changing_link { page.links.push("//ads.test/{served}") }
+  page
+}
+
+test "a difference too small to be new changes nothing that's learned or fetched" (forum: Forum) {
+  var crawl = Crawl.new([home], usual), served = 0, topics = Set<Int>()
+  fetches = run(edit crawl, path => {
+    if path.starts_with("/picture/") { return picture(path) }
+
+    served += 1
+    topic = number_after(path.cut('&').0, "/topic?t=") else 0
+    topics.add(topic)
+    forum.serve(topic, served)
+  })
+
+  expect topics.size == 60 and count_of(fetches, "/topic") <= 120
+  expect ignored_names(crawl).sorted() == if forum.has_two_ids { ["at", "sid"] } else { ["sid"] }
+}
+
+// With a heading, this is still too little to be new.
+type Noise = u64 where it < 80
+
+// How many dull pages come first.
+type Lead = Int where 0 <= it < 15
+
+test "a parameter still counts if it selects new words, pictures or lists" (
+  noise: Noise,
+  empty: Lead,
+) {
+  selects = each("words", "pictures", "lists")
+  var crawl = Crawl.new([home], usual), served = 0
+  fetches = run(edit crawl, path => {
+    if path == "/" { return good(path, ["/view?n=0"]) }
+
+    n = number_after(path, "/view?n=") else return good(path)
+    served += 1
+    var page = hollow(path, ["/view?n={(n + 1) % 60}"])
+    page.fingerprint.push(block("time {served}", noise))
+    if selects == "lists" {
+      page.links.extend(numbered("/item/{n}/", 3))
+    } else if n >= empty and selects == "pictures" {
+      page.embedded.push("/picture/{n}")
+    } else if n >= empty {
+      page.fingerprint.push(block("words {n}", 100))
+    }
+
+    page
+  })
+
+  expect count_of(fetches, "/view") == 60 and ignored_names(crawl) == []
+}
