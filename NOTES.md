@@ -29,7 +29,9 @@
 - Sites take turns, and so do a site's groups. A group that has had n dull or failed fetches in a row gets one turn for every n + 1 of a group that has had none.
 - A failed fetch is listed as skipped, isn't handed out again, and is no part of a group's sample.
 - A redirect is dull unless its target is pending. It's also dull once more than MaxNesting have come in a row.
-- Parameters are learned for each path's shape, from pages whose fingerprints and embedded files match exactly. One isn't ignored if that would confuse pages already seen to differ, and it counts again once over a tenth of the comparisons go against it.
+- Parameters are learned for each path's shape, from pages that are the same. That means that they embed the same files, and neither has MinNewBytes that the other lacks. One isn't ignored if that would confuse pages already seen to differ, and it counts again once over a tenth of the comparisons go against it.
+- Two pages that are the same, but not exactly, only show that a parameter makes no difference if their links are the same too, apart from the page's own parameters. So the page number of a list with few words isn't ignored. Links may differ from those of a page that was the first to show its material, unless that's the first page of its shape. If it has no parameters, they may differ once.
+- If several parameters couldn't be ignored together, pages that differ in all of them say nothing more about any.
 - An address that differs from a fetched one only in ignored parameters moves to a group of repeats, such as `/forum?{repeats}`, which gets a minimum sample like any other. An address with no parameters is never a repeat.
 - Skipped isn't always final: a set-aside address may yet be sampled, or be pending again.
 - The same calls in the same order give the same crawl.

@@ -8,7 +8,9 @@ part records, summary
 import ./core/address { Address, Link }
 import ./core/families { Families, FamilyId, Source }
 import ./core/ledger { Id, Ledger, Refusal }
+import ./core/likeness { Likeness }
 import ./core/material
+import ./core/parameters { Sighting }
 import ./core/site { Policy, Site }
 import ./core/turns { Turns }
 
@@ -307,8 +309,12 @@ fn Crawl.weigh(edit self, id: Id, content: Content) -> Bool {
   edit home = @sites.value_at(@site_of(page))
   is_new = home.absorb(content.fingerprint)
   if page == id and not content.fingerprint.is_empty() {
-    digest = material.digest_of(content.fingerprint, content.embedded)
-    home.observe(id, address.request_of(@ledger.address(id)), digest, is_new)
+    request = address.request_of(@ledger.address(id))
+    home.observe(id, request, Sighting {
+      likeness: Likeness.new(content.fingerprint, content.embedded, @settings.min_new_bytes),
+      links: likeness.links_digest(content.links, request),
+      is_new,
+    })
   }
 
   if not is_new { return false }

@@ -19,14 +19,6 @@ pub fn Material.absorb(edit self, fingerprint: [Block]) -> i128 {
   new_bytes
 }
 
-// Returns a hash of all that a reader sees of a page. Its links are left out.
-pub fn digest_of(fingerprint: [Block], embedded: [Text]) -> u64 {
-  var hash = xxh.Xxh64.new()
-  for block in fingerprint { hash.add(block.hash.le_bytes()) }
-  hash.add(files_digest(embedded).le_bytes())
-  hash.digest()
-}
-
 // Returns a hash of the addresses of some embedded files, as they're written. Whatever follows a
 // ";" is left out, since that's where sites put a session's id.
 pub fn files_digest(embedded: [Text]) -> u64 {

@@ -1,9 +1,12 @@
 import ./address
+import ./material { Block }
 
 // Observes a page with the given content, which is new the first time that a test uses it.
 fn Parameters.see(edit self, path: Str, digest: u64) {
-  is_new = not @scopes.any((_, scope) => scope.pages.any(page => page.digest == digest))
-  @observe("/*", address.request_of("http://a.test{path}"), digest, is_new)
+  likeness = Likeness.new([Block { hash: digest, size: 500 }], [], 100)
+  is_new =
+    not @scopes.any((_, scope) => scope.pages.any(page => page.seen.likeness.matches(likeness)))
+  @observe("/*", address.request_of("http://a.test{path}"), Sighting { likeness, links: 0, is_new })
 }
 
 fn Parameters.repeats(self, path: Str) -> Bool {

@@ -5,7 +5,7 @@ import ./address { Request }
 import ./group { Group, SampleSize }
 import ./ledger { Id, Ledger }
 import ./material { Block, Material }
-import ./parameters { Parameters }
+import ./parameters { Parameters, Sighting }
 import ./shapes { Shapes }
 import ./turns { Turns }
 
@@ -166,8 +166,8 @@ pub fn Site.is_repeat(self, id: Id, ledger: Ledger) -> Bool {
 
 fn Site.scope_of(self, id: Id) -> Str { shapes.path_of(@shape_of(id)) }
 
-pub fn Site.observe(edit self, id: Id, request: Request, digest: u64, is_new: Bool) {
-  @parameters.observe(copy @scope_of(id), request, digest, is_new)
+pub fn Site.observe(edit self, id: Id, request: Request, take seen: Sighting) {
+  @parameters.observe(copy @scope_of(id), request, seen)
 }
 
 // Remembers what a page or a file holds, and returns whether enough of that is new to the site.

@@ -162,3 +162,38 @@ test "a parameter still counts if it selects new words, pictures or lists" (
 
   expect count_of(fetches, "/view") == 60 and ignored_names(crawl) == []
 }
+
+test "empty topics don't keep a session id from being learned" {
+  noise: u64 = each(0, 40)
+  var crawl = Crawl.new([home], usual), served = 0, topics = Set<Int>()
+  _ = run(edit crawl, path => {
+    served += 1
+    topic = number_after(path.cut('&').0, "/topic?t=")
+      else return good(path, numbered("/topic?t=", 80).map(link => "{link}&sid=0"))
+
+    topics.add(topic)
+    links = [0, topic / 2, (topic + 1) % 200].map(other => "/topic?t={other}&sid={served}")
+    var page = if topic % 2 == 0 { good("{topic}", links) } else { hollow("{topic}", links) }
+    if noise > 0 { page.fingerprint.push(block("time {served}", noise)) }
+    page
+  })
+
+  expect topics.size == 200 and ignored_names(crawl) == ["sid"]
+}
+
+test "a parameter is learned from pages that have none, though they show the time" {
+  has_changing_link = each(true, false)
+  var crawl = Crawl.new([home], usual), served = 0
+  _ = run(edit crawl, path => {
+    served += 1
+    if path == "/" { return good(path, numbered("/news/", 10)) }
+
+    bare = path.cut('?').0
+    var page = good(bare, ["{bare}?from=share"])
+    page.fingerprint.push(block("time {served}", 40))
+    if has_changing_link { page.links.push("//ads.test/{served}") }
+    page
+  })
+
+  expect ignored_names(crawl) == ["from"]
+}

@@ -1,0 +1,72 @@
+// Keeps enough of a page to tell later whether another is the same, but for a difference that's too
+// small to be new material, such as a line that gives the time.
+
+import xxh
+import ./address { Request }
+import ./material { Block }
+
+pub type Likeness {
+  // A hash of all that a reader sees of the page.
+  pub readonly digest: u64,
+  // A hash of what can't differ at all: its files, and each block that would be new by itself.
+  pub readonly outline: u64,
+  // The other blocks, once each, in the order of their hashes.
+  pub readonly small_blocks: List<Block>,
+  min_new_bytes: Size,
+}
+
+pub fn Likeness.new(fingerprint: [Block], embedded: [Text], min_new_bytes: Size) -> Likeness {
+  var digest = xxh.Xxh64.new()
+  digest.add(material.files_digest(embedded).le_bytes())
+  var outline = copy digest
+  for block in fingerprint { digest.add(block.hash.le_bytes()) }
+
+  var blocks = fingerprint.sorted_by(block => block.hash)
+  blocks.dedup_by(block => block.hash)
+  for block in blocks {
+    if block.size >= min_new_bytes { outline.add(block.hash.le_bytes()) }
+  }
+
+  Likeness {
+    digest: digest.digest(),
+    outline: outline.digest(),
+    small_blocks: blocks.filter(block => block.size < min_new_bytes),
+    min_new_bytes,
+  }
+}
+
+// Returns whether two pages have the same files, and neither would be new beside the other.
+pub fn Likeness.matches(self, other: Likeness) -> Bool {
+  @outline == other.outline and not @adds_to(other) and not other.adds_to(self)
+}
+
+fn Likeness.adds_to(self, other: Likeness) -> Bool {
+  var added: i128 = 0
+  for block in @small_blocks {
+    at = other.small_blocks.partition_point(known => known.hash < block.hash)
+    if other.small_blocks.get(at)?.hash == block.hash { continue }
+
+    added += block.size
+    if added >= @min_new_bytes { return true }
+  }
+
+  false
+}
+
+const separators = ascii_set("?&;")
+
+// Returns a hash of a page's links, without the parameters that its own address has. A session's id
+// is one of those.
+pub fn links_digest(links: [Text], request: Request) -> u64 {
+  own = Set.of(request.parameters.map(parameter => parameter.name))
+  var hash = xxh.Xxh64.new()
+  for link in links {
+    for piece in link.split_in(separators) {
+      if not own.has(piece.cut('=').0) { hash.add(piece) }
+    }
+
+    hash.add("\n")
+  }
+
+  hash.digest()
+}

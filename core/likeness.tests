@@ -1,0 +1,30 @@
+// There are few enough blocks that two pages often share some.
+fn page(numbers: [u8]) -> List<Block> {
+  numbers.map(n => Block { hash: n % 8, size: 20 * u64(n % 8) })
+}
+
+fn is_new_beside(fingerprint: [Block], earlier: [Block], min_new_bytes: Size) -> Bool {
+  var seen = material.Material.new()
+  _ = seen.absorb(earlier)
+  seen.absorb(fingerprint) >= min_new_bytes
+}
+
+test "pages match exactly when neither would be new beside the other" (
+  shared: List<u8>,
+  only_a: List<u8>,
+  only_b: List<u8>,
+  threshold: u8,
+) {
+  min_new_bytes = 1 + Int(threshold)
+  a = page(shared + only_a)
+  b = page(only_b + shared)
+  expect Likeness.new(a, [], min_new_bytes).matches(Likeness.new(b, [], min_new_bytes))
+    == not (is_new_beside(a, b, min_new_bytes) or is_new_beside(b, a, min_new_bytes))
+}
+
+test "a page matches itself whatever counts as new, unless its pictures change" {
+  min_new_bytes = each(0, 100)
+  likeness = Likeness.new(page([1, 7]), ["a.png;session=1"], min_new_bytes)
+  expect likeness.matches(Likeness.new(page([1, 7]), ["a.png;session=2"], min_new_bytes))
+  expect not likeness.matches(Likeness.new(page([1, 7]), ["b.png"], min_new_bytes))
+}
