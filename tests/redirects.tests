@@ -1,5 +1,7 @@
-import frontier { Crawl }
-import ./web { article, hollow, home, number_after, numbered, quick }
+import frontier { Content, Crawl, Fetch, Settings }
+import ./web {
+  article, count_of, front, good, hollow, home, news, number_after, numbered, path_of, quick,
+}
 
 // Crawls to the end, and returns how many articles it got. The home page has `links`, and
 // `target_of` says where an address redirects to, if it does.
@@ -49,4 +51,58 @@ test "redirects that lead to nothing new are set aside" {
   })
 
   expect crawl.look_up("{home}go/99")?.reason == :set_aside
+}
+
+type Answer = page(Content) | moved(Text)
+
+// Crawls to the end, and returns the fetches that were accepted. `serve` gets a path and query.
+fn run_with_redirects(edit crawl: Crawl, serve: fn(Str) -> Answer) -> List<Fetch> {
+  var accepted = List<Fetch>()
+  while crawl.next() is some(fetch) {
+    match serve(path_of(fetch.address)) {
+      :moved(target) => crawl.redirect(fetch.id, target)
+      :page(content) => {
+        crawl.accept(fetch.id, content)
+        accepted.push(fetch)
+      }
+    }
+  }
+
+  accepted
+}
+
+fn productive_in(crawl: Crawl, name: Str) -> Int? {
+  crawl.summary().groups.first_where(group => group.name == name)?.productive
+}
+
+test "a list is kept going by items that it reaches through redirects" {
+  has_two = each(false, true)
+  var crawl = Crawl.new([front], Settings { allowance: 20_000 })
+  accepted = run_with_redirects(edit crawl, path => {
+    if path == "/" { return :page(good(path, ["/list/1"])) }
+    if number_after(path, "/list/") is some(n) {
+      items = numbered("/item/{n}", 10)
+      return :page(hollow(path, if n < 100 { items + ["/list/{n + 1}"] } else { items }))
+    }
+
+    if path.ends_with("/") { return :page(good(path)) }
+    if has_two and path.starts_with("/item/") { return :moved("/moved{path}") }
+    :moved("{path.trim_prefix("/moved")}/")
+  })
+
+  expect count_of(accepted, "/list/") == 100 and count_of(accepted, "/item/") == 1000
+  expect productive_in(crawl, `a.test/list/{n}`) == 100
+}
+
+test "an endless calendar isn't kept going by its redirects" {
+  var crawl = Crawl.new([front], Settings { allowance: 20_000 })
+  accepted = run_with_redirects(edit crawl, path => {
+    if path == "/" { return :page(good(path, ["/news/1", "/cal/1"])) }
+    n = number_after(path.trim_suffix("/"), "/cal/")
+      else return :page(news(path) else panic("there's only news and a calendar"))
+
+    if path.ends_with("/") { :page(hollow(path, ["/cal/{n + 1}"])) } else { :moved("{path}/") }
+  })
+
+  expect count_of(accepted, "/news/") == 500 and crawl.summary().spent <= 650
 }
