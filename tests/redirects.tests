@@ -106,3 +106,41 @@ test "an endless calendar isn't kept going by its redirects" {
 
   expect count_of(accepted, "/news/") == 500 and crawl.summary().spent <= 650
 }
+
+// How many redirects stand before an item.
+type Hops = Int where 0 <= it <= 4
+
+data Item { hops: Hops, is_good: Bool }
+
+// Each of a list's pages links some items.
+type Listing = List<List<Item>> where it.size <= 12
+
+test "a page yields new material exactly when one of its items is good, however it's reached" (
+  listing: Listing,
+  are_items_linked: Bool,
+) {
+  // Nothing is set aside, so that every item is fetched.
+  var crawl = Crawl.new([home], Settings { allowance: 100_000, min_sample: 100_000 })
+  _ = run_with_redirects(edit crawl, path => {
+    if path == "/" { return :page(good(path, numbered("/list/", listing.size))) }
+    if number_after(path, "/list/") is some(n) {
+      return :page(hollow(path, List.filled_by(listing[n].size, at => "/hop/{n}/{at}/0")))
+    }
+
+    numbers = path.split('/').filter_map(piece => piece.to_int())
+    (n, at) = (numbers[0], numbers[1])
+    item = listing[n][at]
+    if numbers[2] < item.hops { return :moved("/hop/{n}/{at}/{numbers[2] + 1}") }
+
+    // An item may find the next one's own address before the list's link has got there.
+    var links = List<Text>()
+    if are_items_linked and listing[n].get(at + 1) is some(next) {
+      links.push("/hop/{n}/{at + 1}/{next.hops}")
+    }
+
+    :page(if item.is_good { good(path, links) } else { hollow(path, links) })
+  })
+
+  expect (productive_in(crawl, `a.test/list/{n}`) else 0)
+    == listing.count(items => items.any(item => item.is_good))
+}
