@@ -112,6 +112,8 @@ pub type Crawl {
   sites: Map<Text, Site> = Map(),
   site_turns: Turns = Turns.new(),
   families: Families,
+  // The page that redirected to an address, if its redirects began before the address was found.
+  redirected_from: Map<Id, Id> = Map(),
 }
   claim @ledger.allowance == @settings.allowance
   claim every _, home in @sites { home.policy.min_sample == @settings.min_sample }
@@ -277,6 +279,21 @@ export fn Crawl.redirect(edit self, fetch_id: Int, target: Str) fails Problem {
   } else {
     @sites.value_at(site).count_fetch(id)
   }
+
+  @note_redirect(id, next)
+}
+
+// A direct link would have been the first to find the target, unless that was known already. So the
+// link gets its credit even if another page has found the target since, and had it fetched.
+fn Crawl.note_redirect(edit self, id: Id, target: Id) {
+  if @redirected_from.has(target) { return }
+
+  // Each chain starts at its earliest address, so a loop of redirects never becomes one here.
+  var start = id
+  while start >= target { start = @redirected_from.get(start) else return }
+
+  @redirected_from[target] = id
+  if @trails[target].was_credited { @credit_way_to(target) }
 }
 
 fn Crawl.redirect_file(edit self, id: Id, target: Link) {
@@ -319,9 +336,18 @@ fn Crawl.weigh(edit self, id: Id, content: Content) -> Bool {
 
   if not is_new { return false }
 
-  @credit(page)
-  if page == id and @trails[id].found_on is some(source) { @credit(@page_behind(source)) }
+  if page == id { @credit_way_to(page) } else { @credit(page) }
   true
+}
+
+// Credits a page, each redirect on the way to it, and the pages that those were found on.
+fn Crawl.credit_way_to(edit self, page: Id) {
+  var at = page
+  loop {
+    @credit(at)
+    if @trails[at].found_on is some(source) { @credit(@page_behind(source)) }
+    at = @redirected_from.get(at) else return
+  }
 }
 
 // Counts a file for its own family, and returns the family of the files that it embeds, if any.

@@ -144,3 +144,15 @@ test "a page yields new material exactly when one of its items is good, however 
   expect (productive_in(crawl, `a.test/list/{n}`) else 0)
     == listing.count(items => items.any(item => item.is_good))
 }
+
+test "a loop of redirects ends" {
+  size = each(1, 2, 3)
+  var crawl = Crawl.new([home], quick())
+  accepted = run_with_redirects(edit crawl, path => {
+    if path == "/" { return :page(good(path, numbered("/go/", size) + ["/in"])) }
+    if path == "/in" { return :moved("/go/0") }
+    :moved("/go/{((number_after(path, "/go/") else 0) + 1) % size}")
+  })
+
+  expect accepted.size == 1 and crawl.summary().spent == 2 + size
+}
