@@ -135,3 +135,26 @@ func TestWorkersShareACrawl(t *testing.T) {
 		t.Errorf("%d fetches were handed out, want %d", len(seen), allowance)
 	}
 }
+
+func TestFilesThatAreLeftOutHaveTheirReason(t *testing.T) {
+	for want, size := range map[Reason]uint64{DullFiles: 20, EndlessFiles: 500} {
+		crawl := start(t, DefaultSettings(2000))
+		for {
+			fetch, err := crawl.Next()
+			must(t, err)
+			if fetch == nil {
+				break
+			}
+			must(t, crawl.Accept(fetch.ID, Content{
+				Embedded:    []string{"css/site.css", "js/site.js", "img/logo.png"},
+				Fingerprint: []Block{{Hash: uint64(fetch.ID), Size: size}},
+			}))
+		}
+
+		summary, err := crawl.Summary()
+		must(t, err)
+		if len(summary.Omissions) != 1 || summary.Omissions[0].Reason != want || summary.Spent > 200 {
+			t.Errorf("got %+v, want only %s", summary, want)
+		}
+	}
+}
