@@ -102,8 +102,13 @@ pub fn Parameters.observe(edit self, scope: Str, request: Request, take seen: Si
 
   edit known = @scopes.get_or_insert(scope, Scope {})
   page = Page { request, seen: Frozen.of(seen) }
-  agreed = known.find_agreement(page, @plain)
-  contradicted = if known.twin_of(request, @plain) is some(twin) and not page.matches(twin) {
+  same = known.copy_of(page, @plain) else known.original_of(page, @plain)
+  agreed = if same is some(other) { known.agreement(page, other) } else { [] }
+
+  // A page that was edited only counts the first time, though its twin is still the old version.
+  contradicted = if same is none
+      and known.twin_of(request, @plain) is some(twin)
+      and not page.matches(twin) {
     differences(page, twin)
   } else {
     []
@@ -127,9 +132,8 @@ fn Scope.add(edit self, take page: Page) {
   @pages.push(page)
 }
 
-// Returns the parameters that made no difference between this page and an earlier one.
-fn Scope.find_agreement(edit self, page: Page, plain: PlainPages) -> List<Text> {
-  other = @copy_of(page, plain) else @original_of(page, plain) else return []
+// Returns the parameters that two matching pages show to make no difference.
+fn Scope.agreement(self, page: Page, other: Page) -> List<Text> {
   names = differences(page, other)
 
   // Two empty topics are the same, but that says nothing about their sessions' ids. If it counted,

@@ -197,3 +197,32 @@ test "a parameter is learned from pages that have none, though they show the tim
 
   expect ignored_names(crawl) == ["from"]
 }
+
+test "a parameter is learned from dull pages that have none, if their links are the same" {
+  var crawl = Crawl.new([home], usual), served = 0
+  _ = run(edit crawl, path => {
+    served += 1
+    tags = numbered("/tag/", 6)
+    if path == "/" { return good(path, tags + ["/more"]) }
+    if path == "/more" { return good(path, tags.map(tag => "{tag}?from=more")) }
+
+    hollow("time {served}", [path.cut('?').0])
+  })
+
+  expect ignored_names(crawl) == ["from"]
+}
+
+test "a topic that gains a reply only counts once against the session id" {
+  var crawl = Crawl.new([home], usual), served = 0, topics = Set<Int>()
+  _ = run(edit crawl, path => {
+    served += 1
+    topic = number_after(path.cut('&').0, "/topic?t=") else 0
+    topics.add(topic)
+    var page = good("{topic}", [0, (topic + 1) % 200].map(t => "/topic?t={t}&sid={served}"))
+    page.fingerprint.push(block("time {served}", 40))
+    if topic == 0 and served > 30 { page.fingerprint.push(block("a reply", 500)) }
+    page
+  })
+
+  expect topics.size == 200 and ignored_names(crawl) == ["sid"]
+}
