@@ -5,6 +5,7 @@
 - **What is an accepted page?** Any that the crawler reports as fetched, even if it has nothing new. It's in the archive, so it needs its pictures and styles.
 - **Does the allowance cover pictures and styles?** Here it does, and it's one number for the whole crawl. So the last pages of a crawl that runs out may lack some files, which are listed as skipped.
 - **Is a style's long run of dull files real?** It can't be told from a list of missing ones. A file with new material gets ten times the usual sample for what it embeds, so a font that comes after 200 dull files in a row is left out.
+- **Does one new page make an ignored parameter count again?** Before it's ignored, one pair of different pages keeps it counting. Afterward it takes over a tenth of the comparisons, since one such page can't be told from an edit.
 
 ## Rules that must always hold
 1. An accepted page's own pictures and styles are handed out ahead of further pages from that site.

@@ -87,7 +87,7 @@ func check(err error) {
 | MaxShapes | 256 | How many shapes a site has room for, before further ones share catch-alls such as `/shop?*` (see below) |
 | MaxNesting | 8 | How long a chain of embedded files or redirects may be |
 
-A crawl is kept in memory, and isn't saved. One of 500 made-up sites, with 1.2 million fetches and 10 million addresses, took 77 seconds and 2.8 GB (`go test -run Large -sites 500`).
+A crawl is kept in memory, and isn't saved. One of 500 made-up sites, with 1.2 million fetches and 10 million addresses, took a minute and 3.1 GB (`go test -run Large -sites 500`). Each fetched page also keeps 16 bytes for each of its blocks that's smaller than MinNewBytes.
 
 A trap that makes up new text for every page looks like new material. It's never set aside, though its groups only get their share of the fetches.
 
@@ -105,12 +105,12 @@ So `/reports/7.html` is never judged by `/jobs/about/help/`, nor a PDF by a feed
 A page's own files always go first. Those that only other files embed, such as a style's fonts, go ahead of pages too, but they're judged in families. A family is what one list of embedded addresses leads to, so all the copies of a "not found" page share one.
 
 - A family is set aside once MinSample of its files in a row have had nothing new, or ten times as many if the file that embeds them had new material. The rest are skipped as `dull_files`.
-- If every file of a chain looks new, one limit stops it: **on each site, 100 files that are three or more steps from their page may lead on to further files.** A page's own style is one step, a style that it imports is two, and a redirect is a step too. After those 100, such a file ends its family, and the rest of that and whatever it embeds are skipped as `endless_files`. Fonts and pictures embed nothing, so any number of them are fetched.
+- If every file of a chain looks new, one limit stops it: **on each site, 100 files that are three or more steps from their page may lead on to further files.** A page's own style is one step, a style that it imports is two, and a redirect is a step too. After those 100, such a file ends its family, and the rest of that and whatever it embeds are skipped as `endless_files`. Fonts and pictures embed nothing, so they don't count toward the 100.
 
 ## What's proved
 For every call that returns:
 - When a page is accepted, each web address that it embeds is put in line, unless it was already handed out, and is never withdrawn. No page is handed out while a file is in line.
-- No address is reported as set aside, or as a repeat, until its group's count of fetches has reached the minimum sample. That the right fetches are counted is only tested.
+- No page is reported as set aside, or as a repeat, until its group's count of fetches has reached the minimum sample. That the right fetches are counted is only tested, and so is a family of files' sample.
 - Every link, embedded file and redirect that's reported gets a record, and no record is dropped. A record has a reason exactly when it's skipped. That it's the right reason, and that a link is resolved to the right address, are only tested.
 - No address is handed out twice, and no more are handed out than the allowance.
 
