@@ -1,11 +1,7 @@
 # Notes
 
 ## Open questions
-- **What is a content fingerprint?** One hash of a whole page can't expose a calendar, since each empty month has its own heading. So a fingerprint is a list of blocks, each with a hash and a size. A crawler that only has one digest sends one block, and then only exact copies count as old.
-- **What is an accepted page?** Any that the crawler reports as fetched, even if it has nothing new. It's in the archive, so it needs its pictures and styles.
-- **Does the allowance cover pictures and styles?** Here it does, and it's one number for the whole crawl. So the last pages of a crawl that runs out may lack some files, which are listed as skipped.
-- **Is a style's long run of dull files real?** It can't be told from a list of missing ones. A file with new material gets ten times the usual sample for what it embeds, so a font that comes after 200 dull files in a row is left out.
-- **Does one new page make an ignored parameter count again?** Before it's ignored, one pair of different pages keeps it counting. Afterward it takes over a tenth of the comparisons, since one such page can't be told from an edit.
+None.
 
 ## Rules that must always hold
 1. An accepted page's own pictures and styles are handed out ahead of further pages from that site.
@@ -16,11 +12,15 @@
 6. An endless part of a site, whether pages or files, can't keep the rest of the crawl from being fetched.
 
 ## Other rules
+- A fingerprint is a list of blocks, each with a hash and a size. A crawler that only has one digest sends one block, and then only exact copies count as old.
+- An accepted page is any that the crawler reports as fetched, even if it has nothing new.
+- The allowance is one number for the whole crawl, and covers pictures and styles. So the last pages of a crawl that runs out may lack some files, which are listed as skipped.
 - A site is a seed's host and port, with or without `www.`, over http or https. Pages of other hosts are skipped, even subdomains and a host that a seed redirects to.
 - Embedded files are fetched from any host, and go ahead of every site's pages. Seeds come next, and are never set aside.
 - An address that was waiting or skipped as a link is fetched as a file if a page embeds it, unless its fetch already failed.
 - A page's own files, and whatever they redirect to within MaxNesting, are never left out for being dull. Nor is a file that a page links to.
 - A family of files is kept for each site. What a dull file embeds stays in that file's own family, unless that's the family of a file with new material.
+- A style's long run of dull files is taken for a list of missing ones. A file with new material gets ten times the usual sample for what it embeds, so a font that comes after 200 dull files in a row is left out.
 - A family that's set aside isn't sampled. It comes back if one of its files that was in flight has new material, and a file that's left out is fetched if a family that's still going embeds it.
 - A file's redirect is dull unless its target is pending. A file that fails is no part of its family's sample.
 - Addresses that differ only in a fragment, the case of the scheme or host, a usual port, dot segments or needless escapes in the path are the same. A query is kept in the order that it was written.
@@ -30,7 +30,8 @@
 - Sites take turns, and so do a site's groups. A group that has had n dull or failed fetches in a row gets one turn for every n + 1 of a group that has had none.
 - A failed fetch is listed as skipped, isn't handed out again, and is no part of a group's sample.
 - A redirect is dull unless its target is pending. It's also dull once more than MaxNesting have come in a row.
-- Parameters are learned for each path's shape, from pages that are the same. That means that they embed the same files, and neither has MinNewBytes that the other lacks. One isn't ignored if that would confuse pages already seen to differ, and it counts again once over a tenth of the comparisons go against it.
+- Parameters are learned for each path's shape, from pages that are the same. That means that they embed the same files, and neither has MinNewBytes that the other lacks.
+- Before a parameter is ignored, one pair of different pages keeps it counting. Afterward it takes over a tenth of the comparisons, since one such page can't be told from an edit.
 - Two pages that are the same, but not exactly, only show that a parameter makes no difference if their links are the same too, apart from the page's own parameters. So the page number of a list with few words isn't ignored. Links may differ from those of a page that was the first to show its material, unless that's the first page of its shape. If it has no parameters, they may differ once.
 - If several parameters couldn't be ignored together, pages that differ in all of them say nothing more about any.
 - An address that differs from a fetched one only in ignored parameters moves to a group of repeats, such as `/forum?{repeats}`, which gets a minimum sample like any other. An address with no parameters is never a repeat.
