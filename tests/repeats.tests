@@ -1,6 +1,6 @@
 import frontier { Content, Crawl, Settings }
 import ./web {
-  article, block, count_of, front, good, hollow, home, number_after, numbered, picture, run,
+  article, block, count_of, front, good, hollow, home, ignored_names, number_after, numbered, picture, run,
 }
 
 const usual = Settings { allowance: 5000 }
@@ -53,8 +53,6 @@ test "an address with no parameters is fetched even if a copy of it was" {
   expect fetches.any(fetch => fetch.address == "{home}news/1")
   expect crawl.look_up("{home}news/1")?.group == `a.test/news/{n}`
 }
-
-fn ignored_names(crawl: Crawl) -> List<Text> { crawl.summary().ignored.map(found => found.name) }
 
 test "a forum's session id is learned though its pages show the time" {
   var crawl = Crawl.new([front], Settings { allowance: 20_000 }), served = 0, topics = Set<Int>()

@@ -1,6 +1,7 @@
 // Helps tests to make up sites, and to crawl them.
 
 import frontier { Block, Content, Crawl, Fetch, Record, Settings }
+import random
 import xxh
 
 pub const home = "http://a.test/"
@@ -45,6 +46,79 @@ pub fn run(edit crawl: Crawl, serve: fn(Str) -> Content) -> List<Fetch> {
   }
 
   fetches
+}
+
+// Which of the fetches in flight is reported next.
+pub type Order = oldest | newest | shuffled(u8)
+
+// Asks until it has `width` fetches or gets none, reports one, and asks again. It gives up a fetch
+// if `serve` returns none. Returns the fetches that were accepted.
+pub fn run_overlapping(
+  edit crawl: Crawl,
+  width: Int,
+  order: Order,
+  serve: fn(Str) -> Content?,
+) -> List<Fetch> {
+  var in_flight = List<Fetch>(), accepted = List<Fetch>(), owed = Set<Text>()
+  var rng = random.new(if order is :shuffled(seed) { seed } else { 0 })
+  loop {
+    while in_flight.size < width and crawl.next() is some(fetch) {
+      expect fetch.purpose == :file or owed.is_empty()
+      owed.swap_remove(fetch.address)
+      in_flight.push(fetch)
+    }
+
+    if in_flight.is_empty() { break }
+
+    fetch = in_flight.remove(match order {
+      :oldest => 0
+      :newest => in_flight.size - 1
+      :shuffled(_) => rng.below(in_flight.size)
+    })
+
+    content = serve(path_of(fetch.address)) else {
+      crawl.give_up(fetch.id, "503")
+      continue
+    }
+
+    crawl.accept(fetch.id, content)
+    accepted.push(fetch)
+    for file in content.embedded {
+      address = "https://a.test{file}"
+      if fetch.purpose != :file and crawl.look_up(address)?.status == :pending { owed.add(address) }
+    }
+  }
+
+  expect crawl.summary().pending == 0
+  accepted
+}
+
+pub fn ignored_names(crawl: Crawl) -> List<Text> {
+  crawl.summary().ignored.map(found => found.name)
+}
+
+// Returns the number that a parameter has in an address, if there is one.
+pub fn value_of(address: Str, name: Str) -> Int? {
+  (try address.cut('?').1).split('&').filter_map(pair => number_after(pair, "{name}=")).first()
+}
+
+// Serves the front page or a topic of a forum, whose links have `served` for their session id.
+pub fn forum_page(path: Str, served: Int, size: Int = 500) -> Content {
+  topic = value_of(path, "t")
+  linked = if topic is some(n) {
+    [1, 2, 3] + List.filled_by(7, step => n - 3 + step).filter(t => 1 <= t <= size)
+  } else {
+    List.filled_by(10, n => n + 1)
+  }
+
+  var page = good("topic {topic else 0}", linked.map(t => "/topic.php?t={t}&sid={served}"))
+  page.fingerprint.push(block("time {served}", 40))
+  page
+}
+
+// Returns how many of a forum's topics are among the fetches.
+pub fn topics_in(fetches: [Fetch]) -> Int {
+  Set.of(fetches.filter_map(fetch => value_of(fetch.address, "t"))).size
 }
 
 pub fn count_of(fetches: [Fetch], part: Str) -> Int {
