@@ -1,9 +1,10 @@
 // Crawls sites that have many addresses for each page, with several fetches in flight.
 
-import frontier { Crawl, Settings }
+import frontier { Content, Crawl, Fetch, Settings }
+import random
 import ./web {
-  forum_page, front, good, ignored_names, number_after, path_of, run_overlapping, topics_in,
-  value_of,
+  forum_page, front, good, ignored_names, number_after, numbered, path_of, run, run_overlapping,
+  topics_in, value_of,
 }
 
 test "a forum's topics aren't fetched over and over while they're in flight" {
@@ -42,4 +43,62 @@ test "a page isn't fetched for each of the pages that tag their links to it" {
   }))
 
   expect pages.size == 500 and crawl.summary().spent <= 800
+}
+
+// Returns a crawl that has learned that `sid` makes no difference to "/topic/N", and is left with
+// a fetch in flight, whose id it also returns.
+fn knowing_sid(settings: Settings) -> (Crawl, Int) {
+  var crawl = Crawl.new(["{front}late", front], settings)
+  late = crawl.next() else panic("it's a seed")
+  _ = run(edit crawl, path => good(path.cut('?').0, numbered("/topic/99?sid=", 6)))
+  expect ignored_names(crawl) == ["sid"]
+  (crawl, late.id)
+}
+
+fn page_of(address: Str) -> Str { path_of(address).cut('?').0 }
+
+test "a copy waits exactly while its page is in flight, however the fetches end" (seed: u32) {
+  var rng = random.new(seed)
+
+  // Nothing is set aside, so each address has to be handed out unless it has a reason to wait.
+  (started, late) = knowing_sid(Settings { allowance: 10_000, min_sample: 10_000 })
+  var crawl = started, in_flight = List<Fetch>(), accepted = Set<Text>()
+  var waiting = Set.of(List.filled_by(40, sid => {
+    "{front}topic/{rng.below(6)}{if rng.chance(0.1) { "" } else { "?sid={sid}" }}"
+  }))
+
+  crawl.accept(late, good("late", waiting.keys()))
+  width = 1 + rng.below(8)
+  loop {
+    // A page's own address is always fetched, and so are repeats until their group is set aside.
+    must_wait = waiting.filter(address => {
+      address.has('?')
+        and not accepted.has(page_of(address))
+        and in_flight.any(fetch => page_of(fetch.address) == page_of(address))
+    })
+
+    if in_flight.size < width {
+      if crawl.next() is some(fetch) {
+        expect waiting.has(fetch.address) and not must_wait.has(fetch.address)
+        waiting.swap_remove(fetch.address)
+        in_flight.push(fetch)
+        continue
+      }
+
+      expect must_wait.size == waiting.size and crawl.summary().pending == waiting.size
+    }
+
+    if in_flight.is_empty() { break }
+
+    fetch = in_flight.swap_remove(rng.below(in_flight.size))
+    match rng.below(6) {
+      0 | 1 => crawl.give_up(fetch.id, "503")
+      2 => crawl.redirect(fetch.id, "/")
+      3 => crawl.accept(fetch.id, Content {})
+      else => {
+        crawl.accept(fetch.id, good(page_of(fetch.address)))
+        accepted.add(page_of(fetch.address))
+      }
+    }
+  }
 }
