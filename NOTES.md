@@ -8,7 +8,7 @@ None.
 2. No group is set aside before its minimum sample has been fetched.
 3. Every discovered address is fetched, pending or skipped with a recorded reason.
 4. The crawl never goes over its allowance, and no address is handed out twice.
-5. The crawl doesn't end while an address is pending.
+5. The crawl doesn't end while an address is pending, however many fetches were in flight and however they ended.
 6. An endless part of a site, whether pages or files, can't keep the rest of the crawl from being fetched.
 
 ## Other rules
@@ -35,5 +35,6 @@ None.
 - Two pages that are the same, but not exactly, only show that a parameter makes no difference if their links are the same too, apart from the page's own parameters. So the page number of a list with few words isn't ignored. Links may differ from those of a page that was the first to show its material, unless that's the first page of its shape. If it has no parameters, they may differ once.
 - If several parameters couldn't be ignored together, pages that differ in all of them say nothing more about any.
 - An address that differs from a fetched one only in ignored parameters moves to a group of repeats, such as `/forum?{repeats}`, which gets a minimum sample like any other. An address with no parameters is never a repeat.
+- An address that differs only in ignored parameters from one that's in flight is held, and stays pending. If that fetch brings no page, the copy that has been held longest goes next, unless its group is set aside. An address with no parameters is never held.
 - Skipped isn't always final: a set-aside address may yet be sampled, or be pending again.
 - The same calls in the same order give the same crawl.

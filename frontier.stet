@@ -168,6 +168,7 @@ export fn Crawl.next(edit self) -> Fetch? {
 
   (id, purpose) = try @choose_page()
   @ledger.hand_out_page(id)
+  @sites.value_at(@site_of(id)).start(id, @ledger)
   Fetch { id, address: @ledger.address(id), purpose }
 }
 
@@ -214,6 +215,7 @@ export fn Crawl.accept(edit self, fetch_id: Int, content: Content) fails Problem
   family = if @trails[id].nesting > 0 { @weigh_file(id, content, files, is_new) } else { none }
   @follow_files(id, files, family)
   @follow_links(id, links)
+  @finish_page(id)
 }
 
 fn Crawl.resolve_all(self, found_on: Int, links: [Text]) -> List<Link> {
@@ -281,6 +283,7 @@ export fn Crawl.redirect(edit self, fetch_id: Int, target: Str) fails Problem {
   }
 
   @note_redirect(id, next)
+  @finish_page(id)
 }
 
 // A direct link would have been the first to find the target, unless that was known already. So the
@@ -312,6 +315,14 @@ export fn Crawl.give_up(edit self, fetch_id: Int, why: Str) fails Problem {
   id = @in_flight_id(fetch_id)
   @ledger.finish(id, why)
   if @trails[id].site is some(site) { @sites.value_at(site).count_failure(id) }
+  @finish_page(id)
+}
+
+// Lets go of the copies that were held while a page was under way. A file has none.
+fn Crawl.finish_page(edit self, id: Id) {
+  site = @trails[id].site else return
+  @sites.value_at(site).finish(id)
+  @site_turns.join(site)
 }
 
 fn Crawl.in_flight_id(self, fetch_id: Int) -> Id fails Problem {
@@ -327,11 +338,16 @@ fn Crawl.weigh(edit self, id: Id, content: Content) -> Bool {
   is_new = home.absorb(content.fingerprint)
   if page == id and not content.fingerprint.is_empty() {
     request = address.request_of(@ledger.address(id))
-    home.observe(id, request, Sighting {
-      likeness: Likeness.new(content.fingerprint, content.embedded, @settings.min_new_bytes),
-      links: likeness.links_digest(content.links, request),
-      is_new,
-    })
+    home.observe(
+      id,
+      request,
+      Sighting {
+        likeness: Likeness.new(content.fingerprint, content.embedded, @settings.min_new_bytes),
+        links: likeness.links_digest(content.links, request),
+        is_new,
+      },
+      @ledger,
+    )
   }
 
   if not is_new { return false }

@@ -23,6 +23,7 @@ type PlainPages = Map<u64, Frozen<Sighting>>
 type Scope {
   tallies: Map<Text, Tally> = Map(),
   ignored: Set<Text> = Set(),
+  revision: Int = 0,
   pages: List<Page> = [],
   // The first page with each hash of a path and digest.
   by_content: Map<(u64, u64), Size> = Map(),
@@ -81,6 +82,18 @@ pub fn Parameters.ignores_any(self, scope: Str) -> Bool {
 pub fn Parameters.is_repeat(self, scope: Str, request: Request) -> Bool {
   @scopes.get(scope) is some(known) and known.twin_of(request, @plain) is not none
 }
+
+// Returns a hash that's the same for addresses that differ only in ignored parameters.
+pub fn Parameters.key(self, scope: Str, request: Request) -> u64 {
+  if @scopes.get(scope) is some(known) {
+    key_of(request, known.ignored)
+  } else {
+    key_of(request, Set())
+  }
+}
+
+// This goes up whenever a scope's parameters are ignored, or count again.
+pub fn Parameters.revision(self, scope: Str) -> Int { @scopes.get(scope)?.revision else 0 }
 
 pub fn Parameters.findings(self) -> List<Finding> {
   var findings = List<Finding>()
@@ -204,6 +217,7 @@ fn Scope.try_ignoring(edit self, names: [Text], plain: PlainPages) {
   } else {
     @ignored = ignored
     @by_key = by_key
+    @revision += 1
   }
 }
 
@@ -218,6 +232,7 @@ fn Scope.doubt(edit self, names: [Text]) {
       tally.start_again()
       @ignored.swap_remove(name)
       @by_key = index(@pages, @ignored)
+      @revision += 1
     }
   }
 }

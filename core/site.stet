@@ -3,6 +3,7 @@
 import random { Rng }
 import ./address { Request }
 import ./group { Group, SampleSize }
+import ./holds { Holds }
 import ./ledger { Id, Ledger }
 import ./material { Block, Material }
 import ./parameters { Parameters, Sighting }
@@ -34,6 +35,7 @@ pub type Site {
   turns: Turns = Turns.new(),
   material: Material = Material.new(),
   pub readonly parameters: Parameters,
+  holds: Holds = Holds.new(),
   pages_since_sample: Int = 0,
   // The seed is fixed, so that the same reports always lead to the same crawl.
   rng: Rng = random.new(1),
@@ -73,6 +75,8 @@ pub fn Site.queue(edit self, id: Id) {
 
 // Takes the next page off its queue, or returns none if the site has nothing worth fetching now.
 pub fn Site.choose(edit self, ledger: Ledger) -> Choice? {
+  if @choose_held(ledger) is some(choice) { return choice }
+
   if @pages_since_sample >= @policy.sample_every {
     @pages_since_sample = 0
     if @choose_sample(ledger, none) is some(sample) { return sample }
@@ -87,6 +91,21 @@ pub fn Site.choose(edit self, ledger: Ledger) -> Choice? {
     // Looking for a sample may have moved repeats into a group that isn't set aside.
     if @turns.is_empty() { return none }
   }
+}
+
+// A page that was held has already had its turn, so it goes next if its copy came to nothing.
+fn Site.choose_held(edit self, ledger: Ledger) -> Choice? {
+  while @holds.release() is some(id) {
+    if not @screen(id, ledger) { continue }
+    if not @group_of(id).is_set_aside() {
+      @pages_since_sample += 1
+      return Choice { id, cost: @group_of(id).cost(), is_sample: false }
+    }
+
+    @queue(id)
+  }
+
+  none
 }
 
 fn Site.choose_by_turns(edit self, ledger: Ledger) -> Choice? {
@@ -145,29 +164,56 @@ fn Site.pop_waiting(edit self, group: GroupId, ledger: Ledger) -> Id? {
 fn Site.screen(edit self, id: Id, ledger: Ledger) -> Bool {
   // A page that was embedded after it was queued has gone out as a file.
   if ledger.states[id] is not :waiting_page { return false }
-  if @is_with_repeats(id) or not @is_repeat(id, ledger) { return true }
+
+  request = @possible_copy(id, ledger) else return true
+  if not @parameters.is_repeat(@scope_of(id), request) {
+    return not @holds.hold(id, @parameters.key(@scope_of(id), request))
+  }
+
+  if @is_with_repeats(id) { return true }
 
   @assign(id, "{@scope_of(id)}{repeats_mark}")
   @queue(id)
   false
 }
 
+// Notes that a page was handed out. Its copies are held until it's finished.
+pub fn Site.start(edit self, id: Id, ledger: Ledger) {
+  @holds.start(id, @parameters.key(@scope_of(id), address.request_of(ledger.address(id))))
+}
+
+pub fn Site.finish(edit self, id: Id) { @holds.finish(id) }
+
 pub fn Site.is_with_repeats(self, id: Id) -> Bool { @shape_of(id).ends_with(repeats_mark) }
 
 // Returns whether a page differs only in ignored parameters from one that was fetched.
 pub fn Site.is_repeat(self, id: Id, ledger: Ledger) -> Bool {
-  scope = @scope_of(id)
-  if not @parameters.ignores_any(scope) { return false }
+  @possible_copy(id, ledger) is some(request) and @parameters.is_repeat(@scope_of(id), request)
+}
+
+// Returns what a page asks for, or none if it can't be taken for a copy of another.
+fn Site.possible_copy(self, id: Id, ledger: Ledger) -> Request? {
+  if not @parameters.ignores_any(@scope_of(id)) { return none }
 
   // An address with no parameters is the one that people will look for in the archive.
   request = address.request_of(ledger.address(id))
-  not request.parameters.is_empty() and @parameters.is_repeat(scope, request)
+  if request.parameters.is_empty() { none } else { request }
 }
 
 fn Site.scope_of(self, id: Id) -> Str { shapes.path_of(@shape_of(id)) }
 
-pub fn Site.observe(edit self, id: Id, request: Request, take seen: Sighting) {
-  @parameters.observe(copy @scope_of(id), request, seen)
+pub fn Site.observe(edit self, id: Id, request: Request, take seen: Sighting, ledger: Ledger) {
+  scope = copy @scope_of(id)
+  revision = @parameters.revision(scope)
+  @parameters.observe(scope, request, seen)
+  if @parameters.revision(scope) != revision { @hold_afresh(ledger) }
+}
+
+// Which pages are copies depends on the parameters that are ignored.
+fn Site.hold_afresh(edit self, ledger: Ledger) {
+  (under_way, held) = @holds.clear()
+  for id in under_way { @start(id, ledger) }
+  for id in held { @queue(id) }
 }
 
 // Remembers what a page or a file holds, and returns whether enough of that is new to the site.

@@ -57,7 +57,9 @@ fn knowing_sid(settings: Settings) -> (Crawl, Int) {
 
 fn page_of(address: Str) -> Str { path_of(address).cut('?').0 }
 
-test "a copy waits exactly while its page is in flight, however the fetches end" (seed: u32) {
+test "a copy waits while its page is in flight, and no longer, however the fetches end" (
+  seed: u32,
+) {
   var rng = random.new(seed)
 
   // Nothing is set aside, so each address has to be handed out unless it has a reason to wait.
@@ -70,13 +72,13 @@ test "a copy waits exactly while its page is in flight, however the fetches end"
   crawl.accept(late, good("late", waiting.keys()))
   width = 1 + rng.below(8)
   loop {
-    // A page's own address is always fetched, and so are repeats until their group is set aside.
-    must_wait = waiting.filter(address => {
-      address.has('?')
-        and not accepted.has(page_of(address))
-        and in_flight.any(fetch => page_of(fetch.address) == page_of(address))
+    // A page's own address never waits.
+    may_wait = waiting.filter(address => {
+      address.has('?') and in_flight.any(fetch => page_of(fetch.address) == page_of(address))
     })
 
+    // Once a page is accepted, its copies are fetched for their group's sample.
+    must_wait = may_wait.filter(address => not accepted.has(page_of(address)))
     if in_flight.size < width {
       if crawl.next() is some(fetch) {
         expect waiting.has(fetch.address) and not must_wait.has(fetch.address)
@@ -85,7 +87,7 @@ test "a copy waits exactly while its page is in flight, however the fetches end"
         continue
       }
 
-      expect must_wait.size == waiting.size and crawl.summary().pending == waiting.size
+      expect may_wait.size == waiting.size and crawl.summary().pending == waiting.size
     }
 
     if in_flight.is_empty() { break }

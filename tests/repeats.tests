@@ -1,6 +1,7 @@
 import frontier { Content, Crawl, Settings }
 import ./web {
-  article, block, count_of, front, good, hollow, home, ignored_names, number_after, numbered, picture, run,
+  article, block, count_of, front, good, hollow, home, ignored_names, number_after, numbered,
+  picture, run,
 }
 
 const usual = Settings { allowance: 5000 }

@@ -3,6 +3,7 @@
 
 import frontier { Block, Content, Crawl, Fetch, Settings }
 import random { Rng }
+import ./web { records_of }
 
 type Auditor {
   settings: Settings,
@@ -43,7 +44,13 @@ fn any_content(edit rng: Rng) -> Content {
 // Returns whether there was a fetch.
 fn Auditor.ask(edit self, edit crawl: Crawl) -> Bool {
   fetch = crawl.next() else {
+    // Only a copy of a page that's in flight may be kept waiting.
+    is_item_in_flight = @in_flight.any(other => other.address.contains("/item?"))
     expect crawl.summary().pending == 0
+      or (is_item_in_flight and records_of(crawl).all(record => {
+        record.status != :pending or record.address.contains("/item?")
+      }))
+
     return false
   }
 
