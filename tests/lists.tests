@@ -2,7 +2,8 @@
 
 import frontier { Content, Crawl, Settings }
 import ./web {
-  block, count_of, front, good, hollow, ignored_names, numbered, run, run_overlapping, value_of,
+  Order, block, forum_page, topics_in, count_of, front, good, hollow, ignored_names, run,
+  run_overlapping, value_of,
 }
 
 // Page `n` of a list, with its ten items and the numbers of the pages that it links.
@@ -47,4 +48,117 @@ test "the page number of ten categories counts, though each has its own introduc
 
   expect count_of(accepted, "/item/") == 2000 and accepted.size <= 2500
   expect ignored_names(crawl) == if has_sid { ["sid"] } else { [] }
+}
+
+// How a list's page links its items. The last kind has the same parameter as the list.
+type ItemLink = plain | with_sid | by_page
+
+// A link that's different each time that a page is served, and leads to nothing new.
+type Changing = no_link | off_site | dull
+
+// Lists of 12 pages.
+data Lists {
+  count: Int where 1 <= it <= 3,
+  items_per_page: Int where 1 <= it <= 3,
+  item_link: ItemLink,
+  changing: Changing,
+  // The front page links this one of each list's pages.
+  entry: Int where 1 <= it <= 12,
+  // Otherwise the front page gives the entry's number.
+  is_entry_bare: Bool,
+  has_introduction: Bool,
+  has_heading: Bool,
+  has_time: Bool,
+  has_sid: Bool,
+}
+
+fn Lists.serve(self, path: Str, served: Int) -> Content {
+  sid = if @has_sid { "&sid={served}" } else { "" }
+  if path == "/" {
+    query = if @is_entry_bare { "" } else { "?page={@entry}{sid}" }
+    return good(path, List.filled_by(@count, list => "/list/{list}{query}"))
+  }
+
+  if path.starts_with("/ad/") { return hollow(path) }
+  if path.starts_with("/item") { return good(path.cut_text("&sid=").0) }
+
+  list = path.cut('?').0
+  n = value_of(path, "page") else @entry
+  items = List.filled_by(@items_per_page, at => match @item_link {
+    :plain => "/item{list}/{n}/{at}"
+    :with_sid => "/item{list}?id={10 * n + at}{sid}"
+    :by_page => "/item{list}?page={10 * n + at}"
+  })
+
+  others = [1, n - 1, n + 1].filter(other => 1 <= other <= 12)
+  var page = Content {
+    links: items + others.map(other => "{list}?page={other}{sid}"),
+    fingerprint: [block("menu", 900)],
+  }
+
+  if @has_introduction { page.fingerprint.push(block("introduction {list}", 300)) }
+  if @has_heading { page.fingerprint.push(block("heading {list} {n}", 20)) }
+  if @has_time { page.fingerprint.push(block("time {served}", 40)) }
+  match @changing {
+    :no_link => {}
+    :off_site => page.links.push("//ads.test/{served}")
+    :dull => page.links.push("/ad/{served}")
+  }
+
+  page
+}
+
+type Width = Int where 1 <= it <= 32
+
+test "no words that a list's pages share cost it an item" (
+  lists: Lists,
+  width: Width,
+  order: Order,
+) {
+  set_time_limit(120s)
+  var crawl = Crawl.new([front], Settings { allowance: 2000 }), served = 0
+  accepted = run_overlapping(edit crawl, width, order, path => {
+    served += 1
+    lists.serve(path, served)
+  })
+
+  items = accepted
+    .map(fetch => copy fetch.address.cut_text("&sid=").0)
+    .filter(address => address.contains("/item"))
+
+  expect Set.of(items).size == lists.count * 12 * lists.items_per_page
+  expect accepted.size < 2000
+  expect Set.of(ignored_names(crawl)).keys() == if lists.has_sid { ["sid"] } else { [] }
+}
+
+// Where a link that's different on each visit leads.
+type Extra = dull_page | missing_page | new_story | random_topic
+
+test "no link that changes on each visit costs a forum a topic" (
+  extra: Extra,
+  width: Width,
+  order: Order,
+) {
+  set_time_limit(120s)
+  var crawl = Crawl.new([front], Settings { allowance: 3000 }), served = 0
+  accepted = run_overlapping(edit crawl, width, order, path => {
+    if path.starts_with("/ad/") {
+      return if extra == :dull_page { hollow(path) } else { none }
+    }
+
+    if path.starts_with("/story/") { return good(path) }
+
+    served += 1
+    var page = forum_page(path, served, size: 60)
+    page.links.push(match extra {
+      :dull_page | :missing_page => "/ad/{served}"
+      :new_story => "/story/{served % 40}"
+      :random_topic => "/topic.php?t={1 + served * 37 % 60}&sid={served}"
+    })
+
+    page
+  })
+
+  expect topics_in(accepted) == 60 and crawl.summary().spent < 3000
+  if extra == :dull_page { expect ignored_names(crawl) == ["sid"] }
 }
