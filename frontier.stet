@@ -10,7 +10,7 @@ import ./core/families { Families, FamilyId, Source }
 import ./core/ledger { Id, Ledger, Refusal }
 import ./core/likeness { Likeness }
 import ./core/material
-import ./core/parameters { Sighting }
+import ./core/sighting { Sighting }
 import ./core/site { Policy, Site }
 import ./core/turns { Turns }
 

@@ -1,6 +1,7 @@
 // Turns links, as pages write them, into web addresses that have one spelling each.
 
 import url
+import xxh
 
 // An absolute http or https address, with no fragment.
 pub type Address {
@@ -18,6 +19,16 @@ pub data Request {
 }
 
 pub data Parameter { name: Text, value: Text }
+
+// Returns a hash that's the same for requests that differ only in the `ignored` parameters.
+pub fn Request.key(self, ignored: Set<Text>) -> u64 {
+  var key = "{@path}?"
+  for parameter in @parameters {
+    if not ignored.has(parameter.name) { key.add("{parameter.name}={parameter.value}&") }
+  }
+
+  xxh.xxh64(key)
+}
 
 // A link that doesn't lead to a web address is kept as it was written.
 pub type Link = web(Address) | not_web(Text) | malformed(Text)

@@ -1,4 +1,5 @@
 import ./address
+import ./likeness { Likeness }
 import ./material { Block }
 
 // Observes a page with the given content, which is new the first time that a test uses it.
@@ -6,7 +7,11 @@ fn Parameters.see(edit self, path: Str, digest: u64) {
   likeness = Likeness.new([Block { hash: digest, size: 500 }], [], 100)
   is_new =
     not @scopes.any((_, scope) => scope.pages.any(page => page.seen.likeness.matches(likeness)))
-  @observe("/*", address.request_of("http://a.test{path}"), Sighting { likeness, links: 0, is_new })
+  _ = @observe("/*", address.request_of("http://a.test{path}"), Sighting {
+    likeness,
+    links: 0,
+    is_new,
+  })
 }
 
 fn Parameters.repeats(self, path: Str) -> Bool {

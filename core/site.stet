@@ -6,8 +6,9 @@ import ./group { Group, SampleSize }
 import ./holds { Holds }
 import ./ledger { Id, Ledger }
 import ./material { Block, Material }
-import ./parameters { Parameters, Sighting }
+import ./parameters { Parameters }
 import ./shapes { Shapes }
+import ./sighting { Sighting }
 import ./turns { Turns }
 
 // A group's position among its site's groups.
@@ -203,10 +204,7 @@ fn Site.possible_copy(self, id: Id, ledger: Ledger) -> Request? {
 fn Site.scope_of(self, id: Id) -> Str { shapes.path_of(@shape_of(id)) }
 
 pub fn Site.observe(edit self, id: Id, request: Request, take seen: Sighting, ledger: Ledger) {
-  scope = copy @scope_of(id)
-  revision = @parameters.revision(scope)
-  @parameters.observe(scope, request, seen)
-  if @parameters.revision(scope) != revision { @hold_afresh(ledger) }
+  if @parameters.observe(copy @scope_of(id), request, seen) { @hold_afresh(ledger) }
 }
 
 // Which pages are copies depends on the parameters that are ignored.

@@ -1,0 +1,119 @@
+// Weighs the evidence for and against each of a scope's parameters, and keeps the set of those that
+// are ignored. Its caller says which pages agree, and which conflict.
+
+import ./sighting { Page, PlainPages, plain_page }
+import ./address { Request }
+
+// An ignored parameter counts again once more than one comparison in this many goes against it. So
+// one page that was edited during the crawl doesn't undo what many others showed.
+const tolerance = 10
+
+pub type Learner {
+  min_agreements: Size,
+  tallies: Map<Text, Tally> = Map(),
+  pub readonly ignored: Set<Text> = Set(),
+  // Parameters that can't all be ignored, though it isn't known which of them matters.
+  tangles: List<List<Text>> = [],
+  // The position of the scope's first page with each key, which leaves out the ignored parameters.
+  by_key: Map<u64, Size> = Map(),
+}
+
+// Counts the pairs of pages whose addresses differed in a parameter.
+data Tally {
+  // Pairs that were the same.
+  agreements: Int = 0,
+  // Pairs that should have been the same, because it was ignored, and weren't.
+  contradictions: Int = 0,
+  // This doubles after each mistake, which keeps a scope from being indexed again and again.
+  agreements_needed: Int,
+}
+
+fn Tally.start_again(edit self) { self = Tally { agreements_needed: 2 * @agreements_needed } }
+
+pub fn Learner.new(min_agreements: Size) -> Learner { Learner { min_agreements } }
+
+pub fn Learner.agreements(self, name: Str) -> Int { @tallies[name].agreements }
+
+// Notes the position of a page that has been added to the scope's pages.
+pub fn Learner.add(edit self, request: Request, at: Size) {
+  _ = @by_key.get_or_insert(request.key(@ignored), at)
+}
+
+// Returns a page whose address differs only in ignored parameters.
+pub fn Learner.twin_of(self, request: Request, pages: [Page], plain: PlainPages) -> Page? {
+  if @by_key.get(request.key(@ignored)) is some(at) { return pages[at] }
+  plain_twin(request, @ignored, plain)
+}
+
+// Counts two pages that were the same though they differed in `names`. Those that now have enough
+// agreements are ignored, unless that would confuse two pages that conflict. Returns whether any
+// is.
+pub fn Learner.agree(
+  edit self,
+  names: [Text],
+  pages: [Page],
+  plain: PlainPages,
+  conflict: fn(Page, Page) -> Bool,
+) -> Bool {
+  // Two empty topics are the same, but that says nothing about their sessions' ids. If it counted,
+  // the id would keep being refuted along with the topic.
+  if @tangles.any(tangle => tangle.all(name => names.has(name))) { return false }
+
+  for name in names {
+    @tallies.get_or_insert(name, Tally { agreements_needed: @min_agreements }).agreements += 1
+  }
+
+  ready = names.filter(name => {
+    not @ignored.has(name) and @tallies[name].agreements >= @tallies[name].agreements_needed
+  })
+
+  if ready.is_empty() { return false }
+
+  ignored = Set.of(ready).union(@ignored)
+  by_key = index(pages, ignored)
+  is_refuted = pages.any(page => {
+    twin = plain_twin(page.request, ignored, plain) else pages[by_key[page.request.key(ignored)]]
+    page.differences(twin).any(name => ready.has(name)) and conflict(page, twin)
+  })
+
+  if is_refuted {
+    for name in ready { @tallies[name].start_again() }
+    if ready.size > 1 { @tangles.push(ready) }
+    return false
+  }
+
+  @ignored = ignored
+  @by_key = by_key
+  true
+}
+
+// Counts a contradiction against those of `names` that are ignored. Returns whether any of them
+// counts again.
+pub fn Learner.doubt(edit self, names: [Text], pages: [Page]) -> Bool {
+  size_before = @ignored.size
+  for name in names {
+    if not @ignored.has(name) { continue }
+
+    edit tally = @tallies[name]
+    tally.contradictions += 1
+    if tally.contradictions * tolerance > tally.agreements + tally.contradictions {
+      tally.start_again()
+      @ignored.swap_remove(name)
+      @by_key = index(pages, @ignored)
+    }
+  }
+
+  @ignored.size < size_before
+}
+
+fn index(pages: [Page], ignored: Set<Text>) -> Map<u64, Size> {
+  var by_key = Map<u64, Size>()
+  for at, page in pages { _ = by_key.get_or_insert(page.request.key(ignored), at) }
+  by_key
+}
+
+// Returns the page with this path and no parameters, if all of the request's are ignored.
+fn plain_twin(request: Request, ignored: Set<Text>, plain: PlainPages) -> Page? {
+  if not request.parameters.all(parameter => ignored.has(parameter.name)) { return none }
+  plain_page(request.path, plain)
+}
