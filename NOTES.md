@@ -10,6 +10,7 @@ None.
 4. The crawl never goes over its allowance, and no address is handed out twice.
 5. The crawl doesn't end while an address is pending, however many fetches were in flight and however they ended.
 6. An endless part of a site, whether pages or files, can't keep the rest of the crawl from being fetched.
+7. A parameter that has been seen to select new material, or to lead to it, isn't ignored for the sake of words that its pages share.
 
 ## Other rules
 - A fingerprint is a list of blocks, each with a hash and a size. A crawler that only has one digest sends one block, and then only exact copies count as old.
@@ -30,11 +31,14 @@ None.
 - Sites take turns, and so do a site's groups. A group that has had n dull or failed fetches in a row gets one turn for every n + 1 of a group that has had none.
 - A failed fetch is listed as skipped, isn't handed out again, and is no part of a group's sample.
 - A redirect is dull unless its target is pending. It's also dull once more than MaxNesting have come in a row.
-- Parameters are learned for each path's shape, from pages that are the same. That means that they embed the same files, and neither has MinNewBytes that the other lacks.
+- Parameters are learned for each path's shape, from pages that are the same, as README.md defines that.
 - Before a parameter is ignored, one pair of different pages keeps it counting. Afterward it takes over a tenth of the comparisons, since one such page can't be told from an edit.
-- Two pages that are the same, but not exactly, only show that a parameter makes no difference if their links are the same too, apart from the page's own parameters. So the page number of a list with few words isn't ignored. Links may differ from those of a page that was the first to show its material, unless that's the first page of its shape. If it has no parameters, they may differ once.
+- A page is compared with the earlier one that's most like it, and then nearest in its address. If no page that looks like it had new material, the two also need the same words exactly, or the same links apart from the page's own parameters, or to lead to the same new material.
+- A page is compared again whenever a link that was first found on it yields new material. It only counts against a parameter once.
 - If several parameters couldn't be ignored together, pages that differ in all of them say nothing more about any.
 - An address that differs from a fetched one only in ignored parameters moves to a group of repeats, such as `/forum?{repeats}`, which gets a minimum sample like any other. An address with no parameters is never a repeat.
+- Parameters that only leave a page's looks the same are learned in the same way, but aren't listed. An address that differs from a fetched one only in those moves to a group of lookalikes, such as `/list?{lookalikes}`, which is judged like any other.
+- When a parameter counts again, waiting repeats and lookalikes move to the groups that they now belong in. Such a group's run of dull pages is cut to that of the group that they left.
 - An address that differs only in ignored parameters from one that's in flight is held, and stays pending. If that fetch brings no page, the copy that has been held longest goes next, unless its group is set aside. An address with no parameters is never held.
 - Skipped isn't always final: a set-aside address may yet be sampled, or be pending again.
 - The same calls in the same order give the same crawl.

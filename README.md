@@ -101,6 +101,15 @@ Once a site or one of its folders has no room for more shapes, addresses of furt
 
 So `/reports/7.html` is never judged by `/jobs/about/help/`, nor a PDF by a feed. On a full site, the first 16 sections that would share a catch-all (a sixteenth of MaxShapes) also get a group each, such as `/reports/{n}.html`. After those, the top folder is written `{any}`, and `/reports/annual/` can't be told from `/some-post/feed/`. There are only so many catch-alls, so a trap can't earn endless samples.
 
+## When two pages are the same
+A parameter is only ignored if the pages that differ in it are the same, in all of these ways:
+
+- Neither has MinNewBytes of words that the other lacks.
+- They embed the same files.
+- Neither links new material that the other doesn't. Links that differ just as the pages' own addresses do, as by a session id, count as one until each has yielded material of its own. A link that's still pending tells nothing, so a parameter may be ignored for a while and then count again, which brings its pages back.
+
+Where the reports can't settle it, **pages that look the same but may lead to different things are different.** That covers a link that failed, and a link to a random story, which can't be told from a list's item. The parameter isn't listed, and its addresses are fetched in a group of their own, such as `/topic.php?{lookalikes}`, until MinSample of them in a row have yielded nothing. So the copies cost a second sample, and can't crowd out the other topics. The limit is that a scope has only one such group: if a list's pages look the same, and its session id can't be settled either, copies may get that group set aside before the list's end.
+
 ## Files that embed files
 A page's own files always go first. Those that only other files embed, such as a style's fonts, go ahead of pages too, but they're judged in families. A family is what one list of embedded addresses leads to, so all the copies of a "not found" page share one.
 

@@ -7,10 +7,11 @@ part records, summary
 
 import ./core/address { Address, Link }
 import ./core/families { Families, FamilyId, Source }
+import ./core/leads { Leads }
 import ./core/ledger { Id, Ledger, Refusal }
 import ./core/likeness { Likeness }
 import ./core/material
-import ./core/sighting { Sighting }
+import ./core/sighting { Evidence, Sighting }
 import ./core/site { Policy, Site }
 import ./core/turns { Turns }
 
@@ -98,7 +99,6 @@ type Trail {
   site: SiteId? = none,
   // Only a file that another file embeds has this. It's passed on by a redirect.
   family: FamilyId? = none,
-  was_credited: Bool = false,
 }
 
 pub type Crawl {
@@ -112,6 +112,7 @@ pub type Crawl {
   sites: Map<Text, Site> = Map(),
   site_turns: Turns = Turns.new(),
   families: Families,
+  leads: Leads = Leads.new(),
   // The page that redirected to an address, if its redirects began before the address was found.
   redirected_from: Map<Id, Id> = Map(),
 }
@@ -215,6 +216,7 @@ export fn Crawl.accept(edit self, fetch_id: Int, content: Content) fails Problem
   family = if @trails[id].nesting > 0 { @weigh_file(id, content, files, is_new) } else { none }
   @follow_files(id, files, family)
   @follow_links(id, links)
+  @observe(id, content, links)
   @finish_page(id)
 }
 
@@ -296,7 +298,7 @@ fn Crawl.note_redirect(edit self, id: Id, target: Id) {
   while start >= target { start = @redirected_from.get(start) else return }
 
   @redirected_from[target] = id
-  if @trails[target].was_credited { @credit_way_to(target) }
+  if @leads.is_credited(target) { @credit_way_to(target) }
 }
 
 fn Crawl.redirect_file(edit self, id: Id, target: Link) {
@@ -334,26 +336,29 @@ fn Crawl.in_flight_id(self, fetch_id: Int) -> Id fails Problem {
 // gallery going, though it has few words of its own. Returns whether there was any.
 fn Crawl.weigh(edit self, id: Id, content: Content) -> Bool {
   page = @page_behind(id)
-  edit home = @sites.value_at(@site_of(page))
-  is_new = home.absorb(content.fingerprint)
-  if page == id and not content.fingerprint.is_empty() {
-    request = address.request_of(@ledger.address(id))
-    home.observe(
-      id,
-      request,
-      Sighting {
-        likeness: Likeness.new(content.fingerprint, content.embedded, @settings.min_new_bytes),
-        links: likeness.links_digest(content.links, request),
-        is_new,
-      },
-      @ledger,
-    )
-  }
-
-  if not is_new { return false }
+  if not @sites.value_at(@site_of(page)).absorb(content.fingerprint) { return false }
 
   if page == id { @credit_way_to(page) } else { @credit(page) }
   true
+}
+
+// Shows a page to its site, which learns from it which parameters make no difference.
+fn Crawl.observe(edit self, id: Id, content: Content, links: [Link]) {
+  site = @trails[id].site else return
+  if content.fingerprint.is_empty() { return }
+
+  request = address.request_of(@ledger.address(id))
+  inner = links.filter(link => link is :web(target) and @sites.has(target.site))
+  seen = Sighting {
+    id,
+    likeness: Likeness.new(content.fingerprint, content.embedded, @settings.min_new_bytes),
+    links: inner.map(link => @ledger.find(link.text()) else panic("each link has been followed")),
+    links_digest: likeness.links_digest(inner.map(link => link.text()), request),
+    is_new: @leads.is_credited(id),
+  }
+
+  evidence = Evidence { ledger: @ledger, leads: @leads }
+  if @sites.value_at(site).observe(request, seen, evidence) { @leads.note_copy(id) }
 }
 
 // Credits a page, each redirect on the way to it, and the pages that those were found on.
@@ -432,12 +437,19 @@ fn Crawl.site_of(self, page: Id) -> SiteId {
 // A page is only credited once. Otherwise a trap's first page, whose menu leads to the whole site,
 // would keep the trap going.
 fn Crawl.credit(edit self, page: Id) {
-  if @trails[page].was_credited { return }
+  if not @leads.credit(page) { return }
 
-  @trails[page].was_credited = true
   site = @site_of(page)
   @sites.value_at(site).credit(page)
   @site_turns.join(site)
+
+  // The page that it was found on may now be seen to differ from its twin.
+  if not @leads.is_original(page) { return }
+
+  source = @trails[page].found_on else return
+  source_site = @trails[source].site else return
+  @sites.value_at(source_site).reconsider(source, Evidence { ledger: @ledger, leads: @leads })
+  @site_turns.join(source_site)
 }
 
 // Records a link, queues it if it's a new page of one of the crawl's sites, and returns its id.

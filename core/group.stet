@@ -34,6 +34,8 @@ pub fn Group.push(edit self, id: Id) { @queue.push_back(id) }
 
 pub fn Group.pop_oldest(edit self) -> Id? { @queue.pop_front() }
 
+pub fn Group.take_queue(edit self) -> List<Id> { replace(edit @queue, Deque()).into_list() }
+
 pub fn Group.has_queue(self) -> Bool { not @queue.is_empty() }
 
 // A sample is drawn at random, since the oldest pages are the most like those that were dull.
@@ -65,6 +67,9 @@ pub fn Group.count_redirect(edit self) {
 // A failure slows the group down, but says nothing about its material. Otherwise a server that's
 // down for a minute would have its groups set aside.
 pub fn Group.count_failure(edit self) { @failure_streak += 1 }
+
+// Shortens the run of dull pages to at most `streak`.
+pub fn Group.relieve(edit self, streak: Size) { @dull_streak = min(@dull_streak, streak) }
 
 pub fn Group.credit(edit self) {
   @productive += 1

@@ -14,7 +14,7 @@ pub type Learner {
   pub readonly ignored: Set<Text> = Set(),
   // Parameters that can't all be ignored, though it isn't known which of them matters.
   tangles: List<List<Text>> = [],
-  // The position of the scope's first page with each key, which leaves out the ignored parameters.
+  // The position of the page that stands for each key, which leaves out the ignored parameters.
   by_key: Map<u64, Size> = Map(),
 }
 
@@ -34,10 +34,8 @@ pub fn Learner.new(min_agreements: Size) -> Learner { Learner { min_agreements }
 
 pub fn Learner.agreements(self, name: Str) -> Int { @tallies[name].agreements }
 
-// Notes the position of a page that has been added to the scope's pages.
-pub fn Learner.add(edit self, request: Request, at: Size) {
-  _ = @by_key.get_or_insert(request.key(@ignored), at)
-}
+// Notes one of the scope's pages, when it's added or when it has led to new material.
+pub fn Learner.note(edit self, pages: [Page], at: Size) { enter(edit @by_key, pages, at, @ignored) }
 
 // Returns a page whose address differs only in ignored parameters.
 pub fn Learner.twin_of(self, request: Request, pages: [Page], plain: PlainPages) -> Page? {
@@ -72,8 +70,9 @@ pub fn Learner.agree(
   ignored = Set.of(ready).union(@ignored)
   by_key = index(pages, ignored)
   is_refuted = pages.any(page => {
-    twin = plain_twin(page.request, ignored, plain) else pages[by_key[page.request.key(ignored)]]
-    page.differences(twin).any(name => ready.has(name)) and conflict(page, twin)
+    var twins: List<Page> = [pages[by_key[page.request.key(ignored)]]]
+    if plain_twin(page.request, ignored, plain) is some(bare) { twins.push(bare) }
+    twins.any(twin => page.differences(twin).any(name => ready.has(name)) and conflict(page, twin))
   })
 
   if is_refuted {
@@ -108,8 +107,14 @@ pub fn Learner.doubt(edit self, names: [Text], pages: [Page]) -> Bool {
 
 fn index(pages: [Page], ignored: Set<Text>) -> Map<u64, Size> {
   var by_key = Map<u64, Size>()
-  for at, page in pages { _ = by_key.get_or_insert(page.request.key(ignored), at) }
+  for at in 0..pages.size { enter(edit by_key, pages, at, ignored) }
   by_key
+}
+
+// The first page stands for its key, and then the latest that's known to lead somewhere.
+fn enter(edit by_key: Map<u64, Size>, pages: [Page], at: Size, ignored: Set<Text>) {
+  edit chosen = by_key.get_or_insert(pages[at].request.key(ignored), at)
+  if pages[at].has_led { chosen = at }
 }
 
 // Returns the page with this path and no parameters, if all of the request's are ignored.

@@ -57,7 +57,7 @@ const separators = ascii_set("?&;")
 
 // Returns a hash of a page's links, without the parameters that its own address has. A session's id
 // is one of those.
-pub fn links_digest(links: [Text], request: Request) -> u64 {
+pub fn links_digest(links: [Str], request: Request) -> u64 {
   own = Set.of(request.parameters.map(parameter => parameter.name))
   var hash = xxh.Xxh64.new()
   for link in links {

@@ -1,12 +1,14 @@
 // Learns which of a site's address parameters make no difference to the page that comes back.
 //
 // It learns for each scope, which is a shape's path, since `id` can mean nothing to one program and
-// everything to the next. Two pages are the same if their likenesses match.
+// everything to the next.
 
 import xxh
 import ./address { Request }
+import ./leads { Verdict }
 import ./learner { Learner }
-import ./sighting { Page, PlainPages, Sighting, plain_page }
+import ./ledger { Id }
+import ./sighting { Evidence, Page, PlainPages, Sighting, plain_page }
 
 pub type Parameters {
   min_agreements: Size,
@@ -15,126 +17,175 @@ pub type Parameters {
 }
 
 type Scope {
-  learner: Learner,
+  // Finds the parameters that make no difference at all.
+  strict: Learner,
+  // Finds those that make none to how a page looks, wherever it leads. A list's page number may be
+  // one, but so may the session id of a forum that has a link to a random topic.
+  by_looks: Learner,
   pages: List<Page> = [],
-  // The first page with each hash of a path and digest.
-  by_content: Map<(u64, u64), Size> = Map(),
-  // The first page with each hash of a path, outline and hash of links.
-  by_links: Map<(u64, u64, u64), Size> = Map(),
-  // The first page with each outline, and the first new page with each small block.
+  positions: Map<Id, Size> = Map(),
+  // The first page with each mark.
   by_mark: Map<u64, Size> = Map(),
-  // The hashes of the paths whose page with no parameters has counted as an original.
-  plain_used: Set<u64> = Set(),
+  // The pages that have counted against the ignored parameters.
+  contradicted: Set<Id> = Set(),
 }
 
-fn path_hash(page: Page) -> u64 { xxh.xxh64(page.request.path) }
+// What a page that was already fetched suggests about an address.
+pub type Resemblance =
+  | unlike
+  // It will look the same, but may lead elsewhere.
+  | lookalike
+  // It differs only in parameters that make no difference.
+  | repeat
 
-fn content_key(page: Page) -> (u64, u64) { (path_hash(page), page.seen.likeness.digest) }
-
-fn links_key(page: Page) -> (u64, u64, u64) {
-  (path_hash(page), page.seen.likeness.outline, page.seen.links)
-}
-
-// Returns hashes that a near copy of a page would mostly share.
-fn marks_of(page: Page) -> List<u64> {
-  [page.seen.likeness.outline] + page.seen.likeness.small_blocks.map(block => block.hash)
-}
+// What came of observing a page.
+pub data Lesson { is_copy: Bool = false, has_learned: Bool = false, has_unlearned: Bool = false }
 
 // A parameter that makes no difference, and how many pairs of pages showed that.
 pub data Finding { scope: Text, name: Text, agreements: Int }
 
 pub fn Parameters.new(min_agreements: Size) -> Parameters { Parameters { min_agreements } }
 
-pub fn Parameters.ignores_any(self, scope: Str) -> Bool {
-  @scopes.get(scope) is some(known) and not known.learner.ignored.is_empty()
+// Returns false if every address in the scope is unlike the others.
+pub fn Parameters.has_learned(self, scope: Str) -> Bool {
+  @scopes.get(scope) is some(known)
+    and not (known.strict.ignored.is_empty() and known.by_looks.ignored.is_empty())
 }
 
-// Returns whether a page was already fetched that differs from this one only in ignored parameters.
-pub fn Parameters.is_repeat(self, scope: Str, request: Request) -> Bool {
-  @scopes.get(scope) is some(known)
-    and known.learner.twin_of(request, known.pages, @plain) is not none
+pub fn Parameters.resemblance(self, scope: Str, request: Request) -> Resemblance {
+  known = @scopes.get(scope) else return :unlike
+  if known.strict.twin_of(request, known.pages, @plain) is not none {
+    :repeat
+  } else if known.by_looks.twin_of(request, known.pages, @plain) is not none {
+    :lookalike
+  } else {
+    :unlike
+  }
 }
 
 // Returns a hash that's the same for addresses that differ only in ignored parameters.
 pub fn Parameters.key(self, scope: Str, request: Request) -> u64 {
   known = @scopes.get(scope) else return request.key(Set())
-  request.key(known.learner.ignored)
+  request.key(known.strict.ignored)
 }
 
 pub fn Parameters.findings(self) -> List<Finding> {
   var findings = List<Finding>()
   for scope, known in @scopes {
-    for name in known.learner.ignored {
-      findings.push(Finding { scope, name, agreements: known.learner.agreements(name) })
+    for name in known.strict.ignored {
+      findings.push(Finding { scope, name, agreements: known.strict.agreements(name) })
     }
   }
 
   findings
 }
 
-// Learns from a page that was fetched, and returns whether that changed what's ignored.
-pub fn Parameters.observe(edit self, scope: Str, request: Request, take seen: Sighting) -> Bool {
+// Learns from a page that was fetched.
+pub fn Parameters.observe(
+  edit self,
+  scope: Str,
+  request: Request,
+  take seen: Sighting,
+  evidence: Evidence,
+) -> Lesson {
   if request.parameters.is_empty() {
     @plain[xxh.xxh64(request.path)] = Frozen.of(seen)
-    return false
+    return Lesson {}
   }
 
-  edit known = @scopes.get_or_insert(scope, Scope { learner: Learner.new(@min_agreements) })
-  page = Page { request, seen: Frozen.of(seen) }
-  same = known.copy_of(page, @plain) else known.original_of(page, @plain)
-  known.add(page)
-  if same is some(other) {
-    return known.learner.agree(
-      page.differences(other),
-      known.pages,
-      @plain,
-      (a, b) => not a.matches(b),
-    )
+  edit known = @scopes.get_or_insert_by(scope, () => {
+    Scope { strict: Learner.new(@min_agreements), by_looks: Learner.new(@min_agreements) }
+  })
+
+  known.observe(Page { request, seen: Frozen.of(seen) }, @plain, evidence)
+}
+
+// Looks again at a page that has just led to new material, and returns whether a parameter counts
+// again because of that.
+pub fn Parameters.reconsider(edit self, scope: Str, id: Id, evidence: Evidence) -> Bool {
+  edit known = @scopes.get(scope) else return false
+  at = known.positions.get(id) else return false
+  has_unlearned = known.contradict(known.pages[at], @plain, evidence)
+  if not known.pages[at].has_led {
+    known.pages[at].has_led = true
+    known.strict.note(known.pages, at)
   }
+
+  has_unlearned
+}
+
+fn Scope.observe(edit self, page: Page, plain: PlainPages, evidence: Evidence) -> Lesson {
+  closest = @closest_to(page, plain, evidence)
+  @add(page)
 
   // A page that was edited only counts the first time, though its twin is still the old version.
-  twin = known.learner.twin_of(request, known.pages, @plain) else return false
-  not page.matches(twin) and known.learner.doubt(page.differences(twin), known.pages)
+  (other, verdict) = closest else {
+    is_in_doubt = @by_looks.twin_of(page.request, @pages, plain) is some(twin)
+      and not page.looks_like(twin)
+      and @by_looks.doubt(page.differences(twin), @pages)
+
+    return Lesson { has_unlearned: @contradict(page, plain, evidence) or is_in_doubt }
+  }
+
+  names = page.differences(other)
+  var lesson = Lesson { is_copy: true }
+  lesson.has_learned = @by_looks.agree(names, @pages, plain, (a, b) => not a.looks_like(b))
+  if verdict == :same {
+    ignored = copy @strict.ignored
+    if @strict.agree(names, @pages, plain, (a, b) => a.conflicts_with(b, ignored, evidence)) {
+      lesson.has_learned = true
+    }
+  } else {
+    lesson.has_unlearned = @contradict(page, plain, evidence)
+  }
+
+  lesson
+}
+
+// Counts a page against the ignored parameters if it conflicts with its twin, but only once.
+// Returns whether any of them counts again.
+fn Scope.contradict(edit self, page: Page, plain: PlainPages, evidence: Evidence) -> Bool {
+  if @strict.ignored.is_empty() or @contradicted.has(page.seen.id) { return false }
+
+  twin = @strict.twin_of(page.request, @pages, plain) else panic("a page may be its own twin")
+  names = page.differences(twin)
+  if names.is_empty() or not page.conflicts_with(twin, @strict.ignored, evidence) { return false }
+
+  @contradicted.add(page.seen.id)
+  @strict.doubt(names, @pages)
 }
 
 fn Scope.add(edit self, take page: Page) {
-  _ = @by_content.get_or_insert(content_key(page), @pages.size)
-  _ = @by_links.get_or_insert(links_key(page), @pages.size)
-  marks = if page.seen.is_new { marks_of(page) } else { [page.seen.likeness.outline] }
-  for mark in marks { _ = @by_mark.get_or_insert(mark, @pages.size) }
-  @learner.add(page.request, @pages.size)
+  for mark in page.marks(with_blocks: page.seen.is_new) {
+    _ = @by_mark.get_or_insert(mark, @pages.size)
+  }
+
+  at = @pages.size
+  @positions[page.seen.id] = at
   @pages.push(page)
+  @strict.note(@pages, at)
+  @by_looks.note(@pages, at)
 }
 
-// Returns an earlier page with the same path that's an exact copy, or else that matches and has the
-// same links. The pages of a list with few words all match, but they lead to different items.
-fn Scope.copy_of(self, page: Page, plain: PlainPages) -> Page? {
-  bare = plain_page(page.request.path, plain)
-  if bare is some(other) and content_key(other) == content_key(page) { return other }
-  if @by_content.get(content_key(page)) is some(at) { return @pages[at] }
-  if bare is some(other) and other.seen.links == page.seen.links and page.matches(other) {
-    return other
+// Returns the earlier page that's most like this one, and then nearest in its address, so that a
+// session's id is judged by itself where it can be.
+fn Scope.closest_to(self, page: Page, plain: PlainPages, evidence: Evidence) -> (Page, Verdict)? {
+  positions = Set.of(page.marks(with_blocks: true).filter_map(mark => @by_mark.get(mark)))
+  var earlier = positions.map(at => @pages[at])
+  if plain_page(page.request.path, plain) is some(bare) { earlier.push(bare) }
+  earlier.retain(other => page.looks_like(other))
+
+  var judged = earlier.map(other => (other, page.compare(other, @strict.ignored, evidence)))
+
+  // Some links change on every visit. But pages with nothing new have little else to go by, so they
+  // need the same links, or at least to lead to the same new material.
+  if not earlier.any(other => other.seen.is_new) {
+    judged.retain(((other, verdict)) => {
+      other.seen.likeness.digest == page.seen.likeness.digest
+        or other.seen.links_digest == page.seen.links_digest
+        or (verdict == :same and evidence.leads.is_credited(other.seen.id))
+    })
   }
 
-  earlier = @pages[try @by_links.get(links_key(page))]
-  if page.matches(earlier) { earlier } else { none }
-}
-
-// Returns a matching page that was the first to show its material, whatever its links were, since
-// some links change on every visit. But a list's first page showed what all of its pages share. So
-// the scope's first page needs the same links, and a page with no parameters only counts once.
-fn Scope.original_of(edit self, page: Page, plain: PlainPages) -> Page? {
-  for at in Set.of(marks_of(page).filter_map(mark => @by_mark.get(mark))) {
-    earlier = @pages[at]
-    if (at > 0 or earlier.seen.links == page.seen.links) and page.matches(earlier) {
-      return earlier
-    }
-  }
-
-  bare = try plain_page(page.request.path, plain)
-  if bare.seen.is_new and page.matches(bare) and @plain_used.add(path_hash(page)) {
-    bare
-  } else {
-    none
-  }
+  judged.min_by(((other, verdict)) => (Int(verdict), page.differences(other).size, other.seen.id))
 }

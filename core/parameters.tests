@@ -1,4 +1,6 @@
 import ./address
+import ./leads { Leads }
+import ./ledger { Ledger }
 import ./likeness { Likeness }
 import ./material { Block }
 
@@ -7,15 +9,14 @@ fn Parameters.see(edit self, path: Str, digest: u64) {
   likeness = Likeness.new([Block { hash: digest, size: 500 }], [], 100)
   is_new =
     not @scopes.any((_, scope) => scope.pages.any(page => page.seen.likeness.matches(likeness)))
-  _ = @observe("/*", address.request_of("http://a.test{path}"), Sighting {
-    likeness,
-    links: 0,
-    is_new,
-  })
+  id = @scopes.get("/*")?.pages.size else 0
+  seen = Sighting { id, likeness, links: [], links_digest: 0, is_new }
+  (ledger, leads) = (Ledger.new(0), Leads.new())
+  _ = @observe("/*", address.request_of("http://a.test{path}"), seen, Evidence { ledger, leads })
 }
 
 fn Parameters.repeats(self, path: Str) -> Bool {
-  @is_repeat("/*", address.request_of("http://a.test{path}"))
+  @resemblance("/*", address.request_of("http://a.test{path}")) == :repeat
 }
 
 fn Parameters.names(self) -> List<Text> { @findings().map(finding => finding.name) }
@@ -31,7 +32,7 @@ test "a session id is ignored after enough agreements, and an item's id isn't" {
   expect parameters.names() == ["session"]
   expect parameters.repeats("/item?id=1&session=z") and parameters.repeats("/item?id=2")
   expect not parameters.repeats("/item?id=3&session=a") and not parameters.repeats("/other?id=1")
-  expect not parameters.ignores_any("/news/*")
+  expect not parameters.has_learned("/news/*")
 }
 
 test "parameters that always come together are learned from pages that have none" {

@@ -2,12 +2,26 @@
 
 import xxh
 import ./address { Parameter, Request }
+import ./leads { Leads, Verdict }
+import ./ledger { Id, Ledger }
 import ./likeness { Likeness }
 
-// What came back for an address. `links` is a hash, and `is_new` says whether it had new material.
-pub data Sighting { likeness: Likeness, links: u64, is_new: Bool }
+// What came back for an address.
+pub data Sighting {
+  id: Id,
+  likeness: Likeness,
+  // Those to the crawl's own sites.
+  links: List<Id>,
+  links_digest: u64,
+  // Whether it had yielded new material by the time that it was observed.
+  is_new: Bool,
+}
 
-pub data Page { request: Request, seen: Frozen<Sighting> }
+// What the crawl knows so far of the addresses that pages link.
+pub data Evidence { ledger: read Ledger, leads: read Leads }
+
+// `has_led` says whether a link that was first found on it has yielded new material since.
+pub data Page { request: Request, seen: Frozen<Sighting>, has_led: Bool = false }
 
 // The pages that have no parameters, by the hash of their path.
 pub type PlainPages = Map<u64, Frozen<Sighting>>
@@ -16,8 +30,40 @@ pub fn plain_page(path: Str, plain: PlainPages) -> Page? {
   Page { request: Request { path }, seen: try plain.get(xxh.xxh64(path)) }
 }
 
-pub fn Page.matches(self, other: Page) -> Bool {
+// Returns hashes, of which a near copy of this page would share at least one.
+pub fn Page.marks(self, with_blocks: Bool) -> List<u64> {
+  likeness = @seen.likeness
+  path = xxh.xxh64(@request.path)
+  var marks: List<u64> = [
+    path ^ likeness.digest,
+    path ^ likeness.outline ^ @seen.links_digest,
+    likeness.outline,
+  ]
+
+  // Each of these is of the address without one of its parameters.
+  hashes = @request.parameters.map(parameter => xxh.xxh64("{parameter.name}={parameter.value}"))
+  var whole = path
+  for hash in hashes { whole +%= hash }
+  marks.extend(hashes.map(hash => whole -% hash))
+
+  if with_blocks { marks.extend(likeness.small_blocks.map(block => block.hash)) }
+  marks
+}
+
+pub fn Page.looks_like(self, other: Page) -> Bool {
   @request.path == other.request.path and @seen.likeness.matches(other.seen.likeness)
+}
+
+// Their links may differ in the `ignored` parameters, and in those that their own addresses do.
+pub fn Page.compare(self, other: Page, ignored: Set<Text>, evidence: Evidence) -> Verdict {
+  if not @looks_like(other) { return :different }
+
+  suspects = Set.of(@differences(other)).union(ignored)
+  evidence.leads.compare(@seen.links, other.seen.links, suspects, evidence.ledger)
+}
+
+pub fn Page.conflicts_with(self, other: Page, ignored: Set<Text>, evidence: Evidence) -> Bool {
+  @compare(other, ignored, evidence) is :leads_elsewhere | :different
 }
 
 // Returns the names of the parameters that have a value in only one of two pages' addresses.

@@ -6,16 +6,24 @@ import ./group { Group, SampleSize }
 import ./holds { Holds }
 import ./ledger { Id, Ledger }
 import ./material { Block, Material }
-import ./parameters { Parameters }
+import ./parameters { Parameters, Resemblance }
 import ./shapes { Shapes }
-import ./sighting { Sighting }
+import ./sighting { Evidence, Sighting }
 import ./turns { Turns }
 
 // A group's position among its site's groups.
 type GroupId = Size
 
-// Ends the shape of a group of repeats. No address has that shape, since its braces are escaped.
+// These end the shapes of a scope's two groups for pages that resemble fetched ones. No address has
+// such a shape, since its braces are escaped.
 const repeats_mark = `?{repeats}`
+const lookalikes_mark = `?{lookalikes}`
+
+table mark_of(resemblance: Resemblance) -> Str? {
+  :unlike    => none
+  :lookalike => lookalikes_mark
+  :repeat    => repeats_mark
+}
 
 // The crawl's Settings describe these.
 pub data Policy {
@@ -161,19 +169,22 @@ fn Site.pop_waiting(edit self, group: GroupId, ledger: Ledger) -> Id? {
 // Returns whether a page that was just taken off its queue should be fetched now.
 //
 // A repeat isn't dropped, but moved to a group of repeats. That group has to show that it yields
-// nothing, as any other does, so a parameter that was ignored too soon is found out.
+// nothing, as any other does, so a parameter that was ignored too soon is found out. Lookalikes get
+// a group too, so that copies can't crowd out other pages while it's unsettled what they are.
 fn Site.screen(edit self, id: Id, ledger: Ledger) -> Bool {
   // A page that was embedded after it was queued has gone out as a file.
   if ledger.states[id] is not :waiting_page { return false }
 
   request = @possible_copy(id, ledger) else return true
-  if not @parameters.is_repeat(@scope_of(id), request) {
-    return not @holds.hold(id, @parameters.key(@scope_of(id), request))
+  resemblance = @parameters.resemblance(@scope_of(id), request)
+  if resemblance != :repeat and @holds.hold(id, @parameters.key(@scope_of(id), request)) {
+    return false
   }
 
-  if @is_with_repeats(id) { return true }
+  mark = mark_of(resemblance) else return true
+  if @shape_of(id).ends_with(mark) { return true }
 
-  @assign(id, "{@scope_of(id)}{repeats_mark}")
+  @assign(id, "{@scope_of(id)}{mark}")
   @queue(id)
   false
 }
@@ -188,13 +199,15 @@ pub fn Site.finish(edit self, id: Id) { @holds.finish(id) }
 pub fn Site.is_with_repeats(self, id: Id) -> Bool { @shape_of(id).ends_with(repeats_mark) }
 
 // Returns whether a page differs only in ignored parameters from one that was fetched.
-pub fn Site.is_repeat(self, id: Id, ledger: Ledger) -> Bool {
-  @possible_copy(id, ledger) is some(request) and @parameters.is_repeat(@scope_of(id), request)
+pub fn Site.is_repeat(self, id: Id, ledger: Ledger) -> Bool { @resemblance(id, ledger) == :repeat }
+
+fn Site.resemblance(self, id: Id, ledger: Ledger) -> Resemblance {
+  @parameters.resemblance(@scope_of(id), @possible_copy(id, ledger) else return :unlike)
 }
 
 // Returns what a page asks for, or none if it can't be taken for a copy of another.
 fn Site.possible_copy(self, id: Id, ledger: Ledger) -> Request? {
-  if not @parameters.ignores_any(@scope_of(id)) { return none }
+  if not @parameters.has_learned(@scope_of(id)) { return none }
 
   // An address with no parameters is the one that people will look for in the archive.
   request = address.request_of(ledger.address(id))
@@ -203,8 +216,44 @@ fn Site.possible_copy(self, id: Id, ledger: Ledger) -> Request? {
 
 fn Site.scope_of(self, id: Id) -> Str { shapes.path_of(@shape_of(id)) }
 
-pub fn Site.observe(edit self, id: Id, request: Request, take seen: Sighting, ledger: Ledger) {
-  if @parameters.observe(copy @scope_of(id), request, seen) { @hold_afresh(ledger) }
+// Learns from a page that was fetched, and returns whether it looks like an earlier one.
+pub fn Site.observe(edit self, request: Request, take seen: Sighting, evidence: Evidence) -> Bool {
+  scope = copy @scope_of(seen.id)
+  lesson = @parameters.observe(scope, request, seen, evidence)
+  if lesson.has_unlearned {
+    @sort_afresh(scope, evidence.ledger)
+  } else if lesson.has_learned {
+    @hold_afresh(evidence.ledger)
+  }
+
+  lesson.is_copy
+}
+
+// Looks again at a page, now that one of its links has yielded new material.
+pub fn Site.reconsider(edit self, id: Id, evidence: Evidence) {
+  scope = copy @scope_of(id)
+  if @parameters.reconsider(scope, id, evidence) { @sort_afresh(scope, evidence.ledger) }
+}
+
+// Once a parameter counts again, the pages that it was ignored in mustn't be left among true
+// copies. None of them is moved to a group that's nearer to being set aside.
+fn Site.sort_afresh(edit self, scope: Str, ledger: Ledger) {
+  @hold_afresh(ledger)
+  for from in [repeats_mark, lookalikes_mark].filter_map(
+    mark => @groups.position("{scope}{mark}")
+  ) {
+    streak = @groups.value_at(from).dull_streak
+    for id in @groups.value_at(from).take_queue() {
+      if mark_of(@resemblance(id, ledger)) is some(mark) {
+        @assign(id, "{scope}{mark}")
+      } else {
+        @admit(id, address.request_of(ledger.address(id)))
+      }
+
+      @groups.value_at(@members[id]).relieve(streak)
+      @queue(id)
+    }
+  }
 }
 
 // Which pages are copies depends on the parameters that are ignored.

@@ -1,9 +1,9 @@
 // Crawls lists whose pages share their words, and lead to different items.
 
-import frontier { Content, Crawl, Settings }
+import frontier { Content, Crawl, Fetch, Settings }
 import ./web {
-  Order, block, forum_page, topics_in, count_of, front, good, hollow, ignored_names, run,
-  run_overlapping, value_of,
+  Order, block, forum_page, topics_in, count_of, front, good, hollow, ignored_names, number_after,
+  path_of, run, run_overlapping, value_of,
 }
 
 // Page `n` of a list, with its ten items and the numbers of the pages that it links.
@@ -110,25 +110,105 @@ fn Lists.serve(self, path: Str, served: Int) -> Content {
 
 type Width = Int where 1 <= it <= 32
 
-test "no words that a list's pages share cost it an item" (
-  lists: Lists,
-  width: Width,
-  order: Order,
-) {
-  set_time_limit(120s)
+fn Lists.expect_every_item(self, width: Width, order: Order) {
   var crawl = Crawl.new([front], Settings { allowance: 2000 }), served = 0
   accepted = run_overlapping(edit crawl, width, order, path => {
     served += 1
-    lists.serve(path, served)
+    @serve(path, served)
   })
 
   items = accepted
     .map(fetch => copy fetch.address.cut_text("&sid=").0)
     .filter(address => address.contains("/item"))
 
-  expect Set.of(items).size == lists.count * 12 * lists.items_per_page
+  expect Set.of(items).size == @count * 12 * @items_per_page
   expect accepted.size < 2000
-  expect Set.of(ignored_names(crawl)).keys() == if lists.has_sid { ["sid"] } else { [] }
+  expect Set.of(ignored_names(crawl)).keys() == if @has_sid { ["sid"] } else { [] }
+}
+
+test "no words that a list's pages share cost it an item" (
+  lists: Lists,
+  width: Width,
+  order: Order,
+) {
+  set_time_limit(120s)
+  lists.expect_every_item(width, order)
+}
+
+test "a list with nothing but its links to go by loses no item, even if its first is slow" {
+  (item_link, changing, has_time) =
+    each<(ItemLink, Changing, Bool)>((:plain, :dull, true), (:by_page, :off_site, false))
+
+  lists = Lists {
+    count: 1,
+    items_per_page: 1,
+    item_link,
+    changing,
+    entry: 1,
+    is_entry_bare: false,
+    has_introduction: false,
+    has_heading: false,
+    has_time,
+    has_sid: true,
+  }
+
+  lists.expect_every_item(each(1, 2), :newest)
+}
+
+// Serves a list of 30 pages with a session id.
+fn short_list(path: Str, served: Int) -> Content {
+  if path == "/" { return good(path, ["/list"]) }
+  if path.starts_with("/item/") { return good(path) }
+  list_page(0, value_of(path, "page") else 1, 30, n => "/list?page={n}&sid={served}")
+}
+
+test "a page number that was ignored while the items were in flight counts again" {
+  var crawl = Crawl.new([front], Settings { allowance: 2000 }), served = 0, slow = List<Fetch>()
+  while crawl.next() is some(fetch) {
+    served += 1
+    if fetch.address.contains("/item/") {
+      slow.push(fetch)
+    } else {
+      crawl.accept(fetch.id, short_list(path_of(fetch.address), served))
+    }
+  }
+
+  for fetch in slow { crawl.accept(fetch.id, good(fetch.address)) }
+  rest = run(edit crawl, path => {
+    served += 1
+    short_list(path, served)
+  })
+
+  expect slow.size + count_of(rest, "/item/") == 300 and ignored_names(crawl) == ["sid"]
+}
+
+test "a list's pages aren't taken to be the same because their items failed" {
+  var crawl = Crawl.new([front], Settings { allowance: 2000 }), served = 0
+  accepted = run_overlapping(edit crawl, 1, :oldest, path => {
+    served += 1
+    if number_after(path, "/item/") is some(n) and n < 100 {
+      none
+    } else {
+      short_list(path, served)
+    }
+  })
+
+  expect count_of(accepted, "/item/") == 210 and ignored_names(crawl) == ["sid"]
+}
+
+test "a topic that gains a link to new material only counts once against the session id" {
+  var crawl = Crawl.new([front], Settings { allowance: 2000 }), served = 0
+  fetches = run(edit crawl, path => {
+    if path == "/story" { return good(path) }
+
+    served += 1
+    var page = forum_page(path, served, size: 200)
+    if value_of(path, "t") == 1 and served > 40 { page.links.push("/story") }
+    page
+  })
+
+  expect topics_in(fetches) == 200 and count_of(fetches, "/story") == 1
+  expect ignored_names(crawl) == ["sid"]
 }
 
 // Where a link that's different on each visit leads.
@@ -161,4 +241,20 @@ test "no link that changes on each visit costs a forum a topic" (
 
   expect topics_in(accepted) == 60 and crawl.summary().spent < 3000
   if extra == :dull_page { expect ignored_names(crawl) == ["sid"] }
+}
+
+test "a session id that leads to new stories isn't listed, and its copies get their own group" {
+  var crawl = Crawl.new([front], Settings { allowance: 2000 }), served = 0
+  fetches = run(edit crawl, path => {
+    if path.starts_with("/story/") { return good(path) }
+
+    served += 1
+    var page = forum_page(path, served, size: 200)
+    if served <= 100 { page.links.push("/story/{served}") }
+    page
+  })
+
+  expect topics_in(fetches) == 200 and ignored_names(crawl) == []
+  expect crawl.summary().omissions.map(omission => omission.group else "")
+    == [`a.test/topic.php?{lookalikes}`]
 }
