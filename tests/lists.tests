@@ -2,7 +2,7 @@
 
 import frontier { Content, Crawl, Fetch, Settings }
 import ./web {
-  Order, block, forum_page, topics_in, count_of, front, good, hollow, ignored_names, number_after,
+  Order, Width, block, forum_page, topics_in, count_of, front, good, hollow, ignored_names, number_after,
   path_of, run, run_overlapping, value_of,
 }
 
@@ -107,8 +107,6 @@ fn Lists.serve(self, path: Str, served: Int) -> Content {
 
   page
 }
-
-type Width = Int where 1 <= it <= 32
 
 fn Lists.expect_every_item(self, width: Width, order: Order) {
   var crawl = Crawl.new([front], Settings { allowance: 2000 }), served = 0

@@ -2,8 +2,8 @@
 
 import frontier { Content, Crawl, Settings }
 import ./web {
-  block, count_of, forum_page, front, good, hollow, ignored_names, run, run_overlapping, topics_in,
-  value_of,
+  Order, Width, block, count_of, forum_page, front, good, hollow, ignored_names, run,
+  run_overlapping, topics_in, value_of,
 }
 
 fn file(subject: Str, size: u64) -> Content { Content { fingerprint: [block(subject, size)] } }
@@ -32,4 +32,71 @@ test "a gallery's id counts if it selects the picture" {
   })
 
   expect count_of(fetches, "/img") == 300 and fetches.size == 601 and ignored_names(crawl) == []
+}
+
+// Where a file's address has the session id.
+type Stamp = in_query | after_semicolon | in_folder | under_another_name
+
+// What tells one topic from another. A picture's address has the topic's parameter.
+type Body = words | picture | both
+
+type Failing = no_file | first_style | some_styles | every_style
+
+data Board { stamp: Stamp, body: Body, failing: Failing, are_pictures_stamped: Bool }
+
+fn Board.stamped(self, name: Str, query: Str, served: Int) -> Text {
+  match @stamp {
+    :in_query => "/{name}?{query}&sid={served}"
+    :after_semicolon => "/{name};sid={served}?{query}"
+    :in_folder => "/{served}/{name}?{query}"
+    :under_another_name => "/{name}?{query}&v={served}"
+  }
+}
+
+fn Board.page(self, path: Str, served: Int) -> Content {
+  var page = forum_page(path, served, size: 40)
+  page.embedded.push(@stamped("style", "theme=1", served))
+  topic = value_of(path, "t") else return page
+  if @body == :picture { page.fingerprint = hollow("gallery").fingerprint }
+  if @body != :words {
+    page.embedded.push(
+      if @are_pictures_stamped { @stamped("img", "t={topic}", served) } else { "/img?t={topic}" }
+    )
+  }
+
+  page
+}
+
+test "pages are told apart by what their files hold, whatever their addresses are" (
+  board: Board,
+  width: Width,
+  order: Order,
+) {
+  set_time_limit(120s)
+  var crawl = Crawl.new([front], Settings { allowance: 2000 }), served = 0, styles = 0
+  accepted = run_overlapping(edit crawl, width, order, path => {
+    if path.contains("/img") { return file("picture {value_of(path, "t") else 0}", 9000) }
+    if not path.contains("/style") {
+      served += 1
+      return board.page(path, served)
+    }
+
+    // The front page's comes before the first topic's.
+    styles += 1
+    has_failed = match board.failing {
+      :no_file => false
+      :first_style => styles == 2
+      :some_styles => styles % 7 == 0
+      :every_style => true
+    }
+
+    if has_failed { none } else { file("style", 5000) }
+  })
+
+  expect topics_in(accepted.filter(fetch => fetch.purpose != :file)) == 40
+  expect crawl.summary().spent < 2000 and styles == served
+
+  // Styles that all fail may all be different, unless they only differ after a ";".
+  is_unsettled = board.failing == :every_style and board.stamp != :after_semicolon
+  expect ignored_names(crawl) == if is_unsettled { [] } else { ["sid"] }
 }

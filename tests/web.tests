@@ -48,6 +48,9 @@ pub fn run(edit crawl: Crawl, serve: fn(Str) -> Content) -> List<Fetch> {
   fetches
 }
 
+// How many fetches may be in flight.
+pub type Width = Int where 1 <= it <= 32
+
 // Which of the fetches in flight is reported next.
 pub type Order = oldest | newest | shuffled(u8)
 
