@@ -6,6 +6,7 @@ pub module
 part records, summary
 
 import ./core/address { Address, Link }
+import ./core/contents { Contents }
 import ./core/families { Families, FamilyId, Source }
 import ./core/leads { Leads }
 import ./core/ledger { Id, Ledger, Refusal }
@@ -112,6 +113,7 @@ pub type Crawl {
   sites: Map<Text, Site> = Map(),
   site_turns: Turns = Turns.new(),
   families: Families,
+  contents: Contents = Contents.new(),
   leads: Leads = Leads.new(),
   // The page that redirected to an address, if its redirects began before the address was found.
   redirected_from: Map<Id, Id> = Map(),
@@ -216,8 +218,13 @@ export fn Crawl.accept(edit self, fetch_id: Int, content: Content) fails Problem
   family = if @trails[id].nesting > 0 { @weigh_file(id, content, files, is_new) } else { none }
   @follow_files(id, files, family)
   @follow_links(id, links)
-  @observe(id, content, links)
-  @finish_page(id)
+  if content.fingerprint.is_empty() {
+    @finish_page(id)
+  } else {
+    @note_content(id, content, files, links)
+  }
+
+  @observe_ready(id)
 }
 
 fn Crawl.resolve_all(self, found_on: Int, links: [Text]) -> List<Link> {
@@ -285,7 +292,9 @@ export fn Crawl.redirect(edit self, fetch_id: Int, target: Str) fails Problem {
   }
 
   @note_redirect(id, next)
+  @contents.note_redirect(id, next)
   @finish_page(id)
+  @observe_ready(id)
 }
 
 // A direct link would have been the first to find the target, unless that was known already. So the
@@ -310,6 +319,9 @@ fn Crawl.redirect_file(edit self, id: Id, target: Link) {
     @families.count_fetch(own, false)
     @settle_families()
   }
+
+  @contents.note_redirect(id, next)
+  @observe_ready(id)
 }
 
 // Reports a fetch that failed, or that the crawler wouldn't make. It isn't handed out again.
@@ -318,6 +330,7 @@ export fn Crawl.give_up(edit self, fetch_id: Int, why: Str) fails Problem {
   @ledger.finish(id, why)
   if @trails[id].site is some(site) { @sites.value_at(site).count_failure(id) }
   @finish_page(id)
+  @observe_ready(id)
 }
 
 // Lets go of the copies that were held while a page was under way. A file has none.
@@ -342,23 +355,38 @@ fn Crawl.weigh(edit self, id: Id, content: Content) -> Bool {
   true
 }
 
-// Shows a page to its site, which learns from it which parameters make no difference.
-fn Crawl.observe(edit self, id: Id, content: Content, links: [Link]) {
-  site = @trails[id].site else return
-  if content.fingerprint.is_empty() { return }
+// Remembers what an address held. A page is observed once its files have been reported too.
+fn Crawl.note_content(edit self, id: Id, content: Content, files: [Link], links: [Link]) {
+  words = Likeness.new(content.fingerprint, @settings.min_new_bytes)
+  @contents.note_fetch(id, words, content.embedded, @ledger)
+  if @trails[id].site is none { return }
 
   request = address.request_of(@ledger.address(id))
   inner = links.filter(link => link is :web(target) and @sites.has(target.site))
   seen = Sighting {
     id,
-    likeness: Likeness.new(content.fingerprint, content.embedded, @settings.min_new_bytes),
-    links: inner.map(link => @ledger.find(link.text()) else panic("each link has been followed")),
+    likeness: words,
+    links: @ids_of(inner),
     links_digest: likeness.links_digest(inner.map(link => link.text()), request),
-    is_new: @leads.is_credited(id),
   }
 
-  evidence = Evidence { ledger: @ledger, leads: @leads }
-  if @sites.value_at(site).observe(request, seen, evidence) { @leads.note_copy(id) }
+  @contents.complete(seen, @ids_of(files), @ledger)
+}
+
+fn Crawl.ids_of(self, links: [Link]) -> List<Id> {
+  links.map(link => @ledger.find(link.text()) else panic("each link has been followed"))
+}
+
+// Shows each site the pages that were only waiting for the fetch of `id` to end. It learns from
+// them which parameters make no difference.
+fn Crawl.observe_ready(edit self, id: Id) {
+  for seen in take @contents.take_ready(id, @ledger) {
+    page = seen.id
+    judged = Sighting { ..seen, is_new: @leads.is_credited(page) }
+    evidence = Evidence { ledger: @ledger, leads: @leads }
+    if @sites.value_at(@site_of(page)).observe(judged, evidence) { @leads.note_copy(page) }
+    @finish_page(page)
+  }
 }
 
 // Credits a page, each redirect on the way to it, and the pages that those were found on.

@@ -69,7 +69,10 @@ pub fn Group.count_redirect(edit self) {
 pub fn Group.count_failure(edit self) { @failure_streak += 1 }
 
 // Shortens the run of dull pages to at most `streak`.
-pub fn Group.relieve(edit self, streak: Size) { @dull_streak = min(@dull_streak, streak) }
+pub fn Group.relieve(edit self, streak: Size) {
+  @dull_streak = min(@dull_streak, streak)
+  if not @is_set_aside() { @samples = 0 }
+}
 
 pub fn Group.credit(edit self) {
   @productive += 1

@@ -111,10 +111,11 @@ fn index(pages: [Page], ignored: Set<Text>) -> Map<u64, Size> {
   by_key
 }
 
-// The first page stands for its key, and then the latest that's known to lead somewhere.
+// The first page stands for its key, until there's one that others can be told from more easily:
+// one that's known to lead somewhere, or that lacks fewer of its files.
 fn enter(edit by_key: Map<u64, Size>, pages: [Page], at: Size, ignored: Set<Text>) {
   edit chosen = by_key.get_or_insert(pages[at].request.key(ignored), at)
-  if pages[at].has_led { chosen = at }
+  if pages[at].has_led or pages[at].missing_files() < pages[chosen].missing_files() { chosen = at }
 }
 
 // Returns the page with this path and no parameters, if all of the request's are ignored.

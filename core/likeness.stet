@@ -1,24 +1,22 @@
-// Keeps enough of a page to tell later whether another is the same, but for a difference that's too
-// small to be new material, such as a line that gives the time.
+// Keeps enough of a page's words to tell later whether another is the same, but for a difference
+// that's too small to be new material, such as a line that gives the time.
 
 import xxh
 import ./address { Request }
 import ./material { Block }
 
 pub type Likeness {
-  // A hash of all that a reader sees of the page.
+  // A hash of all of its blocks.
   pub readonly digest: u64,
-  // A hash of what can't differ at all: its files, and each block that would be new by itself.
+  // A hash of what can't differ at all: each block that would be new by itself.
   pub readonly outline: u64,
   // The other blocks, once each, in the order of their hashes.
   pub readonly small_blocks: List<Block>,
   min_new_bytes: Size,
 }
 
-pub fn Likeness.new(fingerprint: [Block], embedded: [Text], min_new_bytes: Size) -> Likeness {
-  var digest = xxh.Xxh64.new()
-  digest.add(material.files_digest(embedded).le_bytes())
-  var outline = copy digest
+pub fn Likeness.new(fingerprint: [Block], min_new_bytes: Size) -> Likeness {
+  var digest = xxh.Xxh64.new(), outline = xxh.Xxh64.new()
   for block in fingerprint { digest.add(block.hash.le_bytes()) }
 
   var blocks = fingerprint.sorted_by(block => block.hash)
@@ -35,7 +33,7 @@ pub fn Likeness.new(fingerprint: [Block], embedded: [Text], min_new_bytes: Size)
   }
 }
 
-// Returns whether two pages have the same files, and neither would be new beside the other.
+// Returns whether neither of two pages would be new beside the other.
 pub fn Likeness.matches(self, other: Likeness) -> Bool {
   @outline == other.outline and not @adds_to(other) and not other.adds_to(self)
 }

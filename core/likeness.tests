@@ -18,13 +18,12 @@ test "pages match exactly when neither would be new beside the other" (
   min_new_bytes = 1 + Int(threshold)
   a = page(shared + only_a)
   b = page(only_b + shared)
-  expect Likeness.new(a, [], min_new_bytes).matches(Likeness.new(b, [], min_new_bytes))
+  expect Likeness.new(a, min_new_bytes).matches(Likeness.new(b, min_new_bytes))
     == not (is_new_beside(a, b, min_new_bytes) or is_new_beside(b, a, min_new_bytes))
 }
 
-test "a page matches itself whatever counts as new, unless its pictures change" {
+test "a page matches itself whatever counts as new" {
   min_new_bytes = each(0, 100)
-  likeness = Likeness.new(page([1, 7]), ["a.png;session=1"], min_new_bytes)
-  expect likeness.matches(Likeness.new(page([1, 7]), ["a.png;session=2"], min_new_bytes))
-  expect not likeness.matches(Likeness.new(page([1, 7]), ["b.png"], min_new_bytes))
+  likeness = Likeness.new(page([1, 7]), min_new_bytes)
+  expect likeness.matches(Likeness.new(page([1, 7]), min_new_bytes))
 }

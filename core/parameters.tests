@@ -6,7 +6,7 @@ import ./material { Block }
 
 // Observes a page with the given content, which is new the first time that a test uses it.
 fn Parameters.see(edit self, path: Str, digest: u64) {
-  likeness = Likeness.new([Block { hash: digest, size: 500 }], [], 100)
+  likeness = Likeness.new([Block { hash: digest, size: 500 }], 100)
   is_new =
     not @scopes.any((_, scope) => scope.pages.any(page => page.seen.likeness.matches(likeness)))
   id = @scopes.get("/*")?.pages.size else 0

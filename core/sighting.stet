@@ -2,7 +2,8 @@
 
 import xxh
 import ./address { Parameter, Request }
-import ./leads { Leads, Verdict }
+import ./contents { File }
+import ./leads { Leads, Verdict, worse }
 import ./ledger { Id, Ledger }
 import ./likeness { Likeness }
 
@@ -10,11 +11,12 @@ import ./likeness { Likeness }
 pub data Sighting {
   id: Id,
   likeness: Likeness,
+  files: List<Frozen<File>> = [],
   // Those to the crawl's own sites.
   links: List<Id>,
   links_digest: u64,
   // Whether it had yielded new material by the time that it was observed.
-  is_new: Bool,
+  is_new: Bool = false,
 }
 
 // What the crawl knows so far of the addresses that pages link.
@@ -32,12 +34,16 @@ pub fn plain_page(path: Str, plain: PlainPages) -> Page? {
 
 // Returns hashes, of which a near copy of this page would share at least one.
 pub fn Page.marks(self, with_blocks: Bool) -> List<u64> {
+  var files = xxh.Xxh64.new()
+  for file in @seen.files { files.add(file.outline().le_bytes()) }
+
   likeness = @seen.likeness
   path = xxh.xxh64(@request.path)
+  outline = likeness.outline ^ files.digest()
   var marks: List<u64> = [
-    path ^ likeness.digest,
-    path ^ likeness.outline ^ @seen.links_digest,
-    likeness.outline,
+    path ^ likeness.digest ^ files.digest(),
+    path ^ outline ^ @seen.links_digest,
+    outline,
   ]
 
   // Each of these is of the address without one of its parameters.
@@ -50,16 +56,30 @@ pub fn Page.marks(self, with_blocks: Bool) -> List<u64> {
   marks
 }
 
-pub fn Page.looks_like(self, other: Page) -> Bool {
-  @request.path == other.request.path and @seen.likeness.matches(other.seen.likeness)
+pub fn Page.missing_files(self) -> Int { @seen.files.count(file => file.is_missing()) }
+
+pub fn Page.looks_like(self, other: Page) -> Bool { @compare_looks(other) != :different }
+
+// Compares two pages' words and files.
+fn Page.compare_looks(self, other: Page) -> Verdict {
+  if @request.path != other.request.path
+      or @seen.files.size != other.seen.files.size
+      or not @seen.likeness.matches(other.seen.likeness) {
+    return :different
+  }
+
+  var verdict: Verdict = :same
+  for at, file in @seen.files { verdict = worse(verdict, file.compare(other.seen.files[at])) }
+  verdict
 }
 
 // Their links may differ in the `ignored` parameters, and in those that their own addresses do.
 pub fn Page.compare(self, other: Page, ignored: Set<Text>, evidence: Evidence) -> Verdict {
-  if not @looks_like(other) { return :different }
+  by_looks = @compare_looks(other)
+  if by_looks == :different { return :different }
 
   suspects = Set.of(@differences(other)).union(ignored)
-  evidence.leads.compare(@seen.links, other.seen.links, suspects, evidence.ledger)
+  worse(by_looks, evidence.leads.compare(@seen.links, other.seen.links, suspects, evidence.ledger))
 }
 
 pub fn Page.conflicts_with(self, other: Page, ignored: Set<Text>, evidence: Evidence) -> Bool {

@@ -217,8 +217,10 @@ fn Site.possible_copy(self, id: Id, ledger: Ledger) -> Request? {
 fn Site.scope_of(self, id: Id) -> Str { shapes.path_of(@shape_of(id)) }
 
 // Learns from a page that was fetched, and returns whether it looks like an earlier one.
-pub fn Site.observe(edit self, request: Request, take seen: Sighting, evidence: Evidence) -> Bool {
+pub fn Site.observe(edit self, take seen: Sighting, evidence: Evidence) -> Bool {
+  @excuse(seen.id, evidence.ledger)
   scope = copy @scope_of(seen.id)
+  request = address.request_of(evidence.ledger.address(seen.id))
   lesson = @parameters.observe(scope, request, seen, evidence)
   if lesson.has_unlearned {
     @sort_afresh(scope, evidence.ledger)
@@ -227,6 +229,17 @@ pub fn Site.observe(edit self, request: Request, take seen: Sighting, evidence: 
   }
 
   lesson.is_copy
+}
+
+// A copy that went out before its parameter was learned is no mark against its group. Many may be
+// under way by then, and they'd keep the group set aside.
+fn Site.excuse(edit self, id: Id, ledger: Ledger) {
+  mark = mark_of(@resemblance(id, ledger)) else return
+  streak = @group_of(id).dull_streak
+  if streak == 0 or @shape_of(id).ends_with(mark) { return }
+
+  @groups.value_at(@members[id]).relieve(streak - 1)
+  @turns.join(@members[id])
 }
 
 // Looks again at a page, now that one of its links has yielded new material.

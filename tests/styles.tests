@@ -1,9 +1,9 @@
 // Crawls pages whose files' addresses have parameters.
 
-import frontier { Content, Crawl, Settings }
+import frontier { Content, Crawl, Fetch, Settings }
 import ./web {
-  Order, Width, block, count_of, forum_page, front, good, hollow, ignored_names, run,
-  run_overlapping, topics_in, value_of,
+  Order, Width, block, count_of, forum_page, front, good, hollow, ignored_names, number_after,
+  path_of, run, run_overlapping, topics_in, value_of,
 }
 
 fn file(subject: Str, size: u64) -> Content { Content { fingerprint: [block(subject, size)] } }
@@ -99,4 +99,66 @@ test "pages are told apart by what their files hold, whatever their addresses ar
   // Styles that all fail may all be different, unless they only differ after a ";".
   is_unsettled = board.failing == :every_style and board.stamp != :after_semicolon
   expect ignored_names(crawl) == if is_unsettled { [] } else { ["sid"] }
+}
+
+test "a style is known by where its redirects end, even if that's nowhere" {
+  target = each("/theme.css", "/loop", "//cdn.test/theme.css", "mailto:a@a.test")
+  var crawl = Crawl.new([front], Settings { allowance: 2000 }), served = 0, pages = List<Fetch>()
+  while crawl.next() is some(fetch) {
+    path = path_of(fetch.address)
+    if path == "/theme.css" {
+      crawl.accept(fetch.id, file("style", 5000))
+    } else if fetch.purpose == :file {
+      crawl.redirect(fetch.id, target)
+    } else {
+      served += 1
+      page = forum_page(path, served, size: 60)
+      crawl.accept(fetch.id, Content { ..page, embedded: ["/style.php?sid={served}"] })
+      pages.push(fetch)
+    }
+  }
+
+  expect topics_in(pages) == 60 and ignored_names(crawl) == ["sid"] and crawl.summary().pending == 0
+}
+
+test "a forum isn't lost because its style was reported after everything else" {
+  var crawl = Crawl.new([front], Settings { allowance: 2000 }), served = 0
+  seed = crawl.next() else panic("there's a seed")
+  crawl.accept(seed.id, Content { ..forum_page("/", 0), embedded: ["/slow.css"] })
+  style = crawl.next() else panic("it's embedded")
+
+  var fetches = List<Fetch>()
+  for round in 0..2 {
+    fetches.extend(run(edit crawl, path => {
+      served += 1
+      Content { ..forum_page(path, served, size: 60), embedded: ["/slow.css"] }
+    }))
+
+    if round == 0 { crawl.accept(style.id, file("style", 5000)) }
+  }
+
+  expect topics_in(fetches) == 60 and ignored_names(crawl) == ["sid"]
+}
+
+test "a gallery's id counts, whichever of its first pictures are missing or alike" {
+  start = each("/img?id=", "/img;id=", "/frame?id=")
+  (missing, alike) = each((0, 0), (1, 8), (10, 0), (0, 8))
+  var crawl = Crawl.new([front], Settings { allowance: 2000 })
+  accepted = run_overlapping(edit crawl, each(1, 8), :oldest, path => {
+    if path == "/" { return good(path, List.filled_by(60, n => "/photo?id={n}")) }
+    if number_after(path, "/photo?id=") is some(n) {
+      return Content { ..hollow(path), embedded: ["{start}{n}"] }
+    }
+
+    n = number_after(path, start) else return file(path, 9000)
+    if n < missing { return none }
+    if not path.starts_with("/frame") {
+      return file(if n < alike { "soon" } else { path }, 9000)
+    }
+
+    // Every frame has the same words.
+    Content { ..hollow("frame"), embedded: ["/img?id={n}"] }
+  })
+
+  expect count_of(accepted, "/photo") == 60 and ignored_names(crawl) == []
 }

@@ -1,0 +1,109 @@
+// Remembers what each address held, and keeps a page from being compared with others until that's
+// known of its files. Their addresses can't tell a new picture from an old style with a session id.
+
+import ./leads { Verdict }
+import ./ledger { Id, Ledger }
+import ./likeness { Likeness }
+import ./material
+import ./sighting { Sighting }
+
+pub type File {
+  // A hash of its address, as far as any ";".
+  name: u64,
+  // A file that failed or had no fingerprint has none.
+  held: Held? = none,
+}
+
+// Hashes of a file. The outline leaves out its small blocks, and the addresses that it embeds.
+data Held { outline: u64, whole: u64 }
+
+pub fn File.is_missing(self) -> Bool { @held is none }
+
+pub fn File.outline(self) -> u64 { @held?.outline else 0 }
+
+pub fn File.compare(self, other: File) -> Verdict {
+  is_named_alike = @name == other.name
+  (some(own), some(theirs)) = (@held, other.held) else {
+    return if is_named_alike and @is_missing() and other.is_missing() { :same } else { :unsettled }
+  }
+
+  if own.outline == theirs.outline {
+    if own.whole == theirs.whole { :same } else { :unsettled }
+  } else if is_named_alike {
+    // It may be a picture that's made up for each session, so the pages still look alike.
+    :leads_elsewhere
+  } else {
+    :different
+  }
+}
+
+type Report = fetched(Frozen<File>) | moved(Id)
+
+// A page, of whose `embedded` files the first few are in its sighting so far.
+type Draft { seen: Sighting, embedded: List<Id> }
+
+pub type Contents {
+  reports: Map<Id, Report> = Map(),
+  // By the file that they're waiting for.
+  drafts: Map<Id, List<Draft>> = Map(),
+  ready: List<Sighting> = [],
+}
+
+pub fn Contents.new() -> Contents { Contents {} }
+
+pub fn Contents.note_fetch(
+  edit self,
+  id: Id,
+  likeness: Likeness,
+  embedded: [Text],
+  ledger: Ledger,
+) {
+  held = Held {
+    outline: likeness.outline,
+    whole: likeness.digest ^ material.files_digest(embedded),
+  }
+
+  @reports[id] = :fetched(Frozen.of(File { name: name_of(id, ledger), held }))
+}
+
+pub fn Contents.note_redirect(edit self, id: Id, target: Id) { @reports[id] = :moved(target) }
+
+fn name_of(id: Id, ledger: Ledger) -> u64 { material.files_digest([copy ledger.address(id)]) }
+
+// Adds a page's files to its sighting, and keeps it until they've all been reported.
+pub fn Contents.complete(edit self, take seen: Sighting, take embedded: List<Id>, ledger: Ledger) {
+  while embedded.get(seen.files.size) is some(id) {
+    file = @end_of(id)
+
+    // Any other address may never be handed out.
+    state = ledger.states[file]
+    if state.is_provided_for() and state is :waiting_file(_) | :in_flight {
+      @drafts.get_or_insert(file, []).push(Draft { seen, embedded })
+      return
+    }
+
+    seen.files.push(match @reports.get(file) {
+      some(:fetched(known)) => known
+      else => Frozen.of(File { name: name_of(file, ledger) })
+    })
+  }
+
+  @ready.push(seen)
+}
+
+// Follows an address's redirects, as far as they go or until they loop.
+fn Contents.end_of(self, id: Id) -> Id {
+  var at = id, passed = Set<Id>()
+  while @reports.get(at) is some(:moved(target)) and passed.add(at) { at = target }
+  at
+}
+
+// Returns the pages that have nothing left to wait for, now that the fetch of `id` has ended.
+pub fn Contents.take_ready(edit self, id: Id, ledger: Ledger) -> List<Sighting> {
+  for draft in take (@drafts.swap_remove(id) else []) {
+    Draft { seen, embedded } = take draft
+    @complete(seen, embedded, ledger)
+  }
+
+  replace(edit @ready, [])
+}
