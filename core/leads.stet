@@ -6,7 +6,7 @@ import ./ledger { Id, Ledger }
 // How two pages compare, from the most alike to the least.
 pub type Verdict =
   | same
-  // They only differ in something that couldn't be fetched.
+  // They differ in something whose content isn't known, such as a file that failed.
   | unsettled
   // They look the same, but one leads to new material that the other doesn't.
   | leads_elsewhere
@@ -24,8 +24,8 @@ pub type Leads {
   copies: Set<Id> = Set(),
 }
 
-// A link that only one of two pages has. Links with the same key may still be to the same page.
-data Lead { id: Id, key: u64 }
+// A link that only one of two pages has. Links with the same key are taken for the same.
+data Lead { id: Id, path: Text, key: u64 }
 
 pub fn Leads.new() -> Leads { Leads {} }
 
@@ -44,26 +44,40 @@ pub fn Leads.is_original(self, page: Id) -> Bool { @credited.has(page) and not @
 pub fn Leads.compare(self, a: [Id], b: [Id], suspects: Set<Text>, ledger: Ledger) -> Verdict {
   only_a = leads_beyond(a, b, suspects, ledger)
   only_b = leads_beyond(b, a, suspects, ledger)
-  worse(@judge(only_a, only_b, ledger), @judge(only_b, only_a, ledger))
+  original_keys = Set.of(only_a.filter(lead => @is_original(lead.id)).map(lead => lead.key))
+  if only_b.any(lead => @is_original(lead.id) and original_keys.has(lead.key)) {
+    return :leads_elsewhere
+  }
+
+  (rest_of_a, rest_of_b) = (unmatched(only_a, only_b), unmatched(only_b, only_a))
+  worse(@judge(rest_of_a, rest_of_b, ledger), @judge(rest_of_b, rest_of_a, ledger))
 }
 
 fn leads_beyond(links: [Id], others: [Id], suspects: Set<Text>, ledger: Ledger) -> List<Lead> {
   shared = Set.of(others)
   links.filter(id => not shared.has(id)).map(id => {
-    Lead { id, key: address.request_of(ledger.address(id)).key(suspects) }
+    request = address.request_of(ledger.address(id))
+    Lead { id, key: request.key(suspects), path: request.path }
   })
 }
 
-fn Leads.judge(self, own: [Lead], others: [Lead], ledger: Ledger) -> Verdict {
+fn unmatched(own: [Lead], others: [Lead]) -> List<Lead> {
   keys = Set.of(others.map(lead => lead.key))
-  original_keys = Set.of(others.filter(lead => @is_original(lead.id)).map(lead => lead.key))
-  unmatched = own.filter(lead => not keys.has(lead.key))
-  if unmatched.any(lead => @credited.has(lead.id))
-      or own.any(lead => @is_original(lead.id) and original_keys.has(lead.key)) {
-    :leads_elsewhere
-  } else if unmatched.any(lead => ledger.states[lead.id] is :failed(_)) {
-    :unsettled
-  } else {
-    :same
+  own.filter(lead => not keys.has(lead.key))
+}
+
+// Judges the links of one page that have no match among the other's.
+fn Leads.judge(self, own: [Lead], others: [Lead], ledger: Ledger) -> Verdict {
+  yielding = own.filter(lead => @credited.has(lead.id))
+  if yielding.is_empty() {
+    return if own.any(lead => ledger.states[lead.id] is :failed(_)) { :unsettled } else { :same }
   }
+
+  // The other page may have the same links with other parameters, as in "/login?token=2".
+  unknown = others.filter(lead => ledger.states[lead.id] is not :fetched or @copies.has(lead.id))
+  paths = Set.of(unknown.map(lead => lead.path))
+  may_be_same =
+    yielding.all(lead => paths.has(lead.path)) and not others.any(lead => @is_original(lead.id))
+
+  if may_be_same { :unsettled } else { :leads_elsewhere }
 }

@@ -256,3 +256,19 @@ test "a session id that leads to new stories isn't listed, and its copies get th
   expect crawl.summary().omissions.map(omission => omission.group else "")
     == [`a.test/topic.php?{lookalikes}`]
 }
+
+test "a page whose address changes on each visit isn't taken for a list's item" {
+  var crawl = Crawl.new([front], Settings { allowance: 2000 }), served = 0
+  fetches = run(edit crawl, path => {
+    if path == "/" { return good(path, ["/list?page=1&sid=0"]) }
+    if path.starts_with("/login") { return good("login") }
+
+    served += 1
+    var page = short_list(path, served)
+    if path.starts_with("/list") { page.links.push("/login?token={served}") }
+    page
+  })
+
+  expect count_of(fetches, "/item/") == 300 and not ignored_names(crawl).has("page")
+  expect ignored_names(crawl).has("sid")
+}
