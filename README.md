@@ -105,10 +105,10 @@ So `/reports/7.html` is never judged by `/jobs/about/help/`, nor a PDF by a feed
 A parameter is only ignored if the pages that differ in it are the same, in all of these ways:
 
 - Neither has MinNewBytes of words that the other lacks.
-- Their files hold the same, whatever their addresses are. Each is still fetched under the address that its page gave.
+- Their files hold the same, whatever their addresses are, and what those embed is judged like links. Each is still fetched under the address that its page gave.
 - Neither links new material that the other doesn't. Links that differ just as the pages' own addresses do, as by a session id, count as one until each has yielded material of its own. A link that differs in its other parameters, such as `/login?token=2`, says nothing either way until it's been fetched. A link that's still pending tells nothing, so a parameter may be ignored for a while and then count again, which brings its pages back.
 
-Where the reports can't settle it, **pages that look the same but may lead to different things are different.** That covers a link to a random story, which can't be told from a list's item, and a link that failed. It also covers two files that only differ in small blocks or in what they embed, and a file that failed or has no fingerprint, unless the other did too and has the same address as far as any `;`. The parameter isn't listed, and its addresses are fetched in a group of their own, such as `/topic.php?{lookalikes}`, until MinSample of them in a row have yielded nothing. So the copies cost a second sample, and can't crowd out the other topics. The limit is that a scope has only one such group: if a list's pages look the same, and its session id can't be settled either, copies may get that group set aside before the list's end.
+Where the reports can't settle it, **pages that look the same but may lead to different things are different.** That covers a link to a random story, which can't be told from a list's item, and a link that failed. It also covers two files that only differ in small blocks, and a file that failed or has no fingerprint, unless the other did too and has the same address as far as any `;`. The parameter isn't listed, and its addresses are fetched in a group of their own, such as `/topic.php?{lookalikes}`, until MinSample of them in a row have yielded nothing. So the copies cost a second sample, and can't crowd out the other topics. The limit is that a scope has only one such group: if a list's pages look the same, and its session id can't be settled either, copies may get that group set aside before the list's end.
 
 ## Files that embed files
 A page's own files always go first. Those that only other files embed, such as a style's fonts, go ahead of pages too, but they're judged in families. A family is what one list of embedded addresses leads to, so all the copies of a "not found" page share one.

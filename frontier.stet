@@ -352,13 +352,25 @@ fn Crawl.weigh(edit self, id: Id, content: Content) -> Bool {
   if not @sites.value_at(@site_of(page)).absorb(content.fingerprint) { return false }
 
   if page == id { @credit_way_to(page) } else { @credit(page) }
+  if @trails[id].nesting > 1 { @note_inner_file(id) }
   true
+}
+
+// Notes a file with new material, and the files between it and its page's own.
+fn Crawl.note_inner_file(edit self, id: Id) {
+  var at = id
+  while @trails[at].nesting > 1 {
+    @leads.note_new_file(at)
+    at = @trails[at].found_on else panic("a file is always found on something")
+  }
+
+  @reconsider(@page_behind(at))
 }
 
 // Remembers what an address held. A page is observed once its files have been reported too.
 fn Crawl.note_content(edit self, id: Id, content: Content, files: [Link], links: [Link]) {
   words = Likeness.new(content.fingerprint, @settings.min_new_bytes)
-  @contents.note_fetch(id, words, content.embedded, @ledger)
+  @contents.note_fetch(id, words, @ids_of(files.filter(file => file is :web(_))), @ledger)
   if @trails[id].site is none { return }
 
   request = address.request_of(@ledger.address(id))
@@ -471,13 +483,14 @@ fn Crawl.credit(edit self, page: Id) {
   @sites.value_at(site).credit(page)
   @site_turns.join(site)
 
-  // The page that it was found on may now be seen to differ from its twin.
-  if not @leads.is_original(page) { return }
+  if @leads.is_original(page) and @trails[page].found_on is some(source) { @reconsider(source) }
+}
 
-  source = @trails[page].found_on else return
-  source_site = @trails[source].site else return
-  @sites.value_at(source_site).reconsider(source, Evidence { ledger: @ledger, leads: @leads })
-  @site_turns.join(source_site)
+// A page that has led to new material may now be seen to differ from its twin.
+fn Crawl.reconsider(edit self, page: Id) {
+  site = @trails[page].site else return
+  @sites.value_at(site).reconsider(page, Evidence { ledger: @ledger, leads: @leads })
+  @site_turns.join(site)
 }
 
 // Records a link, queues it if it's a new page of one of the crawl's sites, and returns its id.

@@ -1,11 +1,11 @@
 // Remembers what each address held, and keeps a page from being compared with others until that's
 // known of its files. Their addresses can't tell a new picture from an old style with a session id.
 
-import ./leads { Verdict }
+import ./leads { Verdict, worse }
 import ./ledger { Id, Ledger }
 import ./likeness { Likeness }
 import ./material
-import ./sighting { Sighting }
+import ./sighting { Evidence, Sighting }
 
 pub type File {
   // A hash of its address, as far as any ";".
@@ -14,27 +14,32 @@ pub type File {
   held: Held? = none,
 }
 
-// Hashes of a file. The outline leaves out its small blocks, and the addresses that it embeds.
-data Held { outline: u64, whole: u64 }
+// The hashes are those of its Likeness.
+data Held { outline: u64, digest: u64, embedded: List<Id> }
 
 pub fn File.is_missing(self) -> Bool { @held is none }
 
 pub fn File.outline(self) -> u64 { @held?.outline else 0 }
 
-pub fn File.compare(self, other: File) -> Verdict {
-  is_named_alike = @name == other.name
+// Returns false if two files are known to differ. Those with one name may be a picture that's made
+// up for each session, so their pages still look alike.
+pub fn File.looks_like(self, other: File) -> Bool {
+  @name == other.name or @is_missing() or other.is_missing() or @outline() == other.outline()
+}
+
+// Compares two files that look alike. What they embed is judged as a page's links are.
+pub fn File.compare(self, other: File, suspects: Set<Text>, evidence: Evidence) -> Verdict {
   (some(own), some(theirs)) = (@held, other.held) else {
-    return if is_named_alike and @is_missing() and other.is_missing() { :same } else { :unsettled }
+    return if self == other { :same } else { :unsettled }
   }
 
-  if own.outline == theirs.outline {
-    if own.whole == theirs.whole { :same } else { :unsettled }
-  } else if is_named_alike {
-    // It may be a picture that's made up for each session, so the pages still look alike.
-    :leads_elsewhere
-  } else {
-    :different
-  }
+  if own == theirs { return :same }
+  if own.outline != theirs.outline { return :leads_elsewhere }
+
+  worse(
+    if own.digest == theirs.digest { :same } else { :unsettled },
+    evidence.leads.compare(own.embedded, theirs.embedded, suspects, evidence.ledger),
+  )
 }
 
 type Report = fetched(Frozen<File>) | moved(Id)
@@ -51,18 +56,15 @@ pub type Contents {
 
 pub fn Contents.new() -> Contents { Contents {} }
 
+// `embedded` has just its web addresses.
 pub fn Contents.note_fetch(
   edit self,
   id: Id,
   likeness: Likeness,
-  embedded: [Text],
+  take embedded: List<Id>,
   ledger: Ledger,
 ) {
-  held = Held {
-    outline: likeness.outline,
-    whole: likeness.digest ^ material.files_digest(embedded),
-  }
-
+  held = Held { outline: likeness.outline, digest: likeness.digest, embedded }
   @reports[id] = :fetched(Frozen.of(File { name: name_of(id, ledger), held }))
 }
 

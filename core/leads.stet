@@ -19,6 +19,8 @@ pub fn worse(a: Verdict, b: Verdict) -> Verdict {
 pub type Leads {
   // The pages that had new material, or led to some.
   credited: Set<Id> = Set(),
+  // The same, for files that other files embed.
+  new_files: Set<Id> = Set(),
   // The pages that looked like an earlier one. One of them may be credited in place of its
   // original.
   copies: Set<Id> = Set(),
@@ -34,9 +36,13 @@ pub fn Leads.credit(edit self, page: Id) -> Bool { @credited.add(page) }
 
 pub fn Leads.is_credited(self, page: Id) -> Bool { @credited.has(page) }
 
+pub fn Leads.note_new_file(edit self, file: Id) { @new_files.add(file) }
+
 pub fn Leads.note_copy(edit self, page: Id) { @copies.add(page) }
 
-pub fn Leads.is_original(self, page: Id) -> Bool { @credited.has(page) and not @copies.has(page) }
+fn Leads.has_yielded(self, id: Id) -> Bool { @credited.has(id) or @new_files.has(id) }
+
+pub fn Leads.is_original(self, id: Id) -> Bool { @has_yielded(id) and not @copies.has(id) }
 
 // Compares two pages' links. Those that differ only in the `suspects`, such as a session's id, are
 // taken to be the same until each has yielded material of its own. A link that's yet to be fetched
@@ -68,7 +74,7 @@ fn unmatched(own: [Lead], others: [Lead]) -> List<Lead> {
 
 // Judges the links of one page that have no match among the other's.
 fn Leads.judge(self, own: [Lead], others: [Lead], ledger: Ledger) -> Verdict {
-  yielding = own.filter(lead => @credited.has(lead.id))
+  yielding = own.filter(lead => @has_yielded(lead.id))
   if yielding.is_empty() {
     return if own.any(lead => ledger.states[lead.id] is :failed(_)) { :unsettled } else { :same }
   }

@@ -58,28 +58,25 @@ pub fn Page.marks(self, with_blocks: Bool) -> List<u64> {
 
 pub fn Page.missing_files(self) -> Int { @seen.files.count(file => file.is_missing()) }
 
-pub fn Page.looks_like(self, other: Page) -> Bool { @compare_looks(other) != :different }
-
-// Compares two pages' words and files.
-fn Page.compare_looks(self, other: Page) -> Verdict {
-  if @request.path != other.request.path
-      or @seen.files.size != other.seen.files.size
-      or not @seen.likeness.matches(other.seen.likeness) {
-    return :different
-  }
-
-  var verdict: Verdict = :same
-  for at, file in @seen.files { verdict = worse(verdict, file.compare(other.seen.files[at])) }
-  verdict
+// Returns whether two pages have the same words and files, as far as is known.
+pub fn Page.looks_like(self, other: Page) -> Bool {
+  @request.path == other.request.path
+    and @seen.likeness.matches(other.seen.likeness)
+    and @seen.files.size == other.seen.files.size
+    and every at in 0..@seen.files.size { @seen.files[at].looks_like(other.seen.files[at]) }
 }
 
 // Their links may differ in the `ignored` parameters, and in those that their own addresses do.
 pub fn Page.compare(self, other: Page, ignored: Set<Text>, evidence: Evidence) -> Verdict {
-  by_looks = @compare_looks(other)
-  if by_looks == :different { return :different }
+  if not @looks_like(other) { return :different }
 
   suspects = Set.of(@differences(other)).union(ignored)
-  worse(by_looks, evidence.leads.compare(@seen.links, other.seen.links, suspects, evidence.ledger))
+  var verdict = evidence.leads.compare(@seen.links, other.seen.links, suspects, evidence.ledger)
+  for at, file in @seen.files {
+    verdict = worse(verdict, file.compare(other.seen.files[at], suspects, evidence))
+  }
+
+  verdict
 }
 
 pub fn Page.conflicts_with(self, other: Page, ignored: Set<Text>, evidence: Evidence) -> Bool {

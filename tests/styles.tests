@@ -42,7 +42,13 @@ type Body = words | picture | both
 
 type Failing = no_file | first_style | some_styles | every_style
 
-data Board { stamp: Stamp, body: Body, failing: Failing, are_pictures_stamped: Bool }
+data Board {
+  stamp: Stamp,
+  body: Body,
+  failing: Failing,
+  are_pictures_stamped: Bool,
+  has_font: Bool,
+}
 
 fn Board.stamped(self, name: Str, query: Str, served: Int) -> Text {
   match @stamp {
@@ -76,6 +82,7 @@ test "pages are told apart by what their files hold, whatever their addresses ar
   var crawl = Crawl.new([front], Settings { allowance: 2000 }), served = 0, styles = 0
   accepted = run_overlapping(edit crawl, width, order, path => {
     if path.contains("/img") { return file("picture {value_of(path, "t") else 0}", 9000) }
+    if path.starts_with("/font") { return file("font", 5000) }
     if not path.contains("/style") {
       served += 1
       return board.page(path, served)
@@ -90,7 +97,8 @@ test "pages are told apart by what their files hold, whatever their addresses ar
       :every_style => true
     }
 
-    if has_failed { none } else { file("style", 5000) }
+    fonts: List<Text> = if board.has_font { ["/font?sid={styles}"] } else { [] }
+    if has_failed { none } else { Content { ..file("style", 5000), embedded: fonts } }
   })
 
   expect topics_in(accepted.filter(fetch => fetch.purpose != :file)) == 40
