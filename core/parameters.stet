@@ -63,10 +63,23 @@ pub fn Parameters.resemblance(self, scope: Str, request: Request) -> Resemblance
   }
 }
 
-// Returns a hash that's the same for addresses that differ only in ignored parameters.
+// Returns a hash that's the same for addresses that differ only in ignored parameters. Until any is
+// ignored, it goes by looks, since a session's id may never be settled.
 pub fn Parameters.key(self, scope: Str, request: Request) -> u64 {
   known = @scopes.get(scope) else return request.key(Set())
-  request.key(known.strict.ignored)
+  request.key(
+    if known.strict.ignored.is_empty() { known.by_looks.ignored } else { known.strict.ignored }
+  )
+}
+
+// Returns whether an address should wait while another with its key is under way. It shouldn't if
+// a page with that key is known already.
+pub fn Parameters.should_wait(self, scope: Str, resemblance: Resemblance) -> Bool {
+  match resemblance {
+    :unlike => true
+    :lookalike => not @scopes[scope].strict.ignored.is_empty()
+    :repeat => false
+  }
 }
 
 pub fn Parameters.findings(self) -> List<Finding> {

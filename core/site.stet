@@ -177,7 +177,8 @@ fn Site.screen(edit self, id: Id, ledger: Ledger) -> Bool {
 
   request = @possible_copy(id, ledger) else return true
   resemblance = @parameters.resemblance(@scope_of(id), request)
-  if resemblance != :repeat and @holds.hold(id, @parameters.key(@scope_of(id), request)) {
+  if @parameters.should_wait(@scope_of(id), resemblance)
+      and @holds.hold(id, @parameters.key(@scope_of(id), request)) {
     return false
   }
 

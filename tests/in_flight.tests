@@ -104,3 +104,15 @@ test "a copy waits while its page is in flight, and no longer, however the fetch
     }
   }
 }
+
+test "a topic isn't fetched over and over because its session id can't be settled" {
+  var crawl = Crawl.new([front], Settings { allowance: 2000 }), served = 0
+  accepted = run_overlapping(edit crawl, each(8, 32, 200), :oldest, path => {
+    if path.starts_with("/counter") { return none }
+
+    served += 1
+    Content { ..forum_page(path, served, size: 200), embedded: ["/counter?sid={served}"] }
+  })
+
+  expect topics_in(accepted) == 200 and accepted.size <= 700 and ignored_names(crawl) == []
+}
