@@ -115,7 +115,9 @@ fn index(pages: [Page], ignored: Set<Text>) -> Map<u64, Size> {
 // one that's known to lead somewhere, or that lacks fewer of its files.
 fn enter(edit by_key: Map<u64, Size>, pages: [Page], at: Size, ignored: Set<Text>) {
   edit chosen = by_key.get_or_insert(pages[at].request.key(ignored), at)
-  if pages[at].has_led or pages[at].missing_files() < pages[chosen].missing_files() { chosen = at }
+  if pages[at].leads > 0 or pages[at].missing_files() < pages[chosen].missing_files() {
+    chosen = at
+  }
 }
 
 // Returns the page with this path and no parameters, if all of the request's are ignored.

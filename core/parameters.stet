@@ -118,12 +118,14 @@ pub fn Parameters.observe(
 pub fn Parameters.reconsider(edit self, scope: Str, id: Id, evidence: Evidence) -> Bool {
   edit known = @scopes.get(scope) else return false
   at = known.positions.get(id) else return false
-  has_unlearned = known.contradict(known.pages[at], @plain, evidence)
-  if not known.pages[at].has_led {
-    known.pages[at].has_led = true
-    known.strict.note(known.pages, at)
-  }
+  known.pages[at].leads += 1
 
+  // A comparison reads all of a page's links, so it's only made when the count has doubled.
+  count = known.pages[at].leads
+  if (count & (count - 1)) != 0 { return false }
+
+  has_unlearned = known.contradict(known.pages[at], @plain, evidence)
+  if count == 1 { known.strict.note(known.pages, at) }
   has_unlearned
 }
 

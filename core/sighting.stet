@@ -22,8 +22,8 @@ pub data Sighting {
 // What the crawl knows so far of the addresses that pages link.
 pub data Evidence { ledger: read Ledger, leads: read Leads }
 
-// `has_led` says whether a link that was first found on it has yielded new material since.
-pub data Page { request: Request, seen: Frozen<Sighting>, has_led: Bool = false }
+// `leads` counts the links that were first found on it, and have yielded new material since.
+pub data Page { request: Request, seen: Frozen<Sighting>, leads: Int = 0 }
 
 // The pages that have no parameters, by the hash of their path.
 pub type PlainPages = Map<u64, Frozen<Sighting>>

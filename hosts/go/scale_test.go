@@ -63,3 +63,55 @@ func TestALargeCrawl(t *testing.T) {
 		t.Errorf("%d stories took %d of %d fetches", len(stories), summary.Spent, summary.Allowance)
 	}
 }
+
+// The style's address has the session id, and every topic links one that can't be fetched.
+func TestALargeForumWithManyFetchesInFlight(t *testing.T) {
+	const width = 500
+	size := *siteCount * 500
+	crawl, err := New([]string{"https://a.test/topic?t=1"}, DefaultSettings(int64(5*size)))
+	must(t, err)
+	defer crawl.Close()
+
+	topics := map[int]bool{}
+	var inFlight []*Fetch
+	for {
+		for len(inFlight) < width {
+			fetch, err := crawl.Next()
+			must(t, err)
+			if fetch == nil {
+				break
+			}
+			inFlight = append(inFlight, fetch)
+		}
+		if len(inFlight) == 0 {
+			break
+		}
+		fetch := inFlight[0]
+		inFlight = inFlight[1:]
+		address, err := url.Parse(fetch.Address)
+		must(t, err)
+
+		topic, _ := strconv.Atoi(address.Query().Get("t"))
+		if topic == -1 {
+			must(t, crawl.GiveUp(fetch.ID, "403"))
+			continue
+		}
+		words := strings.Repeat(fmt.Sprint(address.Path, " ", topic), 20)
+		content := Content{Fingerprint: []Block{BlockOf([]byte(words))}}
+		if address.Path == "/topic" {
+			topics[topic] = true
+			content.Embedded = []string{fmt.Sprint("/style?sid=", fetch.ID)}
+			for _, other := range []int{-1, topic / 2, (topic + 1) % size, 2 * topic % size} {
+				content.Links = append(content.Links, fmt.Sprintf("?t=%d&sid=%d", other, fetch.ID))
+			}
+		}
+		must(t, crawl.Accept(fetch.ID, content))
+	}
+
+	summary, err := crawl.Summary()
+	must(t, err)
+	t.Logf("%d fetched, %d skipped", summary.Fetched, summary.Skipped)
+	if len(topics) != size || summary.Spent == summary.Allowance || summary.Pending != 0 {
+		t.Errorf("%d topics took %d fetches, and %d are pending", len(topics), summary.Spent, summary.Pending)
+	}
+}
