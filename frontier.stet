@@ -370,23 +370,31 @@ fn Crawl.note_inner_file(edit self, id: Id) {
 // Remembers what an address held. A page is observed once its files have been reported too.
 fn Crawl.note_content(edit self, id: Id, content: Content, files: [Link], links: [Link]) {
   words = Likeness.new(content.fingerprint, @settings.min_new_bytes)
-  @contents.note_fetch(id, words, @ids_of(files.filter(file => file is :web(_))), @ledger)
+  @contents.note_fetch(id, words, @ids_of(web_addresses(files, _ => true)), @ledger)
   if @trails[id].site is none { return }
 
   request = address.request_of(@ledger.address(id))
-  inner = links.filter(link => link is :web(target) and @sites.has(target.site))
+  inner = web_addresses(links, target => @sites.has(target.site))
   seen = Sighting {
     id,
     likeness: words,
     links: @ids_of(inner),
-    links_digest: likeness.links_digest(inner.map(link => link.text()), request),
+    links_digest: likeness.links_digest(inner, request),
   }
 
-  @contents.complete(seen, @ids_of(files), @ledger)
+  @contents.complete(seen, @ids_of(files.map(file => file.text())), @ledger)
 }
 
-fn Crawl.ids_of(self, links: [Link]) -> List<Id> {
-  links.map(link => @ledger.find(link.text()) else panic("each link has been followed"))
+fn web_addresses(links: [Link], is_wanted: fn(Address) -> Bool) -> List<Str> {
+  links.filter_map(link => if link is :web(target) and is_wanted(target) {
+    link.text()
+  } else {
+    none
+  })
+}
+
+fn Crawl.ids_of(self, addresses: [Str]) -> List<Id> {
+  addresses.map(text => @ledger.find(text) else panic("each link has been followed"))
 }
 
 // Shows each site the pages that were only waiting for the fetch of `id` to end. It learns from

@@ -163,11 +163,12 @@ fn Scope.contradict(edit self, page: Page, plain: PlainPages, evidence: Evidence
   if @strict.ignored.is_empty() or @contradicted.has(page.seen.id) { return false }
 
   twin = @strict.twin_of(page.request, @pages, plain) else panic("a page may be its own twin")
-  names = page.differences(twin)
-  if names.is_empty() or not page.conflicts_with(twin, @strict.ignored, evidence) { return false }
+  if twin.seen.id == page.seen.id or not page.conflicts_with(twin, @strict.ignored, evidence) {
+    return false
+  }
 
   @contradicted.add(page.seen.id)
-  @strict.doubt(names, @pages)
+  @strict.doubt(page.differences(twin), @pages)
 }
 
 fn Scope.add(edit self, take page: Page) {

@@ -253,9 +253,8 @@ pub fn Site.reconsider(edit self, id: Id, evidence: Evidence) {
 // copies. None of them is moved to a group that's nearer to being set aside.
 fn Site.sort_afresh(edit self, scope: Str, ledger: Ledger) {
   @hold_afresh(ledger)
-  for from in [repeats_mark, lookalikes_mark].filter_map(
-    mark => @groups.position("{scope}{mark}")
-  ) {
+  for own_mark in [repeats_mark, lookalikes_mark] {
+    from = @groups.position("{scope}{own_mark}") else continue
     streak = @groups.value_at(from).dull_streak
     for id in @groups.value_at(from).take_queue() {
       if mark_of(@resemblance(id, ledger)) is some(mark) {
