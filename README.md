@@ -71,7 +71,7 @@ func check(err error) {
 }
 ```
 
-- Report each fetch once, with `Accept`, `Redirect` or `GiveUp`. Any number may be in flight, from any goroutines. The crawl is over when `Next` returns nil with none in flight. hosts/go/cmd/crawl/fetch.go has such a loop.
+- Report each fetch once, with `Accept`, `Redirect` or `GiveUp`. Any number may be in flight, from any goroutines. Copies of a page that's in flight are held back, so `Next` may return nil while some are pending. Ask again after each report. The crawl is over when `Next` returns nil with none in flight. hosts/go/cmd/crawl/fetch.go has such a loop.
 - **Fingerprint each paragraph of a page's visible text,** and the whole of any other file. With one block for a whole page, an empty month looks new because of its heading.
 - `LookUp` and `Records` say what became of each address. `Summary` has the explanation as data.
 - Politeness, robots.txt and retries are the crawler's job.
@@ -81,13 +81,13 @@ func check(err error) {
 | Allowance | | The most fetches to hand out, counting files, redirects and failures |
 | MinSample | 20 | A group is set aside once this many of its pages in a row have yielded nothing new |
 | MinNewBytes | 100 | How much content that its site hasn't shown before makes a page or a file new |
-| MinAgreements | 5 | A parameter is ignored once this many pairs of pages have been the same in spite of it. They may differ by less than MinNewBytes, but not in their files |
+| MinAgreements | 5 | A parameter is ignored once this many pairs of pages have been the same in spite of it. See below for what counts as the same |
 | SampleEvery | 50 | A site's set-aside groups get one fetch for every this many of its other pages |
 | ClosingSamples | 3 | When a site has nothing else to fetch, each set-aside group is sampled up to this many times |
 | MaxShapes | 256 | How many shapes a site has room for, before further ones share catch-alls such as `/shop?*` (see below) |
 | MaxNesting | 8 | How long a chain of embedded files or redirects may be |
 
-A crawl is kept in memory, and isn't saved. One of 500 made-up sites, with 1.2 million fetches and 10 million addresses, took a minute and 3.1 GB (`go test -run Large -sites 500`). Each fetched page also keeps 16 bytes for each of its blocks that's smaller than MinNewBytes.
+A crawl is kept in memory, and isn't saved. One of 500 made-up sites, with 1.2 million fetches and 10 million addresses, took a minute and 3.4 GB (`go test -run LargeCrawl -sites 500`). Each fetched page also keeps 16 bytes for each of its files and each of its blocks that's smaller than MinNewBytes, and 8 for each link to the crawl's sites.
 
 A trap that makes up new text for every page looks like new material. It's never set aside, though its groups only get their share of the fetches.
 
@@ -104,11 +104,20 @@ So `/reports/7.html` is never judged by `/jobs/about/help/`, nor a PDF by a feed
 ## When two pages are the same
 A parameter is only ignored if the pages that differ in it are the same, in all of these ways:
 
-- Neither has MinNewBytes of words that the other lacks.
-- Their files hold the same, whatever their addresses are, and what those embed is judged like links. Each is still fetched under the address that its page gave.
-- Neither links new material that the other doesn't. Links that differ just as the pages' own addresses do, as by a session id, count as one until each has yielded material of its own. A link that differs in its other parameters, such as `/login?token=2`, says nothing either way until it's been fetched. A link that's still pending tells nothing, so a parameter may be ignored for a while and then count again, which brings its pages back.
+- **Words.** Neither has MinNewBytes that the other lacks.
+- **Files.** Theirs hold the same, whatever their addresses are. Each is still fetched under the address that its page gave. What those files embed is judged like links.
+- **Links.** Neither leads to new material that the other doesn't. Two links that differ just as the pages' own addresses do, as by a session id, count as one until each has yielded material of its own. A link that's still pending can't show a difference, so a parameter may be ignored for a while and then count again, which brings its pages back.
 
-Where the reports can't settle it, **pages that look the same but may lead to different things are different.** That covers a link to a random story, which can't be told from a list's item, and a link that failed. It also covers two files that only differ in small blocks, and a file that failed or has no fingerprint, unless the other did too and has the same address as far as any `;`. The parameter isn't listed, and its addresses are fetched in a group of their own, such as `/topic.php?{lookalikes}`, until MinSample of them in a row have yielded nothing. So the copies cost a second sample, and can't crowd out the other topics. The limit is that a scope has only one such group: if a list's pages look the same, and its session id can't be settled either, copies may get that group set aside before the list's end.
+Where the reports can't settle it, there's one rule: **pages that look the same, but may hold or lead to something different, aren't the same.** That covers:
+
+- A link to a random story, which can't be told from a list's item.
+- A link that only one of them has, if it failed, or if it had new material and the other has it with other parameters, as in `/login?token=2`.
+- A file that failed or has no fingerprint, unless the other page's is also missing, and has the same address as far as any `;`.
+- Files that only differ in blocks smaller than MinNewBytes.
+
+A parameter with only such pairs to its name isn't listed. Its addresses are fetched in a group of their own, such as `/topic.php?{lookalikes}`, for as long as that yields anything. So a forum's copies cost a sample, and can't crowd out its other topics. A list's later pages may be in such a group too.
+
+**The limit** is that each path's shape has only one such group. If a list's pages all look the same, and its session id can't be settled either, MinSample copies in a row may get that group set aside before the list's end.
 
 ## Files that embed files
 A page's own files always go first. Those that only other files embed, such as a style's fonts, go ahead of pages too, but they're judged in families. A family is what one list of embedded addresses leads to, so all the copies of a "not found" page share one.
@@ -125,7 +134,7 @@ For every call that returns:
 
 ## What's only tested
 - That the crawl doesn't end while an address is pending. This and the rules above are audited on crawls of a web that answers at random.
-- Shapes, families of files, the measuring of new material, each group's share of the fetches, sampling, the learning of parameters and the explanation.
+- Shapes, families of files, the measuring of new material, each group's share of the fetches, sampling, the comparing of pages, the learning of parameters, the holding of copies and the explanation.
 - The Go package and the crawler.
 
 Indexes and arithmetic are checked at run time. If a bug fails such a check, the call returns `ErrStopped` and that crawl is lost, but the process goes on.
@@ -134,6 +143,6 @@ Indexes and arithmetic are checked at run time. If a bug fails such a check, the
 | Path | What's there |
 |-|-|
 | frontier.stet, records.stet, summary.stet | The library's calls |
-| core/ | Addresses, shapes, groups, families, turns, parameters and the ledger of addresses |
+| core/ | Addresses, shapes, groups, families, turns, parameters, the comparing and holding of copies, and the ledger of addresses |
 | tests/ | Whole crawls of made-up sites |
 | hosts/go/ | The Go package, and the crawler in cmd/crawl |
