@@ -37,6 +37,7 @@ None.
 - A page is first compared once its files have been reported, and its copies are held until then. A file that redirects is known by where that ends. Files are compared in the order that they're embedded.
 - A copy that went out before its parameter was learned doesn't count against its group, if it's compared afterward.
 - A page is compared again when the first, second, fourth (and so on) of the links that were first found on it yields new material. It only counts against a parameter once.
+- If a parameter could be ignored by itself, but not along with those that are, it takes their place if it leaves fewer distinct pages.
 - If several parameters couldn't be ignored together, pages that differ in all of them say nothing more about any.
 - An address that differs from a fetched one only in ignored parameters moves to a group of repeats, such as `/forum?{repeats}`, which gets a minimum sample like any other. An address with no parameters is never a repeat.
 - Parameters that only leave a page's looks the same are learned in the same way, but aren't listed. An address that differs from a fetched one only in those moves to a group of lookalikes, such as `/list?{lookalikes}`, which is judged like any other.

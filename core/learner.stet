@@ -18,6 +18,13 @@ pub type Learner {
   by_key: Map<u64, Size> = Map(),
 }
 
+// What has happened to the ignored parameters, from the least to the most that it calls for.
+pub type Change = nothing | ignores_more | counts_again
+
+pub fn greater(a: Change, b: Change) -> Change {
+  if Int(a) >= Int(b) { a } else { b }
+}
+
 // Counts the pairs of pages whose addresses differed in a parameter.
 data Tally {
   // Pairs that were the same.
@@ -44,18 +51,17 @@ pub fn Learner.twin_of(self, request: Request, pages: [Page], plain: PlainPages)
 }
 
 // Counts two pages that were the same though they differed in `names`. Those that now have enough
-// agreements are ignored, unless that would confuse two pages that conflict. Returns whether any
-// is.
+// agreements are ignored, unless that would confuse two pages that conflict.
 pub fn Learner.agree(
   edit self,
   names: [Text],
   pages: [Page],
   plain: PlainPages,
   conflict: fn(Page, Page) -> Bool,
-) -> Bool {
+) -> Change {
   // Two empty topics are the same, but that says nothing about their sessions' ids. If it counted,
   // the id would keep being refuted along with the topic.
-  if @tangles.any(tangle => tangle.all(name => names.has(name))) { return false }
+  if @tangles.any(tangle => tangle.all(name => names.has(name))) { return :nothing }
 
   for name in names {
     @tallies.get_or_insert(name, Tally { agreements_needed: @min_agreements }).agreements += 1
@@ -65,30 +71,51 @@ pub fn Learner.agree(
     not @ignored.has(name) and @tallies[name].agreements >= @tallies[name].agreements_needed
   })
 
-  if ready.is_empty() { return false }
+  if ready.is_empty() { return :nothing }
 
-  ignored = Set.of(ready).union(@ignored)
+  together = Set.of(ready).union(@ignored)
+  if checked_index(pages, together, ready, plain, conflict) is some(by_key) {
+    (@ignored, @by_key) = (together, by_key)
+    return :ignores_more
+  }
+
+  // A list's page number can pass while every page has its own session id, and then gets the id
+  // refuted. Of two that can't both be ignored, the one that explains more copies is kept.
+  alone = Set.of(ready)
+  if not @ignored.is_empty()
+      and checked_index(pages, alone, ready, plain, conflict) is some(by_key)
+      and by_key.size < @by_key.size {
+    for name in @ignored { @tallies[name].start_again() }
+    (@ignored, @by_key) = (alone, by_key)
+    return :counts_again
+  }
+
+  for name in ready { @tallies[name].start_again() }
+  if ready.size > 1 { @tangles.push(ready) }
+  :nothing
+}
+
+// Returns the index that ignoring some parameters would give, unless one of the `added` ones would
+// confuse two pages that conflict.
+fn checked_index(
+  pages: [Page],
+  ignored: Set<Text>,
+  added: [Text],
+  plain: PlainPages,
+  conflict: fn(Page, Page) -> Bool,
+) -> Map<u64, Size>? {
   by_key = index(pages, ignored)
   is_refuted = pages.any(page => {
     var twins: List<Page> = [pages[by_key[page.request.key(ignored)]]]
     if plain_twin(page.request, ignored, plain) is some(bare) { twins.push(bare) }
-    twins.any(twin => page.differences(twin).any(name => ready.has(name)) and conflict(page, twin))
+    twins.any(twin => page.differences(twin).any(name => added.has(name)) and conflict(page, twin))
   })
 
-  if is_refuted {
-    for name in ready { @tallies[name].start_again() }
-    if ready.size > 1 { @tangles.push(ready) }
-    return false
-  }
-
-  @ignored = ignored
-  @by_key = by_key
-  true
+  if is_refuted { none } else { by_key }
 }
 
-// Counts a contradiction against those of `names` that are ignored. Returns whether any of them
-// counts again.
-pub fn Learner.doubt(edit self, names: [Text], pages: [Page]) -> Bool {
+// Counts a contradiction against those of `names` that are ignored.
+pub fn Learner.doubt(edit self, names: [Text], pages: [Page]) -> Change {
   size_before = @ignored.size
   for name in names {
     if not @ignored.has(name) { continue }
@@ -102,7 +129,7 @@ pub fn Learner.doubt(edit self, names: [Text], pages: [Page]) -> Bool {
     }
   }
 
-  @ignored.size < size_before
+  if @ignored.size < size_before { :counts_again } else { :nothing }
 }
 
 fn index(pages: [Page], ignored: Set<Text>) -> Map<u64, Size> {

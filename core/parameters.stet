@@ -6,7 +6,7 @@
 import xxh
 import ./address { Request }
 import ./leads { Verdict }
-import ./learner { Learner }
+import ./learner { Change, Learner, greater }
 import ./ledger { Id }
 import ./sighting { Evidence, Page, PlainPages, Sighting, plain_page }
 
@@ -39,7 +39,7 @@ pub type Resemblance =
   | repeat
 
 // What came of observing a page.
-pub data Lesson { is_copy: Bool = false, has_learned: Bool = false, has_unlearned: Bool = false }
+pub data Lesson { is_copy: Bool = false, change: Change = :nothing }
 
 // A parameter that makes no difference, and how many pairs of pages showed that.
 pub data Finding { scope: Text, name: Text, agreements: Int }
@@ -113,20 +113,19 @@ pub fn Parameters.observe(
   known.observe(Page { request, seen: Frozen.of(seen) }, @plain, evidence)
 }
 
-// Looks again at a page that has just led to new material, and returns whether a parameter counts
-// again because of that.
-pub fn Parameters.reconsider(edit self, scope: Str, id: Id, evidence: Evidence) -> Bool {
-  edit known = @scopes.get(scope) else return false
-  at = known.positions.get(id) else return false
+// Looks again at a page that has just led to new material.
+pub fn Parameters.reconsider(edit self, scope: Str, id: Id, evidence: Evidence) -> Change {
+  edit known = @scopes.get(scope) else return :nothing
+  at = known.positions.get(id) else return :nothing
   known.pages[at].leads += 1
 
   // A comparison reads all of a page's links, so it's only made when the count has doubled.
   count = known.pages[at].leads
-  if (count & (count - 1)) != 0 { return false }
+  if (count & (count - 1)) != 0 { return :nothing }
 
-  has_unlearned = known.contradict(known.pages[at], @plain, evidence)
+  change = known.contradict(known.pages[at], @plain, evidence)
   if count == 1 { known.strict.note(known.pages, at) }
-  has_unlearned
+  change
 }
 
 fn Scope.observe(edit self, page: Page, plain: PlainPages, evidence: Evidence) -> Lesson {
@@ -135,36 +134,31 @@ fn Scope.observe(edit self, page: Page, plain: PlainPages, evidence: Evidence) -
 
   // A page that was edited only counts the first time, though its twin is still the old version.
   (other, verdict) = closest else {
-    is_in_doubt = @by_looks.twin_of(page.request, @pages, plain) is some(twin)
-      and not page.looks_like(twin)
-      and @by_looks.doubt(page.differences(twin), @pages)
-
-    return Lesson { has_unlearned: @contradict(page, plain, evidence) or is_in_doubt }
+    twin = @by_looks.twin_of(page.request, @pages, plain) else panic("a page may be its own twin")
+    names = if page.looks_like(twin) { [] } else { page.differences(twin) }
+    by_looks = @by_looks.doubt(names, @pages)
+    return Lesson { change: greater(by_looks, @contradict(page, plain, evidence)) }
   }
 
   names = page.differences(other)
-  var lesson = Lesson { is_copy: true }
-  lesson.has_learned = @by_looks.agree(names, @pages, plain, (a, b) => not a.looks_like(b))
-  if verdict == :same {
-    ignored = copy @strict.ignored
-    if @strict.agree(names, @pages, plain, (a, b) => a.conflicts_with(b, ignored, evidence)) {
-      lesson.has_learned = true
-    }
+  by_looks = @by_looks.agree(names, @pages, plain, (a, b) => not a.looks_like(b))
+  ignored = copy @strict.ignored
+  strict = if verdict == :same {
+    @strict.agree(names, @pages, plain, (a, b) => a.conflicts_with(b, ignored, evidence))
   } else {
-    lesson.has_unlearned = @contradict(page, plain, evidence)
+    @contradict(page, plain, evidence)
   }
 
-  lesson
+  Lesson { is_copy: true, change: greater(by_looks, strict) }
 }
 
 // Counts a page against the ignored parameters if it conflicts with its twin, but only once.
-// Returns whether any of them counts again.
-fn Scope.contradict(edit self, page: Page, plain: PlainPages, evidence: Evidence) -> Bool {
-  if @strict.ignored.is_empty() or @contradicted.has(page.seen.id) { return false }
+fn Scope.contradict(edit self, page: Page, plain: PlainPages, evidence: Evidence) -> Change {
+  if @strict.ignored.is_empty() or @contradicted.has(page.seen.id) { return :nothing }
 
   twin = @strict.twin_of(page.request, @pages, plain) else panic("a page may be its own twin")
   if twin.seen.id == page.seen.id or not page.conflicts_with(twin, @strict.ignored, evidence) {
-    return false
+    return :nothing
   }
 
   @contradicted.add(page.seen.id)

@@ -4,6 +4,7 @@ import random { Rng }
 import ./address { Request }
 import ./group { Group, SampleSize }
 import ./holds { Holds }
+import ./learner { Change }
 import ./ledger { Id, Ledger }
 import ./material { Block, Material }
 import ./parameters { Parameters, Resemblance }
@@ -223,12 +224,7 @@ pub fn Site.observe(edit self, take seen: Sighting, evidence: Evidence) -> Bool 
   scope = copy @scope_of(seen.id)
   request = address.request_of(evidence.ledger.address(seen.id))
   lesson = @parameters.observe(scope, request, seen, evidence)
-  if lesson.has_unlearned {
-    @sort_afresh(scope, evidence.ledger)
-  } else if lesson.has_learned {
-    @hold_afresh(evidence.ledger)
-  }
-
+  @apply(lesson.change, scope, evidence.ledger)
   lesson.is_copy
 }
 
@@ -246,13 +242,18 @@ fn Site.excuse(edit self, id: Id, ledger: Ledger) {
 // Looks again at a page, now that one of its links has yielded new material.
 pub fn Site.reconsider(edit self, id: Id, evidence: Evidence) {
   scope = copy @scope_of(id)
-  if @parameters.reconsider(scope, id, evidence) { @sort_afresh(scope, evidence.ledger) }
+  change = @parameters.reconsider(scope, id, evidence)
+  @apply(change, scope, evidence.ledger)
+}
+
+fn Site.apply(edit self, change: Change, scope: Str, ledger: Ledger) {
+  if change != :nothing { @hold_afresh(ledger) }
+  if change == :counts_again { @sort_afresh(scope, ledger) }
 }
 
 // Once a parameter counts again, the pages that it was ignored in mustn't be left among true
 // copies. None of them is moved to a group that's nearer to being set aside.
 fn Site.sort_afresh(edit self, scope: Str, ledger: Ledger) {
-  @hold_afresh(ledger)
   for own_mark in [repeats_mark, lookalikes_mark] {
     from = @groups.position("{scope}{own_mark}") else continue
     streak = @groups.value_at(from).dull_streak

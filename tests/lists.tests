@@ -153,6 +153,23 @@ test "a list with nothing but its links to go by loses no item, even if its firs
   lists.expect_every_item(each(1, 2), :newest)
 }
 
+test "a page number that was ignored first doesn't keep the session id from being learned" {
+  lists = Lists {
+    count: 3,
+    items_per_page: 1,
+    item_link: :with_sid,
+    changing: :no_link,
+    entry: 1,
+    is_entry_bare: true,
+    has_introduction: false,
+    has_heading: false,
+    has_time: false,
+    has_sid: true,
+  }
+
+  lists.expect_every_item(3, :oldest)
+}
+
 // Serves a list of 30 pages with a session id.
 fn short_list(path: Str, served: Int) -> Content {
   if path == "/" { return good(path, ["/list"]) }
