@@ -129,15 +129,18 @@ pub fn Parameters.reconsider(edit self, scope: Str, id: Id, evidence: Evidence) 
 }
 
 fn Scope.observe(edit self, page: Page, plain: PlainPages, evidence: Evidence) -> Lesson {
-  closest = @closest_to(page, plain, evidence)
+  judged = @compare_earlier(page, plain, evidence)
   @add(page)
 
   // A page that was edited only counts the first time, though its twin is still the old version.
-  (other, verdict) = closest else {
+  (other, verdict) = closest_of(judged, page, evidence) else {
     twin = @by_looks.twin_of(page.request, @pages, plain) else panic("a page may be its own twin")
     names = if page.looks_like(twin) { [] } else { page.differences(twin) }
     by_looks = @by_looks.doubt(names, @pages)
-    return Lesson { change: greater(by_looks, @contradict(page, plain, evidence)) }
+    return Lesson {
+      is_copy: judged.any(((_, verdict)) => verdict is :same | :unsettled),
+      change: greater(by_looks, @contradict(page, plain, evidence)),
+    }
   }
 
   names = page.differences(other)
@@ -177,25 +180,33 @@ fn Scope.add(edit self, take page: Page) {
   @by_looks.note(@pages, at)
 }
 
-// Returns the earlier page that's most like this one, and then nearest in its address, so that a
-// session's id is judged by itself where it can be.
-fn Scope.closest_to(self, page: Page, plain: PlainPages, evidence: Evidence) -> (Page, Verdict)? {
+// Compares a page with those that share one of its marks, and look like it.
+fn Scope.compare_earlier(
+  self,
+  page: Page,
+  plain: PlainPages,
+  evidence: Evidence,
+) -> List<(Page, Verdict)> {
   positions = Set.of(page.marks(with_blocks: true).filter_map(mark => @by_mark.get(mark)))
   var earlier = positions.map(at => @pages[at])
   if plain_page(page.request.path, plain) is some(bare) { earlier.push(bare) }
-  earlier.retain(other => page.looks_like(other))
+  earlier
+    .map(other => (other, page.compare(other, @strict.ignored, evidence)))
+    .filter(((_, verdict)) => verdict != :different)
+}
 
-  var judged = earlier.map(other => (other, page.compare(other, @strict.ignored, evidence)))
-
+// Returns the page that's most like this one, and then nearest in its address, so that a session's
+// id is judged by itself where it can be.
+fn closest_of(judged: [(Page, Verdict)], page: Page, evidence: Evidence) -> (Page, Verdict)? {
   // Some links change on every visit. But pages with nothing new have little else to go by, so they
   // need the same links, or at least to lead to the same new material.
-  if not earlier.any(other => other.seen.is_new) {
-    judged.retain(((other, verdict)) => {
-      other.seen.likeness.digest == page.seen.likeness.digest
-        or other.seen.links_digest == page.seen.links_digest
-        or (verdict == :same and evidence.leads.is_credited(other.seen.id))
-    })
-  }
+  is_substantial = judged.any(((other, _)) => other.seen.is_new)
+  usable = judged.filter(((other, verdict)) => {
+    is_substantial
+      or other.seen.likeness.digest == page.seen.likeness.digest
+      or other.seen.links_digest == page.seen.links_digest
+      or (verdict == :same and evidence.leads.is_credited(other.seen.id))
+  })
 
-  judged.min_by(((other, verdict)) => (Int(verdict), page.differences(other).size, other.seen.id))
+  usable.min_by(((other, verdict)) => (Int(verdict), page.differences(other).size, other.seen.id))
 }

@@ -170,6 +170,23 @@ test "a page number that was ignored first doesn't keep the session id from bein
   lists.expect_every_item(3, :oldest)
 }
 
+test "a session id is learned though two copies of a page each led to some of its items" {
+  lists = Lists {
+    count: 3,
+    items_per_page: 2,
+    item_link: :with_sid,
+    changing: :dull,
+    entry: 12,
+    is_entry_bare: true,
+    has_introduction: false,
+    has_heading: false,
+    has_time: true,
+    has_sid: true,
+  }
+
+  lists.expect_every_item(32, :shuffled(9))
+}
+
 // Serves a list of 30 pages with a session id.
 fn short_list(path: Str, served: Int) -> Content {
   if path == "/" { return good(path, ["/list"]) }
