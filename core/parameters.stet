@@ -24,7 +24,7 @@ type Scope {
   by_looks: Learner,
   pages: List<Page> = [],
   positions: Map<Id, Size> = Map(),
-  // The first page with each mark.
+  // The first page with each mark, or the first that has yielded new material.
   by_mark: Map<u64, Size> = Map(),
   // The pages that have counted against the ignored parameters.
   contradicted: Set<Id> = Set(),
@@ -124,7 +124,7 @@ pub fn Parameters.reconsider(edit self, scope: Str, id: Id, evidence: Evidence) 
   if (count & (count - 1)) != 0 { return :nothing }
 
   change = known.contradict(known.pages[at], @plain, evidence)
-  if count == 1 { known.strict.note(known.pages, at) }
+  if count == 1 { known.promote(at, evidence) }
   change
 }
 
@@ -180,6 +180,14 @@ fn Scope.add(edit self, take page: Page) {
   @by_looks.note(@pages, at)
 }
 
+// A page that's known to lead somewhere is a better one to compare others with.
+fn Scope.promote(edit self, at: Size, evidence: Evidence) {
+  @strict.note(@pages, at)
+  for mark in @pages[at].marks(with_blocks: false) {
+    if not evidence.leads.is_credited(@pages[@by_mark[mark]].seen.id) { @by_mark[mark] = at }
+  }
+}
+
 // Compares a page with those that share one of its marks, and look like it.
 fn Scope.compare_earlier(
   self,
@@ -199,13 +207,14 @@ fn Scope.compare_earlier(
 // id is judged by itself where it can be.
 fn closest_of(judged: [(Page, Verdict)], page: Page, evidence: Evidence) -> (Page, Verdict)? {
   // Some links change on every visit. But pages with nothing new have little else to go by, so they
-  // need the same links, or at least to lead to the same new material.
+  // need the same links, until one of them has shown where such pages lead.
   is_substantial = judged.any(((other, _)) => other.seen.is_new)
+  has_led = judged.any(((other, _)) => evidence.leads.is_credited(other.seen.id))
   usable = judged.filter(((other, verdict)) => {
     is_substantial
       or other.seen.likeness.digest == page.seen.likeness.digest
       or other.seen.links_digest == page.seen.links_digest
-      or (verdict == :same and evidence.leads.is_credited(other.seen.id))
+      or (verdict == :same and has_led)
   })
 
   usable.min_by(((other, verdict)) => (Int(verdict), page.differences(other).size, other.seen.id))

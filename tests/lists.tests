@@ -133,57 +133,38 @@ test "no words that a list's pages share cost it an item" (
   lists.expect_every_item(width, order)
 }
 
+// A list whose pages have no words of their own.
+const wordless = Lists {
+  count: 1,
+  items_per_page: 1,
+  item_link: :with_sid,
+  changing: :dull,
+  entry: 1,
+  is_entry_bare: false,
+  has_introduction: false,
+  has_heading: false,
+  has_time: true,
+  has_sid: true,
+}
+
 test "a list with nothing but its links to go by loses no item, even if its first is slow" {
-  (item_link, changing, has_time) =
-    each<(ItemLink, Changing, Bool)>((:plain, :dull, true), (:by_page, :off_site, false))
+  lists = each(
+    wordless,
+    Lists { ..wordless, item_link: :plain },
+    Lists { ..wordless, item_link: :by_page },
+    Lists { ..wordless, item_link: :by_page, changing: :off_site, has_time: false },
+  )
 
-  lists = Lists {
-    count: 1,
-    items_per_page: 1,
-    item_link,
-    changing,
-    entry: 1,
-    is_entry_bare: false,
-    has_introduction: false,
-    has_heading: false,
-    has_time,
-    has_sid: true,
-  }
-
-  lists.expect_every_item(each(1, 2), :newest)
+  lists.expect_every_item(each(1, 2, 15, 16), :newest)
 }
 
 test "a page number that was ignored first doesn't keep the session id from being learned" {
-  lists = Lists {
-    count: 3,
-    items_per_page: 1,
-    item_link: :with_sid,
-    changing: :no_link,
-    entry: 1,
-    is_entry_bare: true,
-    has_introduction: false,
-    has_heading: false,
-    has_time: false,
-    has_sid: true,
-  }
-
+  lists = Lists { ..wordless, count: 3, changing: :no_link, is_entry_bare: true, has_time: false }
   lists.expect_every_item(3, :oldest)
 }
 
 test "a session id is learned though two copies of a page each led to some of its items" {
-  lists = Lists {
-    count: 3,
-    items_per_page: 2,
-    item_link: :with_sid,
-    changing: :dull,
-    entry: 12,
-    is_entry_bare: true,
-    has_introduction: false,
-    has_heading: false,
-    has_time: true,
-    has_sid: true,
-  }
-
+  lists = Lists { ..wordless, count: 3, items_per_page: 2, entry: 12, is_entry_bare: true }
   lists.expect_every_item(32, :shuffled(9))
 }
 
