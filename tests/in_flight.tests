@@ -60,6 +60,7 @@ fn page_of(address: Str) -> Str { path_of(address).cut('?').0 }
 test "a copy waits while its page is in flight, and no longer, however the fetches end" (
   seed: u32,
 ) {
+  set_time_limit(120s)
   var rng = random.new(seed)
 
   // Nothing is set aside, so each address has to be handed out unless it has a reason to wait.
