@@ -33,7 +33,7 @@ None.
 - A redirect is dull unless its target is pending. It's also dull once more than MaxNesting have come in a row.
 - Parameters are learned for each path's shape, from pages that are the same, as README.md defines that.
 - Before a parameter is ignored, one pair of different pages keeps it counting. Afterward it takes over a tenth of the comparisons, since one such page can't be told from an edit.
-- A page is compared with the earlier one that's most like it, and then nearest in its address. If no page that looks like it had new material, the two also need the same words exactly, or the same links apart from the page's own parameters, unless one that looks like it has led to some since.
+- A page is compared with the earlier one that's most like it, and then nearest in its address. If no page that looks like it had new material, the two also need the same words exactly, or the same links apart from the page's own parameters, unless one that looks like it has led to some since, or their addresses differ only in stamps.
 - A page is first compared once its files have been reported, and its copies are held until then. A file that redirects is known by where that ends. Files are compared in the order that they're embedded.
 - A copy that went out before its parameter was learned doesn't count against its group, if it's compared afterward.
 - A page is compared again when the first, second, fourth (and so on) of the links that were first found on it yields new material. It only counts against a parameter once.
@@ -41,7 +41,9 @@ None.
 - If several parameters couldn't be ignored together, pages that differ in all of them say nothing more about any.
 - An address that differs from a fetched one only in ignored parameters moves to a group of repeats, such as `/forum?{repeats}`, which gets a minimum sample like any other. An address with no parameters is never a repeat.
 - Parameters that only leave a page's looks the same are learned in the same way, but aren't listed. An address that differs from a fetched one only in those moves to a group of lookalikes, such as `/list?{lookalikes}`, which is judged like any other.
-- When a parameter counts again, waiting repeats and lookalikes move to the groups that they now belong in. Such a group's run of dull pages is cut to that of the group that they left.
-- An address that differs only in ignored parameters from one that's in flight is held, and stays pending. If that fetch brings no page, the copy that has been held longest goes next, unless its group is set aside. An address with no parameters is never held. While none of a scope's parameters is ignored, the first fetch of a page holds its lookalikes instead.
+- A page stamps a parameter if over three quarters of its links that have it share a value that's neither its own nor an earlier stamp. One link to its own path tells nothing. The parameter is a stamp once MinAgreements pages have stamped it, and they're the majority. It stops being one when they're under a third. Pages with no telling links go by the site's other pages.
+- An address is a repeat if it can be, or else a revisit, or else a lookalike.
+- When a parameter counts again, or stops being a stamp, waiting repeats, revisits and lookalikes move to the groups that they now belong in. Such a group's run of dull pages is cut to that of the group that they left, and the revisits get a fresh sample.
+- An address that differs only in ignored parameters and stamps from one that's in flight is held, and stays pending. If that fetch brings no page, the copy that has been held longest goes next, unless its group is set aside. An address with no parameters is never held. While none of a scope's parameters is ignored or a stamp, the first fetch of a page holds its lookalikes instead.
 - Skipped isn't always final: a set-aside address may yet be sampled, or be pending again.
 - The same calls in the same order give the same crawl.

@@ -102,16 +102,34 @@ fn normalize(absolute: Str) -> Address? {
 
 // Takes apart the text of an Address.
 pub fn request_of(text: Str) -> Request {
+  (path, in_path, query) = parts_of(text)
+  Request { path, parameters: parameters_in(in_path) + parameters_in(query) }
+}
+
+// Returns the first value that a parameter has in the text of an Address. It copies nothing.
+pub fn value_in(text: Str, name: Str) -> Str? {
+  if not text.contains(name) { return none }
+
+  (_, in_path, query) = parts_of(text)
+  for part in [in_path, query] {
+    for pair in part.split_in(separators) {
+      (own, value) = pair.cut('=')
+      if own == name and pair != "" { return value else "" }
+    }
+  }
+
+  none
+}
+
+// Returns an address's path, the parameters at the end of that, and its query.
+fn parts_of(text: Str) -> (Str, Str, Str) {
   require text.cut_text("://").1 is some(rest) and rest.has('/')
 
   after_scheme = text.cut_text("://").1 else panic("an address has a scheme")
   (path, query) = after_scheme[after_scheme.find_or_end('/')..].cut('?')
   name_start = (path.find_last('/') else panic("an address has a path")) + 1
-  (name, path_parameters) = path[name_start..].cut(';')
-  Request {
-    path: path[..name_start + name.size],
-    parameters: parameters_in(path_parameters else "") + parameters_in(query else ""),
-  }
+  (name, in_path) = path[name_start..].cut(';')
+  (path[..name_start + name.size], in_path else "", query else "")
 }
 
 const separators = ascii_set("&;")

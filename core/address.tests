@@ -67,3 +67,11 @@ test "an address that was resolved reads back unchanged" (pieces: List<Piece>) {
     expect request_of(address.text).path.starts_with("/")
   }
 }
+
+test "one parameter's value is the same as in the whole request" {
+  query = each("", "?sid=1", "?a=2&sid", "?xsid=2&sid=3&sid=4", "?a=sid;sid=5", "?&=6")
+  text = "http://sid.test/a;sid=0/b{each("", ";sid=7", ";a=8")}{query}"
+  name = each("sid", "a", "")
+  first = request_of(text).parameters.first_where(parameter => parameter.name == name)?.value
+  expect value_in(text, name) == first
+}

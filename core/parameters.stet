@@ -9,11 +9,14 @@ import ./leads { Verdict }
 import ./learner { Change, Learner, greater }
 import ./ledger { Id }
 import ./sighting { Evidence, Page, PlainPages, Sighting, plain_page }
+import ./stamps { Stamps }
 
 pub type Parameters {
   min_agreements: Size,
   plain: PlainPages = Map(),
   scopes: Map<Text, Scope> = Map(),
+  // The parameters that have been stamps in any scope.
+  stamps: Set<Text> = Set(),
 }
 
 type Scope {
@@ -22,6 +25,7 @@ type Scope {
   // Finds those that make none to how a page looks, wherever it leads. A list's page number may be
   // one, but so may the session id of a forum that has a link to a random topic.
   by_looks: Learner,
+  stamps: Stamps,
   pages: List<Page> = [],
   positions: Map<Id, Size> = Map(),
   // The first page with each mark, or the first that has yielded new material.
@@ -35,6 +39,8 @@ pub type Resemblance =
   | unlike
   // It will look the same, but may lead elsewhere.
   | lookalike
+  // It differs only in stamps, so it's probably the same page, however that looks this time.
+  | revisit
   // It differs only in parameters that make no difference.
   | repeat
 
@@ -49,13 +55,15 @@ pub fn Parameters.new(min_agreements: Size) -> Parameters { Parameters { min_agr
 // Returns false if every address in the scope is unlike the others.
 pub fn Parameters.has_learned(self, scope: Str) -> Bool {
   @scopes.get(scope) is some(known)
-    and not (known.strict.ignored.is_empty() and known.by_looks.ignored.is_empty())
+    and (known.has_firm_key() or not known.by_looks.ignored.is_empty())
 }
 
 pub fn Parameters.resemblance(self, scope: Str, request: Request) -> Resemblance {
   known = @scopes.get(scope) else return :unlike
   if known.strict.twin_of(request, known.pages, @plain) is not none {
     :repeat
+  } else if known.stamps.is_revisit(request) {
+    :revisit
   } else if known.by_looks.twin_of(request, known.pages, @plain) is not none {
     :lookalike
   } else {
@@ -63,13 +71,17 @@ pub fn Parameters.resemblance(self, scope: Str, request: Request) -> Resemblance
   }
 }
 
-// Returns a hash that's the same for addresses that differ only in ignored parameters. Until any is
-// ignored, it goes by looks, since a session's id may never be settled.
+// Returns a hash that's the same for addresses that differ only in ignored parameters and stamps.
+// Until there are any, it goes by looks, since a session's id may never be settled.
 pub fn Parameters.key(self, scope: Str, request: Request) -> u64 {
   known = @scopes.get(scope) else return request.key(Set())
-  request.key(
-    if known.strict.ignored.is_empty() { known.by_looks.ignored } else { known.strict.ignored }
-  )
+  if not known.has_firm_key() { return request.key(known.by_looks.ignored) }
+  if known.strict.ignored.has_all(known.stamps.names) { return request.key(known.strict.ignored) }
+  request.key(known.strict.ignored.union(known.stamps.names))
+}
+
+fn Scope.has_firm_key(self) -> Bool {
+  not (@strict.ignored.is_empty() and @stamps.names.is_empty())
 }
 
 // Returns whether an address should wait while another with its key is under way. It shouldn't if
@@ -77,8 +89,8 @@ pub fn Parameters.key(self, scope: Str, request: Request) -> u64 {
 pub fn Parameters.should_wait(self, scope: Str, resemblance: Resemblance) -> Bool {
   match resemblance {
     :unlike => true
-    :lookalike => not @scopes[scope].strict.ignored.is_empty()
-    :repeat => false
+    :lookalike => @scopes[scope].has_firm_key()
+    :revisit | :repeat => false
   }
 }
 
@@ -107,10 +119,17 @@ pub fn Parameters.observe(
   }
 
   edit known = @scopes.get_or_insert_by(scope, () => {
-    Scope { strict: Learner.new(@min_agreements), by_looks: Learner.new(@min_agreements) }
+    Scope {
+      strict: Learner.new(@min_agreements),
+      by_looks: Learner.new(@min_agreements),
+      stamps: Stamps.new(@min_agreements),
+    }
   })
 
-  known.observe(Page { request, seen: Frozen.of(seen) }, @plain, evidence)
+  lesson = known.observe(Page { request, seen: Frozen.of(seen) }, @plain, evidence)
+  stamped = known.stamps.observe(known.pages, @stamps, evidence.ledger)
+  if stamped != :nothing { @stamps.add_all(known.stamps.names) }
+  Lesson { ..lesson, change: greater(lesson.change, stamped) }
 }
 
 // Looks again at a page that has just led to new material.
@@ -133,7 +152,7 @@ fn Scope.observe(edit self, page: Page, plain: PlainPages, evidence: Evidence) -
   @add(page)
 
   // A page that was edited only counts the first time, though its twin is still the old version.
-  (other, verdict) = closest_of(judged, page, evidence) else {
+  (other, verdict) = @closest_of(judged, page, evidence) else {
     twin = @by_looks.twin_of(page.request, @pages, plain) else panic("a page may be its own twin")
     names = if page.looks_like(twin) { [] } else { page.differences(twin) }
     by_looks = @by_looks.doubt(names, @pages)
@@ -205,9 +224,15 @@ fn Scope.compare_earlier(
 
 // Returns the page that's most like this one, and then nearest in its address, so that a session's
 // id is judged by itself where it can be.
-fn closest_of(judged: [(Page, Verdict)], page: Page, evidence: Evidence) -> (Page, Verdict)? {
+fn Scope.closest_of(
+  self,
+  judged: [(Page, Verdict)],
+  page: Page,
+  evidence: Evidence,
+) -> (Page, Verdict)? {
   // Some links change on every visit. But pages with nothing new have little else to go by, so they
-  // need the same links, until one of them has shown where such pages lead.
+  // need the same links, until one of them has shown where such pages lead, or their addresses only
+  // differ in stamps.
   is_substantial = judged.any(((other, _)) => other.seen.is_new)
   has_led = judged.any(((other, _)) => evidence.leads.is_credited(other.seen.id))
   usable = judged.filter(((other, verdict)) => {
@@ -215,6 +240,7 @@ fn closest_of(judged: [(Page, Verdict)], page: Page, evidence: Evidence) -> (Pag
       or other.seen.likeness.digest == page.seen.likeness.digest
       or other.seen.links_digest == page.seen.links_digest
       or (verdict == :same and has_led)
+      or (verdict == :same and page.differences(other).all(name => @stamps.names.has(name)))
   })
 
   usable.min_by(((other, verdict)) => (Int(verdict), page.differences(other).size, other.seen.id))

@@ -15,14 +15,16 @@ import ./turns { Turns }
 // A group's position among its site's groups.
 type GroupId = Size
 
-// These end the shapes of a scope's two groups for pages that resemble fetched ones. No address has
+// These end the shapes of a scope's groups for pages that resemble fetched ones. No address has
 // such a shape, since its braces are escaped.
 const repeats_mark = `?{repeats}`
+const revisits_mark = `?{revisits}`
 const lookalikes_mark = `?{lookalikes}`
 
 table mark_of(resemblance: Resemblance) -> Str? {
   :unlike    => none
   :lookalike => lookalikes_mark
+  :revisit   => revisits_mark
   :repeat    => repeats_mark
 }
 
@@ -170,8 +172,9 @@ fn Site.pop_waiting(edit self, group: GroupId, ledger: Ledger) -> Id? {
 // Returns whether a page that was just taken off its queue should be fetched now.
 //
 // A repeat isn't dropped, but moved to a group of repeats. That group has to show that it yields
-// nothing, as any other does, so a parameter that was ignored too soon is found out. Lookalikes get
-// a group too, so that copies can't crowd out other pages while it's unsettled what they are.
+// nothing, as any other does, so a parameter that was ignored too soon is found out. Revisits and
+// lookalikes get groups too, so that copies can't crowd out other pages while it's unsettled what
+// they are.
 fn Site.screen(edit self, id: Id, ledger: Ledger) -> Bool {
   // A page that was embedded after it was queued has gone out as a file.
   if ledger.states[id] is not :waiting_page { return false }
@@ -254,7 +257,7 @@ fn Site.apply(edit self, change: Change, scope: Str, ledger: Ledger) {
 // Once a parameter counts again, the pages that it was ignored in mustn't be left among true
 // copies. None of them is moved to a group that's nearer to being set aside.
 fn Site.sort_afresh(edit self, scope: Str, ledger: Ledger) {
-  for own_mark in [repeats_mark, lookalikes_mark] {
+  for own_mark in [repeats_mark, revisits_mark, lookalikes_mark] {
     from = @groups.position("{scope}{own_mark}") else continue
     streak = @groups.value_at(from).dull_streak
     for id in @groups.value_at(from).take_queue() {
@@ -266,6 +269,12 @@ fn Site.sort_afresh(edit self, scope: Str, ledger: Ledger) {
 
       @groups.value_at(@members[id]).relieve(streak)
       @queue(id)
+    }
+
+    // Revisits are what shows that a stamp makes no difference, which may have to be learned again.
+    if own_mark == revisits_mark {
+      @groups.value_at(from).relieve(0)
+      @turns.join(from)
     }
   }
 }

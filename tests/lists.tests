@@ -168,6 +168,15 @@ test "a session id is learned though two copies of a page each led to some of it
   lists.expect_every_item(32, :shuffled(9))
 }
 
+test "a session id is learned though its revisits were set aside while the page number was ignored" {
+  lists = Lists { ..wordless, count: 3, items_per_page: 3, item_link: :by_page, has_time: false }
+  Lists { ..lists, entry: 3, is_entry_bare: true }.expect_every_item(6, :shuffled(221))
+}
+
+test "a session id is learned from revisits that were fetched before their page's items" {
+  Lists { ..wordless, item_link: :plain, entry: 10 }.expect_every_item(13, :newest)
+}
+
 // Serves a list of 30 pages with a session id.
 fn short_list(path: Str, served: Int) -> Content {
   if path == "/" { return good(path, ["/list"]) }
@@ -269,7 +278,7 @@ test "a session id that leads to new stories isn't listed, and its copies get th
 
   expect topics_in(fetches) == 200 and ignored_names(crawl) == []
   expect crawl.summary().omissions.map(omission => omission.group else "")
-    == [`a.test/topic.php?{lookalikes}`]
+    == [`a.test/topic.php?{revisits}`]
 }
 
 test "a page whose address changes on each visit isn't taken for a list's item" {
