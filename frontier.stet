@@ -506,11 +506,8 @@ fn Crawl.follow_link(edit self, link: Link, trail: Trail) -> Id {
   claim @ledger.follows(old @ledger) and @ledger.has(link.text())
 
   if @ledger.find(link.text()) is some(known) {
-    // What a page links to isn't lost because a file happened to embed it first.
-    if @ledger.states[known].depends_on_family()
-        and trail.found_on is some(source)
-        and @trails[source].nesting == 0 {
-      _ = @ledger.queue_file(known, is_firm: true)
+    if trail.found_on is some(source) and @trails[source].nesting == 0 {
+      @rescue(known, link, source)
     }
 
     return known
@@ -523,6 +520,20 @@ fn Crawl.follow_link(edit self, link: Link, trail: Trail) -> Id {
   @sites.value_at(site).queue(id)
   @site_turns.join(site)
   id
+}
+
+// What a page links to isn't lost because a file happened to embed it first.
+fn Crawl.rescue(edit self, id: Id, link: Link, page: Id) {
+  claim @ledger.follows(old @ledger)
+
+  if @ledger.states[id].depends_on_family() {
+    _ = @ledger.queue_file(id, is_firm: true)
+  } else if @ledger.states[id] is :refused(:nested_too_deeply)
+      and link is :web(target)
+      and @sites.has(target.site) {
+    _ = @ledger.queue_file(id, is_firm: true)
+    @trails[id] = Trail { found_on: page, nesting: 1 }
+  }
 }
 
 // Records a file, queues it unless it's refused, and returns its id. A page needs its files

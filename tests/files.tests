@@ -221,3 +221,18 @@ test "redirects count against a family, but never against a page's own files" {
 }
 
 fn Crawl.take_id(edit self) -> Int { @next()?.id else panic("nothing was handed out") }
+
+test "a page isn't lost because a chain of files named it too far down" {
+  var crawl = Crawl.new([front], Settings { allowance: 100, max_nesting: 0 })
+  _ = run(edit crawl, path => match path {
+    "/" => Content { ..good(path, ["/next"]), embedded: ["/frame"] }
+    "/frame" => file(path, ["/about", "//b.test/about"])
+    "/next" => good(path, ["/about", "//b.test/about"])
+    "/about" => good(path, ["/history"])
+    else => good(path)
+  })
+
+  expect crawl.look_up("{front}about")?.status == :fetched
+  expect crawl.look_up("{front}history")?.status == :fetched
+  expect crawl.look_up("https://b.test/about")?.reason == :nested_too_deeply
+}
