@@ -59,6 +59,8 @@ fn Settings.policy(self) -> Policy {
   }
 }
 
+fn Settings.is_too_deep(self, nesting: Size) -> Bool { nesting - 1 > @max_nesting }
+
 // Why an address is being fetched. A sample is a page of a group that's set aside.
 pub type Purpose = seed | page | sample | file
 
@@ -117,6 +119,9 @@ pub type Crawl {
   leads: Leads = Leads.new(),
   // The page that redirected to an address, if its redirects began before the address was found.
   redirected_from: Map<Id, Id> = Map(),
+  // The files that pages embed, which are one step from a page, and what those redirect to. Each
+  // has its fewest steps.
+  needed: Map<Id, Size> = Map(),
 }
   claim @ledger.allowance == @settings.allowance
   claim every _, home in @sites { home.policy.min_sample == @settings.min_sample }
@@ -276,15 +281,29 @@ export fn Crawl.redirect(edit self, fetch_id: Int, target: Str) fails Problem {
   id = @in_flight_id(fetch_id)
   link = address.resolve(@ledger.address(id), target)
   @ledger.finish(id, none)
-  site = @trails[id].site else {
+  next = if @trails[id].site is some(site) {
+    @redirect_page(id, site, link)
+  } else {
     @redirect_file(id, link)
-    return
   }
 
-  // A redirect to a page that will have its turn isn't dull, since that page is yet to be judged.
-  // Otherwise a site that sends every link on to https would be set aside.
+  // A page may have embedded it since it went out as a link, or with a family.
+  if @needed.get(id) is some(steps) {
+    _ = @follow_file(link, Trail { found_on: id, nesting: steps + 1 })
+  }
+
+  @contents.note_redirect(id, next)
+  @finish_page(id)
+  @observe_ready(id)
+}
+
+// A redirect to a page that will have its turn isn't dull, since that page is yet to be judged.
+// Otherwise a site that sends every link on to https would be set aside.
+fn Crawl.redirect_page(edit self, id: Id, site: SiteId, target: Link) -> Id {
+  claim @ledger.follows(old @ledger) and @ledger.has(target.text())
+
   redirects = @trails[id].redirects + 1
-  next = @follow_link(link, Trail { found_on: id, redirects })
+  next = @follow_link(target, Trail { found_on: id, redirects })
   if @standing(next).0 is :pending and redirects <= @settings.max_nesting {
     @sites.value_at(site).count_redirect(id)
   } else {
@@ -292,9 +311,7 @@ export fn Crawl.redirect(edit self, fetch_id: Int, target: Str) fails Problem {
   }
 
   @note_redirect(id, next)
-  @contents.note_redirect(id, next)
-  @finish_page(id)
-  @observe_ready(id)
+  next
 }
 
 // A direct link would have been the first to find the target, unless that was known already. So the
@@ -310,7 +327,7 @@ fn Crawl.note_redirect(edit self, id: Id, target: Id) {
   if @leads.is_credited(target) { @credit_way_to(target) }
 }
 
-fn Crawl.redirect_file(edit self, id: Id, target: Link) {
+fn Crawl.redirect_file(edit self, id: Id, target: Link) -> Id {
   claim @ledger.follows(old @ledger) and @ledger.has(target.text())
 
   family = @trails[id].family
@@ -320,8 +337,7 @@ fn Crawl.redirect_file(edit self, id: Id, target: Link) {
     @settle_families()
   }
 
-  @contents.note_redirect(id, next)
-  @observe_ready(id)
+  next
 }
 
 // Reports a fetch that failed, or that the crawler wouldn't make. It isn't handed out again.
@@ -544,15 +560,35 @@ fn Crawl.follow_file(edit self, file: Link, trail: Trail) -> Id {
     @ledger.provides_for(file.text())
   }
 
-  is_too_deep = trail.nesting - 1 > @settings.max_nesting
+  is_too_deep = @settings.is_too_deep(trail.nesting)
   refusal = refusal_of(file) else if is_too_deep { :nested_too_deeply } else { none }
   if refusal is none and trail.family is some(family) {
     return @join_family(file.text(), family, trail)
   }
 
   id = @discover(file.text(), refusal, trail)
-  if refusal is none and @ledger.queue_file(id, is_firm: true) { @trails[id] = trail }
+  if refusal is none { @need(id, trail) }
   id
+}
+
+// Puts a page's own file in line. If it has already redirected, the page needs where that led.
+fn Crawl.need(edit self, id: Id, trail: Trail) {
+  claim @ledger.follows(old @ledger) and @ledger.states[id].is_provided_for()
+
+  var at = id, way = trail
+  loop {
+    invariant @ledger.follows(old @ledger) and (at == id or @ledger.states[id].is_provided_for())
+
+    if @ledger.queue_file(at, is_firm: true) { @trails[at] = way }
+    if @needed.get(at) is some(steps) and steps <= way.nesting { return }
+
+    @needed[at] = way.nesting
+    way = Trail { found_on: at, nesting: way.nesting + 1 }
+    at = @contents.target_of(at) else return
+    if @settings.is_too_deep(way.nesting) or @ledger.states[at] is :refused(:not_web | :malformed) {
+      return
+    }
+  }
 }
 
 // Follows a file that another file embeds.

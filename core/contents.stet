@@ -70,6 +70,11 @@ pub fn Contents.note_fetch(
 
 pub fn Contents.note_redirect(edit self, id: Id, target: Id) { @reports[id] = :moved(target) }
 
+// Returns where an address redirected to, if it did.
+pub fn Contents.target_of(self, id: Id) -> Id? {
+  if @reports.get(id) is some(:moved(target)) { target } else { none }
+}
+
 fn name_of(id: Id, ledger: Ledger) -> u64 { material.files_digest([copy ledger.address(id)]) }
 
 // Adds a page's files to its sighting, and keeps it until they've all been reported.
@@ -96,7 +101,7 @@ pub fn Contents.complete(edit self, take seen: Sighting, take embedded: List<Id>
 // Follows an address's redirects, as far as they go or until they loop.
 fn Contents.end_of(self, id: Id) -> Id {
   var at = id, passed = Set<Id>()
-  while @reports.get(at) is some(:moved(target)) and passed.add(at) { at = target }
+  while @target_of(at) is some(target) and passed.add(at) { at = target }
   at
 }
 

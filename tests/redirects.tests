@@ -156,3 +156,33 @@ test "a loop of redirects ends" {
 
   expect accepted.size == 1 and crawl.summary().spent == 2 + size
 }
+
+// Why a picture was asked for before a page embedded it.
+type Earlier = linked | in_a_style
+
+test "a page gets the picture that its file redirects to, though that had gone out for another reason" {
+  (earlier, is_reported_first) = (each(Earlier.all), each(true, false))
+  var crawl = Crawl.new([front], Settings { allowance: 100, min_sample: 1 })
+  crawl.accept(crawl.take_id(), match earlier {
+    :linked => good("front", ["/photo", "/story"])
+    :in_a_style => Content { ..good("front", ["/story"]), embedded: ["/a.css"] }
+  })
+
+  if earlier == :in_a_style {
+    crawl.accept(crawl.take_id(), Content { embedded: ["/photo", "/dull"] })
+  }
+
+  photo = crawl.take_id()
+  if earlier == :in_a_style { crawl.accept(crawl.take_id(), Content {}) }
+  story = crawl.take_id()
+
+  if is_reported_first { crawl.redirect(photo, "//cdn.test/photo") }
+  crawl.accept(story, Content { ..good("story", ["/later"]), embedded: ["/photo"] })
+  if not is_reported_first { crawl.redirect(photo, "//cdn.test/photo") }
+
+  expect crawl.next() is some(fetch)
+    and fetch.address == "https://cdn.test/photo"
+    and fetch.purpose == :file
+}
+
+fn Crawl.take_id(edit self) -> Int { @next()?.id else panic("nothing was handed out") }
