@@ -522,9 +522,7 @@ fn Crawl.follow_link(edit self, link: Link, trail: Trail) -> Id {
   claim @ledger.follows(old @ledger) and @ledger.has(link.text())
 
   if @ledger.find(link.text()) is some(known) {
-    if trail.found_on is some(source) and @trails[source].nesting == 0 {
-      @rescue(known, link, source)
-    }
+    if trail.found_on is some(source) and @trails[source].nesting == 0 { @rescue(known, source) }
 
     return known
   }
@@ -539,17 +537,15 @@ fn Crawl.follow_link(edit self, link: Link, trail: Trail) -> Id {
 }
 
 // What a page links to isn't lost because a file happened to embed it first.
-fn Crawl.rescue(edit self, id: Id, link: Link, page: Id) {
+fn Crawl.rescue(edit self, id: Id, page: Id) {
   claim @ledger.follows(old @ledger)
 
-  if @ledger.states[id].depends_on_family() {
+  is_too_deep = @ledger.states[id] is :refused(:nested_too_deeply)
+  if is_too_deep or @ledger.states[id].depends_on_family() {
     _ = @ledger.queue_file(id, is_firm: true)
-  } else if @ledger.states[id] is :refused(:nested_too_deeply)
-      and link is :web(target)
-      and @sites.has(target.site) {
-    _ = @ledger.queue_file(id, is_firm: true)
-    @trails[id] = Trail { found_on: page, nesting: 1 }
   }
+
+  if is_too_deep { @trails[id] = Trail { found_on: page, nesting: 1 } }
 }
 
 // Records a file, queues it unless it's refused, and returns its id. A page needs its files
@@ -611,8 +607,9 @@ fn Crawl.join_family(edit self, text: Str, family: FamilyId, trail: Trail) -> Id
     and @trails[id].family is some(earlier)
     and not @families.is_trusted(earlier)
 
-  // A page that's waiting is wanted for its own sake.
-  if @ledger.queue_file(id, is_firm: @ledger.states[id] is :waiting_page) or is_rescued {
+  // An address that has been linked is wanted for its own sake.
+  is_linked = @ledger.states[id] is :waiting_page | :refused(:other_site)
+  if @ledger.queue_file(id, is_firm: is_linked) or is_rescued {
     @trails[id] = trail
     @families.add(family, id)
   }

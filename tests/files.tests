@@ -234,5 +234,17 @@ test "a page isn't lost because a chain of files named it too far down" {
 
   expect crawl.look_up("{front}about")?.status == :fetched
   expect crawl.look_up("{front}history")?.status == :fetched
-  expect crawl.look_up("https://b.test/about")?.reason == :nested_too_deeply
+  expect crawl.look_up("https://b.test/about")?.status == :fetched
+}
+
+test "a file on another host isn't set aside with its family if a page linked it first" {
+  wanted = "https://cdn.test/map.png"
+  var crawl = start()
+  _ = run(edit crawl, path => match path {
+    "/" => Content { ..good(path, [wanted]), embedded: ["/a.css"] }
+    "/a.css" => file(path, numbered("/gone/", 100) + [wanted], size: 20)
+    else => hollow("not found")
+  })
+
+  expect crawl.look_up(wanted)?.status == :fetched
 }

@@ -1,8 +1,9 @@
 // Crawls a web that answers at random, with fetches that overlap and end in any order. An auditor
 // that only sees the library's calls holds the crawl to the rules in NOTES.md.
 
-import frontier { Block, Content, Crawl, Fetch, Settings }
+import frontier { Content, Crawl, Fetch, Reason, Record, Settings, Summary }
 import random { Rng }
+import ./random_web { Web }
 import ./web { records_of }
 
 type Auditor {
@@ -12,45 +13,35 @@ type Auditor {
   in_flight: List<Fetch> = [],
   fetched: Set<Text> = Set(),
   failed: Set<Text> = Set(),
-  // Files of accepted pages that haven't been handed out.
+  redirects: Map<Text, Text> = Map(),
+  // What each accepted page embeds.
+  pages: Map<Text, List<Text>> = Map(),
+  // What pages link or redirect to.
+  linked: Set<Text> = Set(),
+  // The files of accepted pages and what those redirect to, each with its fewest steps from a page.
+  needed: Map<Text, Int> = Map(),
+  // Those that haven't been handed out.
   owed: Set<Text> = Set(),
+  // The most steps by which each file has been reached from a page.
+  depths: Map<Text, Int> = Map(),
+  // How many files that other files led to have been fetched, and how many deep ones led further.
+  inner_files: Int = 0,
+  deep_sources: Int = 0,
   // How many of each group's pages have been fetched.
   sample_sizes: Map<Text, Int> = Map(),
+  // What the audit has come across.
+  reasons: Set<Reason> = Set(),
+  has_seen_hold: Bool = false,
 }
 
-// There are few enough addresses and blocks that they often come up again.
-fn any_address(edit rng: Rng) -> Text {
-  host = ["a.test", "a.test", "a.test", "b.test", "elsewhere.test"][rng.below(5)]
-  n = rng.below(12)
-  match rng.below(8) {
-    0 => "http://{host}/month/{n}"
-    1 => "http://{host}/{n}.png"
-    2 => "http://{host}/{["a", "b", "c"][n % 3]}/{["x", "y"][n % 2]}/{n}"
-    3 => "mailto:{n}@{host}"
-    4 => "http://{host}/item?id={n % 3}"
-    else => "http://{host}/item?id={n % 3}&session={rng.below(40)}"
-  }
-}
+fn is_web(address: Str) -> Bool { address.starts_with("http://") and not address.has('[') }
 
-fn any_content(edit rng: Rng) -> Content {
-  hash = if rng.chance(0.15) { rng.next() } else { 0 }
-  Content {
-    links: List.filled_by(rng.below(9), _ => any_address(edit rng)),
-    embedded: List.filled_by(rng.below(5) / 3, _ => any_address(edit rng)),
-    fingerprint: [Block { hash, size: 500 }],
-  }
-}
+fn page_of(address: Str) -> Str { address.cut('?').0 }
 
 // Returns whether there was a fetch.
 fn Auditor.ask(edit self, edit crawl: Crawl) -> Bool {
   fetch = crawl.next() else {
-    // Only a copy of a page that's in flight may be kept waiting.
-    is_item_in_flight = @in_flight.any(other => other.address.contains("/item?"))
-    expect crawl.summary().pending == 0
-      or (is_item_in_flight and records_of(crawl).all(record => {
-        record.status != :pending or record.address.contains("/item?")
-      }))
-
+    if crawl.summary().pending > 0 { @check_holds(crawl) }
     return false
   }
 
@@ -63,37 +54,101 @@ fn Auditor.ask(edit self, edit crawl: Crawl) -> Bool {
   true
 }
 
-fn Auditor.answer(edit self, edit crawl: Crawl, edit rng: Rng) {
+// An address may only be kept waiting while the same page is in flight with other parameters, or a
+// file of that one is.
+fn Auditor.check_holds(edit self, crawl: Crawl) {
+  var under_way = Set<Text>()
+  for fetch in @in_flight {
+    if fetch.purpose != :file { under_way.add(page_of(fetch.address)) }
+  }
+
+  for page, files in @pages {
+    if files.any(file => @ends_in_flight(file)) { under_way.add(page_of(page)) }
+  }
+
+  for record in records_of(crawl).filter(record => record.status == :pending) {
+    expect record.address.has('?') and under_way.has(page_of(record.address))
+  }
+
+  @has_seen_hold = true
+}
+
+fn Auditor.ends_in_flight(self, file: Str) -> Bool {
+  var at = file, passed = Set<Text>()
+  while @redirects.get(at) is some(target) and passed.add(at) { at = target }
+  @in_flight.any(fetch => fetch.address == at)
+}
+
+fn Auditor.answer(edit self, edit crawl: Crawl, web: Web, edit rng: Rng) {
   fetch = @in_flight.swap_remove(rng.below(@in_flight.size))
   if rng.chance(0.1) {
     crawl.give_up(fetch.id, "500")
     @failed.add(fetch.address)
-    return
-  }
-
-  @fetched.add(fetch.address)
-  if crawl.look_up(fetch.address)?.group is some(group) { @sample_sizes.increment(group) }
-  if rng.chance(0.1) {
-    target = any_address(edit rng)
-    crawl.redirect(fetch.id, target)
-    @discovered.add(target)
-    return
-  }
-
-  content = any_content(edit rng)
-  crawl.accept(fetch.id, content)
-  @discovered.extend(content.links + content.embedded)
-  if fetch.purpose != :file {
-    @owed.extend(
-      content.embedded.filter(file => file.starts_with("http") and not @handed_out.has(file))
-    )
+  } else if rng.chance(0.1) {
+    @redirect(edit crawl, fetch, web.address(edit rng))
+  } else {
+    @accept(edit crawl, fetch, web.content(fetch.address, fetch.purpose == :file, edit rng))
   }
 }
 
-fn Auditor.check_records(self, crawl: Crawl) {
+fn Auditor.redirect(edit self, edit crawl: Crawl, fetch: Fetch, target: Str) {
+  @count(crawl, fetch)
+  crawl.redirect(fetch.id, target)
+  @discovered.add(target)
+  @redirects[fetch.address] = target
+  if fetch.purpose != :file { @linked.add(target) }
+  if @depths.get(fetch.address) is some(depth) { @reach(target, depth + 1) }
+  if @needed.get(fetch.address) is some(steps) { @need(target, steps + 1) }
+}
+
+fn Auditor.accept(edit self, edit crawl: Crawl, fetch: Fetch, content: Content) {
+  @count(crawl, fetch)
+  crawl.accept(fetch.id, content)
+  @discovered.extend(content.links + content.embedded)
+  depth = if fetch.purpose == :file { @depths[fetch.address] } else { 0 }
+  for file in content.embedded { @reach(file, depth + 1) }
+  if depth >= 3 and not content.embedded.is_empty() { @deep_sources += 1 }
+  if fetch.purpose == :file { return }
+
+  @pages[fetch.address] = content.embedded
+  @linked.extend(content.links)
+  for file in content.embedded { @need(file, 1) }
+}
+
+fn Auditor.count(edit self, crawl: Crawl, fetch: Fetch) {
+  @fetched.add(fetch.address)
+  group = crawl.look_up(fetch.address)?.group
+  expect (group is none) == (fetch.purpose == :file)
+  if group is some(name) {
+    @sample_sizes.increment(name)
+  } else if @depths[fetch.address] > 1 {
+    @inner_files += 1
+  }
+}
+
+fn Auditor.reach(edit self, file: Str, depth: Int) {
+  @depths[file] = max(depth, @depths.get(file) else 0)
+}
+
+fn Auditor.need(edit self, file: Str, steps: Int) {
+  is_known = @needed.get(file) is some(fewest) and fewest <= steps
+  if is_known or not is_web(file) or steps > 1 + @settings.max_nesting { return }
+
+  @needed[file] = steps
+  @reach(file, steps)
+  if not @handed_out.has(file) { @owed.add(file) }
+  if @redirects.get(file) is some(target) { @need(copy target, steps + 1) }
+}
+
+fn Auditor.check_records(edit self, crawl: Crawl) {
+  summary = crawl.summary()
+  for group in summary.groups {
+    expect group.fetched == (@sample_sizes.get(group.name) else 0)
+  }
+
   expect crawl.discovered() == @discovered.size
-  for index in 0..@discovered.size {
-    record = crawl.record(index) else panic("there's a record for each address")
+  records = records_of(crawl)
+  for record in records {
     address = record.address
     expect @discovered.has(address)
     expect (record.status == :fetched) == @fetched.has(address)
@@ -101,28 +156,67 @@ fn Auditor.check_records(self, crawl: Crawl) {
     expect (record.status == :skipped) == (record.reason is not none)
     expect (record.reason == :fetch_failed) == @failed.has(address)
     expect (record.reason == :not_web) == address.starts_with("mailto:")
-    if record.reason == :other_site { expect address.contains("elsewhere") }
-    if record.reason == :allowance_spent { expect @handed_out.size == @settings.allowance }
-    if record.reason == :set_aside or record.reason == :repeat {
-      expect record.group is some(group) and @sample_sizes[group] >= @settings.min_sample
-    }
+    expect (record.reason == :malformed) == address.has('[')
+  }
+
+  expect records.filter(record => not @is_borne_out(record, summary)) == []
+  @reasons.extend(records.filter_map(record => record.reason))
+}
+
+// Returns whether what was reported could be why an address is skipped.
+fn Auditor.is_borne_out(self, record: Record, summary: Summary) -> Bool {
+  reason = record.reason else return true
+  address = record.address
+  depth = @depths.get(address) else 0
+  is_inner_file = depth > 1 and not @needed.has(address) and not @linked.has(address)
+  match reason {
+    :fetch_failed | :not_web | :malformed => true
+    :allowance_spent => @handed_out.size == @settings.allowance
+    :other_site => address.contains("elsewhere") and not @needed.has(address)
+    :set_aside => @has_had_sample(record, summary)
+    :repeat => @has_had_sample(record, summary) and @is_repeat(address, summary)
+    :nested_too_deeply => is_inner_file and depth > 1 + @settings.max_nesting
+    :dull_files => is_inner_file and @inner_files >= @settings.min_sample
+    :endless_files => is_inner_file and @deep_sources > 100
   }
 }
 
-test "the rules hold whatever the web answers, and in whatever order" (seed: u32) {
-  set_time_limit(120s)
-  var rng = random.new(seed)
-  settings = Settings {
-    allowance: rng.below(200),
+fn Auditor.has_had_sample(self, record: Record, summary: Summary) -> Bool {
+  not @needed.has(record.address)
+    and record.group is some(name)
+    and @sample_sizes[name] >= @settings.min_sample
+    and summary.groups.any(group => group.name == name and group.is_set_aside)
+}
+
+fn Auditor.is_repeat(self, address: Str, summary: Summary) -> Bool {
+  ignored = Set.of(summary.ignored.map(found => found.name))
+  @pages.any(
+    (page, _) => page_of(page) == page_of(address) and kept(page, ignored) == kept(address, ignored)
+  )
+}
+
+// Returns the parameters of an address that aren't ignored.
+fn kept(address: Str, ignored: Set<Text>) -> List<Str> {
+  (address.cut('?').1 else "").split('&')
+    .filter(pair => pair != "" and not ignored.has(pair.cut('=').0))
+}
+
+fn drawn_settings(allowance: Size, edit rng: Rng) -> Settings {
+  Settings {
+    allowance,
     min_sample: 1 + rng.below(4),
     min_agreements: 1 + rng.below(2),
     sample_every: 1 + rng.below(8),
     closing_samples: rng.below(3),
     max_shapes: 1 + rng.below(40),
-    max_nesting: rng.below(3),
+    max_nesting: [0, 1, 2, 3, 8, 30][rng.below(6)],
   }
+}
 
-  workers = 1 + rng.below(6)
+fn audit(seed: u32) -> Auditor {
+  var rng = random.new(seed)
+  settings = drawn_settings(rng.below(if rng.chance(0.2) { 800 } else { 200 }), edit rng)
+  (web, workers) = (Web.drawn(edit rng), 1 + rng.below(12))
   seeds: List<Text> = ["http://a.test/", "http://b.test/item?id=0", "http://a.test/month/0"]
   var crawl = Crawl.new(seeds, settings), auditor = Auditor { settings, discovered: Set.of(seeds) }
   loop {
@@ -130,9 +224,24 @@ test "the rules hold whatever the web answers, and in whatever order" (seed: u32
     if may_ask and auditor.ask(edit crawl) { continue }
 
     if auditor.in_flight.is_empty() { break }
-    auditor.answer(edit crawl, edit rng)
-    if rng.chance(0.2) { auditor.check_records(crawl) }
+    auditor.answer(edit crawl, web, edit rng)
+
+    // A check reads every record, so a large crawl gets one less often.
+    if rng.below(5 + auditor.discovered.size / 20) == 0 { auditor.check_records(crawl) }
   }
 
   auditor.check_records(crawl)
+  auditor
+}
+
+test "the rules hold whatever the web answers, and in whatever order" (seed: u32) {
+  set_time_limit(120s)
+  _ = audit(seed)
+}
+
+test "the audit comes across every reason, and copies that are held" {
+  set_time_limit(120s)
+  auditors = List.filled_by(100, seed => audit(u32(seed)))
+  expect Reason.all.filter(reason => not auditors.any(auditor => auditor.reasons.has(reason))) == []
+  expect auditors.any(auditor => auditor.has_seen_hold)
 }
