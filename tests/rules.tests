@@ -4,7 +4,12 @@
 import frontier { Content, Crawl, Fetch, Reason, Record, Settings, Summary }
 import random { Rng }
 import ./random_web { Web }
-import ./web { records_of }
+import ./web { block, number_after, records_of }
+
+// Among the random pages is a run of numbered stories. Each is new, and only the one before links
+// it.
+const story = "http://a.test/story/"
+const story_count = 8
 
 type Auditor {
   settings: Settings,
@@ -29,6 +34,7 @@ type Auditor {
   deep_sources: Int = 0,
   // How many of each group's pages have been fetched.
   sample_sizes: Map<Text, Int> = Map(),
+  stories: Int = 0,
   // What the audit has come across.
   reasons: Set<Reason> = Set(),
   has_seen_hold: Bool = false,
@@ -81,7 +87,16 @@ fn Auditor.ends_in_flight(self, file: Str) -> Bool {
 
 fn Auditor.answer(edit self, edit crawl: Crawl, web: Web, edit rng: Rng) {
   fetch = @in_flight.swap_remove(rng.below(@in_flight.size))
-  if rng.chance(0.1) {
+  if number_after(fetch.address, story) is some(n) {
+    var page = web.content(fetch.address, false, edit rng)
+    page.fingerprint.push(block(fetch.address, 500))
+    if n + 1 < story_count {
+      page.links.insert(rng.below(page.links.size + 1), "{story}{n + 1}")
+    }
+
+    @accept(edit crawl, fetch, page)
+    @stories += 1
+  } else if rng.chance(0.1) {
     crawl.give_up(fetch.id, "500")
     @failed.add(fetch.address)
   } else if rng.chance(0.1) {
@@ -169,6 +184,8 @@ fn Auditor.is_borne_out(self, record: Record, summary: Summary) -> Bool {
   address = record.address
   depth = @depths.get(address) else 0
   is_inner_file = depth > 1 and not @needed.has(address) and not @linked.has(address)
+  if address.starts_with(story) and reason != :allowance_spent { return false }
+
   match reason {
     :fetch_failed | :not_web | :malformed => true
     :allowance_spent => @handed_out.size == @settings.allowance
@@ -213,13 +230,17 @@ fn drawn_settings(allowance: Size, edit rng: Rng) -> Settings {
   }
 }
 
-fn audit(seed: u32) -> Auditor {
-  var rng = random.new(seed)
-  settings = drawn_settings(rng.below(if rng.chance(0.2) { 800 } else { 200 }), edit rng)
-  (web, workers) = (Web.drawn(edit rng), 1 + rng.below(12))
-  seeds: List<Text> = ["http://a.test/", "http://b.test/item?id=0", "http://a.test/month/0"]
+// Crawls to the end, or until it has all the stories if `stops_early`.
+fn audit(settings: Settings, web: Web, edit rng: Rng, stops_early: Bool = false) -> Auditor {
+  workers = 1 + rng.below(12)
+  seeds: List<Text> = [
+    "{story}0",
+    "http://a.test/",
+    "http://b.test/item?id=0",
+    "http://a.test/month/0",
+  ]
   var crawl = Crawl.new(seeds, settings), auditor = Auditor { settings, discovered: Set.of(seeds) }
-  loop {
+  while not (stops_early and auditor.stories == story_count) {
     may_ask = auditor.in_flight.is_empty() or (auditor.in_flight.size < workers and rng.chance(0.7))
     if may_ask and auditor.ask(edit crawl) { continue }
 
@@ -234,14 +255,31 @@ fn audit(seed: u32) -> Auditor {
   auditor
 }
 
+fn audit_any_crawl(seed: u32) -> Auditor {
+  var rng = random.new(seed)
+  settings = drawn_settings(rng.below(if rng.chance(0.2) { 800 } else { 200 }), edit rng)
+  web = Web.drawn(edit rng)
+  audit(settings, web, edit rng)
+}
+
 test "the rules hold whatever the web answers, and in whatever order" (seed: u32) {
   set_time_limit(120s)
-  _ = audit(seed)
+  _ = audit_any_crawl(seed)
 }
 
 test "the audit comes across every reason, and copies that are held" {
   set_time_limit(120s)
-  auditors = List.filled_by(100, seed => audit(u32(seed)))
+  auditors = List.filled_by(100, seed => audit_any_crawl(u32(seed)))
   expect Reason.all.filter(reason => not auditors.any(auditor => auditor.reasons.has(reason))) == []
   expect auditors.any(auditor => auditor.has_seen_hold)
+}
+
+test "an endless web, of pages or of files, doesn't keep the stories from being fetched" (
+  seed: u32,
+) {
+  set_time_limit(120s)
+  var rng = random.new(seed)
+  settings = drawn_settings(6000, edit rng)
+  web = Web { ..Web.drawn(edit rng), range: 1_000_000 }
+  expect audit(settings, web, edit rng, stops_early: true).stories == story_count
 }
