@@ -54,6 +54,16 @@ pub type Contents {
   ready: List<Sighting> = [],
 }
 
+// Whether it has a page that's yet to be compared.
+pub spec fn Contents.has(self, page: Id) -> Bool {
+  @ready.any(seen => seen.id == page)
+    or any _, waiting in @drafts { waiting.any(draft => draft.seen.id == page) }
+}
+
+pub spec fn Contents.waits_for(self, file: Id) -> Bool { @drafts.has(file) }
+
+pub spec fn Contents.has_ready(self) -> Bool { @ready.size > 0 }
+
 pub fn Contents.new() -> Contents { Contents {} }
 
 // `embedded` has just its web addresses.
@@ -79,12 +89,19 @@ fn name_of(id: Id, ledger: Ledger) -> u64 { material.files_digest([copy ledger.a
 
 // Adds a page's files to its sighting, and keeps it until they've all been reported.
 pub fn Contents.complete(edit self, take seen: Sighting, take embedded: List<Id>, ledger: Ledger) {
+  claim every page: Id {
+    if (old self).has(page) or page == old seen.id { @has(page) }
+  }
+
+  claim every file: Id {
+    if @waits_for(file) { (old self).waits_for(file) or ledger.is_coming(file) }
+  }
+
   while embedded.get(seen.files.size) is some(id) {
     file = @end_of(id)
 
     // Any other address may never be handed out.
-    state = ledger.states[file]
-    if state.is_provided_for() and state is :waiting_file(_) | :in_flight {
+    if ledger.is_coming(file) {
       @drafts.get_or_insert(file, []).push(Draft { seen, embedded })
       return
     }
@@ -107,7 +124,25 @@ fn Contents.end_of(self, id: Id) -> Id {
 
 // Returns the pages that have nothing left to wait for, now that the fetch of `id` has ended.
 pub fn Contents.take_ready(edit self, id: Id, ledger: Ledger) -> List<Sighting> {
-  for draft in take (@drafts.swap_remove(id) else []) {
+  claim every page: Id {
+    if (old self).has(page) { @has(page) or result.any(seen => seen.id == page) }
+  }
+
+  claim every file: Id {
+    if @waits_for(file) {
+      (file != id and (old self).waits_for(file)) or ledger.is_coming(file)
+    }
+  }
+
+  claim not @has_ready()
+
+  var waiting = @drafts.swap_remove(id) else []
+  spec all = waiting
+  for at, draft in take waiting {
+    invariant every page: Id {
+      if (old self).has(page) { @has(page) or all[at..].any(later => later.seen.id == page) }
+    }
+
     Draft { seen, embedded } = take draft
     @complete(seen, embedded, ledger)
   }

@@ -30,6 +30,8 @@ pub fn Group.is_set_aside(self) -> Bool {
 // What a fetch costs in turns. On average it's the number of fetches for each productive one.
 pub fn Group.cost(self) -> Int { 1 + @dull_streak + @failure_streak }
 
+pub spec fn Group.has(self, id: Id) -> Bool { @queue.items().has(id) }
+
 pub fn Group.push(edit self, id: Id) { @queue.push_back(id) }
 
 pub fn Group.pop_oldest(edit self) -> Id? { @queue.pop_front() }
@@ -41,6 +43,9 @@ pub fn Group.has_queue(self) -> Bool { not @queue.is_empty() }
 // A sample is drawn at random, since the oldest pages are the most like those that were dull.
 pub fn Group.pop_random(edit self, edit rng: Rng) -> Id {
   require @has_queue()
+  claim every id: Id {
+    if (old self).has(id) { @has(id) or id == result }
+  }
 
   at = rng.below(@queue.size)
   id = @queue[at]

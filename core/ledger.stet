@@ -82,6 +82,13 @@ pub spec fn Ledger.provides_for(self, address: Str) -> Bool {
   @find(address) is some(id) and @states[id].is_provided_for()
 }
 
+// Whether an address is in flight, or sure to be before any further page is.
+pub fn Ledger.is_coming(self, id: Id) -> Bool {
+  @states.get(id) is some(state)
+    and state.is_provided_for()
+    and state is :waiting_file(_) | :in_flight
+}
+
 pub fn Ledger.is_spent(self) -> Bool { @spent >= @allowance }
 
 pub fn Ledger.has_waiting_file(self) -> Bool { @next_file < @files.size }

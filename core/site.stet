@@ -54,6 +54,74 @@ pub type Site {
 }
   claim every _, group in @groups { group.min_sample == @policy.min_sample }
 
+  // No page is dropped, except by the methods that take one off its queue or move it.
+  claim every method except [
+    admit,
+    assign,
+    choose,
+    choose_held,
+    choose_by_turns,
+    choose_sample,
+    pop_waiting,
+  ] {
+    every id: Id {
+      if (old self).keeps(id) { @keeps(id) }
+    }
+  }
+
+  // No group loses its turn.
+  claim every method {
+    every group: GroupId {
+      if @passes_over(group) { (old self).passes_over(group) }
+    }
+  }
+
+  claim every method except [start, finish] {
+    every id: Id { @is_under_way(id) == (old self).is_under_way(id) }
+  }
+
+// Whether a page is in its group's queue, or is held.
+pub spec fn Site.keeps(self, id: Id) -> Bool {
+  @members.get(id) is some(group)
+    and group < @groups.size
+    and (@groups.value_at(group).has(id) or @holds.has(id))
+}
+
+pub spec fn Site.is_under_way(self, id: Id) -> Bool { @holds.is_under_way(id) }
+
+spec fn Site.is_due(self, group: GroupId) -> Bool {
+  group < @groups.size
+    and @groups.value_at(group).has_queue()
+    and not @groups.value_at(group).is_set_aside()
+}
+
+spec fn Site.passes_over(self, group: GroupId) -> Bool { @is_due(group) and not @turns.has(group) }
+
+// Whether each group that has a page to fetch is in line for a turn.
+pub spec fn Site.is_fair(self) -> Bool {
+  every group: GroupId { not @passes_over(group) }
+}
+
+// Whether `choose` may have something to find, apart from samples.
+pub spec fn Site.has_work(self) -> Bool {
+  @holds.has_freed() or any group: GroupId { @is_due(group) }
+}
+
+// Whether it still keeps each waiting page that it did `earlier`, but for one that was `taken`.
+pub spec fn Site.still_keeps(self, earlier: Site, ledger: Ledger, taken: Id?) -> Bool {
+  every id, state in ledger.states {
+    if state is :waiting_page and earlier.keeps(id) { @keeps(id) or taken == id }
+  }
+}
+
+pub proof fn Site.only_set_aside_are_left(self, id: Id) {
+  require @keeps(id), not @has_work(), every other: Id { not @is_under_way(other) }
+  claim @group_of(id).is_set_aside()
+
+  @holds.none_waits_in_vain(id)
+  prove not @is_due(@members[id])
+}
+
 // A page to fetch, and what it costs the site in turns.
 pub data Choice { id: Id, cost: Int, is_sample: Bool }
 
@@ -67,11 +135,21 @@ pub fn Site.new(policy: Policy) -> Site {
 
 // Puts a page in the group for its shape, without queuing it.
 pub fn Site.admit(edit self, id: Id, request: Request) {
+  claim @members.get(id) is some(group) and group < @groups.size
+  claim every other: Id {
+    if other != id and (old self).keeps(other) { @keeps(other) }
+  }
+
   shape = @shapes.shape_of(request)
   @assign(id, shape)
 }
 
 fn Site.assign(edit self, id: Id, shape: Str) {
+  claim @members.get(id) is some(group) and group < @groups.size
+  claim every other: Id {
+    if other != id and (old self).keeps(other) { @keeps(other) }
+  }
+
   @members[id] = @groups.position_or_insert(shape, Group.new(@policy.min_sample))
 }
 
@@ -80,6 +158,8 @@ pub fn Site.group_of(self, id: Id) -> read Group { @groups.value_at(@members[id]
 pub fn Site.shape_of(self, id: Id) -> Str { @groups.key_at(@members[id]) }
 
 pub fn Site.queue(edit self, id: Id) {
+  claim @keeps(id)
+
   group = @members[id]
   @groups.value_at(group).push(id)
   @turns.join(group)
@@ -87,6 +167,9 @@ pub fn Site.queue(edit self, id: Id) {
 
 // Takes the next page off its queue, or returns none if the site has nothing worth fetching now.
 pub fn Site.choose(edit self, ledger: Ledger) -> Choice? {
+  claim @still_keeps(old self, ledger, result?.id)
+  claim if result is none and (old self).is_fair() { not @has_work() }
+
   if @choose_held(ledger) is some(choice) { return choice }
 
   if @pages_since_sample >= @policy.sample_every {
@@ -107,7 +190,12 @@ pub fn Site.choose(edit self, ledger: Ledger) -> Choice? {
 
 // A page that was held has already had its turn, so it goes next if its copy came to nothing.
 fn Site.choose_held(edit self, ledger: Ledger) -> Choice? {
+  claim @still_keeps(old self, ledger, result?.id)
+  claim result is not none or not @holds.has_freed()
+
   while @holds.release() is some(id) {
+    invariant @still_keeps(old self, ledger, none)
+
     if not @screen(id, ledger) { continue }
     if not @group_of(id).is_set_aside() {
       @pages_since_sample += 1
@@ -121,6 +209,9 @@ fn Site.choose_held(edit self, ledger: Ledger) -> Choice? {
 }
 
 fn Site.choose_by_turns(edit self, ledger: Ledger) -> Choice? {
+  claim @still_keeps(old self, ledger, result?.id)
+  claim @holds.has_freed() == (old @holds).has_freed()
+
   while @turns.next() is some(group) {
     id = @pop_waiting(group, ledger) else continue
     cost = @groups.value_at(group).cost()
@@ -134,6 +225,9 @@ fn Site.choose_by_turns(edit self, ledger: Ledger) -> Choice? {
 
 // Takes a page from the set-aside group that has had the fewest samples, if that's under `limit`.
 fn Site.choose_sample(edit self, ledger: Ledger, limit: Size?) -> Choice? {
+  claim @still_keeps(old self, ledger, result?.id)
+  claim @holds.has_freed() == (old @holds).has_freed()
+
   while @least_sampled() is some(position) {
     if limit is some(most) and @groups.value_at(position).samples >= most { return none }
 
@@ -160,9 +254,15 @@ fn Site.least_sampled(self) -> GroupId? {
 }
 
 fn Site.pop_waiting(edit self, group: GroupId, ledger: Ledger) -> Id? {
+  claim @still_keeps(old self, ledger, result)
+  claim result is not none or not @is_due(group)
+  claim @holds.has_freed() == (old @holds).has_freed()
+
   if @groups.value_at(group).is_set_aside() { return none }
 
   while @groups.value_at(group).pop_oldest() is some(id) {
+    invariant @still_keeps(old self, ledger, none)
+
     if @screen(id, ledger) { return id }
   }
 
@@ -176,6 +276,9 @@ fn Site.pop_waiting(edit self, group: GroupId, ledger: Ledger) -> Id? {
 // lookalikes get groups too, so that copies can't crowd out other pages while it's unsettled what
 // they are.
 fn Site.screen(edit self, id: Id, ledger: Ledger) -> Bool {
+  claim result or ledger.states[id] is not :waiting_page or @keeps(id)
+  claim @holds.has_freed() == (old @holds).has_freed()
+
   // A page that was embedded after it was queued has gone out as a file.
   if ledger.states[id] is not :waiting_page { return false }
 
@@ -196,10 +299,20 @@ fn Site.screen(edit self, id: Id, ledger: Ledger) -> Bool {
 
 // Notes that a page was handed out. Its copies are held until it's finished.
 pub fn Site.start(edit self, id: Id, ledger: Ledger) {
+  claim every other: Id {
+    @is_under_way(other) == (other == id or (old self).is_under_way(other))
+  }
+
   @holds.start(id, @parameters.key(@scope_of(id), address.request_of(ledger.address(id))))
 }
 
-pub fn Site.finish(edit self, id: Id) { @holds.finish(id) }
+pub fn Site.finish(edit self, id: Id) {
+  claim every other: Id {
+    @is_under_way(other) == (other != id and (old self).is_under_way(other))
+  }
+
+  @holds.finish(id)
+}
 
 pub fn Site.is_with_repeats(self, id: Id) -> Bool { @shape_of(id).ends_with(repeats_mark) }
 
@@ -258,9 +371,26 @@ fn Site.apply(edit self, change: Change, scope: Str, ledger: Ledger) {
 // copies. None of them is moved to a group that's nearer to being set aside.
 fn Site.sort_afresh(edit self, scope: Str, ledger: Ledger) {
   for own_mark in [repeats_mark, revisits_mark, lookalikes_mark] {
+    invariant every id: Id {
+      if (old self).keeps(id) { @keeps(id) }
+    }
+
+    invariant every group: GroupId {
+      if @passes_over(group) { (old self).passes_over(group) }
+    }
+
     from = @groups.position("{scope}{own_mark}") else continue
     streak = @groups.value_at(from).dull_streak
-    for id in @groups.value_at(from).take_queue() {
+    waiting = @groups.value_at(from).take_queue()
+    for at, id in waiting {
+      invariant every page: Id {
+        if (old self).keeps(page) { @keeps(page) or waiting[at..].has(page) }
+      }
+
+      invariant every group: GroupId {
+        if @passes_over(group) { (old self).passes_over(group) }
+      }
+
       if mark_of(@resemblance(id, ledger)) is some(mark) {
         @assign(id, "{scope}{mark}")
       } else {
