@@ -3,7 +3,7 @@
 
 pub module
 
-part records, summary
+part progress, records, summary
 
 import ./core/address { Address, Link }
 import ./core/contents { Contents }
@@ -125,10 +125,48 @@ pub type Crawl {
 }
   claim @ledger.allowance == @settings.allowance
   claim every _, home in @sites { home.policy.min_sample == @settings.min_sample }
+  claim @trails.size == @ledger.states.size
   claim every pub method { @ledger.follows(old @ledger) }
+
+  // A site that has a page to fetch is in line for a turn, and so is that page's group.
+  claim every site in 0..@sites.size {
+    @sites.value_at(site).is_fair()
+      and (not @sites.value_at(site).has_work() or @site_turns.has(site))
+  }
+
+  // Only a page that was handed out is under way, and only on its own site.
+  claim every site in 0..@sites.size {
+    every id: Id {
+      if @sites.value_at(site).is_under_way(id) {
+        id < @trails.size and @trails[id].site == site and @ledger.states[id].was_handed_out()
+      }
+    }
+  }
+
+  claim every pub method {
+    if (old self).is_sound() { @is_sound() }
+  }
+  claim every method except [
+    next,
+    choose_page,
+    accept,
+    redirect,
+    give_up,
+    end_fetch,
+    note_target,
+    note_content,
+    observe_ready,
+    discover,
+  ] {
+    @carries_on(old self, none) and every id: Id {
+      if (old self).is_reporting(id) { @is_reporting(id) }
+    }
+  }
 
 // Starts a crawl of the sites that the seeds are on.
 export fn Crawl.new(seeds: [Text], settings: Settings) -> Crawl fails Problem {
+  claim if succeeds { result.is_sound() }
+
   var crawl = Crawl {
     settings,
     ledger: Ledger.new(settings.allowance),
@@ -168,19 +206,46 @@ export fn Crawl.next(edit self) -> Fetch? {
       and @ledger.spent == (old @ledger).spent + 1 <= @settings.allowance
   }
 
+  // The crawl doesn't end while an address is pending.
+  claim if (old self).is_sound() and result is none and not @ledger.states.has(:in_flight) {
+    every id in 0..@ledger.states.size {
+      if @standing(id) returns standing { standing.0 != :pending }
+    }
+  }
+
   if @ledger.is_spent() { return none }
   if @ledger.has_waiting_file() {
     id = @ledger.hand_out_file()
     return Fetch { id, address: @ledger.address(id), purpose: :file }
   }
 
-  (id, purpose) = try @choose_page()
+  (id, purpose) = @choose_page() else {
+    prove every page, state in @ledger.states {
+      if (old self).is_sound() and not @ledger.states.has(:in_flight) and state is :waiting_page {
+        @trails[page].found_on is not none
+          and @trails[page].site is some(site)
+          and @sites.value_at(site).group_of(page).is_set_aside()
+      }
+    } by {
+      @nothing_is_left(page)
+    }
+
+    return none
+  }
+
   @ledger.hand_out_page(id)
   @sites.value_at(@site_of(id)).start(id, @ledger)
   Fetch { id, address: @ledger.address(id), purpose }
 }
 
 fn Crawl.choose_page(edit self) -> (Id, Purpose)? {
+  claim identical(@ledger, old @ledger) and @carries_on(old self, result?.0)
+  claim if result is none and (old self).is_sound() { @is_sound() }
+  claim if result is some((_, purpose)) { purpose != :file }
+  claim if result is none {
+    @seeds.size == 0 and every site: SiteId { not @site_turns.has(site) }
+  }
+
   while @seeds.pop_front() is some(id) {
     // A seed that another one embeds has gone out as a file.
     if @ledger.states[id] is :waiting_page { return (id, :seed) }
@@ -217,18 +282,13 @@ export fn Crawl.accept(edit self, fetch_id: Int, content: Content) fails Problem
   id = @in_flight_id(fetch_id)
   files = @resolve_all(id, content.embedded)
   links = @resolve_all(id, content.links)
-  @ledger.finish(id, none)
+  @end_fetch(id, none)
   if @trails[id].site is some(site) { @sites.value_at(site).count_fetch(id) }
   is_new = @weigh(id, content)
   family = if @trails[id].nesting > 0 { @weigh_file(id, content, files, is_new) } else { none }
   @follow_files(id, files, family)
   @follow_links(id, links)
-  if content.fingerprint.is_empty() {
-    @finish_page(id)
-  } else {
-    @note_content(id, content, files, links)
-  }
-
+  @note_content(id, content, files, links)
   @observe_ready(id)
 }
 
@@ -268,7 +328,7 @@ fn Crawl.follow_links(edit self, found_on: Id, links: [Link]) {
     invariant @ledger.follows(old @ledger)
     invariant every done in links[..at] { @ledger.has(done.text()) }
 
-    _ = @follow_link(link, Trail { found_on })
+    _ = @follow_link(link, found_on)
   }
 }
 
@@ -280,7 +340,7 @@ export fn Crawl.redirect(edit self, fetch_id: Int, target: Str) fails Problem {
 
   id = @in_flight_id(fetch_id)
   link = address.resolve(@ledger.address(id), target)
-  @ledger.finish(id, none)
+  @end_fetch(id, none)
   next = if @trails[id].site is some(site) {
     @redirect_page(id, site, link)
   } else {
@@ -292,9 +352,16 @@ export fn Crawl.redirect(edit self, fetch_id: Int, target: Str) fails Problem {
     _ = @follow_file(link, Trail { found_on: id, nesting: steps + 1 })
   }
 
-  @contents.note_redirect(id, next)
-  @finish_page(id)
+  @note_target(id, next)
   @observe_ready(id)
+}
+
+fn Crawl.note_target(edit self, id: Id, target: Id) {
+  claim identical(@ledger, old @ledger)
+  claim if (old self).is_reporting(id) { @has_taken_in(id) }
+
+  @contents.note_redirect(id, target)
+  @finish_page(id)
 }
 
 // A redirect to a page that will have its turn isn't dull, since that page is yet to be judged.
@@ -303,7 +370,7 @@ fn Crawl.redirect_page(edit self, id: Id, site: SiteId, target: Link) -> Id {
   claim @ledger.follows(old @ledger) and @ledger.has(target.text())
 
   redirects = @trails[id].redirects + 1
-  next = @follow_link(target, Trail { found_on: id, redirects })
+  next = @follow_link(target, id, redirects)
   if @standing(next).0 is :pending and redirects <= @settings.max_nesting {
     @sites.value_at(site).count_redirect(id)
   } else {
@@ -343,7 +410,7 @@ fn Crawl.redirect_file(edit self, id: Id, target: Link) -> Id {
 // Reports a fetch that failed, or that the crawler wouldn't make. It isn't handed out again.
 export fn Crawl.give_up(edit self, fetch_id: Int, why: Str) fails Problem {
   id = @in_flight_id(fetch_id)
-  @ledger.finish(id, why)
+  @end_fetch(id, why)
   if @trails[id].site is some(site) { @sites.value_at(site).count_failure(id) }
   @finish_page(id)
   @observe_ready(id)
@@ -351,6 +418,8 @@ export fn Crawl.give_up(edit self, fetch_id: Int, why: Str) fails Problem {
 
 // Lets go of the copies that were held while a page was under way. A file has none.
 fn Crawl.finish_page(edit self, id: Id) {
+  claim identical(@ledger, old @ledger) and not @is_under_way(id)
+
   site = @trails[id].site else return
   @sites.value_at(site).finish(id)
   @site_turns.join(site)
@@ -359,6 +428,12 @@ fn Crawl.finish_page(edit self, id: Id) {
 fn Crawl.in_flight_id(self, fetch_id: Int) -> Id fails Problem {
   if @ledger.states.get(fetch_id) is not :in_flight { fail :not_in_flight(fetch_id) }
   fetch_id
+}
+
+fn Crawl.end_fetch(edit self, id: Id, failure: Text?) {
+  claim if (old self).is_sound() { @is_reporting(id) }
+
+  @ledger.finish(id, failure)
 }
 
 // New material counts for its own page, and for the page that led to it. That keeps an index or a
@@ -385,6 +460,14 @@ fn Crawl.note_inner_file(edit self, id: Id) {
 
 // Remembers what an address held. A page is observed once its files have been reported too.
 fn Crawl.note_content(edit self, id: Id, content: Content, files: [Link], links: [Link]) {
+  claim identical(@ledger, old @ledger)
+  claim if (old self).is_reporting(id) { @has_taken_in(id) }
+
+  if content.fingerprint.is_empty() {
+    @finish_page(id)
+    return
+  }
+
   words = Likeness.new(content.fingerprint, @settings.min_new_bytes)
   @contents.note_fetch(id, words, @ids_of(web_addresses(files, _ => true)), @ledger)
   if @trails[id].site is none { return }
@@ -416,11 +499,22 @@ fn Crawl.ids_of(self, addresses: [Str]) -> List<Id> {
 // Shows each site the pages that were only waiting for the fetch of `id` to end. It learns from
 // them which parameters make no difference.
 fn Crawl.observe_ready(edit self, id: Id) {
-  for seen in take @contents.take_ready(id, @ledger) {
+  claim identical(@ledger, old @ledger)
+  claim if (old self).has_taken_in(id) { @is_sound() }
+
+  var ready = @contents.take_ready(id, @ledger)
+  spec all = ready
+  spec taken = self
+  for at, seen in take ready {
+    invariant @carries_on(taken, none)
+    invariant every done in all[..at] { not @is_under_way(done.id) }
+
     page = seen.id
     judged = Sighting { ..seen, is_new: @leads.is_credited(page) }
     evidence = Evidence { ledger: @ledger, leads: @leads }
-    if @sites.value_at(@site_of(page)).observe(judged, evidence) { @leads.note_copy(page) }
+    site = @site_of(page)
+    if @sites.value_at(site).observe(judged, evidence) { @leads.note_copy(page) }
+    @site_turns.join(site)
     @finish_page(page)
   }
 }
@@ -518,15 +612,15 @@ fn Crawl.reconsider(edit self, page: Id) {
 }
 
 // Records a link, queues it if it's a new page of one of the crawl's sites, and returns its id.
-fn Crawl.follow_link(edit self, link: Link, trail: Trail) -> Id {
+fn Crawl.follow_link(edit self, link: Link, found_on: Id, redirects: Size = 0) -> Id {
   claim @ledger.follows(old @ledger) and @ledger.has(link.text())
 
   if @ledger.find(link.text()) is some(known) {
-    if trail.found_on is some(source) and @trails[source].nesting == 0 { @rescue(known, source) }
-
+    if @trails[found_on].nesting == 0 { @rescue(known, found_on) }
     return known
   }
 
+  trail = Trail { found_on, redirects }
   :web(target) = link else return @discover(link.text(), refusal_of(link), trail)
   site = @sites.position(target.site) else return @discover(target.text, :other_site, trail)
   id = @discover(target.text, none, Trail { ..trail, site })
@@ -570,10 +664,12 @@ fn Crawl.follow_file(edit self, file: Link, trail: Trail) -> Id {
 // Puts a page's own file in line. If it has already redirected, the page needs where that led.
 fn Crawl.need(edit self, id: Id, trail: Trail) {
   claim @ledger.follows(old @ledger) and @ledger.states[id].is_provided_for()
+  claim if (old self).keeps_all_but(id) { @keeps_all_but(none) }
 
   var at = id, way = trail
   loop {
     invariant @ledger.follows(old @ledger) and (at == id or @ledger.states[id].is_provided_for())
+    invariant if (old self).keeps_all_but(id) { @keeps_all_but(at) }
 
     if @ledger.queue_file(at, is_firm: true) { @trails[at] = way }
     if @needed.get(at) is some(steps) and steps <= way.nesting { return }
@@ -626,6 +722,16 @@ table refusal_of(link: Link) -> Refusal? {
 // Records an address if it's new, and returns its id.
 fn Crawl.discover(edit self, text: Str, refusal: Refusal?, trail: Trail) -> Id {
   claim @ledger.follows(old @ledger) and @ledger.find(text) == result
+  claim @carries_on(old self, if refusal is none { result } else { none })
+  claim identical(self, Crawl { ..old self, ledger: @ledger, trails: @trails })
+  claim if (old @ledger).has(text) {
+    identical(self, old self)
+  } else {
+    result == (old @trails).size
+      and @trails == old @trails + [trail]
+      and @ledger.states
+        == old @ledger.states + [if refusal is some(why) { :refused(why) } else { :waiting_page }]
+  }
 
   if @ledger.find(text) is some(known) { return known }
 

@@ -57,17 +57,26 @@ pub type Ledger {
   }
 
   claim every method { @follows(old self) }
+  claim every method except [hand_out_file, hand_out_page, finish] { @carries_on(old self) }
 
 // No address is forgotten, none that was handed out can wait again, and no firm place is lost.
 pub spec fn Ledger.follows(self, earlier: Ledger) -> Bool {
   @allowance == earlier.allowance
     and @states.size >= earlier.states.size
+    and (every text in earlier.addresses { @find(text) == earlier.find(text) })
     and every id, state in earlier.states {
       @address(id) == earlier.address(id)
         and (not state.was_handed_out() or @states[id].was_handed_out())
         and (state is not :fetched or @states[id] is :fetched)
         and (not state.is_provided_for() or @states[id].is_provided_for())
     }
+}
+
+// The same, and no fetch has started or ended.
+pub spec fn Ledger.carries_on(self, earlier: Ledger) -> Bool {
+  @follows(earlier) and every id, state in earlier.states {
+    if state.was_handed_out() or @states[id].was_handed_out() { @states[id] == state }
+  }
 }
 
 pub fn Ledger.new(allowance: Size) -> Ledger { Ledger { allowance } }
