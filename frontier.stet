@@ -143,6 +143,18 @@ pub type Crawl {
     }
   }
 
+  // A group's count is of exactly its own pages that have been fetched, each of them once.
+  claim every site in 0..@sites.size {
+    every group: Size {
+      every id: Id {
+        @sites.value_at(site).has_counted(group, id)
+          == (@ledger.states.get(id) is :fetched
+            and @trails[id].site == site
+            and @sites.value_at(site).is_in(group, id))
+      }
+    }
+  }
+
   claim every pub method {
     if (old self).is_sound() { @is_sound() }
   }
@@ -152,16 +164,14 @@ pub type Crawl {
     accept,
     redirect,
     give_up,
+    redirect_page,
+    redirect_file,
     end_fetch,
     note_target,
     note_content,
     observe_ready,
     discover,
-  ] {
-    @carries_on(old self, none) and every id: Id {
-      if (old self).is_reporting(id) { @is_reporting(id) }
-    }
-  }
+  ] { @carries_on(old self, none) }
 
 // Starts a crawl of the sites that the seeds are on.
 export fn Crawl.new(seeds: [Text], settings: Settings) -> Crawl fails Problem {
@@ -282,10 +292,9 @@ export fn Crawl.accept(edit self, fetch_id: Int, content: Content) fails Problem
   id = @in_flight_id(fetch_id)
   files = @resolve_all(id, content.embedded)
   links = @resolve_all(id, content.links)
-  @end_fetch(id, none)
-  if @trails[id].site is some(site) { @sites.value_at(site).count_fetch(id) }
-  is_new = @weigh(id, content)
-  family = if @trails[id].nesting > 0 { @weigh_file(id, content, files, is_new) } else { none }
+  is_new = @absorb(id, content)
+  @end_fetch(id, if is_new { :fresh } else { :dull })
+  family = @weigh(id, content, files, is_new)
   @follow_files(id, files, family)
   @follow_links(id, links)
   @note_content(id, content, files, links)
@@ -340,12 +349,7 @@ export fn Crawl.redirect(edit self, fetch_id: Int, target: Str) fails Problem {
 
   id = @in_flight_id(fetch_id)
   link = address.resolve(@ledger.address(id), target)
-  @end_fetch(id, none)
-  next = if @trails[id].site is some(site) {
-    @redirect_page(id, site, link)
-  } else {
-    @redirect_file(id, link)
-  }
+  next = if @trails[id].site is none { @redirect_file(id, link) } else { @redirect_page(id, link) }
 
   // A page may have embedded it since it went out as a link, or with a family.
   if @needed.get(id) is some(steps) {
@@ -366,17 +370,14 @@ fn Crawl.note_target(edit self, id: Id, target: Id) {
 
 // A redirect to a page that will have its turn isn't dull, since that page is yet to be judged.
 // Otherwise a site that sends every link on to https would be set aside.
-fn Crawl.redirect_page(edit self, id: Id, site: SiteId, target: Link) -> Id {
+fn Crawl.redirect_page(edit self, id: Id, target: Link) -> Id {
   claim @ledger.follows(old @ledger) and @ledger.has(target.text())
+  claim if (old self).is_sound() { @is_reporting(id) }
 
   redirects = @trails[id].redirects + 1
   next = @follow_link(target, id, redirects)
-  if @standing(next).0 is :pending and redirects <= @settings.max_nesting {
-    @sites.value_at(site).count_redirect(id)
-  } else {
-    @sites.value_at(site).count_fetch(id)
-  }
-
+  leads_on = @standing(next).0 is :pending and redirects <= @settings.max_nesting
+  @end_fetch(id, if leads_on { :passed_on } else { :dull })
   @note_redirect(id, next)
   next
 }
@@ -396,22 +397,19 @@ fn Crawl.note_redirect(edit self, id: Id, target: Id) {
 
 fn Crawl.redirect_file(edit self, id: Id, target: Link) -> Id {
   claim @ledger.follows(old @ledger) and @ledger.has(target.text())
+  claim if (old self).is_sound() { @is_reporting(id) }
 
   family = @trails[id].family
   next = @follow_file(target, Trail { found_on: id, nesting: @trails[id].nesting + 1, family })
-  if family is some(own) and @standing(next).0 is not :pending {
-    @families.count_fetch(own, false)
-    @settle_families()
-  }
-
+  @end_fetch(id, if @standing(next).0 is :pending { :passed_on } else { :dull })
+  @settle_families()
   next
 }
 
 // Reports a fetch that failed, or that the crawler wouldn't make. It isn't handed out again.
 export fn Crawl.give_up(edit self, fetch_id: Int, why: Str) fails Problem {
   id = @in_flight_id(fetch_id)
-  @end_fetch(id, why)
-  if @trails[id].site is some(site) { @sites.value_at(site).count_failure(id) }
+  @end_fetch(id, :failed(why))
   @finish_page(id)
   @observe_ready(id)
 }
@@ -430,21 +428,45 @@ fn Crawl.in_flight_id(self, fetch_id: Int) -> Id fails Problem {
   fetch_id
 }
 
-fn Crawl.end_fetch(edit self, id: Id, failure: Text?) {
+// How a fetch ended. A redirect has `passed_on` the crawl if its target will be judged in its
+// place.
+type Ending = fresh | dull | passed_on | failed(Text)
+
+// Records how a fetch ended, and counts it for its group or its family. A page counts as dull until
+// it's credited.
+fn Crawl.end_fetch(edit self, id: Id, ending: Ending) {
   claim if (old self).is_sound() { @is_reporting(id) }
 
-  @ledger.finish(id, failure)
+  if ending is :failed(why) {
+    @ledger.finish(id, why)
+    if @trails[id].site is some(site) { @sites.value_at(site).count_failure(id) }
+    return
+  }
+
+  @ledger.finish(id, none)
+  if @trails[id].site is some(site) { @sites.value_at(site).count_fetch(id, ending is :passed_on) }
+  if @trails[id].family is some(own) and ending is not :passed_on {
+    @families.count_fetch(own, ending is :fresh)
+  }
+}
+
+// Returns whether a page or a file has enough that's new to its site.
+fn Crawl.absorb(edit self, id: Id, content: Content) -> Bool {
+  @sites.value_at(@site_of(@page_behind(id))).absorb(content.fingerprint)
 }
 
 // New material counts for its own page, and for the page that led to it. That keeps an index or a
-// gallery going, though it has few words of its own. Returns whether there was any.
-fn Crawl.weigh(edit self, id: Id, content: Content) -> Bool {
-  page = @page_behind(id)
-  if not @sites.value_at(@site_of(page)).absorb(content.fingerprint) { return false }
+// gallery going, though it has few words of its own. Returns the family of what a file embeds.
+fn Crawl.weigh(edit self, id: Id, content: Content, files: [Link], is_new: Bool) -> FamilyId? {
+  claim (old @trails)[id].nesting > 0 or (result is none and identical(@trails, old @trails))
 
-  if page == id { @credit_way_to(page) } else { @credit(page) }
-  if @trails[id].nesting > 1 { @note_inner_file(id) }
-  true
+  nesting = @trails[id].nesting
+  if is_new {
+    if nesting == 0 { @credit_way_to(id) } else { @credit(@page_behind(id)) }
+    if nesting > 1 { @note_inner_file(id) }
+  }
+
+  if nesting > 0 { @weigh_file(id, content, files, is_new) } else { none }
 }
 
 // Notes a file with new material, and the files between it and its page's own.
@@ -529,7 +551,7 @@ fn Crawl.credit_way_to(edit self, page: Id) {
   }
 }
 
-// Counts a file for its own family, and returns the family of the files that it embeds, if any.
+// Returns the family of the files that a file embeds, if any.
 fn Crawl.weigh_file(edit self, id: Id, content: Content, files: [Link], is_new: Bool) -> FamilyId? {
   claim @ledger.follows(old @ledger)
 
@@ -541,7 +563,6 @@ fn Crawl.weigh_file(edit self, id: Id, content: Content, files: [Link], is_new: 
     files_digest: material.files_digest(content.embedded),
   }
 
-  if source.family is some(own) { @families.count_fetch(own, is_new) }
   under = if files.is_empty() { none } else { @families.family_under(source) }
   if under is some(family) and files.any(file => @is_further(file)) {
     @families.count_source(source, family)
@@ -565,7 +586,11 @@ fn Crawl.settle_families(edit self) {
   claim @ledger.follows(old @ledger)
 
   for family in @families.take_changed() {
+    invariant @carries_on(old self, none)
+
     for id in @families.members(family) {
+      invariant @carries_on(old self, none)
+
       // It may have been embedded again since it joined.
       if @trails[id].family != family { continue }
 

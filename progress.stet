@@ -62,6 +62,16 @@ spec fn Crawl.is_reporting(self, id: Id) -> Bool {
   @keeps_all_but(none) and @will_finish_all_but(id)
 }
 
+proof fn stays_sound(now: Crawl, earlier: Crawl) {
+  about now.carries_on(earlier, none), earlier.is_sound()
+  claim if now.carries_on(earlier, none) and earlier.is_sound() { now.is_sound() }
+}
+
+proof fn goes_on_reporting(now: Crawl, earlier: Crawl, id: Id) {
+  about now.carries_on(earlier, none), earlier.is_reporting(id)
+  claim if now.carries_on(earlier, none) and earlier.is_reporting(id) { now.is_reporting(id) }
+}
+
 // Whether the crawl will be sound once the pages that were waiting for `id` have been observed.
 spec fn Crawl.has_taken_in(self, id: Id) -> Bool {
   @is_reporting(id) and (not @is_under_way(id) or @contents.has(id))

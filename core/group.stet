@@ -16,7 +16,10 @@ pub type Group {
   failure_streak: Int = 0,
   // How often it has been sampled since it was last set aside.
   pub readonly samples: Int = 0,
+  // The pages that have been counted as fetched.
+  pub readonly counted: ProofOnly<SpecSet<Id>> = proof_only(SpecSet<Id>()),
 }
+  claim @fetched == @counted.size()
   claim 0 <= @dull_streak <= @fetched
 
 pub fn Group.new(min_sample: SampleSize) -> Group { Group { min_sample } }
@@ -57,14 +60,18 @@ pub fn Group.pop_random(edit self, edit rng: Rng) -> Id {
 pub fn Group.count_sample(edit self) { @samples += 1 }
 
 // Counts a page as dull. It may be credited at once, or when something that it led to is fetched.
-pub fn Group.count_fetch(edit self) {
-  @fetched += 1
+pub fn Group.count_fetch(edit self, id: Id) {
+  proved require not @counted.has(id)
+
+  @count_redirect(id)
   @dull_streak += 1
-  @failure_streak = 0
 }
 
 // Counts a fetch that only passed the crawl on to another page.
-pub fn Group.count_redirect(edit self) {
+pub fn Group.count_redirect(edit self, id: Id) {
+  proved require not @counted.has(id)
+
+  @counted = proof_only(@counted.with_key(id))
   @fetched += 1
   @failure_streak = 0
 }

@@ -58,6 +58,7 @@ pub type Site {
   claim every method except [
     admit,
     assign,
+    regroup,
     choose,
     choose_held,
     choose_by_turns,
@@ -76,9 +77,30 @@ pub type Site {
     }
   }
 
+  claim every method except [count_fetch] { @counts_as(old self) }
+
   claim every method except [start, finish] {
     every id: Id { @is_under_way(id) == (old self).is_under_way(id) }
   }
+
+pub spec fn Site.is_in(self, group: GroupId, id: Id) -> Bool { @members.get(id) == group }
+
+pub spec fn Site.has_counted(self, group: GroupId, id: Id) -> Bool {
+  group < @groups.size and @groups.value_at(group).counted.has(id)
+}
+
+spec fn Site.counts_as(self, earlier: Site) -> Bool {
+  every group: GroupId {
+    every id: Id { @has_counted(group, id) == earlier.has_counted(group, id) }
+  }
+}
+
+// Whether only pages that are waiting have changed their groups since `earlier`.
+pub spec fn Site.only_moves_waiting(self, earlier: Site, ledger: Ledger) -> Bool {
+  every id, state in ledger.states {
+    state is :waiting_page or @members.get(id) == earlier.members.get(id)
+  }
+}
 
 // Whether a page is in its group's queue, or is held.
 pub spec fn Site.keeps(self, id: Id) -> Bool {
@@ -137,6 +159,10 @@ pub fn Site.new(policy: Policy) -> Site {
 pub fn Site.admit(edit self, id: Id, request: Request) {
   claim @members.get(id) is some(group) and group < @groups.size
   claim every other: Id {
+    other == id or @members.get(other) == (old @members).get(other)
+  }
+
+  claim every other: Id {
     if other != id and (old self).keeps(other) { @keeps(other) }
   }
 
@@ -146,6 +172,10 @@ pub fn Site.admit(edit self, id: Id, request: Request) {
 
 fn Site.assign(edit self, id: Id, shape: Str) {
   claim @members.get(id) is some(group) and group < @groups.size
+  claim every other: Id {
+    other == id or @members.get(other) == (old @members).get(other)
+  }
+
   claim every other: Id {
     if other != id and (old self).keeps(other) { @keeps(other) }
   }
@@ -167,7 +197,7 @@ pub fn Site.queue(edit self, id: Id) {
 
 // Takes the next page off its queue, or returns none if the site has nothing worth fetching now.
 pub fn Site.choose(edit self, ledger: Ledger) -> Choice? {
-  claim @still_keeps(old self, ledger, result?.id)
+  claim @still_keeps(old self, ledger, result?.id) and @only_moves_waiting(old self, ledger)
   claim if result is none and (old self).is_fair() { not @has_work() }
 
   if @choose_held(ledger) is some(choice) { return choice }
@@ -190,11 +220,11 @@ pub fn Site.choose(edit self, ledger: Ledger) -> Choice? {
 
 // A page that was held has already had its turn, so it goes next if its copy came to nothing.
 fn Site.choose_held(edit self, ledger: Ledger) -> Choice? {
-  claim @still_keeps(old self, ledger, result?.id)
+  claim @still_keeps(old self, ledger, result?.id) and @only_moves_waiting(old self, ledger)
   claim result is not none or not @holds.has_freed()
 
   while @holds.release() is some(id) {
-    invariant @still_keeps(old self, ledger, none)
+    invariant @still_keeps(old self, ledger, none) and @only_moves_waiting(old self, ledger)
 
     if not @screen(id, ledger) { continue }
     if not @group_of(id).is_set_aside() {
@@ -209,7 +239,7 @@ fn Site.choose_held(edit self, ledger: Ledger) -> Choice? {
 }
 
 fn Site.choose_by_turns(edit self, ledger: Ledger) -> Choice? {
-  claim @still_keeps(old self, ledger, result?.id)
+  claim @still_keeps(old self, ledger, result?.id) and @only_moves_waiting(old self, ledger)
   claim @holds.has_freed() == (old @holds).has_freed()
 
   while @turns.next() is some(group) {
@@ -225,7 +255,7 @@ fn Site.choose_by_turns(edit self, ledger: Ledger) -> Choice? {
 
 // Takes a page from the set-aside group that has had the fewest samples, if that's under `limit`.
 fn Site.choose_sample(edit self, ledger: Ledger, limit: Size?) -> Choice? {
-  claim @still_keeps(old self, ledger, result?.id)
+  claim @still_keeps(old self, ledger, result?.id) and @only_moves_waiting(old self, ledger)
   claim @holds.has_freed() == (old @holds).has_freed()
 
   while @least_sampled() is some(position) {
@@ -254,14 +284,14 @@ fn Site.least_sampled(self) -> GroupId? {
 }
 
 fn Site.pop_waiting(edit self, group: GroupId, ledger: Ledger) -> Id? {
-  claim @still_keeps(old self, ledger, result)
+  claim @still_keeps(old self, ledger, result) and @only_moves_waiting(old self, ledger)
   claim result is not none or not @is_due(group)
   claim @holds.has_freed() == (old @holds).has_freed()
 
   if @groups.value_at(group).is_set_aside() { return none }
 
   while @groups.value_at(group).pop_oldest() is some(id) {
-    invariant @still_keeps(old self, ledger, none)
+    invariant @still_keeps(old self, ledger, none) and @only_moves_waiting(old self, ledger)
 
     if @screen(id, ledger) { return id }
   }
@@ -276,6 +306,7 @@ fn Site.pop_waiting(edit self, group: GroupId, ledger: Ledger) -> Id? {
 // lookalikes get groups too, so that copies can't crowd out other pages while it's unsettled what
 // they are.
 fn Site.screen(edit self, id: Id, ledger: Ledger) -> Bool {
+  claim @only_moves_waiting(old self, ledger)
   claim result or ledger.states[id] is not :waiting_page or @keeps(id)
   claim @holds.has_freed() == (old @holds).has_freed()
 
@@ -336,6 +367,8 @@ fn Site.scope_of(self, id: Id) -> Str { shapes.path_of(@shape_of(id)) }
 
 // Learns from a page that was fetched, and returns whether it looks like an earlier one.
 pub fn Site.observe(edit self, take seen: Sighting, evidence: Evidence) -> Bool {
+  claim @only_moves_waiting(old self, evidence.ledger)
+
   @excuse(seen.id, evidence.ledger)
   scope = copy @scope_of(seen.id)
   request = address.request_of(evidence.ledger.address(seen.id))
@@ -357,6 +390,8 @@ fn Site.excuse(edit self, id: Id, ledger: Ledger) {
 
 // Looks again at a page, now that one of its links has yielded new material.
 pub fn Site.reconsider(edit self, id: Id, evidence: Evidence) {
+  claim @only_moves_waiting(old self, evidence.ledger)
+
   scope = copy @scope_of(id)
   change = @parameters.reconsider(scope, id, evidence)
   @apply(change, scope, evidence.ledger)
@@ -370,6 +405,8 @@ fn Site.apply(edit self, change: Change, scope: Str, ledger: Ledger) {
 // Once a parameter counts again, the pages that it was ignored in mustn't be left among true
 // copies. None of them is moved to a group that's nearer to being set aside.
 fn Site.sort_afresh(edit self, scope: Str, ledger: Ledger) {
+  claim @only_moves_waiting(old self, ledger)
+
   for own_mark in [repeats_mark, revisits_mark, lookalikes_mark] {
     invariant every id: Id {
       if (old self).keeps(id) { @keeps(id) }
@@ -378,6 +415,8 @@ fn Site.sort_afresh(edit self, scope: Str, ledger: Ledger) {
     invariant every group: GroupId {
       if @passes_over(group) { (old self).passes_over(group) }
     }
+
+    invariant @only_moves_waiting(old self, ledger) and @counts_as(old self)
 
     from = @groups.position("{scope}{own_mark}") else continue
     streak = @groups.value_at(from).dull_streak
@@ -391,12 +430,9 @@ fn Site.sort_afresh(edit self, scope: Str, ledger: Ledger) {
         if @passes_over(group) { (old self).passes_over(group) }
       }
 
-      if mark_of(@resemblance(id, ledger)) is some(mark) {
-        @assign(id, "{scope}{mark}")
-      } else {
-        @admit(id, address.request_of(ledger.address(id)))
-      }
+      invariant @only_moves_waiting(old self, ledger) and @counts_as(old self)
 
+      if ledger.states[id] is :waiting_page { @regroup(id, scope, ledger) }
       @groups.value_at(@members[id]).relieve(streak)
       @queue(id)
     }
@@ -406,6 +442,18 @@ fn Site.sort_afresh(edit self, scope: Str, ledger: Ledger) {
       @groups.value_at(from).relieve(0)
       @turns.join(from)
     }
+  }
+}
+
+fn Site.regroup(edit self, id: Id, scope: Str, ledger: Ledger) {
+  claim every other: Id {
+    other == id or @members.get(other) == (old @members).get(other)
+  }
+
+  if mark_of(@resemblance(id, ledger)) is some(mark) {
+    @assign(id, "{scope}{mark}")
+  } else {
+    @admit(id, address.request_of(ledger.address(id)))
   }
 }
 
@@ -421,9 +469,19 @@ pub fn Site.absorb(edit self, fingerprint: [Block]) -> Bool {
   @material.absorb(fingerprint) >= @policy.min_new_bytes
 }
 
-pub fn Site.count_fetch(edit self, id: Id) { @groups.value_at(@members[id]).count_fetch() }
+// Adds a page to its group's sample. One that only `passed_on` the crawl isn't dull.
+pub fn Site.count_fetch(edit self, id: Id, passed_on: Bool) {
+  proved require every group: GroupId { not @has_counted(group, id) }
+  claim every group: GroupId {
+    every page: Id {
+      @has_counted(group, page)
+        == ((old self).has_counted(group, page) or (page == id and @is_in(group, id)))
+    }
+  }
 
-pub fn Site.count_redirect(edit self, id: Id) { @groups.value_at(@members[id]).count_redirect() }
+  edit group = @groups.value_at(@members[id])
+  if passed_on { group.count_redirect(id) } else { group.count_fetch(id) }
+}
 
 pub fn Site.count_failure(edit self, id: Id) { @groups.value_at(@members[id]).count_failure() }
 
