@@ -155,6 +155,21 @@ pub type Crawl {
     }
   }
 
+  // A family only counts its own files that have been fetched, each of them once.
+  claim @families.min_sample == @settings.min_sample
+  claim every family: FamilyId {
+    every id: Id {
+      if @families.has_counted(family, id) {
+        @ledger.states.get(id) is :fetched and @trails[id].family == family
+      }
+    }
+  }
+
+  // No file is left out for its family's sake until that has had its sample, or been found endless.
+  claim every id, state in @ledger.states {
+    if state is :refused(refusal) { @has_grounds(id, refusal) }
+  }
+
   claim every pub method {
     if (old self).is_sound() { @is_sound() }
   }
@@ -446,7 +461,7 @@ fn Crawl.end_fetch(edit self, id: Id, ending: Ending) {
   @ledger.finish(id, none)
   if @trails[id].site is some(site) { @sites.value_at(site).count_fetch(id, ending is :passed_on) }
   if @trails[id].family is some(own) and ending is not :passed_on {
-    @families.count_fetch(own, ending is :fresh)
+    @families.count_fetch(own, id, ending is :fresh)
   }
 }
 
@@ -710,6 +725,7 @@ fn Crawl.need(edit self, id: Id, trail: Trail) {
 
 // Follows a file that another file embeds.
 fn Crawl.join_family(edit self, text: Str, family: FamilyId, trail: Trail) -> Id {
+  proved require trail.family == family
   claim @ledger.follows(old @ledger) and @ledger.has(text)
 
   refusal = @families.refusal(family)
@@ -746,6 +762,7 @@ table refusal_of(link: Link) -> Refusal? {
 
 // Records an address if it's new, and returns its id.
 fn Crawl.discover(edit self, text: Str, refusal: Refusal?, trail: Trail) -> Id {
+  proved require if refusal is some(why) { @is_refusable(trail, why) }
   claim @ledger.follows(old @ledger) and @ledger.find(text) == result
   claim @carries_on(old self, if refusal is none { result } else { none })
   claim identical(self, Crawl { ..old self, ledger: @ledger, trails: @trails })

@@ -65,6 +65,18 @@ export fn Crawl.record(self, index: Int) -> Record? {
   }
 }
 
+spec fn Crawl.has_grounds(self, id: Id, refusal: Refusal) -> Bool {
+  @trails.get(id) is some(trail) and @is_refusable(trail, refusal)
+}
+
+spec fn Crawl.is_refusable(self, trail: Trail, refusal: Refusal) -> Bool {
+  match refusal {
+    :dull_files => trail.family is some(family) and @families.has_had_sample(family)
+    :endless_files => trail.family is some(family) and @families.has_ended(family)
+    else => true
+  }
+}
+
 // Returns the record of a whole address, however it's spelled, or none if it wasn't discovered.
 export fn Crawl.look_up(self, text: Str) -> Record? {
   @record(try @ledger.find(address.parse(text)?.text else text))

@@ -30,7 +30,7 @@ pub data Source {
 }
 
 pub type Families {
-  min_sample: Size,
+  pub readonly min_sample: Size,
   // By their source's site, its files' digest and whether it was new.
   families: Map<(Size, u64, Bool), Family> = Map(),
   // By site.
@@ -38,18 +38,61 @@ pub type Families {
   // The families whose refusal has changed since `take_changed`.
   changed: List<FamilyId> = [],
 }
+  claim every _, family in @families { 0 <= family.dull_streak <= family.counted.size() }
+  claim every _, family in @families {
+    if family.is_endless { @has_long_chain() }
+  }
+  claim every method { @follows(old self) }
+  claim every method except [count_fetch] {
+    every id: FamilyId {
+      every file: Id { @has_counted(id, file) == (old self).has_counted(id, file) }
+    }
+  }
 
 type Family {
   is_trusted: Bool,
   members: List<Id> = [],
   dull_streak: Int = 0,
   is_endless: Bool = false,
+  // The files that have been counted as fetched.
+  counted: ProofOnly<SpecSet<Id>> = proof_only(SpecSet<Id>()),
+}
+
+pub spec fn Families.has_counted(self, id: FamilyId, file: Id) -> Bool {
+  id < @families.size and @families.value_at(id).counted.has(file)
+}
+
+pub spec fn Families.has_had_sample(self, id: FamilyId) -> Bool {
+  id < @families.size
+    and @families.value_at(id).counted.size() >= @min_sample * if @is_trusted(id) { 10 } else { 1 }
+}
+
+// Whether more than 100 deep files of some site have led on to further ones.
+spec fn Families.has_long_chain(self) -> Bool {
+  any _, count in @deep_sources { count > 100 }
+}
+
+pub spec fn Families.has_ended(self, id: FamilyId) -> Bool {
+  id < @families.size and @families.value_at(id).is_endless and @has_long_chain()
+}
+
+// What has been grounds for a refusal stays so.
+pub spec fn Families.follows(self, earlier: Families) -> Bool {
+  @min_sample == earlier.min_sample and every id: FamilyId {
+    (@has_had_sample(id) or not earlier.has_had_sample(id))
+      and (@has_ended(id) or not earlier.has_ended(id))
+  }
 }
 
 pub fn Families.new(min_sample: Size) -> Families { Families { min_sample } }
 
 // Returns why a family's files are left out, or none if they're fetched.
 pub fn Families.refusal(self, id: FamilyId) -> Refusal? {
+  claim if result is some(refusal) {
+    (refusal == :dull_files and @has_had_sample(id))
+      or (refusal == :endless_files and @has_ended(id))
+  }
+
   family = @families.value_at(id)
   sample = @min_sample * if family.is_trusted { trust } else { 1 }
   if family.is_endless {
@@ -76,9 +119,18 @@ pub fn Families.family_under(edit self, source: Source) -> FamilyId {
   @families.position_or_insert(key, Family { is_trusted: source.is_new })
 }
 
-pub fn Families.count_fetch(edit self, id: FamilyId, is_new: Bool) {
+pub fn Families.count_fetch(edit self, id: FamilyId, file: Id, is_new: Bool) {
+  proved require not @has_counted(id, file)
+  claim every other: FamilyId {
+    every counted: Id {
+      @has_counted(other, counted)
+        == ((old self).has_counted(other, counted) or (other == id and counted == file))
+    }
+  }
+
   before = @refusal(id)
   edit family = @families.value_at(id)
+  family.counted = proof_only(family.counted.with_key(file))
   family.dull_streak = if is_new { 0 } else { family.dull_streak + 1 }
   if @refusal(id) != before { @changed.push(id) }
 }
