@@ -109,6 +109,8 @@ pub type Crawl {
   ledger: Ledger,
   // One for each address in the ledger.
   trails: List<Trail> = [],
+  // How each of those was read when it was discovered.
+  first_links: ProofOnly<List<Link>> = proof_only([]),
   // Seeds don't wait in their groups, so that none is ever set aside.
   seeds: Deque<Id> = Deque(),
   // By name, as in "a.test".
@@ -165,9 +167,17 @@ pub type Crawl {
     }
   }
 
-  // No file is left out for its family's sake until that has had its sample, or been found endless.
+  // Whatever is turned away has a true reason, and is no page's own file.
+  claim @first_links.size == @ledger.states.size
+  claim every id, link in @first_links { link.text() == @ledger.address(id) }
   claim every id, state in @ledger.states {
-    if state is :refused(refusal) { @has_grounds(id, refusal) }
+    if state is :refused(refusal) {
+      @has_grounds(reason_for(refusal), @first_links[id], @trails[id])
+    }
+  }
+
+  claim every id, _ in @needed {
+    @ledger.states.get(id) is some(state) and state.is_provided_for()
   }
 
   claim every pub method {
@@ -206,10 +216,14 @@ export fn Crawl.new(seeds: [Text], settings: Settings) -> Crawl fails Problem {
 }
 
 fn Crawl.add_seed(edit self, seed: Address) {
+  // A site can't be added once something has been turned away for not being on it.
+  proved require every state in @ledger.states { state is :waiting_page }
+  claim every state in @ledger.states { state is :waiting_page }
+
   if @ledger.find(seed.text) is not none { return }
 
   site = @sites.position_or_insert(seed.site, Site.new(@settings.policy()))
-  id = @discover(seed.text, none, Trail { site })
+  id = @discover(:web(seed), none, Trail { site })
   @sites.value_at(site).admit(id, address.request_of(seed.text))
   @seeds.push_back(id)
 }
@@ -288,7 +302,7 @@ fn Crawl.choose_page(edit self) -> (Id, Purpose)? {
 // Reports a page or a file that was fetched and kept.
 export fn Crawl.accept(edit self, fetch_id: Int, content: Content) fails Problem {
   claim succeeds == ((old @ledger).states.get(fetch_id) is :in_flight)
-  claim if succeeds { @ledger.states[fetch_id] is :fetched }
+  claim if succeeds { @ledger.states[fetch_id] is :fetched } else { identical(self, old self) }
 
   // Whatever it names is recorded, and a page's files are all in line or already handed out.
   claim if succeeds {
@@ -358,6 +372,8 @@ fn Crawl.follow_links(edit self, found_on: Id, links: [Link]) {
 
 // Reports that the server answered with another address.
 export fn Crawl.redirect(edit self, fetch_id: Int, target: Str) fails Problem {
+  claim succeeds == ((old @ledger).states.get(fetch_id) is :in_flight)
+  claim if succeeds { @ledger.states[fetch_id] is :fetched } else { identical(self, old self) }
   claim if succeeds {
     @ledger.has(address.resolve((old @ledger).address(fetch_id), target).text())
   }
@@ -423,6 +439,20 @@ fn Crawl.redirect_file(edit self, id: Id, target: Link) -> Id {
 
 // Reports a fetch that failed, or that the crawler wouldn't make. It isn't handed out again.
 export fn Crawl.give_up(edit self, fetch_id: Int, why: Str) fails Problem {
+  claim succeeds == ((old @ledger).states.get(fetch_id) is :in_flight)
+  claim if fails { identical(self, old self) }
+
+  // It's recorded with the crawler's words, and no other address's state changes.
+  claim if succeeds {
+    @ledger.states.size == (old @ledger).states.size and every id, state in @ledger.states {
+      if id == fetch_id {
+        state is :failed(detail) and detail == why
+      } else {
+        state == (old @ledger).states[id]
+      }
+    }
+  }
+
   id = @in_flight_id(fetch_id)
   @end_fetch(id, :failed(why))
   @finish_page(id)
@@ -661,9 +691,9 @@ fn Crawl.follow_link(edit self, link: Link, found_on: Id, redirects: Size = 0) -
   }
 
   trail = Trail { found_on, redirects }
-  :web(target) = link else return @discover(link.text(), refusal_of(link), trail)
-  site = @sites.position(target.site) else return @discover(target.text, :other_site, trail)
-  id = @discover(target.text, none, Trail { ..trail, site })
+  :web(target) = link else return @discover(link, refusal_of(link), trail)
+  site = @sites.position(target.site) else return @discover(link, :other_site, trail)
+  id = @discover(link, none, Trail { ..trail, site })
   @sites.value_at(site).admit(id, address.request_of(target.text))
   @sites.value_at(site).queue(id)
   @site_turns.join(site)
@@ -692,11 +722,9 @@ fn Crawl.follow_file(edit self, file: Link, trail: Trail) -> Id {
 
   is_too_deep = @settings.is_too_deep(trail.nesting)
   refusal = refusal_of(file) else if is_too_deep { :nested_too_deeply } else { none }
-  if refusal is none and trail.family is some(family) {
-    return @join_family(file.text(), family, trail)
-  }
+  if refusal is none and trail.family is some(family) { return @join_family(file, family, trail) }
 
-  id = @discover(file.text(), refusal, trail)
+  id = @discover(file, refusal, trail)
   if refusal is none { @need(id, trail) }
   id
 }
@@ -724,13 +752,13 @@ fn Crawl.need(edit self, id: Id, trail: Trail) {
 }
 
 // Follows a file that another file embeds.
-fn Crawl.join_family(edit self, text: Str, family: FamilyId, trail: Trail) -> Id {
+fn Crawl.join_family(edit self, file: Link, family: FamilyId, trail: Trail) -> Id {
   proved require trail.family == family
-  claim @ledger.follows(old @ledger) and @ledger.has(text)
+  claim @ledger.follows(old @ledger) and @ledger.has(file.text())
 
   refusal = @families.refusal(family)
-  id = @ledger.find(text) else {
-    added = @discover(text, refusal, trail)
+  id = @ledger.find(file.text()) else {
+    added = @discover(file, refusal, trail)
     if refusal is none { _ = @ledger.queue_file(added, is_firm: false) }
     @families.add(family, added)
     return added
@@ -761,12 +789,18 @@ table refusal_of(link: Link) -> Refusal? {
 }
 
 // Records an address if it's new, and returns its id.
-fn Crawl.discover(edit self, text: Str, refusal: Refusal?, trail: Trail) -> Id {
-  proved require if refusal is some(why) { @is_refusable(trail, why) }
-  claim @ledger.follows(old @ledger) and @ledger.find(text) == result
+fn Crawl.discover(edit self, link: Link, refusal: Refusal?, trail: Trail) -> Id {
+  proved require if refusal is some(why) { @has_grounds(reason_for(why), link, trail) }
+  claim @ledger.follows(old @ledger) and @ledger.find(link.text()) == result
   claim @carries_on(old self, if refusal is none { result } else { none })
-  claim identical(self, Crawl { ..old self, ledger: @ledger, trails: @trails })
-  claim if (old @ledger).has(text) {
+  claim identical(self, Crawl {
+    ..old self,
+    ledger: @ledger,
+    trails: @trails,
+    first_links: @first_links,
+  })
+
+  claim if (old @ledger).has(link.text()) {
     identical(self, old self)
   } else {
     result == (old @trails).size
@@ -775,8 +809,9 @@ fn Crawl.discover(edit self, text: Str, refusal: Refusal?, trail: Trail) -> Id {
         == old @ledger.states + [if refusal is some(why) { :refused(why) } else { :waiting_page }]
   }
 
-  if @ledger.find(text) is some(known) { return known }
+  if @ledger.find(link.text()) is some(known) { return known }
 
   @trails.push(trail)
-  @ledger.add(text, refusal)
+  @first_links = proof_only(@first_links + [link])
+  @ledger.add(link.text(), refusal)
 }

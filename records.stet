@@ -44,6 +44,19 @@ export fn Crawl.record(self, index: Int) -> Record? {
       and (record.status == :in_flight) == (state is :in_flight)
       and (record.status == :skipped) == (record.reason is not none)
       and (record.reason != :allowance_spent or @ledger.spent == @settings.allowance)
+      and (record.status, record.reason) == @standing(index)
+  }
+
+  claim if result is some(record) and record.reason is some(reason) {
+    @is_right_reason(index, reason)
+  }
+
+  claim if result is some(record) and @ledger.states[index] is :failed(why) {
+    record.reason == :fetch_failed and record.detail == why
+  }
+
+  claim if result is some(record) and record.reason == :repeat {
+    @trails[index].site is some(site) and @sites.value_at(site).is_repeat(index, @ledger)
   }
 
   // Nothing is left out for its group's sake until the group has had its sample.
@@ -65,15 +78,35 @@ export fn Crawl.record(self, index: Int) -> Record? {
   }
 }
 
-spec fn Crawl.has_grounds(self, id: Id, refusal: Refusal) -> Bool {
-  @trails.get(id) is some(trail) and @is_refusable(trail, refusal)
+// Whether what a reason says is true of an address.
+spec fn Crawl.is_right_reason(self, id: Id, reason: Reason) -> Bool {
+  state = @ledger.states[id]
+  match reason {
+    :fetch_failed => state is :failed(_)
+    :allowance_spent =>
+      state is :waiting_page | :waiting_file(_) and @ledger.spent == @settings.allowance
+    :set_aside | :repeat => state is :waiting_page and @is_in_dull_group(id)
+    else => state is :refused(_) and @has_grounds(reason, @first_links[id], @trails[id])
+  }
 }
 
-spec fn Crawl.is_refusable(self, trail: Trail, refusal: Refusal) -> Bool {
-  match refusal {
+// Whether an address isn't a seed, and its group's last pages are a whole sample of dull ones.
+spec fn Crawl.is_in_dull_group(self, id: Id) -> Bool {
+  @trails[id].found_on is not none
+    and @trails[id].site is some(site)
+    and @sites.value_at(site).group_of(id).dull_streak >= @settings.min_sample
+}
+
+// Whether a link that was reached by a `trail` may be turned away for a reason.
+spec fn Crawl.has_grounds(self, reason: Reason, link: Link, trail: Trail) -> Bool {
+  match reason {
+    :not_web => link is :not_web(_)
+    :malformed => link is :malformed(_)
+    :other_site => link is :web(target) and not @sites.has(target.site)
+    :nested_too_deeply => trail.nesting > 1 + @settings.max_nesting
     :dull_files => trail.family is some(family) and @families.has_had_sample(family)
     :endless_files => trail.family is some(family) and @families.has_ended(family)
-    else => true
+    else => false
   }
 }
 
