@@ -103,6 +103,7 @@ type Trail {
   // Only a file that another file embeds has this. It's passed on by a redirect.
   family: FamilyId? = none,
 }
+  claim @site is none or @nesting == 0
 
 pub type Crawl {
   settings: Settings,
@@ -128,7 +129,7 @@ pub type Crawl {
   claim @ledger.allowance == @settings.allowance
   claim every _, home in @sites { home.policy.min_sample == @settings.min_sample }
   claim @trails.size == @ledger.states.size
-  claim every pub method { @ledger.follows(old @ledger) }
+  claim every method { @follows(old self) }
 
   // A site that has a page to fetch is in line for a turn, and so is that page's group.
   claim every site in 0..@sites.size {
@@ -198,6 +199,22 @@ pub type Crawl {
     discover,
   ] { @carries_on(old self, none) }
 
+// A fetch stays the page or the file that it went out as, and a file that's needed stays so.
+spec fn Crawl.follows(self, earlier: Crawl) -> Bool {
+  @ledger.follows(earlier.ledger)
+    and @settings == earlier.settings
+    and (every id, state in earlier.ledger.states {
+      not state.was_handed_out() or @trails[id] == earlier.trails[id]
+    })
+    and (every id, steps in earlier.needed { @needed.get(id) is some(fewest) and fewest <= steps })
+}
+
+// Whether a link is known to be within some `steps` of a page that needs it. It's then in line for
+// good, or has been handed out.
+spec fn Crawl.needs(self, link: Link, steps: Int) -> Bool {
+  @ledger.find(link.text()) is some(id) and @needed.get(id) is some(fewest) and fewest <= steps
+}
+
 // Starts a crawl of the sites that the seeds are on.
 export fn Crawl.new(seeds: [Text], settings: Settings) -> Crawl fails Problem {
   claim if succeeds { result.is_sound() }
@@ -244,6 +261,8 @@ export fn Crawl.next(edit self) -> Fetch? {
       and fetch.address == @ledger.address(fetch.id)
       and @ledger.spent == (old @ledger).spent + 1 <= @settings.allowance
   }
+
+  claim if result is some(fetch) and fetch.purpose != :file { @trails[fetch.id].nesting == 0 }
 
   // The crawl doesn't end while an address is pending.
   claim if (old self).is_sound() and result is none and not @ledger.states.has(:in_flight) {
@@ -314,7 +333,7 @@ export fn Crawl.accept(edit self, fetch_id: Int, content: Content) fails Problem
       @ledger.has(file.text())
         and (file is not :web(_)
           or (old @trails)[fetch_id].nesting > 0
-          or @ledger.provides_for(file.text()))
+          or (@ledger.provides_for(file.text()) and @needs(file, 1)))
     }
   }
 
@@ -340,18 +359,17 @@ fn Crawl.resolve_all(self, found_on: Int, links: [Text]) -> List<Link> {
 }
 
 fn Crawl.follow_files(edit self, found_on: Id, files: [Link], family: FamilyId?) {
-  claim @ledger.follows(old @ledger)
   claim every file in files { @ledger.has(file.text()) }
   claim if (old @trails)[found_on].nesting == 0 and family is none {
-    every file in files { file is not :web(_) or @ledger.provides_for(file.text()) }
+    every file in files { file is not :web(_) or @needs(file, 1) }
   }
 
   nesting = @trails[found_on].nesting + 1
   for at, file in files {
-    invariant @ledger.follows(old @ledger)
+    invariant @follows(old self)
     invariant every done in files[..at] { @ledger.has(done.text()) }
     invariant every done in files[..at] {
-      done is not :web(_) or nesting > 1 or family is not none or @ledger.provides_for(done.text())
+      done is not :web(_) or nesting > 1 or family is not none or @needs(done, 1)
     }
 
     _ = @follow_file(file, Trail { found_on, nesting, family })
@@ -359,11 +377,10 @@ fn Crawl.follow_files(edit self, found_on: Id, files: [Link], family: FamilyId?)
 }
 
 fn Crawl.follow_links(edit self, found_on: Id, links: [Link]) {
-  claim @ledger.follows(old @ledger)
   claim every link in links { @ledger.has(link.text()) }
 
   for at, link in links {
-    invariant @ledger.follows(old @ledger)
+    invariant @follows(old self)
     invariant every done in links[..at] { @ledger.has(done.text()) }
 
     _ = @follow_link(link, found_on)
@@ -376,6 +393,14 @@ export fn Crawl.redirect(edit self, fetch_id: Int, target: Str) fails Problem {
   claim if succeeds { @ledger.states[fetch_id] is :fetched } else { identical(self, old self) }
   claim if succeeds {
     @ledger.has(address.resolve((old @ledger).address(fetch_id), target).text())
+  }
+
+  // A page needs whatever its file redirects to, within max_nesting.
+  claim if succeeds
+      and (old @needed).get(fetch_id) is some(steps)
+      and steps <= @settings.max_nesting {
+    file = address.resolve((old @ledger).address(fetch_id), target)
+    file is not :web(_) or (@ledger.provides_for(file.text()) and @needs(file, steps + 1))
   }
 
   id = @in_flight_id(fetch_id)
@@ -402,7 +427,7 @@ fn Crawl.note_target(edit self, id: Id, target: Id) {
 // A redirect to a page that will have its turn isn't dull, since that page is yet to be judged.
 // Otherwise a site that sends every link on to https would be set aside.
 fn Crawl.redirect_page(edit self, id: Id, target: Link) -> Id {
-  claim @ledger.follows(old @ledger) and @ledger.has(target.text())
+  claim @ledger.has(target.text()) and @ledger.states[id] is :fetched
   claim if (old self).is_sound() { @is_reporting(id) }
 
   redirects = @trails[id].redirects + 1
@@ -427,7 +452,7 @@ fn Crawl.note_redirect(edit self, id: Id, target: Id) {
 }
 
 fn Crawl.redirect_file(edit self, id: Id, target: Link) -> Id {
-  claim @ledger.follows(old @ledger) and @ledger.has(target.text())
+  claim @ledger.has(target.text()) and @ledger.states[id] is :fetched
   claim if (old self).is_sound() { @is_reporting(id) }
 
   family = @trails[id].family
@@ -480,6 +505,10 @@ type Ending = fresh | dull | passed_on | failed(Text)
 // Records how a fetch ended, and counts it for its group or its family. A page counts as dull until
 // it's credited.
 fn Crawl.end_fetch(edit self, id: Id, ending: Ending) {
+  claim @ledger.states == (old @ledger).states.with_item_at(
+    id,
+    if ending is :failed(why) { :failed(why) } else { :fetched },
+  )
   claim if (old self).is_sound() { @is_reporting(id) }
 
   if ending is :failed(why) {
@@ -598,8 +627,6 @@ fn Crawl.credit_way_to(edit self, page: Id) {
 
 // Returns the family of the files that a file embeds, if any.
 fn Crawl.weigh_file(edit self, id: Id, content: Content, files: [Link], is_new: Bool) -> FamilyId? {
-  claim @ledger.follows(old @ledger)
-
   source = Source {
     site: @site_of(@page_behind(id)),
     family: @trails[id].family,
@@ -628,8 +655,6 @@ fn Crawl.is_further(self, file: Link) -> Bool {
 // Withdraws the files of families that have just been refused, and queues those of any that a file
 // in flight has brought back.
 fn Crawl.settle_families(edit self) {
-  claim @ledger.follows(old @ledger)
-
   for family in @families.take_changed() {
     invariant @carries_on(old self, none)
 
@@ -683,7 +708,7 @@ fn Crawl.reconsider(edit self, page: Id) {
 
 // Records a link, queues it if it's a new page of one of the crawl's sites, and returns its id.
 fn Crawl.follow_link(edit self, link: Link, found_on: Id, redirects: Size = 0) -> Id {
-  claim @ledger.follows(old @ledger) and @ledger.has(link.text())
+  claim @ledger.has(link.text())
 
   if @ledger.find(link.text()) is some(known) {
     if @trails[found_on].nesting == 0 { @rescue(known, found_on) }
@@ -702,8 +727,6 @@ fn Crawl.follow_link(edit self, link: Link, found_on: Id, redirects: Size = 0) -
 
 // What a page links to isn't lost because a file happened to embed it first.
 fn Crawl.rescue(edit self, id: Id, page: Id) {
-  claim @ledger.follows(old @ledger)
-
   is_too_deep = @ledger.states[id] is :refused(:nested_too_deeply)
   if is_too_deep or @ledger.states[id].depends_on_family() {
     _ = @ledger.queue_file(id, is_firm: true)
@@ -715,9 +738,9 @@ fn Crawl.rescue(edit self, id: Id, page: Id) {
 // Records a file, queues it unless it's refused, and returns its id. A page needs its files
 // wherever they're served from, so the site doesn't matter here.
 fn Crawl.follow_file(edit self, file: Link, trail: Trail) -> Id {
-  claim @ledger.follows(old @ledger) and @ledger.has(file.text())
-  claim if file is :web(_) and trail.nesting <= 1 and trail.family is none {
-    @ledger.provides_for(file.text())
+  claim @ledger.has(file.text())
+  claim if file is :web(_) and trail.nesting <= 1 + @settings.max_nesting and trail.family is none {
+    @needs(file, trail.nesting)
   }
 
   is_too_deep = @settings.is_too_deep(trail.nesting)
@@ -731,12 +754,14 @@ fn Crawl.follow_file(edit self, file: Link, trail: Trail) -> Id {
 
 // Puts a page's own file in line. If it has already redirected, the page needs where that led.
 fn Crawl.need(edit self, id: Id, trail: Trail) {
-  claim @ledger.follows(old @ledger) and @ledger.states[id].is_provided_for()
+  claim @needed.get(id) is some(steps) and steps <= trail.nesting
   claim if (old self).keeps_all_but(id) { @keeps_all_but(none) }
 
   var at = id, way = trail
   loop {
-    invariant @ledger.follows(old @ledger) and (at == id or @ledger.states[id].is_provided_for())
+    invariant @follows(old self)
+    invariant (at == id and way == trail)
+      or (@needed.get(id) is some(steps) and steps <= trail.nesting)
     invariant if (old self).keeps_all_but(id) { @keeps_all_but(at) }
 
     if @ledger.queue_file(at, is_firm: true) { @trails[at] = way }
@@ -754,7 +779,7 @@ fn Crawl.need(edit self, id: Id, trail: Trail) {
 // Follows a file that another file embeds.
 fn Crawl.join_family(edit self, file: Link, family: FamilyId, trail: Trail) -> Id {
   proved require trail.family == family
-  claim @ledger.follows(old @ledger) and @ledger.has(file.text())
+  claim @ledger.has(file.text())
 
   refusal = @families.refusal(family)
   id = @ledger.find(file.text()) else {
@@ -791,7 +816,7 @@ table refusal_of(link: Link) -> Refusal? {
 // Records an address if it's new, and returns its id.
 fn Crawl.discover(edit self, link: Link, refusal: Refusal?, trail: Trail) -> Id {
   proved require if refusal is some(why) { @has_grounds(reason_for(why), link, trail) }
-  claim @ledger.follows(old @ledger) and @ledger.find(link.text()) == result
+  claim @ledger.find(link.text()) == result
   claim @carries_on(old self, if refusal is none { result } else { none })
   claim identical(self, Crawl {
     ..old self,
