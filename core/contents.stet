@@ -27,8 +27,15 @@ pub fn File.looks_like(self, other: File) -> Bool {
   @name == other.name or @is_missing() or other.is_missing() or @outline() == other.outline()
 }
 
+// Whether two files have the same blocks, or are both missing and have the same name.
+pub spec fn File.holds_the_same(self, other: File) -> Bool {
+  @held?.digest == other.held?.digest and (@held is not none or @name == other.name)
+}
+
 // Compares two files that look alike. What they embed is judged as a page's links are.
 pub fn File.compare(self, other: File, suspects: Set<Text>, evidence: Evidence) -> Verdict {
+  claim if result == :same { @holds_the_same(other) }
+
   (some(own), some(theirs)) = (@held, other.held) else {
     return if self == other { :same } else { :unsettled }
   }

@@ -48,6 +48,15 @@ pub fn Leads.is_original(self, id: Id) -> Bool { @has_yielded(id) and not @copie
 // taken to be the same until each has yielded material of its own. A link that's yet to be fetched
 // tells nothing, so the verdict can get worse later.
 pub fn Leads.compare(self, a: [Id], b: [Id], suspects: Set<Text>, ledger: Ledger) -> Verdict {
+  claim if result == :same {
+    @covers(a, b, suspects, ledger) and @covers(b, a, suspects, ledger)
+  }
+
+  claim result != :different
+  claim if result == :unsettled {
+    @may_cover(a, b, suspects, ledger) and @may_cover(b, a, suspects, ledger)
+  }
+
   only_a = leads_beyond(a, b, suspects, ledger)
   only_b = leads_beyond(b, a, suspects, ledger)
   original_keys = Set.of(only_a.filter(lead => @is_original(lead.id)).map(lead => lead.key))
@@ -55,11 +64,102 @@ pub fn Leads.compare(self, a: [Id], b: [Id], suspects: Set<Text>, ledger: Ledger
     return :leads_elsewhere
   }
 
+  prove every one in only_a {
+    every other in only_b {
+      one.key != other.key or not (@is_original(one.id) and @is_original(other.id))
+    }
+  }
+
   (rest_of_a, rest_of_b) = (unmatched(only_a, only_b), unmatched(only_b, only_a))
-  worse(@judge(rest_of_a, rest_of_b, ledger), @judge(rest_of_b, rest_of_a, ledger))
+  (of_a, of_b) = (@judge(rest_of_a, rest_of_b, ledger), @judge(rest_of_b, rest_of_a, ledger))
+  proof @judges_the_rest(of_a, only_a, only_b, rest_of_a, rest_of_b)
+  proof @judges_the_rest(of_b, only_b, only_a, rest_of_b, rest_of_a)
+  worse(of_a, of_b)
+}
+
+// Whether `links` has each of the `others` that has yielded new material, but for the `suspects`.
+pub spec fn Leads.covers(
+  self,
+  links: [Id],
+  others: [Id],
+  suspects: Set<Text>,
+  ledger: Ledger,
+) -> Bool {
+  every other in others {
+    not @has_yielded(other) or links.has(other) or any link in links {
+      key_of(link, suspects, ledger) == key_of(other, suspects, ledger)
+        and not (@is_original(link) and @is_original(other))
+    }
+  }
+}
+
+// The same, where a link may also have other parameters, as in "/login?token=2".
+pub spec fn Leads.may_cover(
+  self,
+  links: [Id],
+  others: [Id],
+  suspects: Set<Text>,
+  ledger: Ledger,
+) -> Bool {
+  every other in others {
+    not @has_yielded(other) or links.has(other) or any link in links {
+      key_of(link, suspects, ledger) == key_of(other, suspects, ledger)
+        or path_of(link, ledger) == path_of(other, ledger)
+    }
+  }
+}
+
+spec fn Leads.bears_out(self, verdict: Verdict, own: [Lead], others: [Lead]) -> Bool {
+  verdict == :leads_elsewhere or every lead in own {
+    not @has_yielded(lead.id)
+      or others.any(other => other.key == lead.key)
+      or (verdict == :unsettled and others.any(other => other.path == lead.path))
+  }
+}
+
+proof fn Leads.judges_the_rest(
+  self,
+  verdict: Verdict,
+  own: [Lead],
+  others: [Lead],
+  rest: [Lead],
+  other_rest: [Lead],
+) {
+  require verdict != :different, every lead in other_rest { others.has(lead) }
+  require every lead in own { rest.has(lead) or others.any(other => other.key == lead.key) }
+  require if verdict == :same {
+    every lead in rest { not @has_yielded(lead.id) }
+  }
+
+  require if verdict == :unsettled {
+    every lead in rest {
+      not @has_yielded(lead.id) or other_rest.any(other => other.path == lead.path)
+    }
+  }
+
+  claim @bears_out(verdict, own, others)
+
+  prove if verdict == :unsettled {
+    every lead in rest {
+      not @has_yielded(lead.id) or others.any(other => other.path == lead.path)
+    }
+  }
+}
+
+fn path_of(link: Id, ledger: Ledger) -> Text? { address.request_of(ledger.address(link)).path }
+
+fn key_of(link: Id, suspects: Set<Text>, ledger: Ledger) -> u64? {
+  address.request_of(ledger.address(link)).key(suspects)
 }
 
 fn leads_beyond(links: [Id], others: [Id], suspects: Set<Text>, ledger: Ledger) -> List<Lead> {
+  claim every link in links { others.has(link) or result.any(lead => lead.id == link) }
+  claim every lead in result {
+    links.has(lead.id)
+      and key_of(lead.id, suspects, ledger) == lead.key
+      and path_of(lead.id, ledger) == lead.path
+  }
+
   shared = Set.of(others)
   links.filter(id => not shared.has(id)).map(id => {
     request = address.request_of(ledger.address(id))
@@ -68,12 +168,27 @@ fn leads_beyond(links: [Id], others: [Id], suspects: Set<Text>, ledger: Ledger) 
 }
 
 fn unmatched(own: [Lead], others: [Lead]) -> List<Lead> {
+  claim every lead in own {
+    result.has(lead) or others.any(other => other.key == lead.key)
+  }
+
   keys = Set.of(others.map(lead => lead.key))
   own.filter(lead => not keys.has(lead.key))
 }
 
 // Judges the links of one page that have no match among the other's.
 fn Leads.judge(self, own: [Lead], others: [Lead], ledger: Ledger) -> Verdict {
+  claim if result == :same {
+    every lead in own { not @has_yielded(lead.id) }
+  }
+
+  claim result != :different
+  claim if result == :unsettled {
+    every lead in own {
+      not @has_yielded(lead.id) or others.any(other => other.path == lead.path)
+    }
+  }
+
   yielding = own.filter(lead => @has_yielded(lead.id))
   if yielding.is_empty() {
     return if own.any(lead => ledger.states[lead.id] is :failed(_)) { :unsettled } else { :same }
@@ -82,6 +197,9 @@ fn Leads.judge(self, own: [Lead], others: [Lead], ledger: Ledger) -> Verdict {
   // The other page may have the same links with other parameters, as in "/login?token=2".
   unknown = others.filter(lead => ledger.states[lead.id] is not :fetched or @copies.has(lead.id))
   paths = Set.of(unknown.map(lead => lead.path))
+  prove every lead in own { not @has_yielded(lead.id) or yielding.has(lead) }
+  prove every lead in unknown { others.has(lead) }
+  prove every path in paths { unknown.any(other => other.path == path) }
   may_be_same =
     yielding.all(lead => paths.has(lead.path)) and not others.any(lead => @is_original(lead.id))
 

@@ -35,12 +35,31 @@ pub fn Likeness.new(fingerprint: [Block], min_new_bytes: Size) -> Likeness {
 
 // Returns whether neither of two pages would be new beside the other.
 pub fn Likeness.matches(self, other: Likeness) -> Bool {
+  claim if result { @is_within(other) and other.is_within(self) }
+
   @outline == other.outline and not @adds_to(other) and not other.adds_to(self)
 }
 
+// Whether `other` has the same large blocks, and lacks too few of the small ones to be new.
+pub spec fn Likeness.is_within(self, other: Likeness) -> Bool {
+  @outline == other.outline and other.lacks(@small_blocks) < max(@min_new_bytes, 1)
+}
+
+spec fn Likeness.lacks(self, blocks: [Block]) -> Int {
+  blocks.sum(block => if @small_blocks.any(own => own.hash == block.hash) {
+    0
+  } else {
+    Int(block.size)
+  })
+}
+
 fn Likeness.adds_to(self, other: Likeness) -> Bool {
+  claim result or other.lacks(@small_blocks) < max(@min_new_bytes, 1)
+
   var added: i128 = 0
-  for block in @small_blocks {
+  for done, block in @small_blocks {
+    invariant other.lacks(@small_blocks[..done]) <= added < max(@min_new_bytes, 1)
+
     at = other.small_blocks.partition_point(known => known.hash < block.hash)
     if other.small_blocks.get(at)?.hash == block.hash { continue }
 

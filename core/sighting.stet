@@ -68,9 +68,12 @@ pub fn Page.looks_like(self, other: Page) -> Bool {
 
 // Their links may differ in the `ignored` parameters, and in those that their own addresses do.
 pub fn Page.compare(self, other: Page, ignored: Set<Text>, evidence: Evidence) -> Verdict {
+  claim if result == :same { @is_same_as(other, ignored, evidence) }
+  claim if result is :same | :unsettled { @may_be_same_as(other, ignored, evidence) }
+
   if not @looks_like(other) { return :different }
 
-  suspects = Set.of(@differences(other)).union(ignored)
+  suspects = @suspects(other, ignored)
   var verdict = evidence.leads.compare(@seen.links, other.seen.links, suspects, evidence.ledger)
   for at, file in @seen.files {
     verdict = worse(verdict, file.compare(other.seen.files[at], suspects, evidence))
@@ -79,7 +82,47 @@ pub fn Page.compare(self, other: Page, ignored: Set<Text>, evidence: Evidence) -
   verdict
 }
 
+fn Page.suspects(self, other: Page, ignored: Set<Text>) -> Set<Text> {
+  Set.of(@differences(other)).union(ignored)
+}
+
+spec fn Page.has_words_of(self, other: Page) -> Bool {
+  @seen.likeness.is_within(other.seen.likeness) and other.seen.likeness.is_within(@seen.likeness)
+}
+
+// Shared words aren't enough. The files have to hold the same, and neither page may lead to new
+// material that the other doesn't.
+pub spec fn Page.is_same_as(self, other: Page, ignored: Set<Text>, evidence: Evidence) -> Bool {
+  (own, theirs) = (@seen, other.seen)
+  @has_words_of(other)
+    and own.files.size == theirs.files.size
+    and (every at, file in own.files { file.holds_the_same(theirs.files[at]) })
+    and evidence.leads.covers(own.links, theirs.links, @suspects(other, ignored), evidence.ledger)
+    and evidence.leads.covers(theirs.links, own.links, @suspects(other, ignored), evidence.ledger)
+}
+
+// Whether neither page has been seen to have words, or to lead to new material, that the other
+// lacks.
+pub spec fn Page.may_be_same_as(self, other: Page, ignored: Set<Text>, evidence: Evidence) -> Bool {
+  (own, theirs) = (@seen, other.seen)
+  @has_words_of(other)
+    and evidence.leads.may_cover(
+      own.links,
+      theirs.links,
+      @suspects(other, ignored),
+      evidence.ledger,
+    )
+    and evidence.leads.may_cover(
+      theirs.links,
+      own.links,
+      @suspects(other, ignored),
+      evidence.ledger,
+    )
+}
+
 pub fn Page.conflicts_with(self, other: Page, ignored: Set<Text>, evidence: Evidence) -> Bool {
+  claim result or @may_be_same_as(other, ignored, evidence)
+
   @compare(other, ignored, evidence) is :leads_elsewhere | :different
 }
 
