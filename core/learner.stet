@@ -9,7 +9,7 @@ import ./address { Request }
 const tolerance = 10
 
 pub type Learner {
-  min_agreements: Size,
+  pub readonly min_agreements: Size,
   tallies: Map<Text, Tally> = Map(),
   pub readonly ignored: Set<Text> = Set(),
   // Parameters that can't all be ignored, though it isn't known which of them matters.
@@ -17,6 +17,22 @@ pub type Learner {
   // The position of the page that stands for each key, which leaves out the ignored parameters.
   by_key: Map<u64, Size> = Map(),
 }
+  claim every name, tally in @tallies {
+    tally.agreements >= 0
+      and tally.agreements_needed >= @min_agreements
+      and (@ignored.has(name) or tally.contradictions == 0)
+  }
+
+  // An ignored parameter has had enough agreements, and at most one comparison in ten against it.
+  claim every name in @ignored {
+    @tallies.get(name) is some(tally)
+      and tally.agreements >= @min_agreements
+      and 9 * tally.contradictions <= tally.agreements
+  }
+
+  claim every method except [agree] {
+    every name in @ignored { (old @ignored).has(name) }
+  }
 
 // What has happened to the ignored parameters, from the least to the most that it calls for.
 pub type Change = nothing | ignores_more | counts_again
@@ -59,18 +75,19 @@ pub fn Learner.agree(
   plain: PlainPages,
   conflict: fn(Page, Page) -> Bool,
 ) -> Change {
+  claim every name in @ignored {
+    (old @ignored).has(name)
+      or (names.has(name) and every page in pages {
+        @twin_of(page.request, pages, plain) is some(twin)
+          and not (page.differences(twin).has(name) and conflict(page, twin))
+      })
+  }
+
   // Two empty topics are the same, but that says nothing about their sessions' ids. If it counted,
   // the id would keep being refuted along with the topic.
   if @tangles.any(tangle => tangle.all(name => names.has(name))) { return :nothing }
 
-  for name in names {
-    @tallies.get_or_insert(name, Tally { agreements_needed: @min_agreements }).agreements += 1
-  }
-
-  ready = names.filter(name => {
-    not @ignored.has(name) and @tallies[name].agreements >= @tallies[name].agreements_needed
-  })
-
+  ready = @count_agreement(names)
   if ready.is_empty() { return :nothing }
 
   together = Set.of(ready).union(@ignored)
@@ -85,14 +102,44 @@ pub fn Learner.agree(
   if not @ignored.is_empty()
       and checked_index(pages, alone, ready, plain, conflict) is some(by_key)
       and by_key.size < @by_key.size {
-    for name in @ignored { @tallies[name].start_again() }
+    @start_again(@ignored.keys())
     (@ignored, @by_key) = (alone, by_key)
     return :counts_again
   }
 
-  for name in ready { @tallies[name].start_again() }
+  @start_again(ready)
   if ready.size > 1 { @tangles.push(ready) }
   :nothing
+}
+
+// Returns those of `names` that now have enough agreements, and aren't ignored yet.
+fn Learner.count_agreement(edit self, names: [Text]) -> List<Text> {
+  claim identical(self, Learner { ..old self, tallies: @tallies })
+  claim every name in result {
+    names.has(name)
+      and not @ignored.has(name)
+      and @tallies.get(name) is some(tally)
+      and tally.agreements >= @min_agreements
+  }
+
+  for name in names {
+    @tallies.get_or_insert(name, Tally { agreements_needed: @min_agreements }).agreements += 1
+  }
+
+  names.filter(name => {
+    not @ignored.has(name) and @tallies[name].agreements >= @tallies[name].agreements_needed
+  })
+}
+
+// Stops ignoring some parameters, and forgets what was counted for them.
+fn Learner.start_again(edit self, names: [Text]) {
+  claim every name in @ignored { not names.has(name) }
+  claim every name, tally in old @tallies { names.has(name) or @tallies.get(name) == tally }
+
+  for name in names {
+    @tallies[name].start_again()
+    @ignored.swap_remove(name)
+  }
 }
 
 // Returns the index that ignoring some parameters would give, unless one of the `added` ones would
@@ -104,6 +151,15 @@ fn checked_index(
   plain: PlainPages,
   conflict: fn(Page, Page) -> Bool,
 ) -> Map<u64, Size>? {
+  claim if result is some(by_key) {
+    every page in pages {
+      by_key.get(page.request.key(ignored)) is some(at)
+        and at < pages.size
+        and not (page.differences(pages[at]).any(name => added.has(name))
+          and conflict(page, pages[at]))
+    }
+  }
+
   by_key = index(pages, ignored)
   is_refuted = pages.any(page => {
     var twins: List<Page> = [pages[by_key[page.request.key(ignored)]]]

@@ -33,6 +33,9 @@ type Scope {
   // The pages that have counted against the ignored parameters.
   contradicted: Set<Id> = Set(),
 }
+  claim every method except [observe, agree] {
+    every name in @strict.ignored { (old @strict.ignored).has(name) }
+  }
 
 // What a page that was already fetched suggests about an address.
 pub type Resemblance =
@@ -148,6 +151,22 @@ pub fn Parameters.reconsider(edit self, scope: Str, id: Id, evidence: Evidence) 
 }
 
 fn Scope.observe(edit self, page: Page, plain: PlainPages, evidence: Evidence) -> Lesson {
+  // A parameter only comes to be ignored when a page is the same as one that differs in it.
+  claim every name in @strict.ignored {
+    (old @strict.ignored).has(name) or (old self).earlier_pages(page, plain).any(other => {
+      page.differences(other).has(name) and page.is_same_as(other, old @strict.ignored, evidence)
+    })
+  }
+
+  // Even then, it isn't if some page has been seen to differ from the one that would stand for it.
+  claim every name in @strict.ignored {
+    (old @strict.ignored).has(name) or every own in @pages {
+      @strict.twin_of(own.request, @pages, plain) is some(twin)
+        and not (own.differences(twin).has(name)
+          and own.conflicts_with(twin, old @strict.ignored, evidence))
+    }
+  }
+
   judged = @compare_earlier(page, plain, evidence)
   @add(page)
 
@@ -164,14 +183,31 @@ fn Scope.observe(edit self, page: Page, plain: PlainPages, evidence: Evidence) -
 
   names = page.differences(other)
   by_looks = @by_looks.agree(names, @pages, plain, (a, b) => not a.looks_like(b))
-  ignored = copy @strict.ignored
   strict = if verdict == :same {
-    @strict.agree(names, @pages, plain, (a, b) => a.conflicts_with(b, ignored, evidence))
+    @agree(names, plain, evidence)
   } else {
     @contradict(page, plain, evidence)
   }
 
   Lesson { is_copy: true, change: greater(by_looks, strict) }
+}
+
+fn Scope.agree(edit self, names: [Text], plain: PlainPages, evidence: Evidence) -> Change {
+  claim every name in @strict.ignored {
+    (old @strict.ignored).has(name)
+      or (names.has(name) and every own in @pages {
+        @strict.twin_of(own.request, @pages, plain) is some(twin)
+          and not (own.differences(twin).has(name)
+            and own.conflicts_with(twin, old @strict.ignored, evidence))
+      })
+  }
+
+  ignored = copy @strict.ignored
+  @strict.agree(names, @pages, plain, (a, b) => a.conflicts_with(b, ignored, evidence))
+}
+
+spec fn Scope.earlier_pages(self, page: Page, plain: PlainPages) -> [Page] {
+  if plain_page(page.request.path, plain) is some(bare) { @pages + [bare] } else { @pages }
 }
 
 // Counts a page against the ignored parameters if it conflicts with its twin, but only once.
@@ -214,6 +250,11 @@ fn Scope.compare_earlier(
   plain: PlainPages,
   evidence: Evidence,
 ) -> List<(Page, Verdict)> {
+  claim every judged in result {
+    @earlier_pages(page, plain).any(other => identical(other, judged.0))
+      and (judged.1 != :same or page.is_same_as(judged.0, @strict.ignored, evidence))
+  }
+
   positions = Set.of(page.marks(with_blocks: true).filter_map(mark => @by_mark.get(mark)))
   var earlier = positions.map(at => @pages[at])
   if plain_page(page.request.path, plain) is some(bare) { earlier.push(bare) }
@@ -230,6 +271,8 @@ fn Scope.closest_of(
   page: Page,
   evidence: Evidence,
 ) -> (Page, Verdict)? {
+  claim if result is some(closest) { judged.any(pair => identical(pair, closest)) }
+
   // Some links change on every visit. But pages with nothing new have little else to go by, so they
   // need the same links, until one of them has shown where such pages lead, or their addresses only
   // differ in stamps.
