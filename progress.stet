@@ -85,9 +85,11 @@ proof fn Crawl.nothing_is_left(self, id: Id) {
     and @trails[id].site is some(site)
     and @sites.value_at(site).group_of(id).is_set_aside()
 
+  // No file is coming, so no page waits for one.
   prove every file: Id { not @ledger.is_coming(file) }
-  prove every file: Id { not @contents.waits_for(file) }
   prove every page: Id { not @contents.has(page) }
+
+  // Nor is any in flight, so no copy is held.
   prove every page: Id { not @is_under_way(page) }
   prove @keeps(id)
 

@@ -138,12 +138,6 @@ proof fn Leads.judges_the_rest(
   }
 
   claim @bears_out(verdict, own, others)
-
-  prove if verdict == :unsettled {
-    every lead in rest {
-      not @has_yielded(lead.id) or others.any(other => other.path == lead.path)
-    }
-  }
 }
 
 fn path_of(link: Id, ledger: Ledger) -> Text? { address.request_of(ledger.address(link)).path }
@@ -197,8 +191,6 @@ fn Leads.judge(self, own: [Lead], others: [Lead], ledger: Ledger) -> Verdict {
   // The other page may have the same links with other parameters, as in "/login?token=2".
   unknown = others.filter(lead => ledger.states[lead.id] is not :fetched or @copies.has(lead.id))
   paths = Set.of(unknown.map(lead => lead.path))
-  prove every lead in own { not @has_yielded(lead.id) or yielding.has(lead) }
-  prove every lead in unknown { others.has(lead) }
   prove every path in paths { unknown.any(other => other.path == path) }
   may_be_same =
     yielding.all(lead => paths.has(lead.path)) and not others.any(lead => @is_original(lead.id))

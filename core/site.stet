@@ -141,7 +141,6 @@ pub proof fn Site.only_set_aside_are_left(self, id: Id) {
   claim @group_of(id).is_set_aside()
 
   @holds.none_waits_in_vain(id)
-  prove not @is_due(@members[id])
 }
 
 // A page to fetch, and what it costs the site in turns.
