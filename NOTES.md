@@ -42,9 +42,10 @@ None.
 - If several parameters couldn't be ignored together, pages that differ in all of them say nothing more about any.
 - An address that differs from a fetched one only in ignored parameters moves to a group of repeats, such as `/forum?{repeats}`, which gets a minimum sample like any other. An address with no parameters is never a repeat.
 - Parameters that only leave a page's looks the same are learned in the same way, but aren't listed. An address that differs from a fetched one only in those moves to a group of lookalikes, such as `/list?{lookalikes}`, which is judged like any other.
-- A page stamps a parameter if over three quarters of its links that have it share a value that's neither its own nor an earlier stamp. One link to its own path tells nothing. The parameter is a stamp once MinAgreements pages have stamped it, and they're the majority. It stops being one when they're under a third. Pages with no telling links go by the site's other pages.
+- A page stamps a parameter if over three quarters of its links that have it share a value that isn't its own. One link to its own path tells nothing, and nor does a value that has been a stamp before. The parameter is a stamp once MinAgreements pages have stamped it, and they're the majority. It stops being one when they're under a third. Pages with no telling links go by the site's other pages.
+- When a parameter becomes a stamp, the groups of its path's shape get a fresh sample, apart from the repeats.
 - An address is a repeat if it can be, or else a revisit, or else a lookalike.
-- When a parameter counts again, or stops being a stamp, waiting repeats, revisits and lookalikes move to the groups that they now belong in. Such a group's run of dull pages is cut to that of the group that they left, and the revisits get a fresh sample.
+- When a parameter counts again, or starts or stops being a stamp, waiting repeats, revisits and lookalikes move to the groups that they now belong in. Such a group's run of dull pages is cut to that of the group that they left, and the revisits get a fresh sample.
 - An address that differs only in ignored parameters and stamps from one that's in flight is held, and stays pending. If that fetch brings no page, the copy that has been held longest goes next, unless its group is set aside. An address with no parameters is never held. While none of a scope's parameters is ignored or a stamp, the first fetch of a page holds its lookalikes instead.
 - Skipped isn't always final: a set-aside address may yet be sampled, or be pending again.
 - The same calls in the same order give the same crawl.

@@ -398,7 +398,19 @@ pub fn Site.reconsider(edit self, id: Id, evidence: Evidence) {
 
 fn Site.apply(edit self, change: Change, scope: Str, ledger: Ledger) {
   if change != :nothing { @hold_afresh(ledger) }
-  if change == :counts_again { @sort_afresh(scope, ledger) }
+  if change is :counts_again | :gains_stamp { @sort_afresh(scope, ledger) }
+  if change == :gains_stamp { @pardon(scope) }
+}
+
+// A scope's groups may have been dull for the copies in them, which will now be moved out.
+fn Site.pardon(edit self, scope: Str) {
+  for group in 0..@groups.size {
+    shape = @groups.key_at(group)
+    if shapes.path_of(shape) != scope or shape.ends_with(repeats_mark) { continue }
+
+    @groups.value_at(group).relieve(0)
+    @turns.join(group)
+  }
 }
 
 // Once a parameter counts again, the pages that it was ignored in mustn't be left among true

@@ -19,7 +19,8 @@ pub type Stamps {
 
 // Counts the pages that were asked for with a parameter, and have links with it.
 data Tally {
-  // For each that gave nearly all of its links one new value, the hash of that.
+  // The hashes of the values that pages gave nearly all of their links, in place of their own. One
+  // that comes from a clock is given out by several pages, which count as one.
   stamps: Set<u64> = Set(),
   others: Int = 0,
 }
@@ -43,9 +44,9 @@ pub fn Stamps.observe(edit self, pages: [Page], elsewhere: Set<Text>, ledger: Le
 
     // One link to the next month, or to a random topic, also has a new value each time.
     if values.size > 1 or links.any(link => leads_away(link, name, page.request)) {
-      change = greater(change, @count(name, stamp_among(values, parameter.value)))
+      change = greater(change, @count(name, usual_among(values), parameter.value))
     } else if elsewhere.has(name) and not @tallies.has(name) and @names.add(name) {
-      change = greater(change, :ignores_more)
+      change = greater(change, :gains_stamp)
     }
   }
 
@@ -59,13 +60,17 @@ pub fn Stamps.observe(edit self, pages: [Page], elsewhere: Set<Text>, ledger: Le
 }
 
 // A count has to double to undo a change, which keeps a scope from being indexed again and again.
-fn Stamps.count(edit self, name: Str, stamp: u64?) -> Change {
+fn Stamps.count(edit self, name: Str, usual: Str?, own: Str) -> Change {
   edit tally = @tallies.get_or_insert(name, Tally {})
-  is_new = stamp is some(value) and tally.stamps.add(value)
-  if not is_new { tally.others += 1 }
+  match usual {
+    some(value) if value != own => tally.stamps.add(xxh.xxh64(value))
+    // The clock may not have moved on since this page's address was stamped.
+    some(value) if tally.stamps.has(xxh.xxh64(value)) => {}
+    else => tally.others += 1
+  }
 
   stamped = tally.stamps.size
-  if stamped >= @min_pages and stamped > tally.others and @names.add(name) { return :ignores_more }
+  if stamped >= @min_pages and stamped > tally.others and @names.add(name) { return :gains_stamp }
 
   if tally.others > 2 * stamped and @names.swap_remove(name) { :counts_again } else { :nothing }
 }
@@ -75,11 +80,10 @@ fn leads_away(link: Str, name: Str, from: Request) -> Bool {
   address.value_in(link, name) is not none and address.request_of(link).path != from.path
 }
 
-// Returns a hash of the value that over three quarters of a page's links have, unless that's the
-// page's `own`. The rest may have been pasted into a post.
-fn stamp_among(take values: List<Str>, own: Str) -> u64? {
+// Returns the value that over three quarters of a page's links have. The rest may have been pasted
+// into a post.
+fn usual_among(take values: List<Str>) -> Str? {
   values.sort()
   middle = values[values.size / 2]
-  is_usual = 4 * values.count(value => value == middle) > 3 * values.size
-  if is_usual and middle != own { xxh.xxh64(middle) } else { none }
+  if 4 * values.count(value => value == middle) > 3 * values.size { middle } else { none }
 }

@@ -33,7 +33,8 @@ type Layout = neighbors | tree | by_index | leaves
 // What says which page an address is of.
 type Naming = by_parameter | by_two_parameters | by_path
 
-type Session = in_query | after_semicolon | two_ids
+// An id that comes from a clock is given out by several pages in a row.
+type Session = in_query | after_semicolon | two_ids | from_clock
 
 // Something that's different from one visit to the next.
 type Change = banner | quotation | occasional_file | file_order | failing_file | story | random_page
@@ -67,6 +68,7 @@ fn Place.with_session(self, path: Str, query: Str, served: Int) -> Text {
     :in_query => "{path}?{query}sid={served}"
     :after_semicolon => "{path};sid={served}?{query}"
     :two_ids => "{path}?{query}sid={served}&at={served}"
+    :from_clock => "{path}?{query}sid={served / 3}"
   }
 }
 
@@ -175,6 +177,17 @@ test "a parameter that selects the page isn't a stamp, though its one link alway
   changes: List<Change> = [:random_page, :file_order]
   place = Place { ..plain, layout: each(:by_index, :leaves), naming: :by_parameter, changes }
   place.expect_every_page(each(4, 6), each(:oldest, :shuffled(11)))
+}
+
+test "a group that copies got set aside comes back once their id is known for a stamp" {
+  place = Place { ..plain, body: :items, layout: :leaves, session: :from_clock, variety: 2 }
+  place.expect_every_page(22, :newest)
+}
+
+test "an id that comes from a clock is a stamp, though pages often give out their own" {
+  place = Place { ..plain, body: :items, layout: :neighbors, session: :from_clock }
+  Place { ..place, changes: [:story], variety: 2 }.expect_every_page(1, :newest)
+  Place { ..place, changes: [:banner], variety: none }.expect_every_page(5, :shuffled(0))
 }
 
 test "a parameter that was taken for a stamp loses no pages, and stops being one" {
