@@ -1,7 +1,7 @@
 # Notes
 
 ## Open questions
-None.
+- Rule 6 still fails for one kind of site: an id that isn't a stamp, on pages that look different on each visit (README.md has the limit). By addresses alone, such an id can't be told from a parameter that selects the page. Closing it would mean a group, and a sample, for each parameter of every filter trap. Is that worth the fetches? For now it's taken not to be.
 
 ## Rules that must always hold
 1. An accepted page's own pictures and styles are handed out ahead of further pages from that site.

@@ -9,7 +9,7 @@ You need Stet, Go 1.24 or later, and a C compiler.
     cd hosts/go
     go run ./cmd/crawl -demo
 
-That crawls a built-in site that's full of traps. Here is part of what it prints, with the host shortened:
+That crawls a built-in site that's full of traps. Here is part of what it prints, with the host shortened. The numbers vary a little from run to run.
 
     Spent 768 of 2,000 fetches.
 
@@ -87,7 +87,7 @@ func check(err error) {
 | MaxShapes | 256 | How many shapes a site has room for, before further ones share catch-alls such as `/shop?*` (see below) |
 | MaxNesting | 8 | How long a chain of embedded files or redirects may be |
 
-A crawl is kept in memory, and isn't saved. One of 500 made-up sites, with 1.2 million fetches and 10 million addresses, took a minute and 3.4 GB (`go test -run LargeCrawl -sites 500`). Each fetched page also keeps 16 bytes for each of its files and each of its blocks that's smaller than MinNewBytes, and 8 for each link to the crawl's sites.
+A crawl is kept in memory, and isn't saved. One of 500 made-up sites, with 1.2 million fetches and 10 million addresses, took a minute and 3.5 GB (`go test -run LargeCrawl -sites 500`). Each fetched page also keeps 16 bytes for each of its files and each of its blocks that's smaller than MinNewBytes, and 8 for each link to the crawl's sites.
 
 A trap that makes up new text for every page looks like new material. It's never set aside, though its groups only get their share of the fetches.
 
@@ -129,23 +129,38 @@ A page's own files always go first. Those that only other files embed, such as a
 - If every file of a chain looks new, one limit stops it: **on each site, 100 files that are three or more steps from their page may lead on to further files.** A page's own style is one step, a style that it imports is two, and a redirect is a step too. After those 100, such a file ends its family, and the rest of that and whatever it embeds are skipped as `endless_files`. Fonts and pictures embed nothing, so they don't count toward the 100.
 
 ## What's proved
-For every call that returns:
-- When a page is accepted, each web address that it embeds is put in line, unless it was already handed out, and is never withdrawn. No page is handed out while a file is in line.
-- No page is reported as set aside, or as a repeat, until its group's count of fetches has reached the minimum sample. That the right fetches are counted is only tested, and so is a family of files' sample.
-- Every link, embedded file and redirect that's reported gets a record, and no record is dropped. A record has a reason exactly when it's skipped. That it's the right reason, and that a link is resolved to the right address, are only tested.
-- No address is handed out twice, and no more are handed out than the allowance.
+The numbers are those of the rules in NOTES.md. Each proof covers every call that returns, and takes contents with the same hash to be the same.
 
-## What's only tested
-- That the crawl doesn't end while an address is pending. This and the rules above are audited on crawls of a web that answers at random.
-- Shapes, families of files, the measuring of new material, each group's share of the fetches, sampling, the comparing of pages, the learning of parameters, the holding of copies and the explanation.
-- The Go package and the crawler.
+| Rule | Proved | Only tested |
+|-|-|-|
+| 1 | When a page is accepted, each web address that it embeds is put in line, unless it was already handed out, and is never withdrawn. So is the target if that file redirects afterward, within MaxNesting. No page is handed out while a file is in line. | That a file's target is put in line if it had redirected before the page embedded it. |
+| 2 | No page is reported as set aside, or as a repeat, until MinSample different pages of its own group have been fetched. A group's count is of exactly those pages, without failures. No file is left out as dull until its family's sample of different files has been fetched. | Which group or family an address belongs in, and that the run of fetches was really dull. |
+| 3 | Every link, embedded file and redirect that's reported gets a record, and no record is dropped. A record has a reason exactly when it's skipped, and that reason is true of it (see below). `GiveUp` records the crawler's words, and changes no other address's state. A report is refused exactly when its fetch isn't in flight, and then changes nothing. | That a link is resolved to the right address, or rightly read as malformed or not of the web. How many steps a file is from its page. |
+| 4 | No address is handed out twice, and no more are handed out than the allowance. | |
+| 5 | If `Next` returns nil with nothing in flight, no address is pending, whatever calls came before. | That an address only waits while a copy of it, or a file of that copy, is in flight. |
+| 6 | | All of it, apart from the limit under "Copies that are never the same", where it doesn't hold. |
+| 7 | A parameter only comes to be ignored when two pages that differ in it have the same words and files, and neither has a link known to have yielded new material that the other lacks. It also needs MinAgreements agreements. Even then it isn't ignored if a fetched page differs in its words, or in where it leads, from the one page that would stand for it. | That the right links are known to have yielded, and that a parameter counts again when a difference shows up later. The comparing of what files embed. |
 
-Indexes and arithmetic are checked at run time. If a bug fails such a check, the call returns `ErrStopped` and that crawl is lost, but the process goes on.
+A reason is true in this sense:
+- `not_web`, `malformed` and `other_site`: the link was read that way when it was first found, or its site is no seed's.
+- `nested_too_deeply`: it was found more than MaxNesting steps beyond a page's own file.
+- `dull_files`: its family has had its sample. `endless_files`: its family was ended, and over 100 deep files of some site have led on. That one doesn't wait for a sample.
+- `set_aside`: it isn't a seed, and its group's run of dull pages is at least MinSample. `repeat`: that too, and the learned parameters make it a fetched page's twin.
+- `fetch_failed`: it was given up. `allowance_spent`: it's waiting, and the whole allowance is spent.
+
+## How the rest is tested
+- tests/rules.tests audits rules 1 to 6, and each reason, on crawls of a web that answers at random, with fetches that overlap and fail. For rule 6, a run of good pages has to get through an endless web.
+- tests/crowding.tests draws sites with session ids whose pages change on each visit, and expects every page.
+- Other tests cover shapes, families of files, the measuring of new material, each group's share of the fetches, sampling, stamps, lookalikes, the holding of copies and the explanation. All of the sites are made up.
+- The Go package and the crawler have their own tests, and no proofs.
+
+Indexes and arithmetic are checked at run time, and so is that a page isn't started twice. If a bug fails such a check, the call returns `ErrStopped` and that crawl is lost, but the process goes on.
 
 ## Where things are
 | Path | What's there |
 |-|-|
 | frontier.stet, records.stet, summary.stet | The library's calls |
-| core/ | Addresses, shapes, groups, families, turns, parameters, the comparing and holding of copies, and the ledger of addresses |
+| progress.stet | Why a crawl can't end with an address pending, for the prover |
+| core/ | Addresses, shapes, groups, families, turns, parameters, stamps, the comparing and holding of copies, and the ledger of addresses |
 | tests/ | Whole crawls of made-up sites |
 | hosts/go/ | The Go package, and the crawler in cmd/crawl |

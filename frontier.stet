@@ -181,6 +181,7 @@ pub type Crawl {
     @ledger.states.get(id) is some(state) and state.is_provided_for()
   }
 
+  // progress.stet says what these mean. The methods that are left out have claims of their own.
   claim every pub method {
     if (old self).is_sound() { @is_sound() }
   }
