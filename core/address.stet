@@ -102,12 +102,16 @@ fn normalize(absolute: Str) -> Address? {
 
 // Takes apart the text of an Address.
 pub fn request_of(text: Str) -> Request {
+  require is_whole(text)
+
   (path, in_path, query) = parts_of(text)
   Request { path, parameters: parameters_in(in_path) + parameters_in(query) }
 }
 
 // Returns the first value that a parameter has in the text of an Address. It copies nothing.
 pub fn value_in(text: Str, name: Str) -> Str? {
+  require is_whole(text)
+
   if not text.contains(name) { return none }
 
   (_, in_path, query) = parts_of(text)
@@ -121,10 +125,10 @@ pub fn value_in(text: Str, name: Str) -> Str? {
   none
 }
 
+fn is_whole(text: Str) -> Bool { text.cut_text("://").1 is some(rest) and rest.has('/') }
+
 // Returns an address's path, the parameters at the end of that, and its query.
 fn parts_of(text: Str) -> (Str, Str, Str) {
-  require text.cut_text("://").1 is some(rest) and rest.has('/')
-
   after_scheme = text.cut_text("://").1 else panic("an address has a scheme")
   (path, query) = after_scheme[after_scheme.find_or_end('/')..].cut('?')
   name_start = (path.find_last('/') else panic("an address has a path")) + 1
