@@ -1,6 +1,7 @@
 import frontier { Content, Crawl, Fetch, Settings }
 import ./web {
-  article, count_of, front, good, hollow, home, news, number_after, numbered, path_of, quick,
+  Answer, article, count_of, front, good, hollow, home, news, number_after, numbered, path_of,
+  productive_in, quick, run_answering,
 }
 
 // Crawls to the end, and returns how many articles it got. The home page has `links`, and
@@ -53,26 +54,9 @@ test "redirects that lead to nothing new are set aside" {
   expect crawl.look_up("{home}go/99")?.reason == :set_aside
 }
 
-type Answer = page(Content) | moved(Text)
-
 // Crawls to the end, and returns the fetches that were accepted. `serve` gets a path and query.
 fn run_with_redirects(edit crawl: Crawl, serve: fn(Str) -> Answer) -> List<Fetch> {
-  var accepted = List<Fetch>()
-  while crawl.next() is some(fetch) {
-    match serve(path_of(fetch.address)) {
-      :moved(target) => crawl.redirect(fetch.id, target)
-      :page(content) => {
-        crawl.accept(fetch.id, content)
-        accepted.push(fetch)
-      }
-    }
-  }
-
-  accepted
-}
-
-fn productive_in(crawl: Crawl, name: Str) -> Int? {
-  crawl.summary().groups.first_where(group => group.name == name)?.productive
+  run_answering(edit crawl, 1, :oldest, address => serve(path_of(address)))
 }
 
 test "a list is kept going by items that it reaches through redirects" {

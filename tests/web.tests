@@ -54,13 +54,27 @@ pub type Width = Int where 1 <= it <= 32
 // Which of the fetches in flight is reported next.
 pub type Order = oldest | newest | shuffled(u8)
 
-// Asks until it has `width` fetches or gets none, reports one, and asks again. It gives up a fetch
-// if `serve` returns none. Returns the fetches that were accepted.
+// `serve` gets a path and query, and the fetch is given up if it returns none.
 pub fn run_overlapping(
   edit crawl: Crawl,
   width: Int,
   order: Order,
   serve: fn(Str) -> Content?,
+) -> List<Fetch> {
+  run_answering(edit crawl, width, order, address => {
+    :page(serve(path_of(address)) else return :failed)
+  })
+}
+
+pub type Answer = page(Content) | moved(Text) | failed
+
+// Asks until it has `width` fetches or gets none, reports one, and asks again. `serve` gets a whole
+// address. Returns the fetches that were accepted.
+pub fn run_answering(
+  edit crawl: Crawl,
+  width: Int,
+  order: Order,
+  serve: fn(Str) -> Answer,
 ) -> List<Fetch> {
   var in_flight = List<Fetch>(), accepted = List<Fetch>(), owed = Set<Text>()
   var rng = random.new(if order is :shuffled(seed) { seed } else { 0 })
@@ -79,21 +93,29 @@ pub fn run_overlapping(
       :shuffled(_) => rng.below(in_flight.size)
     })
 
-    content = serve(path_of(fetch.address)) else {
-      crawl.give_up(fetch.id, "503")
-      continue
-    }
-
-    crawl.accept(fetch.id, content)
-    accepted.push(fetch)
-    for file in content.embedded {
-      address = "https://a.test{file}"
-      if fetch.purpose != :file and crawl.look_up(address)?.status == :pending { owed.add(address) }
+    match serve(fetch.address) {
+      :failed => crawl.give_up(fetch.id, "503")
+      :moved(target) => crawl.redirect(fetch.id, target)
+      :page(content) => {
+        crawl.accept(fetch.id, content)
+        if fetch.purpose != :file { owed.extend(pending_files(crawl, content)) }
+        accepted.push(fetch)
+      }
     }
   }
 
   expect crawl.summary().pending == 0
   accepted
+}
+
+fn pending_files(crawl: Crawl, content: Content) -> List<Text> {
+  content.embedded
+    .map(file => "https://a.test{file}")
+    .filter(address => crawl.look_up(address)?.status == :pending)
+}
+
+pub fn productive_in(crawl: Crawl, name: Str) -> Int? {
+  crawl.summary().groups.first_where(group => group.name == name)?.productive
 }
 
 pub fn ignored_names(crawl: Crawl) -> List<Text> {
