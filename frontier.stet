@@ -449,7 +449,7 @@ fn Crawl.note_redirect(edit self, id: Id, target: Id) {
   while start >= target { start = @redirected_from.get(start) else return }
 
   @redirected_from[target] = id
-  if @leads.is_credited(target) { @credit_way_to(target) }
+  if @leads.is_credited(target) { @credit_way_to(id) }
 }
 
 fn Crawl.redirect_file(edit self, id: Id, target: Link) -> Id {
@@ -530,14 +530,14 @@ fn Crawl.absorb(edit self, id: Id, content: Content) -> Bool {
   @sites.value_at(@site_of(@page_behind(id))).absorb(content.fingerprint)
 }
 
-// New material counts for its own page, and for the page that led to it. That keeps an index or a
+// New material counts for its own page, and for the pages that led to it. That keeps an index or a
 // gallery going, though it has few words of its own. Returns the family of what a file embeds.
 fn Crawl.weigh(edit self, id: Id, content: Content, files: [Link], is_new: Bool) -> FamilyId? {
   claim (old @trails)[id].nesting > 0 or (result is none and identical(@trails, old @trails))
 
   nesting = @trails[id].nesting
   if is_new {
-    if nesting == 0 { @credit_way_to(id) } else { @credit(@page_behind(id)) }
+    @credit_way_to(@page_behind(id))
     if nesting > 1 { @note_inner_file(id) }
   }
 
@@ -616,13 +616,18 @@ fn Crawl.observe_ready(edit self, id: Id) {
   }
 }
 
-// Credits a page, each redirect on the way to it, and the pages that those were found on.
+// Credits a page, and each page and redirect on the way to it.
+//
+// A page is only credited once. Otherwise a trap's first page, whose menu leads to the whole site,
+// would keep the trap going.
 fn Crawl.credit_way_to(edit self, page: Id) {
-  var at = page
-  loop {
+  var way: List<Id> = [page]
+  while way.pop() is some(at) {
+    if @leads.is_credited(at) { continue }
+
     @credit(at)
-    if @trails[at].found_on is some(source) { @credit(@page_behind(source)) }
-    at = @redirected_from.get(at) else return
+    if @redirected_from.get(at) is some(redirect) { way.push(redirect) }
+    if @trails[at].found_on is some(source) { way.push(@page_behind(source)) }
   }
 }
 
@@ -688,10 +693,8 @@ fn Crawl.site_of(self, page: Id) -> SiteId {
   @trails[page].site else panic("a page that was handed out has a site")
 }
 
-// A page is only credited once. Otherwise a trap's first page, whose menu leads to the whole site,
-// would keep the trap going.
 fn Crawl.credit(edit self, page: Id) {
-  if not @leads.credit(page) { return }
+  @leads.credit(page)
 
   site = @site_of(page)
   @sites.value_at(site).credit(page)

@@ -31,8 +31,7 @@ data Lead { id: Id, path: Text, key: u64 }
 
 pub fn Leads.new() -> Leads { Leads {} }
 
-// Returns false if the page was credited already.
-pub fn Leads.credit(edit self, page: Id) -> Bool { @credited.add(page) }
+pub fn Leads.credit(edit self, page: Id) { @credited.add(page) }
 
 pub fn Leads.is_credited(self, page: Id) -> Bool { @credited.has(page) }
 
