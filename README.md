@@ -120,6 +120,8 @@ A parameter with only such pairs to its name isn't listed. Its addresses are fet
 ## Copies that are never the same
 A page may show another banner or quotation on each visit, so a session id is also recognized by addresses alone. A parameter is a *stamp* if most pages that are asked for with one value of it put a new one on their links. An address that differs from a fetched one only in stamps moves to a group such as `/topic.php?{revisits}`, which is judged like any other. So a forum's or a list's copies cost a sample, and can't crowd out its other pages. If every visit has something new, they go on getting their group's share. A stamp isn't listed until its pages have been seen to be the same.
 
+An address is also a revisit if it only spells a fetched one another way: with the other scheme, with or without `www.` or a user, or with its parameters in another order.
+
 **The limit** is an id that isn't a stamp, because each link has its own value, or because pages pass on the one that they were asked for with. If its pages also look different on each visit, or are those of a list that all look alike and can't be settled, copies share a group with the other pages. MinSample of them in a row then get it set aside.
 
 ## Files that embed files

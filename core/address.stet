@@ -30,6 +30,16 @@ pub fn Request.key(self, ignored: Set<Text>) -> u64 {
   xxh.xxh64(key)
 }
 
+// The same, whatever order the parameters are in.
+pub fn Request.unordered_key(self, ignored: Set<Text>) -> u64 {
+  var key = xxh.xxh64(@path)
+  for parameter in @parameters {
+    if not ignored.has(parameter.name) { key +%= xxh.xxh64("{parameter.name}={parameter.value}") }
+  }
+
+  key
+}
+
 // A link that doesn't lead to a web address is kept as it was written.
 pub type Link = web(Address) | not_web(Text) | malformed(Text)
 

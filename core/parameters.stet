@@ -17,6 +17,8 @@ pub type Parameters {
   scopes: Map<Text, Scope> = Map(),
   // The parameters that have been stamps in any scope.
   stamps: Set<Text> = Set(),
+  // The unordered key of each page that was fetched. A request has no scheme or host.
+  visited: Set<u64> = Set(),
 }
 
 type Scope {
@@ -42,7 +44,8 @@ pub type Resemblance =
   | unlike
   // It will look the same, but may lead elsewhere.
   | lookalike
-  // It differs only in stamps, so it's probably the same page, however that looks this time.
+  // It differs only in stamps or in its spelling, as by "www.", so it's probably the same page,
+  // however that looks this time.
   | revisit
   // It differs only in parameters that make no difference.
   | repeat
@@ -55,17 +58,27 @@ pub data Finding { scope: Text, name: Text, agreements: Int }
 
 pub fn Parameters.new(min_agreements: Size) -> Parameters { Parameters { min_agreements } }
 
-// Returns false if every address in the scope is unlike the others.
-pub fn Parameters.has_learned(self, scope: Str) -> Bool {
+// Returns false if each of the scope's parameters counts.
+fn Parameters.has_learned(self, scope: Str) -> Bool {
   @scopes.get(scope) is some(known)
     and (known.has_firm_key() or not known.by_looks.ignored.is_empty())
 }
 
+// An address with no parameters is the one that people will look for in the archive.
+fn Parameters.may_be_copy(self, scope: Str, request: Request) -> Bool {
+  @has_learned(scope) and not request.parameters.is_empty()
+}
+
 pub fn Parameters.resemblance(self, scope: Str, request: Request) -> Resemblance {
-  known = @scopes.get(scope) else return :unlike
+  is_respelled = @visited.has(request.unordered_key(Set()))
+  if not @may_be_copy(scope, request) {
+    return if is_respelled { :revisit } else { :unlike }
+  }
+
+  known = @scopes[scope]
   if known.strict.twin_of(request, known.pages, @plain) is not none {
     :repeat
-  } else if known.stamps.is_revisit(request) {
+  } else if is_respelled or known.stamps.is_revisit(request) {
     :revisit
   } else if known.by_looks.twin_of(request, known.pages, @plain) is not none {
     :lookalike
@@ -89,9 +102,14 @@ fn Scope.has_firm_key(self) -> Bool {
 
 // Returns whether an address should wait while another with its key is under way. It shouldn't if
 // a page with that key is known already.
-pub fn Parameters.should_wait(self, scope: Str, resemblance: Resemblance) -> Bool {
+pub fn Parameters.should_wait(
+  self,
+  scope: Str,
+  request: Request,
+  resemblance: Resemblance,
+) -> Bool {
   match resemblance {
-    :unlike => true
+    :unlike => @may_be_copy(scope, request)
     :lookalike => @scopes[scope].has_firm_key()
     :revisit | :repeat => false
   }
@@ -116,6 +134,7 @@ pub fn Parameters.observe(
   take seen: Sighting,
   evidence: Evidence,
 ) -> Lesson {
+  @visited.add(request.unordered_key(Set()))
   if request.parameters.is_empty() {
     @plain[xxh.xxh64(request.path)] = Frozen.of(seen)
     return Lesson {}

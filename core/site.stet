@@ -312,9 +312,9 @@ fn Site.screen(edit self, id: Id, ledger: Ledger) -> Bool {
   // A page that was embedded after it was queued has gone out as a file.
   if ledger.states[id] is not :waiting_page { return false }
 
-  request = @possible_copy(id, ledger) else return true
+  request = address.request_of(ledger.address(id))
   resemblance = @parameters.resemblance(@scope_of(id), request)
-  if @parameters.should_wait(@scope_of(id), resemblance)
+  if @parameters.should_wait(@scope_of(id), request, resemblance)
       and @holds.hold(id, @parameters.key(@scope_of(id), request)) {
     return false
   }
@@ -350,16 +350,7 @@ pub fn Site.is_with_repeats(self, id: Id) -> Bool { @shape_of(id).ends_with(repe
 pub fn Site.is_repeat(self, id: Id, ledger: Ledger) -> Bool { @resemblance(id, ledger) == :repeat }
 
 fn Site.resemblance(self, id: Id, ledger: Ledger) -> Resemblance {
-  @parameters.resemblance(@scope_of(id), @possible_copy(id, ledger) else return :unlike)
-}
-
-// Returns what a page asks for, or none if it can't be taken for a copy of another.
-fn Site.possible_copy(self, id: Id, ledger: Ledger) -> Request? {
-  if not @parameters.has_learned(@scope_of(id)) { return none }
-
-  // An address with no parameters is the one that people will look for in the archive.
-  request = address.request_of(ledger.address(id))
-  if request.parameters.is_empty() { none } else { request }
+  @parameters.resemblance(@scope_of(id), address.request_of(ledger.address(id)))
 }
 
 fn Site.scope_of(self, id: Id) -> Str { shapes.path_of(@shape_of(id)) }

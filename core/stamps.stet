@@ -29,7 +29,7 @@ pub fn Stamps.new(min_pages: Size) -> Stamps { Stamps { min_pages } }
 
 // Returns whether an address differs only in stamps from a page that was fetched.
 pub fn Stamps.is_revisit(self, request: Request) -> Bool {
-  not @names.is_empty() and @visited.has(request.key(@names))
+  not @names.is_empty() and @visited.has(request.unordered_key(@names))
 }
 
 // Learns from the last of the scope's pages. `elsewhere` has the stamps of the site's other scopes,
@@ -51,9 +51,9 @@ pub fn Stamps.observe(edit self, pages: [Page], elsewhere: Set<Text>, ledger: Le
   }
 
   if change != :nothing {
-    @visited = Set.of(pages.map(earlier => earlier.request.key(@names)))
+    @visited = Set.of(pages.map(earlier => earlier.request.unordered_key(@names)))
   } else if not @names.is_empty() {
-    @visited.add(page.request.key(@names))
+    @visited.add(page.request.unordered_key(@names))
   }
 
   change
