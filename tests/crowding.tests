@@ -24,6 +24,19 @@ test "a forum loses no topic because its pages show five banners in rotation" {
     == [`a.test/topic.php?{revisits}`]
 }
 
+test "a gallery with session ids loses no picture because its pages have no text at all" {
+  var crawl = Crawl.new([front], Settings { allowance: 20_000 }), served = 0
+  accepted = run_overlapping(edit crawl, each(1, 8), :oldest, path => {
+    if path.starts_with("/picture") { return file(path) }
+
+    served += 1
+    picture = "/picture/{value_of(path, "t") else 1}"
+    Content { links: forum_page(path, served).links, embedded: [picture] }
+  })
+
+  expect count_of(accepted, "/picture") == 500 and accepted.size <= 1200
+}
+
 // What's a page's own.
 type Body = words | picture | items
 
