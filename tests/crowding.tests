@@ -56,6 +56,8 @@ type Variety = Int where 2 <= it <= 50
 
 data Place {
   body: Body,
+  // Otherwise its pages have no menu or heading, and so may have no fingerprint.
+  has_menu: Bool = true,
   layout: Layout,
   naming: Naming,
   session: Session,
@@ -110,6 +112,7 @@ fn Place.serve(self, path: Str, served: Int) -> Content? {
 
   pages = linked.filter(other => 0 <= other < place_size)
   var page = hollow("{n}", pages.map(other => @address(other, served)))
+  if not @has_menu { page.fingerprint.clear() }
   if @layout == :by_index { page.links.push(index) }
   match @body {
     :words => page.fingerprint.push(block("words {n}", 2000))
