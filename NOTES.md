@@ -35,6 +35,7 @@
 - Parameters are learned for each path's shape, from pages that are the same, as README.md defines that.
 - Before a parameter is ignored, one pair of different pages keeps it counting. Afterward it takes over a tenth of the comparisons, since one such page can't be told from an edit.
 - A page is compared with the earlier one that's most like it, and then nearest in its address. If no page that looks like it had new material, the two also need the same words exactly, or the same links apart from the page's own parameters, unless one that looks like it has led to some since, or their addresses differ only in stamps.
+- A page with no fingerprint is never compared with another. Its links can still show a stamp, and its copies are revisits.
 - A page is first compared once its files have been reported, and its copies are held until then. A file that redirects is known by where that ends. Files are compared in the order that they're embedded.
 - A copy that went out before its parameter was learned doesn't count against its group, if it's compared afterward.
 - A page is compared again when the first, second, fourth (and so on) of the links that were first found on it yields new material. It only counts against a parameter once.

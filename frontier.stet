@@ -560,13 +560,12 @@ fn Crawl.note_content(edit self, id: Id, content: Content, files: [Link], links:
   claim identical(@ledger, old @ledger)
   claim if (old self).is_reporting(id) { @has_taken_in(id) }
 
-  if content.fingerprint.is_empty() {
-    @finish_page(id)
-    return
+  has_fingerprint = not content.fingerprint.is_empty()
+  words = Likeness.new(content.fingerprint, @settings.min_new_bytes)
+  if has_fingerprint {
+    @contents.note_fetch(id, words, @ids_of(web_addresses(files, _ => true)), @ledger)
   }
 
-  words = Likeness.new(content.fingerprint, @settings.min_new_bytes)
-  @contents.note_fetch(id, words, @ids_of(web_addresses(files, _ => true)), @ledger)
   if @trails[id].site is none { return }
 
   request = address.request_of(@ledger.address(id))
@@ -574,6 +573,7 @@ fn Crawl.note_content(edit self, id: Id, content: Content, files: [Link], links:
   seen = Sighting {
     id,
     likeness: words,
+    has_fingerprint,
     links: @ids_of(inner),
     links_digest: likeness.links_digest(inner, request),
   }

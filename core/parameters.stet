@@ -136,7 +136,7 @@ pub fn Parameters.observe(
 ) -> Lesson {
   @visited.add(request.unordered_key(Set()))
   if request.parameters.is_empty() {
-    @plain[xxh.xxh64(request.path)] = Frozen.of(seen)
+    if seen.has_fingerprint { @plain[xxh.xxh64(request.path)] = Frozen.of(seen) }
     return Lesson {}
   }
 
@@ -148,8 +148,9 @@ pub fn Parameters.observe(
     }
   })
 
-  lesson = known.observe(Page { request, seen: Frozen.of(seen) }, @plain, evidence)
-  stamped = known.stamps.observe(known.pages, @stamps, evidence.ledger)
+  page = Page { request, seen: Frozen.of(seen) }
+  lesson = if page.seen.has_fingerprint { known.observe(page, @plain, evidence) } else { Lesson {} }
+  stamped = known.stamps.observe(page.seen.id, request, page.seen.links, @stamps, evidence.ledger)
   if stamped != :nothing { @stamps.add_all(known.stamps.names) }
   Lesson { ..lesson, change: greater(lesson.change, stamped) }
 }

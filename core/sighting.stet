@@ -11,6 +11,8 @@ import ./likeness { Likeness }
 pub data Sighting {
   id: Id,
   likeness: Likeness,
+  // Without one, its words aren't known, so it's never compared with another page.
+  has_fingerprint: Bool = true,
   files: List<Frozen<File>> = [],
   // Those to the crawl's own sites.
   links: List<Id>,

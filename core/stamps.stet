@@ -6,14 +6,14 @@
 import xxh
 import ./address { Request }
 import ./learner { Change, greater }
-import ./ledger { Ledger }
-import ./sighting { Page }
+import ./ledger { Id, Ledger }
 
 pub type Stamps {
   min_pages: Size,
   tallies: Map<Text, Tally> = Map(),
   pub readonly names: Set<Text> = Set(),
-  // The key of each of the scope's pages, which leaves out the stamps.
+  // The scope's pages that were fetched, and the key of each, which leaves out the stamps.
+  pages: List<Id> = [],
   visited: Set<u64> = Set(),
 }
 
@@ -32,31 +32,42 @@ pub fn Stamps.is_revisit(self, request: Request) -> Bool {
   not @names.is_empty() and @visited.has(request.unordered_key(@names))
 }
 
-// Learns from the last of the scope's pages. `elsewhere` has the stamps of the site's other scopes,
-// which are all there is to go by if this one's pages have no telling links.
-pub fn Stamps.observe(edit self, pages: [Page], elsewhere: Set<Text>, ledger: Ledger) -> Change {
-  page = pages[pages.size - 1]
-  links = Set.of(page.seen.links).map(id => ledger.address(id))
+// Learns from a page that was fetched. `elsewhere` has the stamps of the site's other scopes, which
+// are all there is to go by if this one's pages have no telling links.
+pub fn Stamps.observe(
+  edit self,
+  page: Id,
+  request: Request,
+  linked: [Id],
+  elsewhere: Set<Text>,
+  ledger: Ledger,
+) -> Change {
+  links = Set.of(linked).map(id => ledger.address(id))
   var change = Change.nothing
-  for parameter in page.request.parameters {
+  for parameter in request.parameters {
     name = parameter.name
     values = links.filter_map(link => address.value_in(link, name))
 
     // One link to the next month, or to a random topic, also has a new value each time.
-    if values.size > 1 or links.any(link => leads_away(link, name, page.request)) {
+    if values.size > 1 or links.any(link => leads_away(link, name, request)) {
       change = greater(change, @count(name, usual_among(values), parameter.value))
     } else if elsewhere.has(name) and not @tallies.has(name) and @names.add(name) {
       change = greater(change, :gains_stamp)
     }
   }
 
+  @pages.push(page)
   if change != :nothing {
-    @visited = Set.of(pages.map(earlier => earlier.request.unordered_key(@names)))
+    @index(ledger)
   } else if not @names.is_empty() {
-    @visited.add(page.request.unordered_key(@names))
+    @visited.add(request.unordered_key(@names))
   }
 
   change
+}
+
+fn Stamps.index(edit self, ledger: Ledger) {
+  @visited = Set.of(@pages.map(id => address.request_of(ledger.address(id)).unordered_key(@names)))
 }
 
 // A count has to double to undo a change, which keeps a scope from being indexed again and again.
