@@ -4,7 +4,7 @@
 import frontier { Crawl, Settings }
 import ./web {
   Answer, Order, Width, count_of, front, good, news, number_after, numbered, path_of, run_answering,
-  value_of,
+  topics_in, value_of,
 }
 
 test "the news isn't cut short by a story that links older ones as http://www" {
@@ -88,4 +88,22 @@ test "no way of spelling a site's addresses costs it a story" (
   order: Order,
 ) {
   archive.expect_every_story(width, order)
+}
+
+// Topic `n` links the ten that are pinned, and the next.
+fn pinned_and_next(n: Int, size: Int) -> List<Int> {
+  List.filled_by(10, at => at) + [min(n + 1, size - 1)]
+}
+
+test "a forum loses no topic because its server takes the session id off by a redirect" {
+  var crawl = Crawl.new([front], Settings { allowance: 20_000 }), served = 0
+  accepted = run_answering(edit crawl, each(1, 8), :oldest, address => {
+    if address.cut_text("&sid=") is (bare, some(_)) { return :moved(bare) }
+
+    served += 1
+    linked = pinned_and_next(value_of(address, "t") else 0, 500)
+    :page(good(address, linked.map(t => "/topic?t={t}&sid={served}")))
+  })
+
+  expect topics_in(accepted) == 500 and crawl.summary().spent <= 1200
 }
