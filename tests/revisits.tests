@@ -1,10 +1,10 @@
 // Crawls sites that have several addresses for a page, where comparing pages can't show that. The
 // copies mustn't crowd out the pages that are yet to be fetched.
 
-import frontier { Crawl, Settings }
+import frontier { Content, Crawl, Settings }
 import ./web {
-  Answer, Order, Width, count_of, front, good, news, number_after, numbered, path_of, run_answering,
-  topics_in, value_of,
+  Answer, Order, Width, count_of, front, good, hollow, picture, news, number_after, numbered,
+  path_of, run_answering, topics_in, value_of,
 }
 
 test "the news isn't cut short by a story that links older ones as http://www" {
@@ -106,4 +106,92 @@ test "a forum loses no topic because its server takes the session id off by a re
   })
 
   expect topics_in(accepted) == 500 and crawl.summary().spent <= 1200
+}
+
+// Where a link with a session id is sent. It may go to https first, or pass its id on to a program.
+type Route = same_path | own_path | by_https | by_program
+
+data Forum {
+  route: Route,
+  // Otherwise a link has its topic's number in a parameter.
+  is_named_by_path: Bool,
+  // Otherwise a page gives all of its links the same one.
+  has_id_for_each_link: Bool,
+  // Otherwise a topic has words.
+  has_pictures: Bool,
+  // Whether the front page links the pinned topics where they really are.
+  has_direct_links: Bool,
+  // Whether each topic also links its three posts, whose numbers lead to that same page.
+  has_post_links: Bool,
+  // Whether the first link to every seventh topic is sent to a page that says to try later.
+  is_busy: Bool,
+}
+
+const forum_size = 60
+
+fn Forum.link(self, n: Int, sid: Int) -> Text {
+  scheme = if @route == :by_https { "http" } else { "https" }
+  "{scheme}://a.test/topic{if @is_named_by_path { "/{n}?" } else { "?t={n}&" }}sid={sid}"
+}
+
+fn Forum.home_of(self, n: Int) -> Text {
+  if @route != :same_path { return "{front}read/{n}" }
+  "{front}topic{if @is_named_by_path { "/{n}" } else { "?t={n}" }}"
+}
+
+fn Forum.topic(self, n: Int, served: Int) -> Content {
+  // Each topic is linked twice, since one of those may be turned away.
+  var links = List<Text>()
+  for at, other in pinned_and_next(n, forum_size) + [min(n + 2, forum_size - 1)] {
+    links.push(@link(other, 100 * served + if @has_id_for_each_link { at } else { 0 }))
+  }
+
+  if @has_post_links {
+    links.append(List.filled_by(3, at => "/topic?p={3 * n + at}&sid={100 * served}"))
+  }
+
+  if not @has_pictures { return good("topic {n}", links) }
+  Content { ..hollow("topic {n}", links), embedded: ["/img/{n}"] }
+}
+
+fn topic_of(path: Str) -> Int? {
+  if value_of(path, "p") is some(post) { return post / 3 }
+  value_of(path, "t") else path.cut('?').0.cut_last('/').1?.to_int()
+}
+
+fn Forum.serve(self, address: Str, served: Int) -> Answer {
+  path = path_of(address)
+  if path.starts_with("/img/") { return :page(picture(path)) }
+  n = topic_of(path) else {
+    direct = List.filled_by(if @has_direct_links { 10 } else { 0 }, at => @home_of(at))
+    return :page(good(path, direct + [@link(0, 0)]))
+  }
+
+  sid = value_of(path, "sid") else return :page(@topic(n, served))
+  if address.starts_with("http:") { return :moved("https://a.test{path}") }
+  if @route == :by_program and path.starts_with("/topic") {
+    return :moved("/program?t={n}&sid={sid}")
+  }
+
+  :moved(@home_of(n))
+}
+
+test "no way of redirecting a session id costs a forum a topic" (
+  forum: Forum,
+  width: Width,
+  order: Order,
+) {
+  set_time_limit(120s)
+  var crawl = Crawl.new([front], Settings { allowance: 5000 }), served = 0, refused = Set<Int>()
+  _ = run_answering(edit crawl, width, order, address => {
+    served += 1
+    if forum.is_busy and address.contains("sid=") and topic_of(path_of(address)) is some(n) {
+      if n % 7 == 6 and refused.add(n) { return :moved("/busy?return={n}") }
+    }
+
+    if address.contains("/busy") { :page(hollow("busy")) } else { forum.serve(address, served) }
+  })
+
+  wanted = List.filled_by(forum_size, n => forum.home_of(n))
+  expect wanted.filter(address => crawl.look_up(address)?.status != :fetched) == []
 }
