@@ -122,6 +122,8 @@ pub type Crawl {
   leads: Leads = Leads.new(),
   // The page that redirected to an address, if its redirects began before the address was found.
   redirected_from: Map<Id, Id> = Map(),
+  // The pages that redirected to an address that's yet to yield new material.
+  unobserved_redirects: Map<Id, List<Id>> = Map(),
   // The files that pages embed, which are one step from a page, and what those redirect to. Each
   // has its fewest steps.
   needed: Map<Id, Size> = Map(),
@@ -415,6 +417,10 @@ export fn Crawl.redirect(edit self, fetch_id: Int, target: Str) fails Problem {
 
   @note_target(id, next)
   @observe_ready(id)
+  if @trails[id].site is not none {
+    @observe_redirect(id, next)
+    @note_redirect(id, next)
+  }
 }
 
 fn Crawl.note_target(edit self, id: Id, target: Id) {
@@ -435,7 +441,6 @@ fn Crawl.redirect_page(edit self, id: Id, target: Link) -> Id {
   next = @follow_link(target, id, redirects)
   leads_on = @standing(next).0 is :pending and redirects <= @settings.max_nesting
   @end_fetch(id, if leads_on { :passed_on } else { :dull })
-  @note_redirect(id, next)
   next
 }
 
@@ -631,6 +636,18 @@ fn Crawl.credit_way_to(edit self, page: Id) {
   }
 }
 
+// Shows a site one of its redirects, once the target has yielded new material.
+fn Crawl.observe_redirect(edit self, id: Id, target: Id) {
+  if not @leads.is_credited(target) {
+    @unobserved_redirects.get_or_insert(target, []).push(id)
+    return
+  }
+
+  site = @site_of(id)
+  @sites.value_at(site).observe_redirect(id, @contents.end_of(target), @ledger)
+  @site_turns.join(site)
+}
+
 // Returns the family of the files that a file embeds, if any.
 fn Crawl.weigh_file(edit self, id: Id, content: Content, files: [Link], is_new: Bool) -> FamilyId? {
   source = Source {
@@ -699,6 +716,10 @@ fn Crawl.credit(edit self, page: Id) {
   site = @site_of(page)
   @sites.value_at(site).credit(page)
   @site_turns.join(site)
+
+  for redirect in @unobserved_redirects.swap_remove(page) else [] {
+    @observe_redirect(redirect, page)
+  }
 
   if @leads.is_original(page) and @trails[page].found_on is some(source) { @reconsider(source) }
 }

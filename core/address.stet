@@ -40,6 +40,18 @@ pub fn Request.unordered_key(self, ignored: Set<Text>) -> u64 {
   key
 }
 
+// Returns the names of the parameters that have a value in only one of two requests.
+pub fn Request.differences(self, other: Request) -> List<Text> {
+  in_own: Set<Parameter> = Set.of(@parameters)
+  in_other: Set<Parameter> = Set.of(other.parameters)
+  var names = Set<Text>()
+  for parameter in @parameters + other.parameters {
+    if in_own.has(parameter) != in_other.has(parameter) { names.add(parameter.name) }
+  }
+
+  names.into_list()
+}
+
 // A link that doesn't lead to a web address is kept as it was written.
 pub type Link = web(Address) | not_web(Text) | malformed(Text)
 

@@ -123,7 +123,7 @@ pub fn Contents.complete(edit self, take seen: Sighting, take embedded: List<Id>
 }
 
 // Follows an address's redirects, as far as they go or until they loop.
-fn Contents.end_of(self, id: Id) -> Id {
+pub fn Contents.end_of(self, id: Id) -> Id {
   var at = id, passed = Set<Id>()
   while @target_of(at) is some(target) and passed.add(at) { at = target }
   at

@@ -7,7 +7,7 @@ import xxh
 import ./address { Request }
 import ./leads { Verdict }
 import ./learner { Change, Learner, greater }
-import ./ledger { Id }
+import ./ledger { Id, Ledger }
 import ./sighting { Evidence, Page, PlainPages, Sighting, plain_page }
 import ./stamps { Stamps }
 
@@ -140,19 +140,29 @@ pub fn Parameters.observe(
     return Lesson {}
   }
 
-  edit known = @scopes.get_or_insert_by(scope, () => {
-    Scope {
-      strict: Learner.new(@min_agreements),
-      by_looks: Learner.new(@min_agreements),
-      stamps: Stamps.new(@min_agreements),
-    }
-  })
-
+  edit known = @scopes.get_or_insert_by(scope, () => Scope.new(@min_agreements))
   page = Page { request, seen: Frozen.of(seen) }
   lesson = if page.seen.has_fingerprint { known.observe(page, @plain, evidence) } else { Lesson {} }
   stamped = known.stamps.observe(page.seen.id, request, page.seen.links, @stamps, evidence.ledger)
   if stamped != :nothing { @stamps.add_all(known.stamps.names) }
   Lesson { ..lesson, change: greater(lesson.change, stamped) }
+}
+
+// Learns from a redirect to a page that has yielded new material.
+pub fn Parameters.observe_redirect(
+  edit self,
+  scope: Str,
+  redirect: Id,
+  target: Id,
+  ledger: Ledger,
+) -> Change {
+  request = address.request_of(ledger.address(redirect))
+  if request.parameters.is_empty() { return :nothing }
+
+  edit known = @scopes.get_or_insert_by(scope, () => Scope.new(@min_agreements))
+  change = known.stamps.observe_redirect(redirect, request, target, @stamps, ledger)
+  if change != :nothing { @stamps.add_all(known.stamps.names) }
+  change
 }
 
 // Looks again at a page that has just led to new material.
@@ -168,6 +178,14 @@ pub fn Parameters.reconsider(edit self, scope: Str, id: Id, evidence: Evidence) 
   change = known.contradict(known.pages[at], @plain, evidence)
   if count == 1 { known.promote(at, evidence) }
   change
+}
+
+fn Scope.new(min_agreements: Size) -> Scope {
+  Scope {
+    strict: Learner.new(min_agreements),
+    by_looks: Learner.new(min_agreements),
+    stamps: Stamps.new(min_agreements),
+  }
 }
 
 fn Scope.observe(edit self, page: Page, plain: PlainPages, evidence: Evidence) -> Lesson {

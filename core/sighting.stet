@@ -1,7 +1,7 @@
 // What's kept of a page that was fetched, so that others can be compared with it.
 
 import xxh
-import ./address { Parameter, Request }
+import ./address { Request }
 import ./contents { File }
 import ./leads { Leads, Verdict, worse }
 import ./ledger { Id, Ledger }
@@ -128,14 +128,4 @@ pub fn Page.conflicts_with(self, other: Page, ignored: Set<Text>, evidence: Evid
   @compare(other, ignored, evidence) is :leads_elsewhere | :different
 }
 
-// Returns the names of the parameters that have a value in only one of two pages' addresses.
-pub fn Page.differences(self, other: Page) -> List<Text> {
-  in_own: Set<Parameter> = Set.of(@request.parameters)
-  in_other: Set<Parameter> = Set.of(other.request.parameters)
-  var names = Set<Text>()
-  for parameter in @request.parameters + other.request.parameters {
-    if in_own.has(parameter) != in_other.has(parameter) { names.add(parameter.name) }
-  }
-
-  names.into_list()
-}
+pub fn Page.differences(self, other: Page) -> List<Text> { @request.differences(other.request) }

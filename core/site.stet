@@ -367,6 +367,15 @@ pub fn Site.observe(edit self, take seen: Sighting, evidence: Evidence) -> Bool 
   lesson.is_copy
 }
 
+// Learns from a redirect to a page that has yielded new material.
+pub fn Site.observe_redirect(edit self, id: Id, target: Id, ledger: Ledger) {
+  claim @only_moves_waiting(old self, ledger)
+
+  scope = copy @scope_of(id)
+  change = @parameters.observe_redirect(scope, id, target, ledger)
+  @apply(change, scope, ledger)
+}
+
 // A copy that went out before its parameter was learned is no mark against its group. Many may be
 // under way by then, and they'd keep the group set aside.
 fn Site.excuse(edit self, id: Id, ledger: Ledger) {

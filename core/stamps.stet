@@ -1,7 +1,7 @@
 // Learns which of a scope's parameters are stamps. A page that's asked for with one value of a
 // stamp puts a new one on its links, as it would a session id, so each visit finds further
 // addresses for the same pages. This goes by addresses alone, since a page may be different on
-// every visit.
+// every visit. A parameter is also a stamp if redirects that differ in it have the same targets.
 
 import xxh
 import ./address { Request }
@@ -15,6 +15,16 @@ pub type Stamps {
   // The scope's pages that were fetched, and the key of each, which leaves out the stamps.
   pages: List<Id> = [],
   visited: Set<u64> = Set(),
+  // By their kind, which is the names of their parameters.
+  redirects: Map<List<Text>, Redirects> = Map(),
+}
+
+// Redirects of one kind, to pages that have yielded new material.
+data Redirects {
+  // By target.
+  first: Map<Id, Id> = Map(),
+  // The targets of later ones, by the parameters in which those differed from the first.
+  shared_targets: Map<List<Text>, Set<Id>> = Map(),
 }
 
 // Counts the pages that were asked for with a parameter, and have links with it.
@@ -58,7 +68,7 @@ pub fn Stamps.observe(
 
   @pages.push(page)
   if change != :nothing {
-    @index(ledger)
+    @visited = keys_of(@pages, @names, ledger)
   } else if not @names.is_empty() {
     @visited.add(request.unordered_key(@names))
   }
@@ -66,8 +76,41 @@ pub fn Stamps.observe(
   change
 }
 
-fn Stamps.index(edit self, ledger: Ledger) {
-  @visited = Set.of(@pages.map(id => address.request_of(ledger.address(id)).unordered_key(@names)))
+// Learns from a redirect to a page that has yielded new material. Only the first one of its kind
+// stands for that page, since it may be an error page that unrelated addresses are sent to.
+pub fn Stamps.observe_redirect(
+  edit self,
+  redirect: Id,
+  request: Request,
+  target: Id,
+  elsewhere: Set<Text>,
+  ledger: Ledger,
+) -> Change {
+  kind = request.parameters.map(parameter => parameter.name)
+  edit redirects = @redirects.get_or_insert(kind, Redirects {})
+  first = redirects.first.get_or_insert(target, redirect)
+  if first == redirect { return @observe(redirect, request, [], elsewhere, ledger) }
+
+  earlier = address.request_of(ledger.address(first))
+  names = request.differences(earlier)
+  if earlier.path != request.path or names.all(name => @names.has(name)) { return :nothing }
+
+  edit targets = redirects.shared_targets.get_or_insert(names, Set())
+  if not targets.add(target) or targets.size != @min_pages { return :nothing }
+
+  // Several posts' numbers lead to one topic, but they still say which topic it is.
+  stamps = @names.union(Set.of(names))
+  if keys_of(redirects.first.values(), stamps, ledger).size < redirects.first.size {
+    return :nothing
+  }
+
+  @names = stamps
+  @visited = keys_of(@pages, @names, ledger)
+  :gains_stamp
+}
+
+fn keys_of(pages: [Id], stamps: Set<Text>, ledger: Ledger) -> Set<u64> {
+  Set.of(pages.map(id => address.request_of(ledger.address(id)).unordered_key(stamps)))
 }
 
 // A count has to double to undo a change, which keeps a scope from being indexed again and again.
