@@ -1,5 +1,8 @@
 import frontier { Content, Crawl, Settings }
-import ./web { article, count_of, hollow, home, number_after, numbered, quick, run }
+import ./web {
+  article, count_of, front, good, hollow, home, number_after, numbered, path_of, quick, run,
+  run_answering,
+}
 
 // Two endless calendars, beside `stories` pages of news.
 fn with_calendars(path: Str, stories: Size) -> Content {
@@ -50,4 +53,22 @@ test "a set-aside page is fetched if another page embeds it, and isn't sampled a
 
   expect fetches.last()?.address == "{home}map/5" and fetches.last()?.purpose == :file
   expect count_of(fetches, "/map/5") == 1
+}
+
+test "a sample brings its group back though the site redirects every link to https" {
+  var crawl = Crawl.new([front], Settings { allowance: 20_000 })
+  stories = numbered("{home}news/", 500)
+  accepted = run_answering(edit crawl, 1, :oldest, address => {
+    path = path_of(address)
+    if address.starts_with(home) { return :moved("https://a.test{path}") }
+    if number_after(path, "/news/") is some(n) {
+      return :page(if n < 30 { hollow("withdrawn") } else { good(path) })
+    }
+
+    // The good stories are only found once the withdrawn ones have got their group set aside.
+    n = number_after(path, "/list/") else return :page(good(path, stories[..30] + ["/list/0"]))
+    :page(good(path, if n < 100 { ["/list/{n + 1}"] } else { copy stories[30..] }))
+  })
+
+  expect count_of(accepted, "/news/") == 500
 }
