@@ -72,3 +72,33 @@ test "a sample brings its group back though the site redirects every link to htt
 
   expect count_of(accepted, "/news/") == 500
 }
+
+// The folders that a link to a month passes through. A month itself is in "month".
+table Hop | folder: Str {
+  own     | "month"
+  go      | "go"
+  out     | "out"
+}
+
+type Hops = List<Hop> where it.size <= 8
+type Samples = Int where 0 <= it <= 5
+
+test "samples reach as far into a calendar with redirects as without" (
+  hops: Hops,
+  closing_samples: Samples,
+) {
+  // The events only start with the last month that a sample is owed.
+  first_event = 5 + closing_samples - 1
+  folders = hops.map(hop => hop.folder) + ["month"]
+  var crawl = Crawl.new([front], Settings { ..quick(), closing_samples })
+  accepted = run_answering(edit crawl, 1, :oldest, address => {
+    numbers = address.split('/').filter_map(piece => piece.to_int())
+    [n, hop] = numbers else return :page(good(address, ["/{folders[0]}/0/0"]))
+    if hop < hops.size { return :moved("/{folders[hop + 1]}/{n}/{hop + 1}") }
+
+    links: List<Text> = ["/{folders[0]}/{min(n + 1, 29)}/0"]
+    :page(if n < first_event { hollow(address, links) } else { good(address, links) })
+  })
+
+  expect count_of(accepted, "/month") == 30
+}
