@@ -31,7 +31,7 @@
 - A page yields new material if it has enough itself, if one of its files does, or if a page that was first found on it yields, directly or through any number of redirects. So every page on the way to new material has yielded, however far back. It's still first if another page finds the target while those are being followed. Each redirect on the way has yielded too. A page counts once, and brings its group back if that was set aside.
 - Sites take turns, and so do a site's groups. A group that has had n dull or failed fetches in a row gets one turn for every n + 1 of a group that has had none.
 - A failed fetch is listed as skipped, isn't handed out again, and is no part of a group's sample.
-- A redirect is dull unless its target is pending. It's also dull once more than MaxNesting have come in a row.
+- A redirect is dull unless its target is pending. It's also dull once more than MaxNesting have come in a row. Up to there, a sample's redirects are followed as part of that sample, even if their targets are set aside too.
 - Parameters are learned for each path's shape, from pages that are the same, as README.md defines that.
 - Before a parameter is ignored, one pair of different pages keeps it counting. Afterward it takes over a tenth of the comparisons, since one such page can't be told from an edit.
 - A page is compared with the earlier one that's most like it, and then nearest in its address. If no page that looks like it had new material, the two also need the same words exactly, or the same links apart from the page's own parameters, unless one that looks like it has led to some since, or their addresses differ only in stamps.

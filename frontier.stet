@@ -61,7 +61,8 @@ fn Settings.policy(self) -> Policy {
 
 fn Settings.is_too_deep(self, nesting: Size) -> Bool { nesting - 1 > @max_nesting }
 
-// Why an address is being fetched. A sample is a page of a group that's set aside.
+// Why an address is being fetched. A sample is a page of a group that's set aside, or what one
+// redirects to.
 pub type Purpose = seed | page | sample | file
 
 pub data Fetch { id: Int, address: Text, purpose: Purpose }
@@ -96,8 +97,9 @@ type Trail {
   // This is 0 for a page, 1 for a file that a page embeds, 2 for one that such a file embeds, and
   // so on.
   nesting: Size = 0,
-  // How many redirects in a row led to a page.
+  // How many redirects in a row led to a page, and whether one of them was a sample.
   redirects: Size = 0,
+  follows_sample: Bool = false,
   // Only a page of one of the crawl's sites has this.
   site: SiteId? = none,
   // Only a file that another file embeds has this. It's passed on by a redirect.
@@ -439,9 +441,26 @@ fn Crawl.redirect_page(edit self, id: Id, target: Link) -> Id {
 
   redirects = @trails[id].redirects + 1
   next = @follow_link(target, id, redirects)
-  leads_on = @standing(next).0 is :pending and redirects <= @settings.max_nesting
+  leads_on = redirects <= @settings.max_nesting
+    and (@follow_sample(id, next, redirects) or @standing(next).0 is :pending)
+
   @end_fetch(id, if leads_on { :passed_on } else { :dull })
   next
+}
+
+// A sample tells nothing until it gets to a page, so its target goes next, even if that's set aside
+// too. Returns whether it will.
+fn Crawl.follow_sample(edit self, id: Id, target: Id, redirects: Size) -> Bool {
+  is_sample =
+    @trails[id].follows_sample or @sites.value_at(@site_of(id)).group_of(id).is_set_aside()
+
+  if not is_sample or @ledger.states[target] is not :waiting_page { return false }
+
+  @trails[target] = Trail { ..@trails[target], redirects, follows_sample: true }
+  site = @site_of(target)
+  @sites.value_at(site).follow_sample(target)
+  @site_turns.join(site)
+  true
 }
 
 // A direct link would have been the first to find the target, unless that was known already. So the

@@ -49,6 +49,8 @@ pub type Site {
   pub readonly parameters: Parameters,
   holds: Holds = Holds.new(),
   pages_since_sample: Int = 0,
+  // Where samples have redirected to. Each is still in its group's queue too.
+  sample_targets: Deque<Id> = Deque(),
   // The seed is fixed, so that the same reports always lead to the same crawl.
   rng: Rng = random.new(1),
 }
@@ -194,10 +196,17 @@ pub fn Site.queue(edit self, id: Id) {
   @turns.join(group)
 }
 
+// Carries a sample on to the page that it redirected to.
+pub fn Site.follow_sample(edit self, target: Id) { @sample_targets.push_back(target) }
+
 // Takes the next page off its queue, or returns none if the site has nothing worth fetching now.
 pub fn Site.choose(edit self, ledger: Ledger) -> Choice? {
   claim @still_keeps(old self, ledger, result?.id) and @only_moves_waiting(old self, ledger)
   claim if result is none and (old self).is_fair() { not @has_work() }
+
+  while @sample_targets.pop_front() is some(id) {
+    if ledger.states[id] is :waiting_page { return Choice { id, cost: 1, is_sample: true } }
+  }
 
   if @choose_held(ledger) is some(choice) { return choice }
 

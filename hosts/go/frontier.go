@@ -55,7 +55,7 @@ type Purpose string
 const (
 	Seed   Purpose = "seed"
 	Page   Purpose = "page"
-	Sample Purpose = "sample" // a page of a group that's set aside
+	Sample Purpose = "sample" // a page of a group that's set aside, or what one redirects to
 	File   Purpose = "file"
 )
 
