@@ -1,5 +1,7 @@
-import frontier { Content, Crawl }
-import ./web { article, count_of, hollow, home, number_after, numbered, picture, quick, run }
+import frontier { Content, Crawl, Settings }
+import ./web {
+  article, count_of, hollow, home, number_after, numbered, picture, quick, run, run_overlapping,
+}
 
 test "an endless calendar is set aside after its sample, and the news is all fetched" {
   var crawl = Crawl.new([home], quick())
@@ -92,6 +94,20 @@ test "fetches that fail are no part of a group's sample" {
   }
 
   expect crawl.look_up("{home}news/29")?.reason == :fetch_failed
+}
+
+test "a run of dead links doesn't let a trap take the rest of the allowance" {
+  var crawl = Crawl.new([home], Settings { allowance: 20_000 })
+  accepted = run_overlapping(edit crawl, 1, :oldest, path => {
+    if path == "/" {
+      return article(path, ["/babble/0"] + numbered("/news/", 550))
+    }
+
+    if number_after(path, "/babble/") is some(n) { return article(path, ["/babble/{n + 1}"]) }
+    if (try number_after(path, "/news/")) < 250 { none } else { article(path) }
+  })
+
+  expect count_of(accepted, "/news/") == 300
 }
 
 test "every seed is fetched, however dull its group is" {
