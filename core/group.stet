@@ -31,7 +31,12 @@ pub fn Group.is_set_aside(self) -> Bool {
 }
 
 // What a fetch costs in turns. On average it's the number of fetches for each productive one.
-pub fn Group.cost(self) -> Int { 1 + @dull_streak + @failure_streak }
+pub fn Group.cost(self) -> Int {
+  // A group that's still going always has a share, so nothing endless can starve it.
+  claim @is_set_aside() or result <= 2 * @min_sample
+
+  1 + @dull_streak + @failure_streak
+}
 
 pub spec fn Group.has(self, id: Id) -> Bool { @queue.items().has(id) }
 
