@@ -35,7 +35,7 @@ pub fn Group.cost(self) -> Int {
   // A group that's still going always has a share, so nothing endless can starve it.
   claim @is_set_aside() or result <= 2 * @min_sample
 
-  1 + @dull_streak + @failure_streak
+  1 + @dull_streak + min(@failure_streak, @min_sample)
 }
 
 pub spec fn Group.has(self, id: Id) -> Bool { @queue.items().has(id) }
