@@ -16,6 +16,16 @@ test "an endless calendar is set aside after its sample, and the news is all fet
     and record.group == `a.test/month/{n}`
 }
 
+test "a page that's an exact copy isn't new, even if any amount is enough" {
+  var crawl = Crawl.new(["{home}month/0"], Settings { ..quick(), min_new_bytes: 0 })
+  fetches = run(edit crawl, path => {
+    n = number_after(path, "/month/") else panic("there are only months")
+    hollow("no events", ["/month/{n + 1}"])
+  })
+
+  expect fetches.size == 1 + 5
+}
+
 test "a calendar is followed for as long as it has events" {
   var crawl = Crawl.new(["{home}month/0"], quick())
   fetches = run(edit crawl, path => {
