@@ -1,9 +1,9 @@
-// Crawls sites whose new material lies behind pages that have no words of their own.
+// Crawls sites to see which pages are credited with new material, their own or what they lead to.
 
-import frontier { Content, Crawl, Settings }
+import frontier { Block, Content, Crawl, Settings }
 import ./web {
-  Answer, Order, Width, count_of, front, good, hollow, number_after, numbered, path_of, picture,
-  productive_in, run, run_answering,
+  Answer, Order, Width, block, count_of, front, good, hollow, number_after, numbered, path_of,
+  picture, productive_in, run, run_answering,
 }
 
 test "a list with no words is kept going by items that only have a picture" {
@@ -86,4 +86,28 @@ test "a page has yielded exactly when it's on the way to new material, of any ki
       expect productive_in(crawl, "a.test{folder_of(at)}/*") == expected
     }
   }
+}
+
+// A page's blocks, each with one of a few hashes. A block's size goes by its hash, and may be 0.
+type Hashes = List<u8> where it.size <= 4
+
+test "a page is new exactly when it has unseen blocks, and enough bytes in them" (
+  pages: List<Hashes>,
+) {
+  min_new_bytes = each(0, 1, 100)
+  fingerprints = pages.map(hashes => hashes.map(n => block("{n % 16}", u64(n % 4) * 40)))
+  var crawl = Crawl.new([front], Settings { allowance: 10_000, min_sample: 10_000, min_new_bytes })
+  _ = run(edit crawl, path => {
+    n = number_after(path, "/page/") else return good(path, numbered("/page/", pages.size))
+    Content { fingerprint: fingerprints[n] }
+  })
+
+  var seen = Set<Block>(), expected = 0
+  for fingerprint in fingerprints {
+    unseen = Set.of(fingerprint).difference(seen).keys()
+    if not unseen.is_empty() and unseen.sum(it => Int(it.size)) >= min_new_bytes { expected += 1 }
+    seen.extend(fingerprint)
+  }
+
+  expect (productive_in(crawl, `a.test/page/{n}`) else 0) == expected
 }
