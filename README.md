@@ -80,7 +80,7 @@ func check(err error) {
 |-|-|-|
 | Allowance | | The most fetches to hand out, counting files, redirects and failures |
 | MinSample | 20 | A group is set aside once this many of its pages in a row have yielded nothing new |
-| MinNewBytes | 100 | How much content that its site hasn't shown before makes a page or a file new |
+| MinNewBytes | 100 | How much content that its site hasn't shown before makes a page or a file new. With 0, any such block does |
 | MinAgreements | 5 | A parameter is ignored once this many pairs of pages have been the same in spite of it. See below for what counts as the same |
 | SampleEvery | 50 | A site's set-aside groups get one fetch for every this many of its other pages |
 | ClosingSamples | 3 | When a site has nothing else to fetch, each set-aside group is sampled up to this many times |

@@ -6,7 +6,7 @@ fn page(numbers: [u8]) -> List<Block> {
 fn is_new_beside(fingerprint: [Block], earlier: [Block], min_new_bytes: Size) -> Bool {
   var seen = material.Material.new()
   _ = seen.absorb(earlier)
-  seen.absorb(fingerprint) >= min_new_bytes
+  seen.absorb(fingerprint) is some(bytes) and bytes >= min_new_bytes
 }
 
 test "pages match exactly when neither would be new beside the other" (

@@ -9,11 +9,11 @@ pub type Material { seen: Set<u64> = Set() }
 
 pub fn Material.new() -> Material { Material {} }
 
-// Remembers the blocks, and returns how many of their bytes hadn't been seen.
-pub fn Material.absorb(edit self, fingerprint: [Block]) -> i128 {
-  var new_bytes: i128 = 0
+// Remembers the blocks, and returns the size of those that hadn't been seen, if there are any.
+pub fn Material.absorb(edit self, fingerprint: [Block]) -> i128? {
+  var new_bytes: i128? = none
   for block in fingerprint {
-    if @seen.add(block.hash) { new_bytes += block.size }
+    if @seen.add(block.hash) { new_bytes = (new_bytes else 0) + block.size }
   }
 
   new_bytes
@@ -32,5 +32,5 @@ test "a block is only new once, even within a page" {
   menu = Block { hash: 1, size: 500 }
   expect material.absorb([menu, menu, Block { hash: 2, size: 30 }]) == 530
   expect material.absorb([menu, Block { hash: 3, size: 7 }]) == 7
-  expect material.absorb([]) == 0
+  expect material.absorb([]) is none and material.absorb([menu]) is none
 }

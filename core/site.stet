@@ -486,7 +486,7 @@ fn Site.hold_afresh(edit self, ledger: Ledger) {
 
 // Remembers what a page or a file holds, and returns whether enough of that is new to the site.
 pub fn Site.absorb(edit self, fingerprint: [Block]) -> Bool {
-  @material.absorb(fingerprint) >= @policy.min_new_bytes
+  @material.absorb(fingerprint) is some(bytes) and bytes >= @policy.min_new_bytes
 }
 
 // Adds a page to its group's sample. One that only `passed_on` the crawl isn't dull.
