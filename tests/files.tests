@@ -248,3 +248,13 @@ test "a file on another host isn't set aside with its family if a page linked it
 
   expect crawl.look_up(wanted)?.status == :fetched
 }
+
+test "a serial isn't cut short because each part also shows the next in a frame" {
+  var crawl = Crawl.new([front], Settings { allowance: 20_000 })
+  fetches = run(edit crawl, path => {
+    part = news(path) else good(path, ["/news/1"])
+    Content { ..part, embedded: part.links }
+  })
+
+  expect count_of(fetches, "/news/") == 500
+}
