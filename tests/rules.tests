@@ -21,7 +21,7 @@ type Auditor {
   redirects: Map<Text, Text> = Map(),
   // What each accepted page embeds.
   pages: Map<Text, List<Text>> = Map(),
-  // What pages link or redirect to.
+  // What pages link or redirect to, and what files link on the crawl's sites.
   linked: Set<Text> = Set(),
   // The files of accepted pages and what those redirect to, each with its fewest steps from a page.
   needed: Map<Text, Int> = Map(),
@@ -123,7 +123,10 @@ fn Auditor.accept(edit self, edit crawl: Crawl, fetch: Fetch, content: Content) 
   depth = if fetch.purpose == :file { @depths[fetch.address] } else { 0 }
   for file in content.embedded { @reach(file, depth + 1) }
   if depth >= 3 and not content.embedded.is_empty() { @deep_sources += 1 }
-  if fetch.purpose == :file { return }
+  if fetch.purpose == :file {
+    @linked.extend(content.links.filter(link => not link.contains("elsewhere")))
+    return
+  }
 
   @pages[fetch.address] = content.embedded
   @linked.extend(content.links)
