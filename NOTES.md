@@ -21,6 +21,7 @@
 - An address that was waiting or skipped as a link is fetched as a file if a page embeds it, unless its fetch already failed.
 - If a page embeds an address that went out for another reason, whatever that redirects to is still fetched as the page's file.
 - A page's own files, and whatever they redirect to within MaxNesting, are never left out for being dull. Nor is a file that a page links to, on any host, and that isn't left out for being nested too deeply either.
+- Nor is an address on one of the crawl's sites that a frame or another file links to. If it had been left out as a file, it takes its turn as a page.
 - A family of files is kept for each site. What a dull file embeds stays in that file's own family, unless that's the family of a file with new material.
 - A style's long run of dull files is taken for a list of missing ones. A file with new material gets ten times the usual sample for what it embeds, so a font that comes after 200 dull files in a row is left out.
 - A family that's set aside isn't sampled. It comes back if one of its files that was in flight has new material, and a file that's left out is fetched if a family that's still going embeds it.

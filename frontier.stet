@@ -755,7 +755,12 @@ fn Crawl.follow_link(edit self, link: Link, found_on: Id, redirects: Size = 0) -
   claim @ledger.has(link.text())
 
   if @ledger.find(link.text()) is some(known) {
-    if @trails[found_on].nesting == 0 { @rescue(known, found_on) }
+    if @trails[found_on].nesting == 0 {
+      @rescue(known, found_on)
+    } else if link is :web(target) and @sites.position(target.site) is some(site) {
+      @rescue_page(known, site, found_on)
+    }
+
     return known
   }
 
@@ -763,10 +768,14 @@ fn Crawl.follow_link(edit self, link: Link, found_on: Id, redirects: Size = 0) -
   :web(target) = link else return @discover(link, refusal_of(link), trail)
   site = @sites.position(target.site) else return @discover(link, :other_site, trail)
   id = @discover(link, none, Trail { ..trail, site })
-  @sites.value_at(site).admit(id, address.request_of(target.text))
+  @queue_page(id, site)
+  id
+}
+
+inline fn Crawl.queue_page(edit self, id: Id, site: SiteId) {
+  @sites.value_at(site).admit(id, address.request_of(@ledger.address(id)))
   @sites.value_at(site).queue(id)
   @site_turns.join(site)
-  id
 }
 
 // What a page links to isn't lost because a file happened to embed it first.
@@ -777,6 +786,18 @@ fn Crawl.rescue(edit self, id: Id, page: Id) {
   }
 
   if is_too_deep { @trails[id] = Trail { found_on: page, nesting: 1 } }
+}
+
+// Nor is a page that a frame links to. If it has been left out as a file, it takes its turn as a
+// page, or else an endless chain of frames would go ahead of everything.
+fn Crawl.rescue_page(edit self, id: Id, site: SiteId, frame: Id) {
+  if @ledger.states[id].is_left_out_as_file() {
+    @ledger.reopen(id)
+    @trails[id] = Trail { found_on: frame, site }
+    @queue_page(id, site)
+  } else if @ledger.states[id].depends_on_family() {
+    _ = @ledger.queue_file(id, is_firm: true)
+  }
 }
 
 // Records a file, queues it unless it's refused, and returns its id. A page needs its files

@@ -31,6 +31,11 @@ pub fn State.depends_on_family(self) -> Bool {
     or self is :refused(:dull_files | :endless_files)
 }
 
+// Whether it was turned away for how it was embedded, which says nothing against a link to it.
+pub fn State.is_left_out_as_file(self) -> Bool {
+  self is :refused(:nested_too_deeply | :dull_files | :endless_files)
+}
+
 pub type Ledger {
   addresses: Set<Text> = Set(),
   pub readonly states: List<State> = [],
@@ -109,6 +114,13 @@ pub fn Ledger.add(edit self, address: Str, refusal: Refusal?) -> Id {
   @addresses.add(address)
   @states.push(if refusal is some(reason) { :refused(reason) } else { :waiting_page })
   @states.size - 1
+}
+
+// Makes a waiting page of an address that was left out as a file.
+pub fn Ledger.reopen(edit self, id: Id) {
+  require @states[id].is_left_out_as_file()
+
+  @states[id] = :waiting_page
 }
 
 // Puts an address ahead of all pages, whatever was decided about it as a link, or makes its place
