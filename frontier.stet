@@ -768,14 +768,10 @@ fn Crawl.follow_link(edit self, link: Link, found_on: Id, redirects: Size = 0) -
   :web(target) = link else return @discover(link, refusal_of(link), trail)
   site = @sites.position(target.site) else return @discover(link, :other_site, trail)
   id = @discover(link, none, Trail { ..trail, site })
-  @queue_page(id, site)
-  id
-}
-
-inline fn Crawl.queue_page(edit self, id: Id, site: SiteId) {
-  @sites.value_at(site).admit(id, address.request_of(@ledger.address(id)))
+  @sites.value_at(site).admit(id, address.request_of(target.text))
   @sites.value_at(site).queue(id)
   @site_turns.join(site)
+  id
 }
 
 // What a page links to isn't lost because a file happened to embed it first.
@@ -794,7 +790,9 @@ fn Crawl.rescue_page(edit self, id: Id, site: SiteId, frame: Id) {
   if @ledger.states[id].is_left_out_as_file() {
     @ledger.reopen(id)
     @trails[id] = Trail { found_on: frame, site }
-    @queue_page(id, site)
+    @sites.value_at(site).admit(id, address.request_of(@ledger.address(id)))
+    @sites.value_at(site).queue(id)
+    @site_turns.join(site)
   } else if @ledger.states[id].depends_on_family() {
     _ = @ledger.queue_file(id, is_firm: true)
   }
