@@ -108,6 +108,23 @@ test "a forum loses no topic because its server takes the session id off by a re
   expect topics_in(accepted) == 500 and crawl.summary().spent <= 1200
 }
 
+test "a forum loses no topic because five pinned ones redirect to a login page" {
+  var crawl = Crawl.new([front], Settings { allowance: 20_000 }), served = 0
+  accepted = run_answering(edit crawl, 1, :oldest, address => {
+    if address.ends_with("/login") { return :page(hollow("login")) }
+    n = value_of(address, "t") else 0
+    if n < 0 { return :moved("/login") }
+
+    // Every tenth topic lists the next ten.
+    served += 1
+    listed = List.filled_by(if n % 10 == 0 and n < 500 { 10 } else { 0 }, at => n + 1 + at)
+    linked = List.filled_by(5, at => -1 - at) + listed
+    :page(good("topic {n}", linked.map(t => "/topic?t={t}&sid={served}")))
+  })
+
+  expect topics_in(accepted) == 500 and crawl.summary().spent <= 700
+}
+
 // Where a link with a session id is sent. It may go to https first, or pass its id on to a program.
 type Route = same_path | own_path | by_https | by_program
 
