@@ -142,6 +142,8 @@ data Forum {
   has_post_links: Bool,
   // Whether the first link to every seventh topic is sent to a page that says to try later.
   is_busy: Bool,
+  // How many more are pinned, whose links always end at a login page.
+  private_topics: Int where 0 <= it <= 5,
 }
 
 const forum_size = 60
@@ -158,8 +160,9 @@ fn Forum.home_of(self, n: Int) -> Text {
 
 fn Forum.topic(self, n: Int, served: Int) -> Content {
   // Each topic is linked twice, since one of those may be turned away.
+  public = pinned_and_next(n, forum_size) + [min(n + 2, forum_size - 1)]
   var links = List<Text>()
-  for at, other in pinned_and_next(n, forum_size) + [min(n + 2, forum_size - 1)] {
+  for at, other in List.filled_by(@private_topics, step => -1 - step) + public {
     links.push(@link(other, 100 * served + if @has_id_for_each_link { at } else { 0 }))
   }
 
@@ -179,6 +182,7 @@ fn topic_of(path: Str) -> Int? {
 fn Forum.serve(self, address: Str, served: Int) -> Answer {
   path = path_of(address)
   if path.starts_with("/img/") { return :page(picture(path)) }
+  if path == "/login" { return :page(hollow(path)) }
   n = topic_of(path) else {
     direct = List.filled_by(if @has_direct_links { 10 } else { 0 }, at => @home_of(at))
     return :page(good(path, direct + [@link(0, 0)]))
@@ -190,7 +194,7 @@ fn Forum.serve(self, address: Str, served: Int) -> Answer {
     return :moved("/program?t={n}&sid={sid}")
   }
 
-  :moved(@home_of(n))
+  :moved(if n < 0 { "/login" } else { @home_of(n) })
 }
 
 test "no way of redirecting a session id costs a forum a topic" (
