@@ -445,6 +445,12 @@ fn Crawl.redirect_page(edit self, id: Id, target: Link) -> Id {
     and (@follow_sample(id, next, redirects) or @standing(next).0 is :pending)
 
   @end_fetch(id, if leads_on { :passed_on } else { :dull })
+  if not leads_on {
+    site = @site_of(id)
+    @sites.value_at(site).note_dead_end(id, next, @ledger)
+    @site_turns.join(site)
+  }
+
   next
 }
 

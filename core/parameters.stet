@@ -165,6 +165,23 @@ pub fn Parameters.observe_redirect(
   change
 }
 
+// Notes a redirect that led to nothing further. Returns whether it's one of the first `few` that
+// may be copies.
+pub fn Parameters.note_dead_end(
+  edit self,
+  scope: Str,
+  redirect: Id,
+  target: Id,
+  few: Size,
+  ledger: Ledger,
+) -> Bool {
+  request = address.request_of(ledger.address(redirect))
+  if request.parameters.is_empty() { return false }
+
+  edit known = @scopes.get_or_insert_by(scope, () => Scope.new(@min_agreements))
+  known.stamps.note_dead_end(redirect, request, target, few)
+}
+
 // Looks again at a page that has just led to new material.
 pub fn Parameters.reconsider(edit self, scope: Str, id: Id, evidence: Evidence) -> Change {
   edit known = @scopes.get(scope) else return :nothing

@@ -385,12 +385,24 @@ pub fn Site.observe_redirect(edit self, id: Id, target: Id, ledger: Ledger) {
   @apply(change, scope, ledger)
 }
 
+// Notes a redirect that led to nothing further, and was counted as dull. It takes some copies to
+// recognize a stamp, and those mustn't get their group set aside first.
+pub fn Site.note_dead_end(edit self, id: Id, target: Id, ledger: Ledger) {
+  scope = copy @scope_of(id)
+  if @parameters.note_dead_end(scope, id, target, @policy.min_sample, ledger) { @discount(id) }
+}
+
 // A copy that went out before its parameter was learned is no mark against its group. Many may be
 // under way by then, and they'd keep the group set aside.
 fn Site.excuse(edit self, id: Id, ledger: Ledger) {
   mark = mark_of(@resemblance(id, ledger)) else return
+  if not @shape_of(id).ends_with(mark) { @discount(id) }
+}
+
+// Takes one off the run of dull pages in a page's group.
+fn Site.discount(edit self, id: Id) {
   streak = @group_of(id).dull_streak
-  if streak == 0 or @shape_of(id).ends_with(mark) { return }
+  if streak == 0 { return }
 
   @groups.value_at(@members[id]).relieve(streak - 1)
   @turns.join(@members[id])

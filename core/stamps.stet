@@ -19,12 +19,16 @@ pub type Stamps {
   redirects: Map<List<Text>, Redirects> = Map(),
 }
 
-// Redirects of one kind, to pages that have yielded new material.
+// What's known of the redirects of one kind.
 data Redirects {
-  // By target.
+  // The first to each page that has yielded new material.
   first: Map<Id, Id> = Map(),
   // The targets of later ones, by the parameters in which those differed from the first.
   shared_targets: Map<List<Text>, Set<Id>> = Map(),
+  // The keys and targets of those that led to nothing further, and how many repeated a target.
+  dead_keys: Set<u64> = Set(),
+  dead_targets: Set<Id> = Set(),
+  repeats: Int = 0,
 }
 
 // Counts the pages that were asked for with a parameter, and have links with it.
@@ -86,8 +90,7 @@ pub fn Stamps.observe_redirect(
   elsewhere: Set<Text>,
   ledger: Ledger,
 ) -> Change {
-  kind = request.parameters.map(parameter => parameter.name)
-  edit redirects = @redirects.get_or_insert(kind, Redirects {})
+  edit redirects = @redirects.get_or_insert(kind_of(request), Redirects {})
   first = redirects.first.get_or_insert(target, redirect)
   if first == redirect { return @observe(redirect, request, [], elsewhere, ledger) }
 
@@ -108,6 +111,28 @@ pub fn Stamps.observe_redirect(
   @visited = keys_of(@pages, @names, ledger)
   :gains_stamp
 }
+
+// Notes a redirect that led to nothing further. Returns whether it's one of the first `few` of its
+// kind to have the target of an earlier one.
+pub fn Stamps.note_dead_end(
+  edit self,
+  redirect: Id,
+  request: Request,
+  target: Id,
+  few: Size,
+) -> Bool {
+  edit redirects = @redirects.get_or_insert(kind_of(request), Redirects {})
+
+  // One may be a passing error, so it takes two of them to make a visit.
+  key = request.unordered_key(@names)
+  if not redirects.dead_keys.add(key) and @visited.add(key) { @pages.push(redirect) }
+
+  if redirects.dead_targets.add(target) { return false }
+  redirects.repeats += 1
+  redirects.repeats <= few
+}
+
+fn kind_of(request: Request) -> List<Text> { request.parameters.map(parameter => parameter.name) }
 
 fn keys_of(pages: [Id], stamps: Set<Text>, ledger: Ledger) -> Set<u64> {
   Set.of(pages.map(id => address.request_of(ledger.address(id)).unordered_key(stamps)))

@@ -197,22 +197,41 @@ fn Forum.serve(self, address: Str, served: Int) -> Answer {
   :moved(if n < 0 { "/login" } else { @home_of(n) })
 }
 
+fn Forum.expect_every_topic(self, width: Width, order: Order) {
+  var crawl = Crawl.new([front], Settings { allowance: 5000 }), served = 0, refused = Set<Int>()
+  _ = run_answering(edit crawl, width, order, address => {
+    served += 1
+    if @is_busy and address.contains("sid=") and topic_of(path_of(address)) is some(n) {
+      if n % 7 == 6 and refused.add(n) { return :moved("/busy?return={n}") }
+    }
+
+    if address.contains("/busy") { :page(hollow("busy")) } else { @serve(address, served) }
+  })
+
+  wanted = List.filled_by(forum_size, n => @home_of(n))
+  expect wanted.filter(address => crawl.look_up(address)?.status != :fetched) == []
+}
+
 test "no way of redirecting a session id costs a forum a topic" (
   forum: Forum,
   width: Width,
   order: Order,
 ) {
   set_time_limit(120s)
-  var crawl = Crawl.new([front], Settings { allowance: 5000 }), served = 0, refused = Set<Int>()
-  _ = run_answering(edit crawl, width, order, address => {
-    served += 1
-    if forum.is_busy and address.contains("sid=") and topic_of(path_of(address)) is some(n) {
-      if n % 7 == 6 and refused.add(n) { return :moved("/busy?return={n}") }
-    }
+  forum.expect_every_topic(width, order)
+}
 
-    if address.contains("/busy") { :page(hollow("busy")) } else { forum.serve(address, served) }
-  })
+test "the redirects that a stamp is learned from don't get their group set aside first" {
+  forum = Forum {
+    route: each(:by_program, :by_https),
+    is_named_by_path: false,
+    has_id_for_each_link: false,
+    has_pictures: false,
+    has_direct_links: true,
+    has_post_links: each(false, true),
+    is_busy: false,
+    private_topics: 5,
+  }
 
-  wanted = List.filled_by(forum_size, n => forum.home_of(n))
-  expect wanted.filter(address => crawl.look_up(address)?.status != :fetched) == []
+  forum.expect_every_topic(1, :oldest)
 }
