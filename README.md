@@ -135,19 +135,19 @@ The numbers are those of the rules in NOTES.md. Each proof covers every call tha
 
 | Rule | Proved | Only tested |
 |-|-|-|
-| 1 | When a page is accepted, each web address that it embeds is put in line, unless it was already handed out, and is never withdrawn. So is the target if that file redirects afterward, within MaxNesting. No page is handed out while a file is in line. | That a file's target is put in line if it had redirected before the page embedded it. |
-| 2 | No page is reported as set aside, or as a repeat, until MinSample different pages of its own group have been fetched. A group's count is of exactly those pages, without failures. No file is left out as dull until its family's sample of different files has been fetched. | Which group or family an address belongs in, and that the run of fetches was really dull. |
-| 3 | Every link, embedded file and redirect that's reported gets a record, and no record is dropped. A record has a reason exactly when it's skipped, and that reason is true of it (see below). `GiveUp` records the crawler's words, and changes no other address's state. A report is refused exactly when its fetch isn't in flight, and then changes nothing. | That a link is resolved to the right address, or rightly read as malformed or not of the web. How many steps a file is from its page. |
+| 1 | When a page is accepted, each web address that it embeds is put in line, unless it was already handed out, and is never withdrawn. So is the target if that file redirects afterward, within MaxNesting. No page is handed out while a file is in line. | That a file's target is put in line if it had redirected before the page embedded it. The files of a page that went out as a file, such as a frame, which are judged as a family. |
+| 2 | No page is reported as set aside, or as a repeat, until MinSample different pages of its own group have been fetched. A group's count is of exactly those pages, without failures. No file is left out as dull until its family's sample of different files has been fetched. | Which group or family an address belongs in, that the run of fetches was really dull, and which pages are credited with new material. |
+| 3 | Every link, embedded file and redirect that's reported gets a record, and no record is dropped. A record has a reason exactly when it's skipped, and that reason is true of it (see below). `GiveUp` records the crawler's words, and changes no other address's state. A report is refused exactly when its fetch isn't in flight, and then changes nothing. | That a link is resolved to the right address, or rightly read as malformed or not of the web. How many steps a file is from its page. That a repeat really is one. `LookUp`, and the counts in `Summary` and `Explain`. |
 | 4 | No address is handed out twice, and no more are handed out than the allowance. | |
 | 5 | If `Next` returns nil with nothing in flight, no address is pending, whatever calls came before. | That an address only waits while a copy of it, or a file of that copy, is in flight. |
-| 6 | | All of it, apart from the limit under "Copies that are never the same", where it doesn't hold. |
-| 7 | A parameter only comes to be ignored when two pages that differ in it have the same words and files, and neither has a link known to have yielded new material that the other lacks. It also needs MinAgreements agreements. Even then it isn't ignored if a fetched page differs in its words, or in where it leads, from the one page that would stand for it. | That the right links are known to have yielded, and that a parameter counts again when a difference shows up later. The comparing of what files embed. |
+| 6 | A fetch costs a group that isn't set aside at most twice MinSample turns, however many have failed. | That turns are shared by that cost, and all the rest, apart from the limit under "Copies that are never the same", where it doesn't hold. |
+| 7 | A parameter only comes to be ignored when two pages that differ in it have the same words and files, and neither has a link known to have yielded new material that the other lacks. Its count of agreements has to have reached MinAgreements. Even then it isn't ignored if a fetched page differs in its words, or in where it leads, from the one page that would stand for it. | That the earlier agreements were such pairs too, that the right links are known to have yielded, and that a parameter counts again when a difference shows up later. The comparing of what files embed. Lookalikes and revisits, which move an address to another group without any parameter being ignored. |
 
 A reason is true in this sense:
 - `not_web`, `malformed` and `other_site`: the link was read that way when it was first found, or its site is no seed's.
 - `nested_too_deeply`: it was found more than MaxNesting steps beyond a page's own file.
 - `dull_files`: its family has had its sample. `endless_files`: its family was ended, and over 100 deep files of some site have led on. That one doesn't wait for a sample.
-- `set_aside`: it isn't a seed, and its group's run of dull pages is at least MinSample. `repeat`: that too, and the learned parameters make it a fetched page's twin.
+- `set_aside` and `repeat`: it isn't a seed, and its group's run of dull pages is at least MinSample.
 - `fetch_failed`: it was given up. `allowance_spent`: it's waiting, and the whole allowance is spent.
 
 ## How the rest is tested
