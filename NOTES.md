@@ -1,7 +1,9 @@
 # Notes
 
 ## Open questions
-- Rule 6 still fails for one kind of site: an id that isn't a stamp, on pages that look different on each visit (README.md has the limit). By addresses alone, such an id can't be told from a parameter that selects the page. Closing it would mean a group, and a sample, for each parameter of every filter trap. Is that worth the fetches? For now it's taken not to be.
+- Rule 6 still fails for an id that isn't a stamp, on pages that look different on each visit (README.md has the limit). With five banners in rotation, a forum keeps 10 of its 500 topics if each link has its own id, and 5 if it passes on 30 ids. The explanation only says that the group stopped yielding. By addresses alone, such an id can't be told from a parameter that selects the page. Closing it would mean a group, and a sample, for each parameter of every filter trap. Is that worth the fetches? For now it's taken not to be.
+- Rule 6 also fails for a session id in a folder's name, as in `/(S(x1))/topic.aspx`. If each page makes up a new one, a forum keeps 10 of its 500 topics. The spec only speaks of learning parameters. Should a folder be learned like one?
+- Browsers repair links such as `https:/a.png`, `https:a.png` and `///a.test/a.png`. Here they're skipped as malformed, even if they're a page's pictures. Should they be repaired too?
 
 ## Rules that must always hold
 1. An accepted page's own pictures and styles are handed out ahead of further pages from that site.
@@ -49,6 +51,7 @@
 - Two dull redirects that differ only in stamps count as a visit too, so further copies of them are revisits. Among a shape's redirects that have parameters, the first MinSample that repeat an earlier one's target aren't dull, since a stamp is learned from them.
 - When a parameter becomes a stamp, the groups of its path's shape get a fresh sample, apart from the repeats.
 - An address is a repeat if it can be, or else a revisit, or else a lookalike.
+- A page whose address is a fetched one's but for its spelling is a revisit, unless it's a repeat. It isn't held while the other is in flight, unless some parameter of its path's shape has been learned.
 - When a parameter counts again, or starts or stops being a stamp, waiting repeats, revisits and lookalikes move to the groups that they now belong in. Such a group's run of dull pages is cut to that of the group that they left, and the revisits get a fresh sample.
 - An address that differs only in ignored parameters and stamps from one that's in flight is held, and stays pending. If that fetch brings no page, the copy that has been held longest goes next, unless its group is set aside. An address with no parameters is never held. While none of a scope's parameters is ignored or a stamp, the first fetch of a page holds its lookalikes instead.
 - Skipped isn't always final: a set-aside address may yet be sampled, or be pending again.

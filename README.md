@@ -87,7 +87,9 @@ func check(err error) {
 | MaxShapes | 256 | How many shapes a site has room for, before further ones share catch-alls such as `/shop?*` (see below) |
 | MaxNesting | 8 | How long a chain of embedded files or redirects may be |
 
-A crawl is kept in memory, and isn't saved. One of 500 made-up sites, with 1.2 million fetches and 10 million addresses, took a minute and 3.5 GB (`go test -run LargeCrawl -sites 500`). Each fetched page also keeps 16 bytes for each of its files and each of its blocks that's smaller than MinNewBytes, and 8 for each link to the crawl's sites.
+No setting may be negative or over 2^56, and MinSample, MinAgreements, SampleEvery and MaxShapes can't be 0. Otherwise `New` returns `ErrStopped`.
+
+A crawl is kept in memory, and isn't saved. One of 500 made-up sites, with 1.2 million fetches and 10 million addresses, took up to two minutes and 3.6 GB (`go test -run LargeCrawl -sites 500`). Each fetched page also keeps 16 bytes for each of its files and each of its blocks that's smaller than MinNewBytes, and 8 for each link to the crawl's sites.
 
 A trap that makes up new text for every page looks like new material. It's never set aside, though its groups only get their share of the fetches.
 
@@ -122,7 +124,10 @@ A page may show another banner or quotation on each visit, so a session id is al
 
 An address is also a revisit if it only spells a fetched one another way: with the other scheme, with or without `www.` or a user, or with its parameters in another order.
 
-**The limit** is an id that isn't a stamp, because each link has its own value, or because pages pass on the one that they were asked for with. If its pages also look different on each visit, or are those of a list that all look alike and can't be settled, copies share a group with the other pages. MinSample of them in a row then get it set aside.
+**The limit** is that some copies still share a group with the other pages. MinSample of them in a row then get it set aside, and most of such a site may be lost. That happens with:
+
+- An id that isn't a stamp, because each link has its own value, or because pages pass on the one that they were asked for with. It's only a problem if the pages also look different on each visit, have no fingerprint, or are those of a list that all look alike and can't be settled.
+- An id in a folder's name, as in `/(S(x1))/topic.aspx`, since that isn't a parameter.
 
 ## Files that embed files
 A page's own files always go first. Those that only other files embed, such as a style's fonts, go ahead of pages too, but they're judged in families. A family is what one list of embedded addresses leads to, so all the copies of a "not found" page share one.
@@ -152,7 +157,8 @@ A reason is true in this sense:
 
 ## How the rest is tested
 - tests/rules.tests audits rules 1 to 6, and each reason, on crawls of a web that answers at random, with fetches that overlap and fail. For rule 6, a run of good pages has to get through an endless web.
-- tests/crowding.tests draws sites with session ids whose pages change on each visit, and expects every page.
+- tests/crowding.tests draws sites with session ids whose pages change on each visit, and expects every page. tests/revisits.tests does the same for ids that redirect, and for other spellings of an address.
+- tests/credit.tests draws trees of pages, and expects just those on the way to new material to have yielded.
 - Other tests cover shapes, families of files, the measuring of new material, each group's share of the fetches, sampling, stamps, lookalikes, the holding of copies and the explanation. All of the sites are made up.
 - The Go package and the crawler have their own tests, and no proofs.
 
