@@ -37,6 +37,8 @@ type Handling = serves_copy | redirects | serves_another_story
 // all the stories up to there in each of the `spellings`.
 data Archive {
   has_parameters: Bool,
+  // Whether each story's usual address redirects to where it's kept now.
+  has_moved: Bool,
   spellings: List<Spelling> where it.size <= 3,
   linking_story: Int where 0 <= it <= 40,
   ahead: Int where 0 <= it <= 30,
@@ -60,6 +62,8 @@ fn Archive.old_links(self) -> List<Text> {
 
 fn Archive.serve(self, address: Str) -> Answer {
   path = path_of(address)
+  if number_after(path, "/kept/") is some(n) { return :page(@story(n)) }
+
   n = value_of(path, "n")
     else number_after(path, "/story/")
     else return :page(good(path, [@address(0)]))
@@ -69,8 +73,12 @@ fn Archive.serve(self, address: Str) -> Answer {
     if @handling == :serves_another_story { return :page(good(address)) }
   }
 
+  if @has_moved { :moved("{front}kept/{n}") } else { :page(@story(n)) }
+}
+
+fn Archive.story(self, n: Int) -> Content {
   links = if n == @linking_story { @old_links() } else { [] }
-  :page(good("story {n}", links + [@address(min(n + 1, archive_size - 1))]))
+  good("story {n}", links + [@address(min(n + 1, archive_size - 1))])
 }
 
 fn Archive.expect_every_story(self, width: Width, order: Order) {
@@ -88,6 +96,19 @@ test "no way of spelling a site's addresses costs it a story" (
   order: Order,
 ) {
   archive.expect_every_story(width, order)
+}
+
+test "another spelling of an address that redirects is a revisit too" {
+  archive = Archive {
+    has_parameters: each(false, true),
+    has_moved: true,
+    spellings: [Spelling { ..usual, has_www: true }],
+    linking_story: 40,
+    ahead: 0,
+    handling: :redirects,
+  }
+
+  archive.expect_every_story(1, :oldest)
 }
 
 // Topic `n` links the ten that are pinned, and the next.
