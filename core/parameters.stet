@@ -17,7 +17,8 @@ pub type Parameters {
   scopes: Map<Text, Scope> = Map(),
   // The parameters that have been stamps in any scope.
   stamps: Set<Text> = Set(),
-  // The unordered key of each page that was fetched. A request has no scheme or host.
+  // The unordered key of each page that was fetched, and of each redirect to one that has yielded.
+  // A request has no scheme or host.
   visited: Set<u64> = Set(),
 }
 
@@ -157,6 +158,7 @@ pub fn Parameters.observe_redirect(
   ledger: Ledger,
 ) -> Change {
   request = address.request_of(ledger.address(redirect))
+  @visited.add(request.unordered_key(Set()))
   if request.parameters.is_empty() { return :nothing }
 
   edit known = @scopes.get_or_insert_by(scope, () => Scope.new(@min_agreements))
