@@ -127,15 +127,16 @@ pub fn value_of(address: Str, name: Str) -> Int? {
   (try address.cut('?').1).split('&').filter_map(pair => number_after(pair, "{name}=")).first()
 }
 
+// Returns the topics that one of a forum's topics links, or else its front page.
+pub fn forum_links(topic: Int?, size: Int) -> List<Int> {
+  n = topic else return List.filled_by(10, at => at + 1)
+  [1, 2, 3] + List.filled_by(7, step => n - 3 + step).filter(t => 1 <= t <= size)
+}
+
 // Serves the front page or a topic of a forum, whose links have `served` for their session id.
 pub fn forum_page(path: Str, served: Int, size: Int = 500) -> Content {
   topic = value_of(path, "t")
-  linked = if topic is some(n) {
-    [1, 2, 3] + List.filled_by(7, step => n - 3 + step).filter(t => 1 <= t <= size)
-  } else {
-    List.filled_by(10, n => n + 1)
-  }
-
+  linked = forum_links(topic, size)
   var page = good("topic {topic else 0}", linked.map(t => "/topic.php?t={t}&sid={served}"))
   page.fingerprint.push(block("time {served}", 40))
   page
