@@ -47,7 +47,7 @@ type Layout = neighbors | tree | by_index | leaves
 type Naming = by_parameter | by_two_parameters | by_path
 
 // An id that comes from a clock is given out by several pages in a row.
-type Session = in_query | after_semicolon | two_ids | from_clock
+type Session = in_query | after_semicolon | in_folder | two_ids | from_clock
 
 // Something that's different from one visit to the next.
 type Change = banner | quotation | occasional_file | file_order | failing_file | story | random_page
@@ -82,6 +82,7 @@ fn Place.with_session(self, path: Str, query: Str, served: Int) -> Text {
   match @session {
     :in_query => "{path}?{query}sid={served}"
     :after_semicolon => "{path};sid={served}?{query}"
+    :in_folder => "{path}/(S({served}))/?{query}"
     :two_ids => "{path}?{query}sid={served}&at={served}"
     :from_clock => "{path}?{query}sid={served / 3}"
   }
@@ -90,7 +91,7 @@ fn Place.with_session(self, path: Str, query: Str, served: Int) -> Text {
 // Returns which of the place's pages a path is of, if any.
 fn number_of(path: Str) -> Int? {
   rest = try path.strip_prefix("/view")
-  if rest.starts_with("/") { return rest[1..].cut('?').0.cut(';').0.to_int() }
+  if rest.cut('?').0.cut(';').0.split('/').get(1)?.to_int() is some(n) { return n }
   8 * (value_of(path, "part") else 0) + try value_of(path, "n")
 }
 
@@ -152,7 +153,7 @@ fn Place.expect_every_page(self, width: Width, order: Order) {
   var crawl = Crawl.new([front], Settings { allowance }), served = 0, pages = Set<Int>()
   _ = run_overlapping(edit crawl, width, order, path => {
     if is_endless and pages.size == place_size { return none }
-    if path.contains("sid=") { served += 1 }
+    if path.contains("sid=") or path.contains("(S(") { served += 1 }
     if number_of(path) is some(n) { pages.add(n) }
     @serve(path, served)
   })

@@ -1,7 +1,9 @@
 // Crawls sites that write parameters as a folder, as in "/(S(x1))/topic.aspx".
 
-import frontier { Content, Crawl, Settings }
+import frontier { Content, Crawl, Fetch, Settings, Summary }
+import random
 import xxh
+import ./random_web { Web }
 import ./web {
   block, count_of, forum_links, front, good, ignored_names, path_of, run, run_overlapping,
   topics_in, value_of,
@@ -56,4 +58,66 @@ test "a parameter in a folder counts if it selects the page" {
 
   expect count_of(fetches, "/report.aspx") == 300 and fetches.size == 301
   expect ignored_names(crawl) == []
+}
+
+// Where the random web's two parameters are written. Those in folders go before the page's name, or
+// before all of its path.
+type Writing = in_query | first_in_folder | in_one_folder | in_two_folders
+
+fn Writing.rewrite(self, address: Str) -> Text {
+  (start, some(original)) = address.cut('?') else return address
+  (folder, some(name)) = start.cut_last('/') else panic("it has a path")
+  path = path_of(start)
+  origin = start.trim_suffix(path)
+  pairs = original.split('&').map(pair => {
+    (if pair.starts_with("id=") { "N" } else { "S" }, pair.cut('=').1 else panic("it has a value"))
+  })
+
+  query = pairs.map(((letter, value)) => "{letter}={value}")
+  parts = pairs.map(((letter, value)) => "{letter}({value})")
+  match self {
+    :in_query => "{start}?{query.join("&")}"
+    :first_in_folder => "{folder}/({parts[0]})/{name}{query[1..].map(pair => "?{pair}").join("")}"
+    :in_one_folder => "{folder}/({parts.join("")})/{name}"
+    :in_two_folders => "{origin}{parts.map(one => "/({one})").join("")}{path}"
+  }
+}
+
+// Crawls a web that answers at random, and returns what was fetched, as that web spells it.
+fn crawl_written(writing: Writing, seed: u32) -> (List<Text>, Summary) {
+  var rng = random.new(seed), originals = Map<Text, Text>()
+  web = Web.drawn(edit rng)
+  settings = Settings { allowance: 150, min_sample: 4, min_agreements: 1 + rng.below(2) }
+  var crawl = Crawl.new(["http://a.test/topic/0", "http://b.test/"], settings)
+  var in_flight = List<Fetch>(), fetched = List<Text>()
+  width = 1 + rng.below(4)
+  loop {
+    while in_flight.size < width and crawl.next() is some(fetch) { in_flight.push(fetch) }
+    if in_flight.is_empty() { break }
+
+    fetch = in_flight.swap_remove(rng.below(in_flight.size))
+    address = copy (originals.get(fetch.address) else fetch.address)
+    content = web.content(address, fetch.purpose == :file, edit rng)
+    for link in content.links + content.embedded { originals[writing.rewrite(link)] = link }
+    crawl.accept(fetch.id, Content {
+      ..content,
+      links: content.links.map(link => writing.rewrite(link)),
+      embedded: content.embedded.map(link => writing.rewrite(link)),
+    })
+
+    fetched.push(address)
+  }
+
+  (fetched, crawl.summary())
+}
+
+test "a crawl is the same whether its parameters are written in folders or in the query" (
+  writing: Writing,
+  seed: u32,
+) {
+  set_time_limit(120s)
+  (fetched, summary) = crawl_written(writing, seed)
+  (usual_fetched, usual) = crawl_written(:in_query, seed)
+  expect fetched == usual_fetched
+  expect summary.groups == usual.groups and summary.ignored == usual.ignored
 }
