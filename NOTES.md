@@ -2,7 +2,6 @@
 
 ## Open questions
 - Rule 6 still fails for an id that isn't a stamp, on pages that look different on each visit (README.md has the limit). With five banners in rotation, a forum keeps 10 of its 500 topics if each link has its own id, and 5 if it passes on 30 ids. The explanation only says that the group stopped yielding. By addresses alone, such an id can't be told from a parameter that selects the page. Closing it would mean a group, and a sample, for each parameter of every filter trap. Is that worth the fetches? For now it's taken not to be.
-- Rule 6 also fails for a session id in a folder's name, as in `/(S(x1))/topic.aspx`. If each page makes up a new one, a forum keeps 10 of its 500 topics. The spec only speaks of learning parameters. Should a folder be learned like one?
 - Browsers repair links such as `https:/a.png`, `https:a.png` and `///a.test/a.png`. Here they're skipped as malformed, even if they're a page's pictures. Should they be repaired too?
 
 ## Rules that must always hold
@@ -12,7 +11,7 @@
 4. The crawl never goes over its allowance, and no address is handed out twice.
 5. The crawl doesn't end while an address is pending, however many fetches were in flight and however they ended.
 6. An endless part of a site, whether pages or files, can't keep the rest of the crawl from being fetched.
-7. A parameter that has been seen to select new material, or to lead to it, isn't ignored for the sake of words that its pages share.
+7. A parameter that has been seen to select new material, or to lead to it, isn't ignored for the sake of words that its pages share, wherever in the address it's written.
 
 ## Other rules
 - A fingerprint is a list of blocks, each with a hash and a size. A crawler that only has one digest sends one block, and then only exact copies count as old.
@@ -29,6 +28,7 @@
 - A family that's set aside isn't sampled. It comes back if one of its files that was in flight has new material, and a file that's left out is fetched if a family that's still going embeds it.
 - A file's redirect is dull unless its target is pending. A file that fails is no part of its family's sample.
 - Addresses that differ only in a fragment, the case of the scheme or host, a usual port, dot segments or needless escapes in the path are the same. A query is kept in the order that it was written.
+- A value in a folder of parameters may be empty, and has no brackets of its own. Escaped brackets don't count, and nor does a page's own name, which has no slash after it. A group is named for such parameters as for any others, as in `/topic.aspx?S&t`.
 - A host that isn't ASCII is malformed, so the crawler has to convert it. Bytes in a link that aren't UTF-8 are percent-encoded.
 - A shape keeps the words of its folders and the names of its parameters. A number or a date is `{n}`, and an id or a page's own name is `*`. A top folder has room for a quarter of MaxShapes, and a folder inside that, or one page's parameters, for a sixteenth. Further addresses share the catch-alls of the narrowest of those that's full, and a page has just one.
 - A page yields new material if it has enough itself, if one of its files does, or if a page that was first found on it yields, directly or through any number of redirects. So every page on the way to new material has yielded, however far back. It's still first if another page finds the target while those are being followed. Each redirect on the way has yielded too. A page counts once, and brings its group back if that was set aside.

@@ -103,6 +103,9 @@ Once a site or one of its folders has no room for more shapes, addresses of furt
 
 So `/reports/7.html` is never judged by `/jobs/about/help/`, nor a PDF by a feed. On a full site, the first 16 sections that would share a catch-all (a sixteenth of MaxShapes) also get a group each, such as `/reports/{n}.html`. After those, the top folder is written `{any}`, and `/reports/annual/` can't be told from `/some-post/feed/`. There are only so many catch-alls, so a trap can't earn endless samples.
 
+## What counts as a parameter
+Parameters are in the query, or after a `;` in a page's name, or in one kind of folder. That's a folder at any depth whose whole name is one or more parts in brackets, each a capital letter and a value in brackets. So `/forum/(X(1)S(x1))/topic.aspx` has the parameters `X` and `S`, and its folder of them is no part of its shape. They're learned like any others, and the address is handed out and recorded as it was written.
+
 ## When two pages are the same
 A parameter is only ignored if the pages that differ in it are the same, in all of these ways:
 
@@ -127,7 +130,7 @@ An address is also a revisit if it only spells a fetched one another way: with t
 **The limit** is that some copies still share a group with the other pages. MinSample of them in a row then get it set aside, and most of such a site may be lost. That happens with:
 
 - An id that isn't a stamp, because each link has its own value, or because pages pass on the one that they were asked for with. It's only a problem if the pages also look different on each visit, have no fingerprint, or are those of a list that all look alike and can't be settled.
-- An id in a folder's name, as in `/(S(x1))/topic.aspx`, since that isn't a parameter.
+- An id in any other kind of folder than `/(S(x1))/`, as in `/session-x1/topic`, since that isn't a parameter.
 
 ## Files that embed files
 A page's own files always go first. Those that only other files embed, such as a style's fonts, go ahead of pages too, but they're judged in families. A family is what one list of embedded addresses leads to, so all the copies of a "not found" page share one.
@@ -158,6 +161,7 @@ A reason is true in this sense:
 ## How the rest is tested
 - tests/rules.tests audits rules 1 to 6, and each reason, on crawls of a web that answers at random, with fetches that overlap and fail. For rule 6, a run of good pages has to get through an endless web.
 - tests/crowding.tests draws sites with session ids whose pages change on each visit, and expects every page. tests/revisits.tests does the same for ids that redirect, and for other spellings of an address.
+- tests/folders.tests expects the same crawl of a random web whether its parameters are in folders or in the query.
 - tests/credit.tests draws trees of pages, and expects just those on the way to new material to have yielded.
 - Other tests cover shapes, families of files, the measuring of new material, each group's share of the fetches, sampling, stamps, lookalikes, the holding of copies and the explanation. All of the sites are made up.
 - The Go package and the crawler have their own tests, and no proofs.

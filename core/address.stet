@@ -12,9 +12,10 @@ pub type Address {
 
 // What an address asks its site for.
 pub data Request {
-  // The path, without any parameters at its end.
+  // The path, without the parameters that are written in it.
   path: Text,
-  // Those of the path, as in "/shop;jsessionid=1F", and then those of the query.
+  // Those of its folders, as in "/(S(1F))/shop", then those at its end, as in
+  // "/shop;jsessionid=1F", and then those of the query.
   parameters: List<Parameter> = [],
 }
 
@@ -127,7 +128,11 @@ pub fn request_of(text: Str) -> Request {
   require is_whole(text)
 
   (path, in_path, query) = parts_of(text)
-  Request { path, parameters: parameters_in(in_path) + parameters_in(query) }
+  (plain_path, in_folders) = lift_folders(path)
+  Request {
+    path: plain_path,
+    parameters: in_folders + parameters_in(in_path) + parameters_in(query),
+  }
 }
 
 // Returns the first value that a parameter has in the text of an Address. It copies nothing.
@@ -136,7 +141,15 @@ pub fn value_in(text: Str, name: Str) -> Str? {
 
   if not text.contains(name) { return none }
 
-  (_, in_path, query) = parts_of(text)
+  (path, in_path, query) = parts_of(text)
+  if path.has('(') {
+    for folder in path.cut_last('/').0.split('/') {
+      for (own, value) in pairs_in_folder(folder) else [] {
+        if own == name { return value }
+      }
+    }
+  }
+
   for part in [in_path, query] {
     for pair in part.split_in(separators) {
       (own, value) = pair.cut('=')
@@ -165,6 +178,37 @@ fn parameters_in(text: Str) -> List<Parameter> {
     (name, value) = pair.cut('=')
     Parameter { name, value: value else "" }
   })
+}
+
+// Takes the folders that stand for parameters out of a path or a whole address, and returns what's
+// left and those parameters.
+pub fn lift_folders(text: Str) -> (Text, List<Parameter>) {
+  if not text.has('(') { return (text, []) }
+
+  folders = text.cut('?').0.cut_last('/').0
+  var kept = List<Str>(), parameters = List<Parameter>()
+  for folder in folders.split('/') {
+    if pairs_in_folder(folder) is some(pairs) {
+      parameters.append(pairs.map(((name, value)) => Parameter { name, value }))
+    } else {
+      kept.push(folder)
+    }
+  }
+
+  ("{kept.join("/")}{text[folders.size..]}", parameters)
+}
+
+// Returns the names and values in a folder such as "(X(1)S(x1))", or none if it's any other kind.
+fn pairs_in_folder(folder: Str) -> List<(Str, Str)>? {
+  inner = try (try folder.strip_prefix("(")).strip_suffix("))")
+  var pairs = List<(Str, Str)>()
+  for part in inner.split(')') {
+    (name, some(value)) = part.cut('(') else return none
+    if name.size != 1 or name[0] is not 'A'..='Z' or value.has('(') { return none }
+    pairs.push((name, value))
+  }
+
+  pairs
 }
 
 // Decodes the escapes that RFC 3986 calls needless, and puts the rest in upper case.

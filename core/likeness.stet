@@ -78,8 +78,13 @@ pub fn links_digest(links: [Str], request: Request) -> u64 {
   own = Set.of(request.parameters.map(parameter => parameter.name))
   var hash = xxh.Xxh64.new()
   for link in links {
-    for piece in link.split_in(separators) {
+    (rest, in_folders) = address.lift_folders(link)
+    for piece in rest.split_in(separators) {
       if not own.has(piece.cut('=').0) { hash.add(piece) }
+    }
+
+    for parameter in in_folders {
+      if not own.has(parameter.name) { hash.add("{parameter.name}={parameter.value}") }
     }
 
     hash.add("\n")

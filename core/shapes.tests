@@ -11,23 +11,24 @@ fn shape(path: Str) -> Text {
 }
 
 test shape {
-  "/"                        => "/"
-  "//"                       => "/*/"
-  "/?p=7"                    => "/?p"
-  "/about"                   => "/*"
-  "/news/flood-warning/"     => "/news/*/"
-  "/news/flood-2.html"       => "/news/*.html"
-  "/calendar/2027/01"        => `/calendar/{n}/{n}`
-  "/day/2027-01-09.htm"      => `/day/{n}.htm`
-  "/day/9.1.2027"            => `/day/{n}`
-  "/s/a81f0c/cart"           => "/s/*/*"
-  "/новости/12"              => `/%D0%BD%D0%BE%D0%B2%D0%BE%D1%81%D1%82%D0%B8/{n}`
-  "/shop?size=m&color=red"   => "/shop?color&size"
-  "/shop?color=a&color=b"    => "/shop?color"
-  "/search.php?q=100%"       => "/search.php?q"
-  "/news/flood-warning?s=1"  => "/news/*?s"
-  "/cart.jsp;jsessionid=1F0" => "/cart.jsp?jsessionid"
-  "/poll?1799480000"         => `/poll?{n}`
+  "/"                         => "/"
+  "//"                        => "/*/"
+  "/?p=7"                     => "/?p"
+  "/about"                    => "/*"
+  "/news/flood-warning/"      => "/news/*/"
+  "/news/flood-2.html"        => "/news/*.html"
+  "/calendar/2027/01"         => `/calendar/{n}/{n}`
+  "/day/2027-01-09.htm"       => `/day/{n}.htm`
+  "/day/9.1.2027"             => `/day/{n}`
+  "/s/a81f0c/cart"            => "/s/*/*"
+  "/новости/12"               => `/%D0%BD%D0%BE%D0%B2%D0%BE%D1%81%D1%82%D0%B8/{n}`
+  "/shop?size=m&color=red"    => "/shop?color&size"
+  "/shop?color=a&color=b"     => "/shop?color"
+  "/search.php?q=100%"        => "/search.php?q"
+  "/news/flood-warning?s=1"   => "/news/*?s"
+  "/cart.jsp;jsessionid=1F0"  => "/cart.jsp?jsessionid"
+  "/f/(X(1)S(a1))/t.aspx?t=6" => "/f/t.aspx?S&X&t"
+  "/poll?1799480000"          => `/poll?{n}`
 }
 
 test "filter combinations overflow into one shape, and the earlier ones keep theirs" {
