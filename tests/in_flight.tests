@@ -117,3 +117,30 @@ test "a topic isn't fetched over and over because its session id can't be settle
 
   expect topics_in(accepted) == 200 and accepted.size <= 700 and ignored_names(crawl) == []
 }
+
+// Each of 500 chapters links the next, and that one's printable copy.
+fn chapter_page(path: Str) -> Content {
+  n = value_of(path, "ch") else return good(path, ["/read?ch=1"])
+  good("chapter {n}", if n < 500 { ["/read?ch={n + 1}", "/read?ch={n + 1}&print=1"] } else { [] })
+}
+
+fn chapters_in(fetches: [Fetch]) -> Int {
+  Set.of(fetches.filter_map(fetch => value_of(fetch.address, "ch"))).size
+}
+
+test "a chapter's printable copy isn't fetched because the chapter is still in flight" {
+  var crawl = Crawl.new([front], Settings { allowance: 600 })
+  accepted = run_overlapping(edit crawl, each(1, 2, 8), :oldest, path => chapter_page(path))
+  expect chapters_in(accepted) == 500 and crawl.summary().spent <= 540
+  expect ignored_names(crawl) == ["print"]
+}
+
+test "a chapter whose first fetch fails is fetched as its printable copy" {
+  var crawl = Crawl.new([front], Settings { allowance: 20_000 }), failed = Set<Int>()
+  accepted = run_overlapping(edit crawl, each(1, 2, 8), :oldest, path => {
+    if value_of(path, "ch") is some(n) and n % 50 == 0 and failed.add(n) { return none }
+    chapter_page(path)
+  })
+
+  expect failed.size == 10 and chapters_in(accepted) == 500 and crawl.summary().pending == 0
+}
