@@ -3,8 +3,8 @@
 import frontier { Content, Crawl, Fetch, Settings }
 import random
 import ./web {
-  forum_page, front, good, ignored_names, number_after, numbered, path_of, run, run_overlapping,
-  topics_in, value_of,
+  Width, forum_page, front, good, ignored_names, number_after, numbered, path_of, picture, run,
+  run_overlapping, topics_in, value_of,
 }
 
 test "a forum's topics aren't fetched over and over while they're in flight" {
@@ -143,4 +143,109 @@ test "a chapter whose first fetch fails is fetched as its printable copy" {
   })
 
   expect failed.size == 10 and chapters_in(accepted) == 500 and crawl.summary().pending == 0
+}
+
+// What says which chapter an address is of.
+type Naming = by_query | by_folder | by_path
+
+// How a link to a copy differs: by a fixed value, or by the chapter that it's on.
+type Tag = print | from
+
+data Book {
+  naming: Naming,
+  tags: List<Tag> where 1 <= it.size <= 2,
+  is_copy_first: Bool,
+  // How many later chapters each one links, and whether it links the one before.
+  ahead: Int where 1 <= it <= 4,
+  links_back: Bool,
+  has_pictures: Bool,
+  has_failures: Bool,
+}
+
+const book_size = 60
+
+fn Book.address(self, n: Int) -> Text {
+  match @naming {
+    :by_query => "/read?ch={n}"
+    :by_folder => "/(C({n}))/read"
+    :by_path => "/read/{n}"
+  }
+}
+
+fn Book.chapter(self, n: Int) -> Content {
+  var links = List<Text>()
+  for other in max(0, n - if @links_back { 1 } else { -1 })..min(n + 1 + @ahead, book_size) {
+    own = @address(other)
+    mark = if own.has('?') { "&" } else { "?" }
+    copies = @tags.map(tag => "{own}{mark}{tag.name}={if tag == :print { 1 } else { n }}")
+    links.append(if @is_copy_first { copies + [own] } else { [own] + copies })
+  }
+
+  Content { ..good("chapter {n}", links), embedded: if @has_pictures { ["/{n}.png"] } else { [] } }
+}
+
+const digits = ascii_set("0123456789")
+
+// Returns the first number in an address.
+fn chapter_of(address: Str) -> Int? {
+  start = try address.find_in(digits)
+  address[start..address.skip(start, digits)].to_int()
+}
+
+fn without(address: Str, names: [Text]) -> Text {
+  (path, query) = address.cut('?')
+  kept = (query else "").split('&').filter(pair => pair != "" and not names.has(pair.cut('=').0))
+  if kept.is_empty() { path } else { "{path}?{kept.join("&")}" }
+}
+
+test "no copy goes out beside its page, once they're known to differ in nothing that matters" (
+  book: Book,
+  width: Width,
+  seed: u32,
+) {
+  set_time_limit(120s)
+  var crawl = Crawl.new([front], Settings { allowance: 5000 }), rng = random.new(seed)
+  var in_flight = List<Fetch>(), accepted = List<Fetch>(), failed = Set<Int>()
+  loop {
+    while in_flight.size < width and crawl.next() is some(fetch) {
+      ignored = ignored_names(crawl)
+      own = without(fetch.address, ignored)
+      is_plain = not (fetch.address.has('?') or fetch.address.has('('))
+
+      // Once a page is accepted, its copies are fetched for their group's sample.
+      expect is_plain
+        or accepted.any(other => without(other.address, ignored) == own)
+        or not in_flight.any(other => without(other.address, ignored) == own)
+
+      in_flight.push(fetch)
+    }
+
+    if in_flight.is_empty() { break }
+
+    fetch = in_flight.remove(rng.below(in_flight.size))
+    n = chapter_of(fetch.address) else -1
+    if fetch.purpose == :file {
+      crawl.accept(fetch.id, picture(fetch.address))
+    } else if book.has_failures and n % 7 == 6 and failed.add(n) {
+      crawl.give_up(fetch.id, "503")
+    } else {
+      crawl.accept(fetch.id, book.chapter(n))
+      accepted.push(fetch)
+    }
+  }
+
+  expect Set.of(accepted.filter_map(fetch => chapter_of(fetch.address))).size == book_size
+  expect crawl.summary().pending == 0
+}
+
+test "chapters don't wait for each other, though their number is taken for a stamp" {
+  var crawl = Crawl.new(["{front}contents", front], Settings { allowance: 20_000 })
+  contents = crawl.next() else panic("it's a seed")
+  _ = run(edit crawl, path => chapter_page(path))
+  links = List.filled_by(8, at => "/read?ch={501 + at}")
+  crawl.accept(contents.id, good("contents", links + links.map(link => "{link}&print=1")))
+
+  var in_flight = List<Fetch>()
+  while crawl.next() is some(fetch) { in_flight.push(fetch) }
+  expect in_flight.size == 8 and chapters_in(in_flight) == 8
 }
