@@ -53,6 +53,6 @@
 - An address is a repeat if it can be, or else a revisit, or else a lookalike.
 - A page whose address is a fetched one's but for its spelling is a revisit, unless it's a repeat. It isn't held while the other is in flight, unless some parameter of its path's shape has been learned.
 - When a parameter counts again, or starts or stops being a stamp, waiting repeats, revisits and lookalikes move to the groups that they now belong in. Such a group's run of dull pages is cut to that of the group that they left, and the revisits get a fresh sample.
-- An address that differs only in ignored parameters and stamps from one that's in flight is held, and stays pending. If that fetch brings no page, the copy that has been held longest goes next, unless its group is set aside. An address with no parameters is never held. While none of a scope's parameters is ignored or a stamp, the first fetch of a page holds its lookalikes instead.
+- An address that differs only in ignored parameters and stamps from one that's in flight is held, and stays pending. A revisit is only held if it differs in ignored parameters alone, since a stamp may be what selects the page, and a repeat isn't held. If that fetch brings no page, the copy that has been held longest goes next, unless its group is set aside. An address with no parameters is never held. While none of a scope's parameters is ignored or a stamp, the first fetch of a page holds its lookalikes instead.
 - Skipped isn't always final: a set-aside address may yet be sampled, or be pending again.
 - The same calls in the same order give the same crawl.

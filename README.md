@@ -162,6 +162,7 @@ A reason is true in this sense:
 - tests/rules.tests audits rules 1 to 6, and each reason, on crawls of a web that answers at random, with fetches that overlap and fail. For rule 6, a run of good pages has to get through an endless web.
 - tests/crowding.tests draws sites with session ids whose pages change on each visit, and expects every page. tests/revisits.tests does the same for ids that redirect, and for other spellings of an address.
 - tests/folders.tests expects the same crawl of a random web whether its parameters are in folders or in the query.
+- tests/in_flight.tests draws books with copies of each chapter, and expects no known copy to go out while its page is in flight.
 - tests/credit.tests draws trees of pages, and expects just those on the way to new material to have yielded.
 - Other tests cover shapes, families of files, the measuring of new material, each group's share of the fetches, sampling, stamps, lookalikes, the holding of copies and the explanation. All of the sites are made up.
 - The Go package and the crawler have their own tests, and no proofs.

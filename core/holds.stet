@@ -1,11 +1,15 @@
 // Holds back the copies of a page while one of them is under way, so that the others are there to
-// be fetched if it fails. Copies are addresses with the same key.
+// be fetched if it fails. A copy waits for one of the two keys that each page has.
 
 import ./ledger { Id }
 
+// The addresses with a page's `wide` key may be copies of it, and those with its `narrow` key are
+// known to be. The two may be the same.
+pub data Keys { wide: u64, narrow: u64 }
+
 pub type Holds {
   // The pages that are under way, and how many of them have each key.
-  keys: Map<Id, u64> = Map(),
+  keys: Map<Id, Keys> = Map(),
   counts: Map<u64, Int> = Map(),
   held: Map<u64, Deque<Id>> = Map(),
   // The keys of held pages that may have nothing left to wait for.
@@ -13,7 +17,9 @@ pub type Holds {
 }
   // A key only counts for as long as one of its pages is under way.
   claim every key: u64 {
-    (@counts.get(key) else 0) == @keys.values().count(other => other == key)
+    (@counts.get(key) else 0)
+      == @keys.values().count(own => own.wide == key)
+        + @keys.values().count(own => own.narrow == key)
   }
   claim every _, count in @counts { count > 0 }
 
@@ -36,7 +42,7 @@ pub proof fn Holds.none_waits_in_vain(self, id: Id) {
 
 pub fn Holds.new() -> Holds { Holds {} }
 
-pub fn Holds.start(edit self, id: Id, key: u64) {
+pub fn Holds.start(edit self, id: Id, keys: Keys) {
   require not @keys.has(id)
   claim every other: Id {
     @is_under_way(other) == (other == id or (old self).is_under_way(other))
@@ -45,8 +51,9 @@ pub fn Holds.start(edit self, id: Id, key: u64) {
   claim every other: Id { @has(other) == (old self).has(other) }
   claim @has_freed() == (old self).has_freed()
 
-  @keys[id] = key
-  @counts.increment(key)
+  @keys[id] = keys
+  @counts.increment(keys.wide)
+  @counts.increment(keys.narrow)
 }
 
 pub fn Holds.finish(edit self, id: Id) {
@@ -56,12 +63,14 @@ pub fn Holds.finish(edit self, id: Id) {
 
   claim every other: Id { @has(other) == (old self).has(other) }
 
-  key = @keys.swap_remove(id) else panic("a page is started before it's finished")
-  @counts[key] -= 1
-  if @counts[key] > 0 { return }
+  keys = @keys.swap_remove(id) else panic("a page is started before it's finished")
+  for key in [keys.wide, keys.narrow] {
+    @counts[key] -= 1
+    if @counts[key] > 0 { continue }
 
-  @counts.swap_remove(key)
-  if @held.has(key) { @freed.push_back(key) }
+    @counts.swap_remove(key)
+    if @held.has(key) { @freed.push_back(key) }
+  }
 }
 
 // Holds a page if a copy of it is under way, and returns whether it did.

@@ -5,6 +5,7 @@
 
 import xxh
 import ./address { Request }
+import ./holds { Keys }
 import ./leads { Verdict }
 import ./learner { Change, Learner, greater }
 import ./ledger { Id, Ledger }
@@ -88,31 +89,47 @@ pub fn Parameters.resemblance(self, scope: Str, request: Request) -> Resemblance
   }
 }
 
-// Returns a hash that's the same for addresses that differ only in ignored parameters and stamps.
-// Until there are any, it goes by looks, since a session's id may never be settled.
-pub fn Parameters.key(self, scope: Str, request: Request) -> u64 {
-  known = @scopes.get(scope) else return request.key(Set())
-  if not known.has_firm_key() { return request.key(known.by_looks.ignored) }
-  if known.strict.ignored.has_all(known.stamps.names) { return request.key(known.strict.ignored) }
-  request.key(known.strict.ignored.union(known.stamps.names))
+// The narrow key leaves out the ignored parameters, and the wide one the stamps too. Until there
+// are any of either, the wide one goes by looks, since a session's id may never be settled.
+pub fn Parameters.keys(self, scope: Str, request: Request) -> Keys {
+  known = @scopes.get(scope) else {
+    key = request.key(Set())
+    return Keys { wide: key, narrow: key }
+  }
+
+  narrow = request.key(known.strict.ignored)
+  wide = if not known.has_firm_key() {
+    request.key(known.by_looks.ignored)
+  } else if known.strict.ignored.has_all(known.stamps.names) {
+    narrow
+  } else {
+    request.key(known.strict.ignored.union(known.stamps.names))
+  }
+
+  Keys { wide, narrow }
 }
 
 fn Scope.has_firm_key(self) -> Bool {
   not (@strict.ignored.is_empty() and @stamps.names.is_empty())
 }
 
-// Returns whether an address should wait while another with its key is under way. It shouldn't if
-// a page with that key is known already.
-pub fn Parameters.should_wait(
+// Returns the key that an address should wait for, while a page that has it is under way. It's
+// never one that a known page has already.
+pub fn Parameters.awaited_key(
   self,
   scope: Str,
   request: Request,
   resemblance: Resemblance,
-) -> Bool {
+) -> u64? {
+  if not @may_be_copy(scope, request) { return none }
+
+  known = @scopes[scope]
   match resemblance {
-    :unlike => @may_be_copy(scope, request)
-    :lookalike => @scopes[scope].has_firm_key()
-    :revisit | :repeat => false
+    :unlike => @keys(scope, request).wide
+    :lookalike if known.has_firm_key() => @keys(scope, request).wide
+    // A stamp may really be a chapter's number, so a revisit can be a new page with its own copies.
+    :revisit if not known.strict.ignored.is_empty() => @keys(scope, request).narrow
+    else => none
   }
 }
 

@@ -323,8 +323,8 @@ fn Site.screen(edit self, id: Id, ledger: Ledger) -> Bool {
 
   request = address.request_of(ledger.address(id))
   resemblance = @parameters.resemblance(@scope_of(id), request)
-  if @parameters.should_wait(@scope_of(id), request, resemblance)
-      and @holds.hold(id, @parameters.key(@scope_of(id), request)) {
+  if @parameters.awaited_key(@scope_of(id), request, resemblance) is some(key)
+      and @holds.hold(id, key) {
     return false
   }
 
@@ -342,7 +342,7 @@ pub fn Site.start(edit self, id: Id, ledger: Ledger) {
     @is_under_way(other) == (other == id or (old self).is_under_way(other))
   }
 
-  @holds.start(id, @parameters.key(@scope_of(id), address.request_of(ledger.address(id))))
+  @holds.start(id, @parameters.keys(@scope_of(id), address.request_of(ledger.address(id))))
 }
 
 pub fn Site.finish(edit self, id: Id) {
