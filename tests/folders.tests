@@ -60,6 +60,20 @@ test "a parameter in a folder counts if it selects the page" {
   expect ignored_names(crawl) == []
 }
 
+test "a folder's parameter is judged apart from one in the query that has the same letter" {
+  var crawl = Crawl.new([front], Settings { allowance: 20_000 }), served = 0, topics = Set<Int>()
+  _ = run_overlapping(edit crawl, each(1, 8), :oldest, path => {
+    served += 1
+    topic = value_of(path, "S")
+    if topic is some(n) { topics.add(n) }
+    folder = "/(S({session_id(served)}))"
+    good("topic {topic else 0}", forum_links(topic, 500).map(n => "{folder}/topic.aspx?S={n}"))
+  })
+
+  expect topics.size == 500 and crawl.summary().spent <= 800
+  expect ignored_names(crawl) == ["(S)"]
+}
+
 // Where the random web's two parameters are written. Those in folders go before the page's name, or
 // before all of its path.
 type Writing = in_query | first_in_folder | in_one_folder | in_two_folders
