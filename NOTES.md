@@ -29,6 +29,7 @@
 - A file's redirect is dull unless its target is pending. A file that fails is no part of its family's sample.
 - Addresses that differ only in a fragment, the case of the scheme or host, a usual port, dot segments or needless escapes in the path are the same. A query is kept in the order that it was written.
 - A value in a folder of parameters may be empty, and has no brackets of its own. Escaped brackets don't count, and nor does a page's own name, which has no slash after it. A group is named for such parameters as for any others, as in `/topic.aspx?S&t`.
+- A folder's parameter is learned apart from one with the same letter elsewhere in the address, as in `/(S(x1))/topic.aspx?S=6`. If a shape's pages have both, the folder's is listed as `(S)`.
 - A host that isn't ASCII is malformed, so the crawler has to convert it. Bytes in a link that aren't UTF-8 are percent-encoded.
 - A shape keeps the words of its folders and the names of its parameters. A number or a date is `{n}`, and an id or a page's own name is `*`. A top folder has room for a quarter of MaxShapes, and a folder inside that, or one page's parameters, for a sixteenth. Further addresses share the catch-alls of the narrowest of those that's full, and a page has just one.
 - A page yields new material if it has enough itself, if one of its files does, or if a page that was first found on it yields, directly or through any number of redirects. So every page on the way to new material has yielded, however far back. It's still first if another page finds the target while those are being followed. Each redirect on the way has yielded too. A page counts once, and brings its group back if that was set aside.

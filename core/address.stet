@@ -21,6 +21,13 @@ pub data Request {
 
 pub data Parameter { name: Text, value: Text }
 
+// This begins the name of a folder's parameter, since the query may use its letter for something
+// else. No address has one.
+const folder_mark = "#"
+
+// Returns the letter of a parameter that's written in a folder, or none for any other.
+pub fn letter_of(name: Str) -> Str? { name.strip_prefix(folder_mark) }
+
 // Returns a hash that's the same for requests that differ only in the `ignored` parameters.
 pub fn Request.key(self, ignored: Set<Text>) -> u64 {
   var key = "{@path}?"
@@ -139,17 +146,17 @@ pub fn request_of(text: Str) -> Request {
 pub fn value_in(text: Str, name: Str) -> Str? {
   require is_whole(text)
 
-  if not text.contains(name) { return none }
-
-  (path, in_path, query) = parts_of(text)
-  if path.has('(') {
-    for folder in path.cut_last('/').0.split('/') {
+  if letter_of(name) is some(letter) {
+    for folder in parts_of(text).0.cut_last('/').0.split('/') {
       for (own, value) in pairs_in_folder(folder) else [] {
-        if own == name { return value }
+        if own == letter { return value }
       }
     }
   }
 
+  if not text.contains(name) { return none }
+
+  (_, in_path, query) = parts_of(text)
   for part in [in_path, query] {
     for pair in part.split_in(separators) {
       (own, value) = pair.cut('=')
@@ -189,7 +196,9 @@ pub fn lift_folders(text: Str) -> (Text, List<Parameter>) {
   var kept = List<Str>(), parameters = List<Parameter>()
   for folder in folders.split('/') {
     if pairs_in_folder(folder) is some(pairs) {
-      parameters.append(pairs.map(((name, value)) => Parameter { name, value }))
+      for (letter, value) in pairs {
+        parameters.push(Parameter { name: "{folder_mark}{letter}", value })
+      }
     } else {
       kept.push(folder)
     }
@@ -198,14 +207,14 @@ pub fn lift_folders(text: Str) -> (Text, List<Parameter>) {
   ("{kept.join("/")}{text[folders.size..]}", parameters)
 }
 
-// Returns the names and values in a folder such as "(X(1)S(x1))", or none if it's any other kind.
+// Returns the letters and values in a folder such as "(X(1)S(x1))", or none if it's any other kind.
 fn pairs_in_folder(folder: Str) -> List<(Str, Str)>? {
   inner = try (try folder.strip_prefix("(")).strip_suffix("))")
   var pairs = List<(Str, Str)>()
   for part in inner.split(')') {
-    (name, some(value)) = part.cut('(') else return none
-    if name.size != 1 or name[0] is not 'A'..='Z' or value.has('(') { return none }
-    pairs.push((name, value))
+    (letter, some(value)) = part.cut('(') else return none
+    if letter.size != 1 or letter[0] is not 'A'..='Z' or value.has('(') { return none }
+    pairs.push((letter, value))
   }
 
   pairs

@@ -51,14 +51,14 @@ fn taken_apart(path: Str) -> Text {
 }
 
 test taken_apart {
-  "/(S(x1))/topic.aspx?t=6"     => "/topic.aspx S:x1 t:6"
-  "/a/(X(1)S(x1))/b/c;d=2?e=3"  => "/a/b/c X:1 S:x1 d:2 e:3"
-  "/(A(1))/b/(B())/"            => "/b/ A:1 B:"
-  "/(S(a;b=c&d))/"              => "/ S:a;b=c&d"
-  "//(S(x1))//a"                => "///a S:x1"
+  "/(S(x1))/topic.aspx?t=6"     => "/topic.aspx #S:x1 t:6"
+  "/a/(X(1)S(x1))/b/c;d=2?e=3"  => "/a/b/c #X:1 #S:x1 d:2 e:3"
+  "/(A(1))/b/(B())/"            => "/b/ #A:1 #B:"
+  "/(S(a;b=c&d))/"              => "/ #S:a;b=c&d"
+  "//(S(x1))//a"                => "///a #S:x1"
   "/a/(S(x1))"                  => "/a/(S(x1))"
   "/a?to=/(S(x1))/b"            => "/a to:/(S(x1))/b"
-  "/Moon_(film)/(S(x1))/(B(2))" => "/Moon_(film)/(B(2)) S:x1"
+  "/Moon_(film)/(S(x1))/(B(2))" => "/Moon_(film)/(B(2)) #S:x1"
 }
 
 test "any other folder stays in the path" {
@@ -113,7 +113,7 @@ test "one parameter's value is the same as in the whole request" {
   query = each("", "?sid=1", "?a=2&sid", "?xsid=2&sid=3&sid=4", "?a=sid;sid=5", "?&=6", "?S=9")
   folder = each("a;sid=0", "(S(1))", "(X(S)S(2))/(S(3))", "(S(4)")
   text = "http://sid.test/{folder}/{each("b", "(X(5))")}{each("", ";sid=7", ";a=8")}{query}"
-  name = each("sid", "a", "", "S", "X")
+  name = each("sid", "a", "", "S", "#S", "#X")
   first = request_of(text).parameters.first_where(parameter => parameter.name == name)?.value
   expect value_in(text, name) == first
 }

@@ -137,11 +137,19 @@ pub fn Parameters.findings(self) -> List<Finding> {
   var findings = List<Finding>()
   for scope, known in @scopes {
     for name in known.strict.ignored {
-      findings.push(Finding { scope, name, agreements: known.strict.agreements(name) })
+      agreements = known.strict.agreements(name)
+      findings.push(Finding { scope, name: known.listed_name(name), agreements })
     }
   }
 
   findings
+}
+
+// A folder's parameter goes by its letter, which is put in brackets if another has that name.
+fn Scope.listed_name(self, name: Str) -> Text {
+  letter = address.letter_of(name) else return name
+  is_shared = @pages.any(page => page.request.parameters.any(other => other.name == letter))
+  if is_shared { "({letter})" } else { letter }
 }
 
 // Learns from a page that was fetched.

@@ -149,7 +149,9 @@ fn split_extension(name: Str) -> (Str, Str) {
 }
 
 fn parameter_names(request: Request) -> Text {
-  var names = request.parameters.map(parameter => word_pattern(parameter.name))
+  var names = request.parameters.map(
+    parameter => word_pattern(address.letter_of(parameter.name) else parameter.name)
+  )
   names.sort()
   names.dedup()
   names.join("&")

@@ -76,7 +76,7 @@ test "a folder's parameter is judged apart from one in the query that has the sa
 
 // Where the random web's two parameters are written. Those in folders go before the page's name, or
 // before all of its path.
-type Writing = in_query | first_in_folder | in_one_folder | in_two_folders
+type Writing = in_query | id_in_folder | in_one_folder | in_two_folders
 
 fn Writing.rewrite(self, address: Str) -> Text {
   (start, some(original)) = address.cut('?') else return address
@@ -90,10 +90,11 @@ fn Writing.rewrite(self, address: Str) -> Text {
   query = pairs.map(((letter, value)) => "{letter}={value}")
   parts = pairs.map(((letter, value)) => "{letter}({value})")
   match self {
-    :in_query => "{start}?{query.join("&")}"
-    :first_in_folder => "{folder}/({parts[0]})/{name}{query[1..].map(pair => "?{pair}").join("")}"
+    :id_in_folder if pairs[0].0 == "N" =>
+      "{folder}/({parts[0]})/{name}{query[1..].map(pair => "?{pair}").join("")}"
     :in_one_folder => "{folder}/({parts.join("")})/{name}"
     :in_two_folders => "{origin}{parts.map(one => "/({one})").join("")}{path}"
+    :in_query | :id_in_folder => "{start}?{query.join("&")}"
   }
 }
 
