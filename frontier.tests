@@ -100,3 +100,38 @@ test "a seed has to be a whole address, and counts once" {
   expect Crawl.new(["a.test"], Settings { allowance: 1 }) fails :bad_seed("a.test")
   expect Crawl.new([home, "http://A.test"], Settings { allowance: 1 }).discovered() == 1
 }
+
+test "pictures whose addresses have too few or too many slashes are fetched as a browser would" {
+  var crawl = Crawl.new(["https://a.test/x/y"], Settings { allowance: 20_000 })
+  pictures: List<(Text, Text)> = [
+    ("https:/a.png", "https://a.test/a.png"),
+    ("https:b.png", "https://a.test/x/b.png"),
+    ("///a.test/c.png", "https://a.test/c.png"),
+    ("https:///a.test/d.png", "https://a.test/d.png"),
+    ("http:/b.test/e.png", "http://b.test/e.png"),
+    ("http:b.test/f.png", "http://b.test/f.png"),
+    ("https:/b.test/g.png", "https://a.test/b.test/g.png"),
+  ]
+
+  embedded = pictures.map(picture => picture.0) + ["http://", "///"]
+  crawl.visit("https://a.test/x/y", Content { embedded })
+  for (_, expected) in pictures {
+    expect crawl.next() is some(fetch) and fetch.address == expected and fetch.purpose == :file
+  }
+
+  expect crawl.next() is none
+  expect crawl.reason("http://") == :malformed and crawl.reason("///") == :malformed
+}
+
+test "links and redirects with too few slashes are followed as a browser would" {
+  var crawl = start()
+  crawl.visit(home, Content { links: ["https:a.test/a"] })
+  id = crawl.take_next("https://a.test/a")
+  crawl.redirect(id, "https:/b")
+  crawl.visit("https://a.test/b")
+}
+
+test "a seed isn't repaired" {
+  seed = each("https:/a.test/", "https:a.test/", "https:///a.test/", "///a.test/")
+  expect Crawl.new([seed], Settings { allowance: 1 }) fails :bad_seed(_)
+}
