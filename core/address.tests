@@ -21,6 +21,12 @@ test resolved {
   "/?b=2&a=%7e"               => "https://a.test/?b=2&a=%7e"
   "/wiki/Talk:Moon"           => "https://a.test/wiki/Talk:Moon"
   "12:30.html"                => "https://a.test/news/12:30.html"
+  "https:Talk:Moon"           => "https://a.test/news/Talk:Moon"
+  "https:http://b.test/"      => "https://a.test/news/http://b.test/"
+  "https: a.png"              => "https://a.test/news/%20a.png"
+  "http: b.test/"             => "malformed"
+  "///@/a"                    => "malformed"
+  "ftp:/b.test/"              => "not web"
   "mailto:ann@a.test"         => "not web"
   "JavaScript:go('a b')"      => "not web"
   "http://"                   => "malformed"
@@ -116,4 +122,33 @@ test "one parameter's value is the same as in the whole request" {
   name = each("sid", "a", "", "S", "#S", "#X")
   first = request_of(text).parameters.first_where(parameter => parameter.name == name)?.value
   expect value_in(text, name) == first
+}
+
+// The URL Standard's reading of a link, for each way that it can start.
+test "a link's scheme and slashes say whether a host comes next, as they do in a browser" {
+  (own, written) = (each("http", "https"), each("", "http:", "https:", "HTTP:", "hTTps:"))
+  slashes = each("", "/", "\\", "//", "/\\", "/\t/", "///", "\\\\/\\", "/////")
+
+  // What follows them, and how that reads as a host, from the root and from the page.
+  (rest, as_host, from_root, from_page) = each(
+    ("b.test/c?d", "b.test/c?d", "/b.test/c?d", "/x/b.test/c?d"),
+    ("1b:81/c", "1b:81/c", "/1b:81/c", "/x/1b:81/c"),
+    ("b/../c", "b/c", "/c", "/x/c"),
+    (":81/c", "", "/:81/c", "/x/:81/c"),
+    ("?d", "", "/?d", "/x/y?d"),
+    ("#top", "", "/", "/x/y?z"),
+    ("", "", "/", "/x/y?z"),
+  )
+
+  scheme = if written == "" { copy own } else { written.lower_ascii().trim_suffix(":") }
+  count = slashes.bytes.count(byte => byte != '\t')
+  link = "{written}{slashes}{rest}"
+  found = resolve("{own}://a.test/x/y?z", link)
+  if scheme == own and count < 2 {
+    expect found.text() == "{own}://a.test{if count == 1 { from_root } else { from_page }}"
+  } else if as_host == "" {
+    expect found == :malformed(link)
+  } else {
+    expect found is :web(target) and target.text == "{scheme}://{as_host}"
+  }
 }
