@@ -2,7 +2,6 @@
 
 ## Open questions
 - Rule 6 still fails for an id that isn't a stamp, on pages that look different on each visit (README.md has the limit). With five banners in rotation, a forum keeps 10 of its 500 topics if each link has its own id, and 5 if it passes on 30 ids. The explanation only says that the group stopped yielding. By addresses alone, such an id can't be told from a parameter that selects the page. Closing it would mean a group, and a sample, for each parameter of every filter trap. Is that worth the fetches? For now it's taken not to be.
-- Browsers repair links such as `https:/a.png`, `https:a.png` and `///a.test/a.png`. Here they're skipped as malformed, even if they're a page's pictures. Should they be repaired too?
 
 ## Rules that must always hold
 1. An accepted page's own pictures and styles are handed out ahead of further pages from that site.
@@ -30,6 +29,7 @@
 - Addresses that differ only in a fragment, the case of the scheme or host, a usual port, dot segments or needless escapes in the path are the same. A query is kept in the order that it was written.
 - A value in a folder of parameters may be empty, and has no brackets of its own. Escaped brackets don't count, and nor does a page's own name, which has no slash after it. A group is named for such parameters as for any others, as in `/topic.aspx?S&t`.
 - A folder's parameter is learned apart from one with the same letter elsewhere in the address, as in `/(S(x1))/topic.aspx?S=6`. If a shape's pages have both, the folder's is listed as `(S)`.
+- Links, embedded files and redirects are read as browsers read them. One with its page's own scheme and then fewer than two slashes, as in `https:/a.png`, is relative. With the other web scheme, or with two or more leading slashes, the host comes after however many there are, and without a host it's malformed. Seeds, and addresses that are looked up, have to be whole.
 - A host that isn't ASCII is malformed, so the crawler has to convert it. Bytes in a link that aren't UTF-8 are percent-encoded.
 - A shape keeps the words of its folders and the names of its parameters. A number or a date is `{n}`, and an id or a page's own name is `*`. A top folder has room for a quarter of MaxShapes, and a folder inside that, or one page's parameters, for a sixteenth. Further addresses share the catch-alls of the narrowest of those that's full, and a page has just one.
 - A page yields new material if it has enough itself, if one of its files does, or if a page that was first found on it yields, directly or through any number of redirects. So every page on the way to new material has yielded, however far back. It's still first if another page finds the target while those are being followed. Each redirect on the way has yielded too. A page counts once, and brings its group back if that was set aside.

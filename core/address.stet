@@ -72,16 +72,23 @@ pub fn Link.text(self) -> Str {
 
 // Reads a link that was found at the address `base`.
 pub fn resolve(base: Str, link: Str) -> Link {
-  cleaned = as_browsers_read(link)
-  scheme = scheme_of(cleaned)
-  if scheme is some(name) and usual_port(name) is none { return :not_web(link) }
-
-  // A browser reads "12:30.html" as a file's name, but RFC 3986 needs "./" before it.
-  needs_dot = scheme is none and cleaned.cut('?').0.cut('/').0.has(':')
-  repaired =
-    url.repair(if needs_dot { "./{cleaned}" } else { cleaned }) else return :malformed(link)
+  reference = reference_of(as_browsers_read(link), base.cut(':').0) else return :not_web(link)
+  repaired = url.repair(reference) else return :malformed(link)
   absolute = url.resolve(base, repaired) else return :malformed(link)
   :web(normalize(absolute) else return :malformed(link))
+}
+
+// Writes a link so that RFC 3986 reads it as a browser would, on a page whose scheme is `own`.
+// Returns none if it isn't of the web.
+fn reference_of(link: Str, own: Str) -> Text? {
+  written = scheme_of(link)
+  rest = if written is some(name) { link[name.size + 1..] } else { link }
+  scheme = written else own
+  if usual_port(scheme) is none { return none }
+  if scheme != own or rest.starts_with("//") { return "{scheme}://{rest[rest.skip(0, "/")..]}" }
+
+  // A browser reads "12:30.html" as a file's name, but RFC 3986 needs "./" before it.
+  if rest.get(0) is none | some('/' | '?') { rest } else { "./{rest}" }
 }
 
 // Reads an address that has to be whole, such as a seed.
