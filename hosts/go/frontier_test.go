@@ -3,7 +3,9 @@ package frontier
 import (
 	"errors"
 	"fmt"
+	"math"
 	"slices"
+	"strings"
 	"sync"
 	"testing"
 )
@@ -86,6 +88,33 @@ func TestMistakesAreErrors(t *testing.T) {
 	if _, err := crawl.Next(); !errors.Is(err, ErrClosed) {
 		t.Errorf("a closed crawl gave %v", err)
 	}
+}
+
+func expectRefusal(t *testing.T, settings Settings, want string) {
+	t.Helper()
+	crawl, err := New([]string{home}, settings)
+	if crawl != nil || err == nil || errors.Is(err, ErrStopped) || !strings.Contains(err.Error(), want) {
+		t.Errorf("%+v gave %v, want a refusal with %q", settings, err, want)
+	}
+}
+
+func TestABadSettingIsRefusedByName(t *testing.T) {
+	settings := DefaultSettings(20_000)
+	settings.MaxNesting = -1
+	expectRefusal(t, settings, "MaxNesting")
+
+	settings = DefaultSettings(20_000)
+	settings.MinSample = 0
+	expectRefusal(t, settings, "MinSample")
+
+	settings = DefaultSettings(math.MaxInt64)
+	expectRefusal(t, settings, "Allowance")
+
+	settings.MinSample, settings.MaxNesting = 0, -1
+	expectRefusal(t, settings, "Allowance")
+
+	start(t, DefaultSettings(0))
+	start(t, DefaultSettings(1<<56))
 }
 
 func TestWorkersShareACrawl(t *testing.T) {
