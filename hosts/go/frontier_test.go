@@ -4,6 +4,7 @@ import (
 	"errors"
 	"fmt"
 	"math"
+	"reflect"
 	"slices"
 	"strings"
 	"sync"
@@ -115,6 +116,56 @@ func TestABadSettingIsRefusedByName(t *testing.T) {
 
 	start(t, DefaultSettings(0))
 	start(t, DefaultSettings(1<<56))
+}
+
+// Settings has its fields in the order of README.md's table.
+func TestEachSettingIsRefusedOrWorks(t *testing.T) {
+	const most = 1 << 56
+	leastOf := map[string]int64{"MinSample": 1, "MinAgreements": 1, "SampleEvery": 1, "MaxShapes": 1}
+	for at, field := range reflect.VisibleFields(reflect.TypeFor[Settings]()) {
+		least := leastOf[field.Name]
+		for _, value := range []int64{math.MinInt64, -1, 0, 1, most, most + 1, math.MaxInt64} {
+			settings := DefaultSettings(300)
+			fields := reflect.ValueOf(&settings).Elem()
+			fields.Field(at).SetInt(value)
+			if least <= value && value <= most {
+				crawlATrap(t, settings)
+				continue
+			}
+
+			want := fmt.Sprintf("%s must be from %d to %d", field.Name, least, int64(most))
+			expectRefusal(t, settings, want)
+			for later := at + 1; later < fields.NumField(); later++ {
+				fields.Field(later).SetInt(-1)
+			}
+			expectRefusal(t, settings, want)
+		}
+	}
+}
+
+// crawlATrap makes up to 300 fetches of copies, files and redirects, and expects no error.
+func crawlATrap(t *testing.T, settings Settings) {
+	t.Helper()
+	crawl := start(t, settings)
+	for n := range 300 {
+		fetch, err := crawl.Next()
+		must(t, err)
+		if fetch == nil {
+			break
+		}
+		if n%5 == 4 {
+			must(t, crawl.Redirect(fetch.ID, fmt.Sprint("/moved/", n)))
+			continue
+		}
+		content := Content{Fingerprint: []Block{{Hash: 1, Size: 500}}}
+		content.Links = []string{fmt.Sprint("/view?sid=", n), fmt.Sprint("/month/", n)}
+		if n%3 != 2 {
+			content.Embedded = []string{fmt.Sprint("/style/", n)}
+		}
+		must(t, crawl.Accept(fetch.ID, content))
+	}
+	_, err := crawl.Explain()
+	must(t, err)
 }
 
 func TestWorkersShareACrawl(t *testing.T) {
