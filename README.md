@@ -87,7 +87,7 @@ func check(err error) {
 | MaxShapes | 256 | How many shapes a site has room for, before further ones share catch-alls such as `/shop?*` (see below) |
 | MaxNesting | 8 | How long a chain of embedded files or redirects may be |
 
-No setting may be negative or over 2^56, and MinSample, MinAgreements, SampleEvery and MaxShapes can't be 0. Otherwise `New` returns `ErrStopped`.
+No setting may be negative or over 2^56, and MinSample, MinAgreements, SampleEvery and MaxShapes can't be 0. Otherwise `New` returns `ErrBadSetting`, with the name and range of the first bad one in this table.
 
 A crawl is kept in memory, and isn't saved. One of 500 made-up sites, with 1.2 million fetches and 10 million addresses, took up to two minutes and 3.6 GB (`go test -run LargeCrawl -sites 500`). Each fetched page also keeps 16 bytes for each of its files and each of its blocks that's smaller than MinNewBytes, and 8 for each link to the crawl's sites.
 

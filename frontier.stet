@@ -24,28 +24,47 @@ export const default_closing_samples = 3
 export const default_max_shapes = 256
 export const default_max_nesting = 8
 
-pub type Positive = Size where it >= 1
-
+// These can hold any number, so that `Crawl.new` can refuse one that's out of range.
 pub data Settings {
   // The most fetches to hand out, counting pages, embedded files and fetches that fail.
-  allowance: Size,
+  allowance: Int,
   // A group is set aside once this many of its pages in a row have yielded nothing new.
-  min_sample: Positive = default_min_sample,
+  min_sample: Int = default_min_sample,
   // How much unseen content makes a page or a file new. A calendar's heading shouldn't be enough.
-  min_new_bytes: Size = default_min_new_bytes,
+  min_new_bytes: Int = default_min_new_bytes,
   // A parameter is ignored once this many pairs of pages have been the same in spite of it.
-  min_agreements: Positive = default_min_agreements,
+  min_agreements: Int = default_min_agreements,
   // A site's set-aside groups get one fetch for every this many of its other pages.
-  sample_every: Positive = default_sample_every,
+  sample_every: Int = default_sample_every,
   // When a site has nothing else to fetch, each set-aside group is sampled up to this many times.
-  closing_samples: Size = default_closing_samples,
+  closing_samples: Int = default_closing_samples,
   // How many shapes a site has room for, before further ones share catch-alls. A top folder has
   // room for a quarter as many, and a folder inside that, or one page's parameters, a sixteenth.
-  max_shapes: Positive = default_max_shapes,
+  max_shapes: Int = default_max_shapes,
   // How many embedded files or redirects may stand between a page and a file that it needs. Files
   // go first, so an endless chain of them would otherwise hold up every page. It's also how many
   // redirects in a row may lead to a page, before further ones count against their group.
-  max_nesting: Size = default_max_nesting,
+  max_nesting: Int = default_max_nesting,
+}
+
+// The setting that README.md calls `name` isn't from `least` to `most`.
+pub data BadSetting { name: Text, least: Int, most: Int }
+
+// Fails for the first setting that's out of range, in the order of README.md's table.
+fn Settings.check(self) fails Problem {
+  check_range("Allowance", @allowance, least: 0)
+  check_range("MinSample", @min_sample, least: 1)
+  check_range("MinNewBytes", @min_new_bytes, least: 0)
+  check_range("MinAgreements", @min_agreements, least: 1)
+  check_range("SampleEvery", @sample_every, least: 1)
+  check_range("ClosingSamples", @closing_samples, least: 0)
+  check_range("MaxShapes", @max_shapes, least: 1)
+  check_range("MaxNesting", @max_nesting, least: 0)
+}
+
+fn check_range(name: Str, value: Int, least: Int) fails Problem {
+  most = Size.largest()
+  if not least <= value <= most { fail :bad_setting(BadSetting { name, least, most }) }
 }
 
 fn Settings.policy(self) -> Policy {
@@ -77,13 +96,14 @@ pub data Content {
   fingerprint: List<Block> = [],
 }
 
-pub type Problem = bad_seed(Text) | not_in_flight(Int)
+pub type Problem = bad_seed(Text) | not_in_flight(Int) | bad_setting(BadSetting)
 
 Problem is Shown {
   fn text(self) -> Text {
     match self {
       :bad_seed(seed) => "the seed {seed} isn't a whole http or https address"
       :not_in_flight(id) => "fetch {id} wasn't handed out, or was already reported"
+      :bad_setting(bad) => "{bad.name} must be from {bad.least} to {bad.most}"
     }
   }
 }
@@ -224,6 +244,7 @@ spec fn Crawl.needs(self, link: Link, steps: Int) -> Bool {
 export fn Crawl.new(seeds: [Text], settings: Settings) -> Crawl fails Problem {
   claim if succeeds { result.is_sound() }
 
+  settings.check()
   var crawl = Crawl {
     settings,
     ledger: Ledger.new(settings.allowance),

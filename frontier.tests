@@ -96,6 +96,23 @@ test "a fetch can only be reported once, and only after it's handed out" {
 expect "{Problem.bad_seed("a.test")}" == "the seed a.test isn't a whole http or https address"
 expect "{Problem.not_in_flight(7)}" == "fetch 7 wasn't handed out, or was already reported"
 
+expect "{Problem.bad_setting(BadSetting { name: "MinSample", least: 1, most: 9 })}"
+  == "MinSample must be from 1 to 9"
+
+test "any settings either start a crawl or are refused" (settings: Settings) {
+  var crawl = Crawl.new([home], settings) catch :bad_setting(_) { return }
+  expect (crawl.next() is none) == (settings.allowance == 0)
+}
+
+test "the first bad setting is the one that's named" {
+  settings = Settings { allowance: 1 << 56, min_sample: 0, max_nesting: -1 }
+  expect Crawl.new([home], settings) fails :bad_setting(BadSetting {
+    name: "MinSample",
+    least: 1,
+    ..,
+  })
+}
+
 test "a seed has to be a whole address, and counts once" {
   expect Crawl.new(["a.test"], Settings { allowance: 1 }) fails :bad_seed("a.test")
   expect Crawl.new([home, "http://A.test"], Settings { allowance: 1 }).discovered() == 1

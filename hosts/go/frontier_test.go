@@ -72,7 +72,7 @@ func TestMistakesAreErrors(t *testing.T) {
 	if _, err := New([]string{"a.test"}, DefaultSettings(1)); !errors.Is(err, ErrBadSeed) {
 		t.Errorf("a bad seed gave %v", err)
 	}
-	if _, err := New([]string{home}, DefaultSettings(-1)); !errors.Is(err, ErrStopped) {
+	if _, err := New([]string{home}, DefaultSettings(-1)); !errors.Is(err, ErrBadSetting) {
 		t.Errorf("a negative allowance gave %v", err)
 	}
 
@@ -94,7 +94,7 @@ func TestMistakesAreErrors(t *testing.T) {
 func expectRefusal(t *testing.T, settings Settings, want string) {
 	t.Helper()
 	crawl, err := New([]string{home}, settings)
-	if crawl != nil || err == nil || errors.Is(err, ErrStopped) || !strings.Contains(err.Error(), want) {
+	if crawl != nil || !errors.Is(err, ErrBadSetting) || errors.Is(err, ErrStopped) || !strings.Contains(err.Error(), want) {
 		t.Errorf("%+v gave %v, want a refusal with %q", settings, err, want)
 	}
 }

@@ -137,8 +137,12 @@ func (k *call) takeProblem(union unsafe.Pointer) error {
 	defer C.frontier_try_drop_Problem(k.heap, problem)
 
 	payload := unsafe.Pointer(&problem.anon0)
-	if problem.kind == C.frontier_Problem_bad_seed {
+	switch problem.kind {
+	case C.frontier_Problem_bad_seed:
 		return fmt.Errorf("%w: %q", ErrBadSeed, goString((*C.frontier_Text)(payload)))
+	case C.frontier_Problem_bad_setting:
+		bad := (*C.frontier_BadSetting)(payload)
+		return fmt.Errorf("%w: %s must be from %d to %d", ErrBadSetting, goString(&bad.name), bad.least, bad.most)
 	}
 	return fmt.Errorf("%w: %d", ErrNotInFlight, *(*int64)(payload))
 }
