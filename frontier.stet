@@ -478,6 +478,9 @@ fn Crawl.redirect_page(edit self, id: Id, target: Link) -> Id {
 // A sample tells nothing until it gets to a page, so its target goes next, even if that's set aside
 // too. Returns whether it will.
 fn Crawl.follow_sample(edit self, id: Id, target: Id, redirects: Size) -> Bool {
+  // Its target goes ahead of the site's other pages, so an endless chain mustn't get here.
+  proved require redirects <= @settings.max_nesting
+
   is_sample =
     @trails[id].follows_sample or @sites.value_at(@site_of(id)).group_of(id).is_set_aside()
 

@@ -1,7 +1,7 @@
 import frontier { Content, Crawl, Settings }
 import ./web {
-  article, count_of, front, good, hollow, home, number_after, numbered, path_of, quick, run,
-  run_answering,
+  Order, Width, article, count_of, front, good, hollow, home, news, number_after, numbered, path_of,
+  quick, run, run_answering,
 }
 
 // Two endless calendars, beside `stories` pages of news.
@@ -101,4 +101,66 @@ test "samples reach as far into a calendar with redirects as without" (
   })
 
   expect count_of(accepted, "/month") == 30
+}
+
+test "a sample isn't followed down an endless chain of redirects" {
+  var crawl = Crawl.new([front], Settings { allowance: 20_000 })
+  accepted = run_answering(edit crawl, 1, :oldest, address => {
+    path = path_of(address)
+    n = number_after(path, "/cal/")
+      else return :page(news(path) else good(path, ["/news/1", "/cal/1"]))
+    if n <= 20 { :page(hollow(path, ["/cal/{n + 1}"])) } else { :moved("/cal/{n + 1}") }
+  })
+
+  expect count_of(accepted, "/news/") == 500 and crawl.summary().spent <= 600
+}
+
+// A calendar whose months, after the first few, each redirect to the next for ever.
+data Chain {
+  dull_months: Int where 0 <= it <= 12,
+  // The months take turns at being in these.
+  folders: List<Hop> where 1 <= it.size <= 3,
+  has_parameter: Bool,
+}
+
+fn Chain.address(self, n: Int) -> Text {
+  "/{@folders[n % @folders.size].folder}{if @has_parameter { "?n=" } else { "/" }}{n}"
+}
+
+type Nesting = Int where 0 <= it <= 12
+
+test "each sample of an endless chain costs at most MaxNesting further fetches" (
+  chain: Chain,
+  max_nesting: Nesting,
+  width: Width,
+  order: Order,
+) {
+  set_time_limit(120s)
+  settings = Settings {
+    ..quick(allowance: 2000),
+    sample_every: 20,
+    closing_samples: 3,
+    max_nesting,
+  }
+
+  var crawl = Crawl.new([front], settings), months = 0
+  accepted = run_answering(edit crawl, width, order, address => {
+    path = path_of(address)
+    if path == "/" {
+      return :page(good(path, numbered("/news/", 100) + [chain.address(0)]))
+    }
+
+    if path.starts_with("/news/") { return :page(good(path)) }
+
+    months += 1
+    next = chain.address(months)
+    if months <= chain.dull_months { :page(hollow(path, [next])) } else { :moved(next) }
+  })
+
+  // Each group has its minimum sample and its closing ones, and they share one for every 20 pages.
+  // Months that look the same may have a group of repeats, beside those of their folders.
+  groups = crawl.summary().groups.count(group => not ["a.test/", `a.test/news/{n}`].has(group.name))
+  samples = 3 * groups + (100 + months) / 20
+  expect count_of(accepted, "/news/") == 100 and crawl.summary().spent < 2000
+  expect months <= max_nesting + 5 * groups + samples * (1 + max_nesting)
 }
