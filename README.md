@@ -159,7 +159,7 @@ A reason is true in this sense:
 - `fetch_failed`: it was given up. `allowance_spent`: it's waiting, and the whole allowance is spent.
 
 ## How the rest is tested
-- tests/rules.tests audits rules 1 to 6, and each reason, on crawls of a web that answers at random, with fetches that overlap and fail. For rule 6, a run of good pages has to get through an endless web.
+- tests/rules.tests audits rules 1 to 6, each reason and the counts of what was left out, on crawls of a web that answers at random, with fetches that overlap and fail. For rule 6, a run of good pages has to get through an endless web.
 - tests/crowding.tests draws sites with session ids whose pages change on each visit, and expects every page. tests/revisits.tests does the same for ids that redirect, and for other spellings of an address.
 - tests/folders.tests expects the same crawl of a random web whether its parameters are in folders or in the query.
 - tests/in_flight.tests draws books with copies of each chapter, and expects no known copy to go out while its page is in flight.

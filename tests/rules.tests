@@ -179,6 +179,20 @@ fn Auditor.check_records(edit self, crawl: Crawl) {
 
   expect records.filter(record => not @is_borne_out(record, summary)) == []
   @reasons.extend(records.filter_map(record => record.reason))
+  check_omissions(summary, records.filter(record => record.status == :skipped))
+}
+
+// Each skipped address is in just one omission, which has its own reason and group.
+fn check_omissions(summary: Summary, skipped: [Record]) {
+  var counts = Map<(Reason?, Text?), Int>()
+  for record in skipped { counts.increment((record.reason, record.group)) }
+  expect summary.skipped == skipped.size and summary.omissions.size == counts.size
+  for omission in summary.omissions {
+    example = skipped.first_where(record => record.address == omission.example)
+      else panic("an example is a skipped address")
+    expect example.reason == omission.reason and example.group == omission.group
+    expect counts.swap_remove((example.reason, example.group)) == omission.count
+  }
 }
 
 // Returns whether what was reported could be why an address is skipped.

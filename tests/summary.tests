@@ -1,5 +1,5 @@
-import frontier { Content, Crawl, Settings }
-import ./web { article, hollow, home, number_after, numbered, quick, run }
+import frontier { Content, Crawl, Omission, Settings }
+import ./web { article, front, good, hollow, home, number_after, numbered, quick, run }
 
 test "the explanation says where the allowance went, what was learned and what was left out" {
   var crawl = Crawl.new([home], Settings { ..quick(allowance: 40), min_agreements: 2 })
@@ -36,6 +36,28 @@ test "the explanation says where the allowance went, what was learned and what w
                such as tel:?1
           1  a.test/month/\{n}: its group stopped yielding new material
                such as http://a.test/month/5
+
+    """
+}
+
+test "groups that are left out for the same reason are explained one by one" {
+  var crawl = Crawl.new([front], Settings { allowance: 20_000 })
+  fetches = run(edit crawl, path => {
+    if path != "/" { return hollow(path) }
+    good(path, numbered("/cal/", 101)[1..] + numbered("/day/", 51)[1..])
+  })
+
+  expect fetches.size == 47
+  expect crawl.summary().omissions == [
+    Omission { reason: :set_aside, group: `a.test/cal/{n}`, count: 77, example: "{front}cal/21" },
+    Omission { reason: :set_aside, group: `a.test/day/{n}`, count: 27, example: "{front}day/21" },
+  ]
+
+  expect crawl.explain().cut_text("Left out:\n").1 == """
+         77  a.test/cal/\{n}: its group stopped yielding new material
+               such as https://a.test/cal/21
+         27  a.test/day/\{n}: its group stopped yielding new material
+               such as https://a.test/day/21
 
     """
 }
