@@ -256,3 +256,53 @@ test "the redirects that a stamp is learned from don't get their group set aside
 
   forum.expect_every_topic(1, :oldest)
 }
+
+// The front page has `links`, and each that `topic_for` knows redirects to that topic.
+fn crawl_posts(links: [Text], width: Int, order: Order, topic_for: fn(Str) -> Int?) -> Crawl {
+  var crawl = Crawl.new([front], Settings { allowance: 20_000 })
+  _ = run_answering(edit crawl, width, order, address => {
+    if topic_for(address) is some(n) { return :moved("/topic/{n}") }
+    :page(if address == front { good(address, links) } else { good(address) })
+  })
+
+  crawl
+}
+
+test "a post's number isn't a stamp, though several redirect to each topic" {
+  links = numbered("{front}post.php?p=", 300)
+  crawl = crawl_posts(links, 1, :oldest, address => (try value_of(address, "p")) / 3)
+  expect numbered("{front}topic/", 100).all(topic => crawl.look_up(topic)?.status == :fetched)
+  expect crawl.summary().spent == 401
+  expect links.count(link => crawl.look_up(link)?.group == "a.test/post.php?p") == 300
+}
+
+// How many posts each topic has.
+type Posts = Int where 1 <= it <= 4
+type Topics = List<Posts> where it.size <= 12
+
+// What else a link to a post has.
+table Extra | query: Str {
+  nothing   | ""
+  fixed     | "&view=flat"
+}
+
+test "the first link to a topic is never a revisit, however many posts the others have" (
+  topics: Topics,
+  extra: Extra,
+  width: Width,
+  order: Order,
+) {
+  // The first few have enough posts for something to be learned from them.
+  var topic_of_post = List<Int>()
+  for n, posts in List.filled(6, 2) + topics.map(posts => Int(posts)) {
+    topic_of_post.grow_by(posts, n)
+  }
+
+  links = numbered("{front}post.php?p=", topic_of_post.size).map(link => "{link}{extra.query}")
+  crawl = crawl_posts(links, width, order, address => topic_of_post[try value_of(address, "p")])
+  for n in 0..6 + topics.size {
+    first = topic_of_post.find(n) else panic("each topic has a post")
+    expect crawl.look_up("{front}topic/{n}")?.status == :fetched
+    expect crawl.look_up(links[first])?.group != `a.test/post.php?{revisits}`
+  }
+}
