@@ -50,8 +50,15 @@ pub data Settings {
 // The setting that README.md calls `name` isn't from `least` to `most`.
 pub data BadSetting { name: Text, least: Int, most: Int }
 
+spec fn Settings.is_in_range(self) -> Bool {
+  [@allowance, @min_new_bytes, @closing_samples, @max_nesting].all(n => 0 <= n <= 1 << 56)
+    and [@min_sample, @min_agreements, @sample_every, @max_shapes].all(n => 1 <= n <= 1 << 56)
+}
+
 // Fails for the first setting that's out of range, in the order of README.md's table.
 fn Settings.check(self) fails Problem {
+  claim succeeds == @is_in_range()
+
   check_range("Allowance", @allowance, least: 0)
   check_range("MinSample", @min_sample, least: 1)
   check_range("MinNewBytes", @min_new_bytes, least: 0)
@@ -63,6 +70,8 @@ fn Settings.check(self) fails Problem {
 }
 
 fn check_range(name: Str, value: Int, least: Int) fails Problem {
+  claim succeeds == (least <= value <= 1 << 56)
+
   most = Size.largest()
   if not least <= value <= most { fail :bad_setting(BadSetting { name, least, most }) }
 }
@@ -150,7 +159,7 @@ pub type Crawl {
   // has its fewest steps.
   needed: Map<Id, Size> = Map(),
 }
-  claim @ledger.allowance == @settings.allowance
+  claim @settings.is_in_range() and @ledger.allowance == @settings.allowance
   claim every _, home in @sites { home.policy.min_sample == @settings.min_sample }
   claim @trails.size == @ledger.states.size
   claim every method { @follows(old self) }
