@@ -1,7 +1,7 @@
 # Notes
 
 ## Open questions
-- Rule 6 still fails for an id that isn't a stamp, on pages that look different on each visit (README.md has the limit). With five banners in rotation, a forum keeps 10 of its 500 topics if each link has its own id, and 5 if it passes on 30 ids. The explanation only says that the group stopped yielding. By addresses alone, such an id can't be told from a parameter that selects the page. Closing it would mean a group, and a sample, for each parameter of every filter trap. Is that worth the fetches? For now it's taken not to be.
+- Rule 6 also fails if one name is both a session id and what selects the page, in the same address: `/(S(x1))/(S(6))/topic`, or `/topic;id=x1?id=6`. The two are one parameter, and a forum keeps 10 of its 500 topics. Should each use of a name be learned by itself? That would also split a filter such as `?color=a&color=b`, so for now it isn't.
 
 ## Rules that must always hold
 1. An accepted page's own pictures and styles are handed out ahead of further pages from that site.
@@ -9,7 +9,7 @@
 3. Every discovered address is fetched, pending or skipped with a recorded reason.
 4. The crawl never goes over its allowance, and no address is handed out twice.
 5. The crawl doesn't end while an address is pending, however many fetches were in flight and however they ended.
-6. An endless part of a site, whether pages or files, can't keep the rest of the crawl from being fetched.
+6. An endless part of a site, whether pages, files or redirects, can't keep the rest of the crawl from being fetched. There are two limits, which README.md describes: an id that isn't a stamp, on pages that can't be seen to be the same, and an id in a folder that isn't written like `(S(x1))`.
 7. A parameter that has been seen to select new material, or to lead to it, isn't ignored for the sake of words that its pages share, wherever in the address it's written.
 
 ## Other rules

@@ -127,10 +127,12 @@ A page may show another banner or quotation on each visit, so a session id is al
 
 An address is also a revisit if it only spells a fetched one another way: with the other scheme, with or without `www.` or a user, or with its parameters in another order.
 
-**The limit** is that some copies still share a group with the other pages. MinSample of them in a row then get it set aside, and most of such a site may be lost. That happens with:
+**There are two limits,** where some copies still share a group with the other pages. MinSample of them in a row then get it set aside, and most of such a site may be lost. That happens with:
 
 - An id that isn't a stamp, because each link has its own value, or because pages pass on the one that they were asked for with. It's only a problem if the pages also look different on each visit, have no fingerprint, or are those of a list that all look alike and can't be settled.
 - An id in any other kind of folder than `/(S(x1))/`, as in `/session-x1/topic`, since that isn't a parameter.
+
+The same happens if an address uses one name both for an id and for what selects the page, as in `/topic;id=x1?id=6`. That's an open question in NOTES.md.
 
 ## Files that embed files
 A page's own files always go first. Those that only other files embed, such as a style's fonts, go ahead of pages too, but they're judged in families. A family is what one list of embedded addresses leads to, so all the copies of a "not found" page share one.
@@ -148,8 +150,10 @@ The numbers are those of the rules in NOTES.md. Each proof covers every call tha
 | 3 | Every link, embedded file and redirect that's reported gets a record, and no record is dropped. A record has a reason exactly when it's skipped, and that reason is true of it (see below). `GiveUp` records the crawler's words, and changes no other address's state. A report is refused exactly when its fetch isn't in flight, and then changes nothing. | That a link is resolved to the right address, or rightly read as malformed or not of the web. How many steps a file is from its page. That a repeat really is one. `LookUp`, and the counts in `Summary` and `Explain`. |
 | 4 | No address is handed out twice, and no more are handed out than the allowance. | |
 | 5 | If `Next` returns nil with nothing in flight, no address is pending, whatever calls came before. | That an address only waits while a copy of it, or a file of that copy, is in flight. |
-| 6 | A fetch costs a group that isn't set aside at most twice MinSample turns, however many have failed. | That turns are shared by that cost, and all the rest, apart from the limit under "Copies that are never the same", where it doesn't hold. |
+| 6 | A fetch costs a group that isn't set aside at most twice MinSample turns, however many have failed. A redirect's target is only taken as part of a sample while its count of redirects is within MaxNesting. | That redirects are counted rightly, that turns are shared by that cost, and all the rest, apart from the limits under "Copies that are never the same", where it doesn't hold. |
 | 7 | A parameter only comes to be ignored when two pages that differ in it have the same words and files, and neither has a link known to have yielded new material that the other lacks. Its count of agreements has to have reached MinAgreements. Even then it isn't ignored if a fetched page differs in its words, or in where it leads, from the one page that would stand for it. | That the earlier agreements were such pairs too, that the right links are known to have yielded, and that a parameter counts again when a difference shows up later. The comparing of what files embed. Lookalikes and revisits, which move an address to another group without any parameter being ignored. |
+
+No crawl starts with a setting that's out of range. That other settings are taken, and which bad one is named, is only tested.
 
 A reason is true in this sense:
 - `not_web`, `malformed` and `other_site`: the link was read that way when it was first found, or its site is no seed's.
