@@ -142,11 +142,9 @@ pub fn request_of(text: Str) -> Request {
   require is_whole(text)
 
   (path, in_path, query) = parts_of(text)
-  (plain_path, in_folders) = lift_folders(path)
-  Request {
-    path: plain_path,
-    parameters: in_folders + parameters_in(in_path) + parameters_in(query),
-  }
+  var request = lift_folders(path)
+  for part in [in_path, query] { add_parameters(edit request.parameters, part) }
+  request
 }
 
 // Returns the first value that a parameter has in the text of an Address. It copies nothing.
@@ -187,17 +185,17 @@ fn parts_of(text: Str) -> (Str, Str, Str) {
 
 const separators = ascii_set("&;")
 
-fn parameters_in(text: Str) -> List<Parameter> {
-  text.split_in(separators).filter(pair => pair != "").map(pair => {
+fn add_parameters(edit parameters: List<Parameter>, text: Str) {
+  for pair in text.split_in(separators) {
     (name, value) = pair.cut('=')
-    Parameter { name, value: value else "" }
-  })
+    if pair != "" { parameters.push(Parameter { name, value: value else "" }) }
+  }
 }
 
-// Takes the folders that stand for parameters out of a path or a whole address, and returns what's
-// left and those parameters.
-pub fn lift_folders(text: Str) -> (Text, List<Parameter>) {
-  if not text.has('(') { return (text, []) }
+// Takes the folders that stand for parameters out of a path or a whole address. The result has
+// just those parameters, and all the rest as its path.
+pub fn lift_folders(text: Str) -> Request {
+  if not text.has('(') { return Request { path: text } }
 
   folders = text.cut('?').0.cut_last('/').0
   var kept = List<Str>(), parameters = List<Parameter>()
@@ -211,7 +209,7 @@ pub fn lift_folders(text: Str) -> (Text, List<Parameter>) {
     }
   }
 
-  ("{kept.join("/")}{text[folders.size..]}", parameters)
+  Request { path: "{kept.join("/")}{text[folders.size..]}", parameters }
 }
 
 // Returns the letters and values in a folder such as "(X(1)S(x1))", or none if it's any other kind.

@@ -78,12 +78,12 @@ pub fn links_digest(links: [Str], request: Request) -> u64 {
   own = Set.of(request.parameters.map(parameter => parameter.name))
   var hash = xxh.Xxh64.new()
   for link in links {
-    (rest, in_folders) = address.lift_folders(link)
-    for piece in rest.split_in(separators) {
+    lifted = address.lift_folders(link)
+    for piece in lifted.path.split_in(separators) {
       if not own.has(piece.cut('=').0) { hash.add(piece) }
     }
 
-    for parameter in in_folders {
+    for parameter in lifted.parameters {
       if not own.has(parameter.name) { hash.add("{parameter.name}={parameter.value}") }
     }
 
