@@ -3,7 +3,7 @@
 
 pub module
 
-part progress, records, summary
+part progress, records, steering, summary
 
 import ./core/address { Address, Link }
 import ./core/contents { Contents }
@@ -162,7 +162,7 @@ pub type Crawl {
   claim @settings.is_in_range() and @ledger.allowance == @settings.allowance
   claim every _, home in @sites { home.policy.min_sample == @settings.min_sample }
   claim @trails.size == @ledger.states.size
-  claim every method { @follows(old self) }
+  claim every method except [set_allowance] { @follows(old self) }
 
   // A site that has a page to fetch is in line for a turn, and so is that page's group.
   claim every site in 0..@sites.size {

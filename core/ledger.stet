@@ -62,12 +62,12 @@ pub type Ledger {
   }
 
   claim every method { @follows(old self) }
+  claim every method except [set_allowance] { @allowance == old @allowance }
   claim every method except [hand_out_file, hand_out_page, finish] { @carries_on(old self) }
 
 // No address is forgotten, none that was handed out can wait again, and no firm place is lost.
 pub spec fn Ledger.follows(self, earlier: Ledger) -> Bool {
-  @allowance == earlier.allowance
-    and @states.size >= earlier.states.size
+  @states.size >= earlier.states.size
     and (every text in earlier.addresses { @find(text) == earlier.find(text) })
     and every id, state in earlier.states {
       @address(id) == earlier.address(id)
@@ -101,6 +101,12 @@ pub fn Ledger.is_coming(self, id: Id) -> Bool {
   @states.get(id) is some(state)
     and state.is_provided_for()
     and state is :waiting_file(_) | :in_flight
+}
+
+pub fn Ledger.set_allowance(edit self, allowance: Size) {
+  require allowance >= @spent
+
+  @allowance = allowance
 }
 
 pub fn Ledger.is_spent(self) -> Bool { @spent >= @allowance }

@@ -173,3 +173,11 @@ pub fn path_of(address: Str) -> Str {
 pub fn records_of(crawl: Crawl) -> List<Record> {
   List.filled_by(crawl.discovered(), index => crawl.record(index) else panic("it was discovered"))
 }
+
+// Returns why each of a.test's `paths` was skipped, or else its status.
+pub fn standings_of(crawl: Crawl, paths: [Text]) -> List<Text> {
+  paths.map(path => {
+    record = crawl.look_up("https://a.test{path}") else panic("it wasn't discovered")
+    "{record.reason?.name else record.status.name}"
+  })
+}
