@@ -12,6 +12,7 @@ import ./core/leads { Leads }
 import ./core/ledger { Id, Ledger, Refusal }
 import ./core/likeness { Likeness }
 import ./core/material
+import ./core/quotas
 import ./core/sighting { Evidence, Sighting }
 import ./core/site { Policy, Site }
 import ./core/turns { Turns }
@@ -105,7 +106,7 @@ pub data Content {
   fingerprint: List<Block> = [],
 }
 
-pub type Problem = bad_seed(Text) | not_in_flight(Int) | bad_setting(BadSetting)
+pub type Problem = bad_seed(Text) | not_in_flight(Int) | bad_setting(BadSetting) | bad_section(Text)
 
 Problem is Shown {
   fn text(self) -> Text {
@@ -113,6 +114,8 @@ Problem is Shown {
       :bad_seed(seed) => "the seed {seed} isn't a whole http or https address"
       :not_in_flight(id) => "fetch {id} wasn't handed out, or was already reported"
       :bad_setting(bad) => "{bad.name} must be from {bad.least} to {bad.most}"
+      :bad_section(name) =>
+        "the section {name} doesn't begin with one of the crawl's sites and a slash"
     }
   }
 }
@@ -148,6 +151,8 @@ pub type Crawl {
   // By name, as in "a.test".
   sites: Map<Text, Site> = Map(),
   site_turns: Turns = Turns.new(),
+  // The sections that have quotas, in the order given. Their sites keep the quotas.
+  sections: Set<Text> = Set(),
   families: Families,
   contents: Contents = Contents.new(),
   leads: Leads = Leads.new(),
@@ -317,7 +322,7 @@ export fn Crawl.next(edit self) -> Fetch? {
       if (old self).is_sound() and not @ledger.states.has(:in_flight) and state is :waiting_page {
         @trails[page].found_on is not none
           and @trails[page].site is some(site)
-          and @sites.value_at(site).group_of(page).is_set_aside()
+          and not @sites.value_at(site).group_of(page).takes_turns()
       }
     } by {
       @nothing_is_left(page)
@@ -328,6 +333,7 @@ export fn Crawl.next(edit self) -> Fetch? {
 
   @ledger.hand_out_page(id)
   @sites.value_at(@site_of(id)).start(id, @ledger)
+  @sites.value_at(@site_of(id)).charge(id)
   Fetch { id, address: @ledger.address(id), purpose }
 }
 
@@ -485,7 +491,7 @@ fn Crawl.redirect_page(edit self, id: Id, target: Link) -> Id {
 }
 
 // A sample tells nothing until it gets to a page, so its target goes next, even if that's set aside
-// too. Returns whether it will.
+// too, unless it's over its quota. Returns whether it will.
 fn Crawl.follow_sample(edit self, id: Id, target: Id, redirects: Size) -> Bool {
   // Its target goes ahead of the site's other pages, so an endless chain mustn't get here.
   proved require redirects <= @settings.max_nesting
@@ -494,6 +500,7 @@ fn Crawl.follow_sample(edit self, id: Id, target: Id, redirects: Size) -> Bool {
     @trails[id].follows_sample or @sites.value_at(@site_of(id)).group_of(id).is_set_aside()
 
   if not is_sample or @ledger.states[target] is not :waiting_page { return false }
+  if @is_over_quota(target) { return false }
 
   @trails[target] = Trail { ..@trails[target], redirects, follows_sample: true }
   site = @site_of(target)

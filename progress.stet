@@ -83,7 +83,7 @@ proof fn Crawl.nothing_is_left(self, id: Id) {
   require @ledger.states.get(id) is :waiting_page
   claim @trails[id].found_on is not none
     and @trails[id].site is some(site)
-    and @sites.value_at(site).group_of(id).is_set_aside()
+    and not @sites.value_at(site).group_of(id).takes_turns()
 
   // No file is coming, so no page waits for one.
   prove every file: Id { not @ledger.is_coming(file) }

@@ -15,6 +15,7 @@ pub table Reason    | description: Str {
   allowance_spent   | "the allowance ran out"
   dull_files        | "only embedded by other files, and those like it yielded nothing new"
   endless_files     | "only embedded by other files, in a chain that seems endless"
+  over_quota        | "its section has had its quota"
 }
 
 // What has become of an address.
@@ -121,10 +122,17 @@ fn Crawl.standing(self, id: Id) -> (Status, Reason?) {
     :fetched => (:fetched, none)
     :failed(_) => (:skipped, :fetch_failed)
     :refused(refusal) => (:skipped, reason_for(refusal))
+    :waiting_page if @is_over_quota(id) => (:skipped, :over_quota)
     :waiting_page if @why_set_aside(id) is some(reason) => (:skipped, reason)
     :waiting_page | :waiting_file(_) if @ledger.is_spent() => (:skipped, :allowance_spent)
     :waiting_page | :waiting_file(_) => (:pending, none)
   }
+}
+
+// Returns whether a ceiling keeps a waiting page from going out.
+fn Crawl.is_over_quota(self, id: Id) -> Bool {
+  is_seed = @trails[id].found_on is none
+  not is_seed and @trails[id].site is some(site) and @sites.value_at(site).is_at_ceiling(id)
 }
 
 // Returns none if a waiting page will get its turn.

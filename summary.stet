@@ -10,11 +10,16 @@ pub data Summary {
   in_flight: Int,
   pending: Int,
   skipped: Int,
+  // In the order given.
+  quotas: List<QuotaCount>,
   groups: List<GroupYield>,
   ignored: List<IgnoredParameter>,
   // The largest comes first, and ties are in the order of discovery.
   omissions: List<Omission>,
 }
+
+// `count` is how many of the section's pages have been handed out.
+pub data QuotaCount { section: Text, quota: Quota, count: Int }
 
 pub data GroupYield {
   name: Text,
@@ -61,10 +66,17 @@ export fn Crawl.summary(self) -> Summary {
     in_flight,
     pending,
     skipped,
+    quotas: @sections.map(section => @quota_count(section)),
     groups: @group_yields(),
     ignored: @ignored_parameters(),
     omissions: omissions.values().sorted_by(omission => -omission.count),
   }
+}
+
+fn Crawl.quota_count(self, section: Str) -> QuotaCount {
+  (name, start) = split_section(section)
+  tally = @sites[name].quotas.by_start[start]
+  QuotaCount { section, quota: tally.quota, count: tally.count }
 }
 
 fn Crawl.group_yields(self) -> List<GroupYield> {
@@ -101,9 +113,10 @@ export fn Crawl.explain(self) -> Text {
   summary = @summary()
   var text = totals(summary)
   yields = summary.groups.filter(group => group.fetched > 0).sorted_by(group => -group.fetched)
-  text.add(section("Pages fetched", yields.map(yield_line)))
-  text.add(section("Parameters that make no difference", summary.ignored.map(ignored_line)))
-  text.add(section("Left out", summary.omissions.map(omission_lines)))
+  text.add(titled("Quotas", summary.quotas.map(quota_line)))
+  text.add(titled("Pages fetched", yields.map(yield_line)))
+  text.add(titled("Parameters that make no difference", summary.ignored.map(ignored_line)))
+  text.add(titled("Left out", summary.omissions.map(omission_lines)))
   text
 }
 
@@ -119,8 +132,14 @@ fn totals(summary: Summary) -> Text {
   "Spent {summary.spent.with_commas()} of {allowance}.\nAddresses: {counts.join(", ")}.\n"
 }
 
-fn section(title: Str, lines: [Text]) -> Text {
+fn titled(title: Str, lines: [Text]) -> Text {
   if lines.is_empty() { "" } else { "\n{title}:\n{lines.join("\n")}\n" }
+}
+
+fn quota_line(counted: QuotaCount) -> Text {
+  var bounds = List<Text>()
+  if counted.quota.ceiling is some(most) { bounds.push("at most {most.with_commas()}") }
+  "{margin(counted.count)}{counted.section}: {bounds.join(", ")}"
 }
 
 fn yield_line(group: GroupYield) -> Text {

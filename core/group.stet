@@ -2,11 +2,13 @@
 
 import random { Rng }
 import ./ledger { Id }
+import ./quotas { Bounds }
 
 pub type SampleSize = Size where it >= 1
 
 pub type Group {
   pub readonly min_sample: SampleSize,
+  pub readonly bounds: Bounds,
   queue: Deque<Id> = Deque(),
   pub readonly fetched: Int = 0,
   // How many of the fetched pages had new material, or led to some.
@@ -22,13 +24,18 @@ pub type Group {
   claim @fetched == @counted.size()
   claim 0 <= @dull_streak <= @fetched
 
-pub fn Group.new(min_sample: SampleSize) -> Group { Group { min_sample } }
+pub fn Group.new(min_sample: SampleSize, bounds: Bounds) -> Group { Group { min_sample, bounds } }
+
+pub fn Group.set_bounds(edit self, bounds: Bounds) { @bounds = bounds }
 
 pub fn Group.is_set_aside(self) -> Bool {
   claim if result { @fetched >= @min_sample }
 
   @dull_streak >= @min_sample
 }
+
+// Whether its waiting pages go out as ordinary ones.
+pub fn Group.takes_turns(self) -> Bool { not @is_set_aside() and not @bounds.is_at_ceiling }
 
 // What a fetch costs in turns. On average it's the number of fetches for each productive one.
 pub fn Group.cost(self) -> Int {

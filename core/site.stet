@@ -8,6 +8,7 @@ import ./learner { Change }
 import ./ledger { Id, Ledger }
 import ./material { Block, Material }
 import ./parameters { Parameters, Resemblance }
+import ./quotas { Quota, Quotas }
 import ./shapes { Shapes }
 import ./sighting { Evidence, Sighting }
 import ./turns { Turns }
@@ -48,6 +49,7 @@ pub type Site {
   material: Material = Material.new(),
   pub readonly parameters: Parameters,
   holds: Holds = Holds.new(),
+  pub readonly quotas: Quotas = Quotas.new(),
   pages_since_sample: Int = 0,
   // Where samples have redirected to. Each is still in its group's queue too.
   sample_targets: Deque<Id> = Deque(),
@@ -116,7 +118,7 @@ pub spec fn Site.is_under_way(self, id: Id) -> Bool { @holds.is_under_way(id) }
 spec fn Site.is_due(self, group: GroupId) -> Bool {
   group < @groups.size
     and @groups.value_at(group).has_queue()
-    and not @groups.value_at(group).is_set_aside()
+    and @groups.value_at(group).takes_turns()
 }
 
 spec fn Site.passes_over(self, group: GroupId) -> Bool { @is_due(group) and not @turns.has(group) }
@@ -140,7 +142,7 @@ pub spec fn Site.still_keeps(self, earlier: Site, ledger: Ledger, taken: Id?) ->
 
 pub proof fn Site.only_set_aside_are_left(self, id: Id) {
   require @keeps(id), not @has_work(), every other: Id { not @is_under_way(other) }
-  claim @group_of(id).is_set_aside()
+  claim not @group_of(id).takes_turns()
 
   @holds.none_waits_in_vain(id)
 }
@@ -181,12 +183,15 @@ fn Site.assign(edit self, id: Id, shape: Str) {
     if other != id and (old self).keeps(other) { @keeps(other) }
   }
 
-  @members[id] = @groups.position_or_insert(shape, Group.new(@policy.min_sample))
+  @members[id] = @groups.position(shape)
+    else @groups.position_or_insert(shape, Group.new(@policy.min_sample, @quotas.bounds_of(shape)))
 }
 
 pub fn Site.group_of(self, id: Id) -> read Group { @groups.value_at(@members[id]) }
 
 pub fn Site.shape_of(self, id: Id) -> Str { @groups.key_at(@members[id]) }
+
+pub fn Site.is_at_ceiling(self, id: Id) -> Bool { @group_of(id).bounds.is_at_ceiling }
 
 pub fn Site.queue(edit self, id: Id) {
   claim @keeps(id)
@@ -205,7 +210,9 @@ pub fn Site.choose(edit self, ledger: Ledger) -> Choice? {
   claim if result is none and (old self).is_fair() { not @has_work() }
 
   while @sample_targets.pop_front() is some(id) {
-    if ledger.states[id] is :waiting_page { return Choice { id, cost: 1, is_sample: true } }
+    if ledger.states[id] is :waiting_page and not @is_at_ceiling(id) {
+      return Choice { id, cost: 1, is_sample: true }
+    }
   }
 
   if @choose_held(ledger) is some(choice) { return choice }
@@ -234,8 +241,9 @@ fn Site.choose_held(edit self, ledger: Ledger) -> Choice? {
   while @holds.release() is some(id) {
     invariant @still_keeps(old self, ledger, none) and @only_moves_waiting(old self, ledger)
 
-    if not @screen(id, ledger) { continue }
-    if not @group_of(id).is_set_aside() {
+    // Screening could move a page out from under its ceiling.
+    if not @is_at_ceiling(id) and not @screen(id, ledger) { continue }
+    if @group_of(id).takes_turns() {
       @pages_since_sample += 1
       return Choice { id, cost: @group_of(id).cost(), is_sample: false }
     }
@@ -283,7 +291,7 @@ fn Site.least_sampled(self) -> GroupId? {
   var least: GroupId? = none
   for position in 0..@groups.size {
     group = @groups.value_at(position)
-    if not group.is_set_aside() or not group.has_queue() { continue }
+    if not group.is_set_aside() or not group.has_queue() or group.bounds.is_at_ceiling { continue }
     if least is some(other) and @groups.value_at(other).samples <= group.samples { continue }
     least = position
   }
@@ -296,7 +304,7 @@ fn Site.pop_waiting(edit self, group: GroupId, ledger: Ledger) -> Id? {
   claim result is not none or not @is_due(group)
   claim @holds.has_freed() == (old @holds).has_freed()
 
-  if @groups.value_at(group).is_set_aside() { return none }
+  if not @groups.value_at(group).takes_turns() { return none }
 
   while @groups.value_at(group).pop_oldest() is some(id) {
     invariant @still_keeps(old self, ledger, none) and @only_moves_waiting(old self, ledger)
@@ -522,4 +530,29 @@ pub fn Site.credit(edit self, id: Id) {
   group = @members[id]
   @groups.value_at(group).credit()
   @turns.join(group)
+}
+
+// Sets the quota of the groups whose shapes begin with `start`, or removes it if it's empty.
+pub fn Site.set_quota(edit self, start: Str, quota: Quota) {
+  @quotas.set(start, quota)
+  renew_bounds(edit @groups, @quotas, start)
+  for group in 0..@groups.size {
+    if @groups.value_at(group).has_queue() { @turns.join(group) }
+  }
+}
+
+// Counts a page that was handed out against the quotas that cover its group.
+pub fn Site.charge(edit self, id: Id) {
+  for start in @quotas.count_page(@groups.key_at(@members[id])) {
+    renew_bounds(edit @groups, @quotas, start)
+  }
+}
+
+fn renew_bounds(edit groups: Map<Text, Group>, quotas: Quotas, start: Str) {
+  for at in 0..groups.size {
+    if groups.key_at(at).starts_with(start) {
+      bounds = quotas.bounds_of(groups.key_at(at))
+      groups.value_at(at).set_bounds(bounds)
+    }
+  }
 }

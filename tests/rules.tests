@@ -1,7 +1,7 @@
 // Crawls a web that answers at random, with fetches that overlap and end in any order. An auditor
 // that only sees the library's calls holds the crawl to the rules in NOTES.md.
 
-import frontier { Content, Crawl, Fetch, Reason, Record, Settings, Summary }
+import frontier { Content, Crawl, Fetch, Quota, QuotaCount, Reason, Record, Settings, Summary }
 import random { Rng }
 import ./random_web { Web }
 import ./web { block, number_after, records_of }
@@ -13,6 +13,7 @@ const story_count = 8
 
 type Auditor {
   settings: Settings,
+  seeds: Set<Text>,
   discovered: Set<Text>,
   handed_out: Set<Text> = Set(),
   in_flight: List<Fetch> = [],
@@ -35,6 +36,9 @@ type Auditor {
   // How many of each group's pages have been fetched.
   sample_sizes: Map<Text, Int> = Map(),
   stories: Int = 0,
+  // The quotas by section, and how many of each group's pages have been handed out.
+  quotas: List<(Text, Quota)> = [],
+  pages_out: Map<Text, Int> = Map(),
   // What the audit has come across.
   reasons: Set<Reason> = Set(),
   has_seen_hold: Bool = false,
@@ -57,7 +61,60 @@ fn Auditor.ask(edit self, edit crawl: Crawl) -> Bool {
   @owed.swap_remove(fetch.address)
   expect @handed_out.size <= @settings.allowance
   @in_flight.push(fetch)
+  if crawl.look_up(fetch.address)?.group is some(group) {
+    expect (fetch.purpose == :seed) == @seeds.has(fetch.address)
+    expect fetch.purpose == :seed or not @is_at_ceiling(group)
+    @pages_out.increment(group)
+  }
+
   true
+}
+
+fn Auditor.count_in(self, section: Str) -> Int {
+  @pages_out.map((group, count) => if group.starts_with(section) { count } else { 0 }).sum()
+}
+
+fn Auditor.is_at_ceiling(self, group: Str) -> Bool {
+  @quotas.any(((section, quota)) => {
+    group.starts_with(section) and quota.ceiling is some(most) and @count_in(section) >= most
+  })
+}
+
+// Does one of the things that a curator can.
+fn Auditor.steer(edit self, edit crawl: Crawl, edit rng: Rng) {
+  if rng.chance(0.2) {
+    @settings.allowance = @handed_out.size + rng.below(if rng.chance(0.3) { 3 } else { 150 })
+    crawl.set_allowance(@settings.allowance)
+  } else {
+    @set_any_quota(edit crawl, edit rng)
+  }
+
+  if rng.chance(0.3) { @check_records(crawl) }
+}
+
+const section_starts: List<Text> = [
+  "/",
+  "/month/",
+  "/a/",
+  "/item",
+  "/item?id",
+  `/item?{re`,
+  "/topic/",
+  `/topic/{n}?session`,
+  `/topic/{n}?{`,
+]
+
+// Its numbers are near the section's count, so that they're soon reached.
+fn Auditor.set_any_quota(edit self, edit crawl: Crawl, edit rng: Rng) {
+  site = if rng.chance(0.7) { "a.test" } else { "b.test" }
+  section = "{site}{section_starts[rng.below(section_starts.size)]}"
+  most = max(0, @count_in(section) - 2 + rng.below(12))
+  quota = Quota { ceiling: if rng.chance(0.5) { most } else { none } }
+  crawl.set_quota(section, quota)
+
+  at = @quotas.find_where(((other, _)) => other == section)
+  if at is some(own) { @quotas[own].1 = quota } else { @quotas.push((section, quota)) }
+  @quotas.retain(((_, kept)) => kept != Quota {})
 }
 
 // An address may only be kept waiting while the same page is in flight with other parameters, or a
@@ -164,6 +221,10 @@ fn Auditor.check_records(edit self, crawl: Crawl) {
     expect group.fetched == (@sample_sizes.get(group.name) else 0)
   }
 
+  expect summary.allowance == @settings.allowance
+  expect summary.quotas
+    == @quotas.map(((section, quota)) => QuotaCount { section, quota, count: @count_in(section) })
+
   expect crawl.discovered() == @discovered.size
   records = records_of(crawl)
   for record in records {
@@ -175,6 +236,10 @@ fn Auditor.check_records(edit self, crawl: Crawl) {
     expect (record.reason == :fetch_failed) == @failed.has(address)
     expect (record.reason == :not_web) == address.starts_with("mailto:")
     expect (record.reason == :malformed) == address.has('[')
+
+    is_bound = not @handed_out.has(address) and not @seeds.has(address)
+    expect (record.reason == :over_quota)
+      == (is_bound and record.group is some(group) and @is_at_ceiling(group))
   }
 
   expect records.filter(record => not @is_borne_out(record, summary)) == []
@@ -201,7 +266,7 @@ fn Auditor.is_borne_out(self, record: Record, summary: Summary) -> Bool {
   address = record.address
   depth = @depths.get(address) else 0
   is_inner_file = depth > 1 and not @needed.has(address) and not @linked.has(address)
-  if address.starts_with(story) and reason != :allowance_spent { return false }
+  if address.starts_with(story) and reason is not :allowance_spent | :over_quota { return false }
 
   match reason {
     :fetch_failed | :not_web | :malformed => true
@@ -212,6 +277,7 @@ fn Auditor.is_borne_out(self, record: Record, summary: Summary) -> Bool {
     :nested_too_deeply => is_inner_file and depth > 1 + @settings.max_nesting
     :dull_files => is_inner_file and @inner_files >= @settings.min_sample
     :endless_files => is_inner_file and @deep_sources > 100
+    :over_quota => not @needed.has(address)
   }
 }
 
@@ -248,7 +314,13 @@ fn drawn_settings(allowance: Size, edit rng: Rng) -> Settings {
 }
 
 // Crawls to the end, or until it has all the stories if `stops_early`.
-fn audit(settings: Settings, web: Web, edit rng: Rng, stops_early: Bool = false) -> Auditor {
+fn audit(
+  settings: Settings,
+  web: Web,
+  edit rng: Rng,
+  stops_early: Bool = false,
+  is_steered: Bool = false,
+) -> Auditor {
   workers = 1 + rng.below(12)
   seeds: List<Text> = [
     "{story}0",
@@ -256,12 +328,22 @@ fn audit(settings: Settings, web: Web, edit rng: Rng, stops_early: Bool = false)
     "http://b.test/item?id=0",
     "http://a.test/month/0",
   ]
-  var crawl = Crawl.new(seeds, settings), auditor = Auditor { settings, discovered: Set.of(seeds) }
+  var crawl = Crawl.new(seeds, settings)
+  var auditor = Auditor { settings, seeds: Set.of(seeds), discovered: Set.of(seeds) }
   while not (stops_early and auditor.stories == story_count) {
+    if is_steered and rng.chance(0.05) { auditor.steer(edit crawl, edit rng) }
+
     may_ask = auditor.in_flight.is_empty() or (auditor.in_flight.size < workers and rng.chance(0.7))
     if may_ask and auditor.ask(edit crawl) { continue }
 
-    if auditor.in_flight.is_empty() { break }
+    if auditor.in_flight.is_empty() {
+      if not is_steered or rng.chance(0.2) { break }
+
+      // The crawl has ended, and this may set it going again.
+      auditor.steer(edit crawl, edit rng)
+      continue
+    }
+
     auditor.answer(edit crawl, web, edit rng)
 
     // A check reads every record, so a large crawl gets one less often.
@@ -272,11 +354,11 @@ fn audit(settings: Settings, web: Web, edit rng: Rng, stops_early: Bool = false)
   auditor
 }
 
-fn audit_any_crawl(seed: u32) -> Auditor {
+fn audit_any_crawl(seed: u32, is_steered: Bool = false) -> Auditor {
   var rng = random.new(seed)
   settings = drawn_settings(rng.below(if rng.chance(0.2) { 800 } else { 200 }), edit rng)
   web = Web.drawn(edit rng)
-  audit(settings, web, edit rng)
+  audit(settings, web, edit rng, is_steered: is_steered)
 }
 
 test "the rules hold whatever the web answers, and in whatever order" (seed: u32) {
@@ -284,9 +366,15 @@ test "the rules hold whatever the web answers, and in whatever order" (seed: u32
   _ = audit_any_crawl(seed)
 }
 
+test "the rules hold however a curator steers" (seed: u32) {
+  set_time_limit(120s)
+  _ = audit_any_crawl(seed, is_steered: true)
+}
+
 test "the audit comes across every reason, and copies that are held" {
   set_time_limit(120s)
   auditors = List.filled_by(100, seed => audit_any_crawl(u32(seed)))
+    + List.filled_by(10, seed => audit_any_crawl(u32(seed), is_steered: true))
   expect Reason.all.filter(reason => not auditors.any(auditor => auditor.reasons.has(reason))) == []
   expect auditors.any(auditor => auditor.has_seen_hold)
 }

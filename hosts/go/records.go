@@ -36,6 +36,7 @@ const (
 	AllowanceSpent  Reason = "allowance_spent"
 	DullFiles       Reason = "dull_files"
 	EndlessFiles    Reason = "endless_files"
+	OverQuota       Reason = "over_quota"
 )
 
 var reasons = [...]Reason{
@@ -49,6 +50,7 @@ var reasons = [...]Reason{
 	C.frontier_Reason_allowance_spent:   AllowanceSpent,
 	C.frontier_Reason_dull_files:        DullFiles,
 	C.frontier_Reason_endless_files:     EndlessFiles,
+	C.frontier_Reason_over_quota:        OverQuota,
 }
 
 // A Record tells the story of one address.

@@ -1,0 +1,157 @@
+// Crawls sites whose sections have quotas.
+
+import frontier { BadSetting, Content, Crawl, Fetch, Quota, Settings }
+import ./web {
+  block, count_of, front, good, hollow, news, number_after, numbered, path_of, run, run_answering,
+  run_overlapping, standings_of,
+}
+
+fn start(allowance: Int = 20_000) -> Crawl { Crawl.new([front], Settings { allowance }) }
+
+fn skipped_as(crawl: Crawl, reason: frontier.Reason) -> Int {
+  crawl.summary().omissions.filter(omission => omission.reason == reason).sum(each => each.count)
+}
+
+fn counts_of(crawl: Crawl) -> List<Int> { crawl.summary().quotas.map(quota => quota.count) }
+
+// The news, and an endless calendar whose months each have just enough to look new.
+fn dated_calendar(path: Str) -> Content {
+  n = number_after(path, "/cal/") else return (news(path) else good(path, ["/news/1", "/cal/1"]))
+  Content { links: ["/cal/{n + 1}"], fingerprint: [block("menu", 900), block(path, 120)] }
+}
+
+test "a ceiling stops a calendar that always looks new, without setting it aside" {
+  var crawl = start()
+  crawl.set_quota("a.test/cal/", Quota { ceiling: 100 })
+  expect run(edit crawl, dated_calendar).size == 601
+  expect standings_of(crawl, ["/cal/101"]) == ["over_quota"]
+  expect crawl.explain() == """
+    Spent 601 of 20,000 fetches.
+    Addresses: 601 fetched, 0 in flight, 0 pending, 1 skipped.
+
+    Quotas:
+        100  a.test/cal/: at most 100
+
+    Pages fetched:
+        500  a.test/news/\{n}: 500 yielded new material
+        100  a.test/cal/\{n}: 100 yielded new material
+          1  a.test/: 1 yielded new material
+
+    Left out:
+          1  a.test/cal/\{n}: its section has had its quota
+               such as https://a.test/cal/101
+
+    """
+}
+
+test "a section's files don't count, and aren't held back" {
+  var crawl = start()
+  crawl.set_quota("a.test/cal/", Quota { ceiling: 100 })
+  fetches = run(edit crawl, path => {
+    if path.ends_with(".png") { return Content { fingerprint: [block(path, 9000)] } }
+    page = dated_calendar(path)
+    if path.starts_with("/cal/") { Content { ..page, embedded: ["{path}.png"] } } else { page }
+  })
+
+  expect fetches.size == 701 and count_of(fetches, ".png") == 100 and counts_of(crawl) == [100]
+}
+
+fn docs(path: Str) -> Content {
+  if path != "/" { return good(path) }
+  good(path, numbered("/docs/a/", 101)[1..] + numbered("/docs/b/", 101)[1..])
+}
+
+test "a seed counts, and goes out whatever the ceiling" {
+  var crawl = start()
+  crawl.set_quota("a.test/", Quota { ceiling: 0 })
+  expect run(edit crawl, docs).size == 1
+  expect counts_of(crawl) == [1] and skipped_as(crawl, :over_quota) == 200
+}
+
+test "a new quota takes the old one's place, and counts from the start of the crawl" {
+  var crawl = start(allowance: 21)
+  crawl.set_quota("a.test/docs/b/", Quota { ceiling: 100 })
+  _ = run(edit crawl, docs)
+  crawl.set_quota("a.test/docs/a", Quota { ceiling: 3 })
+  crawl.set_quota("a.test/", Quota { ceiling: 50 })
+  expect standings_of(crawl, ["/docs/a/11", "/docs/b/11"]) == ["over_quota", "allowance_spent"]
+
+  crawl.set_quota("a.test/docs/b/", Quota { ceiling: 10 })
+  expect counts_of(crawl) == [10, 10, 21] and skipped_as(crawl, :over_quota) == 180
+
+  crawl.set_quota("a.test/docs/b/", Quota {})
+  crawl.set_quota("a.test/nothing/", Quota {})
+  expect crawl.summary().quotas.map(quota => quota.section) == ["a.test/docs/a", "a.test/"]
+  expect skipped_as(crawl, :over_quota) == 90
+}
+
+fn run_shop(edit crawl: Crawl) -> List<Fetch> {
+  run_answering(edit crawl, 1, :oldest, address => {
+    path = path_of(address)
+    if path == "/" { return :page(good(path, numbered("/go/", 101)[1..])) }
+    n = number_after(path, "/go/") else return :page(good(path))
+    if n <= 20 { :page(hollow(path)) } else { :moved("/shop/{n}") }
+  })
+}
+
+test "a sample's redirect isn't followed past a ceiling" {
+  var free = start(), crawl = start()
+  _ = run_shop(edit free)
+  expect free.summary().spent == 181
+
+  crawl.set_quota("a.test/shop/", Quota { ceiling: 0 })
+  _ = run_shop(edit crawl)
+  expect crawl.summary().spent == 24
+  expect skipped_as(crawl, :over_quota) == 3 and skipped_as(crawl, :set_aside) == 77
+}
+
+test "a ceiling that's set just after a sample has redirected still stops its target" {
+  var crawl = start(allowance: 21)
+  _ = run_shop(edit crawl)
+  crawl.set_allowance(20_000)
+  sample = crawl.next() else panic("the group has its closing samples")
+  crawl.redirect(sample.id, "/shop/1")
+  crawl.set_quota("a.test/shop/", Quota { ceiling: 0 })
+  expect run_shop(edit crawl) == [] and standings_of(crawl, ["/shop/1"]) == ["over_quota"]
+}
+
+test "a ceiling stops the samples of a group that's set aside, until it's removed" {
+  var crawl = start()
+  crawl.set_quota("a.test/go/", Quota { ceiling: 20 })
+  expect run_shop(edit crawl).size == 21 and skipped_as(crawl, :over_quota) == 80
+
+  crawl.set_quota("a.test/go/", Quota {})
+  expect skipped_as(crawl, :set_aside) == 80
+  _ = run_shop(edit crawl)
+  expect crawl.summary().spent == 181
+}
+
+test "a forum's copies count toward its ceiling, and none that was held gets past it" {
+  var crawl = start(), served = 0
+  ceiling = each(30, 31, 32, 200)
+  crawl.set_quota("a.test/topic.php", Quota { ceiling })
+  _ = run_overlapping(edit crawl, each(1, 8, 32), :oldest, path => {
+    served += 1
+    if served % 7 == 0 { none } else { web.forum_page(path, served) }
+  })
+
+  expect crawl.summary().spent == 1 + ceiling and counts_of(crawl) == [ceiling]
+}
+
+test "a section has to begin with one of the crawl's sites and a slash" {
+  var crawl = start()
+  before = crawl.summary()
+  section = each("a.test", "www.a.test/", "https://a.test/cal/", "b.test/", "A.test/", "/", "")
+  expect crawl.set_quota(section, Quota { ceiling: each(5, none) }) fails :bad_section(_)
+  expect crawl.summary() == before
+}
+
+test "a quota that's refused leaves the old one as it was" {
+  var crawl = start()
+  crawl.set_quota("a.test/", Quota { ceiling: 1 << 56 })
+  before = crawl.summary()
+  expect crawl.set_quota("a.test/", Quota { ceiling: each(-1, (1 << 56) + 1) }) fails :bad_setting(
+    BadSetting { name: "Ceiling", .. }
+  )
+  expect crawl.summary() == before
+}
