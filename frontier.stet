@@ -106,7 +106,12 @@ pub data Content {
   fingerprint: List<Block> = [],
 }
 
-pub type Problem = bad_seed(Text) | not_in_flight(Int) | bad_setting(BadSetting) | bad_section(Text)
+pub type Problem =
+  | bad_seed(Text)
+  | not_in_flight(Int)
+  | bad_setting(BadSetting)
+  | bad_section(Text)
+  | floor_above_ceiling
 
 Problem is Shown {
   fn text(self) -> Text {
@@ -116,6 +121,7 @@ Problem is Shown {
       :bad_setting(bad) => "{bad.name} must be from {bad.least} to {bad.most}"
       :bad_section(name) =>
         "the section {name} doesn't begin with one of the crawl's sites and a slash"
+      :floor_above_ceiling => "a quota's floor can't be above its ceiling"
     }
   }
 }

@@ -95,6 +95,10 @@ test "a fetch can only be reported once, and only after it's handed out" {
 
 expect "{Problem.bad_seed("a.test")}" == "the seed a.test isn't a whole http or https address"
 expect "{Problem.not_in_flight(7)}" == "fetch 7 wasn't handed out, or was already reported"
+expect "{Problem.floor_above_ceiling}" == "a quota's floor can't be above its ceiling"
+
+expect "{Problem.bad_section("a.test")}"
+  == "the section a.test doesn't begin with one of the crawl's sites and a slash"
 
 expect "{Problem.bad_setting(BadSetting { name: "MinSample", least: 1, most: 9 })}"
   == "MinSample must be from 1 to 9"

@@ -11,7 +11,11 @@ export fn Crawl.set_quota(edit self, section: Str, quota: Quota) fails Problem {
   (name, start) = split_section(section)
   site = @sites.position(name) else fail :bad_section(section)
   if start == "" { fail :bad_section(section) }
+  if quota.floor is some(least) { check_range("Floor", least, least: 0) }
   if quota.ceiling is some(most) { check_range("Ceiling", most, least: 0) }
+  if (quota.floor, quota.ceiling) is (some(least), some(most)) and least > most {
+    fail :floor_above_ceiling
+  }
 
   if quota.is_empty() {
     @sections.retain(other => other != section)

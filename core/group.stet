@@ -31,7 +31,7 @@ pub fn Group.set_bounds(edit self, bounds: Bounds) { @bounds = bounds }
 pub fn Group.is_set_aside(self) -> Bool {
   claim if result { @fetched >= @min_sample }
 
-  @dull_streak >= @min_sample
+  @dull_streak >= @min_sample and not @bounds.is_under_floor
 }
 
 // Whether its waiting pages go out as ordinary ones.
@@ -40,9 +40,10 @@ pub fn Group.takes_turns(self) -> Bool { not @is_set_aside() and not @bounds.is_
 // What a fetch costs in turns. On average it's the number of fetches for each productive one.
 pub fn Group.cost(self) -> Int {
   // A group that's still going always has a share, so nothing endless can starve it.
-  claim @is_set_aside() or result <= 2 * @min_sample
+  claim result <= 2 * @min_sample
 
-  1 + @dull_streak + min(@failure_streak, @min_sample)
+  // Only a floor keeps a group going with a longer run than this.
+  1 + min(@dull_streak, @min_sample - 1) + min(@failure_streak, @min_sample)
 }
 
 pub spec fn Group.has(self, id: Id) -> Bool { @queue.items().has(id) }
@@ -71,6 +72,11 @@ pub fn Group.pop_random(edit self, edit rng: Rng) -> Id {
 
 pub fn Group.count_sample(edit self) { @samples += 1 }
 
+// A group that has come back is owed its closing samples again, if it's set aside once more.
+pub fn Group.renew_samples(edit self) {
+  if not @is_set_aside() { @samples = 0 }
+}
+
 // Counts a page as dull. It may be credited at once, or when something that it led to is fetched.
 pub fn Group.count_fetch(edit self, id: Id) {
   proved require not @counted.has(id)
@@ -95,7 +101,7 @@ pub fn Group.count_failure(edit self) { @failure_streak += 1 }
 // Shortens the run of dull pages to at most `streak`.
 pub fn Group.relieve(edit self, streak: Size) {
   @dull_streak = min(@dull_streak, streak)
-  if not @is_set_aside() { @samples = 0 }
+  @renew_samples()
 }
 
 pub fn Group.credit(edit self) {

@@ -1,12 +1,12 @@
 // Keeps one site's quotas, and counts its pages against them. A quota goes by its section's
 // `start`, such as "/cal/", and covers the groups whose shapes begin with that.
 
-pub data Quota { ceiling: Int? = none }
+pub data Quota { floor: Int? = none, ceiling: Int? = none }
 
 pub data Tally { quota: Quota, count: Int }
 
 // What the quotas that cover a group call for now.
-pub data Bounds { is_at_ceiling: Bool }
+pub data Bounds { is_under_floor: Bool, is_at_ceiling: Bool }
 
 pub type Quotas {
   pub readonly by_start: Map<Text, Tally> = Map(),
@@ -14,7 +14,9 @@ pub type Quotas {
   pub readonly handed_out: Map<Text, Int> = Map(),
 }
 
-pub fn Quota.is_empty(self) -> Bool { @ceiling is none }
+pub fn Quota.is_empty(self) -> Bool { @floor is none and @ceiling is none }
+
+fn Tally.is_under_floor(self) -> Bool { @quota.floor is some(least) and @count < least }
 
 fn Tally.is_at_ceiling(self) -> Bool { @quota.ceiling is some(most) and @count >= most }
 
@@ -22,6 +24,9 @@ pub fn Quotas.new() -> Quotas { Quotas {} }
 
 pub fn Quotas.bounds_of(self, shape: Str) -> Bounds {
   Bounds {
+    is_under_floor: @by_start.any(
+      (start, own) => own.is_under_floor() and shape.starts_with(start)
+    ),
     is_at_ceiling: @by_start.any((start, own) => own.is_at_ceiling() and shape.starts_with(start)),
   }
 }
@@ -41,18 +46,21 @@ pub fn Quotas.set(edit self, start: Str, quota: Quota) {
   @by_start[start] = Tally { quota, count }
 }
 
-// Counts a page that was handed out. Returns the starts of the quotas that this has just filled.
+// Counts a page that was handed out. Returns the starts of the quotas whose floor or ceiling this
+// has just reached.
 pub fn Quotas.count_page(edit self, shape: Str) -> List<Text> {
   @handed_out.increment(shape)
 
-  var filled = List<Text>()
+  var reached = List<Text>()
   for at in 0..@by_start.size {
     if not shape.starts_with(@by_start.key_at(at)) { continue }
 
     edit own = @by_start.value_at(at)
     own.count += 1
-    if own.quota.ceiling == own.count { filled.push(@by_start.key_at(at)) }
+    if own.quota.floor == own.count or own.quota.ceiling == own.count {
+      reached.push(@by_start.key_at(at))
+    }
   }
 
-  filled
+  reached
 }

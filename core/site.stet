@@ -543,6 +543,8 @@ pub fn Site.set_quota(edit self, start: Str, quota: Quota) {
 
 // Counts a page that was handed out against the quotas that cover its group.
 pub fn Site.charge(edit self, id: Id) {
+  // It may be a floor that has brought the group back.
+  @groups.value_at(@members[id]).renew_samples()
   for start in @quotas.count_page(@groups.key_at(@members[id])) {
     renew_bounds(edit @groups, @quotas, start)
   }

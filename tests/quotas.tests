@@ -42,6 +42,12 @@ test "a ceiling stops a calendar that always looks new, without setting it aside
                such as https://a.test/cal/101
 
     """
+
+  crawl.set_quota("a.test/cal/", Quota { floor: 20, ceiling: 150 })
+  expect standings_of(crawl, ["/cal/101"]) == ["pending"]
+  _ = run(edit crawl, dated_calendar)
+  expect crawl.summary().spent == 651
+  expect crawl.explain().contains("\nQuotas:\n    150  a.test/cal/: at least 20, at most 150\n\n")
 }
 
 test "a section's files don't count, and aren't held back" {
@@ -56,9 +62,94 @@ test "a section's files don't count, and aren't held back" {
   expect fetches.size == 701 and count_of(fetches, ".png") == 100 and counts_of(crawl) == [100]
 }
 
+// Ten years of days, with minutes on one in 30.
+fn minutes(path: Str) -> Content {
+  n = number_after(path, "/day/") else return good(path, numbered("/day/", 3651)[1..])
+  if n % 30 == 0 { good(path) } else { hollow(path) }
+}
+
+test "a floor brings back a group that was set aside" {
+  var crawl = start()
+  expect run(edit crawl, minutes).size == 24
+
+  crawl.set_quota("a.test/day/", Quota { floor: 5000 })
+  expect crawl.summary().pending == 3627
+  expect run(edit crawl, minutes).all(fetch => fetch.purpose == :page)
+  expect crawl.summary().spent == 3651 and web.productive_in(crawl, `a.test/day/{n}`) == 121
+  expect crawl.explain().contains("\n  3,650  a.test/day/: at least 5,000\n")
+}
+
+test "at its floor, a group is judged by its whole run" {
+  (floor, last) = each((1000, 1010), (1015, 1015))
+  var crawl = start()
+  crawl.set_quota("a.test/day/", Quota { floor })
+  days = run(edit crawl, minutes)[1..]
+  expect days[..last].map(fetch => fetch.address) == numbered("{front}day/", last + 1)[1..]
+  expect days[..last].all(fetch => fetch.purpose == :page) and days[last].purpose == :sample
+}
+
+test "a floor does nothing for the groups outside its section" {
+  var crawl = start()
+  crawl.set_quota("a.test/days/", Quota { floor: 5000 })
+  expect run(edit crawl, minutes).size == 24 and counts_of(crawl) == [0]
+}
+
+test "a group has its closing samples again if a floor got it a page, and not otherwise" {
+  var crawl = start()
+  _ = run(edit crawl, minutes)
+  crawl.set_quota("a.test/day/", Quota { floor: 5000 })
+  crawl.set_quota("a.test/day/", Quota {})
+  expect crawl.next() is none and skipped_as(crawl, :set_aside) == 3627
+
+  crawl.set_quota("a.test/day/", Quota { floor: 24 })
+  purposes = run(edit crawl, path => hollow(path)).map(fetch => fetch.purpose)
+  expect purposes == [:page, :sample, :sample, :sample]
+}
+
+test "a floor on an endless calendar only gets it a dull group's share of the turns" {
+  var crawl = start(allowance: 600)
+  crawl.set_quota("a.test/cal/", Quota { floor: 1_000_000 })
+  fetches = run(edit crawl, path => {
+    n = number_after(path, "/cal/") else return dated_calendar(path)
+    hollow(path, ["/cal/{n + 1}"])
+  })
+
+  last = fetches.find_where(fetch => fetch.address == "{front}news/500") else panic("it's fetched")
+  expect count_of(fetches, "/news/") == 500 and 33 <= count_of(fetches[..last], "/cal/") <= 37
+  expect count_of(fetches, "/cal/") == 99
+  expect standings_of(crawl, ["/cal/100"]) == ["allowance_spent"]
+}
+
+test "a floor covers a section's copies" {
+  var crawl = start()
+  crawl.set_quota("a.test/about", Quota { floor: 60 })
+  fetches = run(edit crawl, path => good(path.cut('?').0, numbered("/about?from=", 100)))
+  expect fetches.count(fetch => fetch.purpose == :page) == 60 and counts_of(crawl) == [63]
+  expect skipped_as(crawl, :repeat) == 37
+}
+
 fn docs(path: Str) -> Content {
   if path != "/" { return good(path) }
   good(path, numbered("/docs/a/", 101)[1..] + numbered("/docs/b/", 101)[1..])
+}
+
+test "where sections overlap, every quota applies, and a ceiling beats a floor" {
+  (width, b_fails) = (each(1, 32), each(false, true))
+  var crawl = start()
+  crawl.set_quota("a.test/docs/", Quota { ceiling: 50 })
+  crawl.set_quota("a.test/docs/a/", Quota { floor: 80 })
+  crawl.set_quota("a.test/docs/b/", Quota { ceiling: 10 })
+  _ = run_overlapping(edit crawl, width, :oldest, path => {
+    if b_fails and path.starts_with("/docs/b/") { none } else { docs(path) }
+  })
+
+  [both, a, b] = counts_of(crawl) else panic("there are three quotas")
+  expect crawl.summary().spent == 51 and skipped_as(crawl, :over_quota) == 150
+  expect both == 50 and a + b == 50 and (b == 10 or (b_fails and b < 10))
+
+  for counted in crawl.summary().quotas { crawl.set_quota(counted.section, Quota {}) }
+  _ = run(edit crawl, docs)
+  expect crawl.summary().spent == 201 and not crawl.explain().contains("Quotas:")
 }
 
 test "a seed counts, and goes out whatever the ceiling" {
@@ -148,10 +239,15 @@ test "a section has to begin with one of the crawl's sites and a slash" {
 
 test "a quota that's refused leaves the old one as it was" {
   var crawl = start()
-  crawl.set_quota("a.test/", Quota { ceiling: 1 << 56 })
+  crawl.set_quota("a.test/", Quota { floor: 1 << 56, ceiling: 1 << 56 })
   before = crawl.summary()
   expect crawl.set_quota("a.test/", Quota { ceiling: each(-1, (1 << 56) + 1) }) fails :bad_setting(
     BadSetting { name: "Ceiling", .. }
   )
+
+  expect crawl.set_quota("a.test/", Quota { floor: each(-1, (1 << 56) + 1) }) fails :bad_setting(
+    BadSetting { name: "Floor", .. }
+  )
+  expect crawl.set_quota("a.test/", Quota { floor: 10, ceiling: 5 }) fails :floor_above_ceiling
   expect crawl.summary() == before
 }

@@ -64,6 +64,9 @@ fn Auditor.ask(edit self, edit crawl: Crawl) -> Bool {
   if crawl.look_up(fetch.address)?.group is some(group) {
     expect (fetch.purpose == :seed) == @seeds.has(fetch.address)
     expect fetch.purpose == :seed or not @is_at_ceiling(group)
+    expect fetch.purpose != :sample
+      or not @is_under_floor(group)
+      or @redirects.values().has(fetch.address)
     @pages_out.increment(group)
   }
 
@@ -72,6 +75,12 @@ fn Auditor.ask(edit self, edit crawl: Crawl) -> Bool {
 
 fn Auditor.count_in(self, section: Str) -> Int {
   @pages_out.map((group, count) => if group.starts_with(section) { count } else { 0 }).sum()
+}
+
+fn Auditor.is_under_floor(self, group: Str) -> Bool {
+  @quotas.any(((section, quota)) => {
+    group.starts_with(section) and quota.floor is some(least) and @count_in(section) < least
+  })
 }
 
 fn Auditor.is_at_ceiling(self, group: Str) -> Bool {
@@ -108,8 +117,13 @@ const section_starts: List<Text> = [
 fn Auditor.set_any_quota(edit self, edit crawl: Crawl, edit rng: Rng) {
   site = if rng.chance(0.7) { "a.test" } else { "b.test" }
   section = "{site}{section_starts[rng.below(section_starts.size)]}"
-  most = max(0, @count_in(section) - 2 + rng.below(12))
-  quota = Quota { ceiling: if rng.chance(0.5) { most } else { none } }
+  least = max(0, @count_in(section) - 2 + rng.below(12))
+  most = least + rng.below(3)
+  quota = Quota {
+    floor: if rng.chance(0.5) { least } else { none },
+    ceiling: if rng.chance(0.4) { most } else { none },
+  }
+
   crawl.set_quota(section, quota)
 
   at = @quotas.find_where(((other, _)) => other == section)
@@ -219,6 +233,8 @@ fn Auditor.check_records(edit self, crawl: Crawl) {
   summary = crawl.summary()
   for group in summary.groups {
     expect group.fetched == (@sample_sizes.get(group.name) else 0)
+    expect group.is_set_aside
+      == (group.dull_streak >= @settings.min_sample and not @is_under_floor(group.name))
   }
 
   expect summary.allowance == @settings.allowance
