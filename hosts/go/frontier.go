@@ -15,10 +15,12 @@ import (
 )
 
 var (
-	ErrBadSeed     = errors.New("frontier: a seed isn't a whole http or https address")
-	ErrBadSetting  = errors.New("frontier: a setting is out of range")
-	ErrNotInFlight = errors.New("frontier: the fetch wasn't handed out, or was already reported")
-	ErrClosed      = errors.New("frontier: the crawl is closed")
+	ErrBadSeed           = errors.New("frontier: a seed isn't a whole http or https address")
+	ErrBadSetting        = errors.New("frontier: a setting is out of range")
+	ErrBadSection        = errors.New("frontier: a section doesn't begin with one of the crawl's sites and a slash")
+	ErrFloorAboveCeiling = errors.New("frontier: a quota's floor is above its ceiling")
+	ErrNotInFlight       = errors.New("frontier: the fetch wasn't handed out, or was already reported")
+	ErrClosed            = errors.New("frontier: the crawl is closed")
 	// ErrStopped means that memory ran out or the library has a bug. The crawl is lost, and can
 	// only be closed.
 	ErrStopped = errors.New("frontier: the library stopped")

@@ -143,6 +143,10 @@ func (k *call) takeProblem(union unsafe.Pointer) error {
 	case C.frontier_Problem_bad_setting:
 		bad := (*C.frontier_BadSetting)(payload)
 		return fmt.Errorf("%w: %s must be from %d to %d", ErrBadSetting, goString(&bad.name), bad.least, bad.most)
+	case C.frontier_Problem_bad_section:
+		return fmt.Errorf("%w: %q", ErrBadSection, goString((*C.frontier_Text)(payload)))
+	case C.frontier_Problem_floor_above_ceiling:
+		return ErrFloorAboveCeiling
 	}
 	return fmt.Errorf("%w: %d", ErrNotInFlight, *(*int64)(payload))
 }

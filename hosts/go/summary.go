@@ -11,10 +11,19 @@ type Summary struct {
 	// Each discovered address is in one of these four counts.
 	Fetched, InFlight, Pending, Skipped int64
 
+	// In the order given.
+	Quotas  []QuotaCount
 	Groups  []GroupYield
 	Ignored []IgnoredParameter
 	// The largest comes first.
 	Omissions []Omission
+}
+
+// A QuotaCount has a section's quota, and how many of its pages have been handed out.
+type QuotaCount struct {
+	Section string
+	Quota
+	Count int64
 }
 
 // A GroupYield says how much new material the pages of one shape have given.
@@ -56,6 +65,7 @@ func (c *Crawl) Summary() (summary Summary, err error) {
 			InFlight:  int64(result.in_flight),
 			Pending:   int64(result.pending),
 			Skipped:   int64(result.skipped),
+			Quotas:    goList(&result.quotas.data, result.quotas.size, goQuotaCount),
 			Groups:    goList(&result.groups.data, result.groups.size, goGroupYield),
 			Ignored:   goList(&result.ignored.data, result.ignored.size, goIgnoredParameter),
 			Omissions: goList(&result.omissions.data, result.omissions.size, goOmission),
@@ -89,6 +99,14 @@ func goList[From, To any](data **From, size C.size_t, convert func(*From) To) []
 		list[i] = convert(&items[i])
 	}
 	return list
+}
+
+func goQuotaCount(from *C.frontier_QuotaCount) QuotaCount {
+	return QuotaCount{
+		Section: goString(&from.section),
+		Quota:   Quota{Floor: goOptional(from.quota.floor), Ceiling: goOptional(from.quota.ceiling)},
+		Count:   int64(from.count),
+	}
 }
 
 func goGroupYield(from *C.frontier_GroupYield) GroupYield {

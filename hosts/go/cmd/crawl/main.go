@@ -20,6 +20,7 @@ func main() {
 	workers := flag.Int("workers", 4, "how many fetches to make at once")
 	demo := flag.Bool("demo", false, "crawl a built-in site that's full of traps")
 	records := flag.Bool("records", false, "print a line of JSON for each address, in place of the explanation")
+	quotas := addQuotaFlags(flag.CommandLine)
 	flag.Parse()
 
 	if *demo == (flag.NArg() > 0) || *workers < 1 || *allowance < 0 {
@@ -35,30 +36,33 @@ func main() {
 		seeds = []string{server.URL}
 	}
 
-	if err := run(seeds, *allowance, *workers, *records); err != nil {
+	if err := run(os.Stdout, seeds, *allowance, quotas, *workers, *records); err != nil {
 		fmt.Fprintln(os.Stderr, err)
 		os.Exit(1)
 	}
 }
 
-func run(seeds []string, allowance int64, workers int, printsRecords bool) error {
+func run(out io.Writer, seeds []string, allowance int64, quotas *quotaFlags, workers int, printsRecords bool) error {
 	crawl, err := frontier.New(seeds, frontier.DefaultSettings(allowance))
 	if err != nil {
 		return err
 	}
 	defer crawl.Close()
 
+	if err := quotas.apply(crawl); err != nil {
+		return err
+	}
 	if err := fetchAll(crawl, workers); err != nil {
 		return err
 	}
 	if printsRecords {
-		return writeRecords(os.Stdout, crawl)
+		return writeRecords(out, crawl)
 	}
 	text, err := crawl.Explain()
 	if err != nil {
 		return err
 	}
-	_, err = fmt.Print(text)
+	_, err = fmt.Fprint(out, text)
 	return err
 }
 
