@@ -132,6 +132,8 @@ type SiteId = Size
 // How an address was reached, and where it counts.
 type Trail {
   found_on: Id? = none,
+  // A seed that was added after it had been found keeps its `found_on`, for that page's credit.
+  is_seed: Bool = false,
   // This is 0 for a page, 1 for a file that a page embeds, 2 for one that such a file embeds, and
   // so on.
   nesting: Size = 0,
@@ -157,6 +159,8 @@ pub type Crawl {
   // By name, as in "a.test".
   sites: Map<Text, Site> = Map(),
   site_turns: Turns = Turns.new(),
+  // The addresses on each other site, in the order of discovery, in case a seed there is added.
+  outsiders: Map<Text, List<Id>> = Map(),
   // The sections that have quotas, in the order given. Their sites keep the quotas.
   sections: Set<Text> = Set(),
   families: Families,
@@ -271,24 +275,8 @@ export fn Crawl.new(seeds: [Text], settings: Settings) -> Crawl fails Problem {
     families: Families.new(settings.min_sample),
   }
 
-  for text in seeds {
-    crawl.add_seed(address.parse(text) else fail Problem.bad_seed(text))
-  }
-
+  for text in seeds { crawl.add_seed(text) }
   crawl
-}
-
-fn Crawl.add_seed(edit self, seed: Address) {
-  // A site can't be added once something has been turned away for not being on it.
-  proved require every state in @ledger.states { state is :waiting_page }
-  claim every state in @ledger.states { state is :waiting_page }
-
-  if @ledger.find(seed.text) is not none { return }
-
-  site = @sites.position_or_insert(seed.site, Site.new(@settings.policy()))
-  id = @discover(:web(seed), none, Trail { site })
-  @sites.value_at(site).admit(id, address.request_of(seed.text))
-  @seeds.push_back(id)
 }
 
 // Hands out the next fetch, or none if there's nothing to fetch now. The crawl is over when it
@@ -326,7 +314,7 @@ export fn Crawl.next(edit self) -> Fetch? {
   (id, purpose) = @choose_page() else {
     prove every page, state in @ledger.states {
       if (old self).is_sound() and not @ledger.states.has(:in_flight) and state is :waiting_page {
-        @trails[page].found_on is not none
+        not @trails[page].is_seed
           and @trails[page].site is some(site)
           and not @sites.value_at(site).group_of(page).takes_turns()
       }
@@ -840,14 +828,19 @@ fn Crawl.rescue(edit self, id: Id, page: Id) {
 // page, or else an endless chain of frames would go ahead of everything.
 fn Crawl.rescue_page(edit self, id: Id, site: SiteId, frame: Id) {
   if @ledger.states[id].is_left_out_as_file() {
-    @ledger.reopen(id)
-    @trails[id] = Trail { found_on: frame, site }
-    @sites.value_at(site).admit(id, address.request_of(@ledger.address(id)))
-    @sites.value_at(site).queue(id)
-    @site_turns.join(site)
+    @reopen(id, site, frame)
   } else if @ledger.states[id].depends_on_family() {
     _ = @ledger.queue_file(id, is_firm: true)
   }
+}
+
+// Makes a waiting page of an address that was turned away.
+fn Crawl.reopen(edit self, id: Id, site: SiteId, found_on: Id?) {
+  @ledger.reopen(id)
+  @trails[id] = Trail { found_on, site }
+  @sites.value_at(site).admit(id, address.request_of(@ledger.address(id)))
+  @sites.value_at(site).queue(id)
+  @site_turns.join(site)
 }
 
 // Records a file, queues it unless it's refused, and returns its id. A page needs its files
@@ -938,6 +931,7 @@ fn Crawl.discover(edit self, link: Link, refusal: Refusal?, trail: Trail) -> Id 
     ledger: @ledger,
     trails: @trails,
     first_links: @first_links,
+    outsiders: @outsiders,
   })
 
   claim if (old @ledger).has(link.text()) {
@@ -950,6 +944,10 @@ fn Crawl.discover(edit self, link: Link, refusal: Refusal?, trail: Trail) -> Id 
   }
 
   if @ledger.find(link.text()) is some(known) { return known }
+
+  if link is :web(target) and not @sites.has(target.site) {
+    @outsiders.get_or_insert(target.site, []).push(@trails.size)
+  }
 
   @trails.push(trail)
   @first_links = proof_only(@first_links + [link])

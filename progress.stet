@@ -21,11 +21,7 @@ spec fn Crawl.keeps(self, id: Id) -> Bool {
   @trails.get(id) is some(trail)
     and trail.site is some(site)
     and site < @sites.size
-    and if trail.found_on is none {
-      @seeds.items().has(id)
-    } else {
-      @sites.value_at(site).keeps(id)
-    }
+    and if trail.is_seed { @seeds.items().has(id) } else { @sites.value_at(site).keeps(id) }
 }
 
 spec fn Crawl.is_under_way(self, id: Id) -> Bool {
@@ -81,7 +77,7 @@ proof fn Crawl.nothing_is_left(self, id: Id) {
   require @is_sound(), not @ledger.states.has(:in_flight), not @ledger.has_waiting_file()
   require @seeds.size == 0, every site: SiteId { not @site_turns.has(site) }
   require @ledger.states.get(id) is :waiting_page
-  claim @trails[id].found_on is not none
+  claim not @trails[id].is_seed
     and @trails[id].site is some(site)
     and not @sites.value_at(site).group_of(id).takes_turns()
 

@@ -69,13 +69,14 @@ export fn Crawl.record(self, index: Int) -> Record? {
   if not 0 <= index < @discovered() { return none }
 
   (status, reason) = @standing(index)
+  source = if @trails[index].is_seed { none } else { @trails[index].found_on }
   Record {
     address: @ledger.address(index),
     status,
     reason,
     group: @group_name(index),
     detail: if @ledger.states[index] is :failed(why) { why } else { "" },
-    found_on: @trails[index].found_on.map(id => copy @ledger.address(id)),
+    found_on: source.map(id => copy @ledger.address(id)),
   }
 }
 
@@ -93,7 +94,7 @@ spec fn Crawl.is_right_reason(self, id: Id, reason: Reason) -> Bool {
 
 // Whether an address isn't a seed, and its group's last pages are a whole sample of dull ones.
 spec fn Crawl.is_in_dull_group(self, id: Id) -> Bool {
-  @trails[id].found_on is not none
+  not @trails[id].is_seed
     and @trails[id].site is some(site)
     and @sites.value_at(site).group_of(id).dull_streak >= @settings.min_sample
 }
@@ -131,15 +132,15 @@ fn Crawl.standing(self, id: Id) -> (Status, Reason?) {
 
 // Returns whether a ceiling keeps a waiting page from going out.
 fn Crawl.is_over_quota(self, id: Id) -> Bool {
-  is_seed = @trails[id].found_on is none
-  not is_seed and @trails[id].site is some(site) and @sites.value_at(site).is_at_ceiling(id)
+  not @trails[id].is_seed
+    and @trails[id].site is some(site)
+    and @sites.value_at(site).is_at_ceiling(id)
 }
 
 // Returns none if a waiting page will get its turn.
 fn Crawl.why_set_aside(self, id: Id) -> Reason? {
   home = @sites.value_at(try @trails[id].site)
-  is_seed = @trails[id].found_on is none
-  if is_seed or not home.group_of(id).is_set_aside() { return none }
+  if @trails[id].is_seed or not home.group_of(id).is_set_aside() { return none }
   if home.is_with_repeats(id) and home.is_repeat(id, @ledger) { :repeat } else { :set_aside }
 }
 

@@ -33,6 +33,46 @@ fn split_section(section: Str) -> (Str, Str) {
   (section[..slash], section[slash..])
 }
 
+// Adds a seed, and makes its site one of the crawl's.
+export fn Crawl.add_seed(edit self, text: Str) fails Problem {
+  seed = address.parse(text) else fail :bad_seed(text)
+  site = @sites.position(seed.site) else @add_site(seed.site)
+  id = @ledger.find(seed.text) else {
+    added = @discover(:web(seed), none, Trail { site, is_seed: true })
+    @sites.value_at(site).admit(added, address.request_of(seed.text))
+    @seeds.push_back(added)
+    return
+  }
+
+  if @ledger.states[id] is :refused(_) { @reopen(id, site, @trails[id].found_on) }
+
+  if @ledger.states[id] is :waiting_page {
+    @trails[id] = Trail { found_on: @trails[id].found_on, site: @trails[id].site, is_seed: true }
+    @seeds.push_back(id)
+  } else {
+    // If it's in line as a file, it stays there whatever becomes of its family.
+    _ = @ledger.queue_file(id, is_firm: true)
+  }
+}
+
+// Adds a site, and queues the pages that were turned away for being on it.
+fn Crawl.add_site(edit self, name: Str) -> SiteId {
+  site = @sites.size
+  var home = Site.new(@settings.policy())
+  for id in @outsiders.swap_remove(name) else [] {
+    if @ledger.states[id] is not :refused(:other_site) { continue }
+
+    @ledger.reopen(id)
+    @trails[id] = Trail { found_on: @trails[id].found_on, redirects: @trails[id].redirects, site }
+    home.admit(id, address.request_of(@ledger.address(id)))
+    home.queue(id)
+  }
+
+  if not home.groups.is_empty() { @site_turns.join(site) }
+  @sites[name] = home
+  site
+}
+
 // Changes the most fetches to hand out, counting those that already have been.
 export fn Crawl.set_allowance(edit self, allowance: Int) fails Problem {
   claim succeeds == ((old @ledger).spent <= allowance <= 1 << 56)

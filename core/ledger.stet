@@ -122,9 +122,9 @@ pub fn Ledger.add(edit self, address: Str, refusal: Refusal?) -> Id {
   @states.size - 1
 }
 
-// Makes a waiting page of an address that was left out as a file.
+// Makes a waiting page of an address that was turned away.
 pub fn Ledger.reopen(edit self, id: Id) {
-  require @states[id].is_left_out_as_file()
+  require @states[id] is :refused(_)
 
   @states[id] = :waiting_page
 }

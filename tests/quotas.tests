@@ -2,8 +2,8 @@
 
 import frontier { BadSetting, Content, Crawl, Fetch, Quota, Settings }
 import ./web {
-  block, count_of, front, good, hollow, news, number_after, numbered, path_of, run, run_answering,
-  run_overlapping, standings_of,
+  block, count_of, front, good, hollow, minutes, news, number_after, numbered, path_of, run,
+  run_answering, run_overlapping, standings_of,
 }
 
 fn start(allowance: Int = 20_000) -> Crawl { Crawl.new([front], Settings { allowance }) }
@@ -60,12 +60,6 @@ test "a section's files don't count, and aren't held back" {
   })
 
   expect fetches.size == 701 and count_of(fetches, ".png") == 100 and counts_of(crawl) == [100]
-}
-
-// Ten years of days, with minutes on one in 30.
-fn minutes(path: Str) -> Content {
-  n = number_after(path, "/day/") else return good(path, numbered("/day/", 3651)[1..])
-  if n % 30 == 0 { good(path) } else { hollow(path) }
 }
 
 test "a floor brings back a group that was set aside" {

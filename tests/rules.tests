@@ -39,6 +39,8 @@ type Auditor {
   // The quotas by section, and how many of each group's pages have been handed out.
   quotas: List<(Text, Quota)> = [],
   pages_out: Map<Text, Int> = Map(),
+  // Whether a seed has made elsewhere.test one of the crawl's sites.
+  has_elsewhere: Bool = false,
   // What the audit has come across.
   reasons: Set<Reason> = Set(),
   has_seen_hold: Bool = false,
@@ -90,15 +92,40 @@ fn Auditor.is_at_ceiling(self, group: Str) -> Bool {
 }
 
 // Does one of the things that a curator can.
-fn Auditor.steer(edit self, edit crawl: Crawl, edit rng: Rng) {
+fn Auditor.steer(edit self, edit crawl: Crawl, web: Web, edit rng: Rng) {
   if rng.chance(0.2) {
     @settings.allowance = @handed_out.size + rng.below(if rng.chance(0.3) { 3 } else { 150 })
     crawl.set_allowance(@settings.allowance)
+  } else if rng.chance(0.3) {
+    @add_any_seed(edit crawl, web, edit rng)
   } else {
     @set_any_quota(edit crawl, edit rng)
   }
 
   if rng.chance(0.3) { @check_records(crawl) }
+}
+
+// The seed is often an address that's known already.
+fn Auditor.add_any_seed(edit self, edit crawl: Crawl, web: Web, edit rng: Rng) {
+  known = @discovered.key_at(rng.below(@discovered.size))
+  seed = if rng.chance(0.7) { copy known } else { web.address(edit rng) }
+  if not is_web(seed) {
+    expect crawl.add_seed(seed) fails :bad_seed(_)
+    return
+  }
+
+  before = crawl.look_up(seed)
+  is_file =
+    before is some(record) and record.group is none and record.reason is none | :allowance_spent
+  crawl.add_seed(seed)
+  @discovered.add(seed)
+  @linked.add(seed)
+  @has_elsewhere = @has_elsewhere or seed.contains("elsewhere")
+  if is_file or @handed_out.has(seed) {
+    expect crawl.look_up(seed) == before
+  } else {
+    @seeds.add(seed)
+  }
 }
 
 const section_starts: List<Text> = [
@@ -195,7 +222,7 @@ fn Auditor.accept(edit self, edit crawl: Crawl, fetch: Fetch, content: Content) 
   for file in content.embedded { @reach(file, depth + 1) }
   if depth >= 3 and not content.embedded.is_empty() { @deep_sources += 1 }
   if fetch.purpose == :file {
-    @linked.extend(content.links.filter(link => not link.contains("elsewhere")))
+    @linked.extend(content.links.filter(link => @has_elsewhere or not link.contains("elsewhere")))
     return
   }
 
@@ -283,11 +310,12 @@ fn Auditor.is_borne_out(self, record: Record, summary: Summary) -> Bool {
   depth = @depths.get(address) else 0
   is_inner_file = depth > 1 and not @needed.has(address) and not @linked.has(address)
   if address.starts_with(story) and reason is not :allowance_spent | :over_quota { return false }
+  if @seeds.has(address) and reason is not :allowance_spent | :fetch_failed { return false }
 
   match reason {
     :fetch_failed | :not_web | :malformed => true
     :allowance_spent => @handed_out.size == @settings.allowance
-    :other_site => address.contains("elsewhere") and not @needed.has(address)
+    :other_site => address.contains("elsewhere") and not @has_elsewhere and not @needed.has(address)
     :set_aside => @has_had_sample(record, summary)
     :repeat => @has_had_sample(record, summary) and @is_repeat(address, summary)
     :nested_too_deeply => is_inner_file and depth > 1 + @settings.max_nesting
@@ -347,7 +375,7 @@ fn audit(
   var crawl = Crawl.new(seeds, settings)
   var auditor = Auditor { settings, seeds: Set.of(seeds), discovered: Set.of(seeds) }
   while not (stops_early and auditor.stories == story_count) {
-    if is_steered and rng.chance(0.05) { auditor.steer(edit crawl, edit rng) }
+    if is_steered and rng.chance(0.05) { auditor.steer(edit crawl, web, edit rng) }
 
     may_ask = auditor.in_flight.is_empty() or (auditor.in_flight.size < workers and rng.chance(0.7))
     if may_ask and auditor.ask(edit crawl) { continue }
@@ -356,7 +384,7 @@ fn audit(
       if not is_steered or rng.chance(0.2) { break }
 
       // The crawl has ended, and this may set it going again.
-      auditor.steer(edit crawl, edit rng)
+      auditor.steer(edit crawl, web, edit rng)
       continue
     }
 

@@ -164,6 +164,12 @@ pub fn news(path: Str) -> Content? {
   good(path, if n < 500 { ["/news/{n + 1}"] } else { [] })
 }
 
+// Serves ten years of days, with minutes on one in 30.
+pub fn minutes(path: Str) -> Content {
+  n = number_after(path, "/day/") else return good(path, numbered("/day/", 3651)[1..])
+  if n % 30 == 0 { good(path) } else { hollow(path) }
+}
+
 // Returns the path and query of a whole address.
 pub fn path_of(address: Str) -> Str {
   rest = address.cut_text("://").1 else panic("the address isn't whole")

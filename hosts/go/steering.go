@@ -24,6 +24,14 @@ func (c *Crawl) SetQuota(section string, quota Quota) error {
 	})
 }
 
+// AddSeed adds a seed, and makes its site one of the crawl's. It returns ErrBadSeed for an address
+// that isn't whole.
+func (c *Crawl) AddSeed(seed string) error {
+	return c.report(func(k *call, result *outcome) C.frontier_TryStatus {
+		return C.frontier_try_Crawl_add_seed(k.heap, k.crawl, k.str(seed), result)
+	})
+}
+
 // SetAllowance changes the most fetches to hand out, counting those that already have been. It
 // returns ErrBadSetting for less than has been spent, or over 2^56.
 func (c *Crawl) SetAllowance(allowance int64) error {

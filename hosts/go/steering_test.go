@@ -59,8 +59,18 @@ func TestARefusalSaysWhatIsWrongAndChangesNothing(t *testing.T) {
 	expectError(t, crawl.SetQuota("a.test/", Quota{Floor: Pages(-1)}), ErrBadSetting, "Floor must be")
 	expectError(t, crawl.SetQuota("a.test/", Quota{Ceiling: Pages(1<<56 + 1)}), ErrBadSetting, "Ceiling must be")
 	expectError(t, crawl.SetQuota("a.test/", Quota{Floor: Pages(10), Ceiling: Pages(5)}), ErrFloorAboveCeiling, "above")
+	expectError(t, crawl.AddSeed("b.test"), ErrBadSeed, "b.test")
 
 	if after := summaryOf(t, crawl); !reflect.DeepEqual(after, before) {
 		t.Errorf("got  %+v\nwant %+v", after, before)
 	}
+}
+
+func TestAnAddedSeedBringsItsSite(t *testing.T) {
+	crawl := start(t, DefaultSettings(10))
+	must(t, crawl.Redirect(take(t, crawl, home, Seed), "http://b.test/moved"))
+	must(t, crawl.AddSeed("http://b.test/"))
+	must(t, crawl.SetQuota("b.test/", Quota{Ceiling: Pages(5)}))
+	take(t, crawl, "http://b.test/", Seed)
+	take(t, crawl, "http://b.test/moved", Page)
 }
