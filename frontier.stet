@@ -639,6 +639,7 @@ fn Crawl.note_content(edit self, id: Id, content: Content, files: [Link], links:
     likeness: words,
     has_fingerprint,
     links: @ids_of(inner),
+    outer_links: @ids_of(web_addresses(links, target => not @sites.has(target.site))),
     links_digest: likeness.links_digest(inner, request),
   }
 

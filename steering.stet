@@ -60,6 +60,7 @@ fn Crawl.add_site(edit self, name: Str) -> SiteId {
   site = @sites.size
   var home = Site.new(@settings.policy())
   for id in @outsiders.swap_remove(name) else [] {
+    @leads.adopt(id)
     if @ledger.states[id] is not :refused(:other_site) { continue }
 
     @ledger.reopen(id)

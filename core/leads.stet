@@ -24,6 +24,8 @@ pub type Leads {
   // The pages that looked like an earlier one. One of them may be credited in place of its
   // original.
   copies: Set<Id> = Set(),
+  // The addresses that were found before their site was one of the crawl's.
+  adopted: Set<Id> = Set(),
 }
 
 // A link that only one of two pages has. Links with the same key are taken for the same.
@@ -38,6 +40,10 @@ pub fn Leads.is_credited(self, page: Id) -> Bool { @credited.has(page) }
 pub fn Leads.note_new_file(edit self, file: Id) { @new_files.add(file) }
 
 pub fn Leads.note_copy(edit self, page: Id) { @copies.add(page) }
+
+pub fn Leads.adopt(edit self, id: Id) { @adopted.add(id) }
+
+pub fn Leads.is_adopted(self, id: Id) -> Bool { @adopted.has(id) }
 
 fn Leads.has_yielded(self, id: Id) -> Bool { @credited.has(id) or @new_files.has(id) }
 

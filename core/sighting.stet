@@ -14,8 +14,9 @@ pub data Sighting {
   // Without one, its words aren't known, so it's never compared with another page.
   has_fingerprint: Bool = true,
   files: List<Frozen<File>> = [],
-  // Those to the crawl's own sites.
+  // Those to the crawl's own sites, and those to others, which a seed may yet add.
   links: List<Id>,
+  outer_links: List<Id> = [],
   links_digest: u64,
   // Whether it had yielded new material by the time that it was observed.
   is_new: Bool = false,
@@ -58,6 +59,11 @@ pub fn Page.marks(self, with_blocks: Bool) -> List<u64> {
   marks
 }
 
+// Returns its links to the sites that are the crawl's by now.
+fn Page.links(self, evidence: Evidence) -> List<Id> {
+  @seen.links + @seen.outer_links.filter(id => evidence.leads.is_adopted(id))
+}
+
 pub fn Page.missing_files(self) -> Int { @seen.files.count(file => file.is_missing()) }
 
 // Returns whether two pages have the same words and files, as far as is known.
@@ -76,7 +82,8 @@ pub fn Page.compare(self, other: Page, ignored: Set<Text>, evidence: Evidence) -
   if not @looks_like(other) { return :different }
 
   suspects = @suspects(other, ignored)
-  var verdict = evidence.leads.compare(@seen.links, other.seen.links, suspects, evidence.ledger)
+  (own, theirs) = (@links(evidence), other.links(evidence))
+  var verdict = evidence.leads.compare(own, theirs, suspects, evidence.ledger)
   for at, file in @seen.files {
     verdict = worse(verdict, file.compare(other.seen.files[at], suspects, evidence))
   }
@@ -95,31 +102,21 @@ spec fn Page.has_words_of(self, other: Page) -> Bool {
 // Shared words aren't enough. The files have to hold the same, and neither page may lead to new
 // material that the other doesn't.
 pub spec fn Page.is_same_as(self, other: Page, ignored: Set<Text>, evidence: Evidence) -> Bool {
-  (own, theirs) = (@seen, other.seen)
+  (own, theirs) = (@links(evidence), other.links(evidence))
   @has_words_of(other)
-    and own.files.size == theirs.files.size
-    and (every at, file in own.files { file.holds_the_same(theirs.files[at]) })
-    and evidence.leads.covers(own.links, theirs.links, @suspects(other, ignored), evidence.ledger)
-    and evidence.leads.covers(theirs.links, own.links, @suspects(other, ignored), evidence.ledger)
+    and @seen.files.size == other.seen.files.size
+    and (every at, file in @seen.files { file.holds_the_same(other.seen.files[at]) })
+    and evidence.leads.covers(own, theirs, @suspects(other, ignored), evidence.ledger)
+    and evidence.leads.covers(theirs, own, @suspects(other, ignored), evidence.ledger)
 }
 
 // Whether neither page has been seen to have words, or to lead to new material, that the other
 // lacks.
 pub spec fn Page.may_be_same_as(self, other: Page, ignored: Set<Text>, evidence: Evidence) -> Bool {
-  (own, theirs) = (@seen, other.seen)
+  (own, theirs) = (@links(evidence), other.links(evidence))
   @has_words_of(other)
-    and evidence.leads.may_cover(
-      own.links,
-      theirs.links,
-      @suspects(other, ignored),
-      evidence.ledger,
-    )
-    and evidence.leads.may_cover(
-      theirs.links,
-      own.links,
-      @suspects(other, ignored),
-      evidence.ledger,
-    )
+    and evidence.leads.may_cover(own, theirs, @suspects(other, ignored), evidence.ledger)
+    and evidence.leads.may_cover(theirs, own, @suspects(other, ignored), evidence.ledger)
 }
 
 pub fn Page.conflicts_with(self, other: Page, ignored: Set<Text>, evidence: Evidence) -> Bool {

@@ -2,8 +2,8 @@
 
 import frontier { Content, Crawl, Fetch, Quota, Settings }
 import ./web {
-  front, good, hollow, minutes, news, numbered, path_of, picture, productive_in, run, run_answering,
-  standings_of,
+  front, good, hollow, ignored_names, minutes, news, numbered, path_of, picture, productive_in, run,
+  run_answering, standings_of, value_of,
 }
 
 fn start() -> Crawl { Crawl.new([front], Settings { allowance: 20_000 }) }
@@ -124,4 +124,41 @@ test "a seed that isn't whole is refused, and a section is taken once its site h
   crawl.add_seed("https://b.test/")
   crawl.set_quota("b.test/", Quota { ceiling: 5 })
   expect run(edit crawl, address => hollow(address)).size == 2
+}
+
+test "a parameter counts again once its pages' links to a new site have yielded" {
+  var crawl = start()
+  _ = run(edit crawl, path => {
+    n = value_of(path, "page") else return good(path, numbered("/list?page=", 12))
+    good("list", ["https://b.test/item/{n}"])
+  })
+
+  expect ignored_names(crawl) == ["page"]
+
+  crawl.add_seed("https://b.test/")
+  expect run(edit crawl, address => good(address)).size == 13 and ignored_names(crawl) == []
+}
+
+// A topic links the next two under a new session id, and a page on b.test.
+fn forum(address: Str, served: Int) -> Content {
+  if address.contains("b.test") { return good(address) }
+
+  n = value_of(address, "t") else 0
+  links = [0, n + 1, n + 2].filter(t => t <= 100).map(t => "/topic.php?t={t}&sid={served}")
+  good("topic {n}", links + ["https://b.test/about/{n}"])
+}
+
+test "a page isn't told from its earlier copy by the links that both have to a new site" {
+  var crawl = Crawl.new([front], Settings { allowance: 60 }), served = 0
+  for _ in 0..2 {
+    _ = run(edit crawl, address => {
+      served += 1
+      forum(address, served)
+    })
+
+    expect ignored_names(crawl) == ["sid"]
+    crawl.add_seed("https://b.test/")
+    crawl.set_quota("a.test/", Quota { floor: 300 })
+    crawl.set_allowance(20_000)
+  }
 }
