@@ -115,3 +115,44 @@ func TestALargeForumWithManyFetchesInFlight(t *testing.T) {
 		t.Errorf("%d topics took %d fetches, and %d are pending", len(topics), summary.Spent, summary.Pending)
 	}
 }
+
+// A directory links many sites, which are added one by one. It has a quota for each of its folders.
+func TestALargeCrawlThatIsSteered(t *testing.T) {
+	const pagesEach, ceiling = 100, 10
+	count := *siteCount * 20
+	settings := DefaultSettings(1)
+	settings.MaxShapes = 1 << 56
+	crawl := start(t, settings)
+
+	folder := func(n int) string {
+		return strings.Map(func(digit rune) rune { return digit - '0' + 'a' }, strconv.Itoa(n))
+	}
+	var links []string
+	for n := range count {
+		for page := range pagesEach {
+			links = append(links, fmt.Sprintf("/%s/%d", folder(n), page), fmt.Sprintf("//site-%d.test/%d", n, page))
+		}
+	}
+	must(t, crawl.Accept(take(t, crawl, home, Seed), Content{Links: links}))
+
+	must(t, crawl.SetAllowance(1<<56))
+	for n := range count {
+		must(t, crawl.SetQuota("a.test/"+folder(n)+"/", Quota{Ceiling: Pages(ceiling)}))
+		must(t, crawl.AddSeed(fmt.Sprintf("http://site-%d.test/", n)))
+		must(t, crawl.SetQuota(fmt.Sprintf("site-%d.test/", n), Quota{Floor: Pages(1 << 56)}))
+	}
+	for {
+		fetch, err := crawl.Next()
+		must(t, err)
+		if fetch == nil {
+			break
+		}
+		must(t, crawl.Accept(fetch.ID, Content{}))
+	}
+
+	summary := summaryOf(t, crawl)
+	t.Logf("%d fetched, %d skipped", summary.Fetched, summary.Skipped)
+	if summary.Fetched != int64(1+count*(ceiling+1+pagesEach)) || summary.Skipped != int64(count*(pagesEach-ceiling)) {
+		t.Errorf("%d were fetched, and %d skipped", summary.Fetched, summary.Skipped)
+	}
+}

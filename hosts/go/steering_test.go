@@ -2,8 +2,11 @@ package frontier
 
 import (
 	"errors"
+	"fmt"
 	"reflect"
 	"strings"
+	"sync"
+	"sync/atomic"
 	"testing"
 )
 
@@ -73,4 +76,57 @@ func TestAnAddedSeedBringsItsSite(t *testing.T) {
 	must(t, crawl.SetQuota("b.test/", Quota{Ceiling: Pages(5)}))
 	take(t, crawl, "http://b.test/", Seed)
 	take(t, crawl, "http://b.test/moved", Page)
+}
+
+func TestCuratorsAndWorkersShareACrawl(t *testing.T) {
+	const sites, ceiling = 8, 50
+	crawl := start(t, DefaultSettings(0))
+	must(t, crawl.SetQuota("a.test/cal/", Quota{Ceiling: Pages(ceiling)}))
+
+	// Every page is new, and leads on into the endless calendar of a.test.
+	var months atomic.Int64
+	work := func() {
+		for {
+			fetch, err := crawl.Next()
+			if fetch != nil {
+				if strings.Contains(fetch.Address, "/cal/") {
+					months.Add(1)
+				}
+				err = crawl.Accept(fetch.ID, Content{
+					Links:       []string{fmt.Sprint(home, "cal/", 2*fetch.ID), fmt.Sprint(home, "cal/", 2*fetch.ID+1)},
+					Fingerprint: []Block{{Hash: uint64(fetch.ID), Size: 500}},
+				})
+			}
+			if err != nil {
+				t.Error(err)
+			}
+			if fetch == nil || err != nil {
+				return
+			}
+		}
+	}
+
+	var all sync.WaitGroup
+	for n := range int64(sites) {
+		all.Add(1)
+		go func() {
+			defer all.Done()
+			for range 20 {
+				if err := errors.Join(
+					crawl.SetAllowance(1000+n),
+					crawl.AddSeed(fmt.Sprintf("http://site-%d.test/", n)),
+					crawl.SetQuota("a.test/cal/", Quota{Floor: Pages(n), Ceiling: Pages(ceiling)}),
+				); err != nil {
+					t.Error(err)
+				}
+				work()
+			}
+		}()
+	}
+	all.Wait()
+
+	summary := summaryOf(t, crawl)
+	if months.Load() != ceiling || summary.Spent != 1+sites+ceiling || summary.Pending != 0 {
+		t.Errorf("%d months went out, and the summary is %+v", months.Load(), summary)
+	}
 }
