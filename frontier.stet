@@ -132,14 +132,14 @@ type SiteId = Size
 // How an address was reached, and where it counts.
 type Trail {
   found_on: Id? = none,
-  // A seed that was added after it had been found keeps its `found_on`, for that page's credit.
-  is_seed: Bool = false,
   // This is 0 for a page, 1 for a file that a page embeds, 2 for one that such a file embeds, and
   // so on.
   nesting: Size = 0,
   // How many redirects in a row led to a page, and whether one of them was a sample.
   redirects: Size = 0,
   follows_sample: Bool = false,
+  // A seed that was added after it had been found keeps its `found_on`, for that page's credit.
+  is_seed: Bool = false,
   // Only a page of one of the crawl's sites has this.
   site: SiteId? = none,
   // Only a file that another file embeds has this. It's passed on by a redirect.

@@ -3,6 +3,7 @@
 
 part of frontier
 
+pub type Pages = quotas.Pages
 pub type Quota = quotas.Quota
 
 // Sets the quota of the groups whose names begin with `section`, as in "a.test/cal/". It takes the
@@ -11,9 +12,9 @@ export fn Crawl.set_quota(edit self, section: Str, quota: Quota) fails Problem {
   (name, start) = split_section(section)
   site = @sites.position(name) else fail :bad_section(section)
   if start == "" { fail :bad_section(section) }
-  if quota.floor is some(least) { check_range("Floor", least, least: 0) }
-  if quota.ceiling is some(most) { check_range("Ceiling", most, least: 0) }
-  if (quota.floor, quota.ceiling) is (some(least), some(most)) and least > most {
+  if quota.floor is some(least) { check_range("Floor", least.count, least: 0) }
+  if quota.ceiling is some(most) { check_range("Ceiling", most.count, least: 0) }
+  if (quota.floor, quota.ceiling) is (some(least), some(most)) and least.count > most.count {
     fail :floor_above_ceiling
   }
 

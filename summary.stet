@@ -138,8 +138,8 @@ fn titled(title: Str, lines: [Text]) -> Text {
 
 fn quota_line(counted: QuotaCount) -> Text {
   var bounds = List<Text>()
-  if counted.quota.floor is some(least) { bounds.push("at least {least.with_commas()}") }
-  if counted.quota.ceiling is some(most) { bounds.push("at most {most.with_commas()}") }
+  if counted.quota.floor is some(least) { bounds.push("at least {least.count.with_commas()}") }
+  if counted.quota.ceiling is some(most) { bounds.push("at most {most.count.with_commas()}") }
   "{margin(counted.count)}{counted.section}: {bounds.join(", ")}"
 }
 

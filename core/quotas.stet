@@ -1,7 +1,11 @@
 // Keeps one site's quotas, and counts its pages against them. A quota goes by its section's
 // `start`, such as "/cal/", and covers the groups whose shapes begin with that.
 
-pub data Quota { floor: Int? = none, ceiling: Int? = none }
+// A floor or a ceiling. If a plain `Int?` were exported, every one in the library would get C's
+// layout, and a crawl would take an eighth more memory.
+pub data Pages { count: Int }
+
+pub data Quota { floor: Pages? = none, ceiling: Pages? = none }
 
 pub data Tally { quota: Quota, count: Int }
 
@@ -16,9 +20,9 @@ pub type Quotas {
 
 pub fn Quota.is_empty(self) -> Bool { @floor is none and @ceiling is none }
 
-fn Tally.is_under_floor(self) -> Bool { @quota.floor is some(least) and @count < least }
+fn Tally.is_under_floor(self) -> Bool { @quota.floor is some(least) and @count < least.count }
 
-fn Tally.is_at_ceiling(self) -> Bool { @quota.ceiling is some(most) and @count >= most }
+fn Tally.is_at_ceiling(self) -> Bool { @quota.ceiling is some(most) and @count >= most.count }
 
 pub fn Quotas.new() -> Quotas { Quotas {} }
 
@@ -57,7 +61,7 @@ pub fn Quotas.count_page(edit self, shape: Str) -> List<Text> {
 
     edit own = @by_start.value_at(at)
     own.count += 1
-    if own.quota.floor == own.count or own.quota.ceiling == own.count {
+    if own.quota.floor?.count == own.count or own.quota.ceiling?.count == own.count {
       reached.push(@by_start.key_at(at))
     }
   }

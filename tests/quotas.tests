@@ -2,8 +2,8 @@
 
 import frontier { BadSetting, Content, Crawl, Fetch, Quota, Settings }
 import ./web {
-  block, count_of, front, good, hollow, minutes, news, number_after, numbered, path_of, run,
-  run_answering, run_overlapping, standings_of,
+  block, count_of, front, good, hollow, minutes, news, number_after, numbered, path_of, quota_of,
+  run, run_answering, run_overlapping, standings_of,
 }
 
 fn start(allowance: Int = 20_000) -> Crawl { Crawl.new([front], Settings { allowance }) }
@@ -22,7 +22,7 @@ fn dated_calendar(path: Str) -> Content {
 
 test "a ceiling stops a calendar that always looks new, without setting it aside" {
   var crawl = start()
-  crawl.set_quota("a.test/cal/", Quota { ceiling: 100 })
+  crawl.set_quota("a.test/cal/", quota_of(ceiling: 100))
   expect run(edit crawl, dated_calendar).size == 601
   expect standings_of(crawl, ["/cal/101"]) == ["over_quota"]
   expect crawl.explain() == """
@@ -43,7 +43,7 @@ test "a ceiling stops a calendar that always looks new, without setting it aside
 
     """
 
-  crawl.set_quota("a.test/cal/", Quota { floor: 20, ceiling: 150 })
+  crawl.set_quota("a.test/cal/", quota_of(floor: 20, ceiling: 150))
   expect standings_of(crawl, ["/cal/101"]) == ["pending"]
   _ = run(edit crawl, dated_calendar)
   expect crawl.summary().spent == 651
@@ -52,7 +52,7 @@ test "a ceiling stops a calendar that always looks new, without setting it aside
 
 test "a section's files don't count, and aren't held back" {
   var crawl = start()
-  crawl.set_quota("a.test/cal/", Quota { ceiling: 100 })
+  crawl.set_quota("a.test/cal/", quota_of(ceiling: 100))
   fetches = run(edit crawl, path => {
     if path.ends_with(".png") { return Content { fingerprint: [block(path, 9000)] } }
     page = dated_calendar(path)
@@ -66,7 +66,7 @@ test "a floor brings back a group that was set aside" {
   var crawl = start()
   expect run(edit crawl, minutes).size == 24
 
-  crawl.set_quota("a.test/day/", Quota { floor: 5000 })
+  crawl.set_quota("a.test/day/", quota_of(floor: 5000))
   expect crawl.summary().pending == 3627
   expect run(edit crawl, minutes).all(fetch => fetch.purpose == :page)
   expect crawl.summary().spent == 3651 and web.productive_in(crawl, `a.test/day/{n}`) == 121
@@ -76,7 +76,7 @@ test "a floor brings back a group that was set aside" {
 test "at its floor, a group is judged by its whole run" {
   (floor, last) = each((1000, 1010), (1015, 1015))
   var crawl = start()
-  crawl.set_quota("a.test/day/", Quota { floor })
+  crawl.set_quota("a.test/day/", quota_of(floor: floor))
   days = run(edit crawl, minutes)[1..]
   expect days[..last].map(fetch => fetch.address) == numbered("{front}day/", last + 1)[1..]
   expect days[..last].all(fetch => fetch.purpose == :page) and days[last].purpose == :sample
@@ -84,25 +84,25 @@ test "at its floor, a group is judged by its whole run" {
 
 test "a floor does nothing for the groups outside its section" {
   var crawl = start()
-  crawl.set_quota("a.test/days/", Quota { floor: 5000 })
+  crawl.set_quota("a.test/days/", quota_of(floor: 5000))
   expect run(edit crawl, minutes).size == 24 and counts_of(crawl) == [0]
 }
 
 test "a group has its closing samples again if a floor got it a page, and not otherwise" {
   var crawl = start()
   _ = run(edit crawl, minutes)
-  crawl.set_quota("a.test/day/", Quota { floor: 5000 })
+  crawl.set_quota("a.test/day/", quota_of(floor: 5000))
   crawl.set_quota("a.test/day/", Quota {})
   expect crawl.next() is none and skipped_as(crawl, :set_aside) == 3627
 
-  crawl.set_quota("a.test/day/", Quota { floor: 24 })
+  crawl.set_quota("a.test/day/", quota_of(floor: 24))
   purposes = run(edit crawl, path => hollow(path)).map(fetch => fetch.purpose)
   expect purposes == [:page, :sample, :sample, :sample]
 }
 
 test "a floor on an endless calendar only gets it a dull group's share of the turns" {
   var crawl = start(allowance: 600)
-  crawl.set_quota("a.test/cal/", Quota { floor: 1_000_000 })
+  crawl.set_quota("a.test/cal/", quota_of(floor: 1_000_000))
   fetches = run(edit crawl, path => {
     n = number_after(path, "/cal/") else return dated_calendar(path)
     hollow(path, ["/cal/{n + 1}"])
@@ -116,7 +116,7 @@ test "a floor on an endless calendar only gets it a dull group's share of the tu
 
 test "a floor covers a section's copies" {
   var crawl = start()
-  crawl.set_quota("a.test/about", Quota { floor: 60 })
+  crawl.set_quota("a.test/about", quota_of(floor: 60))
   fetches = run(edit crawl, path => good(path.cut('?').0, numbered("/about?from=", 100)))
   expect fetches.count(fetch => fetch.purpose == :page) == 60 and counts_of(crawl) == [63]
   expect skipped_as(crawl, :repeat) == 37
@@ -130,9 +130,9 @@ fn docs(path: Str) -> Content {
 test "where sections overlap, every quota applies, and a ceiling beats a floor" {
   (width, b_fails) = (each(1, 32), each(false, true))
   var crawl = start()
-  crawl.set_quota("a.test/docs/", Quota { ceiling: 50 })
-  crawl.set_quota("a.test/docs/a/", Quota { floor: 80 })
-  crawl.set_quota("a.test/docs/b/", Quota { ceiling: 10 })
+  crawl.set_quota("a.test/docs/", quota_of(ceiling: 50))
+  crawl.set_quota("a.test/docs/a/", quota_of(floor: 80))
+  crawl.set_quota("a.test/docs/b/", quota_of(ceiling: 10))
   _ = run_overlapping(edit crawl, width, :oldest, path => {
     if b_fails and path.starts_with("/docs/b/") { none } else { docs(path) }
   })
@@ -148,20 +148,20 @@ test "where sections overlap, every quota applies, and a ceiling beats a floor" 
 
 test "a seed counts, and goes out whatever the ceiling" {
   var crawl = start()
-  crawl.set_quota("a.test/", Quota { ceiling: 0 })
+  crawl.set_quota("a.test/", quota_of(ceiling: 0))
   expect run(edit crawl, docs).size == 1
   expect counts_of(crawl) == [1] and skipped_as(crawl, :over_quota) == 200
 }
 
 test "a new quota takes the old one's place, and counts from the start of the crawl" {
   var crawl = start(allowance: 21)
-  crawl.set_quota("a.test/docs/b/", Quota { ceiling: 100 })
+  crawl.set_quota("a.test/docs/b/", quota_of(ceiling: 100))
   _ = run(edit crawl, docs)
-  crawl.set_quota("a.test/docs/a", Quota { ceiling: 3 })
-  crawl.set_quota("a.test/", Quota { ceiling: 50 })
+  crawl.set_quota("a.test/docs/a", quota_of(ceiling: 3))
+  crawl.set_quota("a.test/", quota_of(ceiling: 50))
   expect standings_of(crawl, ["/docs/a/11", "/docs/b/11"]) == ["over_quota", "allowance_spent"]
 
-  crawl.set_quota("a.test/docs/b/", Quota { ceiling: 10 })
+  crawl.set_quota("a.test/docs/b/", quota_of(ceiling: 10))
   expect counts_of(crawl) == [10, 10, 21] and skipped_as(crawl, :over_quota) == 180
 
   crawl.set_quota("a.test/docs/b/", Quota {})
@@ -184,7 +184,7 @@ test "a sample's redirect isn't followed past a ceiling" {
   _ = run_shop(edit free)
   expect free.summary().spent == 181
 
-  crawl.set_quota("a.test/shop/", Quota { ceiling: 0 })
+  crawl.set_quota("a.test/shop/", quota_of(ceiling: 0))
   _ = run_shop(edit crawl)
   expect crawl.summary().spent == 24
   expect skipped_as(crawl, :over_quota) == 3 and skipped_as(crawl, :set_aside) == 77
@@ -196,13 +196,13 @@ test "a ceiling that's set just after a sample has redirected still stops its ta
   crawl.set_allowance(20_000)
   sample = crawl.next() else panic("the group has its closing samples")
   crawl.redirect(sample.id, "/shop/1")
-  crawl.set_quota("a.test/shop/", Quota { ceiling: 0 })
+  crawl.set_quota("a.test/shop/", quota_of(ceiling: 0))
   expect run_shop(edit crawl) == [] and standings_of(crawl, ["/shop/1"]) == ["over_quota"]
 }
 
 test "a ceiling stops the samples of a group that's set aside, until it's removed" {
   var crawl = start()
-  crawl.set_quota("a.test/go/", Quota { ceiling: 20 })
+  crawl.set_quota("a.test/go/", quota_of(ceiling: 20))
   expect run_shop(edit crawl).size == 21 and skipped_as(crawl, :over_quota) == 80
 
   crawl.set_quota("a.test/go/", Quota {})
@@ -214,7 +214,7 @@ test "a ceiling stops the samples of a group that's set aside, until it's remove
 test "a forum's copies count toward its ceiling, and none that was held gets past it" {
   var crawl = start(), served = 0
   ceiling = each(30, 31, 32, 200)
-  crawl.set_quota("a.test/topic.php", Quota { ceiling })
+  crawl.set_quota("a.test/topic.php", quota_of(ceiling: ceiling))
   _ = run_overlapping(edit crawl, each(1, 8, 32), :oldest, path => {
     served += 1
     if served % 7 == 0 { none } else { web.forum_page(path, served) }
@@ -227,21 +227,21 @@ test "a section has to begin with one of the crawl's sites and a slash" {
   var crawl = start()
   before = crawl.summary()
   section = each("a.test", "www.a.test/", "https://a.test/cal/", "b.test/", "A.test/", "/", "")
-  expect crawl.set_quota(section, Quota { ceiling: each(5, none) }) fails :bad_section(_)
+  expect crawl.set_quota(section, quota_of(ceiling: each(5, none))) fails :bad_section(_)
   expect crawl.summary() == before
 }
 
 test "a quota that's refused leaves the old one as it was" {
   var crawl = start()
-  crawl.set_quota("a.test/", Quota { floor: 1 << 56, ceiling: 1 << 56 })
+  crawl.set_quota("a.test/", quota_of(floor: 1 << 56, ceiling: 1 << 56))
   before = crawl.summary()
-  expect crawl.set_quota("a.test/", Quota { ceiling: each(-1, (1 << 56) + 1) }) fails :bad_setting(
+  expect crawl.set_quota("a.test/", quota_of(ceiling: each(-1, (1 << 56) + 1))) fails :bad_setting(
     BadSetting { name: "Ceiling", .. }
   )
 
-  expect crawl.set_quota("a.test/", Quota { floor: each(-1, (1 << 56) + 1) }) fails :bad_setting(
+  expect crawl.set_quota("a.test/", quota_of(floor: each(-1, (1 << 56) + 1))) fails :bad_setting(
     BadSetting { name: "Floor", .. }
   )
-  expect crawl.set_quota("a.test/", Quota { floor: 10, ceiling: 5 }) fails :floor_above_ceiling
+  expect crawl.set_quota("a.test/", quota_of(floor: 10, ceiling: 5)) fails :floor_above_ceiling
   expect crawl.summary() == before
 }

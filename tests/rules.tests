@@ -4,7 +4,7 @@
 import frontier { Content, Crawl, Fetch, Quota, QuotaCount, Reason, Record, Settings, Summary }
 import random { Rng }
 import ./random_web { Web }
-import ./web { block, number_after, records_of }
+import ./web { block, number_after, quota_of, records_of }
 
 // Among the random pages is a run of numbered stories. Each is new, and only the one before links
 // it.
@@ -81,13 +81,13 @@ fn Auditor.count_in(self, section: Str) -> Int {
 
 fn Auditor.is_under_floor(self, group: Str) -> Bool {
   @quotas.any(((section, quota)) => {
-    group.starts_with(section) and quota.floor is some(least) and @count_in(section) < least
+    group.starts_with(section) and quota.floor is some(least) and @count_in(section) < least.count
   })
 }
 
 fn Auditor.is_at_ceiling(self, group: Str) -> Bool {
   @quotas.any(((section, quota)) => {
-    group.starts_with(section) and quota.ceiling is some(most) and @count_in(section) >= most
+    group.starts_with(section) and quota.ceiling is some(most) and @count_in(section) >= most.count
   })
 }
 
@@ -146,10 +146,10 @@ fn Auditor.set_any_quota(edit self, edit crawl: Crawl, edit rng: Rng) {
   section = "{site}{section_starts[rng.below(section_starts.size)]}"
   least = max(0, @count_in(section) - 2 + rng.below(12))
   most = least + rng.below(3)
-  quota = Quota {
+  quota = quota_of(
     floor: if rng.chance(0.5) { least } else { none },
     ceiling: if rng.chance(0.4) { most } else { none },
-  }
+  )
 
   crawl.set_quota(section, quota)
 

@@ -1,9 +1,9 @@
 // Adds seeds to crawls that have begun.
 
-import frontier { Content, Crawl, Fetch, Quota, Settings }
+import frontier { Content, Crawl, Fetch, Settings }
 import ./web {
-  front, good, hollow, ignored_names, minutes, news, numbered, path_of, picture, productive_in, run,
-  run_answering, standings_of, value_of,
+  front, good, hollow, ignored_names, minutes, news, numbered, path_of, picture, productive_in,
+  quota_of, run, run_answering, standings_of, value_of,
 }
 
 fn start() -> Crawl { Crawl.new([front], Settings { allowance: 20_000 }) }
@@ -57,7 +57,7 @@ test "a skipped page that's made a seed goes next, and once, whatever its ceilin
   var crawl = start()
   expect run(edit crawl, minutes).size == 24
 
-  crawl.set_quota("a.test/day/", Quota { ceiling: 0 })
+  crawl.set_quota("a.test/day/", quota_of(ceiling: 0))
   for _ in 0..2 { crawl.add_seed("https://a.test/day/3000") }
   expect standings_of(crawl, ["/day/3000"]) == ["pending"]
   expect crawl.look_up("https://a.test/day/3000")?.found_on is none
@@ -118,11 +118,11 @@ test "a seed that isn't whole is refused, and a section is taken once its site h
   var crawl = start()
   before = crawl.summary()
   expect crawl.add_seed("b.test") fails :bad_seed("b.test")
-  expect crawl.set_quota("b.test/", Quota { ceiling: 5 }) fails :bad_section("b.test/")
+  expect crawl.set_quota("b.test/", quota_of(ceiling: 5)) fails :bad_section("b.test/")
   expect crawl.summary() == before
 
   crawl.add_seed("https://b.test/")
-  crawl.set_quota("b.test/", Quota { ceiling: 5 })
+  crawl.set_quota("b.test/", quota_of(ceiling: 5))
   expect run(edit crawl, address => hollow(address)).size == 2
 }
 
@@ -158,7 +158,7 @@ test "a page isn't told from its earlier copy by the links that both have to a n
 
     expect ignored_names(crawl) == ["sid"]
     crawl.add_seed("https://b.test/")
-    crawl.set_quota("a.test/", Quota { floor: 300 })
+    crawl.set_quota("a.test/", quota_of(floor: 300))
     crawl.set_allowance(20_000)
   }
 }

@@ -1,6 +1,6 @@
 // Helps tests to make up sites, and to crawl them.
 
-import frontier { Block, Content, Crawl, Fetch, Record, Settings }
+import frontier { Block, Content, Crawl, Fetch, Pages, Quota, Record, Settings }
 import random
 import xxh
 
@@ -9,6 +9,13 @@ pub const home = "http://a.test/"
 // Settings under which a group is set aside after five dull pages, and isn't sampled.
 pub fn quick(allowance: Size = 1000) -> Settings {
   Settings { allowance, min_sample: 5, sample_every: 1_000_000, closing_samples: 0 }
+}
+
+pub fn quota_of(floor: Int? = none, ceiling: Int? = none) -> Quota {
+  Quota {
+    floor: floor.map(count => Pages { count }),
+    ceiling: ceiling.map(count => Pages { count }),
+  }
 }
 
 pub fn block(text: Str, size: u64) -> Block { Block { hash: xxh.xxh64(text), size } }

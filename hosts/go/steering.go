@@ -19,7 +19,7 @@ func Pages(count int64) *int64 { return &count }
 // return ErrBadSection, ErrFloorAboveCeiling, or ErrBadSetting for a number that's out of range.
 func (c *Crawl) SetQuota(section string, quota Quota) error {
 	return c.report(func(k *call, result *outcome) C.frontier_TryStatus {
-		lent := C.frontier_Quota{floor: cOptional(quota.Floor), ceiling: cOptional(quota.Ceiling)}
+		lent := C.frontier_Quota{floor: cPages(quota.Floor), ceiling: cPages(quota.Ceiling)}
 		return C.frontier_try_Crawl_set_quota(k.heap, k.crawl, k.str(section), &lent, result)
 	})
 }
@@ -40,16 +40,16 @@ func (c *Crawl) SetAllowance(allowance int64) error {
 	})
 }
 
-func cOptional(number *int64) C.frontier_IntOrNone {
+func cPages(number *int64) C.frontier_PagesOrNone {
 	if number == nil {
-		return C.frontier_IntOrNone{}
+		return C.frontier_PagesOrNone{}
 	}
-	return C.frontier_IntOrNone{is_some: true, value: C.int64_t(*number)}
+	return C.frontier_PagesOrNone{is_some: true, value: C.frontier_Pages{count: C.int64_t(*number)}}
 }
 
-func goOptional(number C.frontier_IntOrNone) *int64 {
+func goPages(number C.frontier_PagesOrNone) *int64 {
 	if !number.is_some {
 		return nil
 	}
-	return Pages(int64(number.value))
+	return Pages(int64(number.value.count))
 }

@@ -104,7 +104,7 @@ func goList[From, To any](data **From, size C.size_t, convert func(*From) To) []
 func goQuotaCount(from *C.frontier_QuotaCount) QuotaCount {
 	return QuotaCount{
 		Section: goString(&from.section),
-		Quota:   Quota{Floor: goOptional(from.quota.floor), Ceiling: goOptional(from.quota.ceiling)},
+		Quota:   Quota{Floor: goPages(from.quota.floor), Ceiling: goPages(from.quota.ceiling)},
 		Count:   int64(from.count),
 	}
 }
