@@ -179,6 +179,9 @@ pub type Crawl {
   claim @trails.size == @ledger.states.size
   claim every method except [set_allowance] { @follows(old self) }
 
+  // Only the curator changes a quota, and only a page that's handed out counts against one.
+  claim every method except [next, set_quota] { @has_quotas_of(old self) }
+
   // A site that has a page to fetch is in line for a turn, and so is that page's group.
   claim every site in 0..@sites.size {
     @sites.value_at(site).is_fair()
@@ -190,6 +193,16 @@ pub type Crawl {
     every id: Id {
       if @sites.value_at(site).is_under_way(id) {
         id < @trails.size and @trails[id].site == site and @ledger.states[id].was_handed_out()
+      }
+    }
+  }
+
+  // A page that's waiting is only in its own site's groups. Any other there has gone out, or will.
+  claim every site in 0..@sites.size {
+    every id: Id {
+      if @sites.value_at(site).has_page(id) {
+        @ledger.states.get(id) is some(state)
+          and (state.is_provided_for() or (state is :waiting_page and @trails[id].site == site))
       }
     }
   }
@@ -225,6 +238,13 @@ pub type Crawl {
     }
   }
 
+  // So a site that's added has to find all that was turned away for being on it.
+  claim every id, state in @ledger.states {
+    if state is :refused(:other_site) and @first_links[id] is :web(target) {
+      @outsiders.get(target.site) is some(listed) and listed.has(id)
+    }
+  }
+
   claim every id, _ in @needed {
     @ledger.states.get(id) is some(state) and state.is_provided_for()
   }
@@ -256,6 +276,12 @@ spec fn Crawl.follows(self, earlier: Crawl) -> Bool {
       not state.was_handed_out() or @trails[id] == earlier.trails[id]
     })
     and (every id, steps in earlier.needed { @needed.get(id) is some(fewest) and fewest <= steps })
+}
+
+spec fn Crawl.has_quotas_of(self, earlier: Crawl) -> Bool {
+  @sites.size >= earlier.sites.size and every site in 0..earlier.sites.size {
+    identical(@sites.value_at(site).quotas, earlier.sites.value_at(site).quotas)
+  }
 }
 
 // Whether a link is known to be within some `steps` of a page that needs it. It's then in line for
@@ -298,6 +324,16 @@ export fn Crawl.next(edit self) -> Fetch? {
 
   claim if result is some(fetch) and fetch.purpose != :file { @trails[fetch.id].nesting == 0 }
 
+  claim (result is some(fetch) and fetch.purpose != :file) or @has_quotas_of(old self)
+
+  // A page counts once on its site, and only a seed comes from a section that's at its ceiling.
+  claim if result is some(fetch) and fetch.purpose != :file {
+    site = @site_of(fetch.id)
+    (home, before) = (@sites.value_at(site), (old @sites).value_at(site).quotas)
+    home.quotas.has_one_more(home.shape_of(fetch.id), before)
+      and (fetch.purpose == :seed or not before.has_full_section(home.shape_of(fetch.id)))
+  }
+
   // The crawl doesn't end while an address is pending.
   claim if (old self).is_sound() and result is none and not @ledger.states.has(:in_flight) {
     every id in 0..@ledger.states.size {
@@ -335,6 +371,16 @@ fn Crawl.choose_page(edit self) -> (Id, Purpose)? {
   claim identical(@ledger, old @ledger) and @carries_on(old self, result?.0)
   claim if result is none and (old self).is_sound() { @is_sound() }
   claim if result is some((_, purpose)) { purpose != :file }
+  claim if result is some((id, purpose))
+      and purpose != :seed
+      and @ledger.states.get(id) is :waiting_page {
+    @trails[id].site is some(site)
+      and site < @sites.size
+      and @sites.value_at(site).is_within_quota(id)
+  }
+
+  claim @sites.size == (old @sites).size
+
   claim if result is none {
     @seeds.size == 0 and every site: SiteId { not @site_turns.has(site) }
   }
@@ -837,6 +883,10 @@ fn Crawl.rescue_page(edit self, id: Id, site: SiteId, frame: Id) {
 
 // Makes a waiting page of an address that was turned away.
 fn Crawl.reopen(edit self, id: Id, site: SiteId, found_on: Id?) {
+  claim @ledger.states == (old @ledger).states.with_item_at(id, :waiting_page)
+  claim @trails[id].site == site
+  claim every name: Text { @sites.has(name) == (old @sites).has(name) }
+
   @ledger.reopen(id)
   @trails[id] = Trail { found_on, site }
   @sites.value_at(site).admit(id, address.request_of(@ledger.address(id)))

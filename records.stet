@@ -88,15 +88,25 @@ spec fn Crawl.is_right_reason(self, id: Id, reason: Reason) -> Bool {
     :allowance_spent =>
       state is :waiting_page | :waiting_file(_) and @ledger.spent == @settings.allowance
     :set_aside | :repeat => state is :waiting_page and @is_in_dull_group(id)
+    :over_quota => state is :waiting_page and @is_in_full_section(id)
     else => state is :refused(_) and @has_grounds(reason, @first_links[id], @trails[id])
   }
 }
 
-// Whether an address isn't a seed, and its group's last pages are a whole sample of dull ones.
+// Whether an address isn't a seed, and a section that covers its group has reached its ceiling.
+spec fn Crawl.is_in_full_section(self, id: Id) -> Bool {
+  not @trails[id].is_seed
+    and @trails[id].site is some(site)
+    and @sites.value_at(site).quotas.has_full_section(@sites.value_at(site).shape_of(id))
+}
+
+// Whether an address isn't a seed, and its group's last pages are a whole sample of dull ones, and
+// no floor is keeping that group going.
 spec fn Crawl.is_in_dull_group(self, id: Id) -> Bool {
   not @trails[id].is_seed
     and @trails[id].site is some(site)
     and @sites.value_at(site).group_of(id).dull_streak >= @settings.min_sample
+    and not @sites.value_at(site).quotas.has_floor_over(@sites.value_at(site).shape_of(id))
 }
 
 // Whether a link that was reached by a `trail` may be turned away for a reason.

@@ -9,6 +9,14 @@ pub type Quota = quotas.Quota
 // Sets the quota of the groups whose names begin with `section`, as in "a.test/cal/". It takes the
 // place of any that the section has, and one with no number removes that.
 export fn Crawl.set_quota(edit self, section: Str, quota: Quota) fails Problem {
+  spec parts = split_section(section)
+  claim succeeds == ((old @sites).has(parts.0) and parts.1 != "" and is_in_range(quota))
+  claim if fails { identical(self, old self) }
+  claim if succeeds {
+    @sites[parts.0].quotas.by_start.get(parts.1)?.quota
+      == if quota.is_empty() { none } else { quota }
+  }
+
   (name, start) = split_section(section)
   site = @sites.position(name) else fail :bad_section(section)
   if start == "" { fail :bad_section(section) }
@@ -28,6 +36,11 @@ export fn Crawl.set_quota(edit self, section: Str, quota: Quota) fails Problem {
   @site_turns.join(site)
 }
 
+spec fn is_in_range(quota: Quota) -> Bool {
+  least = quota.floor?.count else 0
+  0 <= least <= (quota.ceiling?.count else least) <= 1 << 56
+}
+
 // Returns a section's site, and how the shapes that it covers begin.
 fn split_section(section: Str) -> (Str, Str) {
   slash = section.find_or_end('/')
@@ -36,31 +49,82 @@ fn split_section(section: Str) -> (Str, Str) {
 
 // Adds a seed, and makes its site one of the crawl's.
 export fn Crawl.add_seed(edit self, text: Str) fails Problem {
-  seed = address.parse(text) else fail :bad_seed(text)
-  site = @sites.position(seed.site) else @add_site(seed.site)
-  id = @ledger.find(seed.text) else {
-    added = @discover(:web(seed), none, Trail { site, is_seed: true })
-    @sites.value_at(site).admit(added, address.request_of(seed.text))
-    @seeds.push_back(added)
-    return
+  claim succeeds == (address.parse(text) is not none)
+  claim if fails { identical(self, old self) }
+
+  // Its site is one of the crawl's, and it will go out, if it hasn't already.
+  claim if address.parse(text) is some(seed) {
+    @sites.has(seed.site) and @ledger.find(seed.text) is some(id) and @is_assured(id)
   }
 
+  seed = address.parse(text) else fail :bad_seed(text)
+  site = @sites.position(seed.site) else @add_site(seed.site)
+  id = @ledger.find(seed.text) else return @discover_seed(seed, site)
   if @ledger.states[id] is :refused(_) { @reopen(id, site, @trails[id].found_on) }
+  @promote(id)
+}
+
+// Whether an address has gone out, or only the allowance can keep it from doing so.
+spec fn Crawl.is_assured(self, id: Id) -> Bool {
+  @ledger.states[id].is_provided_for()
+    or (@ledger.states[id] is :waiting_page and @trails[id].is_seed)
+}
+
+fn Crawl.discover_seed(edit self, seed: Address, site: SiteId) {
+  proved require not @ledger.has(seed.text)
+  claim @ledger.find(seed.text) is some(id) and @is_assured(id)
+  claim every name: Text { @sites.has(name) == (old @sites).has(name) }
+
+  id = @discover(:web(seed), none, Trail { site, is_seed: true })
+  @sites.value_at(site).admit(id, address.request_of(seed.text))
+  @seeds.push_back(id)
+}
+
+// Makes a seed of a waiting page. A file stays in line, whatever becomes of its family.
+fn Crawl.promote(edit self, id: Id) {
+  claim @is_assured(id) and identical(@sites, old @sites)
 
   if @ledger.states[id] is :waiting_page {
     @trails[id] = Trail { found_on: @trails[id].found_on, site: @trails[id].site, is_seed: true }
     @seeds.push_back(id)
   } else {
-    // If it's in line as a file, it stays there whatever becomes of its family.
     _ = @ledger.queue_file(id, is_firm: true)
   }
 }
 
 // Adds a site, and queues the pages that were turned away for being on it.
 fn Crawl.add_site(edit self, name: Str) -> SiteId {
+  proved require not @sites.has(name)
+  claim @sites.position(name) == result
+
   site = @sites.size
   var home = Site.new(@settings.policy())
-  for id in @outsiders.swap_remove(name) else [] {
+  listed = @outsiders.get(name) else []
+  for at, id in listed {
+    invariant @follows(old self)
+      and @ledger.carries_on(old @ledger)
+      and @trails.size == (old @trails).size
+    invariant every done in listed[..at] { @ledger.states.get(done) is not :refused(:other_site) }
+    invariant home.is_fair() and home.policy.min_sample == @settings.min_sample
+    invariant every page: Id {
+      not home.is_under_way(page) and every group: Size { not home.has_counted(group, page) }
+    }
+
+    invariant every page: Id {
+      if home.has_page(page) {
+        @ledger.states.get(page) is :waiting_page and @trails[page].site == site
+      }
+    }
+
+    invariant every page, state in @ledger.states {
+      (state == (old @ledger).states[page] and @trails[page] == (old @trails)[page])
+        or ((old @ledger).states[page] is :refused(_)
+          and state is :waiting_page
+          and home.keeps(page)
+          and @trails[page].site == site
+          and not @trails[page].is_seed)
+    }
+
     @leads.adopt(id)
     if @ledger.states[id] is not :refused(:other_site) { continue }
 
@@ -72,6 +136,7 @@ fn Crawl.add_site(edit self, name: Str) -> SiteId {
 
   if not home.groups.is_empty() { @site_turns.join(site) }
   @sites[name] = home
+  @outsiders.swap_remove(name)
   site
 }
 

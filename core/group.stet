@@ -26,6 +26,10 @@ pub type Group {
 
 pub fn Group.new(min_sample: SampleSize, bounds: Bounds) -> Group { Group { min_sample, bounds } }
 
+pub spec fn Group.is_but_for_bounds(self, other: Group) -> Bool {
+  identical(self, Group { ..other, bounds: @bounds })
+}
+
 pub fn Group.set_bounds(edit self, bounds: Bounds) { @bounds = bounds }
 
 pub fn Group.is_set_aside(self) -> Bool {

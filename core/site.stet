@@ -57,6 +57,8 @@ pub type Site {
   rng: Rng = random.new(1),
 }
   claim every _, group in @groups { group.min_sample == @policy.min_sample }
+  claim every shape, group in @groups { @quotas.calls_for(group.bounds, shape) }
+  claim every method except [set_quota, charge] { identical(@quotas, old @quotas) }
 
   // No page is dropped, except by the methods that take one off its queue or move it.
   claim every method except [
@@ -74,6 +76,10 @@ pub type Site {
     }
   }
 
+  claim every method except [admit, assign, regroup] {
+    every id: Id { @has_page(id) == (old self).has_page(id) }
+  }
+
   // No group loses its turn.
   claim every method {
     every group: GroupId {
@@ -86,6 +92,8 @@ pub type Site {
   claim every method except [start, finish] {
     every id: Id { @is_under_way(id) == (old self).is_under_way(id) }
   }
+
+pub spec fn Site.has_page(self, id: Id) -> Bool { @members.has(id) }
 
 pub spec fn Site.is_in(self, group: GroupId, id: Id) -> Bool { @members.get(id) == group }
 
@@ -111,6 +119,13 @@ pub spec fn Site.keeps(self, id: Id) -> Bool {
   @members.get(id) is some(group)
     and group < @groups.size
     and (@groups.value_at(group).has(id) or @holds.has(id))
+}
+
+// Whether a page is one of this site's, and in no section that has reached its ceiling.
+pub spec fn Site.is_within_quota(self, id: Id) -> Bool {
+  @members.get(id) is some(group)
+    and group < @groups.size
+    and not @quotas.has_full_section(@groups.key_at(group))
 }
 
 pub spec fn Site.is_under_way(self, id: Id) -> Bool { @holds.is_under_way(id) }
@@ -151,6 +166,9 @@ pub proof fn Site.only_set_aside_are_left(self, id: Id) {
 pub data Choice { id: Id, cost: Int, is_sample: Bool }
 
 pub fn Site.new(policy: Policy) -> Site {
+  claim result.is_fair() and not result.has_work()
+  claim every id: Id { not result.has_page(id) }
+
   Site {
     policy,
     shapes: Shapes.new(policy.max_shapes),
@@ -207,6 +225,7 @@ pub fn Site.follow_sample(edit self, target: Id) { @sample_targets.push_back(tar
 // Takes the next page off its queue, or returns none if the site has nothing worth fetching now.
 pub fn Site.choose(edit self, ledger: Ledger) -> Choice? {
   claim @still_keeps(old self, ledger, result?.id) and @only_moves_waiting(old self, ledger)
+  claim if result is some(choice) { @is_within_quota(choice.id) }
   claim if result is none and (old self).is_fair() { not @has_work() }
 
   while @sample_targets.pop_front() is some(id) {
@@ -236,14 +255,14 @@ pub fn Site.choose(edit self, ledger: Ledger) -> Choice? {
 // A page that was held has already had its turn, so it goes next if its copy came to nothing.
 fn Site.choose_held(edit self, ledger: Ledger) -> Choice? {
   claim @still_keeps(old self, ledger, result?.id) and @only_moves_waiting(old self, ledger)
+  claim if result is some(choice) { @is_within_quota(choice.id) }
   claim result is not none or not @holds.has_freed()
 
   while @holds.release() is some(id) {
     invariant @still_keeps(old self, ledger, none) and @only_moves_waiting(old self, ledger)
 
-    // Screening could move a page out from under its ceiling.
-    if not @is_at_ceiling(id) and not @screen(id, ledger) { continue }
-    if @group_of(id).takes_turns() {
+    if not @screen(id, ledger) { continue }
+    if not @group_of(id).is_set_aside() {
       @pages_since_sample += 1
       return Choice { id, cost: @group_of(id).cost(), is_sample: false }
     }
@@ -256,6 +275,7 @@ fn Site.choose_held(edit self, ledger: Ledger) -> Choice? {
 
 fn Site.choose_by_turns(edit self, ledger: Ledger) -> Choice? {
   claim @still_keeps(old self, ledger, result?.id) and @only_moves_waiting(old self, ledger)
+  claim if result is some(choice) { @is_within_quota(choice.id) }
   claim @holds.has_freed() == (old @holds).has_freed()
 
   while @turns.next() is some(group) {
@@ -272,6 +292,7 @@ fn Site.choose_by_turns(edit self, ledger: Ledger) -> Choice? {
 // Takes a page from the set-aside group that has had the fewest samples, if that's under `limit`.
 fn Site.choose_sample(edit self, ledger: Ledger, limit: Size?) -> Choice? {
   claim @still_keeps(old self, ledger, result?.id) and @only_moves_waiting(old self, ledger)
+  claim if result is some(choice) { @is_within_quota(choice.id) }
   claim @holds.has_freed() == (old @holds).has_freed()
 
   while @least_sampled() is some(position) {
@@ -301,6 +322,7 @@ fn Site.least_sampled(self) -> GroupId? {
 
 fn Site.pop_waiting(edit self, group: GroupId, ledger: Ledger) -> Id? {
   claim @still_keeps(old self, ledger, result) and @only_moves_waiting(old self, ledger)
+  claim if result is some(id) { @is_within_quota(id) }
   claim result is not none or not @is_due(group)
   claim @holds.has_freed() == (old @holds).has_freed()
 
@@ -323,11 +345,18 @@ fn Site.pop_waiting(edit self, group: GroupId, ledger: Ledger) -> Id? {
 // they are.
 fn Site.screen(edit self, id: Id, ledger: Ledger) -> Bool {
   claim @only_moves_waiting(old self, ledger)
+  claim not result or @is_within_quota(id)
   claim result or ledger.states[id] is not :waiting_page or @keeps(id)
   claim @holds.has_freed() == (old @holds).has_freed()
 
   // A page that was embedded after it was queued has gone out as a file.
   if ledger.states[id] is not :waiting_page { return false }
+
+  // A page that was held may find that its section has filled up since.
+  if @is_at_ceiling(id) {
+    @queue(id)
+    return false
+  }
 
   request = address.request_of(ledger.address(id))
   resemblance = @parameters.resemblance(@scope_of(id), request)
@@ -534,8 +563,11 @@ pub fn Site.credit(edit self, id: Id) {
 
 // Sets the quota of the groups whose shapes begin with `start`, or removes it if it's empty.
 pub fn Site.set_quota(edit self, start: Str, quota: Quota) {
+  claim @quotas.by_start.get(start)?.quota == if quota.is_empty() { none } else { quota }
+  claim identical(@quotas.handed_out, old @quotas.handed_out)
+
   @quotas.set(start, quota)
-  renew_bounds(edit @groups, @quotas, start)
+  renew_bounds(edit @groups, @quotas, [copy start])
   for group in 0..@groups.size {
     if @groups.value_at(group).has_queue() { @turns.join(group) }
   }
@@ -543,16 +575,30 @@ pub fn Site.set_quota(edit self, start: Str, quota: Quota) {
 
 // Counts a page that was handed out against the quotas that cover its group.
 pub fn Site.charge(edit self, id: Id) {
+  claim @quotas.has_one_more(@shape_of(id), old @quotas)
+  claim if @has_work() { (old self).has_work() }
+
   // It may be a floor that has brought the group back.
   @groups.value_at(@members[id]).renew_samples()
-  for start in @quotas.count_page(@groups.key_at(@members[id])) {
-    renew_bounds(edit @groups, @quotas, start)
-  }
+  reached = @quotas.count_page(@groups.key_at(@members[id]))
+  if not reached.is_empty() { renew_bounds(edit @groups, @quotas, reached) }
 }
 
-fn renew_bounds(edit groups: Map<Text, Group>, quotas: Quotas, start: Str) {
+// Brings up to date the groups whose shapes begin with one of the `starts`.
+fn renew_bounds(edit groups: Map<Text, Group>, quotas: Quotas, starts: [Text]) {
+  claim groups.size == (old groups).size and every at in 0..groups.size {
+    (shape, group, earlier) = (groups.key_at(at), groups.value_at(at), (old groups).value_at(at))
+    shape == (old groups).key_at(at)
+      and group.is_but_for_bounds(earlier)
+      and if starts.any(start => shape.starts_with(start)) {
+        quotas.calls_for(group.bounds, shape)
+      } else {
+        group.bounds == earlier.bounds
+      }
+  }
+
   for at in 0..groups.size {
-    if groups.key_at(at).starts_with(start) {
+    if starts.any(start => groups.key_at(at).starts_with(start)) {
       bounds = quotas.bounds_of(groups.key_at(at))
       groups.value_at(at).set_bounds(bounds)
     }
