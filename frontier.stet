@@ -425,8 +425,8 @@ export fn Crawl.accept(edit self, fetch_id: Int, content: Content) fails Problem
   @end_fetch(id, if is_new { :fresh } else { :dull })
   family = @weigh(id, content, files, is_new)
   @follow_files(id, files, family)
-  @follow_links(id, links)
-  @note_content(id, content, files, links)
+  link_ids = @follow_links(id, links)
+  @note_content(id, content, files, links, link_ids)
   @observe_ready(id)
 }
 
@@ -457,15 +457,18 @@ fn Crawl.follow_files(edit self, found_on: Id, files: [Link], family: FamilyId?)
   }
 }
 
-fn Crawl.follow_links(edit self, found_on: Id, links: [Link]) {
+fn Crawl.follow_links(edit self, found_on: Id, links: [Link]) -> List<Id> {
   claim every link in links { @ledger.has(link.text()) }
 
+  var ids = List<Id>()
   for at, link in links {
     invariant @follows(old self)
     invariant every done in links[..at] { @ledger.has(done.text()) }
 
-    _ = @follow_link(link, found_on)
+    ids.push(@follow_link(link, found_on))
   }
+
+  ids
 }
 
 // Reports that the server answered with another address.
@@ -666,38 +669,47 @@ fn Crawl.note_inner_file(edit self, id: Id) {
 }
 
 // Remembers what an address held. A page is observed once its files have been reported too.
-fn Crawl.note_content(edit self, id: Id, content: Content, files: [Link], links: [Link]) {
+fn Crawl.note_content(
+  edit self,
+  id: Id,
+  content: Content,
+  files: [Link],
+  links: [Link],
+  link_ids: [Id],
+) {
   claim identical(@ledger, old @ledger)
   claim if (old self).is_reporting(id) { @has_taken_in(id) }
 
   has_fingerprint = not content.fingerprint.is_empty()
   words = Likeness.new(content.fingerprint, @settings.min_new_bytes)
   if has_fingerprint {
-    @contents.note_fetch(id, words, @ids_of(web_addresses(files, _ => true)), @ledger)
+    @contents.note_fetch(id, words, @ids_of(web_addresses(files)), @ledger)
   }
 
   if @trails[id].site is none { return }
 
   request = address.request_of(@ledger.address(id))
-  inner = web_addresses(links, target => @sites.has(target.site))
+  var inner = List<Id>(), outer = List<Id>()
+  for at, link in links {
+    :web(target) = link else continue
+    if @sites.has(target.site) { inner.push(link_ids[at]) } else { outer.push(link_ids[at]) }
+  }
+
+  // These are kept for good, and a copy has no spare room.
   seen = Sighting {
     id,
     likeness: words,
     has_fingerprint,
-    links: @ids_of(inner),
-    outer_links: @ids_of(web_addresses(links, target => not @sites.has(target.site))),
-    links_digest: likeness.links_digest(inner, request),
+    links: copy inner[..],
+    outer_links: copy outer[..],
+    links_digest: likeness.links_digest(inner.map(link => @ledger.address(link)), request),
   }
 
   @contents.complete(seen, @ids_of(files.map(file => file.text())), @ledger)
 }
 
-fn web_addresses(links: [Link], is_wanted: fn(Address) -> Bool) -> List<Str> {
-  links.filter_map(link => if link is :web(target) and is_wanted(target) {
-    link.text()
-  } else {
-    none
-  })
+fn web_addresses(links: [Link]) -> List<Str> {
+  links.filter_map(link => if link is :web(_) { link.text() } else { none })
 }
 
 fn Crawl.ids_of(self, addresses: [Str]) -> List<Id> {
