@@ -332,6 +332,10 @@ export fn Crawl.next(edit self) -> Fetch? {
     (home, before) = (@sites.value_at(site), (old @sites).value_at(site).quotas)
     home.quotas.has_one_more(home.shape_of(fetch.id), before)
       and (fetch.purpose == :seed or not before.has_full_section(home.shape_of(fetch.id)))
+      and every other in 0..@sites.size {
+        other == site
+          or identical(@sites.value_at(other).quotas, (old @sites).value_at(other).quotas)
+      }
   }
 
   // The crawl doesn't end while an address is pending.

@@ -89,5 +89,5 @@ proof fn Crawl.nothing_is_left(self, id: Id) {
   prove every page: Id { not @is_under_way(page) }
   prove @keeps(id)
 
-  if @trails[id].site is some(site) { @sites.value_at(site).only_set_aside_are_left(id) }
+  if @trails[id].site is some(site) { @sites.value_at(site).only_stopped_are_left(id) }
 }

@@ -17,6 +17,10 @@ export fn Crawl.set_quota(edit self, section: Str, quota: Quota) fails Problem {
       == if quota.is_empty() { none } else { quota }
   }
 
+  claim every at in 0..@sites.size {
+    identical(@sites.value_at(at).quotas.handed_out, (old @sites).value_at(at).quotas.handed_out)
+  }
+
   (name, start) = split_section(section)
   site = @sites.position(name) else fail :bad_section(section)
   if start == "" { fail :bad_section(section) }
@@ -116,6 +120,7 @@ fn Crawl.add_site(edit self, name: Str) -> SiteId {
       }
     }
 
+    // Each address is as it was, or has been reopened and is in one of the new site's queues.
     invariant every page, state in @ledger.states {
       (state == (old @ledger).states[page] and @trails[page] == (old @trails)[page])
         or ((old @ledger).states[page] is :refused(_)

@@ -69,6 +69,7 @@ pub fn Leads.compare(self, a: [Id], b: [Id], suspects: Set<Text>, ledger: Ledger
     return :leads_elsewhere
   }
 
+  // So no two links that are taken for the same have each yielded material of their own.
   prove every one in only_a {
     every other in only_b {
       one.key != other.key or not (@is_original(one.id) and @is_original(other.id))

@@ -155,7 +155,7 @@ pub spec fn Site.still_keeps(self, earlier: Site, ledger: Ledger, taken: Id?) ->
   }
 }
 
-pub proof fn Site.only_set_aside_are_left(self, id: Id) {
+pub proof fn Site.only_stopped_are_left(self, id: Id) {
   require @keeps(id), not @has_work(), every other: Id { not @is_under_way(other) }
   claim not @group_of(id).takes_turns()
 
