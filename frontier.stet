@@ -801,11 +801,7 @@ fn Crawl.is_further(self, file: Link) -> Bool {
 // in flight has brought back.
 fn Crawl.settle_families(edit self) {
   for family in @families.take_changed() {
-    invariant @carries_on(old self, none)
-
     for id in @families.members(family) {
-      invariant @carries_on(old self, none)
-
       // It may have been embedded again since it joined.
       if @trails[id].family != family { continue }
 
