@@ -2,6 +2,7 @@
 
 ## Open questions
 - Should a larger allowance also undo what running out did to redirects? One that's reported while the allowance is spent has no pending target, so it's dull, and MinSample of those in a row set its group or its family aside. A group's samples can bring it back, but a family isn't sampled. For now it stays dull, like one whose target was over its quota or on another site.
+- Should an added seed's record still say where it had been found? The ticket says that an address that was skipped as `other_site` keeps that, but a seed's record has never had it. For now the seed's doesn't, and those of its site's other addresses do.
 
 ## Rules that must always hold
 1. An accepted page's own pictures and styles are handed out ahead of further pages from that site.
@@ -16,9 +17,9 @@
 ## Other rules
 - A fingerprint is a list of blocks, each with a hash and a size. A crawler that only has one digest sends one block, and then only exact copies count as old.
 - An accepted page is any that the crawler reports as fetched, even if it has nothing new.
-- The allowance is one number for the whole crawl, and covers pictures and styles. So the last pages of a crawl that runs out may lack some files, which are listed as skipped. It can be changed at any time, to anything from what's been spent up to 2^56.
-- A site is a seed's host and port, with or without `www.`, over http or https. Pages of other hosts are skipped, even subdomains and a host that a seed redirects to, until a seed there is added. They then wait in the order of discovery, and keep where they were found.
-- An added seed goes out like the first ones, unless it has been handed out or is in line as a file. Such a file is no longer left out with its family.
+- The allowance is one number for the whole crawl, and covers pictures and styles. So the last pages of a crawl that runs out may lack some files, which are listed as skipped.
+- A site is a seed's host and port, with or without `www.`, over http or https. Pages of other hosts are skipped, even subdomains and a host that a seed redirects to, until a seed there is added.
+- A file that's in line when it's added as a seed is no longer left out with its family.
 - An address that becomes a seed stays in the group that it was in. Its record no longer says where it was found, but that page is still credited if it yields.
 - Once a site is added, the links to it count when pages are compared, including those of pages that were fetched before.
 - Embedded files are fetched from any host, and go ahead of every site's pages. Seeds come next, and are never set aside.
@@ -38,10 +39,8 @@
 - A shape keeps the words of its folders and the names of its parameters. A number or a date is `{n}`, and an id or a page's own name is `*`. A top folder has room for a quarter of MaxShapes, and a folder inside that, or one page's parameters, for a sixteenth. Further addresses share the catch-alls of the narrowest of those that's full, and a page has just one.
 - A page yields new material if it has enough itself, if one of its files does, or if a page that was first found on it yields, directly or through any number of redirects. So every page on the way to new material has yielded, however far back. It's still first if another page finds the target while those are being followed. Each redirect on the way has yielded too. A page counts once, and brings its group back if that was set aside.
 - Sites take turns, and so do a site's groups. A group that has had n dull or failed fetches in a row gets one turn for every n + 1 of a group that has had none. Only MinSample of the failures count toward that.
-- A quota gives a section, such as `a.test/cal/`, a floor or a ceiling. Its count is of the pages that have been handed out from the groups whose names begin with that, since the crawl began. Files never count, and are never held back.
-- Under a floor, none of a section's groups is set aside, and a group's run of dull pages counts as at most MinSample - 1 for its turns. If a group is set aside again after a floor got it a page, it has its closing samples again.
-- At a ceiling, a section's waiting pages are skipped as `over_quota`, apart from seeds, and their groups aren't set aside for that. Every quota that covers a group applies, and a ceiling beats a floor.
-- A call that's refused changes nothing. Removing a quota that a section doesn't have isn't refused.
+- If a group is set aside again after a floor got it a page, it has its closing samples again.
+- Removing a quota that a section doesn't have isn't refused.
 - A failed fetch is listed as skipped, isn't handed out again, and is no part of a group's sample.
 - A redirect is dull unless its target is pending. It's also dull once more than MaxNesting have come in a row. Up to there, a sample's redirects are followed as part of that sample, even if their targets are set aside too, but not past a ceiling.
 - Parameters are learned for each path's shape, from pages that are the same, as README.md defines that.
@@ -62,6 +61,6 @@
 - An address is a repeat if it can be, or else a revisit, or else a lookalike.
 - A page whose address is a fetched one's but for its spelling is a revisit, unless it's a repeat. It isn't held while the other is in flight, unless some parameter of its path's shape has been learned.
 - When a parameter counts again, or starts or stops being a stamp, waiting repeats, revisits and lookalikes move to the groups that they now belong in. Such a group's run of dull pages is cut to that of the group that they left, and the revisits get a fresh sample.
-- An address that differs only in ignored parameters and stamps from one that's in flight is held, and stays pending. A revisit is only held if it differs in ignored parameters alone, since a stamp may be what selects the page, and a repeat isn't held. If that fetch brings no page, the copy that has been held longest goes next, unless its group is set aside. An address with no parameters is never held. While none of a scope's parameters is ignored or a stamp, the first fetch of a page holds its lookalikes instead.
+- An address that differs only in ignored parameters and stamps from one that's in flight is held, and stays pending. A revisit is only held if it differs in ignored parameters alone, since a stamp may be what selects the page, and a repeat isn't held. If that fetch brings no page, the copy that has been held longest goes next, unless its group is set aside or at a ceiling. An address with no parameters is never held. While none of a scope's parameters is ignored or a stamp, the first fetch of a page holds its lookalikes instead.
 - Skipped isn't always final: a set-aside address may yet be sampled, or be pending again. So may one that was skipped for the allowance, a quota or its site, once the curator changes that.
 - The same calls in the same order give the same crawl.

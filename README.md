@@ -24,7 +24,7 @@ That crawls a built-in site that's full of traps. Here is part of what it prints
       2,181  town/shop?*: its group stopped yielding new material
                such as http://town/shop?brand=1&fit=0
 
-Add `-records` for a line of JSON about each address, or give it seeds in place of `-demo`. It doesn't read robots.txt or pause between fetches, so only point it at sites of your own.
+Add `-records` for a line of JSON about each address, or give it seeds in place of `-demo`. With seeds, `-floor SECTION=N` and `-ceiling SECTION=N` set quotas (see below), as in `-ceiling a.test/cal/=100`. Give each as often as you like: a section's floor and ceiling make one quota, and a later number replaces an earlier one. It doesn't read robots.txt or pause between fetches, so only point it at sites of your own.
 
 ## Call it from Go
 The module is hosts/go. In your go.mod, add `require frontier v0.0.0` and `replace frontier => PATH/hosts/go`.
@@ -89,9 +89,40 @@ func check(err error) {
 
 No setting may be negative or over 2^56, and MinSample, MinAgreements, SampleEvery and MaxShapes can't be 0. Otherwise `New` returns `ErrBadSetting`, with the name and range of the first bad one in this table.
 
-A crawl is kept in memory, and isn't saved. One of 500 made-up sites, with 1.2 million fetches and 10 million addresses, took up to two minutes and 3.6 GB (`go test -run LargeCrawl -sites 500`). Each fetched page also keeps 16 bytes for each of its files and each of its blocks that's smaller than MinNewBytes, and 8 for each link to the crawl's sites.
+A crawl is kept in memory, and isn't saved. One of 500 made-up sites, with 1.2 million fetches and 10 million addresses, took up to two minutes and 3.6 GB (`go test -run LargeCrawl -sites 500`). Each fetched page also keeps 16 bytes for each of its files and each of its blocks that's smaller than MinNewBytes, and 8 for each link.
 
-A trap that makes up new text for every page looks like new material. It's never set aside, though its groups only get their share of the fetches.
+A trap that makes up new text for every page looks like new material. It's never set aside, though its groups only get their share of the fetches. A ceiling stops it.
+
+## Steer a crawl
+These three calls work at any time, and may set a crawl going again after it has ended, so ask `Next` again afterward. Addresses' records follow at once.
+
+```go
+check(crawl.SetQuota("a.test/cal/", frontier.Quota{Ceiling: frontier.Pages(100)}))
+check(crawl.AddSeed("https://new.test/"))
+check(crawl.SetAllowance(50_000))
+```
+
+**A quota** gives a *section* a floor, a ceiling or both. A section covers every group whose name begins with it, now or later, including groups of copies. So write it as the explanation does: `a.test/cal/` covers `a.test/cal/{n}`, but `a.test/cal/2027` covers nothing. Its *count* is how many pages of those groups have been handed out since the crawl began, including seeds, samples, redirects, failures and those in flight. What goes out as a file never counts, and is never held back.
+
+- While the count is under the floor, none of the section's groups is set aside. A dull one still gets few turns, as if its run of dull pages were at most MinSample - 1. At the floor, each is judged by its whole run again.
+- Once the count reaches the ceiling, none of the section's pages goes out but a seed. The waiting ones are skipped as `over_quota`, whatever else might be said of them, and their groups aren't set aside for it.
+- Where sections overlap, every quota applies, and a ceiling beats a floor.
+- A new quota for a section replaces the old one and keeps its place, and one with neither number removes it. `Summary` and `Explain` list the quotas and their counts.
+
+**An added seed** goes out like the first ones, even if it had been skipped. If it has been handed out, or is in line as a file, it stays as it is. Its site becomes one of the crawl's, and the addresses there that were skipped as `other_site` wait as pages, in the order of discovery. Each keeps where it was found, and that page is credited if it yields.
+
+**The allowance** may be anything from what's been spent up to 2^56.
+
+A call that's refused changes nothing:
+
+| Error | Why |
+|-|-|
+| `ErrBadSection` | The section doesn't begin with one of the crawl's sites, as groups name it, and a slash |
+| `ErrBadSetting` | A number is negative or over 2^56, or an allowance is under what's been spent. It gives the name and range |
+| `ErrFloorAboveCeiling` | A quota's floor is above its own ceiling |
+| `ErrBadSeed` | The seed isn't a whole address |
+
+Each of a site's pages is checked against each of that site's quotas. A crawl with 10,000 quotas on one site, 10,000 added sites and 1.1 million fetches took 13 seconds (`go test -run Steered -sites 500`).
 
 ## Which addresses may share a group
 Once a site or one of its folders has no room for more shapes, addresses of further shapes there share catch-alls. Two of them may only share if they're alike in all of these ways:
@@ -127,12 +158,11 @@ A page may show another banner or quotation on each visit, so a session id is al
 
 An address is also a revisit if it only spells a fetched one another way: with the other scheme, with or without `www.` or a user, or with its parameters in another order.
 
-**There are two limits,** where some copies still share a group with the other pages. MinSample of them in a row then get it set aside, and most of such a site may be lost. That happens with:
+**There are three limits,** where some copies still share a group with the other pages. MinSample of them in a row then get it set aside, and most of such a site may be lost. That happens with:
 
 - An id that isn't a stamp, because each link has its own value, or because pages pass on the one that they were asked for with. It's only a problem if the pages also look different on each visit, have no fingerprint, or are those of a list that all look alike and can't be settled.
 - An id in any other kind of folder than `/(S(x1))/`, as in `/session-x1/topic`, since that isn't a parameter.
-
-The same happens if an address uses one name both for an id and for what selects the page, as in `/topic;id=x1?id=6`. That's an open question in NOTES.md.
+- An id whose name is also used for what selects the page, as in `/topic;id=x1?id=6` or `/(S(x1))/(S(6))/topic`, since a name that's used twice is one parameter.
 
 ## Files that embed files
 A page's own files always go first. Those that only other files embed, such as a style's fonts, go ahead of pages too, but they're judged in families. A family is what one list of embedded addresses leads to, so all the copies of a "not found" page share one.
@@ -148,22 +178,26 @@ The numbers are those of the rules in NOTES.md. Each proof covers every call tha
 | 1 | When a page is accepted, each web address that it embeds is put in line, unless it was already handed out, and is never withdrawn. So is the target if that file redirects afterward, within MaxNesting. No page is handed out while a file is in line. | That a file's target is put in line if it had redirected before the page embedded it. The files of a page that went out as a file, such as a frame, which are judged as a family. |
 | 2 | No page is reported as set aside, or as a repeat, until MinSample different pages of its own group have been fetched. A group's count is of exactly those pages, without failures. No file is left out as dull until its family's sample of different files has been fetched. | Which group or family an address belongs in, that the run of fetches was really dull, and which pages are credited with new material. |
 | 3 | Every link, embedded file and redirect that's reported gets a record, and no record is dropped. A record has a reason exactly when it's skipped, and that reason is true of it (see below). `GiveUp` records the crawler's words, and changes no other address's state. A report is refused exactly when its fetch isn't in flight, and then changes nothing. | That a link is resolved to the right address, or rightly read as malformed or not of the web. How many steps a file is from its page. That a repeat really is one. `LookUp`, and the counts in `Summary` and `Explain`. |
-| 4 | No address is handed out twice, and no more are handed out than the allowance. | |
+| 4 | No address is handed out twice, and no more are handed out than the allowance, however that's changed. | |
 | 5 | If `Next` returns nil with nothing in flight, no address is pending, whatever calls came before. | That an address only waits while a copy of it, or a file of that copy, is in flight. |
-| 6 | A fetch costs a group that isn't set aside at most twice MinSample turns, however many have failed. A redirect's target is only taken as part of a sample while its count of redirects is within MaxNesting. | That redirects are counted rightly, that turns are shared by that cost, and all the rest, apart from the limits under "Copies that are never the same", where it doesn't hold. |
-| 7 | A parameter only comes to be ignored when two pages that differ in it have the same words and files, and neither has a link known to have yielded new material that the other lacks. Its count of agreements has to have reached MinAgreements. Even then it isn't ignored if a fetched page differs in its words, or in where it leads, from the one page that would stand for it. | That the earlier agreements were such pairs too, that the right links are known to have yielded, and that a parameter counts again when a difference shows up later. The comparing of what files embed. Lookalikes and revisits, which move an address to another group without any parameter being ignored. |
+| 6 | A fetch costs a group at most twice MinSample turns, however many have failed, and however long a floor has kept it going. A redirect's target is only taken as part of a sample while its count of redirects is within MaxNesting. | That redirects are counted rightly, that turns are shared by that cost, and all the rest, apart from the limits under "Copies that are never the same", where it doesn't hold. |
+| 7 | A parameter only comes to be ignored when two pages that differ in it have the same words and files, and neither has a link known to have yielded new material that the other lacks. Its count of agreements has to have reached MinAgreements. Even then it isn't ignored if a fetched page differs in its words, or in where it leads, from the one page that would stand for it. | That the earlier agreements were such pairs too, that the right links are compared and are known to have yielded, and that a parameter counts again when a difference shows up later. The comparing of what files embed. Lookalikes and revisits, which move an address to another group without any parameter being ignored. |
+| 8 | Nothing is handed out as a page or a sample from a section whose count has reached its ceiling. Each page that's handed out adds one to its own group's count on its site, and no other call changes those. A section's count is the sum of its groups', whenever its quota was set. | That only seeds go out as seeds. That a quota then stays as it was set, and the list of them in `Summary`. That a floor's pages go out as ordinary ones. |
 
 No crawl starts with a setting that's out of range. That other settings are taken, and which bad one is named, is only tested.
+
+A quota, a seed or an allowance is refused exactly when the table under "Steer a crawl" says, and then changes nothing. Reading a section's site and a seed's address is only tested, and so is which error is returned. Once a seed is added, it has gone out, or is waiting as a seed or as a file that can't be withdrawn, and nothing on its site is skipped as `other_site`. The order of those addresses, and their credit, are only tested.
 
 A reason is true in this sense:
 - `not_web`, `malformed` and `other_site`: the link was read that way when it was first found, or its site is no seed's.
 - `nested_too_deeply`: it was found more than MaxNesting steps beyond a page's own file.
 - `dull_files`: its family has had its sample. `endless_files`: its family was ended, and over 100 deep files of some site have led on. That one doesn't wait for a sample.
-- `set_aside` and `repeat`: it isn't a seed, and its group's run of dull pages is at least MinSample.
+- `set_aside` and `repeat`: it isn't a seed, its group's run of dull pages is at least MinSample, and no section that covers the group is under its floor.
+- `over_quota`: it's a waiting page and not a seed, and a section that covers its group has reached its ceiling.
 - `fetch_failed`: it was given up. `allowance_spent`: it's waiting, and the whole allowance is spent.
 
 ## How the rest is tested
-- tests/rules.tests audits rules 1 to 6, each reason and the counts of what was left out, on crawls of a web that answers at random, with fetches that overlap and fail. For rule 6, a run of good pages has to get through an endless web.
+- tests/rules.tests audits rules 1 to 6, each reason and the counts of what was left out, on crawls of a web that answers at random, with fetches that overlap and fail. For rule 6, a run of good pages has to get through an endless web. It also audits crawls with a curator who sets quotas, adds seeds and changes the allowance at random, and keeps its own count of each section for rule 8.
 - tests/crowding.tests draws sites with session ids whose pages change on each visit, and expects every page. tests/revisits.tests does the same for ids that redirect, and for other spellings of an address.
 - tests/folders.tests expects the same crawl of a random web whether its parameters are in folders or in the query.
 - tests/in_flight.tests draws books with copies of each chapter, and expects no known copy to go out while its page is in flight.
@@ -176,8 +210,8 @@ Indexes and arithmetic are checked at run time, and so is that a page isn't star
 ## Where things are
 | Path | What's there |
 |-|-|
-| frontier.stet, records.stet, summary.stet | The library's calls |
+| frontier.stet, steering.stet, records.stet, summary.stet | The library's calls |
 | progress.stet | Why a crawl can't end with an address pending, for the prover |
-| core/ | Addresses, shapes, groups, families, turns, parameters, stamps, the comparing and holding of copies, and the ledger of addresses |
+| core/ | Addresses, shapes, groups, quotas, families, turns, parameters, stamps, the comparing and holding of copies, and the ledger of addresses |
 | tests/ | Whole crawls of made-up sites |
 | hosts/go/ | The Go package, and the crawler in cmd/crawl |
