@@ -1,8 +1,7 @@
 # Notes
 
 ## Open questions
-- Should a larger allowance also undo what running out did to redirects? One that's reported while the allowance is spent has no pending target, so it's dull, and MinSample of those in a row set its group or its family aside. A group's samples can bring it back, but a family isn't sampled. For now it stays dull, like one whose target was over its quota or on another site.
-- Should an added seed's record still say where it had been found? The ticket says that an address that was skipped as `other_site` keeps that, but a seed's record has never had it. For now the seed's doesn't, and those of its site's other addresses do.
+- Should an unwanted ending also keep out a page's own files, such as a `.tif` that it shows or a `.mp4` that it plays? The ticket says that any such address is skipped, but rule 1 says that an accepted page's pictures and styles are handed out, and the ticket doesn't change that rule. A report doesn't say which of a page's files are pictures. For now all of them are fetched whatever their endings, and so is what they redirect to. A crawler that doesn't want a page's films can report them as links.
 
 ## Rules that must always hold
 1. An accepted page's own pictures and styles are handed out ahead of further pages from that site.
@@ -13,6 +12,7 @@
 6. An endless part of a site, whether pages, files or redirects, can't keep the rest of the crawl from being fetched. There are three limits, which README.md describes: an id that isn't a stamp, on pages that can't be seen to be the same; an id in a folder that isn't written like `(S(x1))`; and an id whose name is also used for what selects the page, since a name that's used twice is one parameter.
 7. A parameter that has been seen to select new material, or to lead to it, isn't ignored for the sake of words that its pages share, wherever in the address it's written.
 8. No page but a seed is handed out from a section that has reached its ceiling.
+9. An address is only skipped as `unwanted` if it has one of the crawl's unwanted endings.
 
 ## Other rules
 - A fingerprint is a list of blocks, each with a hash and a size. A crawler that only has one digest sends one block, and then only exact copies count as old.
@@ -25,12 +25,14 @@
 - Embedded files are fetched from any host, and go ahead of every site's pages. Seeds come next, and are never set aside.
 - An address that was waiting or skipped as a link is fetched as a file if a page embeds it, unless its fetch already failed.
 - If a page embeds an address that went out for another reason, whatever that redirects to is still fetched as the page's file.
-- A page's own files, and whatever they redirect to within MaxNesting, are never left out for being dull. Nor is a file that a page links to, on any host, and that isn't left out for being nested too deeply either.
+- A page's own files, and whatever they redirect to within MaxNesting, are never left out for being dull, or for their endings, even if they had been skipped as `unwanted`. Nor is a file that a page links to left out for being dull, on any host, or for being nested too deeply.
 - Nor is an address on one of the crawl's sites that a frame or another file links to. If it had been left out as a file, it takes its turn as a page.
+- Any other file with an unwanted ending is skipped as `unwanted`, on any host, and before anything is said of its nesting or its family. If a link to it was skipped as `other_site` first, it stays so. Embedding one doesn't count as leading on to further files.
+- What a seed redirects to isn't a seed, so it's skipped if its ending is unwanted.
 - A family of files is kept for each site. What a dull file embeds stays in that file's own family, unless that's the family of a file with new material.
 - A style's long run of dull files is taken for a list of missing ones. A file with new material gets ten times the usual sample for what it embeds, so a font that comes after 200 dull files in a row is left out.
 - A family that's set aside isn't sampled. It comes back if one of its files that was in flight has new material, and a file that's left out is fetched if a family that's still going embeds it.
-- A file's redirect is dull unless its target is pending. A file that fails is no part of its family's sample.
+- A file's redirect is dull unless its target is pending, or would be but for the spent allowance. A file that fails is no part of its family's sample.
 - Addresses that differ only in a fragment, the case of the scheme or host, a usual port, dot segments or needless escapes in the path are the same. A query is kept in the order that it was written.
 - A value in a folder of parameters may be empty, and has no brackets of its own. Escaped brackets don't count, and nor does a page's own name, which has no slash after it. A group is named for such parameters as for any others, as in `/topic.aspx?S&t`.
 - A folder's parameter is learned apart from one with the same letter elsewhere in the address, as in `/(S(x1))/topic.aspx?S=6`. If a shape's pages have both, the folder's is listed as `(S)`.
@@ -42,7 +44,7 @@
 - If a group is set aside again after a floor got it a page, it has its closing samples again.
 - Removing a quota that a section doesn't have isn't refused.
 - A failed fetch is listed as skipped, isn't handed out again, and is no part of a group's sample.
-- A redirect is dull unless its target is pending. It's also dull once more than MaxNesting have come in a row. Up to there, a sample's redirects are followed as part of that sample, even if their targets are set aside too, but not past a ceiling.
+- A redirect is dull unless its target is pending, or would be but for the spent allowance. It's also dull once more than MaxNesting have come in a row. Up to there, a sample's redirects are followed as part of that sample, even if their targets are set aside too, but not past a ceiling.
 - Parameters are learned for each path's shape, from pages that are the same, as README.md defines that.
 - Before a parameter is ignored, one pair of different pages keeps it counting. Afterward it takes over a tenth of the comparisons, since one such page can't be told from an edit.
 - A page is compared with the earlier one that's most like it, and then nearest in its address. If no page that looks like it had new material, the two also need the same words exactly, or the same links apart from the page's own parameters, unless one that looks like it has led to some since, or their addresses differ only in stamps.
@@ -62,5 +64,5 @@
 - A page whose address is a fetched one's but for its spelling is a revisit, unless it's a repeat. It isn't held while the other is in flight, unless some parameter of its path's shape has been learned.
 - When a parameter counts again, or starts or stops being a stamp, waiting repeats, revisits and lookalikes move to the groups that they now belong in. Such a group's run of dull pages is cut to that of the group that they left, and the revisits get a fresh sample.
 - An address that differs only in ignored parameters and stamps from one that's in flight is held, and stays pending. A revisit is only held if it differs in ignored parameters alone, since a stamp may be what selects the page, and a repeat isn't held. If that fetch brings no page, the copy that has been held longest goes next, unless its group is set aside or at a ceiling. An address with no parameters is never held. While none of a scope's parameters is ignored or a stamp, the first fetch of a page holds its lookalikes instead.
-- Skipped isn't always final: a set-aside address may yet be sampled, or be pending again. So may one that was skipped for the allowance, a quota or its site, once the curator changes that.
+- Skipped isn't always final: a set-aside address may yet be sampled, or be pending again. So may one that was skipped for the allowance, a quota or its site, once the curator changes that. One that's `unwanted` only goes out if it's added as a seed, or turns out to be a page's own file.
 - The same calls in the same order give the same crawl.
