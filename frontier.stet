@@ -524,8 +524,8 @@ fn Crawl.redirect_page(edit self, id: Id, target: Link) -> Id {
 
   redirects = @trails[id].redirects + 1
   next = @follow_link(target, id, redirects)
-  leads_on = redirects <= @settings.max_nesting
-    and (@follow_sample(id, next, redirects) or @standing(next).0 is :pending)
+  leads_on =
+    redirects <= @settings.max_nesting and (@follow_sample(id, next, redirects) or @is_due(next))
 
   @end_fetch(id, if leads_on { :passed_on } else { :dull })
   if not leads_on {
@@ -536,6 +536,10 @@ fn Crawl.redirect_page(edit self, id: Id, target: Link) -> Id {
 
   next
 }
+
+// Returns whether an address is pending, or would be but for the spent allowance. That says nothing
+// against a redirect to it, and the curator may yet allow more.
+fn Crawl.is_due(self, id: Id) -> Bool { @standing(id) is (:pending, _) | (_, :allowance_spent) }
 
 // A sample tells nothing until it gets to a page, so its target goes next, even if that's set aside
 // too, unless it's over its quota. Returns whether it will.
@@ -575,7 +579,7 @@ fn Crawl.redirect_file(edit self, id: Id, target: Link) -> Id {
 
   family = @trails[id].family
   next = @follow_file(target, Trail { found_on: id, nesting: @trails[id].nesting + 1, family })
-  @end_fetch(id, if @standing(next).0 is :pending { :passed_on } else { :dull })
+  @end_fetch(id, if @is_due(next) { :passed_on } else { :dull })
   @settle_families()
   next
 }

@@ -1,6 +1,6 @@
 // Helps tests to make up sites, and to crawl them.
 
-import frontier { Block, Content, Crawl, Fetch, Pages, Quota, Record, Settings }
+import frontier { Block, Content, Crawl, Fetch, Pages, Quota, Reason, Record, Settings }
 import random
 import xxh
 
@@ -193,4 +193,9 @@ pub fn standings_of(crawl: Crawl, paths: [Text]) -> List<Text> {
     record = crawl.look_up("https://a.test{path}") else panic("it wasn't discovered")
     "{record.reason?.name else record.status.name}"
   })
+}
+
+// Returns how many addresses were skipped for a reason.
+pub fn skipped_as(crawl: Crawl, reason: Reason) -> Int {
+  records_of(crawl).count(record => record.reason == reason)
 }
