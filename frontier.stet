@@ -7,6 +7,7 @@ part progress, records, steering, summary
 
 import ./core/address { Address, Link }
 import ./core/contents { Contents }
+import ./core/endings
 import ./core/families { Families, FamilyId, Source }
 import ./core/leads { Leads }
 import ./core/ledger { Id, Ledger, Refusal }
@@ -25,7 +26,7 @@ export const default_closing_samples = 3
 export const default_max_shapes = 256
 export const default_max_nesting = 8
 
-// These can hold any number, so that `Crawl.new` can refuse one that's out of range.
+// These can hold any value, so that `Crawl.new` can refuse one that's out of range.
 pub data Settings {
   // The most fetches to hand out, counting pages, embedded files and fetches that fail.
   allowance: Int,
@@ -46,6 +47,8 @@ pub data Settings {
   // go first, so an endless chain of them would otherwise hold up every page. It's also how many
   // redirects in a row may lead to a page, before further ones count against their group.
   max_nesting: Int = default_max_nesting,
+  // The endings, such as ".mp4", of addresses that are skipped on every site.
+  unwanted: List<Text> = [],
 }
 
 // The setting that README.md calls `name` isn't from `least` to `most`.
@@ -54,6 +57,7 @@ pub data BadSetting { name: Text, least: Int, most: Int }
 spec fn Settings.is_in_range(self) -> Bool {
   [@allowance, @min_new_bytes, @closing_samples, @max_nesting].all(n => 0 <= n <= 1 << 56)
     and [@min_sample, @min_agreements, @sample_every, @max_shapes].all(n => 1 <= n <= 1 << 56)
+    and @unwanted.all(entry => endings.is_ending(entry))
 }
 
 // Fails for the first setting that's out of range, in the order of README.md's table.
@@ -68,6 +72,9 @@ fn Settings.check(self) fails Problem {
   check_range("ClosingSamples", @closing_samples, least: 0)
   check_range("MaxShapes", @max_shapes, least: 1)
   check_range("MaxNesting", @max_nesting, least: 0)
+  for entry in @unwanted {
+    if not endings.is_ending(entry) { fail :bad_ending(entry) }
+  }
 }
 
 fn check_range(name: Str, value: Int, least: Int) fails Problem {
@@ -110,6 +117,7 @@ pub type Problem =
   | bad_seed(Text)
   | not_in_flight(Int)
   | bad_setting(BadSetting)
+  | bad_ending(Text)
   | bad_section(Text)
   | floor_above_ceiling
 
@@ -119,6 +127,8 @@ Problem is Shown {
       :bad_seed(seed) => "the seed {seed} isn't a whole http or https address"
       :not_in_flight(id) => "fetch {id} wasn't handed out, or was already reported"
       :bad_setting(bad) => "{bad.name} must be from {bad.least} to {bad.most}"
+      :bad_ending(entry) =>
+        "the unwanted ending \"{entry}\" isn't a dot and then 1 to 8 ASCII letters or digits"
       :bad_section(name) =>
         "the section {name} doesn't begin with one of the crawl's sites and a slash"
       :floor_above_ceiling => "a quota's floor can't be above its ceiling"

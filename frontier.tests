@@ -104,12 +104,32 @@ expect "{Problem.bad_setting(BadSetting { name: "MinSample", least: 1, most: 9 }
   == "MinSample must be from 1 to 9"
 
 test "any settings either start a crawl or are refused" (settings: Settings) {
-  var crawl = Crawl.new([home], settings) catch :bad_setting(_) { return }
+  // A generated list of endings is nearly always refused, so the rest are also tried without it.
+  tried = each(settings, Settings { ..settings, unwanted: [] })
+  var crawl = Crawl.new([home], tried) catch :bad_setting(_) | :bad_ending(_) { return }
   expect (crawl.next() is none) == (settings.allowance == 0)
 }
 
+test "no crawl starts with a bad ending, and the first one is quoted" {
+  bad = each("mp4", ".", ".tar.gz", ".abcdefghi", ".mp4 ", ".é", "")
+  settings = Settings { allowance: 1, unwanted: [".iso", bad, "zip"] }
+  _ = Crawl.new([home], settings) catch :bad_ending(entry) {
+    expect entry == bad
+    return
+  }
+
+  expect false
+}
+
+expect Crawl.new([home], Settings { allowance: 1, unwanted: [".7z", ".abcdefgh", ".7z"] })
+    .discovered()
+  == 1
+
+expect "{Problem.bad_ending(".mp4 ")}"
+  == "the unwanted ending \".mp4 \" isn't a dot and then 1 to 8 ASCII letters or digits"
+
 test "the first bad setting is the one that's named" {
-  settings = Settings { allowance: 1 << 56, min_sample: 0, max_nesting: -1 }
+  settings = Settings { allowance: 1 << 56, min_sample: 0, max_nesting: -1, unwanted: ["mp4"] }
   expect Crawl.new([home], settings) fails :bad_setting(BadSetting {
     name: "MinSample",
     least: 1,

@@ -172,6 +172,9 @@ pub fn value_in(text: Str, name: Str) -> Str? {
   none
 }
 
+// Returns the path in the text of an Address, up to any ";" in its last part.
+pub fn path_in(text: Str) -> Str { parts_of(text).0 }
+
 fn is_whole(text: Str) -> Bool { text.cut_text("://").1 is some(rest) and rest.has('/') }
 
 // Returns an address's path, the parameters at the end of that, and its query.

@@ -36,6 +36,8 @@ type Settings struct {
 	ClosingSamples int64
 	MaxShapes      int64
 	MaxNesting     int64
+	// Unwanted has the endings, such as ".mp4", of addresses that are skipped on every site.
+	Unwanted []string
 }
 
 // DefaultSettings returns the usual settings for a crawl of at most allowance fetches.
@@ -118,6 +120,7 @@ func New(seeds []string, settings Settings) (*Crawl, error) {
 			closing_samples: C.int64_t(settings.ClosingSamples),
 			max_shapes:      C.int64_t(settings.MaxShapes),
 			max_nesting:     C.int64_t(settings.MaxNesting),
+			unwanted:        k.texts(settings.Unwanted),
 		}
 
 		result := newResult[C.frontier_CrawlOrProblem](k)

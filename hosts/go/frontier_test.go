@@ -118,11 +118,24 @@ func TestABadSettingIsRefusedByName(t *testing.T) {
 	start(t, DefaultSettings(1<<56))
 }
 
-// Settings has its fields in the order of README.md's table.
+func TestABadEndingIsRefusedAndQuoted(t *testing.T) {
+	settings := DefaultSettings(20_000)
+	for _, bad := range []string{"mp4", ".", ".tar.gz", ".abcdefghi", ".mp4 ", ".é", ""} {
+		settings.Unwanted = []string{".iso", bad, "zip"}
+		expectRefusal(t, settings, `Unwanted has "`+bad+`"`)
+	}
+
+	settings.Unwanted = []string{".7z", ".abcdefgh", ".7z"}
+	start(t, settings)
+}
+
+// Settings has its fields in the order of README.md's table. All but the last are numbers.
 func TestEachSettingIsRefusedOrWorks(t *testing.T) {
 	const most = 1 << 56
 	leastOf := map[string]int64{"MinSample": 1, "MinAgreements": 1, "SampleEvery": 1, "MaxShapes": 1}
-	for at, field := range reflect.VisibleFields(reflect.TypeFor[Settings]()) {
+	all := reflect.VisibleFields(reflect.TypeFor[Settings]())
+	numbers := all[:len(all)-1]
+	for at, field := range numbers {
 		least := leastOf[field.Name]
 		for _, value := range []int64{math.MinInt64, -1, 0, 1, most, most + 1, math.MaxInt64} {
 			settings := DefaultSettings(300)
@@ -135,9 +148,10 @@ func TestEachSettingIsRefusedOrWorks(t *testing.T) {
 
 			want := fmt.Sprintf("%s must be from %d to %d", field.Name, least, int64(most))
 			expectRefusal(t, settings, want)
-			for later := at + 1; later < fields.NumField(); later++ {
+			for later := at + 1; later < len(numbers); later++ {
 				fields.Field(later).SetInt(-1)
 			}
+			settings.Unwanted = []string{"mp4"}
 			expectRefusal(t, settings, want)
 		}
 	}

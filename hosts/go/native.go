@@ -143,6 +143,9 @@ func (k *call) takeProblem(union unsafe.Pointer) error {
 	case C.frontier_Problem_bad_setting:
 		bad := (*C.frontier_BadSetting)(payload)
 		return fmt.Errorf("%w: %s must be from %d to %d", ErrBadSetting, goString(&bad.name), bad.least, bad.most)
+	case C.frontier_Problem_bad_ending:
+		return fmt.Errorf("%w: Unwanted has %q, which isn't a dot and then 1 to 8 ASCII letters or digits",
+			ErrBadSetting, goString((*C.frontier_Text)(payload)))
 	case C.frontier_Problem_bad_section:
 		return fmt.Errorf("%w: %q", ErrBadSection, goString((*C.frontier_Text)(payload)))
 	case C.frontier_Problem_floor_above_ceiling:
