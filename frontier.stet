@@ -7,7 +7,7 @@ part progress, records, steering, summary
 
 import ./core/address { Address, Link }
 import ./core/contents { Contents }
-import ./core/endings
+import ./core/endings { Endings }
 import ./core/families { Families, FamilyId, Source }
 import ./core/leads { Leads }
 import ./core/ledger { Id, Ledger, Refusal }
@@ -159,6 +159,7 @@ type Trail {
 
 pub type Crawl {
   settings: Settings,
+  unwanted: Endings,
   ledger: Ledger,
   // One for each address in the ledger.
   trails: List<Trail> = [],
@@ -307,6 +308,7 @@ export fn Crawl.new(seeds: [Text], settings: Settings) -> Crawl fails Problem {
   settings.check()
   var crawl = Crawl {
     settings,
+    unwanted: Endings.new(settings.unwanted),
     ledger: Ledger.new(settings.allowance),
     families: Families.new(settings.min_sample),
   }
@@ -880,6 +882,8 @@ fn Crawl.follow_link(edit self, link: Link, found_on: Id, redirects: Size = 0) -
   trail = Trail { found_on, redirects }
   :web(target) = link else return @discover(link, refusal_of(link), trail)
   site = @sites.position(target.site) else return @discover(link, :other_site, trail)
+  if @is_unwanted(link) { return @discover(link, :unwanted, trail) }
+
   id = @discover(link, none, Trail { ..trail, site })
   @sites.value_at(site).admit(id, address.request_of(target.text))
   @sites.value_at(site).queue(id)
@@ -990,6 +994,10 @@ fn Crawl.join_family(edit self, file: Link, family: FamilyId, trail: Trail) -> I
   }
 
   id
+}
+
+fn Crawl.is_unwanted(self, link: Link) -> Bool {
+  link is :web(target) and @unwanted.covers(target.text)
 }
 
 table refusal_of(link: Link) -> Refusal? {

@@ -16,6 +16,7 @@ pub table Reason    | description: Str {
   dull_files        | "only embedded by other files, and those like it yielded nothing new"
   endless_files     | "only embedded by other files, in a chain that seems endless"
   over_quota        | "its section has had its quota"
+  unwanted          | "its ending isn't wanted"
 }
 
 // What has become of an address.
@@ -118,6 +119,7 @@ spec fn Crawl.has_grounds(self, reason: Reason, link: Link, trail: Trail) -> Boo
     :nested_too_deeply => trail.nesting > 1 + @settings.max_nesting
     :dull_files => trail.family is some(family) and @families.has_had_sample(family)
     :endless_files => trail.family is some(family) and @families.has_ended(family)
+    :unwanted => @is_unwanted(link)
     else => false
   }
 }
@@ -166,4 +168,5 @@ table reason_for(refusal: Refusal) -> Reason {
   :nested_too_deeply => :nested_too_deeply
   :dull_files        => :dull_files
   :endless_files     => :endless_files
+  :unwanted          => :unwanted
 }

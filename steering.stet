@@ -96,7 +96,8 @@ fn Crawl.promote(edit self, id: Id) {
   }
 }
 
-// Adds a site, and queues the pages that were turned away for being on it.
+// Adds a site, and queues the pages that were turned away for being on it, unless their
+// endings aren't wanted.
 fn Crawl.add_site(edit self, name: Str) -> SiteId {
   proved require not @sites.has(name)
   claim @sites.position(name) == result
@@ -132,6 +133,10 @@ fn Crawl.add_site(edit self, name: Str) -> SiteId {
 
     @leads.adopt(id)
     if @ledger.states[id] is not :refused(:other_site) { continue }
+    if @unwanted.covers(@ledger.address(id)) {
+      @ledger.refuse_again(id, :unwanted)
+      continue
+    }
 
     @ledger.reopen(id)
     @trails[id] = Trail { found_on: @trails[id].found_on, redirects: @trails[id].redirects, site }

@@ -5,7 +5,14 @@
 pub type Id = Size
 
 // Why an address was turned away.
-pub type Refusal = other_site | not_web | malformed | nested_too_deeply | dull_files | endless_files
+pub type Refusal =
+  | other_site
+  | not_web
+  | malformed
+  | nested_too_deeply
+  | dull_files
+  | endless_files
+  | unwanted
 
 // A position in the line of files. A file whose place is firm can't be withdrawn.
 pub data Place { at: Size, is_firm: Bool }
@@ -127,6 +134,13 @@ pub fn Ledger.reopen(edit self, id: Id) {
   require @states[id] is :refused(_)
 
   @states[id] = :waiting_page
+}
+
+// Changes why an address was turned away.
+pub fn Ledger.refuse_again(edit self, id: Id, refusal: Refusal) {
+  require @states[id] is :refused(_)
+
+  @states[id] = :refused(refusal)
 }
 
 // Puts an address ahead of all pages, whatever was decided about it as a link, or makes its place

@@ -322,7 +322,13 @@ fn Auditor.is_borne_out(self, record: Record, summary: Summary) -> Bool {
     :dull_files => is_inner_file and @inner_files >= @settings.min_sample
     :endless_files => is_inner_file and @deep_sources > 100
     :over_quota => not @needed.has(address)
+    :unwanted => @has_ending(address) and not @needed.has(address)
   }
+}
+
+// None of the web's addresses has an ending in capitals, or anything after one.
+fn Auditor.has_ending(self, address: Str) -> Bool {
+  @settings.unwanted.any(ending => address.ends_with(ending))
 }
 
 fn Auditor.has_had_sample(self, record: Record, summary: Summary) -> Bool {
@@ -398,11 +404,11 @@ fn audit(
   auditor
 }
 
-fn audit_any_crawl(seed: u32, is_steered: Bool = false) -> Auditor {
+fn audit_any_crawl(seed: u32, is_steered: Bool = false, unwanted: List<Text> = []) -> Auditor {
   var rng = random.new(seed)
   settings = drawn_settings(rng.below(if rng.chance(0.2) { 800 } else { 200 }), edit rng)
   web = Web.drawn(edit rng)
-  audit(settings, web, edit rng, is_steered: is_steered)
+  audit(Settings { ..settings, unwanted }, web, edit rng, is_steered: is_steered)
 }
 
 test "the rules hold whatever the web answers, and in whatever order" (seed: u32) {
@@ -415,10 +421,16 @@ test "the rules hold however a curator steers" (seed: u32) {
   _ = audit_any_crawl(seed, is_steered: true)
 }
 
+test "the rules hold when some endings aren't wanted" (seed: u32, is_steered: Bool) {
+  set_time_limit(120s)
+  _ = audit_any_crawl(seed, is_steered, each([".png"], [".png", ".css"]))
+}
+
 test "the audit comes across every reason, and copies that are held" {
   set_time_limit(120s)
   auditors = List.filled_by(100, seed => audit_any_crawl(u32(seed)))
     + List.filled_by(10, seed => audit_any_crawl(u32(seed), is_steered: true))
+    + List.filled_by(10, seed => audit_any_crawl(u32(seed), unwanted: [".png"]))
   expect Reason.all.filter(reason => not auditors.any(auditor => auditor.reasons.has(reason))) == []
   expect auditors.any(auditor => auditor.has_seen_hold)
 }

@@ -129,6 +129,21 @@ func TestABadEndingIsRefusedAndQuoted(t *testing.T) {
 	start(t, settings)
 }
 
+func TestAnUnwantedEndingIsSkipped(t *testing.T) {
+	settings := DefaultSettings(20_000)
+	settings.Unwanted = []string{".mp4", ".tif"}
+	crawl := start(t, settings)
+	must(t, crawl.Accept(take(t, crawl, home, Seed), Content{Links: []string{"a.TIF", "b"}}))
+	take(t, crawl, home+"b", Page)
+
+	record, err := crawl.LookUp(home + "a.TIF")
+	must(t, err)
+	want := Record{Address: home + "a.TIF", Status: Skipped, Reason: Unwanted, FoundOn: home}
+	if record == nil || *record != want {
+		t.Errorf("got %+v, want %+v", record, want)
+	}
+}
+
 // Settings has its fields in the order of README.md's table. All but the last are numbers.
 func TestEachSettingIsRefusedOrWorks(t *testing.T) {
 	const most = 1 << 56

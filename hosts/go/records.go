@@ -37,6 +37,7 @@ const (
 	DullFiles       Reason = "dull_files"
 	EndlessFiles    Reason = "endless_files"
 	OverQuota       Reason = "over_quota"
+	Unwanted        Reason = "unwanted"
 )
 
 var reasons = [...]Reason{
@@ -51,6 +52,7 @@ var reasons = [...]Reason{
 	C.frontier_Reason_dull_files:        DullFiles,
 	C.frontier_Reason_endless_files:     EndlessFiles,
 	C.frontier_Reason_over_quota:        OverQuota,
+	C.frontier_Reason_unwanted:          Unwanted,
 }
 
 // A Record tells the story of one address.

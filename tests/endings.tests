@@ -1,0 +1,122 @@
+// Crawls sites whose films and scans aren't wanted.
+
+import frontier { Content, Crawl, Fetch, Record, Settings }
+import ./web {
+  block, front, good, number_after, numbered, path_of, quota_of, run, run_answering, skipped_as,
+  standings_of,
+}
+
+fn start(unwanted: List<Text> = [".mp4", ".tif"], seed: Str = front) -> Crawl {
+  Crawl.new([seed], Settings { allowance: 20_000, unwanted })
+}
+
+fn download(path: Str) -> Content { Content { fingerprint: [block(path, 9000)] } }
+
+fn talks(path: Str) -> Content {
+  if path == "/" { return good(path, ["/talks/1"]) }
+  n = number_after(path, "/talks/") else return download(path)
+  var page = good(path, ["/talks/{n}.mp4", "/scans/{n}.tif"])
+  if n < 200 { page.links.push("/talks/{n + 1}") }
+  page
+}
+
+test "unwanted downloads cost no fetch and have no group" {
+  var whole = start([]), crawl = start()
+  expect run(edit whole, talks).size == 601
+  expect run(edit crawl, talks).size == 201 and crawl.summary().groups.size == 2
+  expect crawl.explain().cut_text("Left out:\n").1 == """
+        400  its ending isn't wanted
+               such as https://a.test/talks/1.mp4
+
+    """
+
+  expect crawl.look_up("{front}scans/3.tif") == Record {
+    address: "{front}scans/3.tif",
+    status: :skipped,
+    reason: :unwanted,
+    found_on: "{front}talks/3",
+  }
+}
+
+const films: List<Text> = ["/a.MP4", "/b.mp4?t=1", "/c.mp4;s=1", "/d.tar.mp4", "/e%2Emp%34"]
+
+const others: List<Text> = [
+  "/get?f=a.mp4",
+  "/f.mp4/",
+  "/g.mp4.html",
+  "/hmp4",
+  "/i;f=a.mp4",
+  "/j.mp45",
+]
+
+fn eleven_pages(path: Str) -> Content {
+  good(path, if path == "/" { films + others } else { [] })
+}
+
+test "an ending is that of the path's last part, in capitals or not" {
+  var crawl = start(each([".mp4", ".tif"], [".MP4", ".Mp4"]))
+  expect run(edit crawl, eleven_pages).size == 7
+  expect standings_of(crawl, films) == List.filled(5, "unwanted")
+  expect standings_of(crawl, others) == List.filled(6, "fetched")
+}
+
+test "a host has no ending" {
+  var crawl = start([".test"])
+  expect run(edit crawl, eleven_pages).size == 12
+}
+
+test "links that redirect to films are dull" {
+  var crawl = start()
+  _ = run_answering(edit crawl, 1, :oldest, address => {
+    if number_after(path_of(address), "/watch/") is some(n) { return :moved("/film/{n}.mp4") }
+    :page(good(address, numbered("/watch/", 101)[1..]))
+  })
+
+  expect crawl.summary().spent == 24
+  expect skipped_as(crawl, :unwanted) == 23 and skipped_as(crawl, :set_aside) == 77
+}
+
+test "a floor doesn't bring a film back, but making it a seed does" {
+  var crawl = start()
+  crawl.set_quota("a.test/talks/", quota_of(floor: 1000))
+  expect run(edit crawl, talks).size == 201 and crawl.summary().quotas[0].count == 200
+  expect skipped_as(crawl, :unwanted) == 400 and crawl.summary().groups.size == 2
+
+  crawl.add_seed("{front}talks/7.mp4")
+  expect run(edit crawl, talks)
+    is [Fetch { address: "https://a.test/talks/7.mp4", purpose: :seed, .. }]
+  expect crawl.summary().spent == 202 and crawl.summary().quotas[0].count == 201
+  expect skipped_as(crawl, :unwanted) == 399
+}
+
+test "a first seed goes out whatever its ending" {
+  var crawl = start(seed: "{front}intro.mp4")
+  _ = run(edit crawl, download)
+  expect standings_of(crawl, ["/intro.mp4"]) == ["fetched"]
+}
+
+const other_film = "https://b.test/a.mp4"
+
+fn two_sites(path: Str) -> Content {
+  good(path, if path == "/" { [other_film, "https://b.test/news/1"] } else { [] })
+}
+
+test "a film on another site is only unwanted once that site is added" {
+  var crawl = start()
+  expect run(edit crawl, two_sites).size == 1 and skipped_as(crawl, :other_site) == 2
+
+  crawl.add_seed("https://b.test/")
+  expect crawl.look_up(other_film)
+    == Record { address: other_film, status: :skipped, reason: :unwanted, found_on: front }
+
+  _ = run(edit crawl, two_sites)
+  expect crawl.summary().spent == 3 and skipped_as(crawl, :unwanted) == 1
+}
+
+test "the film may itself be the seed that adds its site" {
+  var crawl = start()
+  _ = run(edit crawl, two_sites)
+  crawl.add_seed(other_film)
+  expect run(edit crawl, two_sites).map(fetch => fetch.address)
+    == [other_film, "https://b.test/news/1"]
+}
