@@ -157,6 +157,19 @@ type Trail {
 }
   claim @site is none or @nesting == 0
 
+// Why a file is sure to be fetched.
+data Need {
+  // The fewest steps to it from a page.
+  steps: Size,
+  // Whether a page embeds it, or a file that redirects to it. Otherwise it's only where a page's
+  // link to a file has led, and isn't fetched in spite of its ending.
+  is_own: Bool,
+}
+
+spec fn Need.meets(self, steps: Int, is_own: Bool) -> Bool {
+  @steps <= steps and (@is_own or not is_own)
+}
+
 pub type Crawl {
   settings: Settings,
   unwanted: Endings,
@@ -181,9 +194,9 @@ pub type Crawl {
   redirected_from: Map<Id, Id> = Map(),
   // The pages that redirected to an address that's yet to yield new material.
   unobserved_redirects: Map<Id, List<Id>> = Map(),
-  // The files that pages embed, which are one step from a page, and what those redirect to. Each
-  // has its fewest steps.
-  needed: Map<Id, Size> = Map(),
+  // The files that pages embed, which are one step from a page, and what those redirect to. It also
+  // has what a file redirects to if that was nested too deeply, and a page's link brought it back.
+  needed: Map<Id, Need> = Map(),
 }
   claim @settings.is_in_range() and @ledger.allowance == @settings.allowance
   claim every _, home in @sites { home.policy.min_sample == @settings.min_sample }
@@ -286,7 +299,9 @@ spec fn Crawl.follows(self, earlier: Crawl) -> Bool {
     and (every id, state in earlier.ledger.states {
       not state.was_handed_out() or @trails[id] == earlier.trails[id]
     })
-    and (every id, steps in earlier.needed { @needed.get(id) is some(fewest) and fewest <= steps })
+    and (every id, before in earlier.needed {
+      @needed.get(id) is some(need) and need.meets(before.steps, before.is_own)
+    })
 }
 
 spec fn Crawl.has_quotas_of(self, earlier: Crawl) -> Bool {
@@ -297,8 +312,10 @@ spec fn Crawl.has_quotas_of(self, earlier: Crawl) -> Bool {
 
 // Whether a link is known to be within some `steps` of a page that needs it. It's then in line for
 // good, or has been handed out.
-spec fn Crawl.needs(self, link: Link, steps: Int) -> Bool {
-  @ledger.find(link.text()) is some(id) and @needed.get(id) is some(fewest) and fewest <= steps
+spec fn Crawl.needs(self, link: Link, steps: Int, is_own: Bool) -> Bool {
+  @ledger.find(link.text()) is some(id)
+    and @needed.get(id) is some(need)
+    and need.meets(steps, is_own)
 }
 
 // Starts a crawl of the sites that the seeds are on.
@@ -430,7 +447,7 @@ export fn Crawl.accept(edit self, fetch_id: Int, content: Content) fails Problem
       @ledger.has(file.text())
         and (file is not :web(_)
           or (old @trails)[fetch_id].nesting > 0
-          or (@ledger.provides_for(file.text()) and @needs(file, 1)))
+          or (@ledger.provides_for(file.text()) and @needs(file, 1, is_own: true)))
     }
   }
 
@@ -458,7 +475,7 @@ fn Crawl.resolve_all(self, found_on: Int, links: [Text]) -> List<Link> {
 fn Crawl.follow_files(edit self, found_on: Id, files: [Link], family: FamilyId?) {
   claim every file in files { @ledger.has(file.text()) }
   claim if (old @trails)[found_on].nesting == 0 and family is none {
-    every file in files { file is not :web(_) or @needs(file, 1) }
+    every file in files { file is not :web(_) or @needs(file, 1, is_own: true) }
   }
 
   nesting = @trails[found_on].nesting + 1
@@ -466,10 +483,10 @@ fn Crawl.follow_files(edit self, found_on: Id, files: [Link], family: FamilyId?)
     invariant @follows(old self)
     invariant every done in files[..at] { @ledger.has(done.text()) }
     invariant every done in files[..at] {
-      done is not :web(_) or nesting > 1 or family is not none or @needs(done, 1)
+      done is not :web(_) or nesting > 1 or family is not none or @needs(done, 1, is_own: true)
     }
 
-    _ = @follow_file(file, Trail { found_on, nesting, family })
+    _ = @follow_file(file, Trail { found_on, nesting, family }, is_own: nesting == 1)
   }
 }
 
@@ -495,21 +512,24 @@ export fn Crawl.redirect(edit self, fetch_id: Int, target: Str) fails Problem {
     @ledger.has(address.resolve((old @ledger).address(fetch_id), target).text())
   }
 
-  // A page needs whatever its file redirects to, within max_nesting.
+  // A page needs whatever its own file redirects to, within max_nesting, whatever its ending.
   claim if succeeds
-      and (old @needed).get(fetch_id) is some(steps)
-      and steps <= @settings.max_nesting {
+      and (old @needed).get(fetch_id) is some(need)
+      and need.steps <= @settings.max_nesting {
     file = address.resolve((old @ledger).address(fetch_id), target)
-    file is not :web(_) or (@ledger.provides_for(file.text()) and @needs(file, steps + 1))
+    file is not :web(_)
+      or (not need.is_own and @is_unwanted(file))
+      or (@ledger.provides_for(file.text()) and @needs(file, need.steps + 1, need.is_own))
   }
 
   id = @in_flight_id(fetch_id)
   link = address.resolve(@ledger.address(id), target)
   next = if @trails[id].site is none { @redirect_file(id, link) } else { @redirect_page(id, link) }
 
-  // A page may have embedded it since it went out as a link, or with a family.
-  if @needed.get(id) is some(steps) {
-    _ = @follow_file(link, Trail { found_on: id, nesting: steps + 1 })
+  // If it's a page's own file then so is the target, even if it went out as a link or with a
+  // family.
+  if @needed.get(id) is some(need) {
+    _ = @follow_file(link, Trail { found_on: id, nesting: need.steps + 1 }, need.is_own)
   }
 
   @note_target(id, next)
@@ -807,7 +827,7 @@ fn Crawl.weigh_file(edit self, id: Id, content: Content, files: [Link], is_new: 
 
 // Returns whether following a file would add to what's fetched.
 fn Crawl.is_further(self, file: Link) -> Bool {
-  if file is not :web(_) { return false }
+  if file is not :web(_) or @is_unwanted(file) { return false }
 
   id = @ledger.find(file.text()) else return true
   @ledger.states[id] is :waiting_page | :refused(_)
@@ -926,42 +946,52 @@ fn Crawl.reopen(edit self, id: Id, site: SiteId, found_on: Id?) {
 
 // Records a file, queues it unless it's refused, and returns its id. A page needs its files
 // wherever they're served from, so the site doesn't matter here.
-fn Crawl.follow_file(edit self, file: Link, trail: Trail) -> Id {
+fn Crawl.follow_file(edit self, file: Link, trail: Trail, is_own: Bool = false) -> Id {
   claim @ledger.has(file.text())
   claim if file is :web(_) and trail.nesting <= 1 + @settings.max_nesting and trail.family is none {
-    @needs(file, trail.nesting)
+    @needs(file, trail.nesting, is_own) or (not is_own and @is_unwanted(file))
   }
 
   is_too_deep = @settings.is_too_deep(trail.nesting)
+
+  // Rule 1 has a page's own files fetched, whatever their endings.
+  if (is_too_deep or not is_own) and @is_unwanted(file) { return @discover(file, :unwanted, trail) }
+
   refusal = refusal_of(file) else if is_too_deep { :nested_too_deeply } else { none }
   if refusal is none and trail.family is some(family) { return @join_family(file, family, trail) }
 
   id = @discover(file, refusal, trail)
-  if refusal is none { @need(id, trail) }
+  if refusal is none { @need(id, trail, is_own) }
   id
 }
 
 // Puts a page's own file in line. If it has already redirected, the page needs where that led.
-fn Crawl.need(edit self, id: Id, trail: Trail) {
-  claim @needed.get(id) is some(steps) and steps <= trail.nesting
+fn Crawl.need(edit self, id: Id, trail: Trail, is_own: Bool) {
+  claim @needed.get(id) is some(need) and need.meets(trail.nesting, is_own)
   claim if (old self).keeps_all_but(id) { @keeps_all_but(none) }
 
   var at = id, way = trail
   loop {
     invariant @follows(old self)
     invariant (at == id and way == trail)
-      or (@needed.get(id) is some(steps) and steps <= trail.nesting)
+      or (@needed.get(id) is some(need) and need.meets(trail.nesting, is_own))
     invariant if (old self).keeps_all_but(id) { @keeps_all_but(at) }
 
     if @ledger.queue_file(at, is_firm: true) { @trails[at] = way }
-    if @needed.get(at) is some(steps) and steps <= way.nesting { return }
+    var need = Need { steps: way.nesting, is_own }
+    if @needed.get(at) is some(known) {
+      need = Need { steps: min(known.steps, need.steps), is_own: known.is_own or is_own }
+      if need == known { return }
+    }
 
-    @needed[at] = way.nesting
+    @needed[at] = need
     way = Trail { found_on: at, nesting: way.nesting + 1 }
     at = @contents.target_of(at) else return
     if @settings.is_too_deep(way.nesting) or @ledger.states[at] is :refused(:not_web | :malformed) {
       return
     }
+
+    if not is_own and @unwanted.covers(@ledger.address(at)) { return }
   }
 }
 

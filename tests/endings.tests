@@ -2,8 +2,8 @@
 
 import frontier { Content, Crawl, Fetch, Record, Settings }
 import ./web {
-  block, front, good, number_after, numbered, path_of, quota_of, run, run_answering, skipped_as,
-  standings_of,
+  Answer, block, front, good, number_after, numbered, path_of, picture, quota_of, run,
+  run_answering, skipped_as, standings_of,
 }
 
 fn start(unwanted: List<Text> = [".mp4", ".tif"], seed: Str = front) -> Crawl {
@@ -119,4 +119,115 @@ test "the film may itself be the seed that adds its site" {
   crawl.add_seed(other_film)
   expect run(edit crawl, two_sites).map(fetch => fetch.address)
     == [other_film, "https://b.test/news/1"]
+}
+
+fn embedding(files: List<Text>, links: List<Text> = []) -> Content {
+  Content { ..good(files.join(" "), links), embedded: files }
+}
+
+fn run_paths(edit crawl: Crawl, serve: fn(Str) -> Answer) -> List<Text> {
+  run_answering(edit crawl, 1, :oldest, address => serve(path_of(address)))
+    .map(fetch => copy path_of(fetch.address))
+}
+
+test "a page's own files go first whatever their endings, even if they'd been skipped" {
+  var crawl = start()
+  fetched = run_paths(edit crawl, path => match path {
+    "/" => :page(good(path, ["/a.tif", "/story", "/later"]))
+    "/story" => :page(embedding(["/a.tif", "/b.mp4", "/thumb"]))
+    "/thumb" => :moved("/c.tif")
+    "/c.tif" => :moved("//cdn.test/d.tif")
+    else => :page(picture(path))
+  })
+
+  expect fetched == ["/", "/story", "/a.tif", "/b.mp4", "/d.tif", "/later"]
+  expect skipped_as(crawl, :unwanted) == 0
+}
+
+test "so does a scan that a link had redirected to, once a page embeds that link" {
+  var crawl = start()
+  fetched = run_paths(edit crawl, path => match path {
+    "/" => :page(good(path, ["/scan", "/story", "/later"]))
+    "/scan" => :moved("/a.tif")
+    "/story" => :page(embedding(["/scan"]))
+    else => :page(picture(path))
+  })
+
+  expect fetched == ["/", "/story", "/a.tif", "/later"]
+}
+
+test "what other files embed or link is left out, on any host" {
+  var crawl = start()
+  fetched = run_paths(edit crawl, path => match path {
+    "/" => :page(embedding(["/frame"], ["/a.tif", "//b.test/b.tif", "/later"]))
+    "/frame" => :page(embedding(["/a.tif", "//b.test/b.tif", "//cdn.test/c.tif", "/d"], ["/e.mp4"]))
+    "/d" => :moved("/d.tif")
+    else => :page(good(path, ["/d.tif", "//cdn.test/c.tif"]))
+  })
+
+  expect fetched == ["/", "/frame", "/later"]
+  expect standings_of(crawl, ["/a.tif", "/d.tif", "/e.mp4"]) == List.filled(3, "unwanted")
+  expect crawl.look_up("https://b.test/b.tif")?.reason == :other_site
+  expect crawl.look_up("https://cdn.test/c.tif")?.reason == :unwanted
+
+  crawl.add_seed("https://cdn.test/c.tif")
+  expect run(edit crawl, download).map(fetch => fetch.purpose) == [:seed]
+}
+
+test "files that redirect to scans are dull" {
+  var crawl = start()
+  _ = run_paths(edit crawl, path => {
+    if number_after(path, "/img/") is some(n) { return :moved("/scans/{n}.tif") }
+    :page(
+      if path == "/" { embedding(["/frame"]) } else { Content { embedded: numbered("/img/", 100) } }
+    )
+  })
+
+  expect skipped_as(crawl, :unwanted) == 20 and skipped_as(crawl, :dull_files) == 80
+}
+
+test "a scan that's nested too deeply is unwanted, so a link doesn't bring it back" {
+  var crawl = Crawl.new([front], Settings { allowance: 100, max_nesting: 0, unwanted: [".tif"] })
+  fetched = run_paths(edit crawl, path => match path {
+    "/" => :page(embedding(["/a.css", "/thumb"], ["/later"]))
+    "/a.css" => :page(embedding(["/a.tif"]))
+    "/thumb" => :moved("/b.tif")
+    else => :page(good(path, ["/a.tif", "/b.tif"]))
+  })
+
+  expect fetched == ["/", "/a.css", "/later"] and skipped_as(crawl, :unwanted) == 2
+}
+
+test "a link that brings back a deep file doesn't make its target a page's own" {
+  (is_embedded, hop) = (each(false, true), each("/hop", "/known"))
+  var crawl = Crawl.new([front], Settings { allowance: 100, max_nesting: 2, unwanted: [".tif"] })
+  _ = run_paths(edit crawl, path => {
+    match path {
+      "/" => :page(embedding(["/first.css"], ["/known", "/story"]))
+      "/first.css" => :page(embedding(["/second.css"]))
+      "/second.css" => :page(embedding(["/third.css"]))
+      "/third.css" => :page(embedding(["/deep"]))
+      "/story" => :page(good(path, ["/deep", "/later"]))
+      "/deep" => :moved(hop)
+      "/hop" => :moved("/hop.tif")
+      "/known" => :moved("/known.tif")
+      "/later" if is_embedded => :page(embedding(["/deep"]))
+      else => :page(picture(path))
+    }
+  })
+
+  expect standings_of(crawl, ["/deep", "{hop}.tif"])
+    == ["fetched", if is_embedded { "fetched" } else { "unwanted" }]
+}
+
+test "deep files that only embed scans don't use up their site's 100 that may lead on" {
+  var crawl = start()
+  _ = run_paths(edit crawl, path => match path {
+    "/" => :page(embedding(["/a.css"]))
+    "/a.css" => :page(embedding(["/b.css"]))
+    "/b.css" => :page(embedding(numbered("/part/", 150)))
+    else => :page(embedding(["{path}.tif"]))
+  })
+
+  expect crawl.summary().spent == 153 and skipped_as(crawl, :unwanted) == 150
 }

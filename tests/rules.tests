@@ -62,6 +62,7 @@ fn Auditor.ask(edit self, edit crawl: Crawl) -> Bool {
   @handed_out.add(fetch.address)
   @owed.swap_remove(fetch.address)
   expect @handed_out.size <= @settings.allowance
+  expect not @has_ending(fetch.address) or @seeds.has(fetch.address) or @is_own(fetch.address)
   @in_flight.push(fetch)
   if crawl.look_up(fetch.address)?.group is some(group) {
     expect (fetch.purpose == :seed) == @seeds.has(fetch.address)
@@ -73,6 +74,18 @@ fn Auditor.ask(edit self, edit crawl: Crawl) -> Bool {
   }
 
   true
+}
+
+// Returns whether a page embeds an address, or one that redirects to it.
+fn Auditor.is_own(self, address: Str) -> Bool {
+  @pages.any((_, files) => files.any(file => @way_from(file).has(address)))
+}
+
+// Returns an address, and those that its redirects lead through.
+fn Auditor.way_from(self, address: Str) -> Set<Text> {
+  var at = address, passed = Set<Text>()
+  while passed.add(at) and @redirects.get(at) is some(target) { at = target }
+  passed
 }
 
 fn Auditor.count_in(self, section: Str) -> Int {
@@ -279,6 +292,11 @@ fn Auditor.check_records(edit self, crawl: Crawl) {
     expect (record.reason == :fetch_failed) == @failed.has(address)
     expect (record.reason == :not_web) == address.starts_with("mailto:")
     expect (record.reason == :malformed) == address.has('[')
+
+    expect not @has_ending(address)
+      or @seeds.has(address)
+      or @is_own(address)
+      or (record.reason is :unwanted | :other_site and record.group is none)
 
     is_bound = not @handed_out.has(address) and not @seeds.has(address)
     expect (record.reason == :over_quota)
