@@ -156,3 +156,36 @@ func TestALargeCrawlThatIsSteered(t *testing.T) {
 		t.Errorf("%d were fetched, and %d skipped", summary.Fetched, summary.Skipped)
 	}
 }
+
+// Each talk links a hundred downloads, whose endings are from a long list of unwanted ones.
+func TestALargeCrawlWithManyUnwantedEndings(t *testing.T) {
+	const downloadsEach = 100
+	talks := *siteCount * 100
+	settings := DefaultSettings(1 << 56)
+	for n := range 20 * talks {
+		settings.Unwanted = append(settings.Unwanted, fmt.Sprint(".X", n))
+	}
+	crawl := start(t, settings)
+
+	for talk := 1; ; talk++ {
+		fetch, err := crawl.Next()
+		must(t, err)
+		if fetch == nil {
+			break
+		}
+		content := Content{Fingerprint: []Block{{Hash: uint64(talk), Size: 2000}}}
+		for n := range downloadsEach {
+			ending := (talk*downloadsEach + n) % len(settings.Unwanted)
+			content.Links = append(content.Links, fmt.Sprintf("/films/%d.x%d", talk, ending))
+		}
+		if talk < talks {
+			content.Links = append(content.Links, fmt.Sprint("/talks/", talk))
+		}
+		must(t, crawl.Accept(fetch.ID, content))
+	}
+
+	summary := summaryOf(t, crawl)
+	if summary.Fetched != int64(talks) || summary.Skipped != int64(talks*downloadsEach) {
+		t.Errorf("%d were fetched, and %d skipped", summary.Fetched, summary.Skipped)
+	}
+}

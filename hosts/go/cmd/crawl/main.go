@@ -21,6 +21,11 @@ func main() {
 	demo := flag.Bool("demo", false, "crawl a built-in site that's full of traps")
 	records := flag.Bool("records", false, "print a line of JSON for each address, in place of the explanation")
 	quotas := addQuotaFlags(flag.CommandLine)
+	var unwanted []string
+	flag.Func("unwanted", "skip addresses with this `ENDING`, such as .mp4 (may be repeated)", func(ending string) error {
+		unwanted = append(unwanted, ending)
+		return nil
+	})
 	flag.Parse()
 
 	if *demo == (flag.NArg() > 0) || *workers < 1 || *allowance < 0 {
@@ -36,14 +41,16 @@ func main() {
 		seeds = []string{server.URL}
 	}
 
-	if err := run(os.Stdout, seeds, *allowance, quotas, *workers, *records); err != nil {
+	settings := frontier.DefaultSettings(*allowance)
+	settings.Unwanted = unwanted
+	if err := run(os.Stdout, seeds, settings, quotas, *workers, *records); err != nil {
 		fmt.Fprintln(os.Stderr, err)
 		os.Exit(1)
 	}
 }
 
-func run(out io.Writer, seeds []string, allowance int64, quotas *quotaFlags, workers int, printsRecords bool) error {
-	crawl, err := frontier.New(seeds, frontier.DefaultSettings(allowance))
+func run(out io.Writer, seeds []string, settings frontier.Settings, quotas *quotaFlags, workers int, printsRecords bool) error {
+	crawl, err := frontier.New(seeds, settings)
 	if err != nil {
 		return err
 	}

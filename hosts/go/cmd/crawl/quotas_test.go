@@ -31,7 +31,7 @@ func TestQuotaFlagsSteerTheCrawl(t *testing.T) {
 	}
 
 	var out strings.Builder
-	if err := run(&out, []string{server.URL}, 2000, quotas, 8, false); err != nil {
+	if err := run(&out, []string{server.URL}, frontier.DefaultSettings(2000), quotas, 8, false); err != nil {
 		t.Fatal(err)
 	}
 	want := fmt.Sprintf(`
@@ -56,7 +56,7 @@ func TestBadQuotaFlagsAreRefused(t *testing.T) {
 
 	quotas, err := parseQuotas("-floor", "a.test/=10", "-ceiling", "a.test/=5")
 	if err == nil {
-		err = run(io.Discard, []string{"http://a.test/"}, 0, quotas, 1, false)
+		err = run(io.Discard, []string{"http://a.test/"}, frontier.DefaultSettings(0), quotas, 1, false)
 	}
 	if !errors.Is(err, frontier.ErrFloorAboveCeiling) {
 		t.Errorf("a floor above its ceiling gave %v", err)
