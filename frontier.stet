@@ -200,6 +200,7 @@ pub type Crawl {
 }
   claim @settings.is_in_range() and @ledger.allowance == @settings.allowance
   claim every _, home in @sites { home.policy.min_sample == @settings.min_sample }
+  claim @unwanted.given == @settings.unwanted
   claim @trails.size == @ledger.states.size
   claim every method except [set_allowance] { @follows(old self) }
 
@@ -518,7 +519,7 @@ export fn Crawl.redirect(edit self, fetch_id: Int, target: Str) fails Problem {
       and need.steps <= @settings.max_nesting {
     file = address.resolve((old @ledger).address(fetch_id), target)
     file is not :web(_)
-      or (not need.is_own and @is_unwanted(file))
+      or (not need.is_own and @has_unwanted_ending(file))
       or (@ledger.provides_for(file.text()) and @needs(file, need.steps + 1, need.is_own))
   }
 
@@ -949,7 +950,7 @@ fn Crawl.reopen(edit self, id: Id, site: SiteId, found_on: Id?) {
 fn Crawl.follow_file(edit self, file: Link, trail: Trail, is_own: Bool = false) -> Id {
   claim @ledger.has(file.text())
   claim if file is :web(_) and trail.nesting <= 1 + @settings.max_nesting and trail.family is none {
-    @needs(file, trail.nesting, is_own) or (not is_own and @is_unwanted(file))
+    @needs(file, trail.nesting, is_own) or (not is_own and @has_unwanted_ending(file))
   }
 
   is_too_deep = @settings.is_too_deep(trail.nesting)
@@ -1026,7 +1027,13 @@ fn Crawl.join_family(edit self, file: Link, family: FamilyId, trail: Trail) -> I
   id
 }
 
+spec fn Crawl.has_unwanted_ending(self, link: Link) -> Bool {
+  link is :web(target) and endings.has_ending(target.text, @settings.unwanted)
+}
+
 fn Crawl.is_unwanted(self, link: Link) -> Bool {
+  claim if result { @has_unwanted_ending(link) }
+
   link is :web(target) and @unwanted.covers(target.text)
 }
 

@@ -119,7 +119,7 @@ spec fn Crawl.has_grounds(self, reason: Reason, link: Link, trail: Trail) -> Boo
     :nested_too_deeply => trail.nesting > 1 + @settings.max_nesting
     :dull_files => trail.family is some(family) and @families.has_had_sample(family)
     :endless_files => trail.family is some(family) and @families.has_ended(family)
-    :unwanted => @is_unwanted(link)
+    :unwanted => @has_unwanted_ending(link)
     else => false
   }
 }

@@ -121,9 +121,13 @@ fn Crawl.add_site(edit self, name: Str) -> SiteId {
       }
     }
 
-    // Each address is as it was, or has been reopened and is in one of the new site's queues.
+    // Each address is as it was, or is unwanted, or has been reopened and is in one of the new
+    // site's queues.
     invariant every page, state in @ledger.states {
       (state == (old @ledger).states[page] and @trails[page] == (old @trails)[page])
+        or ((old @ledger).states[page] is :refused(_)
+          and state is :refused(:unwanted)
+          and @has_unwanted_ending(@first_links[page]))
         or ((old @ledger).states[page] is :refused(_)
           and state is :waiting_page
           and home.keeps(page)
