@@ -24,7 +24,7 @@ That crawls a built-in site that's full of traps. Here is part of what it prints
       2,181  town/shop?*: its group stopped yielding new material
                such as http://town/shop?brand=1&fit=0
 
-Add `-records` for a line of JSON about each address, or give it seeds in place of `-demo`. With seeds, `-floor SECTION=N` and `-ceiling SECTION=N` set quotas (see below), as in `-ceiling a.test/cal/=100`. Give each as often as you like: a section's floor and ceiling make one quota, and a later number replaces an earlier one. It doesn't read robots.txt or pause between fetches, so only point it at sites of your own.
+Add `-records` for a line of JSON about each address, or give it seeds in place of `-demo`. With seeds, `-floor SECTION=N` and `-ceiling SECTION=N` set quotas (see below), as in `-ceiling a.test/cal/=100`. Give each as often as you like: a section's floor and ceiling make one quota, and a later number replaces an earlier one. `-unwanted ENDING`, as in `-unwanted .mp4`, leaves out an ending, and may be repeated too. It doesn't read robots.txt or pause between fetches, so only point it at sites of your own.
 
 ## Call it from Go
 The module is hosts/go. In your go.mod, add `require frontier v0.0.0` and `replace frontier => PATH/hosts/go`.
@@ -86,12 +86,28 @@ func check(err error) {
 | ClosingSamples | 3 | When a site has nothing else to fetch, each set-aside group is sampled up to this many times |
 | MaxShapes | 256 | How many shapes a site has room for, before further ones share catch-alls such as `/shop?*` (see below) |
 | MaxNesting | 8 | How long a chain of embedded files or redirects may be |
+| Unwanted | None | The endings of addresses to leave out, such as `.mp4`, on every site (see below) |
 
-No setting may be negative or over 2^56, and MinSample, MinAgreements, SampleEvery and MaxShapes can't be 0. Otherwise `New` returns `ErrBadSetting`, with the name and range of the first bad one in this table.
+No number may be negative or over 2^56, and MinSample, MinAgreements, SampleEvery and MaxShapes can't be 0. Otherwise `New` returns `ErrBadSetting`, with the name and range of the first bad one in this table. An ending is a dot and then 1 to 8 ASCII letters or digits. With anything else in the list, `New` returns `ErrBadSetting` too, and quotes the first such entry.
 
 A crawl is kept in memory, and isn't saved. One of 500 made-up sites, with 1.2 million fetches and 10 million addresses, took up to two minutes and 3.6 GB (`go test -run LargeCrawl -sites 500`). Each fetched page also keeps 16 bytes for each of its files and each of its blocks that's smaller than MinNewBytes, and 8 for each link.
 
 A trap that makes up new text for every page looks like new material. It's never set aside, though its groups only get their share of the fetches. A ceiling stops it.
+
+## Leave out unwanted endings
+```go
+settings := frontier.DefaultSettings(20_000)
+settings.Unwanted = []string{".mp4", ".iso", ".tif"}
+```
+
+An address has an ending if the last part of its path, up to any `;`, ends that way, in capitals or not. So `/a.MP4?t=1` has `.mp4`, but `/get?f=a.mp4` and `/a.mp4/` don't. Such an address is skipped as `unwanted`. It costs no fetch and has no group, no floor or sample brings it back, and a redirect to it is dull. A link to another site is skipped as `other_site` until that site is added.
+
+Two kinds of address go out whatever their endings:
+
+- **A seed,** even one that's added after it was skipped.
+- **A page's own files,** and what they redirect to within MaxNesting, since a page that's kept has to have its pictures and styles. The library can't tell those from a film that the page plays, so report a film as a link if you don't want it. What a style or a frame embeds isn't the page's own, and is skipped.
+
+A crawl with a million endings in its list and 5 million such links took 13 seconds (`go test -run ManyUnwanted -sites 500`).
 
 ## Steer a crawl
 These three calls work at any time, and may set a crawl going again after it has ended, so ask `Next` again afterward. Addresses' records follow at once.
@@ -109,7 +125,7 @@ check(crawl.SetAllowance(50_000))
 - Where sections overlap, every quota applies, and a ceiling beats a floor.
 - A new quota for a section replaces the old one and keeps its place, and one with neither number removes it. `Summary` and `Explain` list the quotas and their counts.
 
-**An added seed** goes out like the first ones, even if it had been skipped. If it has been handed out, or is in line as a file, it stays as it is. Its site becomes one of the crawl's, and the addresses there that were skipped as `other_site` wait as pages, in the order of discovery. Each keeps where it was found, and that page is credited if it yields.
+**An added seed** goes out like the first ones, even if it had been skipped. If it has been handed out, or is in line as a file, it stays as it is. Its site becomes one of the crawl's, and the addresses there that were skipped as `other_site` wait as pages, in the order of discovery, unless their endings are unwanted. Each keeps where it was found, and that page is credited if it yields.
 
 **The allowance** may be anything from what's been spent up to 2^56.
 
@@ -175,7 +191,7 @@ The numbers are those of the rules in NOTES.md. Each proof covers every call tha
 
 | Rule | Proved | Only tested |
 |-|-|-|
-| 1 | When a page is accepted, each web address that it embeds is put in line, unless it was already handed out, and is never withdrawn. So is the target if that file redirects afterward, within MaxNesting. No page is handed out while a file is in line. | That a file's target is put in line if it had redirected before the page embedded it. The files of a page that went out as a file, such as a frame, which are judged as a family. |
+| 1 | When a page is accepted, each web address that it embeds is put in line, whatever its ending, unless it was already handed out, and is never withdrawn. So is the target if that file redirects afterward, within MaxNesting. No page is handed out while a file is in line. | That a file's target is put in line if it had redirected before the page embedded it. The files of a page that went out as a file, such as a frame, which are judged as a family. |
 | 2 | No page is reported as set aside, or as a repeat, until MinSample different pages of its own group have been fetched. A group's count is of exactly those pages, without failures. No file is left out as dull until its family's sample of different files has been fetched. | Which group or family an address belongs in, that the run of fetches was really dull, and which pages are credited with new material. |
 | 3 | Every link, embedded file and redirect that's reported gets a record, and no record is dropped. A record has a reason exactly when it's skipped, and that reason is true of it (see below). `GiveUp` records the crawler's words, and changes no other address's state. A report is refused exactly when its fetch isn't in flight, and then changes nothing. | That a link is resolved to the right address, or rightly read as malformed or not of the web. How many steps a file is from its page. That a repeat really is one. `LookUp`, and the counts in `Summary` and `Explain`. |
 | 4 | No address is handed out twice, and no more are handed out than the allowance, however that's changed. | |
@@ -183,8 +199,9 @@ The numbers are those of the rules in NOTES.md. Each proof covers every call tha
 | 6 | A fetch costs a group at most twice MinSample turns, however many have failed, and however long a floor has kept it going. A redirect's target is only taken as part of a sample while its count of redirects is within MaxNesting. | That redirects are counted rightly, that turns are shared by that cost, and all the rest, apart from the limits under "Copies that are never the same", where it doesn't hold. |
 | 7 | A parameter only comes to be ignored when two pages that differ in it have the same words and files, and neither has a link known to have yielded new material that the other lacks. Its count of agreements has to have reached MinAgreements. Even then it isn't ignored if a fetched page differs in its words, or in where it leads, from the one page that would stand for it. | That the earlier agreements were such pairs too, that the right links are compared and are known to have yielded, and that a parameter counts again when a difference shows up later. The comparing of what files embed. Lookalikes and revisits, which move an address to another group without any parameter being ignored. |
 | 8 | Nothing is handed out as a page or a sample from a section whose count has reached its ceiling. Each page that's handed out adds one to its own group's count on its site, and no other call changes those. A section's count is the sum of its groups', whenever its quota was set. | That only seeds go out as seeds. That a quota then stays as it was set, and the list of them in `Summary`. That a floor's pages go out as ordinary ones. |
+| 9 | An address is only skipped as `unwanted` if its path ends with one of the endings that the crawl was given, in capitals or not. | Finding the path in an address, without its query or the `;` part of its name. That every such address is skipped, unless it's a seed or a page's own file. |
 
-No crawl starts with a setting that's out of range. That other settings are taken, and which bad one is named, is only tested.
+No crawl starts with a setting that's out of range, or with a bad ending. That other settings are taken, and which bad one is named, is only tested.
 
 A quota, a seed or an allowance is refused exactly when the table under "Steer a crawl" says, and then changes nothing. Reading a section's site and a seed's address is only tested, and so is which error is returned. Once a seed is added, it has gone out, or is waiting as a seed or as a file that can't be withdrawn, and nothing on its site is skipped as `other_site`. The order of those addresses, and their credit, are only tested.
 
@@ -194,15 +211,16 @@ A reason is true in this sense:
 - `dull_files`: its family has had its sample. `endless_files`: its family was ended, and over 100 deep files of some site have led on. That one doesn't wait for a sample.
 - `set_aside` and `repeat`: it isn't a seed, its group's run of dull pages is at least MinSample, and no section that covers the group is under its floor.
 - `over_quota`: it's a waiting page and not a seed, and a section that covers its group has reached its ceiling.
+- `unwanted`: it has one of the endings, as rule 9 says.
 - `fetch_failed`: it was given up. `allowance_spent`: it's waiting, and the whole allowance is spent.
 
 ## How the rest is tested
-- tests/rules.tests audits rules 1 to 6, each reason and the counts of what was left out, on crawls of a web that answers at random, with fetches that overlap and fail. For rule 6, a run of good pages has to get through an endless web. It also audits crawls with a curator who sets quotas, adds seeds and changes the allowance at random, and keeps its own count of each section for rule 8.
+- tests/rules.tests audits rules 1 to 6, each reason and the counts of what was left out, on crawls of a web that answers at random, with fetches that overlap and fail. For rule 6, a run of good pages has to get through an endless web. It also audits crawls with a curator who sets quotas, adds seeds and changes the allowance at random, and keeps its own count of each section for rule 8. With unwanted endings, it expects just those addresses to be left out that are neither seeds nor a page's own files.
 - tests/crowding.tests draws sites with session ids whose pages change on each visit, and expects every page. tests/revisits.tests does the same for ids that redirect, and for other spellings of an address.
 - tests/folders.tests expects the same crawl of a random web whether its parameters are in folders or in the query.
 - tests/in_flight.tests draws books with copies of each chapter, and expects no known copy to go out while its page is in flight.
 - tests/credit.tests draws trees of pages, and expects just those on the way to new material to have yielded.
-- Other tests cover shapes, families of files, the measuring of new material, each group's share of the fetches, sampling, stamps, lookalikes, the holding of copies and the explanation. All of the sites are made up.
+- Other tests cover shapes, families of files, the measuring of new material, each group's share of the fetches, sampling, stamps, lookalikes, the holding of copies, endings, redirects as the allowance runs out, and the explanation. All of the sites are made up.
 - The Go package and the crawler have their own tests, and no proofs.
 
 Indexes and arithmetic are checked at run time, and so is that a page isn't started twice. If a bug fails such a check, the call returns `ErrStopped` and that crawl is lost, but the process goes on.
@@ -212,6 +230,6 @@ Indexes and arithmetic are checked at run time, and so is that a page isn't star
 |-|-|
 | frontier.stet, steering.stet, records.stet, summary.stet | The library's calls |
 | progress.stet | Why a crawl can't end with an address pending, for the prover |
-| core/ | Addresses, shapes, groups, quotas, families, turns, parameters, stamps, the comparing and holding of copies, and the ledger of addresses |
+| core/ | Addresses, endings, shapes, groups, quotas, families, turns, parameters, stamps, the comparing and holding of copies, and the ledger of addresses |
 | tests/ | Whole crawls of made-up sites |
 | hosts/go/ | The Go package, and the crawler in cmd/crawl |
