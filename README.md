@@ -189,23 +189,31 @@ A page's own files always go first. Those that only other files embed, such as a
 ## What's proved
 The numbers are those of the rules in NOTES.md. Each proof covers every call that returns, and takes contents with the same hash to be the same.
 
+The rules all rest on some jobs that are only tested: the Go package, that `New` keeps the seeds and settings that you give it, reading a link as the right address, and choosing an address's group or family.
+
 | Rule | Proved | Only tested |
 |-|-|-|
-| 1 | When a page is accepted, each web address that it embeds is put in line, whatever its ending, unless it was already handed out, and is never withdrawn. So is the target if that file redirects afterward, within MaxNesting. No page is handed out while a file is in line. | That a file's target is put in line if it had redirected before the page embedded it. The files of a page that went out as a file, such as a frame, which are judged as a family. |
-| 2 | No page is reported as set aside, or as a repeat, until MinSample different pages of its own group have been fetched. A group's count is of exactly those pages, without failures. No file is left out as dull until its family's sample of different files has been fetched. | Which group or family an address belongs in, that the run of fetches was really dull, and which pages are credited with new material. |
-| 3 | Every link, embedded file and redirect that's reported gets a record, and no record is dropped. A record has a reason exactly when it's skipped, and that reason is true of it (see below). `GiveUp` records the crawler's words, and changes no other address's state. A report is refused exactly when its fetch isn't in flight, and then changes nothing. | That a link is resolved to the right address, or rightly read as malformed or not of the web. How many steps a file is from its page. That a repeat really is one. `LookUp`, and the counts in `Summary` and `Explain`. |
-| 4 | No address is handed out twice, and no more are handed out than the allowance, however that's changed. | |
-| 5 | If `Next` returns nil with nothing in flight, no address is pending, whatever calls came before. | That an address only waits while a copy of it, or a file of that copy, is in flight. |
-| 6 | A fetch costs a group at most twice MinSample turns, however many have failed, and however long a floor has kept it going. A redirect's target is only taken as part of a sample while its count of redirects is within MaxNesting. | That redirects are counted rightly, that turns are shared by that cost, and all the rest, apart from the limits under "Copies that are never the same", where it doesn't hold. |
-| 7 | A parameter only comes to be ignored when two pages that differ in it have the same words and files, and neither has a link known to have yielded new material that the other lacks. Its count of agreements has to have reached MinAgreements. Even then it isn't ignored if a fetched page differs in its words, or in where it leads, from the one page that would stand for it. | That the earlier agreements were such pairs too, that the right links are compared and are known to have yielded, and that a parameter counts again when a difference shows up later. The comparing of what files embed. Lookalikes and revisits, which move an address to another group without any parameter being ignored. |
-| 8 | Nothing is handed out as a page or a sample from a section whose count has reached its ceiling. Each page that's handed out adds one to its own group's count on its site, and no other call changes those. A section's count is the sum of its groups', whenever its quota was set. | That only seeds go out as seeds. That a quota then stays as it was set, and the list of them in `Summary`. That a floor's pages go out as ordinary ones. |
-| 9 | An address is only skipped as `unwanted` if its path ends with one of the endings that the crawl was given, in capitals or not. | Finding the path in an address, without its query or the `;` part of its name. That every such address is skipped, unless it's a seed or a page's own file. |
+| 1. A page's files go first | When a page is accepted, each web address that it embeds is put in line for good, whatever its ending, unless it was already handed out. So is the target if that file redirects afterward, within MaxNesting. No page is handed out while a file is in line. | That a file's target is put in line if it had redirected before the page embedded it. |
+| 2. A sample comes first | No page is reported as set aside, or as a repeat, until MinSample different pages of its own group have been fetched. Redirects count toward that, and failures don't. No file is left out as dull until its family's sample of different files has been fetched. | That those fetches were really dull, and which pages are credited with new material. |
+| 3. Every address is recorded | Every link, embedded file and redirect that's reported gets a record, and no record is dropped. A record has a reason exactly when it's skipped, and that reason is true in the sense listed below. `GiveUp` records the crawler's words. A report is refused exactly when its fetch isn't in flight, and then changes nothing. | How many steps a file is from its page. That a repeat really is the same page. A record's `FoundOn`, `LookUp`, and the counts in `Summary` and `Explain`. |
+| 4. The allowance holds | No address is handed out twice, and no more are handed out than the allowance, however that's changed. | |
+| 5. Nothing is left pending | If `Next` returns nil with nothing in flight, no address is pending, whatever calls came before. | That an address is only held back while a copy of it, or a file of that copy, is in flight. |
+| 6. A trap can't stop the rest | Just two limits. However dull a group has been, and however many of its fetches have failed, its next fetch costs it at most twice MinSample turns. A sample's redirects aren't followed once they've been counted past MaxNesting. | The rule itself, including the sharing of turns and the counting of redirects. |
+| 7. A parameter that matters isn't ignored | A parameter only comes to be ignored when two pages that differ in it are the same, as far as is known then (see "When two pages are the same"). Even then it isn't, if a fetched page is known to differ in its words, or in where it leads, from the page that it would be taken to repeat. | That there were MinAgreements such pairs. Recording a page's words, files and links for comparison, and which links have yielded. Comparing what files embed. That a parameter counts again when a difference shows up later. Lookalikes and revisits. |
+| 8. A ceiling holds | Nothing is handed out as a page or a sample from a section whose count has reached its ceiling. That count is of the pages handed out from the section's groups, whenever its quota was set. | That only seeds go out as seeds. That a quota stays as it was set, and the list of them in `Summary`. That a floor's pages go out as ordinary ones. |
+| 9. Only unwanted endings are `unwanted` | An address is only skipped as `unwanted` if its path ends with one of the crawl's unwanted endings, in capitals or not. | Finding the path in an address, without its query or the `;` part of its name. That every such address is skipped, unless it's a seed or a page's own file. |
 
-No crawl starts with a setting that's out of range, or with a bad ending. That other settings are taken, and which bad one is named, is only tested.
+Four of the rules cover less than you might expect:
+- **Rule 1** doesn't cover a page that went out as a file, such as a frame, even if it's also linked. Its pictures may be left out (see "Files that embed files").
+- **Rule 6** doesn't hold for some kinds of session id (see "Copies that are never the same").
+- **Rule 7** only knows what has been fetched. Pages whose only difference is in links that are skipped, such as unwanted ones, can pass for the same.
+- **Rule 8** goes by groups' names, and not by addresses. A ceiling on `a.test/town/life/cal/` doesn't stop pages there that are in the catch-all `a.test/town/life/**/{n}`.
 
-A quota, a seed or an allowance is refused exactly when the table under "Steer a crawl" says, and then changes nothing. Reading a section's site and a seed's address is only tested, and so is which error is returned. Once a seed is added, it has gone out, or is waiting as a seed or as a file that can't be withdrawn, and nothing on its site is skipped as `other_site`. The order of those addresses, and their credit, are only tested.
+It's also proved that no crawl starts with a setting that's out of range, or with a bad ending. That good settings are taken, and which bad one is named, is only tested.
 
-A reason is true in this sense:
+A quota, a seed or an allowance is proved to be refused exactly when the table under "Steer a crawl" says, and then nothing changes. Reading a section's site, and which error is returned, are only tested. An added seed is proved to have gone out or to be in line for good, and nothing on its site is still skipped as `other_site`. The order of that site's addresses, and their credit, are only tested.
+
+This is what's proved of an address that's skipped, for each reason:
 - `not_web`, `malformed` and `other_site`: the link was read that way when it was first found, or its site is no seed's.
 - `nested_too_deeply`: it was found more than MaxNesting steps beyond a page's own file.
 - `dull_files`: its family has had its sample. `endless_files`: its family was ended, and over 100 deep files of some site have led on. That one doesn't wait for a sample.
