@@ -1,7 +1,7 @@
 # Notes
 
 ## Open questions
-- Should an unwanted ending also keep out a page's own files, such as a `.tif` that it shows or a `.mp4` that it plays? The ticket says that any such address is skipped, but rule 1 says that an accepted page's pictures and styles are handed out, and the ticket doesn't change that rule. A report doesn't say which of a page's files are pictures. For now all of them are fetched whatever their endings, and so is what they redirect to. A crawler that doesn't want a page's films can report them as links.
+None.
 
 ## Rules that must always hold
 1. An accepted page's own pictures and styles are handed out ahead of further pages from that site.
