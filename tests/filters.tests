@@ -3,7 +3,7 @@
 import frontier { Block, Content, Crawl, Settings }
 import random
 import xxh
-import ./web { block, count_of, front, good, number_after, run_overlapping, value_of }
+import ./web { Order, Width, block, count_of, front, good, number_after, run_overlapping, value_of }
 
 fn products() -> List<Block> { List.filled_by(20, n => block("product {n}", 300)) }
 
@@ -58,6 +58,98 @@ test "a trap of endless numbered names doesn't earn endless samples" {
       else return shop_window(["/index.php?f1=1"])
 
     shelf(path, ["/index.php?f{2 * k}=1", "/index.php?f{2 * k + 1}=1"])
+  })
+
+  expect crawl.summary().spent <= 1000
+}
+
+// Returns a different word for each number.
+fn word(n: Int) -> Text {
+  "q" + "{n}".bytes.map(digit => "{Char(digit - '0' + 'a')}").join("")
+}
+
+// What tells the shop's addresses from the stories', apart from the filters.
+type Routing = by_name | by_value | by_nothing
+
+// One program, which serves a shop and some runs of good pages.
+data Program {
+  // Two folders down, it shares its room with the other pages there.
+  is_deep: Bool,
+  neighbors: Int where 0 <= it <= 3,
+  filters: Int where 5 <= it <= 24,
+  routing: Routing,
+  // Whether every address also has a parameter that never changes.
+  has_language: Bool,
+  // How many good pages come before the first of each run.
+  delays: List<Delay> where 1 <= it.size <= 3,
+}
+
+type Delay = Int where 0 <= it <= 40
+
+const run_size = 30
+
+fn Program.folder(self) -> Str {
+  if @is_deep { "/town/en" } else { "" }
+}
+
+fn Program.address(self, route: Str, own: [Text]) -> Text {
+  var pairs = copy own
+  if @routing == :by_value { pairs.push("route={route}") }
+  if @routing == :by_name and route == "shop" { pairs.push("shop=1") }
+  if @has_language { pairs.push("lang=en") }
+  "{@folder()}/index.php?{pairs.sorted().join("&")}"
+}
+
+fn Program.serve(self, path: Str) -> Content {
+  if path == "/" {
+    others = List.filled_by(@neighbors, n => "{@folder()}/{word(n)}?n=1")
+    return shop_window(others + [@address("shop", ["{word(0)}=1"]), "/about/0"])
+  }
+
+  if number_after(path, "/about/") is some(n) {
+    var links: List<Text> = ["/about/{min(n + 1, 40)}"]
+    for run, delay in @delays {
+      if delay == n { links.push(@address("news", ["story{word(run)}=1"])) }
+    }
+
+    return good(path, links)
+  }
+
+  if not path.contains("index.php") { return good(path) }
+
+  for run in 0..@delays.size {
+    n = value_of(path, "story{word(run)}") else continue
+    return good(path, [@address("news", ["story{word(run)}={min(n + 1, run_size)}"])])
+  }
+
+  shelf(path, refinements(path, List.filled_by(@filters, word), 1))
+}
+
+test "a program's filters cost it no page that has a parameter of its own" (
+  program: Program,
+  width: Width,
+  order: Order,
+) {
+  set_time_limit(120s)
+  var crawl = Crawl.new([front], Settings { allowance: 1000, min_sample: 5 })
+  accepted = run_overlapping(edit crawl, width, order, path => program.serve(path))
+  expect count_of(accepted, "story") == run_size * program.delays.size
+  expect crawl.summary().spent < 1000
+
+  // A quota on the program covers them.
+  expect accepted.filter(fetch => fetch.address.contains("story")).all(fetch => {
+    crawl.look_up(fetch.address)?.group is some(group)
+      and group.starts_with("a.test{program.folder()}/index.php")
+  })
+}
+
+test "a trap that makes up words for its parameters' names doesn't earn endless samples" {
+  var crawl = Crawl.new([front], Settings { allowance: 20_000 }), served = 0
+  _ = run_overlapping(edit crawl, each(1, 8), :oldest, path => {
+    served += 1
+    links = List.filled_by(3, at => "/index.php?{word(served)}={at}")
+    if path == "/" { return shop_window(links) }
+    shelf(path, links + ["{path}&{word(served)}=9"])
   })
 
   expect crawl.summary().spent <= 1000
