@@ -9,7 +9,7 @@ None.
 3. Every discovered address is fetched, pending or skipped with a recorded reason, which is true however the curator steers.
 4. The crawl never goes over its allowance, and no address is handed out twice.
 5. The crawl doesn't end while an address is pending, however many fetches were in flight, however they ended and however the curator steers.
-6. An endless part of a site, whether pages, files or redirects, can't keep the rest of the crawl from being fetched. There are three limits, which README.md describes: an id that isn't a stamp, on pages that can't be seen to be the same; an id in a folder that isn't written like `(S(x1))`; and an id whose name is also used for what selects the page, since a name that's used twice is one parameter.
+6. An endless part of a site, whether pages, files or redirects, can't keep the rest of the crawl from being fetched. README.md describes the limits: pages that share a catch-all with a trap, since they have no new parameter or there's no room left for one; an id that isn't a stamp, on pages that can't be seen to be the same; an id in a folder that isn't written like `(S(x1))`; and an id whose name is also used for what selects the page, since a name that's used twice is one parameter.
 7. A parameter that has been seen to select new material, or to lead to it, isn't ignored for the sake of words that its pages share, wherever in the address it's written.
 8. No page but a seed is handed out from a section that has reached its ceiling.
 9. An address is only skipped as `unwanted` if it has one of the crawl's unwanted endings.
@@ -38,7 +38,7 @@ None.
 - A folder's parameter is learned apart from one with the same letter elsewhere in the address, as in `/(S(x1))/topic.aspx?S=6`. If a shape's pages have both, the folder's is listed as `(S)`.
 - Links, embedded files and redirects are read as browsers read them. One with its page's own scheme and then fewer than two slashes, as in `https:/a.png`, is relative. With the other web scheme, or with two or more leading slashes, the host comes after however many there are, and without a host it's malformed. Seeds, and addresses that are looked up, have to be whole.
 - A host that isn't ASCII is malformed, so the crawler has to convert it. Bytes in a link that aren't UTF-8 are percent-encoded.
-- A shape keeps the words of its folders and the names of its parameters. A number or a date is `{n}`, and an id or a page's own name is `*`. A top folder has room for a quarter of MaxShapes, and a folder inside that, or one page's parameters, for a sixteenth. Further addresses share the catch-alls of the narrowest of those that's full, and a page has just one.
+- A shape keeps the words of its folders and the names of its parameters. A number or a date is `{n}`, and an id or a page's own name is `*`. A top folder has room for a quarter of MaxShapes, and a folder inside that, or one page's parameters, for a sixteenth. Further addresses share the catch-alls of the narrowest of those that's full. A page has just one, apart from those for names that are new to it. An address with several such names goes by the one that was found last.
 - A page yields new material if it has enough itself, if one of its files does, or if a page that was first found on it yields, directly or through any number of redirects. So every page on the way to new material has yielded, however far back. It's still first if another page finds the target while those are being followed. Each redirect on the way has yielded too. A page counts once, and brings its group back if that was set aside.
 - Sites take turns, and so do a site's groups. A group that has had n dull or failed fetches in a row gets one turn for every n + 1 of a group that has had none. Only MinSample of the failures count toward that.
 - If a group is set aside again after a floor got it a page, it has its closing samples again.

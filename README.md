@@ -150,6 +150,12 @@ Once a site or one of its folders has no room for more shapes, addresses of furt
 
 So `/reports/7.html` is never judged by `/jobs/about/help/`, nor a PDF by a feed. On a full site, the first 16 sections that would share a catch-all (a sixteenth of MaxShapes) also get a group each, such as `/reports/{n}.html`. After those, the top folder is written `{any}`, and `/reports/annual/` can't be told from `/some-post/feed/`. There are only so many catch-alls, so a trap can't earn endless samples.
 
+One program may serve both a shop, whose filters use up its shapes, and stories. So **a parameter that none of a page's own shapes has gets a catch-all to itself,** such as `/index.php?story&*`. A full page, folder or site has room for 16 of those (a sixteenth of MaxShapes). That's the only rule, and it has a limit. Good pages still share a group with the filters, and may be lost with them, if:
+
+- Only a value sets them apart, as in `?do=story&id=1` and `?do=shop&id=1`, or only a new mix of names that the page's shapes already have.
+- 16 other new names came first, as from a shop with over 31 filters, or a trap that makes up words for names.
+- The page has no shape of its own, because its folder or its site was full before it was found.
+
 ## What counts as a parameter
 Parameters are in the query, or after a `;` in a page's name, or in one kind of folder. That's a folder at any depth whose whole name is one or more parts in brackets, each a capital letter and a value in brackets. So `/forum/(X(1)S(x1))/topic.aspx` has the parameters `X` and `S`, and its folder of them is no part of its shape. They're learned like any others, and the address is handed out and recorded as it was written.
 

@@ -2,7 +2,8 @@
 //
 // Each shape is owed a sample of fetches, so a trap mustn't be able to make endless shapes. A site,
 // a folder and a page each have room for only so many, and later ones share a catch-all shape.
-// A folder has a fixed few of those, one for each way that an address can end.
+// A folder has a fixed few of those, one for each way that an address can end. A parameter that's
+// new to its page may select something else altogether, so the first few of them get one each.
 
 import ./address { Request }
 
@@ -15,6 +16,10 @@ pub type Shapes {
   counts: Map<Text, Int> = Map(),
   // For each of the site's own catch-alls, the sections that were kept out of it.
   sections: Map<Text, Set<Text>> = Map(),
+  // The names of the parameters in each page's known shapes.
+  names: Map<Text, Set<Text>> = Map(),
+  // For each full area, the catch-alls of the names that came later, such as "/shop?story&*".
+  latecomers: Map<Text, Set<Text>> = Map(),
 }
 
 // A part of a site. A folder's name ends in "/**", and a page's is its path's pattern.
@@ -25,11 +30,14 @@ pub fn Shapes.new(limit: Limit) -> Shapes { Shapes { limit } }
 pub fn Shapes.shape_of(edit self, request: Request) -> Text {
   has_parameters = not request.parameters.is_empty()
   path = path_pattern(request.path, has_parameters)
-  shape = if has_parameters { "{path}?{parameter_names(request)}" } else { copy path }
+  names = parameter_names(request)
+  shape = if has_parameters { "{path}?{names.join("&")}" } else { copy path }
   if @known.has(shape) { return shape }
 
   areas = @areas_around(path, has_parameters)
   if areas.last_where(area => (@counts.get(area.name) else 0) >= area.room) is some(full) {
+    if @latecomer(full, path, names) is some(own) { return own }
+
     shared = match full.name.strip_suffix("/**") {
       none => path
       some("") => @section_of(path)
@@ -40,8 +48,23 @@ pub fn Shapes.shape_of(edit self, request: Request) -> Text {
   }
 
   for area in areas { @counts.increment(area.name) }
+  if has_parameters { @names.get_or_insert(path, Set()).extend(names) }
   @known.add(shape)
   shape
+}
+
+// Returns the catch-all for one of the `names` that none of a page's shapes has, if there's room.
+// Of several, it's the one that came last, since the others may be a trap's too.
+fn Shapes.latecomer(edit self, full: Area, path: Str, names: [Text]) -> Text? {
+  usual = try @names.get(path)
+  wanted = names.filter(name => not usual.has(name)).map(name => "{path}?{name}&*")
+  room = @narrow_room()
+  edit given = @latecomers.get_or_insert(full.name, Set())
+  for shape in wanted {
+    if given.size < room { given.add(shape) }
+  }
+
+  given.key_at(try wanted.filter_map(shape => given.position(shape)).max())
 }
 
 // Returns the site, the first two folders and the page, from the widest to the narrowest.
@@ -148,13 +171,13 @@ fn split_extension(name: Str) -> (Str, Str) {
   if is_extension { (name[..dot], name[dot..]) } else { (name, "") }
 }
 
-fn parameter_names(request: Request) -> Text {
+fn parameter_names(request: Request) -> List<Text> {
   var names = request.parameters.map(
     parameter => word_pattern(address.letter_of(parameter.name) else parameter.name)
   )
   names.sort()
   names.dedup()
-  names.join("&")
+  names
 }
 
 // The digits in an escape such as %C3%A9 aren't a number. A query may have a "%" that isn't one.

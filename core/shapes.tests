@@ -34,8 +34,16 @@ test shape {
 test "filter combinations overflow into one shape, and the earlier ones keep theirs" {
   var shapes = Shapes.new(32)
   expect shapes.add("/shop?a=1") == "/shop?a" and shapes.add("/shop?b=1") == "/shop?b"
-  expect shapes.add("/shop?a=1&b=1") == "/shop?*" and shapes.add("/shop?c=1") == "/shop?*"
+  expect shapes.add("/shop?a=1&b=1") == "/shop?*"
   expect shapes.add("/shop?a=2") == "/shop?a" and shapes.add("/search?a=1") == "/search?a"
+}
+
+test "the first few names that are new to a full page get a catch-all each" {
+  var shapes = Shapes.new(32)
+  for name in ["a", "b"] { _ = shapes.add("/shop?{name}=1") }
+  expect shapes.add("/shop?a=1&z=1") == "/shop?z&*" and shapes.add("/shop?z=2") == "/shop?z&*"
+  expect shapes.add("/shop?story=1&z=1") == "/shop?story&*"
+  expect shapes.add("/shop?c=1") == "/shop?*" and shapes.add("/shop?c=1&z=1") == "/shop?z&*"
 }
 
 test "a folder that links into itself forever has few shapes, and leaves room for others" {
