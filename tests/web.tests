@@ -140,6 +140,11 @@ pub fn forum_links(topic: Int?, size: Int) -> List<Int> {
   [1, 2, 3] + List.filled_by(7, step => n - 3 + step).filter(t => 1 <= t <= size)
 }
 
+// Returns the pages that page `n` links, of those from 1 to `size`.
+pub fn neighbors(n: Int, size: Int = 500) -> List<Int> {
+  [1, n - 2, n - 1, n + 1].filter(other => 1 <= other <= size)
+}
+
 // Serves the front page or a topic of a forum, whose links have `served` for their session id.
 pub fn forum_page(path: Str, served: Int, size: Int = 500) -> Content {
   topic = value_of(path, "t")
