@@ -2,8 +2,8 @@
 
 import frontier { Content, Crawl, Settings }
 import ./web {
-  block, count_of, front, good, hollow, ignored_names, neighbors, numbered, run_overlapping,
-  value_of,
+  Answer, Order, Width, block, count_of, front, good, hollow, ignored_names, neighbors, numbered,
+  path_of, run_answering, run_overlapping, value_of,
 }
 
 fn document(subject: Str) -> Content { Content { fingerprint: [block(subject, 9000)] } }
@@ -43,4 +43,106 @@ test "an id isn't listed if each of its pages leads to a document" {
   var crawl = Crawl.new([front], Settings { allowance: 20_000 })
   _ = run_overlapping(edit crawl, each(1, 8), :oldest, path => item_page(path, none))
   expect crawl.summary().spent == 1501 and ignored_names(crawl) == []
+}
+
+// How a page on the way to a document leads to the next.
+type Hop = link | redirect
+
+// What comes between an item and its document. It has the item's id.
+data Stop { hop: Hop, has_sid: Bool }
+
+// How the items are found.
+type Layout = by_neighbors | by_front_page | by_tree
+
+type Session = no_id | for_each_page | for_each_link
+
+data Catalog {
+  layout: Layout,
+  session: Session,
+  stops: List<Stop> where it.size <= 3,
+  // Otherwise the documents have numbers for names, and no parameters.
+  is_served_by_id: Bool,
+  // How many of the first items lead to nothing.
+  withdrawn: Int where 0 <= it <= 3,
+  // With one, no two visits to an item are the same.
+  has_banner: Bool,
+}
+
+const catalog_size = 40
+
+fn Catalog.sid(self, served: Int, at: Int = 0) -> Text {
+  match @session {
+    :no_id => ""
+    :for_each_page => "&sid={served}"
+    :for_each_link => "&sid={served}-{at}"
+  }
+}
+
+fn Catalog.links_to(self, items: [Int], served: Int) -> List<Text> {
+  List.filled_by(items.size, at => "/view?id={items[at]}{@sid(served, at)}")
+}
+
+// Returns the address of the stop that's `at` some place on an item's way, or else of its document.
+fn Catalog.stop_address(self, n: Int, at: Int, served: Int) -> Text {
+  stop = @stops.get(at) else return if @is_served_by_id { "/doc?id={n}" } else { "/doc/{n}.pdf" }
+  "/stop{"s".repeat(at)}?id={n}{if stop.has_sid { @sid(served) } else { "" }}"
+}
+
+fn Catalog.serve(self, path: Str, served: Int) -> Answer {
+  if path.starts_with("/doc") or path.starts_with("/banner") { return :page(document(path)) }
+
+  n = value_of(path, "id") else {
+    count = if @layout == :by_front_page { catalog_size } else { 1 }
+    return :page(good(path, @links_to(List.filled_by(count, at => at + 1), served)))
+  }
+
+  if path.starts_with("/view") { return :page(@item(n, served)) }
+
+  at = path.cut('?').0.count("s") - 1
+  next = @stop_address(n, at + 1, served)
+  match @stops[at].hop {
+    :link => :page(hollow("stop {at}", [next]))
+    :redirect => :moved(next)
+  }
+}
+
+fn Catalog.item(self, n: Int, served: Int) -> Content {
+  others: List<Int> = match @layout {
+    :by_neighbors => neighbors(n, catalog_size)
+    :by_front_page => []
+    :by_tree => [n / 2, 2 * n, 2 * n + 1].filter(other => 1 <= other <= catalog_size)
+  }
+
+  var page = hollow("item", @links_to(others, served))
+  if n > @withdrawn { page.links.push(@stop_address(n, 0, served)) }
+  if @has_banner { page.embedded.push("/banner/{served % 3}") }
+  page
+}
+
+fn Catalog.expect_every_document(self, width: Width, order: Order) {
+  var crawl = Crawl.new([front], Settings { allowance: 2000 }), served = 0
+  accepted = run_answering(edit crawl, width, order, address => {
+    served += 1
+    @serve(path_of(address), served)
+  })
+
+  expect count_of(accepted, "/doc") == catalog_size - @withdrawn and crawl.summary().spent < 2000
+  expect not ignored_names(crawl).has("id")
+
+  // Only then are there enough copies that are the same.
+  if @session != :no_id and @layout != :by_front_page and not @has_banner {
+    expect crawl.summary().ignored.any(found => found.scope == "a.test/view")
+  }
+}
+
+test "an id counts however many pages that look the same stand between it and its document" (
+  catalog: Catalog,
+  width: Width,
+  order: Order,
+) {
+  set_time_limit(120s)
+
+  // README.md gives this among the limits: an id that's no stamp, on pages that are never the same.
+  has_banner = catalog.has_banner and catalog.session != :for_each_link
+  Catalog { ..catalog, has_banner }.expect_every_document(width, order)
 }
