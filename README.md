@@ -164,7 +164,7 @@ A parameter is only ignored if the pages that differ in it are the same, in all 
 
 - **Words.** Neither has MinNewBytes that the other lacks.
 - **Files.** Theirs hold the same, whatever their addresses are. Each is still fetched under the address that its page gave. What those files embed is judged like links.
-- **Links.** Neither leads to new material that the other doesn't. Two links that differ just as the pages' own addresses do, as by a session id, count as one until each has yielded material of its own. A link that's still pending can't show a difference, so a parameter may be ignored for a while and then count again, which brings its pages back.
+- **Links.** Neither leads to new material that the other doesn't. Two links that differ just as the pages' own addresses do, as by a session id, count as one until each has yielded material of its own, however many pages that look alike stand in the way, as download pages do. A link that's still pending can't show a difference, so a parameter may be ignored for a while and then count again, which brings its pages back.
 
 Where the reports can't settle it, there's one rule: **pages that look the same, but may hold or lead to something different, aren't the same.** That covers:
 

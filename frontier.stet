@@ -879,11 +879,16 @@ fn Crawl.credit(edit self, page: Id) {
   if @leads.is_original(page) and @trails[page].found_on is some(source) { @reconsider(source) }
 }
 
-// A page that has led to new material may now be seen to differ from its twin.
+// A page that has led to new material may now be seen to differ from its twin. If it had been
+// credited as a copy, then the page that it was found on has now led to new material too.
 fn Crawl.reconsider(edit self, page: Id) {
-  site = @trails[page].site else return
-  @sites.value_at(site).reconsider(page, Evidence { ledger: @ledger, leads: @leads })
-  @site_turns.join(site)
+  var at = page
+  while @trails[at].site is some(site) {
+    is_copy = @sites.value_at(site).reconsider(at, Evidence { ledger: @ledger, leads: @leads })
+    @site_turns.join(site)
+    if is_copy or not @leads.tell_apart(at) or not @leads.is_credited(at) { return }
+    at = @trails[at].found_on else return
+  }
 }
 
 // Records a link, queues it if it's a new page of one of the crawl's sites, and returns its id.

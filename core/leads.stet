@@ -12,6 +12,8 @@ pub type Verdict =
   | leads_elsewhere
   | different
 
+pub fn Verdict.may_be_same(self) -> Bool { self is :same | :unsettled }
+
 pub fn worse(a: Verdict, b: Verdict) -> Verdict {
   if Int(a) >= Int(b) { a } else { b }
 }
@@ -21,7 +23,7 @@ pub type Leads {
   credited: Set<Id> = Set(),
   // The same, for files that other files embed.
   new_files: Set<Id> = Set(),
-  // The pages that looked like an earlier one. One of them may be credited in place of its
+  // The pages that may be the same as an earlier one. One of them may be credited in place of its
   // original.
   copies: Set<Id> = Set(),
   // The addresses that were found before their site was one of the crawl's.
@@ -40,6 +42,11 @@ pub fn Leads.is_credited(self, page: Id) -> Bool { @credited.has(page) }
 pub fn Leads.note_new_file(edit self, file: Id) { @new_files.add(file) }
 
 pub fn Leads.note_copy(edit self, page: Id) { @copies.add(page) }
+
+pub fn Leads.is_copy(self, page: Id) -> Bool { @copies.has(page) }
+
+// Notes that a page is no copy after all, and returns whether it had been taken for one.
+pub fn Leads.tell_apart(edit self, page: Id) -> Bool { @copies.swap_remove(page) }
 
 pub fn Leads.adopt(edit self, id: Id) { @adopted.add(id) }
 

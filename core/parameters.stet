@@ -34,6 +34,8 @@ type Scope {
   positions: Map<Id, Size> = Map(),
   // The first page with each mark, or the first that has yielded new material.
   by_mark: Map<u64, Size> = Map(),
+  // The page that most recently led to new material for the first time.
+  last_to_lead: Size? = none,
   // The pages that have counted against the ignored parameters.
   contradicted: Set<Id> = Set(),
 }
@@ -52,7 +54,7 @@ pub type Resemblance =
   // It differs only in parameters that make no difference.
   | repeat
 
-// What came of observing a page.
+// What came of looking at a page. It's a copy for as long as it may be the same as another.
 pub data Lesson { is_copy: Bool = false, change: Change = :nothing }
 
 // A parameter that makes no difference, and how many pairs of pages showed that.
@@ -210,18 +212,21 @@ pub fn Parameters.note_dead_end(
 }
 
 // Looks again at a page that has just led to new material.
-pub fn Parameters.reconsider(edit self, scope: Str, id: Id, evidence: Evidence) -> Change {
-  edit known = @scopes.get(scope) else return :nothing
-  at = known.positions.get(id) else return :nothing
+pub fn Parameters.reconsider(edit self, scope: Str, id: Id, evidence: Evidence) -> Lesson {
+  was_copy = evidence.leads.is_copy(id)
+  edit known = @scopes.get(scope) else return Lesson { is_copy: was_copy }
+  at = known.positions.get(id) else return Lesson { is_copy: was_copy }
   known.pages[at].leads += 1
 
   // A comparison reads all of a page's links, so it's only made when the count has doubled.
   count = known.pages[at].leads
-  if (count & (count - 1)) != 0 { return :nothing }
+  if (count & (count - 1)) != 0 { return Lesson { is_copy: was_copy } }
 
-  change = known.contradict(known.pages[at], @plain, evidence)
+  page = known.pages[at]
+  is_copy = was_copy and known.is_still_copy(page, @plain, evidence)
+  change = known.contradict(page, @plain, evidence)
   if count == 1 { known.promote(at, evidence) }
-  change
+  Lesson { is_copy, change }
 }
 
 fn Scope.new(min_agreements: Size) -> Scope {
@@ -250,6 +255,7 @@ fn Scope.observe(edit self, page: Page, plain: PlainPages, evidence: Evidence) -
   }
 
   judged = @compare_earlier(page, plain, evidence)
+  is_copy = judged.any(((_, verdict)) => verdict.may_be_same())
   @add(page)
 
   // A page that was edited only counts the first time, though its twin is still the old version.
@@ -257,10 +263,7 @@ fn Scope.observe(edit self, page: Page, plain: PlainPages, evidence: Evidence) -
     twin = @by_looks.twin_of(page.request, @pages, plain) else panic("a page may be its own twin")
     names = if page.looks_like(twin) { [] } else { page.differences(twin) }
     by_looks = @by_looks.doubt(names, @pages)
-    return Lesson {
-      is_copy: judged.any(((_, verdict)) => verdict is :same | :unsettled),
-      change: greater(by_looks, @contradict(page, plain, evidence)),
-    }
+    return Lesson { is_copy, change: greater(by_looks, @contradict(page, plain, evidence)) }
   }
 
   names = page.differences(other)
@@ -271,7 +274,24 @@ fn Scope.observe(edit self, page: Page, plain: PlainPages, evidence: Evidence) -
     @contradict(page, plain, evidence)
   }
 
-  Lesson { is_copy: true, change: greater(by_looks, strict) }
+  Lesson { is_copy, change: greater(by_looks, strict) }
+}
+
+// Returns whether a copy that has led to new material may still be the same as another page.
+//
+// One whose link is dead can pass for the same as any other. So it doesn't count if it differs in
+// all the parameters that set this page apart from the last one to lead somewhere.
+fn Scope.is_still_copy(self, page: Page, plain: PlainPages, evidence: Evidence) -> Bool {
+  var alike =
+    @compare_earlier(page, plain, evidence).filter(((_, verdict)) => verdict.may_be_same())
+  if not alike.is_empty()
+      and @last_to_lead is some(at)
+      and page.conflicts_with(@pages[at], @strict.ignored, evidence) {
+    telling = page.differences(@pages[at])
+    alike.retain(((other, _)) => not telling.all(name => page.differences(other).has(name)))
+  }
+
+  not alike.is_empty()
 }
 
 fn Scope.agree(edit self, names: [Text], plain: PlainPages, evidence: Evidence) -> Change {
@@ -319,6 +339,7 @@ fn Scope.add(edit self, take page: Page) {
 
 // A page that's known to lead somewhere is a better one to compare others with.
 fn Scope.promote(edit self, at: Size, evidence: Evidence) {
+  @last_to_lead = at
   @strict.note(@pages, at)
   for mark in @pages[at].marks(with_blocks: false) {
     if not evidence.leads.is_credited(@pages[@by_mark[mark]].seen.id) { @by_mark[mark] = at }
@@ -339,6 +360,7 @@ fn Scope.compare_earlier(
 
   positions = Set.of(page.marks(with_blocks: true).filter_map(mark => @by_mark.get(mark)))
   var earlier = positions.map(at => @pages[at])
+  earlier.retain(other => other.seen.id != page.seen.id)
   if plain_page(page.request.path, plain) is some(bare) { earlier.push(bare) }
   earlier
     .map(other => (other, page.compare(other, @strict.ignored, evidence)))

@@ -401,7 +401,7 @@ fn Site.resemblance(self, id: Id, ledger: Ledger) -> Resemblance {
 
 fn Site.scope_of(self, id: Id) -> Str { shapes.path_of(@shape_of(id)) }
 
-// Learns from a page that was fetched, and returns whether it looks like an earlier one.
+// Learns from a page that was fetched, and returns whether it may be a copy of an earlier one.
 pub fn Site.observe(edit self, take seen: Sighting, evidence: Evidence) -> Bool {
   claim @only_moves_waiting(old self, evidence.ledger)
 
@@ -445,13 +445,15 @@ fn Site.discount(edit self, id: Id) {
   @turns.join(@members[id])
 }
 
-// Looks again at a page, now that one of its links has yielded new material.
-pub fn Site.reconsider(edit self, id: Id, evidence: Evidence) {
+// Looks again at a page, now that one of its links has yielded new material. Returns whether it may
+// still be a copy.
+pub fn Site.reconsider(edit self, id: Id, evidence: Evidence) -> Bool {
   claim @only_moves_waiting(old self, evidence.ledger)
 
   scope = copy @scope_of(id)
-  change = @parameters.reconsider(scope, id, evidence)
-  @apply(change, scope, evidence.ledger)
+  lesson = @parameters.reconsider(scope, id, evidence)
+  @apply(lesson.change, scope, evidence.ledger)
+  lesson.is_copy
 }
 
 fn Site.apply(edit self, change: Change, scope: Str, ledger: Ledger) {

@@ -146,3 +146,16 @@ test "an id counts however many pages that look the same stand between it and it
   has_banner = catalog.has_banner and catalog.session != :for_each_link
   Catalog { ..catalog, has_banner }.expect_every_document(width, order)
 }
+
+test "an id counts though the first page on the way to a document was slow to lead to it" {
+  catalog = Catalog {
+    layout: :by_tree,
+    session: :no_id,
+    stops: List.filled(2, Stop { hop: :link, has_sid: false }),
+    is_served_by_id: true,
+    withdrawn: 1,
+    has_banner: false,
+  }
+
+  catalog.expect_every_document(26, :shuffled(166))
+}
