@@ -8,8 +8,11 @@ import ./web {
 
 fn document(subject: Str) -> Content { Content { fingerprint: [block(subject, 9000)] } }
 
+// What has the link to an item's document.
+type Holder = download_page | frame
+
 // Serves 500 items. With a session id they link their neighbors, and else the front page links all.
-fn item_page(path: Str, sid: Int?) -> Content {
+fn item_page(path: Str, holder: Holder, sid: Int?) -> Content {
   if path.starts_with("/doc/") { return document(path) }
 
   n = value_of(path, "id") else return good(
@@ -24,15 +27,20 @@ fn item_page(path: Str, sid: Int?) -> Content {
     page.links = neighbors(n).map(other => "/view?id={other}&sid=x{v}")
   }
 
-  page.links.push("/dl?id={n}")
+  match holder {
+    :download_page => page.links.push("/dl?id={n}")
+    :frame => page.embedded.push("/bar?id={n}")
+  }
+
   page
 }
 
-test "a session id costs no document that's behind a download page" {
+test "a session id costs no document that's behind a download page or a frame" {
+  holder = each(Holder.all)
   var crawl = Crawl.new([front], Settings { allowance: 20_000 }), served = 0
   accepted = run_overlapping(edit crawl, each(1, 8), :oldest, path => {
     served += 1
-    item_page(path, served)
+    item_page(path, holder, served)
   })
 
   expect count_of(accepted, ".pdf") == 500 and crawl.summary().spent <= 1700
@@ -40,8 +48,9 @@ test "a session id costs no document that's behind a download page" {
 }
 
 test "an id isn't listed if each of its pages leads to a document" {
+  holder = each(Holder.all)
   var crawl = Crawl.new([front], Settings { allowance: 20_000 })
-  _ = run_overlapping(edit crawl, each(1, 8), :oldest, path => item_page(path, none))
+  _ = run_overlapping(edit crawl, each(1, 8), :oldest, path => item_page(path, holder, none))
   expect crawl.summary().spent == 1501 and ignored_names(crawl) == []
 }
 
