@@ -55,7 +55,7 @@ test "an id isn't listed if each of its pages leads to a document" {
 }
 
 // How a page on the way to a document leads to the next.
-type Hop = link | redirect
+type Hop = link | redirect | frame
 
 // What comes between an item and its document. It has the item's id.
 data Stop { hop: Hop, has_sid: Bool }
@@ -68,6 +68,8 @@ type Session = no_id | for_each_page | for_each_link
 data Catalog {
   layout: Layout,
   session: Session,
+  // Whether an item embeds its first stop, in place of linking it.
+  is_framed: Bool = false,
   stops: List<Stop> where it.size <= 3,
   // Otherwise the documents have numbers for names, and no parameters.
   is_served_by_id: Bool,
@@ -112,6 +114,7 @@ fn Catalog.serve(self, path: Str, served: Int) -> Answer {
   match @stops[at].hop {
     :link => :page(hollow("stop {at}", [next]))
     :redirect => :moved(next)
+    :frame => :page(Content { ..hollow("stop {at}"), embedded: [next] })
   }
 }
 
@@ -123,7 +126,11 @@ fn Catalog.item(self, n: Int, served: Int) -> Content {
   }
 
   var page = hollow("item", @links_to(others, served))
-  if n > @withdrawn { page.links.push(@stop_address(n, 0, served)) }
+  if n > @withdrawn {
+    edit named = if @is_framed { page.embedded } else { page.links }
+    named.push(@stop_address(n, 0, served))
+  }
+
   if @has_banner { page.embedded.push("/banner/{served % 3}") }
   page
 }
@@ -144,7 +151,7 @@ fn Catalog.expect_every_document(self, width: Width, order: Order) {
   }
 }
 
-test "an id counts however many pages that look the same stand between it and its document" (
+test "an id counts however many pages or frames that look the same stand between it and its document" (
   catalog: Catalog,
   width: Width,
   order: Order,
