@@ -51,8 +51,8 @@ None.
 - A page with no fingerprint is never compared with another. Its links can still show a stamp, and its copies are revisits.
 - A page is first compared once its files have been reported, and its copies are held until then. A file that redirects is known by where that ends. Files are compared in the order that they're embedded.
 - A copy that went out before its parameter was learned doesn't count against its group, if it's compared afterward.
-- A page that looked like an earlier one has yielded material of its own once it has led to some, unless it may still be the same as that page. A page whose link is dead can pass for any other, so that one doesn't count if it differs in all the parameters that tell this page from the last to lead somewhere.
-- A page is compared again when the first, second, fourth (and so on) of the links that were first found on it yields new material. It only counts against a parameter once.
+- A page with no new words is taken for a copy until it has been compared. One that looked like an earlier page has yielded material of its own once it has led to some, unless it may still be the same as that page. A page whose link is dead can pass for any other, so that one doesn't count if it differs in all the parameters that tell this page from the last to lead somewhere.
+- A page is compared again when the first, second, fourth (and so on) of the links that were first found on it, or on its files, yields new material. It only counts against a parameter once.
 - If a parameter could be ignored by itself, but not along with those that are, it takes their place if it leaves fewer distinct pages.
 - If several parameters couldn't be ignored together, pages that differ in all of them say nothing more about any.
 - An address that differs from a fetched one only in ignored parameters moves to a group of repeats, such as `/forum?{repeats}`, which gets a minimum sample like any other. An address with no parameters is never a repeat.

@@ -163,8 +163,8 @@ Parameters are in the query, or after a `;` in a page's name, or in one kind of 
 A parameter is only ignored if the pages that differ in it are the same, in all of these ways:
 
 - **Words.** Neither has MinNewBytes that the other lacks.
-- **Files.** Theirs hold the same, whatever their addresses are. Each is still fetched under the address that its page gave. What those files embed is judged like links.
-- **Links.** Neither leads to new material that the other doesn't. Two links that differ just as the pages' own addresses do, as by a session id, count as one until each has yielded material of its own, however many pages that look alike stand in the way, as download pages do. A link that's still pending can't show a difference, so a parameter may be ignored for a while and then count again, which brings its pages back.
+- **Files.** Theirs hold the same, whatever their addresses are. Each is still fetched under the address that its page gave. What those files embed or link, as a frame does, is judged like the page's own links.
+- **Links.** Neither leads to new material that the other doesn't. Two links that differ just as the pages' own addresses do, as by a session id, count as one until each has yielded material of its own, however many pages that look alike stand in the way, as download pages do. A link that's still pending can't show a difference, so a parameter may be ignored for a while and then count again, which brings its pages back. It's only listed while MinAgreements of its pairs haven't been told apart since.
 
 Where the reports can't settle it, there's one rule: **pages that look the same, but may hold or lead to something different, aren't the same.** That covers:
 

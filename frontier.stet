@@ -692,21 +692,22 @@ fn Crawl.weigh(edit self, id: Id, content: Content, files: [Link], is_new: Bool)
   nesting = @trails[id].nesting
   if is_new {
     @credit_way_to(@page_behind(id))
-    if nesting > 1 { @note_inner_file(id) }
+    if nesting > 1 { @reconsider(id) }
   }
 
   if nesting > 0 { @weigh_file(id, content, files, is_new) } else { none }
 }
 
-// Notes a file with new material, and the files between it and its page's own.
-fn Crawl.note_inner_file(edit self, id: Id) {
+// Notes a file that has yielded new material, and the files between it and its page's own. Returns
+// that page.
+fn Crawl.note_inner_files(edit self, id: Id) -> Id {
   var at = id
   while @trails[at].nesting > 1 {
     @leads.note_new_file(at)
     at = @trails[at].found_on else panic("a file is always found on something")
   }
 
-  @reconsider(@page_behind(at))
+  @page_behind(at)
 }
 
 // Remembers what an address held. A page is observed once its files have been reported too.
@@ -723,20 +724,21 @@ fn Crawl.note_content(
 
   has_fingerprint = not content.fingerprint.is_empty()
   words = Likeness.new(content.fingerprint, @settings.min_new_bytes)
-  if has_fingerprint {
-    @contents.note_fetch(id, words, @ids_of(web_addresses(files)), @ledger)
-  }
-
-  if @trails[id].site is none { return }
-
-  request = address.request_of(@ledger.address(id))
   var inner = List<Id>(), outer = List<Id>()
   for at, link in links {
     :web(target) = link else continue
     if @sites.has(target.site) { inner.push(link_ids[at]) } else { outer.push(link_ids[at]) }
   }
 
-  // These are kept for good, and a copy has no spare room.
+  // These lists are kept for good, and a copy has no spare room.
+  named = @ids_of(web_addresses(files)) + inner + outer
+  @contents.note_fetch(id, if has_fingerprint { words } else { none }, copy named[..], @ledger)
+  if @trails[id].site is none { return }
+
+  // With no words of its own, it's taken for a copy until it has been compared.
+  if not @leads.is_credited(id) { @leads.note_copy(id) }
+
+  request = address.request_of(@ledger.address(id))
   seen = Sighting {
     id,
     likeness: words,
@@ -774,7 +776,13 @@ fn Crawl.observe_ready(edit self, id: Id) {
     judged = Sighting { ..seen, is_new: @leads.is_credited(page) }
     evidence = Evidence { ledger: @ledger, leads: @leads }
     site = @site_of(page)
-    if @sites.value_at(site).observe(judged, evidence) { @leads.note_copy(page) }
+    if @sites.value_at(site).observe(judged, evidence) {
+      @leads.note_copy(page)
+      if @leads.is_credited(page) { @reconsider(page) }
+    } else if @leads.tell_apart(page) {
+      @note_original(page)
+    }
+
     @site_turns.join(site)
     @finish_page(page)
   }
@@ -876,18 +884,22 @@ fn Crawl.credit(edit self, page: Id) {
     @observe_redirect(redirect, page)
   }
 
+  @note_original(page)
+}
+
+fn Crawl.note_original(edit self, page: Id) {
   if @leads.is_original(page) and @trails[page].found_on is some(source) { @reconsider(source) }
 }
 
-// A page that has led to new material may now be seen to differ from its twin. If it had been
-// credited as a copy, then the page that it was found on has now led to new material too.
-fn Crawl.reconsider(edit self, page: Id) {
-  var at = page
+// A page that has led to new material, itself or through a file, may now be seen to differ from its
+// twin. If it had been credited as a copy, then the page before it has now led to some too.
+fn Crawl.reconsider(edit self, source: Id) {
+  var at = @note_inner_files(source)
   while @trails[at].site is some(site) {
     is_copy = @sites.value_at(site).reconsider(at, Evidence { ledger: @ledger, leads: @leads })
     @site_turns.join(site)
     if is_copy or not @leads.tell_apart(at) or not @leads.is_credited(at) { return }
-    at = @trails[at].found_on else return
+    at = @note_inner_files(@trails[at].found_on else return)
   }
 }
 

@@ -12,10 +12,12 @@ pub type File {
   name: u64,
   // A file that failed or had no fingerprint has none.
   held: Held? = none,
+  // The web addresses that it embeds or links. One that failed has none.
+  named: List<Id>? = none,
 }
 
 // The hashes are those of its Likeness.
-data Held { outline: u64, digest: u64, embedded: List<Id> }
+data Held { outline: u64, digest: u64 }
 
 pub fn File.is_missing(self) -> Bool { @held is none }
 
@@ -32,21 +34,27 @@ pub spec fn File.holds_the_same(self, other: File) -> Bool {
   @held?.digest == other.held?.digest and (@held is not none or @name == other.name)
 }
 
-// Compares two files that look alike. What they embed is judged as a page's links are.
+// Compares two files that look alike. What they embed or link is judged as a page's links are.
 pub fn File.compare(self, other: File, suspects: Set<Text>, evidence: Evidence) -> Verdict {
   claim if result == :same { @holds_the_same(other) }
 
+  verdict = @compare_blocks(other)
+  if @named is some(own) and other.named is some(theirs) and own != theirs {
+    worse(verdict, evidence.leads.compare(own, theirs, suspects, evidence.ledger))
+  } else {
+    verdict
+  }
+}
+
+fn File.compare_blocks(self, other: File) -> Verdict {
+  claim if result == :same { @holds_the_same(other) }
+
   (some(own), some(theirs)) = (@held, other.held) else {
-    return if self == other { :same } else { :unsettled }
+    return if @held == other.held and @name == other.name { :same } else { :unsettled }
   }
 
-  if own == theirs { return :same }
   if own.outline != theirs.outline { return :leads_elsewhere }
-
-  worse(
-    if own.digest == theirs.digest { :same } else { :unsettled },
-    evidence.leads.compare(own.embedded, theirs.embedded, suspects, evidence.ledger),
-  )
+  if own.digest == theirs.digest { :same } else { :unsettled }
 }
 
 type Report = fetched(Frozen<File>) | moved(Id)
@@ -73,16 +81,16 @@ pub spec fn Contents.has_ready(self) -> Bool { @ready.size > 0 }
 
 pub fn Contents.new() -> Contents { Contents {} }
 
-// `embedded` has just its web addresses.
+// An address with no fingerprint has no `likeness`.
 pub fn Contents.note_fetch(
   edit self,
   id: Id,
-  likeness: Likeness,
-  take embedded: List<Id>,
+  likeness: read Likeness?,
+  take named: List<Id>,
   ledger: Ledger,
 ) {
-  held = Held { outline: likeness.outline, digest: likeness.digest, embedded }
-  @reports[id] = :fetched(Frozen.of(File { name: name_of(id, ledger), held }))
+  held = likeness.map(words => Held { outline: words.outline, digest: words.digest })
+  @reports[id] = :fetched(Frozen.of(File { name: name_of(id, ledger), held, named }))
 }
 
 pub fn Contents.note_redirect(edit self, id: Id, target: Id) { @reports[id] = :moved(target) }

@@ -21,7 +21,7 @@ pub fn worse(a: Verdict, b: Verdict) -> Verdict {
 pub type Leads {
   // The pages that had new material, or led to some.
   credited: Set<Id> = Set(),
-  // The same, for files that other files embed.
+  // The same, for files that other files embed, such as a frame in a frame.
   new_files: Set<Id> = Set(),
   // The pages that may be the same as an earlier one. One of them may be credited in place of its
   // original.

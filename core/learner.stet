@@ -3,6 +3,7 @@
 
 import ./sighting { Page, PlainPages, plain_page }
 import ./address { Request }
+import ./ledger { Id }
 
 // An ignored parameter counts again once more than one comparison in this many goes against it. So
 // one page that was edited during the crawl doesn't undo what many others showed.
@@ -45,6 +46,8 @@ pub fn greater(a: Change, b: Change) -> Change {
 data Tally {
   // Pairs that were the same.
   agreements: Int = 0,
+  // The later page of each of those, unless it has since been seen to be no copy.
+  witnesses: Set<Id> = Set(),
   // Pairs that should have been the same, because it was ignored, and weren't.
   contradictions: Int = 0,
   // This doubles after each mistake, which keeps a scope from being indexed again and again.
@@ -55,7 +58,11 @@ fn Tally.start_again(edit self) { self = Tally { agreements_needed: 2 * @agreeme
 
 pub fn Learner.new(min_agreements: Size) -> Learner { Learner { min_agreements } }
 
-pub fn Learner.agreements(self, name: Str) -> Int { @tallies[name].agreements }
+pub fn Learner.witnesses(self, name: Str) -> Int { @tallies[name].witnesses.size }
+
+pub fn Learner.retract(edit self, witness: Id) {
+  for _, edit tally in @tallies { tally.witnesses.swap_remove(witness) }
+}
 
 // Notes one of the scope's pages, when it's added or when it has led to new material.
 pub fn Learner.note(edit self, pages: [Page], at: Size) { enter(edit @by_key, pages, at, @ignored) }
@@ -66,10 +73,11 @@ pub fn Learner.twin_of(self, request: Request, pages: [Page], plain: PlainPages)
   plain_twin(request, @ignored, plain)
 }
 
-// Counts two pages that were the same though they differed in `names`. Those that now have enough
-// agreements are ignored, unless that would confuse two pages that conflict.
+// Counts a `witness` that was the same as another page, though they differed in `names`. Those that
+// now have enough agreements are ignored, unless that would confuse two pages that conflict.
 pub fn Learner.agree(
   edit self,
+  witness: Id,
   names: [Text],
   pages: [Page],
   plain: PlainPages,
@@ -87,7 +95,7 @@ pub fn Learner.agree(
   // the id would keep being refuted along with the topic.
   if @tangles.any(tangle => tangle.all(name => names.has(name))) { return :nothing }
 
-  ready = @count_agreement(names)
+  ready = @count_agreement(witness, names)
   if ready.is_empty() { return :nothing }
 
   together = Set.of(ready).union(@ignored)
@@ -113,7 +121,7 @@ pub fn Learner.agree(
 }
 
 // Returns those of `names` that now have enough agreements, and aren't ignored yet.
-fn Learner.count_agreement(edit self, names: [Text]) -> List<Text> {
+fn Learner.count_agreement(edit self, witness: Id, names: [Text]) -> List<Text> {
   claim identical(self, Learner { ..old self, tallies: @tallies })
   claim every name in result {
     names.has(name)
@@ -123,7 +131,9 @@ fn Learner.count_agreement(edit self, names: [Text]) -> List<Text> {
   }
 
   for name in names {
-    @tallies.get_or_insert(name, Tally { agreements_needed: @min_agreements }).agreements += 1
+    edit tally = @tallies.get_or_insert(name, Tally { agreements_needed: @min_agreements })
+    tally.agreements += 1
+    tally.witnesses.add(witness)
   }
 
   names.filter(name => {

@@ -139,7 +139,10 @@ pub fn Parameters.findings(self) -> List<Finding> {
   var findings = List<Finding>()
   for scope, known in @scopes {
     for name in known.strict.ignored {
-      agreements = known.strict.agreements(name)
+      // If each page has its own session id, none has a twin to show that its number matters.
+      agreements = known.strict.witnesses(name)
+      if agreements < @min_agreements { continue }
+
       findings.push(Finding { scope, name: known.listed_name(name), agreements })
     }
   }
@@ -224,6 +227,7 @@ pub fn Parameters.reconsider(edit self, scope: Str, id: Id, evidence: Evidence) 
 
   page = known.pages[at]
   is_copy = was_copy and known.is_still_copy(page, @plain, evidence)
+  if was_copy and not is_copy { known.strict.retract(id) }
   change = known.contradict(page, @plain, evidence)
   if count == 1 { known.promote(at, evidence) }
   Lesson { is_copy, change }
@@ -267,9 +271,9 @@ fn Scope.observe(edit self, page: Page, plain: PlainPages, evidence: Evidence) -
   }
 
   names = page.differences(other)
-  by_looks = @by_looks.agree(names, @pages, plain, (a, b) => not a.looks_like(b))
+  by_looks = @by_looks.agree(page.seen.id, names, @pages, plain, (a, b) => not a.looks_like(b))
   strict = if verdict == :same {
-    @agree(names, plain, evidence)
+    @agree(page.seen.id, names, plain, evidence)
   } else {
     @contradict(page, plain, evidence)
   }
@@ -294,7 +298,13 @@ fn Scope.is_still_copy(self, page: Page, plain: PlainPages, evidence: Evidence) 
   not alike.is_empty()
 }
 
-fn Scope.agree(edit self, names: [Text], plain: PlainPages, evidence: Evidence) -> Change {
+fn Scope.agree(
+  edit self,
+  witness: Id,
+  names: [Text],
+  plain: PlainPages,
+  evidence: Evidence,
+) -> Change {
   claim every name in @strict.ignored {
     (old @strict.ignored).has(name)
       or (names.has(name) and every own in @pages {
@@ -305,7 +315,7 @@ fn Scope.agree(edit self, names: [Text], plain: PlainPages, evidence: Evidence) 
   }
 
   ignored = copy @strict.ignored
-  @strict.agree(names, @pages, plain, (a, b) => a.conflicts_with(b, ignored, evidence))
+  @strict.agree(witness, names, @pages, plain, (a, b) => a.conflicts_with(b, ignored, evidence))
 }
 
 spec fn Scope.earlier_pages(self, page: Page, plain: PlainPages) -> [Page] {
