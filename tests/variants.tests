@@ -1,7 +1,7 @@
 // Crawls sites with a session id, and a parameter that only sometimes makes a difference.
 
 import frontier { Content, Crawl, Fetch, Settings }
-import ./web { front, good, ignored_names, neighbors, run_overlapping, value_of }
+import ./web { Order, Width, front, good, ignored_names, neighbors, run_overlapping, value_of }
 
 fn is_translated(n: Int) -> Bool { n >= 15 and n % 5 == 0 }
 
@@ -61,4 +61,73 @@ test "a session id costs a forum none of its topics' second pages" {
   expect values_in(accepted, "t").size == 500 and crawl.summary().spent <= 1500
   expect values_in(accepted, "t", "page=2").size == 163
   expect ignored_names(crawl) == if has_sid { ["sid"] } else { [] }
+}
+
+// An id that comes from a clock is given out by several pages in a row.
+type Session = in_query | after_semicolon | in_folder | two_ids | from_clock | for_each_link
+
+type Layout = by_neighbors | by_tree | by_chain
+
+// A site of stories, whose translations begin late and are the same as the story where it has none.
+data Paper {
+  session: Session,
+  layout: Layout,
+  first_translated: Int where 1 <= it <= 15,
+  one_in: Int where 1 <= it <= 4,
+  // Otherwise a story only links its own translation.
+  links_others: Bool,
+}
+
+const paper_size = 60
+
+fn Paper.address(self, query: Str, served: Int, at: Int) -> Text {
+  match @session {
+    :in_query => "/news?{query}&sid={served}"
+    :after_semicolon => "/news;sid={served}?{query}"
+    :in_folder => "/(S({served}))/news?{query}"
+    :two_ids => "/news?{query}&sid={served}&at={served}"
+    :from_clock => "/news?{query}&sid={served / 3}"
+    :for_each_link => "/news?{query}&sid={served}-{at}"
+  }
+}
+
+fn Paper.subject(self, path: Str) -> Text? {
+  n = try value_of(path, "id")
+  has_translation = n >= @first_translated and (n - @first_translated) % @one_in == 0
+  "{if has_translation and path.contains("lang=cy") { "stori" } else { "story" }} {n}"
+}
+
+fn Paper.serve(self, path: Str, served: Int) -> Content {
+  n = value_of(path, "id") else return good(path, [@address("id=1", served, 0)])
+  others: List<Int> = match @layout {
+    :by_neighbors => neighbors(n, paper_size)
+    :by_tree => [n / 2, 2 * n, 2 * n + 1].filter(other => 1 <= other <= paper_size)
+    :by_chain => [min(n + 1, paper_size)]
+  }
+
+  translated: List<Int> = if @links_others { others + [n] } else { [n] }
+  queries = others.map(other => "id={other}") + translated.map(other => "id={other}&lang=cy")
+  links = List.filled_by(queries.size, at => @address(queries[at], served, at))
+  good(@subject(path) else panic("it has an id"), links)
+}
+
+fn Paper.expect_every_translation(self, width: Width, order: Order) {
+  var crawl = Crawl.new([front], Settings { allowance: 2000 }), served = 0
+  accepted = run_overlapping(edit crawl, width, order, path => {
+    served += 1
+    @serve(path, served)
+  })
+
+  subjects = Set.of(accepted.filter_map(fetch => @subject(fetch.address)))
+  expect subjects.size == paper_size + 1 + (paper_size - @first_translated) / @one_in
+  expect crawl.summary().spent < 2000 and not ignored_names(crawl).has("lang")
+}
+
+test "no kind of session id crowds out a parameter that only sometimes matters" (
+  paper: Paper,
+  width: Width,
+  order: Order,
+) {
+  set_time_limit(120s)
+  paper.expect_every_translation(width, order)
 }
