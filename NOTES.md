@@ -56,6 +56,7 @@ None.
 - If a parameter could be ignored by itself, but not along with those that are, it takes their place if it leaves fewer distinct pages.
 - If several parameters couldn't be ignored together, pages that differ in all of them say nothing more about any.
 - An address that differs from a fetched one only in ignored parameters moves to a group of repeats, such as `/forum?{repeats}`, which gets a minimum sample like any other. An address with no parameters is never a repeat.
+- Of several ignored parameters, the stamps are taken for session ids, or if there are none, those that have had the most values. A repeat that differs from every fetched page in more than those is a variant, and is otherwise treated as a repeat. If it's different after all, that doesn't count against the ids.
 - Parameters that only leave a page's looks the same are learned in the same way, but aren't listed. An address that differs from a fetched one only in those moves to a group of lookalikes, such as `/list?{lookalikes}`, which is judged like any other.
 - A page stamps a parameter if over three quarters of its links that have it share a value that isn't its own. One link to its own path tells nothing, and nor does a value that has been a stamp before. The parameter is a stamp once MinAgreements pages have stamped it, and they're the majority. It stops being one when they're under a third. Pages with no telling links go by the site's other pages.
 - A redirect to a page that has yielded counts as a visit to it, but only the first with its parameters' names, since unrelated addresses may be sent to one error page. The parameters in which later ones differ from it become stamps once that's been so for MinAgreements pages, unless they also say which page is meant.
@@ -63,7 +64,7 @@ None.
 - When a parameter becomes a stamp, the groups of its path's shape get a fresh sample, apart from the repeats.
 - An address is a repeat if it can be, or else a revisit, or else a lookalike.
 - A page whose address is a fetched one's but for its spelling is a revisit, unless it's a repeat. It isn't held while the other is in flight, unless some parameter of its path's shape has been learned.
-- When a parameter counts again, or starts or stops being a stamp, waiting repeats, revisits and lookalikes move to the groups that they now belong in. Such a group's run of dull pages is cut to that of the group that they left, and the revisits get a fresh sample.
+- When a parameter counts again, or starts or stops being a stamp or a session id, waiting repeats, revisits and lookalikes move to the groups that they now belong in. Such a group's run of dull pages is cut to that of the group that they left, and the revisits get a fresh sample.
 - An address that differs only in ignored parameters and stamps from one that's in flight is held, and stays pending. A revisit is only held if it differs in ignored parameters alone, since a stamp may be what selects the page, and a repeat isn't held. If that fetch brings no page, the copy that has been held longest goes next, unless its group is set aside or at a ceiling. An address with no parameters is never held. While none of a scope's parameters is ignored or a stamp, the first fetch of a page holds its lookalikes instead.
 - Skipped isn't always final: a set-aside address may yet be sampled, or be pending again. So may one that was skipped for the allowance, a quota or its site, once the curator changes that. One that's `unwanted` only goes out if it's added as a seed, or turns out to be a page's own file.
 - The same calls in the same order give the same crawl.

@@ -175,6 +175,8 @@ Where the reports can't settle it, there's one rule: **pages that look the same,
 
 A parameter with only such pairs to its name isn't listed. Its addresses are fetched in a group of their own, such as `/topic.php?{lookalikes}`, for as long as that yields anything. A list's later pages may be in such a group too.
 
+An address that differs from a fetched one only in ignored parameters goes to a group such as `/news?{repeats}`, whose sample may show that one was ignored too soon. If a session id is ignored along with others, such as `lang`, the addresses that are new in those get their own sample in `/news?{variants}`, so the id's copies can't use it up. Both are skipped as `repeat`.
+
 ## Copies that are never the same
 A page may show another banner or quotation on each visit, so a session id is also recognized by addresses alone. A parameter is a *stamp* if most pages that are asked for with one value of it put a new one on their links, or if addresses that differ in it redirect to the same pages. An address that differs from a fetched one only in stamps moves to a group such as `/topic.php?{revisits}`, which is judged like any other. So a forum's or a list's copies cost a sample, and can't crowd out its other pages. If every visit has something new, they go on getting their group's share. A stamp isn't listed until its pages have been seen to be the same.
 

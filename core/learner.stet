@@ -36,7 +36,7 @@ pub type Learner {
   }
 
 // What has happened to the ignored parameters, from the least to the most that it calls for.
-pub type Change = nothing | ignores_more | counts_again | gains_stamp
+pub type Change = nothing | ignores_more | changes_sessions | counts_again | gains_stamp
 
 pub fn greater(a: Change, b: Change) -> Change {
   if Int(a) >= Int(b) { a } else { b }

@@ -9,6 +9,7 @@ import ./holds { Keys }
 import ./leads { Verdict }
 import ./learner { Change, Learner, greater }
 import ./ledger { Id, Ledger }
+import ./sessions { Sessions }
 import ./sighting { Evidence, Page, PlainPages, Sighting, plain_page }
 import ./stamps { Stamps }
 
@@ -30,6 +31,7 @@ type Scope {
   // one, but so may the session id of a forum that has a link to a random topic.
   by_looks: Learner,
   stamps: Stamps,
+  sessions: Sessions = Sessions.new(),
   pages: List<Page> = [],
   positions: Map<Id, Size> = Map(),
   // The first page with each mark, or the first that has yielded new material.
@@ -53,6 +55,8 @@ pub type Resemblance =
   | revisit
   // It differs only in parameters that make no difference.
   | repeat
+  // The same, but in more than a session's id, so it may yet show that one of the others matters.
+  | variant
 
 // What came of looking at a page. It's a copy for as long as it may be the same as another.
 pub data Lesson { is_copy: Bool = false, change: Change = :nothing }
@@ -81,7 +85,7 @@ pub fn Parameters.resemblance(self, scope: Str, request: Request) -> Resemblance
 
   known = @scopes[scope]
   if known.strict.twin_of(request, known.pages, @plain) is not none {
-    :repeat
+    if known.sessions.is_untried(request, @visited) { :variant } else { :repeat }
   } else if is_respelled or known.stamps.is_revisit(request) {
     :revisit
   } else if known.by_looks.twin_of(request, known.pages, @plain) is not none {
@@ -176,7 +180,7 @@ pub fn Parameters.observe(
   lesson = if page.seen.has_fingerprint { known.observe(page, @plain, evidence) } else { Lesson {} }
   stamped = known.stamps.observe(page.seen.id, request, page.seen.links, @stamps, evidence.ledger)
   if stamped != :nothing { @stamps.add_all(known.stamps.names) }
-  Lesson { ..lesson, change: greater(lesson.change, stamped) }
+  Lesson { ..lesson, change: known.renew_sessions(greater(lesson.change, stamped)) }
 }
 
 // Learns from a redirect to a page that has yielded new material.
@@ -194,7 +198,7 @@ pub fn Parameters.observe_redirect(
   edit known = @scopes.get_or_insert_by(scope, () => Scope.new(@min_agreements))
   change = known.stamps.observe_redirect(redirect, request, target, @stamps, ledger)
   if change != :nothing { @stamps.add_all(known.stamps.names) }
-  change
+  known.renew_sessions(change)
 }
 
 // Notes a redirect that led to nothing further. Returns whether it's one of the first `few` that
@@ -230,7 +234,7 @@ pub fn Parameters.reconsider(edit self, scope: Str, id: Id, evidence: Evidence) 
   if was_copy and not is_copy { known.strict.retract(id) }
   change = known.contradict(page, @plain, evidence)
   if count == 1 { known.promote(at, evidence) }
-  Lesson { is_copy, change }
+  Lesson { is_copy, change: known.renew_sessions(change) }
 }
 
 fn Scope.new(min_agreements: Size) -> Scope {
@@ -239,6 +243,12 @@ fn Scope.new(min_agreements: Size) -> Scope {
     by_looks: Learner.new(min_agreements),
     stamps: Stamps.new(min_agreements),
   }
+}
+
+// Follows up a change to the ignored parameters or the stamps, and returns all that it came to.
+fn Scope.renew_sessions(edit self, change: Change) -> Change {
+  has_changed = change != :nothing and @sessions.renew(@strict.ignored, @stamps.names, @pages)
+  if has_changed { greater(change, :changes_sessions) } else { change }
 }
 
 fn Scope.observe(edit self, page: Page, plain: PlainPages, evidence: Evidence) -> Lesson {
@@ -332,7 +342,7 @@ fn Scope.contradict(edit self, page: Page, plain: PlainPages, evidence: Evidence
   }
 
   @contradicted.add(page.seen.id)
-  @strict.doubt(page.differences(twin), @pages)
+  @strict.doubt(@sessions.to_blame(page.differences(twin)), @pages)
 }
 
 fn Scope.add(edit self, take page: Page) {
@@ -342,6 +352,7 @@ fn Scope.add(edit self, take page: Page) {
 
   at = @pages.size
   @positions[page.seen.id] = at
+  @sessions.note(page.request)
   @pages.push(page)
   @strict.note(@pages, at)
   @by_looks.note(@pages, at)

@@ -19,6 +19,7 @@ type GroupId = Size
 // These end the shapes of a scope's groups for pages that resemble fetched ones. No address has
 // such a shape, since its braces are escaped.
 const repeats_mark = `?{repeats}`
+const variants_mark = `?{variants}`
 const revisits_mark = `?{revisits}`
 const lookalikes_mark = `?{lookalikes}`
 
@@ -27,6 +28,11 @@ table mark_of(resemblance: Resemblance) -> Str? {
   :lookalike => lookalikes_mark
   :revisit   => revisits_mark
   :repeat    => repeats_mark
+  :variant   => variants_mark
+}
+
+fn is_for_repeats(shape: Str) -> Bool {
+  shape.ends_with(repeats_mark) or shape.ends_with(variants_mark)
 }
 
 // The crawl's Settings describe these.
@@ -340,9 +346,9 @@ fn Site.pop_waiting(edit self, group: GroupId, ledger: Ledger) -> Id? {
 // Returns whether a page that was just taken off its queue should be fetched now.
 //
 // A repeat isn't dropped, but moved to a group of repeats. That group has to show that it yields
-// nothing, as any other does, so a parameter that was ignored too soon is found out. Revisits and
-// lookalikes get groups too, so that copies can't crowd out other pages while it's unsettled what
-// they are.
+// nothing, as any other does, so a parameter that was ignored too soon is found out. Variants,
+// revisits and lookalikes get groups too, so that copies can't crowd out other pages while it's
+// unsettled what they are.
 fn Site.screen(edit self, id: Id, ledger: Ledger) -> Bool {
   claim @only_moves_waiting(old self, ledger)
   claim not result or @is_within_quota(id)
@@ -390,10 +396,12 @@ pub fn Site.finish(edit self, id: Id) {
   @holds.finish(id)
 }
 
-pub fn Site.is_with_repeats(self, id: Id) -> Bool { @shape_of(id).ends_with(repeats_mark) }
+pub fn Site.is_with_repeats(self, id: Id) -> Bool { is_for_repeats(@shape_of(id)) }
 
 // Returns whether a page differs only in ignored parameters from one that was fetched.
-pub fn Site.is_repeat(self, id: Id, ledger: Ledger) -> Bool { @resemblance(id, ledger) == :repeat }
+pub fn Site.is_repeat(self, id: Id, ledger: Ledger) -> Bool {
+  @resemblance(id, ledger) is :repeat | :variant
+}
 
 fn Site.resemblance(self, id: Id, ledger: Ledger) -> Resemblance {
   @parameters.resemblance(@scope_of(id), address.request_of(ledger.address(id)))
@@ -458,7 +466,7 @@ pub fn Site.reconsider(edit self, id: Id, evidence: Evidence) -> Bool {
 
 fn Site.apply(edit self, change: Change, scope: Str, ledger: Ledger) {
   if change != :nothing { @hold_afresh(ledger) }
-  if change is :counts_again | :gains_stamp { @sort_afresh(scope, ledger) }
+  if change is :changes_sessions | :counts_again | :gains_stamp { @sort_afresh(scope, ledger) }
   if change == :gains_stamp { @pardon(scope) }
 }
 
@@ -466,7 +474,7 @@ fn Site.apply(edit self, change: Change, scope: Str, ledger: Ledger) {
 fn Site.pardon(edit self, scope: Str) {
   for group in 0..@groups.size {
     shape = @groups.key_at(group)
-    if shapes.path_of(shape) != scope or shape.ends_with(repeats_mark) { continue }
+    if shapes.path_of(shape) != scope or is_for_repeats(shape) { continue }
 
     @groups.value_at(group).relieve(0)
     @turns.join(group)
@@ -478,7 +486,7 @@ fn Site.pardon(edit self, scope: Str) {
 fn Site.sort_afresh(edit self, scope: Str, ledger: Ledger) {
   claim @only_moves_waiting(old self, ledger)
 
-  for own_mark in [repeats_mark, revisits_mark, lookalikes_mark] {
+  for own_mark in [repeats_mark, variants_mark, revisits_mark, lookalikes_mark] {
     invariant every id: Id {
       if (old self).keeps(id) { @keeps(id) }
     }

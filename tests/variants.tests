@@ -41,6 +41,8 @@ test "a language that no story is translated into is learned along with the sess
 
   expect values_in(accepted, "id").size == 500 and crawl.summary().spent <= 700
   expect ignored_names(crawl).sorted() == ["lang", "sid"]
+  expect crawl.summary().omissions.map(left => (left.group else "", left.reason.name)).sorted()
+    == [(`a.test/news?{repeats}`, "repeat"), (`a.test/news?{variants}`, "repeat")]
 }
 
 fn topic(path: Str, sid: Str) -> Content {
