@@ -164,7 +164,7 @@ A parameter is only ignored if the pages that differ in it are the same, in all 
 
 - **Words.** Neither has MinNewBytes that the other lacks.
 - **Files.** Theirs hold the same, whatever their addresses are. Each is still fetched under the address that its page gave. What those files embed or link, as a frame does, is judged like the page's own links.
-- **Links.** Neither leads to new material that the other doesn't. Two links that differ just as the pages' own addresses do, as by a session id, count as one until each has yielded material of its own, however many pages that look alike stand in the way, as download pages do. A link that's still pending can't show a difference, so a parameter may be ignored for a while and then count again, which brings its pages back. It's only listed while MinAgreements of its pairs haven't been told apart since.
+- **Links.** Neither leads to new material that the other doesn't. Two links that differ just as the pages' own addresses do, as by a session id, count as one until each has yielded material of its own, however many pages that look alike stand in the way, as download pages do. A link that's still pending can't show a difference, so a parameter may be ignored for a while and then count again, which brings its pages back. Pairs that are told apart later don't count toward listing it, and if that's over a tenth of them, only a session id is still listed.
 
 Where the reports can't settle it, there's one rule: **pages that look the same, but may hold or lead to something different, aren't the same.** That covers:
 
@@ -175,7 +175,7 @@ Where the reports can't settle it, there's one rule: **pages that look the same,
 
 A parameter with only such pairs to its name isn't listed. Its addresses are fetched in a group of their own, such as `/topic.php?{lookalikes}`, for as long as that yields anything. A list's later pages may be in such a group too.
 
-An address that differs from a fetched one only in ignored parameters goes to a group such as `/news?{repeats}`, whose sample may show that one was ignored too soon. If a session id is ignored along with others, such as `lang`, the addresses that are new in those get their own sample in `/news?{variants}`, so the id's copies can't use it up. Both are skipped as `repeat`.
+An address that differs from a fetched one only in ignored parameters goes to a group such as `/news?{repeats}`, whose sample may show that one was ignored too soon. If a site has a session id too, the addresses that are new in another ignored parameter, such as `lang`, get their own sample in `/news?{variants}`, so the id's copies can't use it up. Both are skipped as `repeat`.
 
 ## Copies that are never the same
 A page may show another banner or quotation on each visit, so a session id is also recognized by addresses alone. A parameter is a *stamp* if most pages that are asked for with one value of it put a new one on their links, or if addresses that differ in it redirect to the same pages. An address that differs from a fetched one only in stamps moves to a group such as `/topic.php?{revisits}`, which is judged like any other. So a forum's or a list's copies cost a sample, and can't crowd out its other pages. If every visit has something new, they go on getting their group's share. A stamp isn't listed until its pages have been seen to be the same.

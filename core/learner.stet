@@ -48,20 +48,31 @@ data Tally {
   agreements: Int = 0,
   // The later page of each of those, unless it has since been seen to be no copy.
   witnesses: Set<Id> = Set(),
+  // How many have been, even before the tally was started again.
+  retracted: Int = 0,
   // Pairs that should have been the same, because it was ignored, and weren't.
   contradictions: Int = 0,
   // This doubles after each mistake, which keeps a scope from being indexed again and again.
   agreements_needed: Int,
 }
 
-fn Tally.start_again(edit self) { self = Tally { agreements_needed: 2 * @agreements_needed } }
+fn Tally.start_again(edit self) {
+  self = Tally { retracted: @retracted, agreements_needed: 2 * @agreements_needed }
+}
 
 pub fn Learner.new(min_agreements: Size) -> Learner { Learner { min_agreements } }
 
 pub fn Learner.witnesses(self, name: Str) -> Int { @tallies[name].witnesses.size }
 
+// Returns whether too many of the pages that agreed in spite of a parameter were told apart later.
+pub fn Learner.is_suspect(self, name: Str) -> Bool {
+  @tallies[name].retracted * tolerance > @witnesses(name) + @tallies[name].retracted
+}
+
 pub fn Learner.retract(edit self, witness: Id) {
-  for _, edit tally in @tallies { tally.witnesses.swap_remove(witness) }
+  for _, edit tally in @tallies {
+    if tally.witnesses.swap_remove(witness) { tally.retracted += 1 }
+  }
 }
 
 // Notes one of the scope's pages, when it's added or when it has led to new material.

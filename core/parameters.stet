@@ -143,15 +143,23 @@ pub fn Parameters.findings(self) -> List<Finding> {
   var findings = List<Finding>()
   for scope, known in @scopes {
     for name in known.strict.ignored {
-      // If each page has its own session id, none has a twin to show that its number matters.
-      agreements = known.strict.witnesses(name)
-      if agreements < @min_agreements { continue }
+      if not known.is_settled(name) { continue }
 
+      agreements = known.strict.witnesses(name)
       findings.push(Finding { scope, name: known.listed_name(name), agreements })
     }
   }
 
   findings
+}
+
+// If each page has its own session id, none has a twin to show that an ignored parameter matters.
+// So one isn't listed on the word of pairs that were told apart later. Those differ in the id too.
+fn Scope.is_settled(self, name: Str) -> Bool {
+  @strict.witnesses(name) >= @strict.min_agreements
+    and (not @strict.is_suspect(name)
+      or @stamps.names.has(name)
+      or sessions.most_varied(@pages, _ => true).has(name))
 }
 
 // A folder's parameter goes by its letter, which is put in brackets if another has that name.
@@ -247,7 +255,8 @@ fn Scope.new(min_agreements: Size) -> Scope {
 
 // Follows up a change to the ignored parameters or the stamps, and returns all that it came to.
 fn Scope.renew_sessions(edit self, change: Change) -> Change {
-  has_changed = change != :nothing and @sessions.renew(@strict.ignored, @stamps.names, @pages)
+  is_due = change != :nothing or @sessions.is_stale(@pages)
+  has_changed = is_due and @sessions.renew(@strict.ignored, @stamps.names, @pages)
   if has_changed { greater(change, :changes_sessions) } else { change }
 }
 

@@ -9,6 +9,8 @@ pub type Sessions {
   names: Set<Text> = Set(),
   // The key of each of the scope's pages, which leaves out those names.
   keys: Set<u64> = Set(),
+  // How many pages there were when the ids were last found.
+  pages_then: Size = 0,
 }
 
 pub fn Sessions.new() -> Sessions { Sessions {} }
@@ -32,24 +34,32 @@ pub fn Sessions.to_blame(self, differences: [Text]) -> List<Text> {
   if others.is_empty() { copy differences } else { others }
 }
 
-// Finds the ids again, and returns whether they've changed.
+// Which has had the most values can change, so it's checked whenever the pages have doubled.
+pub fn Sessions.is_stale(self, pages: [Page]) -> Bool { pages.size > 2 * @pages_then }
+
+// Finds the ids again, and returns whether they've changed. A stamp that isn't ignored may be a
+// chapter's number, and an id that's made up for each link is no stamp.
 pub fn Sessions.renew(edit self, ignored: Set<Text>, stamps: Set<Text>, pages: [Page]) -> Bool {
+  @pages_then = pages.size
   var names = ignored.intersection(stamps)
-  if names.is_empty() and ignored.size > 1 { names = most_varied(ignored, pages) }
-  if names.size == ignored.size { names = Set() }
+  if names.is_empty() and not ignored.is_empty() {
+    names = most_varied(pages, name => ignored.has(name) or stamps.has(name))
+  }
+
+  if names.has_all(ignored) { names = Set() }
   if names == @names { return false }
 
-  self = Sessions { names }
+  (@names, @keys) = (names, Set())
   for page in pages { @note(page.request) }
   true
 }
 
-// Returns those of `names` that have had the most values.
-fn most_varied(names: Set<Text>, pages: [Page]) -> Set<Text> {
+// Returns the parameters that have had the most values, of those that may be chosen.
+pub fn most_varied(pages: [Page], may_be_chosen: fn(Str) -> Bool) -> Set<Text> {
   var seen = Set<Parameter>(), counts = Map<Text, Int>()
   for page in pages {
     for parameter in page.request.parameters {
-      if names.has(parameter.name) and seen.add(parameter) { counts.increment(parameter.name) }
+      if may_be_chosen(parameter.name) and seen.add(parameter) { counts.increment(parameter.name) }
     }
   }
 

@@ -2,8 +2,8 @@
 
 import frontier { Content, Crawl, Settings }
 import ./web {
-  Answer, Order, Width, block, count_of, front, good, hollow, ignored_names, neighbors, numbered,
-  path_of, run_answering, run_overlapping, value_of,
+  Answer, Order, Width, block, count_of, front, good, hollow, ignored_names, neighbors,
+  number_after, numbered, path_of, run_answering, run_overlapping, value_of,
 }
 
 fn document(subject: Str) -> Content { Content { fingerprint: [block(subject, 9000)] } }
@@ -73,8 +73,11 @@ data Catalog {
   stops: List<Stop> where it.size <= 3,
   // Otherwise the documents have numbers for names, and no parameters.
   is_served_by_id: Bool,
-  // How many of the first items lead to nothing.
+  // How many of the first items lead to nothing, and whether that only shows at their documents.
   withdrawn: Int where 0 <= it <= 3,
+  has_dead_links: Bool = false,
+  // Whether the stops share some words and a link, which are new to the first of them.
+  has_notice: Bool = false,
   // With one, no two visits to an item are the same.
   has_banner: Bool,
 }
@@ -100,22 +103,33 @@ fn Catalog.stop_address(self, n: Int, at: Int, served: Int) -> Text {
 }
 
 fn Catalog.serve(self, path: Str, served: Int) -> Answer {
-  if path.starts_with("/doc") or path.starts_with("/banner") { return :page(document(path)) }
+  if path.starts_with("/banner") or path.starts_with("/terms") { return :page(document(path)) }
 
-  n = value_of(path, "id") else {
+  n = value_of(path, "id") else number_after(path.trim_suffix(".pdf"), "/doc/") else {
     count = if @layout == :by_front_page { catalog_size } else { 1 }
     return :page(good(path, @links_to(List.filled_by(count, at => at + 1), served)))
   }
 
   if path.starts_with("/view") { return :page(@item(n, served)) }
+  if path.starts_with("/doc") {
+    return if n > @withdrawn { :page(document(path)) } else { :failed }
+  }
 
   at = path.cut('?').0.count("s") - 1
   next = @stop_address(n, at + 1, served)
+  var page = hollow("stop {at}")
   match @stops[at].hop {
-    :link => :page(hollow("stop {at}", [next]))
-    :redirect => :moved(next)
-    :frame => :page(Content { ..hollow("stop {at}"), embedded: [next] })
+    :link => page.links.push(next)
+    :frame => page.embedded.push(next)
+    :redirect => return :moved(next)
   }
+
+  if @has_notice {
+    page.fingerprint.push(block("notice {at}", 300))
+    page.links.push("/terms/{at}")
+  }
+
+  :page(page)
 }
 
 fn Catalog.item(self, n: Int, served: Int) -> Content {
@@ -126,7 +140,7 @@ fn Catalog.item(self, n: Int, served: Int) -> Content {
   }
 
   var page = hollow("item", @links_to(others, served))
-  if n > @withdrawn {
+  if n > @withdrawn or @has_dead_links {
     edit named = if @is_framed { page.embedded } else { page.links }
     named.push(@stop_address(n, 0, served))
   }
@@ -145,8 +159,10 @@ fn Catalog.expect_every_document(self, width: Width, order: Order) {
   expect count_of(accepted, "/doc") == catalog_size - @withdrawn and crawl.summary().spent < 2000
   expect not ignored_names(crawl).has("id")
 
-  // Only then are there enough copies that are the same.
-  if @session != :no_id and @layout != :by_front_page and not @has_banner {
+  // Only then are there enough copies that are sure to be the same. Two that have their own stops
+  // may each be on the way to the document.
+  has_copies = @session != :no_id and @layout != :by_front_page
+  if has_copies and not @has_banner and not @stops.any(stop => stop.has_sid) {
     expect crawl.summary().ignored.any(found => found.scope == "a.test/view")
   }
 }
@@ -174,4 +190,24 @@ test "an id counts though the first page on the way to a document was slow to le
   }
 
   catalog.expect_every_document(26, :shuffled(166))
+}
+
+test "an id that was ignored too soon gets its sample, though the session id is only a stamp" {
+  catalog = Catalog {
+    layout: :by_neighbors,
+    session: :for_each_page,
+    stops: [],
+    is_served_by_id: true,
+    withdrawn: 3,
+    has_dead_links: true,
+    has_banner: true,
+  }
+
+  catalog.expect_every_document(3, :newest)
+
+  // Here the two have had as many values when the id is ignored.
+  stops = [Hop.link, :frame, :link].map(hop => Stop { hop, has_sid: true })
+  var framed = Catalog { ..catalog, is_framed: true, stops, withdrawn: 2 }
+  framed.stops[2].has_sid = false
+  framed.expect_every_document(5, :newest)
 }

@@ -1,7 +1,9 @@
 // Crawls sites with a session id, and a parameter that only sometimes makes a difference.
 
 import frontier { Content, Crawl, Fetch, Settings }
-import ./web { Order, Width, front, good, ignored_names, neighbors, run_overlapping, value_of }
+import ./web {
+  Order, Width, block, front, good, ignored_names, neighbors, run_overlapping, value_of,
+}
 
 fn is_translated(n: Int) -> Bool { n >= 15 and n % 5 == 0 }
 
@@ -78,6 +80,8 @@ data Paper {
   one_in: Int where 1 <= it <= 4,
   // Otherwise a story only links its own translation.
   links_others: Bool,
+  // With quotations in rotation, the id is never seen to make no difference.
+  has_quotation: Bool,
 }
 
 const paper_size = 60
@@ -110,7 +114,9 @@ fn Paper.serve(self, path: Str, served: Int) -> Content {
   translated: List<Int> = if @links_others { others + [n] } else { [n] }
   queries = others.map(other => "id={other}") + translated.map(other => "id={other}&lang=cy")
   links = List.filled_by(queries.size, at => @address(queries[at], served, at))
-  good(@subject(path) else panic("it has an id"), links)
+  var page = good(@subject(path) else panic("it has an id"), links)
+  if @has_quotation { page.fingerprint.push(block("quotation {served % 3}", 300)) }
+  page
 }
 
 fn Paper.expect_every_translation(self, width: Width, order: Order) {
@@ -122,7 +128,10 @@ fn Paper.expect_every_translation(self, width: Width, order: Order) {
 
   subjects = Set.of(accepted.filter_map(fetch => @subject(fetch.address)))
   expect subjects.size == paper_size + 1 + (paper_size - @first_translated) / @one_in
-  expect crawl.summary().spent < 2000 and not ignored_names(crawl).has("lang")
+  expect crawl.summary().spent < 2000
+
+  // If each visit is different, a translation can't be told from another visit.
+  expect @has_quotation or not ignored_names(crawl).has("lang")
 }
 
 test "no kind of session id crowds out a parameter that only sometimes matters" (
@@ -131,5 +140,8 @@ test "no kind of session id crowds out a parameter that only sometimes matters" 
   order: Order,
 ) {
   set_time_limit(120s)
-  paper.expect_every_translation(width, order)
+
+  // README.md gives this among the limits: an id that's no stamp, on pages that are never the same.
+  has_quotation = paper.has_quotation and paper.session != :for_each_link
+  Paper { ..paper, has_quotation }.expect_every_translation(width, order)
 }
