@@ -1,0 +1,37 @@
+// Crawls forums that write a token as a parameter's name, as in "/topic.php?t=6&x17=1".
+
+import frontier { Crawl, Fetch, Settings }
+import ./web { front, good, ignored_names, neighbors, run_overlapping, value_of }
+
+fn topic_of(address: Str) -> Int? {
+  value_of(address, "t") else address.cut('?').0.cut_text("/topic/").1?.to_int()
+}
+
+// Crawls 500 topics. Each link is `pattern`, with the topic for "N" and a count of fetches for "V".
+fn crawl_forum(edit crawl: Crawl, width: Int, pattern: Str) -> List<Fetch> {
+  var served = 0
+  run_overlapping(edit crawl, width, :oldest, path => {
+    served += 1
+    topic = topic_of(path)
+    linked: List<Int> = if topic is some(n) { neighbors(n) } else { [1] }
+    links = linked.map(n => pattern.replace("N", "{n}").replace("V", "{served}"))
+    good("topic {topic else 0}", links)
+  })
+}
+
+fn topics_among(fetches: [Fetch]) -> Int {
+  Set.of(fetches.filter_map(fetch => topic_of(fetch.address))).size
+}
+
+test "a token that's written as a name costs a forum no topic" {
+  pattern = each("/topic.php?t=N&xV=1", "/topic.php?t=N&xV", "/topic/N?xV")
+  var crawl = Crawl.new([front], Settings { allowance: 20_000 })
+  accepted = crawl_forum(edit crawl, each(1, 8), pattern)
+  expect topics_among(accepted) == 500 and crawl.summary().spent <= 1000
+}
+
+test "parameters with digits in their names are learned apart, if the names stay the same" {
+  var crawl = Crawl.new([front], Settings { allowance: 20_000 })
+  accepted = crawl_forum(edit crawl, each(1, 8), "/topic.php?t=N&p1=N&s1=xV&utf8=1")
+  expect topics_among(accepted) == 500 and ignored_names(crawl) == ["s1"]
+}
