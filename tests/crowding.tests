@@ -2,6 +2,7 @@
 // some way on each visit. The copies mustn't crowd out the pages that are yet to be fetched.
 
 import frontier { Content, Crawl, Settings }
+import xxh
 import ./web {
   Order, Width, block, count_of, forum_page, front, good, hollow, ignored_names, run_overlapping,
   topics_in, value_of,
@@ -47,7 +48,15 @@ type Layout = neighbors | tree | by_index | leaves
 type Naming = by_parameter | by_two_parameters | by_path
 
 // An id that comes from a clock is given out by several pages in a row.
-type Session = in_query | after_semicolon | in_folder | two_ids | from_clock
+type Session =
+  | in_query
+  | after_semicolon
+  | in_folder
+  | two_ids
+  | from_clock
+  | as_name
+  | as_bare_name
+  | as_hex_name
 
 // Something that's different from one visit to the next.
 type Change = banner | quotation | occasional_file | file_order | failing_file | story | random_page
@@ -85,6 +94,9 @@ fn Place.with_session(self, path: Str, query: Str, served: Int) -> Text {
     :in_folder => "{path}/(S({served}))/?{query}"
     :two_ids => "{path}?{query}sid={served}&at={served}"
     :from_clock => "{path}?{query}sid={served / 3}"
+    :as_name => "{path}?{query}x{served}={served % 2}"
+    :as_bare_name => "{path};{served}?{query}"
+    :as_hex_name => "{path}?{xxh.xxh64("{served}").hex(16)}=1&{query}"
   }
 }
 
@@ -153,7 +165,7 @@ fn Place.expect_every_page(self, width: Width, order: Order) {
   var crawl = Crawl.new([front], Settings { allowance }), served = 0, pages = Set<Int>()
   _ = run_overlapping(edit crawl, width, order, path => {
     if is_endless and pages.size == place_size { return none }
-    if path.contains("sid=") or path.contains("(S(") { served += 1 }
+    if path.starts_with("/view") or path.starts_with("/index") { served += 1 }
     if number_of(path) is some(n) { pages.add(n) }
     @serve(path, served)
   })

@@ -63,7 +63,7 @@ data Stop { hop: Hop, has_sid: Bool }
 // How the items are found.
 type Layout = by_neighbors | by_front_page | by_tree
 
-type Session = no_id | for_each_page | for_each_link
+type Session = no_id | for_each_page | for_each_link | as_name
 
 data Catalog {
   layout: Layout,
@@ -89,6 +89,7 @@ fn Catalog.sid(self, served: Int, at: Int = 0) -> Text {
     :no_id => ""
     :for_each_page => "&sid={served}"
     :for_each_link => "&sid={served}-{at}"
+    :as_name => "&x{served}"
   }
 }
 

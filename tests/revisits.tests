@@ -155,6 +155,8 @@ data Forum {
   is_named_by_path: Bool,
   // Otherwise a page gives all of its links the same one.
   has_id_for_each_link: Bool,
+  // Otherwise the id is a value.
+  has_id_as_name: Bool = false,
   // Otherwise a topic has words.
   has_pictures: Bool,
   // Whether the front page links the pinned topics where they really are.
@@ -171,7 +173,11 @@ const forum_size = 60
 
 fn Forum.link(self, n: Int, sid: Int) -> Text {
   scheme = if @route == :by_https { "http" } else { "https" }
-  "{scheme}://a.test/topic{if @is_named_by_path { "/{n}?" } else { "?t={n}&" }}sid={sid}"
+  "{scheme}://a.test/topic{if @is_named_by_path { "/{n}?" } else { "?t={n}&" }}{@session(sid)}"
+}
+
+fn Forum.session(self, sid: Int) -> Text {
+  if @has_id_as_name { "sid{sid}" } else { "sid={sid}" }
 }
 
 fn Forum.home_of(self, n: Int) -> Text {
@@ -188,7 +194,7 @@ fn Forum.topic(self, n: Int, served: Int) -> Content {
   }
 
   if @has_post_links {
-    links.append(List.filled_by(3, at => "/topic?p={3 * n + at}&sid={100 * served}"))
+    links.append(List.filled_by(3, at => "/topic?p={3 * n + at}&{@session(100 * served)}"))
   }
 
   if not @has_pictures { return good("topic {n}", links) }
@@ -209,10 +215,10 @@ fn Forum.serve(self, address: Str, served: Int) -> Answer {
     return :page(good(path, direct + [@link(0, 0)]))
   }
 
-  sid = value_of(path, "sid") else return :page(@topic(n, served))
+  sid = path.cut_text("sid").1?.trim_prefix("=").to_int() else return :page(@topic(n, served))
   if address.starts_with("http:") { return :moved("https://a.test{path}") }
   if @route == :by_program and path.starts_with("/topic") {
-    return :moved("/program?t={n}&sid={sid}")
+    return :moved("/program?t={n}&{@session(sid)}")
   }
 
   :moved(if n < 0 { "/login" } else { @home_of(n) })
@@ -222,7 +228,7 @@ fn Forum.expect_every_topic(self, width: Width, order: Order) {
   var crawl = Crawl.new([front], Settings { allowance: 5000 }), served = 0, refused = Set<Int>()
   _ = run_answering(edit crawl, width, order, address => {
     served += 1
-    if @is_busy and address.contains("sid=") and topic_of(path_of(address)) is some(n) {
+    if @is_busy and address.contains("sid") and topic_of(path_of(address)) is some(n) {
       if n % 7 == 6 and refused.add(n) { return :moved("/busy?return={n}") }
     }
 

@@ -68,7 +68,14 @@ test "a session id costs a forum none of its topics' second pages" {
 }
 
 // An id that comes from a clock is given out by several pages in a row.
-type Session = in_query | after_semicolon | in_folder | two_ids | from_clock | for_each_link
+type Session =
+  | in_query
+  | after_semicolon
+  | in_folder
+  | two_ids
+  | from_clock
+  | for_each_link
+  | as_name
 
 type Layout = by_neighbors | by_tree | by_chain
 
@@ -94,6 +101,7 @@ fn Paper.address(self, query: Str, served: Int, at: Int) -> Text {
     :two_ids => "/news?{query}&sid={served}&at={served}"
     :from_clock => "/news?{query}&sid={served / 3}"
     :for_each_link => "/news?{query}&sid={served}-{at}"
+    :as_name => "/news?{query}&x{served}=1"
   }
 }
 
