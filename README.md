@@ -159,6 +159,8 @@ One program may serve both a shop, whose filters use up its shapes, and stories.
 ## What counts as a parameter
 Parameters are in the query, or after a `;` in a page's name, or in one kind of folder. That's a folder at any depth whose whole name is one or more parts in brackets, each a capital letter and a value in brackets. So `/forum/(X(1)S(x1))/topic.aspx` has the parameters `X` and `S`, and its folder of them is no part of its shape. They're learned like any others, and the address is handed out and recorded as it was written.
 
+A token may be written as a name, as in `/topic.php?t=6&x17=1` or `/topic/6?x17`. If two addresses each have a name with a digit that the other lacks, those are taken for one parameter, which is learned like any other and listed as `{token}`. Once it's ignored or a stamp, it covers every name with a digit on those pages.
+
 ## When two pages are the same
 A parameter is only ignored if the pages that differ in it are the same, in all of these ways:
 
@@ -182,11 +184,13 @@ A page may show another banner or quotation on each visit, so a session id is al
 
 An address is also a revisit if it only spells a fetched one another way: with the other scheme, with or without `www.` or a user, or with its parameters in another order.
 
-**There are three limits,** where some copies still share a group with the other pages. MinSample of them in a row then get it set aside, and most of such a site may be lost. That happens with:
+**There are limits,** where some copies still share a group with the other pages. MinSample of them in a row then get it set aside, and most of such a site may be lost. That happens with:
 
 - An id that isn't a stamp, because each link has its own value, or because pages pass on the one that they were asked for with. It's only a problem if the pages also look different on each visit, have no fingerprint, or are those of a list that all look alike and can't be settled.
 - An id in any other kind of folder than `/(S(x1))/`, as in `/session-x1/topic`, since that isn't a parameter.
+- An id in a page's own name, as in `/topic/6/x17` or `/topic/6-x17.html`, which isn't one either.
 - An id whose name is also used for what selects the page, as in `/topic;id=x1?id=6` or `/(S(x1))/(S(6))/topic`, since a name that's used twice is one parameter.
+- A token that's written as a name, if it has no digit, as in `?t=6&qzx=1`, or if what selects the page has a digit in its name too, as in `?t1=6&x17=1`.
 
 ## Files that embed files
 A page's own files always go first. Those that only other files embed, such as a style's fonts, go ahead of pages too, but they're judged in families. A family is what one list of embedded addresses leads to, so all the copies of a "not found" page share one.

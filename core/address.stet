@@ -28,11 +28,26 @@ const folder_mark = "#"
 // Returns the letter of a parameter that's written in a folder, or none for any other.
 pub fn letter_of(name: Str) -> Str? { name.strip_prefix(folder_mark) }
 
+// A site may make up a name on each visit, as in "?x17=1". In a set of names, this one stands for
+// all those that have a digit. No address has it, since its braces are escaped.
+pub const token = `{token}`
+
+pub fn may_be_token(name: Str) -> Bool {
+  name.bytes.any(b => b.is_digit()) and decoded(name).any(b => b.is_digit())
+}
+
+pub fn is_among(name: Str, names: Set<Text>) -> Bool {
+  names.has(name) or (may_be_token(name) and names.has(token))
+}
+
+// The digits in an escape such as %C3%A9 aren't a number. A query may have a "%" that isn't one.
+pub fn decoded(word: Str) -> List<u8> { word.bytes.percent_decode() else copy word.bytes }
+
 // Returns a hash that's the same for requests that differ only in the `ignored` parameters.
 pub fn Request.key(self, ignored: Set<Text>) -> u64 {
   var key = "{@path}?"
   for parameter in @parameters {
-    if not ignored.has(parameter.name) { key.add("{parameter.name}={parameter.value}&") }
+    if not is_among(parameter.name, ignored) { key.add("{parameter.name}={parameter.value}&") }
   }
 
   xxh.xxh64(key)
@@ -42,13 +57,16 @@ pub fn Request.key(self, ignored: Set<Text>) -> u64 {
 pub fn Request.unordered_key(self, ignored: Set<Text>) -> u64 {
   var key = xxh.xxh64(@path)
   for parameter in @parameters {
-    if not ignored.has(parameter.name) { key +%= xxh.xxh64("{parameter.name}={parameter.value}") }
+    if not is_among(parameter.name, ignored) {
+      key +%= xxh.xxh64("{parameter.name}={parameter.value}")
+    }
   }
 
   key
 }
 
-// Returns the names of the parameters that have a value in only one of two requests.
+// Returns the names of the parameters that have a value in only one of two requests, and
+// `token` if it stands for one of them.
 pub fn Request.differences(self, other: Request) -> List<Text> {
   in_own: Set<Parameter> = Set.of(@parameters)
   in_other: Set<Parameter> = Set.of(other.parameters)
@@ -57,7 +75,27 @@ pub fn Request.differences(self, other: Request) -> List<Text> {
     if in_own.has(parameter) != in_other.has(parameter) { names.add(parameter.name) }
   }
 
+  if names.any(may_be_token) { names.add(token) }
   names.into_list()
+}
+
+// Returns the differences, with each one counted once. They only have `token` if each request has a
+// name that the other lacks, and then in place of those names. So "s1" is still learned by itself.
+pub fn Request.net_differences(self, other: Request) -> List<Text> {
+  claim every name in result { @differences(other).has(name) }
+
+  names = @differences(other)
+  if not names.has(token) { return names }
+
+  (own, theirs) = (@tokens_beyond(other), other.tokens_beyond(self))
+  if own.is_empty() or theirs.is_empty() { return names.filter(name => name != token) }
+  names.filter(name => not own.has(name) and not theirs.has(name))
+}
+
+// Returns the names that may be tokens, and that another request lacks.
+pub fn Request.tokens_beyond(self, other: Request) -> Set<Text> {
+  own = Set.of(@parameters.map(parameter => parameter.name).filter(may_be_token))
+  own.difference(Set.of(other.parameters.map(parameter => parameter.name)))
 }
 
 // A link that doesn't lead to a web address is kept as it was written.

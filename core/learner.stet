@@ -226,6 +226,9 @@ fn enter(edit by_key: Map<u64, Size>, pages: [Page], at: Size, ignored: Set<Text
 
 // Returns the page with this path and no parameters, if all of the request's are ignored.
 fn plain_twin(request: Request, ignored: Set<Text>, plain: PlainPages) -> Page? {
-  if not request.parameters.all(parameter => ignored.has(parameter.name)) { return none }
+  if not request.parameters.all(parameter => address.is_among(parameter.name, ignored)) {
+    return none
+  }
+
   plain_page(request.path, plain)
 }

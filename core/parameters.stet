@@ -289,7 +289,7 @@ fn Scope.observe(edit self, page: Page, plain: PlainPages, evidence: Evidence) -
     return Lesson { is_copy, change: greater(by_looks, @contradict(page, plain, evidence)) }
   }
 
-  names = page.differences(other)
+  names = page.net_differences(other)
   by_looks = @by_looks.agree(page.seen.id, names, @pages, plain, (a, b) => not a.looks_like(b))
   strict = if verdict == :same {
     @agree(page.seen.id, names, plain, evidence)
@@ -310,7 +310,7 @@ fn Scope.is_still_copy(self, page: Page, plain: PlainPages, evidence: Evidence) 
   if not alike.is_empty()
       and @last_to_lead is some(at)
       and page.conflicts_with(@pages[at], @strict.ignored, evidence) {
-    telling = page.differences(@pages[at])
+    telling = page.net_differences(@pages[at])
     alike.retain(((other, _)) => not telling.all(name => page.differences(other).has(name)))
   }
 
@@ -417,8 +417,10 @@ fn Scope.closest_of(
       or other.seen.likeness.digest == page.seen.likeness.digest
       or other.seen.links_digest == page.seen.links_digest
       or (verdict == :same and has_led)
-      or (verdict == :same and page.differences(other).all(name => @stamps.names.has(name)))
+      or (verdict == :same and page.net_differences(other).all(name => @stamps.names.has(name)))
   })
 
-  usable.min_by(((other, verdict)) => (Int(verdict), page.differences(other).size, other.seen.id))
+  usable.min_by(
+    ((other, verdict)) => (Int(verdict), page.net_differences(other).size, other.seen.id)
+  )
 }

@@ -30,7 +30,7 @@ pub fn Sessions.is_untried(self, request: Request, visited: Set<u64>) -> Bool {
 
 // Returns which of the parameters that two pages differ in are to blame if they aren't the same.
 pub fn Sessions.to_blame(self, differences: [Text]) -> List<Text> {
-  others = differences.filter(name => not @names.has(name))
+  others = differences.filter(name => not address.is_among(name, @names))
   if others.is_empty() { copy differences } else { others }
 }
 
@@ -59,10 +59,14 @@ pub fn most_varied(pages: [Page], may_be_chosen: fn(Str) -> Bool) -> Set<Text> {
   var seen = Set<Parameter>(), counts = Map<Text, Int>()
   for page in pages {
     for parameter in page.request.parameters {
-      if may_be_chosen(parameter.name) and seen.add(parameter) { counts.increment(parameter.name) }
+      if not seen.add(parameter) { continue }
+
+      counts.increment(parameter.name)
+      if address.may_be_token(parameter.name) { counts.increment(address.token) }
     }
   }
 
+  counts.retain((name, _) => may_be_chosen(name))
   most = counts.values().max()
   Set.of(counts.filter_map((name, count) => if count == most { name } else { none }))
 }

@@ -5,7 +5,7 @@
 // A folder has a fixed few of those, one for each way that an address can end. A parameter that's
 // new to its page may select something else altogether, so the first few of them get one each.
 
-import ./address { Request }
+import ./address { Request, decoded }
 
 pub type Limit = Size where it >= 1
 
@@ -179,8 +179,5 @@ fn parameter_names(request: Request) -> List<Text> {
   names.dedup()
   names
 }
-
-// The digits in an escape such as %C3%A9 aren't a number. A query may have a "%" that isn't one.
-fn decoded(word: Str) -> List<u8> { word.bytes.percent_decode() else copy word.bytes }
 
 fn is_part_of_word(byte: u8) -> Bool { byte.is_letter() or byte >= 128 }

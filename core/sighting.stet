@@ -92,7 +92,7 @@ pub fn Page.compare(self, other: Page, ignored: Set<Text>, evidence: Evidence) -
 }
 
 fn Page.suspects(self, other: Page, ignored: Set<Text>) -> Set<Text> {
-  Set.of(@differences(other)).union(ignored)
+  Set.of(@net_differences(other)).union(ignored)
 }
 
 spec fn Page.has_words_of(self, other: Page) -> Bool {
@@ -126,3 +126,7 @@ pub fn Page.conflicts_with(self, other: Page, ignored: Set<Text>, evidence: Evid
 }
 
 pub fn Page.differences(self, other: Page) -> List<Text> { @request.differences(other.request) }
+
+pub fn Page.net_differences(self, other: Page) -> List<Text> {
+  @request.net_differences(other.request)
+}

@@ -65,11 +65,12 @@ pub fn Stamps.observe(
     // One link to the next month, or to a random topic, also has a new value each time.
     if values.size > 1 or links.any(link => leads_away(link, name, request)) {
       change = greater(change, @count(name, usual_among(values), parameter.value))
-    } else if elsewhere.has(name) and not @tallies.has(name) and @names.add(name) {
-      change = greater(change, :gains_stamp)
+    } else {
+      change = greater(change, @adopt(name, elsewhere))
     }
   }
 
+  change = greater(change, @observe_tokens(request, links, elsewhere))
   @pages.push(page)
   if change != :nothing {
     @visited = keys_of(@pages, @names, ledger)
@@ -78,6 +79,32 @@ pub fn Stamps.observe(
   }
 
   change
+}
+
+// A page that has a token in its address may put a new name on its links, in place of a new value.
+fn Stamps.observe_tokens(
+  edit self,
+  request: Request,
+  links: [Str],
+  elsewhere: Set<Text>,
+) -> Change {
+  own = request.parameters.first_where(parameter => address.may_be_token(parameter.name))
+    else return :nothing
+
+  var given = List<Text>(), has_left_path = false
+  for link in links {
+    linked = address.request_of(link)
+    given.push(linked.tokens_beyond(request).keys().first() else continue)
+    if linked.path != request.path { has_left_path = true }
+  }
+
+  if given.size <= 1 and not has_left_path { return @adopt(address.token, elsewhere) }
+  @count(address.token, usual_among(given.map(name => name[..])), own.name)
+}
+
+fn Stamps.adopt(edit self, name: Str, elsewhere: Set<Text>) -> Change {
+  is_new = elsewhere.has(name) and not @tallies.has(name) and @names.add(name)
+  if is_new { :gains_stamp } else { :nothing }
 }
 
 // Learns from a redirect to a page that has yielded new material. Only the first one of its kind
@@ -95,7 +122,7 @@ pub fn Stamps.observe_redirect(
   if first == redirect { return @observe(redirect, request, [], elsewhere, ledger) }
 
   earlier = address.request_of(ledger.address(first))
-  names = request.differences(earlier)
+  names = request.net_differences(earlier)
   if earlier.path != request.path or names.all(name => @names.has(name)) { return :nothing }
 
   edit targets = redirects.shared_targets.get_or_insert(names, Set())
@@ -132,7 +159,11 @@ pub fn Stamps.note_dead_end(
   redirects.repeats <= few
 }
 
-fn kind_of(request: Request) -> List<Text> { request.parameters.map(parameter => parameter.name) }
+fn kind_of(request: Request) -> List<Text> {
+  request.parameters.map(parameter => {
+    if address.may_be_token(parameter.name) { address.token } else { parameter.name }
+  })
+}
 
 fn keys_of(pages: [Id], stamps: Set<Text>, ledger: Ledger) -> Set<u64> {
   Set.of(pages.map(id => address.request_of(ledger.address(id)).unordered_key(stamps)))

@@ -1,7 +1,7 @@
 // Crawls forums that write a token as a parameter's name, as in "/topic.php?t=6&x17=1".
 
 import frontier { Crawl, Fetch, Settings }
-import ./web { front, good, ignored_names, neighbors, run_overlapping, value_of }
+import ./web { front, good, ignored_names, neighbors, quota_of, run, run_overlapping, value_of }
 
 fn topic_of(address: Str) -> Int? {
   value_of(address, "t") else address.cut('?').0.cut_text("/topic/").1?.to_int()
@@ -28,6 +28,26 @@ test "a token that's written as a name costs a forum no topic" {
   var crawl = Crawl.new([front], Settings { allowance: 20_000 })
   accepted = crawl_forum(edit crawl, each(1, 8), pattern)
   expect topics_among(accepted) == 500 and crawl.summary().spent <= 1000
+  expect ignored_names(crawl) == [`{token}`]
+}
+
+test "a quota on a program covers its pages and their copies, whatever their tokens are" {
+  var crawl = Crawl.new([front], Settings { allowance: 20_000 })
+  crawl.set_quota("a.test/topic.php", quota_of(ceiling: 100))
+  expect crawl_forum(edit crawl, 1, "/topic.php?t=N&xV=1").size == 1 + 100
+}
+
+test "a token isn't ignored if another name with a digit selects the page" {
+  var crawl = Crawl.new([front], Settings { allowance: 20_000 })
+  _ = run(edit crawl, path => {
+    if path == "/" {
+      return good(path, List.filled_by(60, at => "/view?p1={at / 2}&x{at}=1"))
+    }
+
+    good(path.cut('&').0)
+  })
+
+  expect crawl.summary().spent == 1 + 60 and ignored_names(crawl) == []
 }
 
 test "parameters with digits in their names are learned apart, if the names stay the same" {
