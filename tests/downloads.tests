@@ -212,3 +212,17 @@ test "an id that was ignored too soon gets its sample, though the session id is 
   framed.stops[2].has_sid = false
   framed.expect_every_document(5, :newest)
 }
+
+test "redirects that copies got set aside come back once the site's session id is known" {
+  // The banners stay in flight for over a hundred fetches, and no item is compared until then.
+  catalog = Catalog {
+    layout: :by_neighbors,
+    session: each(:for_each_page, :as_name),
+    stops: [Stop { hop: :redirect, has_sid: true }],
+    is_served_by_id: true,
+    withdrawn: 0,
+    has_banner: true,
+  }
+
+  catalog.expect_every_document(8, :newest)
+}
