@@ -17,8 +17,9 @@ pub type Parameters {
   min_agreements: Size,
   plain: PlainPages = Map(),
   scopes: Map<Text, Scope> = Map(),
-  // The parameters that have been stamps in any scope.
+  // The parameters that have been stamps in any scope, and how many of them have been passed on.
   stamps: Set<Text> = Set(),
+  stamps_spread: Size = 0,
   // The unordered key of each page that was fetched, and of each redirect to one that has yielded.
   // A request has no scheme or host.
   visited: Set<u64> = Set(),
@@ -207,6 +208,20 @@ pub fn Parameters.observe_redirect(
   change = known.stamps.observe_redirect(redirect, request, target, @stamps, ledger)
   if change != :nothing { @stamps.add_all(known.stamps.names) }
   known.renew_sessions(change)
+}
+
+// Passes any new stamps on to the scopes whose redirects have them, and returns those. They may
+// have been set aside for their copies, and so have nothing more to learn from.
+pub fn Parameters.spread_stamps(edit self, ledger: Ledger) -> List<Text> {
+  var gained = List<Text>()
+  if @stamps_spread == @stamps.size { return gained }
+
+  @stamps_spread = @stamps.size
+  for scope, edit known in @scopes {
+    if known.stamps.adopt_for_redirects(@stamps, ledger) != :nothing { gained.push(scope) }
+  }
+
+  gained
 }
 
 // Notes a redirect that led to nothing further. Returns whether it's one of the first `few` that

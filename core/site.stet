@@ -465,9 +465,13 @@ pub fn Site.reconsider(edit self, id: Id, evidence: Evidence) -> Bool {
 }
 
 fn Site.apply(edit self, change: Change, scope: Str, ledger: Ledger) {
+  others = if change == :gains_stamp { @parameters.spread_stamps(ledger) } else { [] }
   if change != :nothing { @hold_afresh(ledger) }
   if change is :changes_sessions | :counts_again | :gains_stamp { @sort_afresh(scope, ledger) }
-  if change == :gains_stamp { @pardon(scope) }
+  if change != :gains_stamp { return }
+
+  @pardon(scope)
+  for other in others { @pardon(other) }
 }
 
 // A scope's groups may have been dull for the copies in them, which will now be moved out.

@@ -102,6 +102,17 @@ fn Stamps.observe_tokens(
   @count(address.token, usual_among(given.map(name => name[..])), own.name)
 }
 
+// Takes on those stamps of the site's other scopes that this one's redirects have.
+pub fn Stamps.adopt_for_redirects(edit self, elsewhere: Set<Text>, ledger: Ledger) -> Change {
+  var change = Change.nothing
+  for name in @redirects.keys().flat_map(kind => kind) {
+    change = greater(change, @adopt(name, elsewhere))
+  }
+
+  if change != :nothing { @visited = keys_of(@pages, @names, ledger) }
+  change
+}
+
 fn Stamps.adopt(edit self, name: Str, elsewhere: Set<Text>) -> Change {
   is_new = elsewhere.has(name) and not @tallies.has(name) and @names.add(name)
   if is_new { :gains_stamp } else { :nothing }

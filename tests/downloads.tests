@@ -176,8 +176,14 @@ test "an id counts however many pages or frames that look the same stand between
   set_time_limit(120s)
 
   // README.md gives this among the limits: an id that's no stamp, on pages that are never the same.
-  has_banner = catalog.has_banner and catalog.session != :for_each_link
-  Catalog { ..catalog, has_banner }.expect_every_document(width, order)
+  // Nor are two copies, if each of their own stops is on the way to the document.
+  var drawn = catalog
+  if catalog.session == :for_each_link {
+    drawn.has_banner = false
+    for edit stop in drawn.stops { stop.has_sid = false }
+  }
+
+  drawn.expect_every_document(width, order)
 }
 
 test "an id counts though the first page on the way to a document was slow to lead to it" {
