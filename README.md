@@ -211,14 +211,14 @@ The rules all rest on some jobs that are only tested: the Go package, that `New`
 | 4. The allowance holds | No address is handed out twice, and no more are handed out than the allowance, however that's changed. | |
 | 5. Nothing is left pending | If `Next` returns nil with nothing in flight, no address is pending, whatever calls came before. | That an address is only held back while a copy of it, or a file of that copy, is in flight. |
 | 6. A trap can't stop the rest | Just two limits. However dull a group has been, and however many of its fetches have failed, its next fetch costs it at most twice MinSample turns. A sample's redirects aren't followed once they've been counted past MaxNesting. | The rule itself, including the sharing of turns and the counting of redirects. |
-| 7. A parameter that matters isn't ignored | A parameter only comes to be ignored when two pages that differ in it are the same, as far as is known then (see "When two pages are the same"). Even then it isn't, if a fetched page is known to differ in its words, or in where it leads, from the page that it would be taken to repeat. | That there were MinAgreements such pairs. Recording a page's words, files and links for comparison, and which links have yielded. Comparing what files embed. That a parameter counts again when a difference shows up later. Lookalikes and revisits. |
+| 7. A parameter that matters isn't ignored | A parameter only comes to be ignored when two pages that differ in it are the same, as far as is known then (see "When two pages are the same"). Even then it isn't, if a fetched page is known to differ in its words, or in where it or its files lead, from the page that it would be taken to repeat. | That there were MinAgreements such pairs. Recording a page's words, files and links for comparison, which links have yielded, and which of those are copies. That a parameter counts again when a difference shows up later, and which ignored ones are listed. Which names `{token}` stands for. Variants, lookalikes and revisits. |
 | 8. A ceiling holds | Nothing is handed out as a page or a sample from a section whose count has reached its ceiling. That count is of the pages handed out from the section's groups, whenever its quota was set. | That only seeds go out as seeds. That a quota stays as it was set, and the list of them in `Summary`. That a floor's pages go out as ordinary ones. |
 | 9. Only unwanted endings are `unwanted` | An address is only skipped as `unwanted` if its path ends with one of the crawl's unwanted endings, in capitals or not. | Finding the path in an address, without its query or the `;` part of its name. That every such address is skipped, unless it's a seed or a page's own file. |
 
 Four of the rules cover less than you might expect:
 - **Rule 1** doesn't cover a page that went out as a file, such as a frame, even if it's also linked. Its pictures may be left out (see "Files that embed files").
-- **Rule 6** doesn't hold for some kinds of session id (see "Copies that are never the same").
-- **Rule 7** only knows what has been fetched. Pages whose only difference is in links that are skipped, such as unwanted ones, can pass for the same.
+- **Rule 6** doesn't hold for some pages that share a program with a trap (see "Which addresses may share a group"), or for some kinds of session id (see "Copies that are never the same").
+- **Rule 7** only knows what has been fetched. Pages whose only difference is in links that are skipped, such as unwanted ones, can pass for the same. And if a site with a session id looks different on each visit, a translation can't be told from another visit, so `lang` may be listed though its pages are fetched.
 - **Rule 8** goes by groups' names, and not by addresses. A ceiling on `a.test/town/life/cal/` doesn't stop pages there that are in the catch-all `a.test/town/life/**/{n}`.
 
 It's also proved that no crawl starts with a setting that's out of range, or with a bad ending. That good settings are taken, and which bad one is named, is only tested.
@@ -237,10 +237,11 @@ This is what's proved of an address that's skipped, for each reason:
 ## How the rest is tested
 - tests/rules.tests audits rules 1 to 6, each reason and the counts of what was left out, on crawls of a web that answers at random, with fetches that overlap and fail. For rule 6, a run of good pages has to get through an endless web. It also audits crawls with a curator who sets quotas, adds seeds and changes the allowance at random, and keeps its own count of each section for rule 8. With unwanted endings, it expects just those addresses to be left out that are neither seeds nor a page's own files.
 - tests/crowding.tests draws sites with session ids whose pages change on each visit, and expects every page. tests/revisits.tests does the same for ids that redirect, and for other spellings of an address.
+- tests/filters.tests draws programs that serve both a shop and good pages, and expects every page. tests/downloads.tests does the same for documents behind pages, frames and redirects that look alike, and tests/variants.tests for translations on sites with a session id.
 - tests/folders.tests expects the same crawl of a random web whether its parameters are in folders or in the query.
 - tests/in_flight.tests draws books with copies of each chapter, and expects no known copy to go out while its page is in flight.
 - tests/credit.tests draws trees of pages, and expects just those on the way to new material to have yielded.
-- Other tests cover shapes, families of files, the measuring of new material, each group's share of the fetches, sampling, stamps, lookalikes, the holding of copies, endings, redirects as the allowance runs out, and the explanation. All of the sites are made up.
+- Other tests cover shapes, families of files, the measuring of new material, each group's share of the fetches, sampling, stamps, tokens as names, lookalikes, the holding of copies, endings, redirects as the allowance runs out, and the explanation. All of the sites are made up.
 - The Go package and the crawler have their own tests, and no proofs.
 
 Indexes and arithmetic are checked at run time, and so is that a page isn't started twice. If a bug fails such a check, the call returns `ErrStopped` and that crawl is lost, but the process goes on.
@@ -250,6 +251,6 @@ Indexes and arithmetic are checked at run time, and so is that a page isn't star
 |-|-|
 | frontier.stet, steering.stet, records.stet, summary.stet | The library's calls |
 | progress.stet | Why a crawl can't end with an address pending, for the prover |
-| core/ | Addresses, endings, shapes, groups, quotas, families, turns, parameters, stamps, the comparing and holding of copies, and the ledger of addresses |
+| core/ | Addresses, endings, shapes, groups, quotas, families, turns, parameters, stamps, session ids, the comparing and holding of copies, and the ledger of addresses |
 | tests/ | Whole crawls of made-up sites |
 | hosts/go/ | The Go package, and the crawler in cmd/crawl |

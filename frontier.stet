@@ -776,14 +776,15 @@ fn Crawl.observe_ready(edit self, id: Id) {
     judged = Sighting { ..seen, is_new: @leads.is_credited(page) }
     evidence = Evidence { ledger: @ledger, leads: @leads }
     site = @site_of(page)
-    if @sites.value_at(site).observe(judged, evidence) {
+    is_copy = @sites.value_at(site).observe(judged, evidence)
+    @site_turns.join(site)
+    if is_copy {
       @leads.note_copy(page)
       if @leads.is_credited(page) { @reconsider(page) }
     } else if @leads.tell_apart(page) {
       @note_original(page)
     }
 
-    @site_turns.join(site)
     @finish_page(page)
   }
 }
@@ -881,6 +882,8 @@ fn Crawl.credit(edit self, page: Id) {
   @site_turns.join(site)
 
   for redirect in @unobserved_redirects.swap_remove(page) else [] {
+    invariant @carries_on(old self, none)
+
     @observe_redirect(redirect, page)
   }
 

@@ -30,13 +30,34 @@ pub fn File.looks_like(self, other: File) -> Bool {
 }
 
 // Whether two files have the same blocks, or are both missing and have the same name.
-pub spec fn File.holds_the_same(self, other: File) -> Bool {
+spec fn File.holds_the_same(self, other: File) -> Bool {
   @held?.digest == other.held?.digest and (@held is not none or @name == other.name)
+}
+
+// Whether two files are as alike as a verdict says. To be the same, they have to hold the same, and
+// neither may embed or link new material that the other doesn't.
+pub spec fn File.bears_out(
+  self,
+  verdict: Verdict,
+  other: File,
+  suspects: Set<Text>,
+  evidence: Evidence,
+) -> Bool {
+  (leads, ledger) = (evidence.leads, evidence.ledger)
+  (verdict != :same or @holds_the_same(other))
+    and if @named is some(own) and other.named is some(theirs) {
+      (verdict != :same
+          or (leads.covers(own, theirs, suspects, ledger)
+            and leads.covers(theirs, own, suspects, ledger)))
+        and (not verdict.may_be_same()
+          or (leads.may_cover(own, theirs, suspects, ledger)
+            and leads.may_cover(theirs, own, suspects, ledger)))
+    }
 }
 
 // Compares two files that look alike. What they embed or link is judged as a page's links are.
 pub fn File.compare(self, other: File, suspects: Set<Text>, evidence: Evidence) -> Verdict {
-  claim if result == :same { @holds_the_same(other) }
+  claim @bears_out(result, other, suspects, evidence)
 
   verdict = @compare_blocks(other)
   if @named is some(own) and other.named is some(theirs) and own != theirs {

@@ -155,7 +155,9 @@ fn Learner.count_agreement(edit self, witness: Id, names: [Text]) -> List<Text> 
 // Stops ignoring some parameters, and forgets what was counted for them.
 fn Learner.start_again(edit self, names: [Text]) {
   claim every name in @ignored { not names.has(name) }
-  claim every name, tally in old @tallies { names.has(name) or @tallies.get(name) == tally }
+  claim every name, tally in old @tallies {
+    names.has(name) or identical(@tallies.get(name), some(tally))
+  }
 
   for name in names {
     @tallies[name].start_again()

@@ -391,7 +391,7 @@ fn Scope.promote(edit self, at: Size, evidence: Evidence) {
   }
 }
 
-// Compares a page with those that share one of its marks, and look like it.
+// Compares a page with the others that share one of its marks, and look like it.
 fn Scope.compare_earlier(
   self,
   page: Page,
@@ -403,10 +403,14 @@ fn Scope.compare_earlier(
       and (judged.1 != :same or page.is_same_as(judged.0, @strict.ignored, evidence))
   }
 
-  positions = Set.of(page.marks(with_blocks: true).filter_map(mark => @by_mark.get(mark)))
+  marked = page.marks(with_blocks: true).filter_map(mark => @by_mark.get(mark))
+  positions = Set.of(marked.filter(at => @pages[at].seen.id != page.seen.id))
   var earlier = positions.map(at => @pages[at])
-  earlier.retain(other => other.seen.id != page.seen.id)
   if plain_page(page.request.path, plain) is some(bare) { earlier.push(bare) }
+  prove every one in earlier {
+    @earlier_pages(page, plain).any(other => identical(other, one))
+  }
+
   earlier
     .map(other => (other, page.compare(other, @strict.ignored, evidence)))
     .filter(((_, verdict)) => verdict != :different)

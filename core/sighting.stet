@@ -83,9 +83,24 @@ pub fn Page.compare(self, other: Page, ignored: Set<Text>, evidence: Evidence) -
 
   suspects = @suspects(other, ignored)
   (own, theirs) = (@links(evidence), other.links(evidence))
-  var verdict = evidence.leads.compare(own, theirs, suspects, evidence.ledger)
-  for at, file in @seen.files {
-    verdict = worse(verdict, file.compare(other.seen.files[at], suspects, evidence))
+  worse(
+    evidence.leads.compare(own, theirs, suspects, evidence.ledger),
+    compare_files(@seen.files, other.seen.files, suspects, evidence),
+  )
+}
+
+fn compare_files(
+  own: [Frozen<File>],
+  theirs: [Frozen<File>],
+  suspects: Set<Text>,
+  evidence: Evidence,
+) -> Verdict {
+  require own.size == theirs.size
+  claim every at, file in own { file.bears_out(result, theirs[at], suspects, evidence) }
+
+  var verdict = Verdict.same
+  for at, file in own {
+    verdict = worse(verdict, file.compare(theirs[at], suspects, evidence))
   }
 
   verdict
@@ -99,13 +114,24 @@ spec fn Page.has_words_of(self, other: Page) -> Bool {
   @seen.likeness.is_within(other.seen.likeness) and other.seen.likeness.is_within(@seen.likeness)
 }
 
+spec fn Page.has_files_of(
+  self,
+  other: Page,
+  verdict: Verdict,
+  ignored: Set<Text>,
+  evidence: Evidence,
+) -> Bool {
+  @seen.files.size == other.seen.files.size and every at, file in @seen.files {
+    file.bears_out(verdict, other.seen.files[at], @suspects(other, ignored), evidence)
+  }
+}
+
 // Shared words aren't enough. The files have to hold the same, and neither page may lead to new
-// material that the other doesn't.
+// material that the other doesn't, itself or through a file.
 pub spec fn Page.is_same_as(self, other: Page, ignored: Set<Text>, evidence: Evidence) -> Bool {
   (own, theirs) = (@links(evidence), other.links(evidence))
   @has_words_of(other)
-    and @seen.files.size == other.seen.files.size
-    and (every at, file in @seen.files { file.holds_the_same(other.seen.files[at]) })
+    and @has_files_of(other, :same, ignored, evidence)
     and evidence.leads.covers(own, theirs, @suspects(other, ignored), evidence.ledger)
     and evidence.leads.covers(theirs, own, @suspects(other, ignored), evidence.ledger)
 }
@@ -115,6 +141,7 @@ pub spec fn Page.is_same_as(self, other: Page, ignored: Set<Text>, evidence: Evi
 pub spec fn Page.may_be_same_as(self, other: Page, ignored: Set<Text>, evidence: Evidence) -> Bool {
   (own, theirs) = (@links(evidence), other.links(evidence))
   @has_words_of(other)
+    and @has_files_of(other, :unsettled, ignored, evidence)
     and evidence.leads.may_cover(own, theirs, @suspects(other, ignored), evidence.ledger)
     and evidence.leads.may_cover(theirs, own, @suspects(other, ignored), evidence.ledger)
 }
