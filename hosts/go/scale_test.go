@@ -189,3 +189,46 @@ func TestALargeCrawlWithManyUnwantedEndings(t *testing.T) {
 		t.Errorf("%d were fetched, and %d skipped", summary.Fetched, summary.Skipped)
 	}
 }
+
+// Each item looks like the others, and has a token for a name on its links. It links a download
+// page and embeds a frame, and each of those links a document.
+func TestALargeCatalog(t *testing.T) {
+	size := *siteCount * 200
+	crawl, err := New([]string{"https://a.test/view?id=0"}, DefaultSettings(int64(6*size)))
+	must(t, err)
+	defer crawl.Close()
+
+	documents := 0
+	for {
+		fetch, err := crawl.Next()
+		must(t, err)
+		if fetch == nil {
+			break
+		}
+		address, err := url.Parse(fetch.Address)
+		must(t, err)
+
+		id, _ := strconv.Atoi(address.Query().Get("id"))
+		content := Content{Fingerprint: []Block{BlockOf([]byte(address.Path))}}
+		switch address.Path {
+		case "/view":
+			for _, other := range []int{0, id / 2, (id + 1) % size} {
+				content.Links = append(content.Links, fmt.Sprintf("?id=%d&x%d=1", other, fetch.ID))
+			}
+			content.Links = append(content.Links, fmt.Sprint("/dl?id=", id))
+			content.Embedded = []string{fmt.Sprint("/bar?id=", id)}
+		case "/dl", "/bar":
+			content.Links = []string{fmt.Sprintf("/doc%s/%d.pdf", address.Path, id)}
+		default:
+			documents++
+			content.Fingerprint[0].Size = 9000
+		}
+		must(t, crawl.Accept(fetch.ID, content))
+	}
+
+	summary := summaryOf(t, crawl)
+	t.Logf("%d fetched, %d skipped", summary.Fetched, summary.Skipped)
+	if documents != 2*size || len(summary.Ignored) != 1 || summary.Ignored[0].Name != "{token}" {
+		t.Errorf("%d documents were fetched, and these were ignored: %v", documents, summary.Ignored)
+	}
+}
