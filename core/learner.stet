@@ -56,8 +56,9 @@ data Tally {
   agreements_needed: Int,
 }
 
-fn Tally.start_again(edit self) {
-  self = Tally { retracted: @retracted, agreements_needed: 2 * @agreements_needed }
+fn Tally.start_again(edit self, is_to_blame: Bool = true) {
+  agreements_needed = if is_to_blame { 2 * @agreements_needed } else { @agreements_needed }
+  self = Tally { retracted: @retracted, agreements_needed }
 }
 
 pub fn Learner.new(min_agreements: Size) -> Learner { Learner { min_agreements } }
@@ -126,7 +127,9 @@ pub fn Learner.agree(
     return :counts_again
   }
 
-  @start_again(ready)
+  // It isn't known which of several is to blame, and their tangle keeps them from being tried
+  // again.
+  @start_again(ready, is_to_blame: ready.size == 1)
   if ready.size > 1 { @tangles.push(ready) }
   :nothing
 }
@@ -153,14 +156,14 @@ fn Learner.count_agreement(edit self, witness: Id, names: [Text]) -> List<Text> 
 }
 
 // Stops ignoring some parameters, and forgets what was counted for them.
-fn Learner.start_again(edit self, names: [Text]) {
+fn Learner.start_again(edit self, names: [Text], is_to_blame: Bool = true) {
   claim every name in @ignored { not names.has(name) }
   claim every name, tally in old @tallies {
     names.has(name) or identical(@tallies.get(name), some(tally))
   }
 
   for name in names {
-    @tallies[name].start_again()
+    @tallies[name].start_again(is_to_blame)
     @ignored.swap_remove(name)
   }
 }

@@ -232,3 +232,17 @@ test "redirects that copies got set aside come back once the site's session id i
 
   catalog.expect_every_document(8, :newest)
 }
+
+test "a session id is listed though it was twice refuted along with the id" {
+  catalog = Catalog {
+    layout: :by_tree,
+    session: each(:for_each_page, :as_name),
+    stops: [],
+    is_served_by_id: true,
+    withdrawn: 2,
+    has_dead_links: true,
+    has_banner: false,
+  }
+
+  catalog.expect_every_document(2, :shuffled(2))
+}
