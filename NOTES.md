@@ -54,6 +54,7 @@ None.
 - A page with no new words is taken for a copy until it has been compared. One that looked like an earlier page has yielded material of its own once it has led to some, unless it may still be the same as that page. A page whose link is dead can pass for any other, so that one doesn't count if it differs in all the parameters that tell this page from the last to lead somewhere.
 - A page is compared again when the first, second, fourth (and so on) of the links that were first found on it, or on its files, yields new material. It only counts against a parameter once.
 - If a parameter could be ignored by itself, but not along with those that are, it takes their place if it leaves fewer distinct pages.
+- A parameter that's refuted or counts again needs twice as many pairs the next time, unless it was refuted along with others.
 - If several parameters couldn't be ignored together, pages that differ in all of them say nothing more about any.
 - An address that differs from a fetched one only in ignored parameters moves to a group of repeats, such as `/forum?{repeats}`, which gets a minimum sample like any other. An address with no parameters is never a repeat.
 - The ignored stamps are taken for session ids. If there are none, it's whichever of the ignored parameters and the stamps have had the most values. A repeat that differs from every fetched page in more than those is a variant, and is otherwise treated as a repeat. If it's different after all, that doesn't count against the ids.
@@ -65,7 +66,7 @@ None.
 - When a parameter becomes a stamp, the groups of its path's shape get a fresh sample, apart from the repeats.
 - An address is a repeat if it can be, or else a revisit, or else a lookalike.
 - A page whose address is a fetched one's but for its spelling is a revisit, unless it's a repeat. It isn't held while the other is in flight, unless some parameter of its path's shape has been learned.
-- When a parameter counts again, or starts or stops being a stamp or a session id, waiting repeats, revisits and lookalikes move to the groups that they now belong in. Such a group's run of dull pages is cut to that of the group that they left, and the revisits get a fresh sample.
+- When a parameter counts again, or starts or stops being a stamp or a session id, waiting repeats, variants, revisits and lookalikes move to the groups that they now belong in. Such a group's run of dull pages is cut to that of the group that they left, and the revisits get a fresh sample.
 - An address that differs only in ignored parameters and stamps from one that's in flight is held, and stays pending. A revisit is only held if it differs in ignored parameters alone, since a stamp may be what selects the page, and a repeat isn't held. If that fetch brings no page, the copy that has been held longest goes next, unless its group is set aside or at a ceiling. An address with no parameters is never held. While none of a scope's parameters is ignored or a stamp, the first fetch of a page holds its lookalikes instead.
 - Skipped isn't always final: a set-aside address may yet be sampled, or be pending again. So may one that was skipped for the allowance, a quota or its site, once the curator changes that. One that's `unwanted` only goes out if it's added as a seed, or turns out to be a page's own file.
 - The same calls in the same order give the same crawl.

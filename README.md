@@ -90,7 +90,7 @@ func check(err error) {
 
 No number may be negative or over 2^56, and MinSample, MinAgreements, SampleEvery and MaxShapes can't be 0. Otherwise `New` returns `ErrBadSetting`, with the name and range of the first bad one in this table. An ending is a dot and then 1 to 8 ASCII letters or digits. With anything else in the list, `New` returns `ErrBadSetting` too, and quotes the first such entry.
 
-A crawl is kept in memory, and isn't saved. One of 500 made-up sites, with 1.2 million fetches and 10 million addresses, took up to two minutes and 3.6 GB (`go test -run LargeCrawl -sites 500`). Each fetched page also keeps 16 bytes for each of its files and each of its blocks that's smaller than MinNewBytes, and 8 for each link.
+A crawl is kept in memory, and isn't saved. One of 500 made-up sites, with 1.3 million fetches and 14 million addresses, took up to two minutes and 4.4 GB (`go test -run LargeCrawl -sites 500`). Each fetched page also keeps 16 bytes for each of its files and each of its blocks that's smaller than MinNewBytes, and 16 for each link. A catalog of 200,000 items that look alike, with a million fetches, took 12 seconds (`go test -run LargeCatalog -sites 1000`).
 
 A trap that makes up new text for every page looks like new material. It's never set aside, though its groups only get their share of the fetches. A ceiling stops it.
 
@@ -150,7 +150,7 @@ Once a site or one of its folders has no room for more shapes, addresses of furt
 
 So `/reports/7.html` is never judged by `/jobs/about/help/`, nor a PDF by a feed. On a full site, the first 16 sections that would share a catch-all (a sixteenth of MaxShapes) also get a group each, such as `/reports/{n}.html`. After those, the top folder is written `{any}`, and `/reports/annual/` can't be told from `/some-post/feed/`. There are only so many catch-alls, so a trap can't earn endless samples.
 
-One program may serve both a shop, whose filters use up its shapes, and stories. So **a parameter that none of a page's own shapes has gets a catch-all to itself,** such as `/index.php?story&*`. A full page, folder or site has room for 16 of those (a sixteenth of MaxShapes). That's the only rule, and it has a limit. Good pages still share a group with the filters, and may be lost with them, if:
+One program may serve both a shop, whose filters use up its shapes, and stories. So **a parameter that none of a page's own shapes has gets a catch-all to itself,** such as `/index.php?story&*`. A full page, folder or site has room for 16 of those (a sixteenth of MaxShapes), so a shop's later filters may cost that many more samples. That's the only rule, and it has a limit. Good pages still share a group with the filters, and may be lost with them, if:
 
 - Only a value sets them apart, as in `?do=story&id=1` and `?do=shop&id=1`, or only a new mix of names that the page's shapes already have.
 - 16 other new names came first, as from a shop with over 31 filters, or a trap that makes up words for names.
