@@ -186,7 +186,7 @@ An address is also a revisit if it only spells a fetched one another way: with t
 
 **There are limits,** where some copies still share a group with the other pages. MinSample of them in a row then get it set aside, and most of such a site may be lost. That happens with:
 
-- An id that isn't a stamp, because each link has its own value, or because pages pass on the one that they were asked for with. It's only a problem if the pages also look different on each visit, have no fingerprint, or are those of a list that all look alike and can't be settled.
+- An id that isn't a stamp, because each link has its own value, because pages pass on the one that they were asked for with, or because most pages have just one link with it, to their own path. It's only a problem if the pages also look different on each visit, have no fingerprint, or are those of a list that all look alike and can't be settled.
 - An id in any other kind of folder than `/(S(x1))/`, as in `/session-x1/topic`, since that isn't a parameter.
 - An id in a page's own name, as in `/topic/6/x17` or `/topic/6-x17.html`, which isn't one either.
 - An id whose name is also used for what selects the page, as in `/topic;id=x1?id=6` or `/(S(x1))/(S(6))/topic`, since a name that's used twice is one parameter.

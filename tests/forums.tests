@@ -1,26 +1,41 @@
 // Crawls forums whose threads are selected by a name, as in "/showthread.php?17-Title".
 
 import frontier { Content, Crawl, Settings }
-import ./web { Order, Width, block, front, good, ignored_names, run_overlapping, value_of }
+import ./web {
+  Answer, Order, Width, block, front, good, ignored_names, path_of, run_answering, value_of,
+}
 
 // Each address has its number in place of the "N".
 table Spelling | forum: Str                    | thread: Str {
   titled       | "/forumdisplay.php?N-General" | "/showthread.php?N-Title"
   bare         | "/forum.php?N"                | "/view.php?N"
   by_value     | "/forumdisplay.php?f=N"       | "/showthread.php?t=N"
+  lettered     | "/vb4/forum.php3?fN"          | "/vb4/thread.php3?tN"
+  in_archive   | "/forums/?forum-N.html"       | "/archive/?thread-N.html"
+  one_program  | "/index.php?forums/news.N/"   | "/index.php?threads/title.N/"
 }
 
 // What's different from one visit to the next.
-type Change = quotation | banner
+type Change = quotation | banner | nothing
+
+type Session = no_id | as_value | as_name
+
+// Where a thread links, apart from its own addresses.
+type Exit = to_forum | to_sorted_forum | to_author | to_next_thread
 
 data Board {
   spelling: Spelling = :titled,
-  forums: Int = 20,
-  threads_each: Int = 25,
+  forums: Int where 1 <= it <= 20 = 20,
+  threads_each: Int where 1 <= it <= 50 = 25,
+  // Otherwise the front page only links the first forum, and each of them links the next.
+  lists_forums: Bool = true,
+  exits: List<Exit> where it.size <= 3 = [:to_forum],
   change: Change = :quotation,
-  has_sid: Bool = true,
+  session: Session = :as_value,
+  // Whether a thread's address with a session id redirects to the one without.
+  drops_session: Bool = false,
   // How many of its posts a thread links. They're the same page, and so is its printable copy.
-  posts: Int = 0,
+  posts: Int where 0 <= it <= 10 = 0,
   has_print: Bool = false,
   // Every third thread has one.
   has_second_pages: Bool = false,
@@ -41,7 +56,14 @@ fn Board.page_of(self, path: Str) -> (Int, Int)? {
 
 fn Board.thread_links(self, n: Int) -> List<Text> {
   own = address_of(@spelling.thread, n)
-  var links: List<Text> = [address_of(@spelling.forum, (n - 1) / @threads_each + 1)]
+  forum = address_of(@spelling.forum, (n - 1) / @threads_each + 1)
+  var links = @exits.map(exit => match exit {
+    :to_forum => copy forum
+    :to_sorted_forum => "{forum}&order=asc"
+    :to_author => "/member.php?{n % 9}-Name"
+    :to_next_thread => address_of(@spelling.thread, min(n + 1, @forums * @threads_each))
+  })
+
   for post in 1..=@posts { links.push("{own}&p={100 * n + post}") }
   if @has_print { links.push("{own}&print=yes") }
   if @has_second_pages and n % 3 == 0 { links.push("{own}&page=2") }
@@ -50,46 +72,67 @@ fn Board.thread_links(self, n: Int) -> List<Text> {
 
 fn Board.forum_links(self, forum: Int) -> List<Text> {
   first = (forum - 1) * @threads_each + 1
-  List.filled_by(@threads_each, at => address_of(@spelling.thread, first + at))
+  var links = List.filled_by(@threads_each, at => address_of(@spelling.thread, first + at))
+  if not @lists_forums {
+    links.push(address_of(@spelling.forum, min(forum + 1, @forums)))
+  }
+
+  links
 }
 
-fn Board.serve(self, path: Str, served: Int) -> Content {
-  if path.starts_with("/banner") { return Content { fingerprint: [block(path, 9000)] } }
+fn Board.serve(self, path: Str, served: Int) -> Answer {
+  if path.starts_with("/banner") { return :page(Content { fingerprint: [block(path, 9000)] }) }
+  if @drops_session and @page_of(path) is not none and path.contains("&sid") {
+    return :moved(path.cut_text("&sid").0)
+  }
 
   var page = if @page_of(path) is some((n, part)) {
     good("thread {n} page {part}", @thread_links(n))
   } else if number_in(path, @spelling.forum) is some(forum) {
     good("forum {forum}", @forum_links(forum))
+  } else if number_in(path, "/member.php?N") is some(member) {
+    good("member {member}")
   } else {
-    good(path, List.filled_by(@forums, at => address_of(@spelling.forum, at + 1)))
+    listed = if @lists_forums { @forums } else { 1 }
+    good(path, List.filled_by(listed, at => address_of(@spelling.forum, at + 1)))
   }
 
   for edit link in page.links {
-    if @has_sid { link.add("&sid=x{served}") }
+    match @session {
+      :no_id => {}
+      :as_value => link.add("&sid=x{served}")
+      :as_name => link.add("&sid{served}")
+    }
   }
 
   match @change {
     :quotation => page.fingerprint.push(block("quotation {served % 3}", 300))
     :banner => page.embedded.push("/banner{served % 5}.png")
+    :nothing => {}
   }
 
-  page
+  :page(page)
 }
 
 // Returns the parameters that are listed.
-fn Board.expect_every_page(self, width: Width, order: Order = :oldest) -> List<Text> {
+fn Board.expect_every_page(
+  self,
+  width: Width,
+  order: Order = :oldest,
+  most_fetches: Int = 1500,
+) -> List<Text> {
   var crawl = Crawl.new([front], Settings { allowance: 20_000 }), served = 0
-  var pages = Set<(Int, Int)>()
-  _ = run_overlapping(edit crawl, width, order, path => {
+  accepted = run_answering(edit crawl, width, order, address => {
     served += 1
-    if @page_of(path) is some(page) { pages.add(page) }
-    @serve(path, served)
+    @serve(path_of(address), served)
   })
 
+  pages = Set.of(accepted.filter_map(fetch => @page_of(path_of(fetch.address))))
   threads = @forums * @threads_each
   expect pages.count(((_, part)) => part == 1) == threads
   expect pages.count(((_, part)) => part == 2) == if @has_second_pages { threads / 3 } else { 0 }
-  expect crawl.summary().spent <= 1500 and not ignored_names(crawl).has(`{token}`)
+  expect crawl.summary().spent <= most_fetches
+  expect @session == :as_name or not ignored_names(crawl).has(`{token}`)
   ignored_names(crawl)
 }
 
@@ -100,7 +143,7 @@ test "a forum with a session id keeps every thread" {
 
 test "a forum with no session id keeps every second page" {
   spelling: Spelling = each(:titled, :by_value)
-  board = Board { spelling, has_sid: false, has_print: true, has_second_pages: true }
+  board = Board { spelling, session: :no_id, has_print: true, has_second_pages: true }
   expect board.expect_every_page(each(1, 8)).all(name => name == "print")
 }
 
@@ -113,4 +156,28 @@ test "a forum with banners in rotation keeps every thread" {
   board = Board { forums: 10, threads_each: 50, change: :banner, has_print: true }
   (spelling, posts) = (each(Spelling.titled, :by_value), each(0, 10))
   _ = Board { ..board, spelling, posts }.expect_every_page(each(1, 8))
+}
+
+test "a forum keeps every page, whatever its first words are and wherever its threads link" (
+  board: Board,
+  width: Width,
+  order: Order,
+) {
+  set_time_limit(120s)
+
+  // It takes five forums to be mistaken for a stamp, and more threads only take longer.
+  var drawn = Board {
+    ..board,
+    forums: 6 + board.forums % 4,
+    threads_each: 4 + board.threads_each % 8,
+  }
+
+  // No id is known for a stamp if a thread's only link is to its own program, as README.md says.
+  if Set.of(board.exits).keys() is [only]
+      and (only == :to_next_thread or (board.spelling == :one_program and only != :to_author)) {
+    drawn.exits = [:to_forum, :to_next_thread]
+  }
+
+  // A board may have 1,300 addresses, each with a redirect that leads to it.
+  _ = drawn.expect_every_page(width, order, most_fetches: 3000)
 }
