@@ -9,10 +9,11 @@ None.
 3. Every discovered address is fetched, pending or skipped with a recorded reason, which is true however the curator steers.
 4. The crawl never goes over its allowance, and no address is handed out twice.
 5. The crawl doesn't end while an address is pending, however many fetches were in flight, however they ended and however the curator steers.
-6. An endless part of a site, whether pages, files or redirects, can't keep the rest of the crawl from being fetched. README.md describes the limits: pages that share a catch-all with a trap, since they have no new parameter or there's no room left for one; an id that isn't a stamp, on pages that can't be seen to be the same; an id in a folder that isn't written like `(S(x1))`; an id in a page's own name, as in `/topic/6/x17` or `/topic/6-x17.html`; an id whose name is also used for what selects the page, since a name that's used twice is one parameter; and a token as a name that has no digit, or that's beside a name with one that selects the page.
+6. An endless part of a site, whether pages, files or redirects, can't keep the rest of the crawl from being fetched. README.md describes the limits: pages that share a catch-all with a trap, since they have no new parameter or there's no room left for one; an id that isn't a stamp, on pages that can't be seen to be the same; an id in a folder that isn't written like `(S(x1))`; an id in a page's own name, as in `/topic/6/x17` or `/topic/6-x17.html`; an id whose name is also used for what selects the page, since a name that's used twice is one parameter; a token as a name that has no digit, or that's beside a name with one that selects the page; and a token that's a query's first word, on pages that change and don't link their own shape.
 7. A parameter that has been seen to select new material, or to lead to it, isn't ignored for the sake of words that its pages share, wherever in the address it's written.
 8. No page but a seed is handed out from a section that has reached its ceiling.
 9. An address is only skipped as `unwanted` if it has one of the crawl's unwanted endings.
+10. A forum doesn't lose pages because a parameter's name, and not its value, says which page is meant. README.md gives the limit: a name that isn't read as a query's first word.
 
 ## Other rules
 - A fingerprint is a list of blocks, each with a hash and a size. A crawler that only has one digest sends one block, and then only exact copies count as old.
@@ -61,6 +62,7 @@ None.
 - Parameters that only leave a page's looks the same are learned in the same way, but aren't listed. An address that differs from a fetched one only in those moves to a group of lookalikes, such as `/list?{lookalikes}`, which is judged like any other.
 - A page stamps a parameter if over three quarters of its links that have it share a value that isn't its own. One link to its own path tells nothing, and nor does a value that has been a stamp before. The parameter is a stamp once MinAgreements pages have stamped it, and they're the majority. It stops being one when they're under a third. Pages with no telling links go by the site's other pages, and so do redirects, even those that were set aside before the stamp was known.
 - A page with a digit in one of its parameters' names stamps `{token}` if over three quarters of its links that have another such name share it.
+- A query's first word that's read as a value is one parameter for each path's shape, and groups are named for it as if it were a name, as in `/showthread.php?*&page`. A page only stamps it by its links of its own shape, and it never goes by the site's other pages.
 - A redirect to a page that has yielded counts as a visit to it, but only the first with its parameters' names, since unrelated addresses may be sent to one error page. The parameters in which later ones differ from it become stamps once that's been so for MinAgreements pages, unless they also say which page is meant.
 - Two dull redirects that differ only in stamps count as a visit too, so further copies of them are revisits. Among a shape's redirects that have parameters, the first MinSample that repeat an earlier one's target aren't dull, since a stamp is learned from them.
 - When a parameter becomes a stamp, the groups of its path's shape get a fresh sample, apart from the repeats.

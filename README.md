@@ -161,6 +161,11 @@ Parameters are in the query, or after a `;` in a page's name, or in one kind of 
 
 A token may be written as a name, as in `/topic.php?t=6&x17=1` or `/topic/6?x17`. If two addresses each have a name with a digit that the other lacks, those are taken for one parameter, which is learned like any other and listed as `{token}`. Once it's ignored or a stamp, it covers every name with a digit on those pages.
 
+A forum may write a thread's number in place of a name, as in `/showthread.php?17-Title` or `/view.php?17`. So **a query's first word is a value if it has a digit and no `=`,** unless the page's own name begins with a digit, as in `/topic/6?x17`. It's learned as if it were `?t=17`, and `{token}` doesn't cover it. If it makes no difference after all, it's listed as `{token}` too, or as `{first}` if those pages have both. The rule has two limits:
+
+- **Any other name that selects the page** stays a name, and such a forum may lose pages. One with a digit may be taken for a token, as in `?do=show&17`, `?t17=1` or `/board/3?17`. With no digit, as in `?Title`, the names use up the page's shapes, and the later threads share a catch-all with their copies.
+- **A token that's the first word,** as in `/news/flood?x17`, is only a stamp if its pages link others of their own shape (see "Copies that are never the same").
+
 ## When two pages are the same
 A parameter is only ignored if the pages that differ in it are the same, in all of these ways:
 
@@ -190,7 +195,8 @@ An address is also a revisit if it only spells a fetched one another way: with t
 - An id in any other kind of folder than `/(S(x1))/`, as in `/session-x1/topic`, since that isn't a parameter.
 - An id in a page's own name, as in `/topic/6/x17` or `/topic/6-x17.html`, which isn't one either.
 - An id whose name is also used for what selects the page, as in `/topic;id=x1?id=6` or `/(S(x1))/(S(6))/topic`, since a name that's used twice is one parameter.
-- A token that's written as a name, if it has no digit, as in `?t=6&qzx=1`, or if what selects the page has a digit in its name too, as in `?t1=6&x17=1`.
+- A token that's written as a name, if it has no digit, as in `?t=6&qzx=1`, or if what selects the page has a digit in its name too, as in `?t1=6&x17=1`. A first word is no name, so `?17-Title&x17=1` is fine.
+- A token that's a query's first word, as in `/news/flood?x17`, if its pages look different on each visit and don't link two or more of their own shape.
 
 ## Files that embed files
 A page's own files always go first. Those that only other files embed, such as a style's fonts, go ahead of pages too, but they're judged in families. A family is what one list of embedded addresses leads to, so all the copies of a "not found" page share one.
@@ -214,6 +220,7 @@ The rules all rest on some jobs that are only tested: the Go package, that `New`
 | 7. A parameter that matters isn't ignored | A parameter only comes to be ignored when two pages that differ in it are the same, as far as is known then (see "When two pages are the same"). Even then it isn't, if a fetched page is known to differ in its words, or in where it or its files lead, from the page that it would be taken to repeat. | That there were MinAgreements such pairs. Recording a page's words, files and links for comparison, which links have yielded, and which of those are copies. That a parameter counts again when a difference shows up later, and which ignored ones are listed. Which names `{token}` stands for. Variants, lookalikes and revisits. |
 | 8. A ceiling holds | Nothing is handed out as a page or a sample from a section whose count has reached its ceiling. That count is of the pages handed out from the section's groups, whenever its quota was set. | That only seeds go out as seeds. That a quota stays as it was set, and the list of them in `Summary`. That a floor's pages go out as ordinary ones. |
 | 9. Only unwanted endings are `unwanted` | An address is only skipped as `unwanted` if its path ends with one of the crawl's unwanted endings, in capitals or not. | Finding the path in an address, without its query or the `;` part of its name. That every such address is skipped, unless it's a seed or a page's own file. |
+| 10. A name may select the page | | The whole rule, within the limits under "What counts as a parameter". |
 
 Four of the rules cover less than you might expect:
 - **Rule 1** doesn't cover a page that went out as a file, such as a frame, even if it's also linked. Its pictures may be left out (see "Files that embed files").
@@ -238,6 +245,7 @@ This is what's proved of an address that's skipped, for each reason:
 - tests/rules.tests audits rules 1 to 6, each reason and the counts of what was left out, on crawls of a web that answers at random, with fetches that overlap and fail. For rule 6, a run of good pages has to get through an endless web. It also audits crawls with a curator who sets quotas, adds seeds and changes the allowance at random, and keeps its own count of each section for rule 8. With unwanted endings, it expects just those addresses to be left out that are neither seeds nor a page's own files.
 - tests/crowding.tests draws sites with session ids whose pages change on each visit, and expects every page. tests/revisits.tests does the same for ids that redirect, and for other spellings of an address.
 - tests/filters.tests draws programs that serve both a shop and good pages, and expects every page. tests/downloads.tests does the same for documents behind pages, frames and redirects that look alike, and tests/variants.tests for translations on sites with a session id.
+- tests/forums.tests draws forums whose pages are selected by a query's first word, and expects every page.
 - tests/folders.tests expects the same crawl of a random web whether its parameters are in folders or in the query.
 - tests/in_flight.tests draws books with copies of each chapter, and expects no known copy to go out while its page is in flight.
 - tests/credit.tests draws trees of pages, and expects just those on the way to new material to have yielded.

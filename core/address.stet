@@ -32,6 +32,10 @@ pub fn letter_of(name: Str) -> Str? { name.strip_prefix(folder_mark) }
 // all those that have a digit. No address has it, since its braces are escaped.
 pub const token = `{token}`
 
+// A forum may say which page is meant straight after the "?", as in "/showthread.php?17-Title".
+// That word is the value of a parameter with this name, which no address has either.
+pub const first_word = `{first}`
+
 pub fn may_be_token(name: Str) -> Bool {
   name.bytes.any(b => b.is_digit()) and decoded(name).any(b => b.is_digit())
 }
@@ -181,8 +185,24 @@ pub fn request_of(text: Str) -> Request {
 
   (path, in_path, query) = parts_of(text)
   var request = lift_folders(path)
-  for part in [in_path, query] { add_parameters(edit request.parameters, part) }
+  add_parameters(edit request.parameters, in_path)
+  word = first_word_of(query, request.path)
+  if word != "" {
+    request.parameters.push(Parameter { name: first_word, value: word })
+  }
+
+  add_parameters(edit request.parameters, query[word.size..])
   request
+}
+
+// Returns the word that begins a query, if it has a digit and no "=", or else "". A page that's
+// named by its number needs no such word, so the one in "/topic/6?x17" is left to be a token.
+fn first_word_of(query: Str, path: Str) -> Str {
+  word = query[..query.find_in(separators) else query.size]
+  if word.has('=') or not may_be_token(word) { return "" }
+
+  name = path.trim_suffix("/").cut_last('/').1 else ""
+  if name.get(0) is some(first) and first.is_digit() { "" } else { word }
 }
 
 // Returns the first value that a parameter has in the text of an Address. It copies nothing.

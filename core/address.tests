@@ -115,6 +115,24 @@ test "an address that was resolved reads back unchanged" (pieces: List<Piece>) {
   }
 }
 
+fn parameters_in(path: Str) -> Text {
+  whole = parse("http://a.test{path}") else panic("the test's address is invalid")
+  request_of(whole.text).parameters.map(found => "{found.name}={found.value}").join(" ")
+}
+
+test parameters_in {
+  "/view.php?17-Title&p=3" => `{first}=17-Title p=3`
+  "/view.php;s=1?17;print" => `s=1 {first}=17 print=`
+  "/2027/view2.php?t17"    => `{first}=t17`
+  "/(S(1))/?17"            => `#S=1 {first}=17`
+  "/view.php?t17=1"        => "t17=1"
+  "/view.php?print&17"     => "print= 17="
+  "/view.php?caf%C3%A9"    => "caf%C3%A9="
+  "/topic/6?x17"           => "x17="
+  "/topic/6-title/?17"     => "17="
+  `/view.php?{first}=1`    => "%7Bfirst%7D=1"
+}
+
 test "one parameter's value is the same as in the whole request" {
   query = each("", "?sid=1", "?a=2&sid", "?xsid=2&sid=3&sid=4", "?a=sid;sid=5", "?&=6", "?S=9")
   folder = each("a;sid=0", "(S(1))", "(X(S)S(2))/(S(3))", "(S(4)")

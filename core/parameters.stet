@@ -163,8 +163,11 @@ fn Scope.is_settled(self, name: Str) -> Bool {
       or sessions.most_varied(@pages, _ => true).has(name))
 }
 
-// A folder's parameter goes by its letter, which is put in brackets if another has that name.
+// A folder's parameter goes by its letter, which is put in brackets if another has that name. A
+// first word that makes no difference was a token, and is called one unless that name is taken.
 fn Scope.listed_name(self, name: Str) -> Text {
+  if name == address.first_word and not @strict.ignored.has(address.token) { return address.token }
+
   letter = address.letter_of(name) else return name
   is_shared = @pages.any(page => page.request.parameters.any(other => other.name == letter))
   if is_shared { "({letter})" } else { letter }

@@ -29,8 +29,7 @@ pub fn Shapes.new(limit: Limit) -> Shapes { Shapes { limit } }
 
 pub fn Shapes.shape_of(edit self, request: Request) -> Text {
   has_parameters = not request.parameters.is_empty()
-  path = path_pattern(request.path, has_parameters)
-  names = parameter_names(request)
+  (path, names) = own_shape(request)
   shape = if has_parameters { "{path}?{names.join("&")}" } else { copy path }
   if @known.has(shape) { return shape }
 
@@ -135,6 +134,11 @@ fn joined(folder: Str, inner: Str, name: Str) -> Text {
   if name.starts_with("*") { "{folder}/*{name}" } else { "{folder}/**/{name}" }
 }
 
+// Returns the path's pattern and the names that a request's shape has if there's room for it.
+pub fn own_shape(request: Request) -> (Text, List<Text>) {
+  (path_pattern(request.path, not request.parameters.is_empty()), parameter_names(request))
+}
+
 // Returns a shape without its parameters' names.
 pub fn path_of(shape: Str) -> Str { shape.cut('?').0 }
 
@@ -172,9 +176,11 @@ fn split_extension(name: Str) -> (Str, Str) {
 }
 
 fn parameter_names(request: Request) -> List<Text> {
-  var names = request.parameters.map(
-    parameter => word_pattern(address.letter_of(parameter.name) else parameter.name)
-  )
+  var names = request.parameters.map(parameter => {
+    written = if parameter.name == address.first_word { parameter.value } else { parameter.name }
+    word_pattern(address.letter_of(written) else written)
+  })
+
   names.sort()
   names.dedup()
   names

@@ -23,6 +23,8 @@ test shape {
   "/s/a81f0c/cart"            => "/s/*/*"
   "/новости/12"               => `/%D0%BD%D0%BE%D0%B2%D0%BE%D1%81%D1%82%D0%B8/{n}`
   "/shop?size=m&color=red"    => "/shop?color&size"
+  "/view.php?17"              => `/view.php?{n}`
+  "/view.php?17-Title&p=3"    => "/view.php?*&p"
   "/shop?color=a&color=b"     => "/shop?color"
   "/search.php?q=100%"        => "/search.php?q"
   "/news/flood-warning?s=1"   => "/news/*?s"

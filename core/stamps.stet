@@ -7,6 +7,7 @@ import xxh
 import ./address { Request }
 import ./learner { Change, greater }
 import ./ledger { Id, Ledger }
+import ./shapes
 
 pub type Stamps {
   min_pages: Size,
@@ -60,6 +61,11 @@ pub fn Stamps.observe(
   var change = Change.nothing
   for parameter in request.parameters {
     name = parameter.name
+    if name == address.first_word {
+      change = greater(change, @observe_first_word(request, parameter.value, links))
+      continue
+    }
+
     values = links.filter_map(link => address.value_in(link, name))
 
     // One link to the next month, or to a random topic, also has a new value each time.
@@ -79,6 +85,21 @@ pub fn Stamps.observe(
   }
 
   change
+}
+
+// A thread may link nothing but its forum, whose first word would pass for a stamp. So only the
+// links of the page's own shape tell anything.
+fn Stamps.observe_first_word(edit self, request: Request, own: Str, links: [Str]) -> Change {
+  shape = shapes.own_shape(request)
+  var words = List<Text>()
+  for link in links {
+    linked = address.request_of(link)
+    word = linked.parameters.first_where(found => found.name == address.first_word) else continue
+    if shapes.own_shape(linked) == shape { words.push(word.value) }
+  }
+
+  if words.size <= 1 { return :nothing }
+  @count(address.first_word, usual_among(words.map(word => word[..])), own)
 }
 
 // A page that has a token in its address may put a new name on its links, in place of a new value.
@@ -114,6 +135,9 @@ pub fn Stamps.adopt_for_redirects(edit self, elsewhere: Set<Text>, ledger: Ledge
 }
 
 fn Stamps.adopt(edit self, name: Str, elsewhere: Set<Text>) -> Change {
+  // What's a token to one program may be a thread's number to the next.
+  if name == address.first_word { return :nothing }
+
   is_new = elsewhere.has(name) and not @tallies.has(name) and @names.add(name)
   if is_new { :gains_stamp } else { :nothing }
 }

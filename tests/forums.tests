@@ -2,7 +2,8 @@
 
 import frontier { Content, Crawl, Settings }
 import ./web {
-  Answer, Order, Width, block, front, good, ignored_names, path_of, run_answering, value_of,
+  Answer, Order, Width, block, front, good, ignored_names, path_of, quota_of, run_answering,
+  value_of,
 }
 
 // Each address has its number in place of the "N".
@@ -156,6 +157,20 @@ test "a forum with banners in rotation keeps every thread" {
   board = Board { forums: 10, threads_each: 50, change: :banner, has_print: true }
   (spelling, posts) = (each(Spelling.titled, :by_value), each(0, 10))
   _ = Board { ..board, spelling, posts }.expect_every_page(each(1, 8))
+}
+
+test "threads go out as they were written, and a quota on their program covers them all" {
+  board = Board { posts: 2, has_print: true }
+  var crawl = Crawl.new([front], Settings { allowance: 20_000 }), served = 0
+  crawl.set_quota("a.test/showthread.php", quota_of(ceiling: 300))
+  accepted = run_answering(edit crawl, each(1, 8), :oldest, address => {
+    served += 1
+    board.serve(path_of(address), served)
+  })
+
+  threads = accepted.filter(fetch => fetch.address.contains("/showthread.php"))
+  expect threads.size == 300 and threads[0].address == "{front}showthread.php?1-Title&sid=x2"
+  expect crawl.look_up(threads[0].address)?.group == "a.test/showthread.php?*&sid"
 }
 
 test "a forum keeps every page, whatever its first words are and wherever its threads link" (

@@ -1,7 +1,10 @@
 // Crawls forums that write a token as a parameter's name, as in "/topic.php?t=6&x17=1".
 
 import frontier { Crawl, Fetch, Settings }
-import ./web { front, good, ignored_names, neighbors, quota_of, run, run_overlapping, value_of }
+import ./web {
+  block, count_of, front, good, ignored_names, neighbors, path_of, productive_in, quota_of, run,
+  run_answering, run_overlapping, value_of,
+}
 
 fn topic_of(address: Str) -> Int? {
   value_of(address, "t") else address.cut('?').0.cut_text("/topic/").1?.to_int()
@@ -29,6 +32,43 @@ test "a token that's written as a name costs a forum no topic" {
   accepted = crawl_forum(edit crawl, each(1, 8), pattern)
   expect topics_among(accepted) == 500 and crawl.summary().spent <= 1000
   expect ignored_names(crawl) == [`{token}`]
+}
+
+test "a token that begins a query is learned too" {
+  pattern = each("/topic.php?xV&t=N", "/topic.php?V&t=N")
+  var crawl = Crawl.new([front], Settings { allowance: 20_000 })
+  accepted = crawl_forum(edit crawl, each(1, 8), pattern)
+  expect topics_among(accepted) == 500 and crawl.summary().spent <= 1000
+  expect ignored_names(crawl) == [`{token}`]
+}
+
+test "a token that begins a query is listed apart from a later one" {
+  var crawl = Crawl.new([front], Settings { allowance: 20_000 })
+  _ = crawl_forum(edit crawl, 1, "/topic.php?xV&t=N&yV")
+  expect ignored_names(crawl).sorted() == [`{first}`, `{token}`]
+}
+
+test "a token that begins a query is a stamp, but not for a program whose pages it selects" {
+  var crawl = Crawl.new([front], Settings { allowance: 20_000 }), served = 0
+  has_moved = each(false, true)
+  accepted = run_answering(edit crawl, each(1, 8), :oldest, address => {
+    served += 1
+    path = path_of(address)
+    if has_moved and path.strip_prefix("/member.php?") is some(name) {
+      return :moved("/member/{name}")
+    }
+
+    if path.starts_with("/member") { return :page(good(path)) }
+
+    n = topic_of(path) else return :page(good(path, ["/topic.php?x{served}&t=1"]))
+    topics = neighbors(n).map(other => "/topic.php?x{served}&t={other}")
+    var page = good("topic {n}", topics + ["/member.php?{n}-Name"])
+    page.fingerprint.push(block("quotation {served % 3}", 300))
+    :page(page)
+  })
+
+  expect topics_among(accepted) == 500 and count_of(accepted, "/topic.php") <= 600
+  expect productive_in(crawl, "a.test/member.php?*") == 500
 }
 
 test "a quota on a program covers its pages and their copies, whatever their tokens are" {
