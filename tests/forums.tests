@@ -14,6 +14,9 @@ table Spelling | forum: Str                    | thread: Str {
   lettered     | "/vb4/forum.php3?fN"          | "/vb4/thread.php3?tN"
   in_archive   | "/forums/?forum-N.html"       | "/archive/?thread-N.html"
   one_program  | "/index.php?forums/news.N/"   | "/index.php?threads/title.N/"
+  second_word  | "/forum.php?do=list&N"        | "/view.php?do=show&N"
+  with_value   | "/forum.php?fN=1"             | "/view.php?tN=1"
+  after_number | "/forums/1?N-General"         | "/board/3?N-Title"
 }
 
 // What's different from one visit to the next.
@@ -157,6 +160,11 @@ test "a forum with banners in rotation keeps every thread" {
   board = Board { forums: 10, threads_each: 50, change: :banner, has_print: true }
   (spelling, posts) = (each(Spelling.titled, :by_value), each(0, 10))
   _ = Board { ..board, spelling, posts }.expect_every_page(each(1, 8))
+}
+
+test "a name that isn't read as a first word is no token, if a thread's links keep it" {
+  spelling: Spelling = each(:second_word, :with_value, :after_number)
+  _ = Board { spelling, posts: 2, has_print: true }.expect_every_page(each(1, 8))
 }
 
 test "threads go out as they were written, and a quota on their program covers them all" {
