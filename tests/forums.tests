@@ -181,7 +181,7 @@ test "threads go out as they were written, and a quota on their program covers t
   expect crawl.look_up(threads[0].address)?.group == "a.test/showthread.php?*&sid"
 }
 
-test "a forum keeps every page, whatever its first words are and wherever its threads link" (
+test "a forum keeps every page, however its numbers are written and wherever its threads link" (
   board: Board,
   width: Width,
   order: Order,
@@ -199,6 +199,13 @@ test "a forum keeps every page, whatever its first words are and wherever its th
   if Set.of(board.exits).keys() is [only]
       and (only == :to_next_thread or (board.spelling == :one_program and only != :to_author)) {
     drawn.exits = [:to_forum, :to_next_thread]
+  }
+
+  // These are among its limits too: such a name beside a real token, or on none of a thread's
+  // links.
+  if board.spelling is :second_word | :with_value | :after_number {
+    drawn.has_print = true
+    if board.session == :as_name { drawn.session = :as_value }
   }
 
   // A board may have 1,300 addresses, each with a redirect that leads to it.
