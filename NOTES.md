@@ -61,7 +61,7 @@ None.
 - The ignored stamps are taken for session ids. If there are none, it's whichever of the ignored parameters and the stamps have had the most values. A repeat that differs from every fetched page in more than those is a variant, and is otherwise treated as a repeat. If it's different after all, that doesn't count against the ids.
 - Parameters that only leave a page's looks the same are learned in the same way, but aren't listed. An address that differs from a fetched one only in those moves to a group of lookalikes, such as `/list?{lookalikes}`, which is judged like any other.
 - A page stamps a parameter if over three quarters of its links that have it share a value that isn't its own. One link to its own path tells nothing, and nor does a value that has been a stamp before. The parameter is a stamp once MinAgreements pages have stamped it, and they're the majority. It stops being one when they're under a third. Pages with no telling links go by the site's other pages, and so do redirects, even those that were set aside before the stamp was known.
-- A page with a digit in one of its parameters' names stamps `{token}` if over three quarters of its links that have another such name share it.
+- A page with a digit in one of its parameters' names stamps `{token}` if over three quarters of its links that have such a name share one that isn't its own. A link with no new name counts against that if it keeps the page's first.
 - A query's first word that's read as a value is one parameter for each path's shape, and groups are named for it as if it were a name, as in `/showthread.php?*&page`. A page only stamps it by its links of its own shape, and it never goes by the site's other pages.
 - A redirect to a page that has yielded counts as a visit to it, but only the first with its parameters' names, since unrelated addresses may be sent to one error page. The parameters in which later ones differ from it become stamps once that's been so for MinAgreements pages, unless they also say which page is meant.
 - Two dull redirects that differ only in stamps count as a visit too, so further copies of them are revisits. Among a shape's redirects that have parameters, the first MinSample that repeat an earlier one's target aren't dull, since a stamp is learned from them.

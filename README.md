@@ -163,7 +163,7 @@ A token may be written as a name, as in `/topic.php?t=6&x17=1` or `/topic/6?x17`
 
 A forum may write a thread's number in place of a name, as in `/showthread.php?17-Title` or `/view.php?17`. So **a query's first word is a value if it has a digit and no `=`,** unless the page's own name begins with a digit, as in `/topic/6?x17`. It's learned as if it were `?t=17`, and `{token}` doesn't cover it. If it makes no difference after all, it's listed as `{token}` too, or as `{first}` if those pages have both. The rule has two limits:
 
-- **Any other name that selects the page** stays a name, and such a forum may lose pages. One with a digit may be taken for a token, as in `?do=show&17`, `?t17=1` or `/board/3?17`. With no digit, as in `?Title`, the names use up the page's shapes, and the later threads share a catch-all with their copies.
+- **Any other name that selects the page** stays a name, and such a forum may lose pages. One with a digit, as in `?do=show&17`, `?t17=1` or `/board/3?17`, may be taken for a token if there's a real one too, or if few of a thread's links keep it, as when it only links its forum. With no digit, as in `?Title`, the names use up the page's shapes, and the later threads share a catch-all with their copies.
 - **A token that's the first word,** as in `/news/flood?x17`, is only a stamp if its pages link others of their own shape (see "Copies that are never the same").
 
 ## When two pages are the same
@@ -245,7 +245,7 @@ This is what's proved of an address that's skipped, for each reason:
 - tests/rules.tests audits rules 1 to 6, each reason and the counts of what was left out, on crawls of a web that answers at random, with fetches that overlap and fail. For rule 6, a run of good pages has to get through an endless web. It also audits crawls with a curator who sets quotas, adds seeds and changes the allowance at random, and keeps its own count of each section for rule 8. With unwanted endings, it expects just those addresses to be left out that are neither seeds nor a page's own files.
 - tests/crowding.tests draws sites with session ids whose pages change on each visit, and expects every page. tests/revisits.tests does the same for ids that redirect, and for other spellings of an address.
 - tests/filters.tests draws programs that serve both a shop and good pages, and expects every page. tests/downloads.tests does the same for documents behind pages, frames and redirects that look alike, and tests/variants.tests for translations on sites with a session id.
-- tests/forums.tests draws forums whose pages are selected by a query's first word, and expects every page.
+- tests/forums.tests draws forums whose pages are selected by a query's first word or another name, and expects every page.
 - tests/folders.tests expects the same crawl of a random web whether its parameters are in folders or in the query.
 - tests/in_flight.tests draws books with copies of each chapter, and expects no known copy to go out while its page is in flight.
 - tests/credit.tests draws trees of pages, and expects just those on the way to new material to have yielded.

@@ -103,6 +103,7 @@ fn Stamps.observe_first_word(edit self, request: Request, own: Str, links: [Str]
 }
 
 // A page that has a token in its address may put a new name on its links, in place of a new value.
+// A link that keeps the page's own name counts against that, as one that kept its value would.
 fn Stamps.observe_tokens(
   edit self,
   request: Request,
@@ -115,7 +116,8 @@ fn Stamps.observe_tokens(
   var given = List<Text>(), has_left_path = false
   for link in links {
     linked = address.request_of(link)
-    given.push(linked.tokens_beyond(request).keys().first() else continue)
+    kept = linked.parameters.first_where(parameter => parameter.name == own.name)?.name
+    given.push(linked.tokens_beyond(request).keys().first() else kept else continue)
     if linked.path != request.path { has_left_path = true }
   }
 
