@@ -225,7 +225,7 @@ The rules all rest on some jobs that are only tested: the Go package, that `New`
 Four of the rules cover less than you might expect:
 - **Rule 1** doesn't cover a page that went out as a file, such as a frame, even if it's also linked. Its pictures may be left out (see "Files that embed files").
 - **Rule 6** doesn't hold for some pages that share a program with a trap (see "Which addresses may share a group"), or for some kinds of session id (see "Copies that are never the same").
-- **Rule 7** only knows what has been fetched. Pages whose only difference is in links that are skipped, such as unwanted ones, can pass for the same. And if a site with a session id looks different on each visit, a translation can't be told from another visit, so `lang` may be listed though its pages are fetched.
+- **Rule 7** only knows what has been fetched. Pages whose only difference is in links that are skipped, such as unwanted ones, can pass for the same. And if a site with a session id looks different on each visit, a translation can't be told from another visit, so `lang` may be listed though its pages are fetched. Very rarely, a catalog's `id` is listed too, though every document is fetched. That was seen with nested frames, a token on each of their addresses, and many fetches in flight that were reported newest first.
 - **Rule 8** goes by groups' names, and not by addresses. A ceiling on `a.test/town/life/cal/` doesn't stop pages there that are in the catch-all `a.test/town/life/**/{n}`.
 
 It's also proved that no crawl starts with a setting that's out of range, or with a bad ending. That good settings are taken, and which bad one is named, is only tested.
