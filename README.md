@@ -90,7 +90,7 @@ func check(err error) {
 
 No number may be negative or over 2^56, and MinSample, MinAgreements, SampleEvery and MaxShapes can't be 0. Otherwise `New` returns `ErrBadSetting`, with the name and range of the first bad one in this table. An ending is a dot and then 1 to 8 ASCII letters or digits. With anything else in the list, `New` returns `ErrBadSetting` too, and quotes the first such entry.
 
-A crawl is kept in memory, and isn't saved. One of 500 made-up sites, with 1.3 million fetches and 14 million addresses, took up to two minutes and 4.4 GB (`go test -run LargeCrawl -sites 500`). Each fetched page also keeps 16 bytes for each of its files and each of its blocks that's smaller than MinNewBytes, and 16 for each link. A catalog of 200,000 items that look alike, with a million fetches, took 12 seconds (`go test -run LargeCatalog -sites 1000`).
+A crawl is kept in memory, and isn't saved. One of 500 made-up sites, with 1.3 million fetches and 14 million addresses, took up to two minutes and 4.4 GB (`go test -run LargeCrawl -sites 500`). Each fetched page also keeps 16 bytes for each of its files and each of its blocks that's smaller than MinNewBytes, and 16 for each link. A catalog of 200,000 items that look alike, with a million fetches, took 12 seconds (`go test -run LargeCatalog -sites 1000`). A forum of 200,000 threads took 10 (`go test -run LargeBoard -sites 1000`).
 
 A trap that makes up new text for every page looks like new material. It's never set aside, though its groups only get their share of the fetches. A ceiling stops it.
 

@@ -232,3 +232,54 @@ func TestALargeCatalog(t *testing.T) {
 		t.Errorf("%d documents were fetched, and these were ignored: %v", documents, summary.Ignored)
 	}
 }
+
+// A thread's number is the first word of its query. Every link has a session id, and every page a
+// quotation that changes.
+func TestALargeBoard(t *testing.T) {
+	const threadsEach = 100
+	forums := *siteCount * 2
+	crawl := start(t, DefaultSettings(int64(5*forums*threadsEach)))
+
+	threads := map[int]bool{}
+	for served := 0; ; served++ {
+		fetch, err := crawl.Next()
+		must(t, err)
+		if fetch == nil {
+			break
+		}
+		address, err := url.Parse(fetch.Address)
+		must(t, err)
+
+		word, _, _ := strings.Cut(address.RawQuery, "-")
+		n, _ := strconv.Atoi(word)
+		content := Content{Fingerprint: []Block{
+			BlockOf([]byte(strings.Repeat(address.Path+word, 100))),
+			{Hash: uint64(served % 3), Size: 300},
+		}}
+		link := func(program string, number int, rest string) {
+			content.Links = append(content.Links, fmt.Sprintf("/%s?%d-Title%s&sid=x%d", program, number, rest, served))
+		}
+		switch address.Path {
+		case "/showthread.php":
+			threads[n] = true
+			link("forumdisplay.php", n/threadsEach, "")
+			link("showthread.php", n, fmt.Sprint("&p=", 100*n))
+			link("showthread.php", n, "&print=yes")
+		case "/forumdisplay.php":
+			for at := range threadsEach {
+				link("showthread.php", n*threadsEach+at, "")
+			}
+		default:
+			for forum := range forums {
+				link("forumdisplay.php", forum, "")
+			}
+		}
+		must(t, crawl.Accept(fetch.ID, content))
+	}
+
+	summary := summaryOf(t, crawl)
+	t.Logf("%d fetched, %d skipped", summary.Fetched, summary.Skipped)
+	if len(threads) != forums*threadsEach || summary.Spent == summary.Allowance {
+		t.Errorf("%d threads took %d of %d fetches", len(threads), summary.Spent, summary.Allowance)
+	}
+}
