@@ -13,7 +13,7 @@ None.
 7. A parameter that has been seen to select new material, or to lead to it, isn't ignored for the sake of words that its pages share, wherever in the address it's written.
 8. No page but a seed is handed out from a section that has reached its ceiling.
 9. An address is only skipped as `unwanted` if it has one of the crawl's unwanted endings.
-10. A forum doesn't lose pages because a parameter's name, and not its value, says which page is meant. README.md gives the limit: a name that isn't read as a query's first word.
+10. A forum doesn't lose pages because a parameter's name, and not its value, says which page is meant. README.md gives the limits: a name that isn't read as a query's first word, and forums and threads that have one shape.
 
 ## Other rules
 - A fingerprint is a list of blocks, each with a hash and a size. A crawler that only has one digest sends one block, and then only exact copies count as old.

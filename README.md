@@ -161,9 +161,10 @@ Parameters are in the query, or after a `;` in a page's name, or in one kind of 
 
 A token may be written as a name, as in `/topic.php?t=6&x17=1` or `/topic/6?x17`. If two addresses each have a name with a digit that the other lacks, those are taken for one parameter, which is learned like any other and listed as `{token}`. Once it's ignored or a stamp, it covers every name with a digit on those pages.
 
-A forum may write a thread's number in place of a name, as in `/showthread.php?17-Title` or `/view.php?17`. So **a query's first word is a value if it has a digit and no `=`,** unless the page's own name begins with a digit, as in `/topic/6?x17`. It's learned as if it were `?t=17`, and `{token}` doesn't cover it. If it makes no difference after all, it's listed as `{token}` too, or as `{first}` if those pages have both. The rule has two limits:
+A forum may write a thread's number in place of a name, as in `/showthread.php?17-Title` or `/view.php?17`. So **a query's first word is a value if it has a digit and no `=`,** unless the page's own name begins with a digit, as in `/topic/6?x17`. It's learned as if it were `?t=17`, and `{token}` doesn't cover it. If it makes no difference after all, it's listed as `{token}` too, or as `{first}` if those pages have both. The rule has three limits:
 
 - **Any other name that selects the page** stays a name, and such a forum may lose pages. One with a digit, as in `?do=show&17`, `?t17=1` or `/board/3?17`, may be taken for a token if there's a real one too, or if few of a thread's links keep it, as when it only links its forum. With no digit, as in `?Title`, the names use up the page's shapes, and the later threads share a catch-all with their copies.
+- **Forums and threads of one shape,** as in `/index.php?forums/news.1/` and `/index.php?threads/title.17/`, share a group, as they would with one name for both. So a run of threads that were already fetched by other addresses can get the forums set aside too.
 - **A token that's the first word,** as in `/news/flood?x17`, is only a stamp if its pages link others of their own shape (see "Copies that are never the same").
 
 ## When two pages are the same
@@ -217,7 +218,7 @@ The rules all rest on some jobs that are only tested: the Go package, that `New`
 | 4. The allowance holds | No address is handed out twice, and no more are handed out than the allowance, however that's changed. | |
 | 5. Nothing is left pending | If `Next` returns nil with nothing in flight, no address is pending, whatever calls came before. | That an address is only held back while a copy of it, or a file of that copy, is in flight. |
 | 6. A trap can't stop the rest | Just two limits. However dull a group has been, and however many of its fetches have failed, its next fetch costs it at most twice MinSample turns. A sample's redirects aren't followed once they've been counted past MaxNesting. | The rule itself, including the sharing of turns and the counting of redirects. |
-| 7. A parameter that matters isn't ignored | A parameter only comes to be ignored when two pages that differ in it are the same, as far as is known then (see "When two pages are the same"). Even then it isn't, if a fetched page is known to differ in its words, or in where it or its files lead, from the page that it would be taken to repeat. | That there were MinAgreements such pairs. Recording a page's words, files and links for comparison, which links have yielded, and which of those are copies. That a parameter counts again when a difference shows up later, and which ignored ones are listed. Which names `{token}` stands for. Variants, lookalikes and revisits. |
+| 7. A parameter that matters isn't ignored | A parameter only comes to be ignored when two pages that differ in it are the same, as far as is known then (see "When two pages are the same"). Even then it isn't, if a fetched page is known to differ in its words, or in where it or its files lead, from the page that it would be taken to repeat. | That there were MinAgreements such pairs. Recording a page's words, files and links for comparison, which links have yielded, and which of those are copies. That a parameter counts again when a difference shows up later, and which ignored ones are listed. Which names `{token}` stands for, and which first words are read as values. Variants, lookalikes and revisits. |
 | 8. A ceiling holds | Nothing is handed out as a page or a sample from a section whose count has reached its ceiling. That count is of the pages handed out from the section's groups, whenever its quota was set. | That only seeds go out as seeds. That a quota stays as it was set, and the list of them in `Summary`. That a floor's pages go out as ordinary ones. |
 | 9. Only unwanted endings are `unwanted` | An address is only skipped as `unwanted` if its path ends with one of the crawl's unwanted endings, in capitals or not. | Finding the path in an address, without its query or the `;` part of its name. That every such address is skipped, unless it's a seed or a page's own file. |
 | 10. A name may select the page | | The whole rule, within the limits under "What counts as a parameter". |
