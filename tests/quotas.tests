@@ -190,6 +190,16 @@ test "a sample's redirect isn't followed past a ceiling" {
   expect skipped_as(crawl, :over_quota) == 3 and skipped_as(crawl, :set_aside) == 77
 }
 
+test "a sample's redirect to a full section is dull" {
+  var crawl = start()
+  crawl.set_quota("a.test/shop/", quota_of(ceiling: 0))
+  _ = run_shop(edit crawl)
+  expect crawl.explain()
+    .lines()
+    .map(line => line.trim())
+    .has(`23  a.test/go/{n}: 0 yielded new material; set aside, as the last 23 didn't`)
+}
+
 test "a ceiling that's set just after a sample has redirected still stops its target" {
   var crawl = start(allowance: 21)
   _ = run_shop(edit crawl)

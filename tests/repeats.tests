@@ -1,7 +1,7 @@
 import frontier { Content, Crawl, Settings }
 import ./web {
-  article, block, count_of, front, good, hollow, home, ignored_names, number_after, numbered,
-  picture, run,
+  article, block, count_of, front, good, hollow, home, ignored_names, neighbors, number_after,
+  numbered, picture, run, topics_in, value_of,
 }
 
 const usual = Settings { allowance: 5000 }
@@ -20,6 +20,24 @@ test "a site that makes up a session id for every page is fetched once, and the 
 
   expect topics.size == 200 and fetches.size <= 260
   expect crawl.look_up("http://a.test{before_session}0{mark}150")?.reason == :repeat
+}
+
+test "each of two sites learns its own session id" {
+  var crawl = Crawl.new([front, "https://b.test/"], Settings { allowance: 20_000 }), served = 0
+  fetches = run(edit crawl, path => {
+    served += 1
+    id = if path.contains("b.test") { "s" } else { "sid" }
+    topic = value_of(path, "t")
+    linked: List<Int> = if topic is some(n) { neighbors(n, 200) } else { [1] }
+    good("{id} topic {topic else 0}", linked.map(n => "/topic.php?t={n}&{id}=x{served}"))
+  })
+
+  for site in ["a.test", "b.test"] {
+    expect topics_in(fetches.filter(fetch => fetch.address.contains(site))) == 200
+  }
+
+  expect crawl.summary().ignored.map(found => "{found.name} in {found.scope}")
+    == ["sid in a.test/topic.php", "s in b.test/topic.php"]
 }
 
 test "an id that made no difference at first loses no pages" {

@@ -3,8 +3,8 @@
 
 import frontier { Content, Crawl, Settings }
 import ./web {
-  Answer, Order, Width, count_of, front, good, hollow, picture, news, number_after, numbered,
-  path_of, run_answering, topics_in, value_of,
+  Answer, Order, Width, count_of, front, good, hollow, news, number_after, numbered, path_of,
+  picture, run_answering, topics_in, value_of, with_quotation,
 }
 
 test "the news isn't cut short by a story that links older ones as http://www" {
@@ -144,6 +144,30 @@ test "a forum loses no topic because five pinned ones redirect to a login page" 
   })
 
   expect topics_in(accepted) == 500 and crawl.summary().spent <= 700
+}
+
+test "one dull redirect is no visit" {
+  var crawl = Crawl.new([front], Settings { allowance: 20_000 }), served = 0, tries = List<Text>()
+  accepted = run_answering(edit crawl, 1, :oldest, address => {
+    served += 1
+    path = path_of(address)
+    if path == "/busy" { return :page(hollow(path)) }
+
+    n = value_of(path, "t") else return :page(
+      with_quotation(good(path, ["/busy", "/topic.php?t=1&sid=x{served}"]), served)
+    )
+
+    if n == 50 {
+      tries.push(address)
+      if tries.size == 1 { return :moved("/busy") }
+    }
+
+    links = [n + 1, n + 2].filter(t => t <= 200).map(t => "/topic.php?t={t}&sid=x{served}")
+    :page(with_quotation(good("topic {n}", links), served))
+  })
+
+  expect topics_in(accepted) == 200 and tries.size == 2
+  expect tries.all(address => crawl.look_up(address)?.group == "a.test/topic.php?sid&t")
 }
 
 // Where a link with a session id is sent. It may go to https first, or pass its id on to a program.

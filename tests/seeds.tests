@@ -2,8 +2,8 @@
 
 import frontier { Content, Crawl, Fetch, Settings }
 import ./web {
-  front, good, hollow, ignored_names, minutes, news, numbered, path_of, picture, productive_in,
-  quota_of, run, run_answering, standings_of, value_of,
+  Answer, front, good, hollow, ignored_names, minutes, news, number_after, numbered, path_of,
+  picture, productive_in, quota_of, run, run_answering, standings_of, value_of,
 }
 
 fn start() -> Crawl { Crawl.new([front], Settings { allowance: 20_000 }) }
@@ -51,6 +51,35 @@ test "a new site's skipped addresses wait in order, and count for the page that 
   expect fetches.map(fetch => fetch.purpose) == [:seed, :page, :page, :page]
   expect crawl.summary().spent == 6 and productive_in(crawl, "a.test/") == 1
   expect crawl.look_up("https://c.test/")?.reason == :other_site
+}
+
+// An endless chain of redirects, which moves to b.test after five.
+fn chain_to_new_site(address: Str) -> Answer {
+  if address == front { return :page(good(address, ["/r/1"])) }
+  n = number_after(path_of(address), "/r/") else return :page(good(address))
+  :moved(if n == 5 { "https://b.test/r/6" } else { "/r/{n + 1}" })
+}
+
+test "redirects are still counted after a site is added" {
+  var crawl = start()
+  _ = run_answering(edit crawl, 1, :oldest, chain_to_new_site)
+  expect crawl.summary().spent == 6 and crawl.look_up("https://b.test/r/6")?.reason == :other_site
+
+  crawl.add_seed("https://b.test/")
+  var fetches = List<Fetch>()
+  while crawl.next() is some(fetch) {
+    match chain_to_new_site(fetch.address) {
+      :moved(target) => crawl.redirect(fetch.id, target)
+      else => crawl.accept(fetch.id, good(fetch.address))
+    }
+
+    fetches.push(fetch)
+  }
+
+  last = fetches.last_items(3)
+  expect crawl.summary().spent == 33 and last.all(fetch => fetch.purpose == :sample)
+  expect last.map(fetch => fetch.address) == [29, 30, 31].map(n => "https://b.test/r/{n}")
+  expect crawl.look_up("https://b.test/r/32")?.reason == :set_aside
 }
 
 test "a skipped page that's made a seed goes next, and once, whatever its ceiling" {

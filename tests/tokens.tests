@@ -3,7 +3,7 @@
 import frontier { Crawl, Fetch, Settings }
 import ./web {
   block, count_of, front, good, ignored_names, neighbors, path_of, productive_in, quota_of, run,
-  run_answering, run_overlapping, value_of,
+  run_answering, run_overlapping, value_of, with_quotation,
 }
 
 fn topic_of(address: Str) -> Int? {
@@ -32,6 +32,21 @@ test "a token that's written as a name costs a forum no topic" {
   accepted = crawl_forum(edit crawl, each(1, 8), pattern)
   expect topics_among(accepted) == 500 and crawl.summary().spent <= 1000
   expect ignored_names(crawl) == [`{token}`]
+}
+
+test "one link to another path shows a token" {
+  var crawl = Crawl.new([front], Settings { allowance: 20_000 }), served = 0
+  fetches = run(edit crawl, path => {
+    served += 1
+    topic = topic_of(path)
+    linked = if topic is some(n) { [n % 200 + 1] } else { List.filled_by(200, at => at + 1) }
+    with_quotation(good("topic {topic else 0}", linked.map(n => "/topic/{n}?x{served}")), served)
+  })
+
+  expect topics_among(fetches) == 200 and fetches.size == 224
+  expect crawl.summary().groups.any(group => {
+    group.name == `a.test/topic/{n}?{revisits}` and group.is_set_aside
+  })
 }
 
 test "a token that begins a query is learned too" {

@@ -2,7 +2,8 @@
 
 import frontier { Content, Crawl, Fetch, Settings }
 import ./web {
-  Order, Width, block, front, good, ignored_names, neighbors, run_overlapping, value_of,
+  Order, Width, block, front, good, ignored_names, neighbors, run, run_overlapping, value_of,
+  with_quotation,
 }
 
 fn is_translated(n: Int) -> Bool { n >= 15 and n % 5 == 0 }
@@ -45,6 +46,87 @@ test "a language that no story is translated into is learned along with the sess
   expect ignored_names(crawl).sorted() == ["lang", "sid"]
   expect crawl.summary().omissions.map(left => (left.group else "", left.reason.name)).sorted()
     == [(`a.test/news?{repeats}`, "repeat"), (`a.test/news?{variants}`, "repeat")]
+}
+
+// Serves one of 200 stories or its translation, or else the front page. `linked` gets the story, if
+// there is one, and returns those that it links before its own translation.
+fn bilingual_page(
+  path: Str,
+  has_translation: fn(Int) -> Bool,
+  linked: fn(Int?) -> List<Int>,
+) -> Content {
+  story = value_of(path, "id")
+  links = linked(story).map(other => "/news?id={other}")
+  n = story else return good(path, links)
+  is_welsh = has_translation(n) and path.contains("lang=cy")
+  good("{if is_welsh { "stori" } else { "story" }} {n}", links + ["/news?id={n}&lang=cy"])
+}
+
+// Ends each of a page's links with what `ending` makes of a number that no other link has had.
+fn number_links(edit page: Content, edit count: Int, ending: fn(Int) -> Text) {
+  for edit link in page.links {
+    count += 1
+    link.add(ending(count))
+  }
+}
+
+// Returns how many stories were fetched in their first language.
+fn stories_in(fetches: [Fetch]) -> Int {
+  values_in(fetches.filter(fetch => not fetch.address.contains("lang=cy")), "id").size
+}
+
+test "a token for each link costs a site none of its translations" {
+  var crawl = Crawl.new([front], Settings { allowance: 20_000 }), links = 0
+  fetches = run(edit crawl, path => {
+    var page = bilingual_page(path, is_translated, story => {
+      if story is some(n) { neighbors(n, 200) } else { [1] }
+    })
+
+    number_links(edit page, edit links, k => "&x{k}=1")
+    page
+  })
+
+  expect stories_in(fetches) == 200 and fetches.size == 428
+  expect values_in(fetches, "id", "lang=cy").count(is_translated) == 38
+  expect ignored_names(crawl) == [`{token}`]
+}
+
+test "an id for each link costs a site none of its translations" {
+  var crawl = Crawl.new([front], Settings { allowance: 20_000 }), links = 0
+  fetches = run(edit crawl, path => {
+    var page = bilingual_page(
+      path,
+      n => n >= 30,
+      story => {
+        if story is some(n) { neighbors(n, 200) } else { List.filled_by(200, at => at + 1) }
+      },
+    )
+
+    number_links(edit page, edit links, k => "&sid=x{k}")
+    page
+  })
+
+  expect stories_in(fetches) == 200 and fetches.size == 428
+  expect values_in(fetches, "id", "lang=cy").count(n => n >= 30) == 171
+  expect ignored_names(crawl) == ["sid"]
+}
+
+fn is_translated_late(n: Int) -> Bool { n >= 60 and n % 2 == 0 }
+
+test "translations that begin late are all fetched, though their pages change" {
+  var crawl = Crawl.new([front], Settings { allowance: 20_000 }), served = 0
+  fetches = run(edit crawl, path => {
+    served += 1
+    var page = bilingual_page(path, is_translated_late, story => {
+      [(story else 0) + 1].filter(next => next <= 200)
+    })
+
+    for edit link in page.links { link.add("&sid=x{served}") }
+    with_quotation(page, served)
+  })
+
+  expect stories_in(fetches) == 200 and fetches.size == 434
+  expect values_in(fetches, "id", "lang=cy").count(is_translated_late) == 71
 }
 
 fn topic(path: Str, sid: Str) -> Content {

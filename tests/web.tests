@@ -204,3 +204,9 @@ pub fn standings_of(crawl: Crawl, paths: [Text]) -> List<Text> {
 pub fn skipped_as(crawl: Crawl, reason: Reason) -> Int {
   records_of(crawl).count(record => record.reason == reason)
 }
+
+// Adds one of three quotations, which take turns, so that a page differs from one visit to the
+// next.
+pub fn with_quotation(take page: Content, served: Int) -> Content {
+  Content { ..page, fingerprint: page.fingerprint + [block("quotation {served % 3}", 300)] }
+}
