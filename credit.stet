@@ -2,6 +2,15 @@
 
 part of frontier
 
+// New material counts for its own page, and for the pages that led to it. That keeps an index or a
+// gallery going, though it has few words of its own.
+fn Crawl.credit_new_material(edit self, id: Id) {
+  claim identical(@trails, old @trails)
+
+  @credit_way_to(@page_behind(id))
+  if @trails[id].nesting > 1 { @reconsider(id) }
+}
+
 // Credits a page, and each page and redirect on the way to it.
 //
 // A page is only credited once. Otherwise a trap's first page, whose menu leads to the whole site,
@@ -65,20 +74,20 @@ fn Crawl.reconsider(edit self, source: Id) {
 // Notes a file that has yielded new material, and the files between it and its page's own. Returns
 // that page.
 fn Crawl.note_inner_files(edit self, id: Id) -> Id {
-  var at = id
-  while @trails[at].nesting > 1 {
-    @leads.note_new_file(at)
-    at = @trails[at].found_on else panic("a file is always found on something")
-  }
-
-  @page_behind(at)
+  walk_to_page(@trails, id, file => @leads.note_new_file(file))
 }
 
 // Returns the page that a file was embedded in, or a page itself.
 fn Crawl.page_behind(self, id: Id) -> Id {
+  walk_to_page(@trails, id, _ => {})
+}
+
+// Goes back from a file to its page, and visits each file on the way that isn't the page's own.
+fn walk_to_page(trails: [Trail], id: Id, visit_inner: fn(Id)) -> Id {
   var at = id
-  while @trails[at].nesting > 0 {
-    at = @trails[at].found_on else panic("a file is always found on something")
+  while trails[at].nesting > 0 {
+    if trails[at].nesting > 1 { visit_inner(at) }
+    at = trails[at].found_on else panic("a file is always found on something")
   }
 
   at

@@ -93,8 +93,18 @@ fn Crawl.need(edit self, id: Id, trail: Trail, is_own: Bool) {
   }
 }
 
-// Returns the family of the files that a file embeds, if any.
-fn Crawl.weigh_file(edit self, id: Id, content: Content, files: [Link], is_new: Bool) -> FamilyId? {
+// Returns the family of the files that a file embeds, if any. A page's own files have none.
+fn Crawl.family_under(
+  edit self,
+  id: Id,
+  content: Content,
+  files: [Link],
+  is_new: Bool,
+) -> FamilyId? {
+  claim (old @trails)[id].nesting > 0 or (result is none and identical(@trails, old @trails))
+
+  if @trails[id].nesting == 0 { return none }
+
   source = Source {
     site: @site_of(@page_behind(id)),
     family: @trails[id].family,

@@ -36,7 +36,8 @@ export fn Crawl.accept(edit self, fetch_id: Int, content: Content) fails Problem
   links = @resolve_all(id, content.links)
   is_new = @absorb(id, content)
   @end_fetch(id, if is_new { :fresh } else { :dull })
-  family = @weigh(id, content, files, is_new)
+  if is_new { @credit_new_material(id) }
+  family = @family_under(id, content, files, is_new)
   @follow_files(id, files, family)
   link_ids = @follow_links(id, links)
   @note_content(id, content, files, links, link_ids)
@@ -55,20 +56,6 @@ fn Crawl.resolve_all(self, found_on: Int, links: [Text]) -> List<Link> {
 // Returns whether a page or a file has enough that's new to its site.
 fn Crawl.absorb(edit self, id: Id, content: Content) -> Bool {
   @sites.value_at(@site_of(@page_behind(id))).absorb(content.fingerprint)
-}
-
-// New material counts for its own page, and for the pages that led to it. That keeps an index or a
-// gallery going, though it has few words of its own. Returns the family of what a file embeds.
-fn Crawl.weigh(edit self, id: Id, content: Content, files: [Link], is_new: Bool) -> FamilyId? {
-  claim (old @trails)[id].nesting > 0 or (result is none and identical(@trails, old @trails))
-
-  nesting = @trails[id].nesting
-  if is_new {
-    @credit_way_to(@page_behind(id))
-    if nesting > 1 { @reconsider(id) }
-  }
-
-  if nesting > 0 { @weigh_file(id, content, files, is_new) } else { none }
 }
 
 // Reports that the server answered with another address.
