@@ -36,8 +36,7 @@ fn Crawl.follow_link(edit self, link: Link, found_on: Id, redirects: Size = 0) -
   if @is_unwanted(link) { return @discover(link, :unwanted, trail) }
 
   id = @discover(link, none, Trail { ..trail, site })
-  @sites.value_at(site).admit(id, address.request_of(target.text))
-  @sites.value_at(site).queue(id)
+  @sites.value_at(site).enqueue(id, @ledger)
   @site_turns.join(site)
   id
 }
@@ -70,8 +69,7 @@ fn Crawl.reopen(edit self, id: Id, site: SiteId, found_on: Id?) {
 
   @ledger.reopen(id)
   @trails[id] = Trail { found_on, site }
-  @sites.value_at(site).admit(id, address.request_of(@ledger.address(id)))
-  @sites.value_at(site).queue(id)
+  @sites.value_at(site).enqueue(id, @ledger)
   @site_turns.join(site)
 }
 

@@ -80,7 +80,7 @@ fn Crawl.discover_seed(edit self, seed: Address, site: SiteId) {
   claim every name: Text { @sites.has(name) == (old @sites).has(name) }
 
   id = @discover(:web(seed), none, Trail { site, is_seed: true })
-  @sites.value_at(site).admit(id, address.request_of(seed.text))
+  @sites.value_at(site).admit(id, @ledger)
   @seeds.push_back(id)
 }
 
@@ -144,8 +144,7 @@ fn Crawl.add_site(edit self, name: Str) -> SiteId {
 
     @ledger.reopen(id)
     @trails[id] = Trail { found_on: @trails[id].found_on, redirects: @trails[id].redirects, site }
-    home.admit(id, address.request_of(@ledger.address(id)))
-    home.queue(id)
+    home.enqueue(id, @ledger)
   }
 
   if not home.groups.is_empty() { @site_turns.join(site) }

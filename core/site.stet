@@ -1,7 +1,7 @@
 // Sorts one site's pages into groups, and chooses which of them goes next.
 
 import random { Rng }
-import ./address { Request }
+import ./address
 import ./group { Group, SampleSize }
 import ./holds { Holds }
 import ./learner { Change }
@@ -82,7 +82,7 @@ pub type Site {
     }
   }
 
-  claim every method except [admit, assign, regroup] {
+  claim every method except [admit, enqueue, assign, regroup] {
     every id: Id { @has_page(id) == (old self).has_page(id) }
   }
 
@@ -183,7 +183,7 @@ pub fn Site.new(policy: Policy) -> Site {
 }
 
 // Puts a page in the group for its shape, without queuing it.
-pub fn Site.admit(edit self, id: Id, request: Request) {
+pub fn Site.admit(edit self, id: Id, ledger: Ledger) {
   claim @members.get(id) is some(group) and group < @groups.size
   claim every other: Id {
     other == id or @members.get(other) == (old @members).get(other)
@@ -193,8 +193,19 @@ pub fn Site.admit(edit self, id: Id, request: Request) {
     if other != id and (old self).keeps(other) { @keeps(other) }
   }
 
-  shape = @shapes.shape_of(request)
+  shape = @shapes.shape_of(address.request_of(ledger.address(id)))
   @assign(id, shape)
+}
+
+// Puts a page in the group for its shape, where it waits for its turn.
+pub fn Site.enqueue(edit self, id: Id, ledger: Ledger) {
+  claim @keeps(id)
+  claim every other: Id {
+    other == id or @members.get(other) == (old @members).get(other)
+  }
+
+  @admit(id, ledger)
+  @queue(id)
 }
 
 fn Site.assign(edit self, id: Id, shape: Str) {
@@ -217,7 +228,7 @@ pub fn Site.shape_of(self, id: Id) -> Str { @groups.key_at(@members[id]) }
 
 pub fn Site.is_at_ceiling(self, id: Id) -> Bool { @group_of(id).bounds.is_at_ceiling }
 
-pub fn Site.queue(edit self, id: Id) {
+fn Site.queue(edit self, id: Id) {
   claim @keeps(id)
 
   group = @members[id]
@@ -536,7 +547,7 @@ fn Site.regroup(edit self, id: Id, scope: Str, ledger: Ledger) {
   if mark_of(@resemblance(id, ledger)) is some(mark) {
     @assign(id, "{scope}{mark}")
   } else {
-    @admit(id, address.request_of(ledger.address(id)))
+    @admit(id, ledger)
   }
 }
 
