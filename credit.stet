@@ -28,10 +28,7 @@ fn Crawl.credit_way_to(edit self, page: Id) {
 
 fn Crawl.credit(edit self, page: Id) {
   @leads.credit(page)
-
-  site = @site_of(page)
-  @sites.value_at(site).credit(page)
-  @site_turns.join(site)
+  @sites.wake(@site_of(page)).credit(page)
 
   for redirect in @unobserved_redirects.swap_remove(page) else [] {
     invariant @carries_on(old self, none)
@@ -64,8 +61,7 @@ fn Crawl.note_original(edit self, page: Id) {
 fn Crawl.reconsider(edit self, source: Id) {
   var at = @note_inner_files(source)
   while @trails[at].site is some(site) {
-    is_copy = @sites.value_at(site).reconsider(at, Evidence { ledger: @ledger, leads: @leads })
-    @site_turns.join(site)
+    is_copy = @sites.wake(site).reconsider(at, Evidence { ledger: @ledger, leads: @leads })
     if is_copy or not @leads.tell_apart(at) or not @leads.is_credited(at) { return }
     at = @note_inner_files(@trails[at].found_on else return)
   }

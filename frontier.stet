@@ -19,7 +19,7 @@ import ./core/material
 import ./core/quotas
 import ./core/sighting { Evidence, Sighting }
 import ./core/site { Policy, Site }
-import ./core/turns { Turns }
+import ./core/sites { SiteId, Sites }
 
 // Why an address is being fetched. A sample is a page of a group that's set aside, or what one
 // redirects to.
@@ -50,9 +50,6 @@ Problem is Shown {
   }
 }
 
-// A site's position among the crawl's sites.
-type SiteId = Size
-
 // How an address was reached, and where it counts.
 type Trail {
   found_on: Id? = none,
@@ -81,9 +78,7 @@ pub type Crawl {
   first_links: ProofOnly<List<Link>> = proof_only([]),
   // Seeds don't wait in their groups, so that none is ever set aside.
   seeds: Deque<Id> = Deque(),
-  // By name, as in "a.test".
-  sites: Map<Text, Site> = Map(),
-  site_turns: Turns = Turns.new(),
+  sites: Sites = Sites.new(),
   // The addresses on each other site, in the order of discovery, in case a seed there is added.
   outsiders: Map<Text, List<Id>> = Map(),
   // The sections that have quotas, in the order given. Their sites keep the quotas.
@@ -100,7 +95,7 @@ pub type Crawl {
   needed: Map<Id, Need> = Map(),
 }
   claim @settings.is_in_range() and @ledger.allowance == @settings.allowance
-  claim every _, home in @sites { home.policy.min_sample == @settings.min_sample }
+  claim every _, home in @sites.by_name { home.policy.min_sample == @settings.min_sample }
   claim @unwanted.given == @settings.unwanted
   claim @trails.size == @ledger.states.size
   claim every method except [set_allowance] { @follows(old self) }
@@ -109,24 +104,23 @@ pub type Crawl {
   claim every method except [next, set_quota] { @has_quotas_of(old self) }
 
   // A site that has a page to fetch is in line for a turn, and so is that page's group.
-  claim every site in 0..@sites.size {
-    @sites.value_at(site).is_fair()
-      and (not @sites.value_at(site).has_work() or @site_turns.has(site))
+  claim every site in 0..@sites.count() {
+    @sites.at(site).is_fair() and (not @sites.at(site).has_work() or @sites.is_in_line(site))
   }
 
   // Only a page that was handed out is under way, and only on its own site.
-  claim every site in 0..@sites.size {
+  claim every site in 0..@sites.count() {
     every id: Id {
-      if @sites.value_at(site).is_under_way(id) {
+      if @sites.at(site).is_under_way(id) {
         id < @trails.size and @trails[id].site == site and @ledger.states[id].was_handed_out()
       }
     }
   }
 
   // A page that's waiting is only in its own site's groups. Any other there has gone out, or will.
-  claim every site in 0..@sites.size {
+  claim every site in 0..@sites.count() {
     every id: Id {
-      if @sites.value_at(site).has_page(id) {
+      if @sites.at(site).has_page(id) {
         @ledger.states.get(id) is some(state)
           and (state.is_provided_for() or (state is :waiting_page and @trails[id].site == site))
       }
@@ -134,13 +128,13 @@ pub type Crawl {
   }
 
   // A group's count is of exactly its own pages that have been fetched, each of them once.
-  claim every site in 0..@sites.size {
+  claim every site in 0..@sites.count() {
     every group: Size {
       every id: Id {
-        @sites.value_at(site).has_counted(group, id)
+        @sites.at(site).has_counted(group, id)
           == (@ledger.states.get(id) is :fetched
             and @trails[id].site == site
-            and @sites.value_at(site).is_in(group, id))
+            and @sites.at(site).is_in(group, id))
       }
     }
   }
@@ -207,8 +201,8 @@ spec fn Crawl.follows(self, earlier: Crawl) -> Bool {
 }
 
 spec fn Crawl.has_quotas_of(self, earlier: Crawl) -> Bool {
-  @sites.size >= earlier.sites.size and every site in 0..earlier.sites.size {
-    identical(@sites.value_at(site).quotas, earlier.sites.value_at(site).quotas)
+  @sites.count() >= earlier.sites.count() and every site in 0..earlier.sites.count() {
+    identical(@sites.at(site).quotas, earlier.sites.at(site).quotas)
   }
 }
 
@@ -252,12 +246,11 @@ export fn Crawl.next(edit self) -> Fetch? {
   // A page counts once on its site, and only a seed comes from a section that's at its ceiling.
   claim if result is some(fetch) and fetch.purpose != :file {
     site = @site_of(fetch.id)
-    (home, before) = (@sites.value_at(site), (old @sites).value_at(site).quotas)
+    (home, before) = (@sites.at(site), (old @sites).at(site).quotas)
     home.quotas.has_one_more(home.shape_of(fetch.id), before)
       and (fetch.purpose == :seed or not before.has_full_section(home.shape_of(fetch.id)))
-      and every other in 0..@sites.size {
-        other == site
-          or identical(@sites.value_at(other).quotas, (old @sites).value_at(other).quotas)
+      and every other in 0..@sites.count() {
+        other == site or identical(@sites.at(other).quotas, (old @sites).at(other).quotas)
       }
   }
 
@@ -279,7 +272,7 @@ export fn Crawl.next(edit self) -> Fetch? {
       if (old self).is_sound() and not @ledger.states.has(:in_flight) and state is :waiting_page {
         not @trails[page].is_seed
           and @trails[page].site is some(site)
-          and not @sites.value_at(site).group_of(page).takes_turns()
+          and not @sites.at(site).group_of(page).takes_turns()
       }
     } by {
       @nothing_is_left(page)
@@ -289,8 +282,8 @@ export fn Crawl.next(edit self) -> Fetch? {
   }
 
   @ledger.hand_out_page(id)
-  @sites.value_at(@site_of(id)).start(id, @ledger)
-  @sites.value_at(@site_of(id)).charge(id)
+  @sites.quietly(@site_of(id)).start(id, @ledger)
+  @sites.quietly(@site_of(id)).charge(id)
   Fetch { id, address: @ledger.address(id), purpose }
 }
 
@@ -301,15 +294,13 @@ fn Crawl.choose_page(edit self) -> (Id, Purpose)? {
   claim if result is some((id, purpose))
       and purpose != :seed
       and @ledger.states.get(id) is :waiting_page {
-    @trails[id].site is some(site)
-      and site < @sites.size
-      and @sites.value_at(site).is_within_quota(id)
+    @trails[id].site is some(site) and site < @sites.count() and @sites.at(site).is_within_quota(id)
   }
 
-  claim @sites.size == (old @sites).size
+  claim @sites.count() == (old @sites).count()
 
   claim if result is none {
-    @seeds.size == 0 and every site: SiteId { not @site_turns.has(site) }
+    @seeds.size == 0 and every site: SiteId { not @sites.is_in_line(site) }
   }
 
   while @seeds.pop_front() is some(id) {
@@ -317,13 +308,8 @@ fn Crawl.choose_page(edit self) -> (Id, Purpose)? {
     if @ledger.states[id] is :waiting_page { return (id, :seed) }
   }
 
-  while @site_turns.next() is some(site) {
-    choice = @sites.value_at(site).choose(@ledger) else continue
-    @site_turns.join(site, choice.cost)
-    return (choice.id, if choice.is_sample { :sample } else { :page })
-  }
-
-  none
+  choice = try @sites.choose(@ledger)
+  (choice.id, if choice.is_sample { :sample } else { :page })
 }
 
 fn Crawl.site_of(self, page: Id) -> SiteId {

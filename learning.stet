@@ -76,9 +76,7 @@ fn Crawl.observe_ready(edit self, id: Id) {
     page = seen.id
     judged = Sighting { ..seen, is_new: @leads.is_credited(page) }
     evidence = Evidence { ledger: @ledger, leads: @leads }
-    site = @site_of(page)
-    is_copy = @sites.value_at(site).observe(judged, evidence)
-    @site_turns.join(site)
+    is_copy = @sites.wake(@site_of(page)).observe(judged, evidence)
     if is_copy {
       @leads.note_copy(page)
       if @leads.is_credited(page) { @reconsider(page) }
@@ -94,9 +92,7 @@ fn Crawl.observe_ready(edit self, id: Id) {
 fn Crawl.finish_page(edit self, id: Id) {
   claim identical(@ledger, old @ledger) and not @is_under_way(id)
 
-  site = @trails[id].site else return
-  @sites.value_at(site).finish(id)
-  @site_turns.join(site)
+  if @trails[id].site is some(site) { @sites.wake(site).finish(id) }
 }
 
 // Shows a site one of its redirects, once the target has yielded new material.
@@ -106,7 +102,5 @@ fn Crawl.observe_redirect(edit self, id: Id, target: Id) {
     return
   }
 
-  site = @site_of(id)
-  @sites.value_at(site).observe_redirect(id, @contents.end_of(target), @ledger)
-  @site_turns.join(site)
+  @sites.wake(@site_of(id)).observe_redirect(id, @contents.end_of(target), @ledger)
 }

@@ -23,7 +23,7 @@ fn Crawl.follow_link(edit self, link: Link, found_on: Id, redirects: Size = 0) -
   if @ledger.find(link.text()) is some(known) {
     if @trails[found_on].nesting == 0 {
       @rescue(known, found_on)
-    } else if link is :web(target) and @sites.position(target.site) is some(site) {
+    } else if link is :web(target) and @sites.find(target.site) is some(site) {
       @rescue_page(known, site, found_on)
     }
 
@@ -32,12 +32,11 @@ fn Crawl.follow_link(edit self, link: Link, found_on: Id, redirects: Size = 0) -
 
   trail = Trail { found_on, redirects }
   :web(target) = link else return @discover(link, refusal_of(link), trail)
-  site = @sites.position(target.site) else return @discover(link, :other_site, trail)
+  site = @sites.find(target.site) else return @discover(link, :other_site, trail)
   if @is_unwanted(link) { return @discover(link, :unwanted, trail) }
 
   id = @discover(link, none, Trail { ..trail, site })
-  @sites.value_at(site).enqueue(id, @ledger)
-  @site_turns.join(site)
+  @sites.wake(site).enqueue(id, @ledger)
   id
 }
 
@@ -69,8 +68,7 @@ fn Crawl.reopen(edit self, id: Id, site: SiteId, found_on: Id?) {
 
   @ledger.reopen(id)
   @trails[id] = Trail { found_on, site }
-  @sites.value_at(site).enqueue(id, @ledger)
-  @site_turns.join(site)
+  @sites.wake(site).enqueue(id, @ledger)
 }
 
 spec fn Crawl.has_unwanted_ending(self, link: Link) -> Bool {

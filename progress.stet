@@ -20,15 +20,15 @@ spec fn Crawl.keeps_all_but(self, in_hand: Id?) -> Bool {
 spec fn Crawl.keeps(self, id: Id) -> Bool {
   @trails.get(id) is some(trail)
     and trail.site is some(site)
-    and site < @sites.size
-    and if trail.is_seed { @seeds.items().has(id) } else { @sites.value_at(site).keeps(id) }
+    and site < @sites.count()
+    and if trail.is_seed { @seeds.items().has(id) } else { @sites.at(site).keeps(id) }
 }
 
 spec fn Crawl.is_under_way(self, id: Id) -> Bool {
   @trails.get(id) is some(trail)
     and trail.site is some(site)
-    and site < @sites.size
-    and @sites.value_at(site).is_under_way(id)
+    and site < @sites.count()
+    and @sites.at(site).is_under_way(id)
 }
 
 // Whether some later report will finish each page that's under way, leaving aside the fetch that's
@@ -75,11 +75,11 @@ spec fn Crawl.has_taken_in(self, id: Id) -> Bool {
 
 proof fn Crawl.nothing_is_left(self, id: Id) {
   require @is_sound(), not @ledger.states.has(:in_flight), not @ledger.has_waiting_file()
-  require @seeds.size == 0, every site: SiteId { not @site_turns.has(site) }
+  require @seeds.size == 0, every site: SiteId { not @sites.is_in_line(site) }
   require @ledger.states.get(id) is :waiting_page
   claim not @trails[id].is_seed
     and @trails[id].site is some(site)
-    and not @sites.value_at(site).group_of(id).takes_turns()
+    and not @sites.at(site).group_of(id).takes_turns()
 
   // No file is coming, so no page waits for one.
   prove every file: Id { not @ledger.is_coming(file) }
@@ -89,5 +89,5 @@ proof fn Crawl.nothing_is_left(self, id: Id) {
   prove every page: Id { not @is_under_way(page) }
   prove @keeps(id)
 
-  if @trails[id].site is some(site) { @sites.value_at(site).only_stopped_are_left(id) }
+  if @trails[id].site is some(site) { @sites.at(site).only_stopped_are_left(id) }
 }

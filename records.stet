@@ -58,13 +58,13 @@ export fn Crawl.record(self, index: Int) -> Record? {
   }
 
   claim if result is some(record) and record.reason == :repeat {
-    @trails[index].site is some(site) and @sites.value_at(site).is_repeat(index, @ledger)
+    @trails[index].site is some(site) and @sites.at(site).is_repeat(index, @ledger)
   }
 
   // Nothing is left out for its group's sake until the group has had its sample.
   claim if result is some(record) and record.reason is :set_aside | :repeat {
     @trails[index].site is some(site)
-      and @sites.value_at(site).group_of(index).fetched >= @settings.min_sample
+      and @sites.at(site).group_of(index).fetched >= @settings.min_sample
   }
 
   if not 0 <= index < @discovered() { return none }
@@ -98,7 +98,7 @@ spec fn Crawl.is_right_reason(self, id: Id, reason: Reason) -> Bool {
 spec fn Crawl.is_in_full_section(self, id: Id) -> Bool {
   not @trails[id].is_seed
     and @trails[id].site is some(site)
-    and @sites.value_at(site).quotas.has_full_section(@sites.value_at(site).shape_of(id))
+    and @sites.at(site).quotas.has_full_section(@sites.at(site).shape_of(id))
 }
 
 // Whether an address isn't a seed, and its group's last pages are a whole sample of dull ones, and
@@ -106,8 +106,8 @@ spec fn Crawl.is_in_full_section(self, id: Id) -> Bool {
 spec fn Crawl.is_in_dull_group(self, id: Id) -> Bool {
   not @trails[id].is_seed
     and @trails[id].site is some(site)
-    and @sites.value_at(site).group_of(id).dull_streak >= @settings.min_sample
-    and not @sites.value_at(site).quotas.has_floor_over(@sites.value_at(site).shape_of(id))
+    and @sites.at(site).group_of(id).dull_streak >= @settings.min_sample
+    and not @sites.at(site).quotas.has_floor_over(@sites.at(site).shape_of(id))
 }
 
 // Whether a link that was reached by a `trail` may be turned away for a reason.
@@ -144,21 +144,19 @@ fn Crawl.standing(self, id: Id) -> (Status, Reason?) {
 
 // Returns whether a ceiling keeps a waiting page from going out.
 fn Crawl.is_over_quota(self, id: Id) -> Bool {
-  not @trails[id].is_seed
-    and @trails[id].site is some(site)
-    and @sites.value_at(site).is_at_ceiling(id)
+  not @trails[id].is_seed and @trails[id].site is some(site) and @sites.at(site).is_at_ceiling(id)
 }
 
 // Returns none if a waiting page will get its turn.
 fn Crawl.why_set_aside(self, id: Id) -> Reason? {
-  home = @sites.value_at(try @trails[id].site)
+  home = @sites.at(try @trails[id].site)
   if @trails[id].is_seed or not home.group_of(id).is_set_aside() { return none }
   if home.is_with_repeats(id) and home.is_repeat(id, @ledger) { :repeat } else { :set_aside }
 }
 
 fn Crawl.group_name(self, id: Id) -> Text? {
   site = try @trails[id].site
-  "{@sites.key_at(site)}{@sites.value_at(site).shape_of(id)}"
+  "{@sites.by_name.key_at(site)}{@sites.at(site).shape_of(id)}"
 }
 
 table reason_for(refusal: Refusal) -> Reason {

@@ -55,7 +55,7 @@ fn Crawl.resolve_all(self, found_on: Int, links: [Text]) -> List<Link> {
 
 // Returns whether a page or a file has enough that's new to its site.
 fn Crawl.absorb(edit self, id: Id, content: Content) -> Bool {
-  @sites.value_at(@site_of(@page_behind(id))).absorb(content.fingerprint)
+  @sites.quietly(@site_of(@page_behind(id))).absorb(content.fingerprint)
 }
 
 // Reports that the server answered with another address.
@@ -106,12 +106,7 @@ fn Crawl.redirect_page(edit self, id: Id, target: Link) -> Id {
     redirects <= @settings.max_nesting and (@follow_sample(id, next, redirects) or @is_due(next))
 
   @end_fetch(id, if leads_on { :passed_on } else { :dull })
-  if not leads_on {
-    site = @site_of(id)
-    @sites.value_at(site).note_dead_end(id, next, @ledger)
-    @site_turns.join(site)
-  }
-
+  if not leads_on { @sites.wake(@site_of(id)).note_dead_end(id, next, @ledger) }
   next
 }
 
@@ -136,16 +131,13 @@ fn Crawl.follow_sample(edit self, id: Id, target: Id, redirects: Size) -> Bool {
   // Its target goes ahead of the site's other pages, so an endless chain mustn't get here.
   proved require redirects <= @settings.max_nesting
 
-  is_sample =
-    @trails[id].follows_sample or @sites.value_at(@site_of(id)).group_of(id).is_set_aside()
+  is_sample = @trails[id].follows_sample or @sites.at(@site_of(id)).group_of(id).is_set_aside()
 
   if not is_sample or @ledger.states[target] is not :waiting_page { return false }
   if @is_over_quota(target) { return false }
 
   @trails[target] = Trail { ..@trails[target], redirects, follows_sample: true }
-  site = @site_of(target)
-  @sites.value_at(site).follow_sample(target)
-  @site_turns.join(site)
+  @sites.wake(@site_of(target)).follow_sample(target)
   true
 }
 
@@ -191,12 +183,12 @@ fn Crawl.end_fetch(edit self, id: Id, ending: Ending) {
 
   if ending is :failed(why) {
     @ledger.finish(id, why)
-    if @trails[id].site is some(site) { @sites.value_at(site).count_failure(id) }
+    if @trails[id].site is some(site) { @sites.quietly(site).count_failure(id) }
     return
   }
 
   @ledger.finish(id, none)
-  if @trails[id].site is some(site) { @sites.value_at(site).count_fetch(id, ending is :passed_on) }
+  if @trails[id].site is some(site) { @sites.quietly(site).count_fetch(id, ending is :passed_on) }
   if @trails[id].family is some(own) and ending is not :passed_on {
     @families.count_fetch(own, id, ending is :fresh)
   }

@@ -13,16 +13,16 @@ export fn Crawl.set_quota(edit self, section: Str, quota: Quota) fails Problem {
   claim succeeds == ((old @sites).has(parts.0) and parts.1 != "" and is_in_range(quota))
   claim if fails { identical(self, old self) }
   claim if succeeds {
-    @sites[parts.0].quotas.by_start.get(parts.1)?.quota
+    @sites.by_name[parts.0].quotas.by_start.get(parts.1)?.quota
       == if quota.is_empty() { none } else { quota }
   }
 
-  claim every at in 0..@sites.size {
-    identical(@sites.value_at(at).quotas.handed_out, (old @sites).value_at(at).quotas.handed_out)
+  claim every at in 0..@sites.count() {
+    identical(@sites.at(at).quotas.handed_out, (old @sites).at(at).quotas.handed_out)
   }
 
   (name, start) = split_section(section)
-  site = @sites.position(name) else fail :bad_section(section)
+  site = @sites.find(name) else fail :bad_section(section)
   if start == "" { fail :bad_section(section) }
   if quota.floor is some(least) { check_range("Floor", least.count, least: 0) }
   if quota.ceiling is some(most) { check_range("Ceiling", most.count, least: 0) }
@@ -36,8 +36,7 @@ export fn Crawl.set_quota(edit self, section: Str, quota: Quota) fails Problem {
     @sections.add(section)
   }
 
-  @sites.value_at(site).set_quota(start, quota)
-  @site_turns.join(site)
+  @sites.wake(site).set_quota(start, quota)
 }
 
 spec fn is_in_range(quota: Quota) -> Bool {
@@ -62,7 +61,7 @@ export fn Crawl.add_seed(edit self, text: Str) fails Problem {
   }
 
   seed = address.parse(text) else fail :bad_seed(text)
-  site = @sites.position(seed.site) else @add_site(seed.site)
+  site = @sites.find(seed.site) else @add_site(seed.site)
   id = @ledger.find(seed.text) else return @discover_seed(seed, site)
   if @ledger.states[id] is :refused(_) { @reopen(id, site, @trails[id].found_on) }
   @promote(id)
@@ -80,7 +79,7 @@ fn Crawl.discover_seed(edit self, seed: Address, site: SiteId) {
   claim every name: Text { @sites.has(name) == (old @sites).has(name) }
 
   id = @discover(:web(seed), none, Trail { site, is_seed: true })
-  @sites.value_at(site).admit(id, @ledger)
+  @sites.quietly(site).admit(id, @ledger)
   @seeds.push_back(id)
 }
 
@@ -100,9 +99,9 @@ fn Crawl.promote(edit self, id: Id) {
 // endings aren't wanted.
 fn Crawl.add_site(edit self, name: Str) -> SiteId {
   proved require not @sites.has(name)
-  claim @sites.position(name) == result
+  claim @sites.find(name) == result
 
-  site = @sites.size
+  site = @sites.count()
   var home = Site.new(@settings.policy())
   listed = @outsiders.get(name) else []
   for at, id in listed {
@@ -147,8 +146,7 @@ fn Crawl.add_site(edit self, name: Str) -> SiteId {
     home.enqueue(id, @ledger)
   }
 
-  if not home.groups.is_empty() { @site_turns.join(site) }
-  @sites[name] = home
+  @sites.add(name, home)
   @outsiders.swap_remove(name)
   site
 }

@@ -75,13 +75,13 @@ export fn Crawl.summary(self) -> Summary {
 
 fn Crawl.quota_count(self, section: Str) -> QuotaCount {
   (name, start) = split_section(section)
-  tally = @sites[name].quotas.by_start[start]
+  tally = @sites.by_name[name].quotas.by_start[start]
   QuotaCount { section, quota: tally.quota, count: tally.count }
 }
 
 fn Crawl.group_yields(self) -> List<GroupYield> {
   var yields = List<GroupYield>()
-  for site_name, home in @sites {
+  for site_name, home in @sites.by_name {
     for shape, group in home.groups {
       yields.push(GroupYield {
         name: "{site_name}{shape}",
@@ -98,7 +98,7 @@ fn Crawl.group_yields(self) -> List<GroupYield> {
 
 fn Crawl.ignored_parameters(self) -> List<IgnoredParameter> {
   var ignored = List<IgnoredParameter>()
-  for site_name, home in @sites {
+  for site_name, home in @sites.by_name {
     for finding in home.parameters.findings() {
       scope = "{site_name}{finding.scope}"
       ignored.push(IgnoredParameter { scope, name: finding.name, agreements: finding.agreements })
