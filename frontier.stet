@@ -17,6 +17,7 @@ import ./core/ledger { Id, Ledger, Refusal }
 import ./core/likeness { Likeness }
 import ./core/material
 import ./core/quotas
+import ./core/requests
 import ./core/sighting { Evidence, Sighting }
 import ./core/site { Policy, Site }
 import ./core/sites { SiteId, Sites }

@@ -31,7 +31,7 @@ fn Crawl.note_content(
   // With no words of its own, it's taken for a copy until it has been compared.
   if not @leads.is_credited(id) { @leads.note_copy(id) }
 
-  request = address.request_of(@ledger.address(id))
+  request = requests.request_of(@ledger.address(id))
   seen = Sighting {
     id,
     likeness: words,

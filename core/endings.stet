@@ -1,6 +1,6 @@
 // Tells whether an address has one of some endings, such as ".mp4".
 
-import ./address
+import ./requests
 
 pub type Endings { pub readonly given: ProofOnly<List<Text>>, lowered: Set<Text> }
   claim every own in @lowered { @given.any(ending => ending.lower_ascii() == own) }
@@ -19,7 +19,8 @@ pub fn is_ending(text: Str) -> Bool {
 // Whether the path in the text of an Address ends in one of some ways, in capitals or not.
 pub spec fn has_ending(text: Str, endings: [Text]) -> Bool {
   opaque
-  address.path_in(text) returns _ and endings.any(ending => ends_in(address.path_in(text), ending))
+  requests.path_in(text) returns _
+    and endings.any(ending => ends_in(requests.path_in(text), ending))
 }
 
 spec fn ends_in(path: [u8], ending: [u8]) -> Bool {
@@ -41,6 +42,6 @@ pub fn Endings.covers(self, text: Str) -> Bool {
   if @lowered.is_empty() { return false }
 
   // An ending has no slash and no other dot, so only the path's last dot can begin one.
-  path = address.path_in(text)
+  path = requests.path_in(text)
   path.find_last('.') is some(dot) and @lowered.has(path[dot..].lower_ascii())
 }

@@ -1,7 +1,7 @@
 // Remembers which addresses have yielded new material, to tell whether two pages lead to the same.
 
-import ./address
 import ./ledger { Id, Ledger }
+import ./requests
 
 // How two pages compare, from the most alike to the least.
 pub type Verdict =
@@ -153,10 +153,10 @@ proof fn Leads.judges_the_rest(
   claim @bears_out(verdict, own, others)
 }
 
-fn path_of(link: Id, ledger: Ledger) -> Text? { address.request_of(ledger.address(link)).path }
+fn path_of(link: Id, ledger: Ledger) -> Text? { requests.request_of(ledger.address(link)).path }
 
 fn key_of(link: Id, suspects: Set<Text>, ledger: Ledger) -> u64? {
-  address.request_of(ledger.address(link)).key(suspects)
+  requests.request_of(ledger.address(link)).key(suspects)
 }
 
 fn leads_beyond(links: [Id], others: [Id], suspects: Set<Text>, ledger: Ledger) -> List<Lead> {
@@ -169,7 +169,7 @@ fn leads_beyond(links: [Id], others: [Id], suspects: Set<Text>, ledger: Ledger) 
 
   shared = Set.of(others)
   links.filter(id => not shared.has(id)).map(id => {
-    request = address.request_of(ledger.address(id))
+    request = requests.request_of(ledger.address(id))
     Lead { id, key: request.key(suspects), path: request.path }
   })
 }

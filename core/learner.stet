@@ -1,9 +1,9 @@
 // Weighs the evidence for and against each of a scope's parameters, and keeps the set of those that
 // are ignored. Its caller says which pages agree, and which conflict.
 
-import ./sighting { Page, PlainPages, plain_page }
-import ./address { Request }
 import ./ledger { Id }
+import ./requests { Request }
+import ./sighting { Page, PlainPages, plain_page }
 
 // An ignored parameter counts again once more than one comparison in this many goes against it. So
 // one page that was edited during the crawl doesn't undo what many others showed.
@@ -231,7 +231,7 @@ fn enter(edit by_key: Map<u64, Size>, pages: [Page], at: Size, ignored: Set<Text
 
 // Returns the page with this path and no parameters, if all of the request's are ignored.
 fn plain_twin(request: Request, ignored: Set<Text>, plain: PlainPages) -> Page? {
-  if not request.parameters.all(parameter => address.is_among(parameter.name, ignored)) {
+  if not request.parameters.all(parameter => requests.is_among(parameter.name, ignored)) {
     return none
   }
 

@@ -2,8 +2,8 @@
 // that's too small to be new material, such as a line that gives the time.
 
 import xxh
-import ./address { Request }
 import ./material { Block }
+import ./requests { Request }
 
 pub type Likeness {
   // A hash of all of its blocks.
@@ -78,7 +78,7 @@ pub fn links_digest(links: [Str], request: Request) -> u64 {
   own = Set.of(request.parameters.map(parameter => parameter.name))
   var hash = xxh.Xxh64.new()
   for link in links {
-    lifted = address.lift_folders(link)
+    lifted = requests.lift_folders(link)
     for piece in lifted.path.split_in(separators) {
       if not own.has(piece.cut('=').0) { hash.add(piece) }
     }

@@ -29,7 +29,7 @@ test "a page matches itself whatever counts as new" {
 }
 
 test "links are the same but for a page's own parameters, though those are in folders" {
-  own = address.request_of("http://a.test/(S(1))/list")
+  own = requests.request_of("http://a.test/(S(1))/list")
   digests = ["/(X(1)S(2))/a", "/(S(3))/(X(1))/a", "/(X(2)S(2))/a", "/(X(1)S(2))/b"].map(path => {
     links_digest(["http://a.test{path}"], own)
   })

@@ -4,11 +4,11 @@
 // everything to the next.
 
 import xxh
-import ./address { Request }
 import ./holds { Keys }
 import ./leads { Verdict }
 import ./learner { Change, Learner, greater }
 import ./ledger { Id, Ledger }
+import ./requests { Request }
 import ./sessions { Sessions }
 import ./sighting { Evidence, Page, PlainPages, Sighting, plain_page }
 import ./stamps { Stamps }
@@ -166,9 +166,11 @@ fn Scope.is_settled(self, name: Str) -> Bool {
 // A folder's parameter goes by its letter, which is put in brackets if another has that name. A
 // first word that makes no difference was a token, and is called one unless that name is taken.
 fn Scope.listed_name(self, name: Str) -> Text {
-  if name == address.first_word and not @strict.ignored.has(address.token) { return address.token }
+  if name == requests.first_word and not @strict.ignored.has(requests.token) {
+    return requests.token
+  }
 
-  letter = address.letter_of(name) else return name
+  letter = requests.letter_of(name) else return name
   is_shared = @pages.any(page => page.request.parameters.any(other => other.name == letter))
   if is_shared { "({letter})" } else { letter }
 }
@@ -203,7 +205,7 @@ pub fn Parameters.observe_redirect(
   target: Id,
   ledger: Ledger,
 ) -> Change {
-  request = address.request_of(ledger.address(redirect))
+  request = requests.request_of(ledger.address(redirect))
   @visited.add(request.unordered_key(Set()))
   if request.parameters.is_empty() { return :nothing }
 
@@ -237,7 +239,7 @@ pub fn Parameters.note_dead_end(
   few: Size,
   ledger: Ledger,
 ) -> Bool {
-  request = address.request_of(ledger.address(redirect))
+  request = requests.request_of(ledger.address(redirect))
   if request.parameters.is_empty() { return false }
 
   edit known = @scopes.get_or_insert_by(scope, () => Scope.new(@min_agreements))

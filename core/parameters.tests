@@ -1,8 +1,8 @@
-import ./address
 import ./leads { Leads }
 import ./ledger { Ledger }
 import ./likeness { Likeness }
 import ./material { Block }
+import ./requests
 
 // Observes a page with the given content, which is new the first time that a test uses it.
 fn Parameters.see(edit self, path: Str, digest: u64) {
@@ -12,11 +12,11 @@ fn Parameters.see(edit self, path: Str, digest: u64) {
   id = @scopes.get("/*")?.pages.size else 0
   seen = Sighting { id, likeness, links: [], links_digest: 0, is_new }
   (ledger, leads) = (Ledger.new(0), Leads.new())
-  _ = @observe("/*", address.request_of("http://a.test{path}"), seen, Evidence { ledger, leads })
+  _ = @observe("/*", requests.request_of("http://a.test{path}"), seen, Evidence { ledger, leads })
 }
 
 fn Parameters.repeats(self, path: Str) -> Bool {
-  @resemblance("/*", address.request_of("http://a.test{path}")) == :repeat
+  @resemblance("/*", requests.request_of("http://a.test{path}")) == :repeat
 }
 
 fn Parameters.names(self) -> List<Text> { @findings().map(finding => finding.name) }

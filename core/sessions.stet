@@ -1,7 +1,7 @@
 // Tells a scope's session ids from the other parameters that it ignores. An id has endless values,
 // so its copies would be the whole of any sample that they shared with the others'.
 
-import ./address { Parameter, Request }
+import ./requests { Parameter, Request }
 import ./sighting { Page }
 
 pub type Sessions {
@@ -30,7 +30,7 @@ pub fn Sessions.is_untried(self, request: Request, visited: Set<u64>) -> Bool {
 
 // Returns which of the parameters that two pages differ in are to blame if they aren't the same.
 pub fn Sessions.to_blame(self, differences: [Text]) -> List<Text> {
-  others = differences.filter(name => not address.is_among(name, @names))
+  others = differences.filter(name => not requests.is_among(name, @names))
   if others.is_empty() { copy differences } else { others }
 }
 
@@ -62,7 +62,7 @@ pub fn most_varied(pages: [Page], may_be_chosen: fn(Str) -> Bool) -> Set<Text> {
       if not seen.add(parameter) { continue }
 
       counts.increment(parameter.name)
-      if address.may_be_token(parameter.name) { counts.increment(address.token) }
+      if requests.may_be_token(parameter.name) { counts.increment(requests.token) }
     }
   }
 

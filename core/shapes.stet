@@ -5,7 +5,7 @@
 // A folder has a fixed few of those, one for each way that an address can end. A parameter that's
 // new to its page may select something else altogether, so the first few of them get one each.
 
-import ./address { Request, decoded }
+import ./requests { Request, decoded }
 
 pub type Limit = Size where it >= 1
 
@@ -177,8 +177,8 @@ fn split_extension(name: Str) -> (Str, Str) {
 
 fn parameter_names(request: Request) -> List<Text> {
   var names = request.parameters.map(parameter => {
-    written = if parameter.name == address.first_word { parameter.value } else { parameter.name }
-    word_pattern(address.letter_of(written) else written)
+    written = if parameter.name == requests.first_word { parameter.value } else { parameter.name }
+    word_pattern(requests.letter_of(written) else written)
   })
 
   names.sort()

@@ -1,8 +1,9 @@
+import ./requests
 import ./address
 
 fn Shapes.add(edit self, path: Str) -> Text {
   whole = address.parse("http://a.test{path}") else panic("the test's address is invalid")
-  @shape_of(address.request_of(whole.text))
+  @shape_of(requests.request_of(whole.text))
 }
 
 fn shape(path: Str) -> Text {

@@ -1,11 +1,11 @@
 // What's kept of a page that was fetched, so that others can be compared with it.
 
 import xxh
-import ./address { Request }
 import ./contents { File }
 import ./leads { Leads, Verdict, worse }
 import ./ledger { Id, Ledger }
 import ./likeness { Likeness }
+import ./requests { Request }
 
 // What came back for an address.
 pub data Sighting {

@@ -1,7 +1,6 @@
 // Sorts one site's pages into groups, and chooses which of them goes next.
 
 import random { Rng }
-import ./address
 import ./group { Group, SampleSize }
 import ./holds { Holds }
 import ./learner { Change }
@@ -9,6 +8,7 @@ import ./ledger { Id, Ledger }
 import ./material { Block, Material }
 import ./parameters { Parameters, Resemblance }
 import ./quotas { Quota, Quotas }
+import ./requests
 import ./shapes { Shapes }
 import ./sighting { Evidence, Sighting }
 import ./turns { Turns }
@@ -193,7 +193,7 @@ pub fn Site.admit(edit self, id: Id, ledger: Ledger) {
     if other != id and (old self).keeps(other) { @keeps(other) }
   }
 
-  shape = @shapes.shape_of(address.request_of(ledger.address(id)))
+  shape = @shapes.shape_of(requests.request_of(ledger.address(id)))
   @assign(id, shape)
 }
 
@@ -375,7 +375,7 @@ fn Site.screen(edit self, id: Id, ledger: Ledger) -> Bool {
     return false
   }
 
-  request = address.request_of(ledger.address(id))
+  request = requests.request_of(ledger.address(id))
   resemblance = @parameters.resemblance(@scope_of(id), request)
   if @parameters.awaited_key(@scope_of(id), request, resemblance) is some(key)
       and @holds.hold(id, key) {
@@ -396,7 +396,7 @@ pub fn Site.start(edit self, id: Id, ledger: Ledger) {
     @is_under_way(other) == (other == id or (old self).is_under_way(other))
   }
 
-  @holds.start(id, @parameters.keys(@scope_of(id), address.request_of(ledger.address(id))))
+  @holds.start(id, @parameters.keys(@scope_of(id), requests.request_of(ledger.address(id))))
 }
 
 pub fn Site.finish(edit self, id: Id) {
@@ -415,7 +415,7 @@ pub fn Site.is_repeat(self, id: Id, ledger: Ledger) -> Bool {
 }
 
 fn Site.resemblance(self, id: Id, ledger: Ledger) -> Resemblance {
-  @parameters.resemblance(@scope_of(id), address.request_of(ledger.address(id)))
+  @parameters.resemblance(@scope_of(id), requests.request_of(ledger.address(id)))
 }
 
 fn Site.scope_of(self, id: Id) -> Str { shapes.path_of(@shape_of(id)) }
@@ -426,7 +426,7 @@ pub fn Site.observe(edit self, take seen: Sighting, evidence: Evidence) -> Bool 
 
   @excuse(seen.id, evidence.ledger)
   scope = copy @scope_of(seen.id)
-  request = address.request_of(evidence.ledger.address(seen.id))
+  request = requests.request_of(evidence.ledger.address(seen.id))
   lesson = @parameters.observe(scope, request, seen, evidence)
   @apply(lesson.change, scope, evidence.ledger)
   lesson.is_copy

@@ -4,9 +4,9 @@
 // every visit. A parameter is also a stamp if redirects that differ in it have the same targets.
 
 import xxh
-import ./address { Request }
 import ./learner { Change, greater }
 import ./ledger { Id, Ledger }
+import ./requests { Request }
 import ./shapes
 
 pub type Stamps {
@@ -61,12 +61,12 @@ pub fn Stamps.observe(
   var change = Change.nothing
   for parameter in request.parameters {
     name = parameter.name
-    if name == address.first_word {
+    if name == requests.first_word {
       change = greater(change, @observe_first_word(request, parameter.value, links))
       continue
     }
 
-    values = links.filter_map(link => address.value_in(link, name))
+    values = links.filter_map(link => requests.value_in(link, name))
 
     // One link to the next month, or to a random topic, also has a new value each time.
     if values.size > 1 or links.any(link => leads_away(link, name, request)) {
@@ -93,13 +93,13 @@ fn Stamps.observe_first_word(edit self, request: Request, own: Str, links: [Str]
   shape = shapes.own_shape(request)
   var words = List<Text>()
   for link in links {
-    linked = address.request_of(link)
-    word = linked.parameters.first_where(found => found.name == address.first_word) else continue
+    linked = requests.request_of(link)
+    word = linked.parameters.first_where(found => found.name == requests.first_word) else continue
     if shapes.own_shape(linked) == shape { words.push(word.value) }
   }
 
   if words.size <= 1 { return :nothing }
-  @count(address.first_word, usual_among(words.map(word => word[..])), own)
+  @count(requests.first_word, usual_among(words.map(word => word[..])), own)
 }
 
 // A page that has a token in its address may put a new name on its links, in place of a new value.
@@ -110,19 +110,19 @@ fn Stamps.observe_tokens(
   links: [Str],
   elsewhere: Set<Text>,
 ) -> Change {
-  own = request.parameters.first_where(parameter => address.may_be_token(parameter.name))
+  own = request.parameters.first_where(parameter => requests.may_be_token(parameter.name))
     else return :nothing
 
   var given = List<Text>(), has_left_path = false
   for link in links {
-    linked = address.request_of(link)
+    linked = requests.request_of(link)
     kept = linked.parameters.first_where(parameter => parameter.name == own.name)?.name
     given.push(linked.tokens_beyond(request).keys().first() else kept else continue)
     if linked.path != request.path { has_left_path = true }
   }
 
-  if given.size <= 1 and not has_left_path { return @adopt(address.token, elsewhere) }
-  @count(address.token, usual_among(given.map(name => name[..])), own.name)
+  if given.size <= 1 and not has_left_path { return @adopt(requests.token, elsewhere) }
+  @count(requests.token, usual_among(given.map(name => name[..])), own.name)
 }
 
 // Takes on those stamps of the site's other scopes that this one's redirects have.
@@ -138,7 +138,7 @@ pub fn Stamps.adopt_for_redirects(edit self, elsewhere: Set<Text>, ledger: Ledge
 
 fn Stamps.adopt(edit self, name: Str, elsewhere: Set<Text>) -> Change {
   // What's a token to one program may be a thread's number to the next.
-  if name == address.first_word { return :nothing }
+  if name == requests.first_word { return :nothing }
 
   is_new = elsewhere.has(name) and not @tallies.has(name) and @names.add(name)
   if is_new { :gains_stamp } else { :nothing }
@@ -158,7 +158,7 @@ pub fn Stamps.observe_redirect(
   first = redirects.first.get_or_insert(target, redirect)
   if first == redirect { return @observe(redirect, request, [], elsewhere, ledger) }
 
-  earlier = address.request_of(ledger.address(first))
+  earlier = requests.request_of(ledger.address(first))
   names = request.net_differences(earlier)
   if earlier.path != request.path or names.all(name => @names.has(name)) { return :nothing }
 
@@ -198,12 +198,12 @@ pub fn Stamps.note_dead_end(
 
 fn kind_of(request: Request) -> List<Text> {
   request.parameters.map(parameter => {
-    if address.may_be_token(parameter.name) { address.token } else { parameter.name }
+    if requests.may_be_token(parameter.name) { requests.token } else { parameter.name }
   })
 }
 
 fn keys_of(pages: [Id], stamps: Set<Text>, ledger: Ledger) -> Set<u64> {
-  Set.of(pages.map(id => address.request_of(ledger.address(id)).unordered_key(stamps)))
+  Set.of(pages.map(id => requests.request_of(ledger.address(id)).unordered_key(stamps)))
 }
 
 // A count has to double to undo a change, which keeps a scope from being indexed again and again.
@@ -224,7 +224,7 @@ fn Stamps.count(edit self, name: Str, usual: Str?, own: Str) -> Change {
 
 // Returns whether a link takes a parameter to another path.
 fn leads_away(link: Str, name: Str, from: Request) -> Bool {
-  address.value_in(link, name) is not none and address.request_of(link).path != from.path
+  requests.value_in(link, name) is not none and requests.request_of(link).path != from.path
 }
 
 // Returns the value that over three quarters of a page's links have. The rest may have been pasted

@@ -1,0 +1,202 @@
+// Takes an address apart into its path and its parameters, and tells how two of them differ.
+
+import xxh
+
+// What an address asks its site for.
+pub data Request {
+  // The path, without the parameters that are written in it.
+  path: Text,
+  // Those of its folders, as in "/(S(1F))/shop", then those at its end, as in
+  // "/shop;jsessionid=1F", and then those of the query.
+  parameters: List<Parameter> = [],
+}
+
+pub data Parameter { name: Text, value: Text }
+
+// This begins the name of a folder's parameter, since the query may use its letter for something
+// else. No address has one.
+const folder_mark = "#"
+
+// Returns the letter of a parameter that's written in a folder, or none for any other.
+pub fn letter_of(name: Str) -> Str? { name.strip_prefix(folder_mark) }
+
+// A site may make up a name on each visit, as in "?x17=1". In a set of names, this one stands for
+// all those that have a digit. No address has it, since its braces are escaped.
+pub const token = `{token}`
+
+// A forum may say which page is meant straight after the "?", as in "/showthread.php?17-Title".
+// That word is the value of a parameter with this name, which no address has either.
+pub const first_word = `{first}`
+
+pub fn may_be_token(name: Str) -> Bool {
+  name.bytes.any(b => b.is_digit()) and decoded(name).any(b => b.is_digit())
+}
+
+pub fn is_among(name: Str, names: Set<Text>) -> Bool {
+  names.has(name) or (may_be_token(name) and names.has(token))
+}
+
+// The digits in an escape such as %C3%A9 aren't a number. A query may have a "%" that isn't one.
+pub fn decoded(word: Str) -> List<u8> { word.bytes.percent_decode() else copy word.bytes }
+
+// Takes apart the text of an Address.
+pub fn request_of(text: Str) -> Request {
+  require is_whole(text)
+
+  (path, in_path, query) = parts_of(text)
+  var request = lift_folders(path)
+  add_parameters(edit request.parameters, in_path)
+  word = first_word_of(query, request.path)
+  if word != "" {
+    request.parameters.push(Parameter { name: first_word, value: word })
+  }
+
+  add_parameters(edit request.parameters, query[word.size..])
+  request
+}
+
+// Returns the word that begins a query, if it has a digit and no "=", or else "". A page that's
+// named by its number needs no such word, so the one in "/topic/6?x17" is left to be a token.
+fn first_word_of(query: Str, path: Str) -> Str {
+  word = query[..query.find_in(separators) else query.size]
+  if word.has('=') or not may_be_token(word) { return "" }
+
+  name = path.trim_suffix("/").cut_last('/').1 else ""
+  if name.get(0) is some(first) and first.is_digit() { "" } else { word }
+}
+
+// Returns the first value that a parameter has in the text of an Address. It copies nothing.
+pub fn value_in(text: Str, name: Str) -> Str? {
+  require is_whole(text)
+
+  if letter_of(name) is some(letter) {
+    for folder in parts_of(text).0.cut_last('/').0.split('/') {
+      for (own, value) in pairs_in_folder(folder) else [] {
+        if own == letter { return value }
+      }
+    }
+  }
+
+  if not text.contains(name) { return none }
+
+  (_, in_path, query) = parts_of(text)
+  for part in [in_path, query] {
+    for pair in part.split_in(separators) {
+      (own, value) = pair.cut('=')
+      if own == name and pair != "" { return value else "" }
+    }
+  }
+
+  none
+}
+
+// Returns the path in the text of an Address, up to any ";" in its last part.
+pub fn path_in(text: Str) -> Str { parts_of(text).0 }
+
+fn is_whole(text: Str) -> Bool { text.cut_text("://").1 is some(rest) and rest.has('/') }
+
+// Returns an address's path, the parameters at the end of that, and its query.
+fn parts_of(text: Str) -> (Str, Str, Str) {
+  after_scheme = text.cut_text("://").1 else panic("an address has a scheme")
+  (path, query) = after_scheme[after_scheme.find_or_end('/')..].cut('?')
+  name_start = (path.find_last('/') else panic("an address has a path")) + 1
+  (name, in_path) = path[name_start..].cut(';')
+  (path[..name_start + name.size], in_path else "", query else "")
+}
+
+const separators = ascii_set("&;")
+
+fn add_parameters(edit parameters: List<Parameter>, text: Str) {
+  for pair in text.split_in(separators) {
+    (name, value) = pair.cut('=')
+    if pair != "" { parameters.push(Parameter { name, value: value else "" }) }
+  }
+}
+
+// Takes the folders that stand for parameters out of a path or a whole address. The result has
+// just those parameters, and all the rest as its path.
+pub fn lift_folders(text: Str) -> Request {
+  if not text.has('(') { return Request { path: text } }
+
+  folders = text.cut('?').0.cut_last('/').0
+  var kept = List<Str>(), parameters = List<Parameter>()
+  for folder in folders.split('/') {
+    if pairs_in_folder(folder) is some(pairs) {
+      for (letter, value) in pairs {
+        parameters.push(Parameter { name: "{folder_mark}{letter}", value })
+      }
+    } else {
+      kept.push(folder)
+    }
+  }
+
+  Request { path: "{kept.join("/")}{text[folders.size..]}", parameters }
+}
+
+// Returns the letters and values in a folder such as "(X(1)S(x1))", or none if it's any other kind.
+fn pairs_in_folder(folder: Str) -> List<(Str, Str)>? {
+  inner = try (try folder.strip_prefix("(")).strip_suffix("))")
+  var pairs = List<(Str, Str)>()
+  for part in inner.split(')') {
+    (letter, some(value)) = part.cut('(') else return none
+    if letter.size != 1 or letter[0] is not 'A'..='Z' or value.has('(') { return none }
+    pairs.push((letter, value))
+  }
+
+  pairs
+}
+
+// Returns a hash that's the same for requests that differ only in the `ignored` parameters.
+pub fn Request.key(self, ignored: Set<Text>) -> u64 {
+  var key = "{@path}?"
+  for parameter in @parameters {
+    if not is_among(parameter.name, ignored) { key.add("{parameter.name}={parameter.value}&") }
+  }
+
+  xxh.xxh64(key)
+}
+
+// The same, whatever order the parameters are in.
+pub fn Request.unordered_key(self, ignored: Set<Text>) -> u64 {
+  var key = xxh.xxh64(@path)
+  for parameter in @parameters {
+    if not is_among(parameter.name, ignored) {
+      key +%= xxh.xxh64("{parameter.name}={parameter.value}")
+    }
+  }
+
+  key
+}
+
+// Returns the names of the parameters that have a value in only one of two requests, and
+// `token` if it stands for one of them.
+pub fn Request.differences(self, other: Request) -> List<Text> {
+  in_own: Set<Parameter> = Set.of(@parameters)
+  in_other: Set<Parameter> = Set.of(other.parameters)
+  var names = Set<Text>()
+  for parameter in @parameters + other.parameters {
+    if in_own.has(parameter) != in_other.has(parameter) { names.add(parameter.name) }
+  }
+
+  if names.any(may_be_token) { names.add(token) }
+  names.into_list()
+}
+
+// Returns the differences, with each one counted once. They only have `token` if each request has a
+// name that the other lacks, and then in place of those names. So "s1" is still learned by itself.
+pub fn Request.net_differences(self, other: Request) -> List<Text> {
+  claim every name in result { @differences(other).has(name) }
+
+  names = @differences(other)
+  if not names.has(token) { return names }
+
+  (own, theirs) = (@tokens_beyond(other), other.tokens_beyond(self))
+  if own.is_empty() or theirs.is_empty() { return names.filter(name => name != token) }
+  names.filter(name => not own.has(name) and not theirs.has(name))
+}
+
+// Returns the names that may be tokens, and that another request lacks.
+pub fn Request.tokens_beyond(self, other: Request) -> Set<Text> {
+  own = Set.of(@parameters.map(parameter => parameter.name).filter(may_be_token))
+  own.difference(Set.of(other.parameters.map(parameter => parameter.name)))
+}
