@@ -5,6 +5,7 @@ import ./leads { Verdict, worse }
 import ./ledger { Id, Ledger }
 import ./likeness { Likeness }
 import ./material
+import ./names { Name }
 import ./sighting { Evidence, Sighting }
 
 pub type File {
@@ -40,7 +41,7 @@ pub spec fn File.bears_out(
   self,
   verdict: Verdict,
   other: File,
-  suspects: Set<Text>,
+  suspects: Set<Name>,
   evidence: Evidence,
 ) -> Bool {
   (leads, ledger) = (evidence.leads, evidence.ledger)
@@ -56,7 +57,7 @@ pub spec fn File.bears_out(
 }
 
 // Compares two files that look alike. What they embed or link is judged as a page's links are.
-pub fn File.compare(self, other: File, suspects: Set<Text>, evidence: Evidence) -> Verdict {
+pub fn File.compare(self, other: File, suspects: Set<Name>, evidence: Evidence) -> Verdict {
   claim @bears_out(result, other, suspects, evidence)
 
   verdict = @compare_blocks(other)

@@ -1,6 +1,7 @@
 // Remembers which addresses have yielded new material, to tell whether two pages lead to the same.
 
 import ./ledger { Id, Ledger }
+import ./names { Name }
 import ./requests
 
 // How two pages compare, from the most alike to the least.
@@ -59,7 +60,7 @@ pub fn Leads.is_original(self, id: Id) -> Bool { @has_yielded(id) and not @copie
 // Compares two pages' links. Those that differ only in the `suspects`, such as a session's id, are
 // taken to be the same until each has yielded material of its own. A link that's yet to be fetched
 // tells nothing, so the verdict can get worse later.
-pub fn Leads.compare(self, a: [Id], b: [Id], suspects: Set<Text>, ledger: Ledger) -> Verdict {
+pub fn Leads.compare(self, a: [Id], b: [Id], suspects: Set<Name>, ledger: Ledger) -> Verdict {
   claim if result == :same {
     @covers(a, b, suspects, ledger) and @covers(b, a, suspects, ledger)
   }
@@ -95,7 +96,7 @@ pub spec fn Leads.covers(
   self,
   links: [Id],
   others: [Id],
-  suspects: Set<Text>,
+  suspects: Set<Name>,
   ledger: Ledger,
 ) -> Bool {
   every other in others {
@@ -111,7 +112,7 @@ pub spec fn Leads.may_cover(
   self,
   links: [Id],
   others: [Id],
-  suspects: Set<Text>,
+  suspects: Set<Name>,
   ledger: Ledger,
 ) -> Bool {
   every other in others {
@@ -155,11 +156,11 @@ proof fn Leads.judges_the_rest(
 
 fn path_of(link: Id, ledger: Ledger) -> Text? { requests.request_of(ledger.address(link)).path }
 
-fn key_of(link: Id, suspects: Set<Text>, ledger: Ledger) -> u64? {
+fn key_of(link: Id, suspects: Set<Name>, ledger: Ledger) -> u64? {
   requests.request_of(ledger.address(link)).key(suspects)
 }
 
-fn leads_beyond(links: [Id], others: [Id], suspects: Set<Text>, ledger: Ledger) -> List<Lead> {
+fn leads_beyond(links: [Id], others: [Id], suspects: Set<Name>, ledger: Ledger) -> List<Lead> {
   claim every link in links { others.has(link) or result.any(lead => lead.id == link) }
   claim every lead in result {
     links.has(lead.id)

@@ -2,6 +2,7 @@
 // are ignored. Its caller says which pages agree, and which conflict.
 
 import ./ledger { Id }
+import ./names { Name }
 import ./requests { Request }
 import ./sighting { Page, PlainPages, plain_page }
 
@@ -11,10 +12,10 @@ const tolerance = 10
 
 pub type Learner {
   pub readonly min_agreements: Size,
-  tallies: Map<Text, Tally> = Map(),
-  pub readonly ignored: Set<Text> = Set(),
+  tallies: Map<Name, Tally> = Map(),
+  pub readonly ignored: Set<Name> = Set(),
   // Parameters that can't all be ignored, though it isn't known which of them matters.
-  tangles: List<List<Text>> = [],
+  tangles: List<List<Name>> = [],
   // The position of the page that stands for each key, which leaves out the ignored parameters.
   by_key: Map<u64, Size> = Map(),
 }
@@ -63,10 +64,10 @@ fn Tally.start_again(edit self, is_to_blame: Bool = true) {
 
 pub fn Learner.new(min_agreements: Size) -> Learner { Learner { min_agreements } }
 
-pub fn Learner.witnesses(self, name: Str) -> Int { @tallies[name].witnesses.size }
+pub fn Learner.witnesses(self, name: Name) -> Int { @tallies[name].witnesses.size }
 
 // Returns whether too many of the pages that agreed in spite of a parameter were told apart later.
-pub fn Learner.is_suspect(self, name: Str) -> Bool {
+pub fn Learner.is_suspect(self, name: Name) -> Bool {
   @tallies[name].retracted * tolerance > @witnesses(name) + @tallies[name].retracted
 }
 
@@ -90,7 +91,7 @@ pub fn Learner.twin_of(self, request: Request, pages: [Page], plain: PlainPages)
 pub fn Learner.agree(
   edit self,
   witness: Id,
-  names: [Text],
+  names: [Name],
   pages: [Page],
   plain: PlainPages,
   conflict: fn(Page, Page) -> Bool,
@@ -135,7 +136,7 @@ pub fn Learner.agree(
 }
 
 // Returns those of `names` that now have enough agreements, and aren't ignored yet.
-fn Learner.count_agreement(edit self, witness: Id, names: [Text]) -> List<Text> {
+fn Learner.count_agreement(edit self, witness: Id, names: [Name]) -> List<Name> {
   claim identical(self, Learner { ..old self, tallies: @tallies })
   claim every name in result {
     names.has(name)
@@ -156,7 +157,7 @@ fn Learner.count_agreement(edit self, witness: Id, names: [Text]) -> List<Text> 
 }
 
 // Stops ignoring some parameters, and forgets what was counted for them.
-fn Learner.start_again(edit self, names: [Text], is_to_blame: Bool = true) {
+fn Learner.start_again(edit self, names: [Name], is_to_blame: Bool = true) {
   claim every name in @ignored { not names.has(name) }
   claim every name, tally in old @tallies {
     names.has(name) or identical(@tallies.get(name), some(tally))
@@ -172,8 +173,8 @@ fn Learner.start_again(edit self, names: [Text], is_to_blame: Bool = true) {
 // confuse two pages that conflict.
 fn checked_index(
   pages: [Page],
-  ignored: Set<Text>,
-  added: [Text],
+  ignored: Set<Name>,
+  added: [Name],
   plain: PlainPages,
   conflict: fn(Page, Page) -> Bool,
 ) -> Map<u64, Size>? {
@@ -197,7 +198,7 @@ fn checked_index(
 }
 
 // Counts a contradiction against those of `names` that are ignored.
-pub fn Learner.doubt(edit self, names: [Text], pages: [Page]) -> Change {
+pub fn Learner.doubt(edit self, names: [Name], pages: [Page]) -> Change {
   size_before = @ignored.size
   for name in names {
     if not @ignored.has(name) { continue }
@@ -214,7 +215,7 @@ pub fn Learner.doubt(edit self, names: [Text], pages: [Page]) -> Change {
   if @ignored.size < size_before { :counts_again } else { :nothing }
 }
 
-fn index(pages: [Page], ignored: Set<Text>) -> Map<u64, Size> {
+fn index(pages: [Page], ignored: Set<Name>) -> Map<u64, Size> {
   var by_key = Map<u64, Size>()
   for at in 0..pages.size { enter(edit by_key, pages, at, ignored) }
   by_key
@@ -222,7 +223,7 @@ fn index(pages: [Page], ignored: Set<Text>) -> Map<u64, Size> {
 
 // The first page stands for its key, until there's one that others can be told from more easily:
 // one that's known to lead somewhere, or that lacks fewer of its files.
-fn enter(edit by_key: Map<u64, Size>, pages: [Page], at: Size, ignored: Set<Text>) {
+fn enter(edit by_key: Map<u64, Size>, pages: [Page], at: Size, ignored: Set<Name>) {
   edit chosen = by_key.get_or_insert(pages[at].request.key(ignored), at)
   if pages[at].leads > 0 or pages[at].missing_files() < pages[chosen].missing_files() {
     chosen = at
@@ -230,10 +231,8 @@ fn enter(edit by_key: Map<u64, Size>, pages: [Page], at: Size, ignored: Set<Text
 }
 
 // Returns the page with this path and no parameters, if all of the request's are ignored.
-fn plain_twin(request: Request, ignored: Set<Text>, plain: PlainPages) -> Page? {
-  if not request.parameters.all(parameter => requests.is_among(parameter.name, ignored)) {
-    return none
-  }
+fn plain_twin(request: Request, ignored: Set<Name>, plain: PlainPages) -> Page? {
+  if not request.parameters.all(parameter => parameter.name.is_among(ignored)) { return none }
 
   plain_page(request.path, plain)
 }

@@ -76,15 +76,16 @@ const separators = ascii_set("?&;")
 // is one of those.
 pub fn links_digest(links: [Str], request: Request) -> u64 {
   own = Set.of(request.parameters.map(parameter => parameter.name))
+  written = Set.of(request.parameters.filter_map(parameter => parameter.name.written()))
   var hash = xxh.Xxh64.new()
   for link in links {
     lifted = requests.lift_folders(link)
     for piece in lifted.path.split_in(separators) {
-      if not own.has(piece.cut('=').0) { hash.add(piece) }
+      if not written.has(piece.cut('=').0) { hash.add(piece) }
     }
 
     for parameter in lifted.parameters {
-      if not own.has(parameter.name) { hash.add("{parameter.name}={parameter.value}") }
+      if not own.has(parameter.name) { hash.add(parameter.text()) }
     }
 
     hash.add("\n")

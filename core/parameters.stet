@@ -8,6 +8,7 @@ import ./holds { Keys }
 import ./leads { Verdict }
 import ./learner { Change, Learner, greater }
 import ./ledger { Id, Ledger }
+import ./names { Name }
 import ./requests { Request }
 import ./sessions { Sessions }
 import ./sighting { Evidence, Page, PlainPages, Sighting, plain_page }
@@ -18,7 +19,7 @@ pub type Parameters {
   plain: PlainPages = Map(),
   scopes: Map<Text, Scope> = Map(),
   // The parameters that have been stamps in any scope, and how many of them have been passed on.
-  stamps: Set<Text> = Set(),
+  stamps: Set<Name> = Set(),
   stamps_spread: Size = 0,
   // The unordered key of each page that was fetched, and of each redirect to one that has yielded.
   // A request has no scheme or host.
@@ -147,7 +148,8 @@ pub fn Parameters.findings(self) -> List<Finding> {
       if not known.is_settled(name) { continue }
 
       agreements = known.strict.witnesses(name)
-      findings.push(Finding { scope, name: known.listed_name(name), agreements })
+      label = name.label(known.strict.ignored, other => known.has_parameter(other))
+      findings.push(Finding { scope, name: label, agreements })
     }
   }
 
@@ -156,23 +158,15 @@ pub fn Parameters.findings(self) -> List<Finding> {
 
 // If each page has its own session id, none has a twin to show that an ignored parameter matters.
 // So one isn't listed on the word of pairs that were told apart later. Those differ in the id too.
-fn Scope.is_settled(self, name: Str) -> Bool {
+fn Scope.is_settled(self, name: Name) -> Bool {
   @strict.witnesses(name) >= @strict.min_agreements
     and (not @strict.is_suspect(name)
       or @stamps.names.has(name)
       or sessions.most_varied(@pages, _ => true).has(name))
 }
 
-// A folder's parameter goes by its letter, which is put in brackets if another has that name. A
-// first word that makes no difference was a token, and is called one unless that name is taken.
-fn Scope.listed_name(self, name: Str) -> Text {
-  if name == requests.first_word and not @strict.ignored.has(requests.token) {
-    return requests.token
-  }
-
-  letter = requests.letter_of(name) else return name
-  is_shared = @pages.any(page => page.request.parameters.any(other => other.name == letter))
-  if is_shared { "({letter})" } else { letter }
+fn Scope.has_parameter(self, name: Name) -> Bool {
+  @pages.any(page => page.request.parameters.any(parameter => parameter.name == name))
 }
 
 // Learns from a page that was fetched.
@@ -340,7 +334,7 @@ fn Scope.is_still_copy(self, page: Page, plain: PlainPages, evidence: Evidence) 
 fn Scope.agree(
   edit self,
   witness: Id,
-  names: [Text],
+  names: [Name],
   plain: PlainPages,
   evidence: Evidence,
 ) -> Change {

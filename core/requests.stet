@@ -1,6 +1,7 @@
 // Takes an address apart into its path and its parameters, and tells how two of them differ.
 
 import xxh
+import ./names { Name, Parameter, has_digit }
 
 // What an address asks its site for.
 pub data Request {
@@ -11,34 +12,6 @@ pub data Request {
   parameters: List<Parameter> = [],
 }
 
-pub data Parameter { name: Text, value: Text }
-
-// This begins the name of a folder's parameter, since the query may use its letter for something
-// else. No address has one.
-const folder_mark = "#"
-
-// Returns the letter of a parameter that's written in a folder, or none for any other.
-pub fn letter_of(name: Str) -> Str? { name.strip_prefix(folder_mark) }
-
-// A site may make up a name on each visit, as in "?x17=1". In a set of names, this one stands for
-// all those that have a digit. No address has it, since its braces are escaped.
-pub const token = `{token}`
-
-// A forum may say which page is meant straight after the "?", as in "/showthread.php?17-Title".
-// That word is the value of a parameter with this name, which no address has either.
-pub const first_word = `{first}`
-
-pub fn may_be_token(name: Str) -> Bool {
-  name.bytes.any(b => b.is_digit()) and decoded(name).any(b => b.is_digit())
-}
-
-pub fn is_among(name: Str, names: Set<Text>) -> Bool {
-  names.has(name) or (may_be_token(name) and names.has(token))
-}
-
-// The digits in an escape such as %C3%A9 aren't a number. A query may have a "%" that isn't one.
-pub fn decoded(word: Str) -> List<u8> { word.bytes.percent_decode() else copy word.bytes }
-
 // Takes apart the text of an Address.
 pub fn request_of(text: Str) -> Request {
   require is_whole(text)
@@ -48,7 +21,7 @@ pub fn request_of(text: Str) -> Request {
   add_parameters(edit request.parameters, in_path)
   word = first_word_of(query, request.path)
   if word != "" {
-    request.parameters.push(Parameter { name: first_word, value: word })
+    request.parameters.push(Parameter { name: :first_word, value: word })
   }
 
   add_parameters(edit request.parameters, query[word.size..])
@@ -59,17 +32,18 @@ pub fn request_of(text: Str) -> Request {
 // named by its number needs no such word, so the one in "/topic/6?x17" is left to be a token.
 fn first_word_of(query: Str, path: Str) -> Str {
   word = query[..query.find_in(separators) else query.size]
-  if word.has('=') or not may_be_token(word) { return "" }
+  if word.has('=') or not has_digit(word) { return "" }
 
   name = path.trim_suffix("/").cut_last('/').1 else ""
   if name.get(0) is some(first) and first.is_digit() { "" } else { word }
 }
 
-// Returns the first value that a parameter has in the text of an Address. It copies nothing.
-pub fn value_in(text: Str, name: Str) -> Str? {
+// Returns the first value that a parameter has in the text of an Address. It copies nothing, and
+// only finds a name that's written there.
+pub fn value_in(text: Str, name: Name) -> Str? {
   require is_whole(text)
 
-  if letter_of(name) is some(letter) {
+  if name is :in_folder(letter) {
     for folder in parts_of(text).0.cut_last('/').0.split('/') {
       for (own, value) in pairs_in_folder(folder) else [] {
         if own == letter { return value }
@@ -77,13 +51,14 @@ pub fn value_in(text: Str, name: Str) -> Str? {
     }
   }
 
-  if not text.contains(name) { return none }
+  written = try name.written()
+  if not text.contains(written) { return none }
 
   (_, in_path, query) = parts_of(text)
   for part in [in_path, query] {
     for pair in part.split_in(separators) {
       (own, value) = pair.cut('=')
-      if own == name and pair != "" { return value else "" }
+      if own == written and pair != "" { return value else "" }
     }
   }
 
@@ -109,7 +84,9 @@ const separators = ascii_set("&;")
 fn add_parameters(edit parameters: List<Parameter>, text: Str) {
   for pair in text.split_in(separators) {
     (name, value) = pair.cut('=')
-    if pair != "" { parameters.push(Parameter { name, value: value else "" }) }
+    if pair != "" {
+      parameters.push(Parameter { name: Name.of(name), value: value else "" })
+    }
   }
 }
 
@@ -123,7 +100,7 @@ pub fn lift_folders(text: Str) -> Request {
   for folder in folders.split('/') {
     if pairs_in_folder(folder) is some(pairs) {
       for (letter, value) in pairs {
-        parameters.push(Parameter { name: "{folder_mark}{letter}", value })
+        parameters.push(Parameter { name: :in_folder(letter), value })
       }
     } else {
       kept.push(folder)
@@ -147,22 +124,23 @@ fn pairs_in_folder(folder: Str) -> List<(Str, Str)>? {
 }
 
 // Returns a hash that's the same for requests that differ only in the `ignored` parameters.
-pub fn Request.key(self, ignored: Set<Text>) -> u64 {
+pub fn Request.key(self, ignored: Set<Name>) -> u64 {
   var key = "{@path}?"
   for parameter in @parameters {
-    if not is_among(parameter.name, ignored) { key.add("{parameter.name}={parameter.value}&") }
+    if parameter.name.is_among(ignored) { continue }
+
+    parameter.write(edit key)
+    key.push('&')
   }
 
   xxh.xxh64(key)
 }
 
 // The same, whatever order the parameters are in.
-pub fn Request.unordered_key(self, ignored: Set<Text>) -> u64 {
+pub fn Request.unordered_key(self, ignored: Set<Name>) -> u64 {
   var key = xxh.xxh64(@path)
   for parameter in @parameters {
-    if not is_among(parameter.name, ignored) {
-      key +%= xxh.xxh64("{parameter.name}={parameter.value}")
-    }
+    if not parameter.name.is_among(ignored) { key +%= xxh.xxh64(parameter.text()) }
   }
 
   key
@@ -170,33 +148,33 @@ pub fn Request.unordered_key(self, ignored: Set<Text>) -> u64 {
 
 // Returns the names of the parameters that have a value in only one of two requests, and
 // `token` if it stands for one of them.
-pub fn Request.differences(self, other: Request) -> List<Text> {
+pub fn Request.differences(self, other: Request) -> List<Name> {
   in_own: Set<Parameter> = Set.of(@parameters)
   in_other: Set<Parameter> = Set.of(other.parameters)
-  var names = Set<Text>()
+  var names = Set<Name>()
   for parameter in @parameters + other.parameters {
     if in_own.has(parameter) != in_other.has(parameter) { names.add(parameter.name) }
   }
 
-  if names.any(may_be_token) { names.add(token) }
+  if names.any(name => name is :numbered(_)) { names.add(:token) }
   names.into_list()
 }
 
 // Returns the differences, with each one counted once. They only have `token` if each request has a
 // name that the other lacks, and then in place of those names. So "s1" is still learned by itself.
-pub fn Request.net_differences(self, other: Request) -> List<Text> {
+pub fn Request.net_differences(self, other: Request) -> List<Name> {
   claim every name in result { @differences(other).has(name) }
 
   names = @differences(other)
-  if not names.has(token) { return names }
+  if not names.has(:token) { return names }
 
   (own, theirs) = (@tokens_beyond(other), other.tokens_beyond(self))
-  if own.is_empty() or theirs.is_empty() { return names.filter(name => name != token) }
+  if own.is_empty() or theirs.is_empty() { return names.filter(name => name != :token) }
   names.filter(name => not own.has(name) and not theirs.has(name))
 }
 
 // Returns the names that may be tokens, and that another request lacks.
-pub fn Request.tokens_beyond(self, other: Request) -> Set<Text> {
-  own = Set.of(@parameters.map(parameter => parameter.name).filter(may_be_token))
+pub fn Request.tokens_beyond(self, other: Request) -> Set<Name> {
+  own = Set.of(@parameters.map(parameter => parameter.name).filter(name => name is :numbered(_)))
   own.difference(Set.of(other.parameters.map(parameter => parameter.name)))
 }

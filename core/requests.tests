@@ -3,13 +3,14 @@ import ./address { parse }
 test "parameters come from the end of the path and from the query" {
   request = request_of("http://a.test/a;b/shop;session=1F?size=m&&new;q=a=b")
   expect request.path == "/a;b/shop"
-  expect request.parameters.map(it => "{it.name}:{it.value}")
-    == ["session:1F", "size:m", "new:", "q:a=b"]
+  expect request.parameters.map(it => (it.name, it.value))
+    == [(:plain("session"), "1F"), (:plain("size"), "m"), (:plain("new"), ""), (:plain("q"), "a=b")]
 }
 
 fn taken_apart(path: Str) -> Text {
   request = request_of("http://a.test{path}")
-  "{request.path}{request.parameters.map(it => " {it.name}:{it.value}").join("")}"
+  pairs = request.parameters.map(it => " {it.text().cut('=').0}:{it.value}")
+  "{request.path}{pairs.join("")}"
 }
 
 test taken_apart {
@@ -50,7 +51,7 @@ test "any other folder stays in the path" {
 
 fn parameters_in(path: Str) -> Text {
   whole = parse("http://a.test{path}") else panic("the test's address is invalid")
-  request_of(whole.text).parameters.map(found => "{found.name}={found.value}").join(" ")
+  request_of(whole.text).parameters.map(found => found.text()).join(" ")
 }
 
 test parameters_in {
@@ -70,7 +71,8 @@ test "one parameter's value is the same as in the whole request" {
   query = each("", "?sid=1", "?a=2&sid", "?xsid=2&sid=3&sid=4", "?a=sid;sid=5", "?&=6", "?S=9")
   folder = each("a;sid=0", "(S(1))", "(X(S)S(2))/(S(3))", "(S(4)")
   text = "http://sid.test/{folder}/{each("b", "(X(5))")}{each("", ";sid=7", ";a=8")}{query}"
-  name = each("sid", "a", "", "S", "#S", "#X")
+  name =
+    each(Name.of("sid"), Name.of("a"), Name.of(""), Name.of("S"), :in_folder("S"), :in_folder("X"))
   first = request_of(text).parameters.first_where(parameter => parameter.name == name)?.value
   expect value_in(text, name) == first
 }

@@ -1,12 +1,13 @@
 // Tells a scope's session ids from the other parameters that it ignores. An id has endless values,
 // so its copies would be the whole of any sample that they shared with the others'.
 
-import ./requests { Parameter, Request }
+import ./names { Name, Parameter }
+import ./requests { Request }
 import ./sighting { Page }
 
 pub type Sessions {
   // This is empty unless some other parameter is ignored too.
-  names: Set<Text> = Set(),
+  names: Set<Name> = Set(),
   // The key of each of the scope's pages, which leaves out those names.
   keys: Set<u64> = Set(),
   // How many pages there were when the ids were last found.
@@ -29,8 +30,8 @@ pub fn Sessions.is_untried(self, request: Request, visited: Set<u64>) -> Bool {
 }
 
 // Returns which of the parameters that two pages differ in are to blame if they aren't the same.
-pub fn Sessions.to_blame(self, differences: [Text]) -> List<Text> {
-  others = differences.filter(name => not requests.is_among(name, @names))
+pub fn Sessions.to_blame(self, differences: [Name]) -> List<Name> {
+  others = differences.filter(name => not name.is_among(@names))
   if others.is_empty() { copy differences } else { others }
 }
 
@@ -39,7 +40,7 @@ pub fn Sessions.is_stale(self, pages: [Page]) -> Bool { pages.size > 2 * @pages_
 
 // Finds the ids again, and returns whether they've changed. A stamp that isn't ignored may be a
 // chapter's number, and an id that's made up for each link is no stamp.
-pub fn Sessions.renew(edit self, ignored: Set<Text>, stamps: Set<Text>, pages: [Page]) -> Bool {
+pub fn Sessions.renew(edit self, ignored: Set<Name>, stamps: Set<Name>, pages: [Page]) -> Bool {
   @pages_then = pages.size
   var names = ignored.intersection(stamps)
   if names.is_empty() and not ignored.is_empty() {
@@ -55,14 +56,14 @@ pub fn Sessions.renew(edit self, ignored: Set<Text>, stamps: Set<Text>, pages: [
 }
 
 // Returns the parameters that have had the most values, of those that may be chosen.
-pub fn most_varied(pages: [Page], may_be_chosen: fn(Str) -> Bool) -> Set<Text> {
-  var seen = Set<Parameter>(), counts = Map<Text, Int>()
+pub fn most_varied(pages: [Page], may_be_chosen: fn(Name) -> Bool) -> Set<Name> {
+  var seen = Set<Parameter>(), counts = Map<Name, Int>()
   for page in pages {
     for parameter in page.request.parameters {
       if not seen.add(parameter) { continue }
 
       counts.increment(parameter.name)
-      if requests.may_be_token(parameter.name) { counts.increment(requests.token) }
+      if parameter.name.stand_in() is some(name) { counts.increment(name) }
     }
   }
 

@@ -5,7 +5,8 @@
 // A folder has a fixed few of those, one for each way that an address can end. A parameter that's
 // new to its page may select something else altogether, so the first few of them get one each.
 
-import ./requests { Request, decoded }
+import ./names { decoded }
+import ./requests { Request }
 
 pub type Limit = Size where it >= 1
 
@@ -176,11 +177,7 @@ fn split_extension(name: Str) -> (Str, Str) {
 }
 
 fn parameter_names(request: Request) -> List<Text> {
-  var names = request.parameters.map(parameter => {
-    written = if parameter.name == requests.first_word { parameter.value } else { parameter.name }
-    word_pattern(requests.letter_of(written) else written)
-  })
-
+  var names = request.parameters.map(parameter => word_pattern(parameter.shape_word()))
   names.sort()
   names.dedup()
   names

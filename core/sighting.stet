@@ -5,6 +5,7 @@ import ./contents { File }
 import ./leads { Leads, Verdict, worse }
 import ./ledger { Id, Ledger }
 import ./likeness { Likeness }
+import ./names { Name }
 import ./requests { Request }
 
 // What came back for an address.
@@ -50,7 +51,7 @@ pub fn Page.marks(self, with_blocks: Bool) -> List<u64> {
   ]
 
   // Each of these is of the address without one of its parameters.
-  hashes = @request.parameters.map(parameter => xxh.xxh64("{parameter.name}={parameter.value}"))
+  hashes = @request.parameters.map(parameter => xxh.xxh64(parameter.text()))
   var whole = path
   for hash in hashes { whole +%= hash }
   marks.extend(hashes.map(hash => whole -% hash))
@@ -75,7 +76,7 @@ pub fn Page.looks_like(self, other: Page) -> Bool {
 }
 
 // Their links may differ in the `ignored` parameters, and in those that their own addresses do.
-pub fn Page.compare(self, other: Page, ignored: Set<Text>, evidence: Evidence) -> Verdict {
+pub fn Page.compare(self, other: Page, ignored: Set<Name>, evidence: Evidence) -> Verdict {
   claim if result == :same { @is_same_as(other, ignored, evidence) }
   claim if result is :same | :unsettled { @may_be_same_as(other, ignored, evidence) }
 
@@ -92,7 +93,7 @@ pub fn Page.compare(self, other: Page, ignored: Set<Text>, evidence: Evidence) -
 fn compare_files(
   own: [Frozen<File>],
   theirs: [Frozen<File>],
-  suspects: Set<Text>,
+  suspects: Set<Name>,
   evidence: Evidence,
 ) -> Verdict {
   require own.size == theirs.size
@@ -106,7 +107,7 @@ fn compare_files(
   verdict
 }
 
-fn Page.suspects(self, other: Page, ignored: Set<Text>) -> Set<Text> {
+fn Page.suspects(self, other: Page, ignored: Set<Name>) -> Set<Name> {
   Set.of(@net_differences(other)).union(ignored)
 }
 
@@ -118,7 +119,7 @@ spec fn Page.has_files_of(
   self,
   other: Page,
   verdict: Verdict,
-  ignored: Set<Text>,
+  ignored: Set<Name>,
   evidence: Evidence,
 ) -> Bool {
   @seen.files.size == other.seen.files.size and every at, file in @seen.files {
@@ -128,7 +129,7 @@ spec fn Page.has_files_of(
 
 // Shared words aren't enough. The files have to hold the same, and neither page may lead to new
 // material that the other doesn't, itself or through a file.
-pub spec fn Page.is_same_as(self, other: Page, ignored: Set<Text>, evidence: Evidence) -> Bool {
+pub spec fn Page.is_same_as(self, other: Page, ignored: Set<Name>, evidence: Evidence) -> Bool {
   (own, theirs) = (@links(evidence), other.links(evidence))
   @has_words_of(other)
     and @has_files_of(other, :same, ignored, evidence)
@@ -138,7 +139,7 @@ pub spec fn Page.is_same_as(self, other: Page, ignored: Set<Text>, evidence: Evi
 
 // Whether neither page has been seen to have words, or to lead to new material, that the other
 // lacks.
-pub spec fn Page.may_be_same_as(self, other: Page, ignored: Set<Text>, evidence: Evidence) -> Bool {
+pub spec fn Page.may_be_same_as(self, other: Page, ignored: Set<Name>, evidence: Evidence) -> Bool {
   (own, theirs) = (@links(evidence), other.links(evidence))
   @has_words_of(other)
     and @has_files_of(other, :unsettled, ignored, evidence)
@@ -146,14 +147,14 @@ pub spec fn Page.may_be_same_as(self, other: Page, ignored: Set<Text>, evidence:
     and evidence.leads.may_cover(theirs, own, @suspects(other, ignored), evidence.ledger)
 }
 
-pub fn Page.conflicts_with(self, other: Page, ignored: Set<Text>, evidence: Evidence) -> Bool {
+pub fn Page.conflicts_with(self, other: Page, ignored: Set<Name>, evidence: Evidence) -> Bool {
   claim result or @may_be_same_as(other, ignored, evidence)
 
   @compare(other, ignored, evidence) is :leads_elsewhere | :different
 }
 
-pub fn Page.differences(self, other: Page) -> List<Text> { @request.differences(other.request) }
+pub fn Page.differences(self, other: Page) -> List<Name> { @request.differences(other.request) }
 
-pub fn Page.net_differences(self, other: Page) -> List<Text> {
+pub fn Page.net_differences(self, other: Page) -> List<Name> {
   @request.net_differences(other.request)
 }

@@ -6,18 +6,19 @@
 import xxh
 import ./learner { Change, greater }
 import ./ledger { Id, Ledger }
+import ./names { Name }
 import ./requests { Request }
 import ./shapes
 
 pub type Stamps {
   min_pages: Size,
-  tallies: Map<Text, Tally> = Map(),
-  pub readonly names: Set<Text> = Set(),
+  tallies: Map<Name, Tally> = Map(),
+  pub readonly names: Set<Name> = Set(),
   // The scope's pages that were fetched, and the key of each, which leaves out the stamps.
   pages: List<Id> = [],
   visited: Set<u64> = Set(),
   // By their kind, which is the names of their parameters.
-  redirects: Map<List<Text>, Redirects> = Map(),
+  redirects: Map<List<Name>, Redirects> = Map(),
 }
 
 // What's known of the redirects of one kind.
@@ -25,7 +26,7 @@ data Redirects {
   // The first to each page that has yielded new material.
   first: Map<Id, Id> = Map(),
   // The targets of later ones, by the parameters in which those differed from the first.
-  shared_targets: Map<List<Text>, Set<Id>> = Map(),
+  shared_targets: Map<List<Name>, Set<Id>> = Map(),
   // The keys and targets of those that led to nothing further, and how many repeated a target.
   dead_keys: Set<u64> = Set(),
   dead_targets: Set<Id> = Set(),
@@ -54,14 +55,14 @@ pub fn Stamps.observe(
   page: Id,
   request: Request,
   linked: [Id],
-  elsewhere: Set<Text>,
+  elsewhere: Set<Name>,
   ledger: Ledger,
 ) -> Change {
   links = Set.of(linked).map(id => ledger.address(id))
   var change = Change.nothing
   for parameter in request.parameters {
     name = parameter.name
-    if name == requests.first_word {
+    if name == :first_word {
       change = greater(change, @observe_first_word(request, parameter.value, links))
       continue
     }
@@ -94,12 +95,12 @@ fn Stamps.observe_first_word(edit self, request: Request, own: Str, links: [Str]
   var words = List<Text>()
   for link in links {
     linked = requests.request_of(link)
-    word = linked.parameters.first_where(found => found.name == requests.first_word) else continue
+    word = linked.parameters.first_where(found => found.name == :first_word) else continue
     if shapes.own_shape(linked) == shape { words.push(word.value) }
   }
 
   if words.size <= 1 { return :nothing }
-  @count(requests.first_word, usual_among(words.map(word => word[..])), own)
+  @count(:first_word, usual_among(words.map(word => word[..])), own)
 }
 
 // A page that has a token in its address may put a new name on its links, in place of a new value.
@@ -108,25 +109,26 @@ fn Stamps.observe_tokens(
   edit self,
   request: Request,
   links: [Str],
-  elsewhere: Set<Text>,
+  elsewhere: Set<Name>,
 ) -> Change {
-  own = request.parameters.first_where(parameter => requests.may_be_token(parameter.name))
+  own = request.parameters.first_where(parameter => parameter.name is :numbered(_))
     else return :nothing
 
   var given = List<Text>(), has_left_path = false
   for link in links {
     linked = requests.request_of(link)
     kept = linked.parameters.first_where(parameter => parameter.name == own.name)?.name
-    given.push(linked.tokens_beyond(request).keys().first() else kept else continue)
+    name = linked.tokens_beyond(request).keys().first() else kept else continue
+    given.push(name.written() else continue)
     if linked.path != request.path { has_left_path = true }
   }
 
-  if given.size <= 1 and not has_left_path { return @adopt(requests.token, elsewhere) }
-  @count(requests.token, usual_among(given.map(name => name[..])), own.name)
+  if given.size <= 1 and not has_left_path { return @adopt(:token, elsewhere) }
+  @count(:token, usual_among(given.map(name => name[..])), own.shape_word())
 }
 
 // Takes on those stamps of the site's other scopes that this one's redirects have.
-pub fn Stamps.adopt_for_redirects(edit self, elsewhere: Set<Text>, ledger: Ledger) -> Change {
+pub fn Stamps.adopt_for_redirects(edit self, elsewhere: Set<Name>, ledger: Ledger) -> Change {
   var change = Change.nothing
   for name in @redirects.keys().flat_map(kind => kind) {
     change = greater(change, @adopt(name, elsewhere))
@@ -136,11 +138,9 @@ pub fn Stamps.adopt_for_redirects(edit self, elsewhere: Set<Text>, ledger: Ledge
   change
 }
 
-fn Stamps.adopt(edit self, name: Str, elsewhere: Set<Text>) -> Change {
-  // What's a token to one program may be a thread's number to the next.
-  if name == requests.first_word { return :nothing }
-
-  is_new = elsewhere.has(name) and not @tallies.has(name) and @names.add(name)
+fn Stamps.adopt(edit self, name: Name, elsewhere: Set<Name>) -> Change {
+  is_new =
+    name.is_site_wide() and elsewhere.has(name) and not @tallies.has(name) and @names.add(name)
   if is_new { :gains_stamp } else { :nothing }
 }
 
@@ -151,7 +151,7 @@ pub fn Stamps.observe_redirect(
   redirect: Id,
   request: Request,
   target: Id,
-  elsewhere: Set<Text>,
+  elsewhere: Set<Name>,
   ledger: Ledger,
 ) -> Change {
   edit redirects = @redirects.get_or_insert(kind_of(request), Redirects {})
@@ -196,18 +196,16 @@ pub fn Stamps.note_dead_end(
   redirects.repeats <= few
 }
 
-fn kind_of(request: Request) -> List<Text> {
-  request.parameters.map(parameter => {
-    if requests.may_be_token(parameter.name) { requests.token } else { parameter.name }
-  })
+fn kind_of(request: Request) -> List<Name> {
+  request.parameters.map(parameter => parameter.name.stand_in() else parameter.name)
 }
 
-fn keys_of(pages: [Id], stamps: Set<Text>, ledger: Ledger) -> Set<u64> {
+fn keys_of(pages: [Id], stamps: Set<Name>, ledger: Ledger) -> Set<u64> {
   Set.of(pages.map(id => requests.request_of(ledger.address(id)).unordered_key(stamps)))
 }
 
 // A count has to double to undo a change, which keeps a scope from being indexed again and again.
-fn Stamps.count(edit self, name: Str, usual: Str?, own: Str) -> Change {
+fn Stamps.count(edit self, name: Name, usual: Str?, own: Str) -> Change {
   edit tally = @tallies.get_or_insert(name, Tally {})
   match usual {
     some(value) if value != own => tally.stamps.add(xxh.xxh64(value))
@@ -223,7 +221,7 @@ fn Stamps.count(edit self, name: Str, usual: Str?, own: Str) -> Change {
 }
 
 // Returns whether a link takes a parameter to another path.
-fn leads_away(link: Str, name: Str, from: Request) -> Bool {
+fn leads_away(link: Str, name: Name, from: Request) -> Bool {
   requests.value_in(link, name) is not none and requests.request_of(link).path != from.path
 }
 
