@@ -173,6 +173,12 @@ pub fn Request.net_differences(self, other: Request) -> List<Name> {
   names.filter(name => not own.has(name) and not theirs.has(name))
 }
 
+// Returns a request's first numbered name, as the value of the parameter that stands in for it.
+pub fn Request.token(self) -> Parameter? {
+  first = try @parameters.first_where(parameter => parameter.name is :numbered(_))
+  Parameter { name: :token, value: try first.name.written() }
+}
+
 // Returns the names that may be tokens, and that another request lacks.
 pub fn Request.tokens_beyond(self, other: Request) -> Set<Name> {
   own = Set.of(@parameters.map(parameter => parameter.name).filter(name => name is :numbered(_)))

@@ -6,7 +6,7 @@
 import xxh
 import ./learner { Change, greater }
 import ./ledger { Id, Ledger }
-import ./names { Name }
+import ./names { Name, Parameter }
 import ./requests { Request }
 import ./shapes
 
@@ -60,24 +60,14 @@ pub fn Stamps.observe(
 ) -> Change {
   links = Set.of(linked).map(id => ledger.address(id))
   var change = Change.nothing
-  for parameter in request.parameters {
-    name = parameter.name
-    if name == :first_word {
-      change = greater(change, @observe_first_word(request, parameter.value, links))
-      continue
-    }
-
-    values = links.filter_map(link => requests.value_in(link, name))
-
-    // One link to the next month, or to a random topic, also has a new value each time.
-    if values.size > 1 or links.any(link => leads_away(link, name, request)) {
-      change = greater(change, @count(name, usual_among(values), parameter.value))
-    } else {
-      change = greater(change, @adopt(name, elsewhere))
-    }
+  for own in request.parameters {
+    change = greater(change, @vote(own, request, links, elsewhere))
   }
 
-  change = greater(change, @observe_tokens(request, links, elsewhere))
+  if request.token() is some(own) {
+    change = greater(change, @vote(own, request, links, elsewhere))
+  }
+
   @pages.push(page)
   if change != :nothing {
     @visited = keys_of(@pages, @names, ledger)
@@ -88,43 +78,71 @@ pub fn Stamps.observe(
   change
 }
 
-// A thread may link nothing but its forum, whose first word would pass for a stamp. So only the
-// links of the page's own shape tell anything.
-fn Stamps.observe_first_word(edit self, request: Request, own: Str, links: [Str]) -> Change {
-  shape = shapes.own_shape(request)
-  var words = List<Text>()
-  for link in links {
-    linked = requests.request_of(link)
-    word = linked.parameters.first_where(found => found.name == :first_word) else continue
-    if shapes.own_shape(linked) == shape { words.push(word.value) }
-  }
-
-  if words.size <= 1 { return :nothing }
-  @count(:first_word, usual_among(words.map(word => word[..])), own)
-}
-
-// A page that has a token in its address may put a new name on its links, in place of a new value.
-// A link that keeps the page's own name counts against that, as one that kept its value would.
-fn Stamps.observe_tokens(
+// Has a page's links say whether one of its `own` parameters is a stamp.
+fn Stamps.vote(
   edit self,
+  own: Parameter,
   request: Request,
   links: [Str],
   elsewhere: Set<Name>,
 ) -> Change {
-  own = request.parameters.first_where(parameter => parameter.name is :numbered(_))
-    else return :nothing
+  offers = offers_for(own, request, links)
 
-  var given = List<Text>(), has_left_path = false
-  for link in links {
-    linked = requests.request_of(link)
-    kept = linked.parameters.first_where(parameter => parameter.name == own.name)?.name
-    name = linked.tokens_beyond(request).keys().first() else kept else continue
-    given.push(name.written() else continue)
-    if linked.path != request.path { has_left_path = true }
+  // One link to the next month, or to a random topic, also has a new value each time. So a single
+  // link only tells if it takes the parameter to another path.
+  is_telling = offers.size > 1
+    or (own.name.is_site_wide()
+      and offers.any(offer => requests.request_of(offer.link).path != request.path))
+
+  if not is_telling { return @adopt(own.name, elsewhere) }
+  @count(own.name, usual_among(offers), xxh.xxh64(own.value))
+}
+
+// A link that has a parameter, and the hash of the value that it gives it.
+data Offer { link: Str, value: u64 }
+
+fn Offer.new(link: Str, value: Str) -> Offer {
+  from link
+
+  Offer { link, value: xxh.xxh64(value) }
+}
+
+// Returns what a page's links have in place of its `own` value of a parameter.
+fn offers_for(own: Parameter, request: Request, links: [Str]) -> List<Offer> {
+  match own.name {
+    :plain(_) | :numbered(_) | :in_folder(_) =>
+      links.filter_map(link => Offer.new(link, try requests.value_in(link, own.name)))
+    // A thread may link nothing but its forum, whose first word would pass for a stamp. So only the
+    // links of the page's own shape tell anything.
+    :first_word => {
+      shape = shapes.own_shape(request)
+      links.filter_map(link => {
+        linked = requests.request_of(link)
+        word = try linked.parameters.first_where(parameter => parameter.name == :first_word)
+        if shapes.own_shape(linked) == shape { Offer.new(link, word.value) } else { none }
+      })
+    }
+    // A link's token is a numbered name that the page lacks, or else the page's own if it keeps
+    // that.
+    :token => links.filter_map(link => {
+      linked = requests.request_of(link)
+      if linked.tokens_beyond(request).keys().first() is some(:numbered(name)) {
+        return Offer.new(link, name)
+      }
+
+      is_kept = linked.parameters.any(parameter => parameter.name.written() == own.value)
+      if is_kept { Offer.new(link, own.value) } else { none }
+    })
   }
+}
 
-  if given.size <= 1 and not has_left_path { return @adopt(:token, elsewhere) }
-  @count(:token, usual_among(given.map(name => name[..])), own.shape_word())
+// Returns the value that over three quarters of a page's links have. The rest may have been pasted
+// into a post.
+fn usual_among(offers: [Offer]) -> u64? {
+  var values = offers.map(offer => offer.value)
+  values.sort()
+  middle = values[values.size / 2]
+  if 4 * values.count(value => value == middle) > 3 * values.size { middle } else { none }
 }
 
 // Takes on those stamps of the site's other scopes that this one's redirects have.
@@ -205,12 +223,12 @@ fn keys_of(pages: [Id], stamps: Set<Name>, ledger: Ledger) -> Set<u64> {
 }
 
 // A count has to double to undo a change, which keeps a scope from being indexed again and again.
-fn Stamps.count(edit self, name: Name, usual: Str?, own: Str) -> Change {
+fn Stamps.count(edit self, name: Name, usual: u64?, own: u64) -> Change {
   edit tally = @tallies.get_or_insert(name, Tally {})
   match usual {
-    some(value) if value != own => tally.stamps.add(xxh.xxh64(value))
+    some(value) if value != own => tally.stamps.add(value)
     // The clock may not have moved on since this page's address was stamped.
-    some(value) if tally.stamps.has(xxh.xxh64(value)) => {}
+    some(value) if tally.stamps.has(value) => {}
     else => tally.others += 1
   }
 
@@ -218,17 +236,4 @@ fn Stamps.count(edit self, name: Name, usual: Str?, own: Str) -> Change {
   if stamped >= @min_pages and stamped > tally.others and @names.add(name) { return :gains_stamp }
 
   if tally.others > 2 * stamped and @names.swap_remove(name) { :counts_again } else { :nothing }
-}
-
-// Returns whether a link takes a parameter to another path.
-fn leads_away(link: Str, name: Name, from: Request) -> Bool {
-  requests.value_in(link, name) is not none and requests.request_of(link).path != from.path
-}
-
-// Returns the value that over three quarters of a page's links have. The rest may have been pasted
-// into a post.
-fn usual_among(take values: List<Str>) -> Str? {
-  values.sort()
-  middle = values[values.size / 2]
-  if 4 * values.count(value => value == middle) > 3 * values.size { middle } else { none }
 }
