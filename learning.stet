@@ -38,7 +38,7 @@ fn Crawl.note_content(
     has_fingerprint,
     links: copy inner[..],
     outer_links: copy outer[..],
-    links_digest: likeness.links_digest(inner.map(link => @ledger.address(link)), request),
+    links_digest: requests.links_digest(inner.map(link => @ledger.address(link)), request),
   }
 
   @contents.complete(seen, @ids_of(files.map(file => file.text())), @ledger)

@@ -100,7 +100,7 @@ pub fn Learner.agree(
     (old @ignored).has(name)
       or (names.has(name) and every page in pages {
         @twin_of(page.request, pages, plain) is some(twin)
-          and not (page.differences(twin).has(name) and conflict(page, twin))
+          and not (page.blamed_if_different(twin).has(name) and conflict(page, twin))
       })
   }
 
@@ -182,7 +182,7 @@ fn checked_index(
     every page in pages {
       by_key.get(page.request.key(ignored)) is some(at)
         and at < pages.size
-        and not (page.differences(pages[at]).any(name => added.has(name))
+        and not (page.blamed_if_different(pages[at]).any(name => added.has(name))
           and conflict(page, pages[at]))
     }
   }
@@ -191,7 +191,9 @@ fn checked_index(
   is_refuted = pages.any(page => {
     var twins: List<Page> = [pages[by_key[page.request.key(ignored)]]]
     if plain_twin(page.request, ignored, plain) is some(bare) { twins.push(bare) }
-    twins.any(twin => page.differences(twin).any(name => added.has(name)) and conflict(page, twin))
+    twins.any(
+      twin => page.blamed_if_different(twin).any(name => added.has(name)) and conflict(page, twin)
+    )
   })
 
   if is_refuted { none } else { by_key }

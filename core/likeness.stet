@@ -3,7 +3,6 @@
 
 import xxh
 import ./material { Block }
-import ./requests { Request }
 
 pub type Likeness {
   // A hash of all of its blocks.
@@ -68,28 +67,4 @@ fn Likeness.adds_to(self, other: Likeness) -> Bool {
   }
 
   false
-}
-
-const separators = ascii_set("?&;")
-
-// Returns a hash of a page's links, without the parameters that its own address has. A session's id
-// is one of those.
-pub fn links_digest(links: [Str], request: Request) -> u64 {
-  own = Set.of(request.parameters.map(parameter => parameter.name))
-  written = Set.of(request.parameters.filter_map(parameter => parameter.name.written()))
-  var hash = xxh.Xxh64.new()
-  for link in links {
-    lifted = requests.lift_folders(link)
-    for piece in lifted.path.split_in(separators) {
-      if not written.has(piece.cut('=').0) { hash.add(piece) }
-    }
-
-    for parameter in lifted.parameters {
-      if not own.has(parameter.name) { hash.add(parameter.text()) }
-    }
-
-    hash.add("\n")
-  }
-
-  hash.digest()
 }

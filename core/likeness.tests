@@ -27,12 +27,3 @@ test "a page matches itself whatever counts as new" {
   likeness = Likeness.new(page([1, 7]), min_new_bytes)
   expect likeness.matches(Likeness.new(page([1, 7]), min_new_bytes))
 }
-
-test "links are the same but for a page's own parameters, though those are in folders" {
-  own = requests.request_of("http://a.test/(S(1))/list")
-  digests = ["/(X(1)S(2))/a", "/(S(3))/(X(1))/a", "/(X(2)S(2))/a", "/(X(1)S(2))/b"].map(path => {
-    links_digest(["http://a.test{path}"], own)
-  })
-
-  expect digests[0] == digests[1] and Set.of(digests).size == 3
-}

@@ -278,7 +278,8 @@ fn Scope.observe(edit self, page: Page, plain: PlainPages, evidence: Evidence) -
   // A parameter only comes to be ignored when a page is the same as one that differs in it.
   claim every name in @strict.ignored {
     (old @strict.ignored).has(name) or (old self).earlier_pages(page, plain).any(other => {
-      page.differences(other).has(name) and page.is_same_as(other, old @strict.ignored, evidence)
+      page.blamed_if_different(other).has(name)
+        and page.is_same_as(other, old @strict.ignored, evidence)
     })
   }
 
@@ -286,7 +287,7 @@ fn Scope.observe(edit self, page: Page, plain: PlainPages, evidence: Evidence) -
   claim every name in @strict.ignored {
     (old @strict.ignored).has(name) or every own in @pages {
       @strict.twin_of(own.request, @pages, plain) is some(twin)
-        and not (own.differences(twin).has(name)
+        and not (own.blamed_if_different(twin).has(name)
           and own.conflicts_with(twin, old @strict.ignored, evidence))
     }
   }
@@ -298,12 +299,12 @@ fn Scope.observe(edit self, page: Page, plain: PlainPages, evidence: Evidence) -
   // A page that was edited only counts the first time, though its twin is still the old version.
   (other, verdict) = @closest_of(judged, page, evidence) else {
     twin = @by_looks.twin_of(page.request, @pages, plain) else panic("a page may be its own twin")
-    names = if page.looks_like(twin) { [] } else { page.differences(twin) }
+    names = if page.looks_like(twin) { [] } else { page.blamed_if_different(twin) }
     by_looks = @by_looks.doubt(names, @pages)
     return Lesson { is_copy, change: greater(by_looks, @contradict(page, plain, evidence)) }
   }
 
-  names = page.net_differences(other)
+  names = page.cleared_if_same(other)
   by_looks = @by_looks.agree(page.seen.id, names, @pages, plain, (a, b) => not a.looks_like(b))
   strict = if verdict == :same {
     @agree(page.seen.id, names, plain, evidence)
@@ -324,8 +325,8 @@ fn Scope.is_still_copy(self, page: Page, plain: PlainPages, evidence: Evidence) 
   if not alike.is_empty()
       and @last_to_lead is some(at)
       and page.conflicts_with(@pages[at], @strict.ignored, evidence) {
-    telling = page.net_differences(@pages[at])
-    alike.retain(((other, _)) => not telling.all(name => page.differences(other).has(name)))
+    telling = page.cleared_if_same(@pages[at])
+    alike.retain(((other, _)) => not telling.all(name => page.blamed_if_different(other).has(name)))
   }
 
   not alike.is_empty()
@@ -342,7 +343,7 @@ fn Scope.agree(
     (old @strict.ignored).has(name)
       or (names.has(name) and every own in @pages {
         @strict.twin_of(own.request, @pages, plain) is some(twin)
-          and not (own.differences(twin).has(name)
+          and not (own.blamed_if_different(twin).has(name)
             and own.conflicts_with(twin, old @strict.ignored, evidence))
       })
   }
@@ -365,7 +366,7 @@ fn Scope.contradict(edit self, page: Page, plain: PlainPages, evidence: Evidence
   }
 
   @contradicted.add(page.seen.id)
-  @strict.doubt(@sessions.to_blame(page.differences(twin)), @pages)
+  @strict.doubt(@sessions.spare_ids(page.blamed_if_different(twin)), @pages)
 }
 
 fn Scope.add(edit self, take page: Page) {
@@ -435,10 +436,10 @@ fn Scope.closest_of(
       or other.seen.likeness.digest == page.seen.likeness.digest
       or other.seen.links_digest == page.seen.links_digest
       or (verdict == :same and has_led)
-      or (verdict == :same and page.net_differences(other).all(name => @stamps.names.has(name)))
+      or (verdict == :same and page.cleared_if_same(other).all(name => @stamps.names.has(name)))
   })
 
   usable.min_by(
-    ((other, verdict)) => (Int(verdict), page.net_differences(other).size, other.seen.id)
+    ((other, verdict)) => (Int(verdict), page.cleared_if_same(other).size, other.seen.id)
   )
 }

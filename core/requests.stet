@@ -92,7 +92,7 @@ fn add_parameters(edit parameters: List<Parameter>, text: Str) {
 
 // Takes the folders that stand for parameters out of a path or a whole address. The result has
 // just those parameters, and all the rest as its path.
-pub fn lift_folders(text: Str) -> Request {
+fn lift_folders(text: Str) -> Request {
   if not text.has('(') { return Request { path: text } }
 
   folders = text.cut('?').0.cut_last('/').0
@@ -146,31 +146,32 @@ pub fn Request.unordered_key(self, ignored: Set<Name>) -> u64 {
   key
 }
 
-// Returns the names of the parameters that have a value in only one of two requests, and
-// `token` if it stands for one of them.
-pub fn Request.differences(self, other: Request) -> List<Name> {
+// Returns every name that may be why two requests got different pages. Those are the parameters
+// that have a value in only one of them, and their stand-in if they have one.
+pub fn Request.blamed_if_different(self, other: Request) -> List<Name> {
   in_own: Set<Parameter> = Set.of(@parameters)
   in_other: Set<Parameter> = Set.of(other.parameters)
-  var names = Set<Name>()
+  var blamed = Set<Name>()
   for parameter in @parameters + other.parameters {
-    if in_own.has(parameter) != in_other.has(parameter) { names.add(parameter.name) }
+    if in_own.has(parameter) != in_other.has(parameter) { blamed.add(parameter.name) }
   }
 
-  if names.any(name => name is :numbered(_)) { names.add(:token) }
-  names.into_list()
+  if blamed.any(name => name is :numbered(_)) { blamed.add(:token) }
+  blamed.into_list()
 }
 
-// Returns the differences, with each one counted once. They only have `token` if each request has a
-// name that the other lacks, and then in place of those names. So "s1" is still learned by itself.
-pub fn Request.net_differences(self, other: Request) -> List<Name> {
-  claim every name in result { @differences(other).has(name) }
+// Returns the names that are shown to make no difference if two requests got the same page. This
+// counts each difference once. So it only has :token if each request has a numbered name that the
+// other lacks, and then in place of those names. That way "s1" is still learned by itself.
+pub fn Request.cleared_if_same(self, other: Request) -> List<Name> {
+  claim every name in result { @blamed_if_different(other).has(name) }
 
-  names = @differences(other)
-  if not names.has(:token) { return names }
+  blamed = @blamed_if_different(other)
+  if not blamed.has(:token) { return blamed }
 
   (own, theirs) = (@tokens_beyond(other), other.tokens_beyond(self))
-  if own.is_empty() or theirs.is_empty() { return names.filter(name => name != :token) }
-  names.filter(name => not own.has(name) and not theirs.has(name))
+  if own.is_empty() or theirs.is_empty() { return blamed.filter(name => name != :token) }
+  blamed.filter(name => not own.has(name) and not theirs.has(name))
 }
 
 // Returns a request's first numbered name, as the value of the parameter that stands in for it.
@@ -183,4 +184,32 @@ pub fn Request.token(self) -> Parameter? {
 pub fn Request.tokens_beyond(self, other: Request) -> Set<Name> {
   own = Set.of(@parameters.map(parameter => parameter.name).filter(name => name is :numbered(_)))
   own.difference(Set.of(other.parameters.map(parameter => parameter.name)))
+}
+
+const text_separators = ascii_set("?&;")
+
+// Returns a hash of a page's links, without the parameters that its own request has. A session's id
+// is one of those.
+//
+// This runs on every link of every page, so it cuts up their text in place, where `request_of`
+// would copy each name and value. It also has to keep their hosts, which a Request lacks. So only a
+// name that's written as the page's own is left out, and a first word or a new token stays in.
+pub fn links_digest(links: [Str], request: Request) -> u64 {
+  own = Set.of(request.parameters.map(parameter => parameter.name))
+  written = Set.of(request.parameters.filter_map(parameter => parameter.name.written()))
+  var hash = xxh.Xxh64.new()
+  for link in links {
+    lifted = lift_folders(link)
+    for piece in lifted.path.split_in(text_separators) {
+      if not written.has(piece.cut('=').0) { hash.add(piece) }
+    }
+
+    for parameter in lifted.parameters {
+      if not own.has(parameter.name) { hash.add(parameter.text()) }
+    }
+
+    hash.add("\n")
+  }
+
+  hash.digest()
 }

@@ -76,3 +76,12 @@ test "one parameter's value is the same as in the whole request" {
   first = request_of(text).parameters.first_where(parameter => parameter.name == name)?.value
   expect value_in(text, name) == first
 }
+
+test "links are the same but for a page's own parameters, though those are in folders" {
+  own = request_of("http://a.test/(S(1))/list")
+  digests = ["/(X(1)S(2))/a", "/(S(3))/(X(1))/a", "/(X(2)S(2))/a", "/(X(1)S(2))/b"].map(path => {
+    links_digest(["http://a.test{path}"], own)
+  })
+
+  expect digests[0] == digests[1] and Set.of(digests).size == 3
+}

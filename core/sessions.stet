@@ -29,10 +29,11 @@ pub fn Sessions.is_untried(self, request: Request, visited: Set<u64>) -> Bool {
   not (@keys.has(key) or visited.has(key))
 }
 
-// Returns which of the parameters that two pages differ in are to blame if they aren't the same.
-pub fn Sessions.to_blame(self, differences: [Name]) -> List<Name> {
-  others = differences.filter(name => not name.is_among(@names))
-  if others.is_empty() { copy differences } else { others }
+// Leaves the ids out of the parameters that are blamed for a difference, unless there are no
+// others.
+pub fn Sessions.spare_ids(self, blamed: [Name]) -> List<Name> {
+  others = blamed.filter(name => not name.is_among(@names))
+  if others.is_empty() { copy blamed } else { others }
 }
 
 // Which has had the most values can change, so it's checked whenever the pages have doubled.

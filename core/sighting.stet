@@ -108,7 +108,7 @@ fn compare_files(
 }
 
 fn Page.suspects(self, other: Page, ignored: Set<Name>) -> Set<Name> {
-  Set.of(@net_differences(other)).union(ignored)
+  Set.of(@cleared_if_same(other)).union(ignored)
 }
 
 spec fn Page.has_words_of(self, other: Page) -> Bool {
@@ -153,8 +153,10 @@ pub fn Page.conflicts_with(self, other: Page, ignored: Set<Name>, evidence: Evid
   @compare(other, ignored, evidence) is :leads_elsewhere | :different
 }
 
-pub fn Page.differences(self, other: Page) -> List<Name> { @request.differences(other.request) }
+pub fn Page.blamed_if_different(self, other: Page) -> List<Name> {
+  @request.blamed_if_different(other.request)
+}
 
-pub fn Page.net_differences(self, other: Page) -> List<Name> {
-  @request.net_differences(other.request)
+pub fn Page.cleared_if_same(self, other: Page) -> List<Name> {
+  @request.cleared_if_same(other.request)
 }

@@ -177,7 +177,7 @@ pub fn Stamps.observe_redirect(
   if first == redirect { return @observe(redirect, request, [], elsewhere, ledger) }
 
   earlier = requests.request_of(ledger.address(first))
-  names = request.net_differences(earlier)
+  names = request.cleared_if_same(earlier)
   if earlier.path != request.path or names.all(name => @names.has(name)) { return :nothing }
 
   edit targets = redirects.shared_targets.get_or_insert(names, Set())
