@@ -58,7 +58,7 @@ export fn Crawl.record(self, index: Int) -> Record? {
   }
 
   claim if result is some(record) and record.reason == :repeat {
-    @trails[index].site is some(site) and @sites.at(site).is_repeat(index, @ledger)
+    @trails[index].site is some(site) and @sites.at(site).is_duplicate(index, @ledger)
   }
 
   // Nothing is left out for its group's sake until the group has had its sample.
@@ -151,7 +151,11 @@ fn Crawl.is_over_quota(self, id: Id) -> Bool {
 fn Crawl.why_set_aside(self, id: Id) -> Reason? {
   home = @sites.at(try @trails[id].site)
   if @trails[id].is_seed or not home.group_of(id).is_set_aside() { return none }
-  if home.is_with_repeats(id) and home.is_repeat(id, @ledger) { :repeat } else { :set_aside }
+  if home.group_of(id).is_for_duplicates() and home.is_duplicate(id, @ledger) {
+    :repeat
+  } else {
+    :set_aside
+  }
 }
 
 fn Crawl.group_name(self, id: Id) -> Text? {

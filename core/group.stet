@@ -1,6 +1,7 @@
 // The pages of one shape on one site, and how much new material they've been yielding.
 
 import random { Rng }
+import ./copies { Resemblance }
 import ./ledger { Id }
 import ./quotas { Bounds }
 
@@ -9,6 +10,8 @@ pub type SampleSize = Size where it >= 1
 pub type Group {
   pub readonly min_sample: SampleSize,
   pub readonly bounds: Bounds,
+  // Which kind of copies it's for, if it's one of those groups.
+  pub readonly copies: Resemblance?,
   queue: Deque<Id> = Deque(),
   pub readonly fetched: Int = 0,
   // How many of the fetched pages had new material, or led to some.
@@ -24,7 +27,11 @@ pub type Group {
   claim @fetched == @counted.size()
   claim 0 <= @dull_streak <= @fetched
 
-pub fn Group.new(min_sample: SampleSize, bounds: Bounds) -> Group { Group { min_sample, bounds } }
+pub fn Group.new(min_sample: SampleSize, bounds: Bounds, copies: Resemblance?) -> Group {
+  Group { min_sample, bounds, copies }
+}
+
+pub fn Group.is_for_duplicates(self) -> Bool { @copies is some(kind) and kind.is_duplicate }
 
 pub spec fn Group.is_but_for_bounds(self, other: Group) -> Bool {
   identical(self, Group { ..other, bounds: @bounds })

@@ -4,6 +4,7 @@
 // everything to the next.
 
 import xxh
+import ./copies { Resemblance }
 import ./holds { Keys }
 import ./leads { Verdict }
 import ./learner { Change, Learner, greater }
@@ -47,19 +48,6 @@ type Scope {
     every name in @strict.ignored { (old @strict.ignored).has(name) }
   }
 
-// What a page that was already fetched suggests about an address.
-pub type Resemblance =
-  | unlike
-  // It will look the same, but may lead elsewhere.
-  | lookalike
-  // It differs only in stamps or in its spelling, as by "www.", so it's probably the same page,
-  // however that looks this time.
-  | revisit
-  // It differs only in parameters that make no difference.
-  | repeat
-  // The same, but in more than a session's id, so it may yet show that one of the others matters.
-  | variant
-
 // What came of looking at a page. It's a copy for as long as it may be the same as another.
 pub data Lesson { is_copy: Bool = false, change: Change = :nothing }
 
@@ -79,10 +67,11 @@ fn Parameters.may_be_copy(self, scope: Str, request: Request) -> Bool {
   @has_learned(scope) and not request.parameters.is_empty()
 }
 
-pub fn Parameters.resemblance(self, scope: Str, request: Request) -> Resemblance {
+// Returns what the pages that were fetched suggest about an address, or none if it's unlike them.
+pub fn Parameters.resemblance(self, scope: Str, request: Request) -> Resemblance? {
   is_respelled = @visited.has(request.unordered_key(Set()))
   if not @may_be_copy(scope, request) {
-    return if is_respelled { :revisit } else { :unlike }
+    return if is_respelled { :revisit } else { none }
   }
 
   known = @scopes[scope]
@@ -93,7 +82,7 @@ pub fn Parameters.resemblance(self, scope: Str, request: Request) -> Resemblance
   } else if known.by_looks.twin_of(request, known.pages, @plain) is not none {
     :lookalike
   } else {
-    :unlike
+    none
   }
 }
 
@@ -127,13 +116,13 @@ pub fn Parameters.awaited_key(
   self,
   scope: Str,
   request: Request,
-  resemblance: Resemblance,
+  resemblance: Resemblance?,
 ) -> u64? {
   if not @may_be_copy(scope, request) { return none }
 
   known = @scopes[scope]
   match resemblance {
-    :unlike => @keys(scope, request).wide
+    none => @keys(scope, request).wide
     :lookalike if known.has_firm_key() => @keys(scope, request).wide
     // A stamp may really be a chapter's number, so a revisit can be a new page with its own copies.
     :revisit if not known.strict.ignored.is_empty() => @keys(scope, request).narrow

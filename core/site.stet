@@ -1,12 +1,13 @@
 // Sorts one site's pages into groups, and chooses which of them goes next.
 
 import random { Rng }
+import ./copies { Resemblance }
 import ./group { Group, SampleSize }
 import ./holds { Holds }
 import ./learner { Change }
 import ./ledger { Id, Ledger }
 import ./material { Block, Material }
-import ./parameters { Parameters, Resemblance }
+import ./parameters { Parameters }
 import ./quotas { Quota, Quotas }
 import ./requests
 import ./shapes { Shapes }
@@ -15,25 +16,6 @@ import ./turns { Turns }
 
 // A group's position among its site's groups.
 type GroupId = Size
-
-// These end the shapes of a scope's groups for pages that resemble fetched ones. No address has
-// such a shape, since its braces are escaped.
-const repeats_mark = `?{repeats}`
-const variants_mark = `?{variants}`
-const revisits_mark = `?{revisits}`
-const lookalikes_mark = `?{lookalikes}`
-
-table mark_of(resemblance: Resemblance) -> Str? {
-  :unlike    => none
-  :lookalike => lookalikes_mark
-  :revisit   => revisits_mark
-  :repeat    => repeats_mark
-  :variant   => variants_mark
-}
-
-fn is_for_repeats(shape: Str) -> Bool {
-  shape.ends_with(repeats_mark) or shape.ends_with(variants_mark)
-}
 
 // The crawl's Settings describe these.
 pub data Policy {
@@ -194,7 +176,7 @@ pub fn Site.admit(edit self, id: Id, ledger: Ledger) {
   }
 
   shape = @shapes.shape_of(requests.request_of(ledger.address(id)))
-  @assign(id, shape)
+  @assign(id, shape, none)
 }
 
 // Puts a page in the group for its shape, where it waits for its turn.
@@ -208,7 +190,8 @@ pub fn Site.enqueue(edit self, id: Id, ledger: Ledger) {
   @queue(id)
 }
 
-fn Site.assign(edit self, id: Id, shape: Str) {
+// `copies` says which kind the group is for, if it's one of a scope's groups of copies.
+fn Site.assign(edit self, id: Id, shape: Str, copies: Resemblance?) {
   claim @members.get(id) is some(group) and group < @groups.size
   claim every other: Id {
     other == id or @members.get(other) == (old @members).get(other)
@@ -218,8 +201,12 @@ fn Site.assign(edit self, id: Id, shape: Str) {
     if other != id and (old self).keeps(other) { @keeps(other) }
   }
 
-  @members[id] = @groups.position(shape)
-    else @groups.position_or_insert(shape, Group.new(@policy.min_sample, @quotas.bounds_of(shape)))
+  @members[id] = @groups.position(shape) else {
+    @groups.position_or_insert(
+      shape,
+      Group.new(@policy.min_sample, @quotas.bounds_of(shape), copies),
+    )
+  }
 }
 
 pub fn Site.group_of(self, id: Id) -> read Group { @groups.value_at(@members[id]) }
@@ -382,10 +369,10 @@ fn Site.screen(edit self, id: Id, ledger: Ledger) -> Bool {
     return false
   }
 
-  mark = mark_of(resemblance) else return true
-  if @shape_of(id).ends_with(mark) { return true }
+  kind = resemblance else return true
+  if @group_of(id).copies == kind { return true }
 
-  @assign(id, "{@scope_of(id)}{mark}")
+  @assign(id, kind.shape_in(@scope_of(id)), kind)
   @queue(id)
   false
 }
@@ -407,14 +394,12 @@ pub fn Site.finish(edit self, id: Id) {
   @holds.finish(id)
 }
 
-pub fn Site.is_with_repeats(self, id: Id) -> Bool { is_for_repeats(@shape_of(id)) }
-
 // Returns whether a page differs only in ignored parameters from one that was fetched.
-pub fn Site.is_repeat(self, id: Id, ledger: Ledger) -> Bool {
-  @resemblance(id, ledger) is :repeat | :variant
+pub fn Site.is_duplicate(self, id: Id, ledger: Ledger) -> Bool {
+  @resemblance(id, ledger) is some(kind) and kind.is_duplicate
 }
 
-fn Site.resemblance(self, id: Id, ledger: Ledger) -> Resemblance {
+fn Site.resemblance(self, id: Id, ledger: Ledger) -> Resemblance? {
   @parameters.resemblance(@scope_of(id), requests.request_of(ledger.address(id)))
 }
 
@@ -451,8 +436,8 @@ pub fn Site.note_dead_end(edit self, id: Id, target: Id, ledger: Ledger) {
 // A copy that went out before its parameter was learned is no mark against its group. Many may be
 // under way by then, and they'd keep the group set aside.
 fn Site.excuse(edit self, id: Id, ledger: Ledger) {
-  mark = mark_of(@resemblance(id, ledger)) else return
-  if not @shape_of(id).ends_with(mark) { @discount(id) }
+  kind = @resemblance(id, ledger) else return
+  if @group_of(id).copies != kind { @discount(id) }
 }
 
 // Takes one off the run of dull pages in a page's group.
@@ -488,8 +473,8 @@ fn Site.apply(edit self, change: Change, scope: Str, ledger: Ledger) {
 // A scope's groups may have been dull for the copies in them, which will now be moved out.
 fn Site.pardon(edit self, scope: Str) {
   for group in 0..@groups.size {
-    shape = @groups.key_at(group)
-    if shapes.path_of(shape) != scope or is_for_repeats(shape) { continue }
+    is_in_scope = shapes.path_of(@groups.key_at(group)) == scope
+    if not is_in_scope or @groups.value_at(group).is_for_duplicates() { continue }
 
     @groups.value_at(group).relieve(0)
     @turns.join(group)
@@ -501,7 +486,7 @@ fn Site.pardon(edit self, scope: Str) {
 fn Site.sort_afresh(edit self, scope: Str, ledger: Ledger) {
   claim @only_moves_waiting(old self, ledger)
 
-  for own_mark in [repeats_mark, variants_mark, revisits_mark, lookalikes_mark] {
+  for kind in Resemblance.all {
     invariant every id: Id {
       if (old self).keeps(id) { @keeps(id) }
     }
@@ -512,7 +497,7 @@ fn Site.sort_afresh(edit self, scope: Str, ledger: Ledger) {
 
     invariant @only_moves_waiting(old self, ledger) and @counts_as(old self)
 
-    from = @groups.position("{scope}{own_mark}") else continue
+    from = @groups.position(kind.shape_in(scope)) else continue
     streak = @groups.value_at(from).dull_streak
     waiting = @groups.value_at(from).take_queue()
     for at, id in waiting {
@@ -532,7 +517,7 @@ fn Site.sort_afresh(edit self, scope: Str, ledger: Ledger) {
     }
 
     // Revisits are what shows that a stamp makes no difference, which may have to be learned again.
-    if own_mark == revisits_mark {
+    if kind == :revisit {
       @groups.value_at(from).relieve(0)
       @turns.join(from)
     }
@@ -544,8 +529,8 @@ fn Site.regroup(edit self, id: Id, scope: Str, ledger: Ledger) {
     other == id or @members.get(other) == (old @members).get(other)
   }
 
-  if mark_of(@resemblance(id, ledger)) is some(mark) {
-    @assign(id, "{scope}{mark}")
+  if @resemblance(id, ledger) is some(kind) {
+    @assign(id, kind.shape_in(scope), kind)
   } else {
     @admit(id, ledger)
   }
