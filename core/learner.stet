@@ -1,6 +1,7 @@
 // Weighs the evidence for and against each of a scope's parameters, and keeps the set of those that
 // are ignored. Its caller says which pages agree, and which conflict.
 
+import ./changes { Change }
 import ./ledger { Id }
 import ./names { Name }
 import ./requests { Request }
@@ -35,13 +36,6 @@ pub type Learner {
   claim every method except [agree] {
     every name in @ignored { (old @ignored).has(name) }
   }
-
-// What has happened to the ignored parameters, from the least to the most that it calls for.
-pub type Change = nothing | ignores_more | changes_sessions | counts_again | gains_stamp
-
-pub fn greater(a: Change, b: Change) -> Change {
-  if Int(a) >= Int(b) { a } else { b }
-}
 
 // Counts the pairs of pages whose addresses differed in a parameter.
 data Tally {

@@ -4,10 +4,11 @@
 // everything to the next.
 
 import xxh
+import ./changes { Change, greater }
 import ./copies { Resemblance }
 import ./holds { Keys }
 import ./leads { Verdict }
-import ./learner { Change, Learner, greater }
+import ./learner { Learner }
 import ./ledger { Id, Ledger }
 import ./names { Name }
 import ./requests { Request }

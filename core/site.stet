@@ -1,10 +1,10 @@
 // Sorts one site's pages into groups, and chooses which of them goes next.
 
 import random { Rng }
+import ./changes { Change }
 import ./copies { Resemblance }
 import ./group { Group, SampleSize }
 import ./holds { Holds }
-import ./learner { Change }
 import ./ledger { Id, Ledger }
 import ./material { Block, Material }
 import ./parameters { Parameters }
@@ -460,14 +460,23 @@ pub fn Site.reconsider(edit self, id: Id, evidence: Evidence) -> Bool {
   lesson.is_copy
 }
 
+// Brings the groups and the holds up to date with what's been learned of a scope.
 fn Site.apply(edit self, change: Change, scope: Str, ledger: Ledger) {
-  others = if change == :gains_stamp { @parameters.spread_stamps(ledger) } else { [] }
-  if change != :nothing { @hold_afresh(ledger) }
-  if change is :changes_sessions | :counts_again | :gains_stamp { @sort_afresh(scope, ledger) }
-  if change != :gains_stamp { return }
-
-  @pardon(scope)
-  for other in others { @pardon(other) }
+  match change {
+    :nothing => {}
+    :ignores_more => @hold_afresh(ledger)
+    :changes_sessions | :counts_again => {
+      @hold_afresh(ledger)
+      @sort_afresh(scope, ledger)
+    }
+    :gains_stamp => {
+      others = @parameters.spread_stamps(ledger)
+      @hold_afresh(ledger)
+      @sort_afresh(scope, ledger)
+      @pardon(scope)
+      for other in others { @pardon(other) }
+    }
+  }
 }
 
 // A scope's groups may have been dull for the copies in them, which will now be moved out.

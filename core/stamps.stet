@@ -4,7 +4,7 @@
 // every visit. A parameter is also a stamp if redirects that differ in it have the same targets.
 
 import xxh
-import ./learner { Change, greater }
+import ./changes { Change, greater }
 import ./ledger { Id, Ledger }
 import ./names { Name, Parameter }
 import ./requests { Request }
