@@ -170,26 +170,26 @@ fn Crawl.in_flight_id(self, fetch_id: Int) -> Id fails Problem {
 
 // How a fetch ended. A redirect has `passed_on` the crawl if its target will be judged in its
 // place.
-type Ending = fresh | dull | passed_on | failed(Text)
+type Outcome = fresh | dull | passed_on | failed(Text)
 
 // Records how a fetch ended, and counts it for its group or its family. A page counts as dull until
 // it's credited.
-fn Crawl.end_fetch(edit self, id: Id, ending: Ending) {
+fn Crawl.end_fetch(edit self, id: Id, outcome: Outcome) {
   claim @ledger.states == (old @ledger).states.with_item_at(
     id,
-    if ending is :failed(why) { :failed(why) } else { :fetched },
+    if outcome is :failed(why) { :failed(why) } else { :fetched },
   )
   claim if (old self).is_sound() { @is_reporting(id) }
 
-  if ending is :failed(why) {
+  if outcome is :failed(why) {
     @ledger.finish(id, why)
     if @trails[id].site is some(site) { @sites.quietly(site).count_failure(id) }
     return
   }
 
   @ledger.finish(id, none)
-  if @trails[id].site is some(site) { @sites.quietly(site).count_fetch(id, ending is :passed_on) }
-  if @trails[id].family is some(own) and ending is not :passed_on {
-    @families.count_fetch(own, id, ending is :fresh)
+  if @trails[id].site is some(site) { @sites.quietly(site).count_fetch(id, outcome is :passed_on) }
+  if @trails[id].family is some(own) and outcome is not :passed_on {
+    @families.count_fetch(own, id, outcome is :fresh)
   }
 }

@@ -75,8 +75,8 @@ export fn Crawl.summary(self) -> Summary {
 
 fn Crawl.quota_count(self, section: Str) -> QuotaCount {
   (name, start) = split_section(section)
-  tally = @sites.by_name[name].quotas.by_start[start]
-  QuotaCount { section, quota: tally.quota, count: tally.count }
+  own = @sites.by_name[name].quotas.by_start[start]
+  QuotaCount { section, quota: own.quota, count: own.count }
 }
 
 fn Crawl.group_yields(self) -> List<GroupYield> {

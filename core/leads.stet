@@ -101,7 +101,7 @@ pub spec fn Leads.covers(
 ) -> Bool {
   every other in others {
     not @has_yielded(other) or links.has(other) or any link in links {
-      key_of(link, suspects, ledger) == key_of(other, suspects, ledger)
+      link_key(link, suspects, ledger) == link_key(other, suspects, ledger)
         and not (@is_original(link) and @is_original(other))
     }
   }
@@ -117,8 +117,8 @@ pub spec fn Leads.may_cover(
 ) -> Bool {
   every other in others {
     not @has_yielded(other) or links.has(other) or any link in links {
-      key_of(link, suspects, ledger) == key_of(other, suspects, ledger)
-        or path_of(link, ledger) == path_of(other, ledger)
+      link_key(link, suspects, ledger) == link_key(other, suspects, ledger)
+        or link_path(link, ledger) == link_path(other, ledger)
     }
   }
 }
@@ -154,9 +154,9 @@ proof fn Leads.judges_the_rest(
   claim @bears_out(verdict, own, others)
 }
 
-fn path_of(link: Id, ledger: Ledger) -> Text? { requests.request_of(ledger.address(link)).path }
+fn link_path(link: Id, ledger: Ledger) -> Text? { requests.request_of(ledger.address(link)).path }
 
-fn key_of(link: Id, suspects: Set<Name>, ledger: Ledger) -> u64? {
+fn link_key(link: Id, suspects: Set<Name>, ledger: Ledger) -> u64? {
   requests.request_of(ledger.address(link)).key(suspects)
 }
 
@@ -164,8 +164,8 @@ fn leads_beyond(links: [Id], others: [Id], suspects: Set<Name>, ledger: Ledger) 
   claim every link in links { others.has(link) or result.any(lead => lead.id == link) }
   claim every lead in result {
     links.has(lead.id)
-      and key_of(lead.id, suspects, ledger) == lead.key
-      and path_of(lead.id, ledger) == lead.path
+      and link_key(lead.id, suspects, ledger) == lead.key
+      and link_path(lead.id, ledger) == lead.path
   }
 
   shared = Set.of(others)

@@ -13,24 +13,24 @@ const tolerance = 10
 
 pub type Learner {
   pub readonly min_agreements: Size,
-  tallies: Map<Name, Tally> = Map(),
+  pairs: Map<Name, Pairs> = Map(),
   pub readonly ignored: Set<Name> = Set(),
   // Parameters that can't all be ignored, though it isn't known which of them matters.
   tangles: List<List<Name>> = [],
   // The position of the page that stands for each key, which leaves out the ignored parameters.
   by_key: Map<u64, Size> = Map(),
 }
-  claim every name, tally in @tallies {
-    tally.agreements >= 0
-      and tally.agreements_needed >= @min_agreements
-      and (@ignored.has(name) or tally.contradictions == 0)
+  claim every name, counted in @pairs {
+    counted.agreements >= 0
+      and counted.agreements_needed >= @min_agreements
+      and (@ignored.has(name) or counted.contradictions == 0)
   }
 
   // An ignored parameter has had enough agreements, and at most one comparison in ten against it.
   claim every name in @ignored {
-    @tallies.get(name) is some(tally)
-      and tally.agreements >= @min_agreements
-      and 9 * tally.contradictions <= tally.agreements
+    @pairs.get(name) is some(counted)
+      and counted.agreements >= @min_agreements
+      and 9 * counted.contradictions <= counted.agreements
   }
 
   claim every method except [agree] {
@@ -38,12 +38,12 @@ pub type Learner {
   }
 
 // Counts the pairs of pages whose addresses differed in a parameter.
-data Tally {
+data Pairs {
   // Pairs that were the same.
   agreements: Int = 0,
   // The later page of each of those, unless it has since been seen to be no copy.
   witnesses: Set<Id> = Set(),
-  // How many have been, even before the tally was started again.
+  // How many have been, even before the count was started again.
   retracted: Int = 0,
   // Pairs that should have been the same, because it was ignored, and weren't.
   contradictions: Int = 0,
@@ -51,23 +51,23 @@ data Tally {
   agreements_needed: Int,
 }
 
-fn Tally.start_again(edit self, is_to_blame: Bool = true) {
+fn Pairs.start_again(edit self, is_to_blame: Bool = true) {
   agreements_needed = if is_to_blame { 2 * @agreements_needed } else { @agreements_needed }
-  self = Tally { retracted: @retracted, agreements_needed }
+  self = Pairs { retracted: @retracted, agreements_needed }
 }
 
 pub fn Learner.new(min_agreements: Size) -> Learner { Learner { min_agreements } }
 
-pub fn Learner.witnesses(self, name: Name) -> Int { @tallies[name].witnesses.size }
+pub fn Learner.witnesses(self, name: Name) -> Int { @pairs[name].witnesses.size }
 
 // Returns whether too many of the pages that agreed in spite of a parameter were told apart later.
 pub fn Learner.is_suspect(self, name: Name) -> Bool {
-  @tallies[name].retracted * tolerance > @witnesses(name) + @tallies[name].retracted
+  @pairs[name].retracted * tolerance > @witnesses(name) + @pairs[name].retracted
 }
 
 pub fn Learner.retract(edit self, witness: Id) {
-  for _, edit tally in @tallies {
-    if tally.witnesses.swap_remove(witness) { tally.retracted += 1 }
+  for _, edit counted in @pairs {
+    if counted.witnesses.swap_remove(witness) { counted.retracted += 1 }
   }
 }
 
@@ -131,34 +131,34 @@ pub fn Learner.agree(
 
 // Returns those of `names` that now have enough agreements, and aren't ignored yet.
 fn Learner.count_agreement(edit self, witness: Id, names: [Name]) -> List<Name> {
-  claim identical(self, Learner { ..old self, tallies: @tallies })
+  claim identical(self, Learner { ..old self, pairs: @pairs })
   claim every name in result {
     names.has(name)
       and not @ignored.has(name)
-      and @tallies.get(name) is some(tally)
-      and tally.agreements >= @min_agreements
+      and @pairs.get(name) is some(counted)
+      and counted.agreements >= @min_agreements
   }
 
   for name in names {
-    edit tally = @tallies.get_or_insert(name, Tally { agreements_needed: @min_agreements })
-    tally.agreements += 1
-    tally.witnesses.add(witness)
+    edit counted = @pairs.get_or_insert(name, Pairs { agreements_needed: @min_agreements })
+    counted.agreements += 1
+    counted.witnesses.add(witness)
   }
 
   names.filter(name => {
-    not @ignored.has(name) and @tallies[name].agreements >= @tallies[name].agreements_needed
+    not @ignored.has(name) and @pairs[name].agreements >= @pairs[name].agreements_needed
   })
 }
 
 // Stops ignoring some parameters, and forgets what was counted for them.
 fn Learner.start_again(edit self, names: [Name], is_to_blame: Bool = true) {
   claim every name in @ignored { not names.has(name) }
-  claim every name, tally in old @tallies {
-    names.has(name) or identical(@tallies.get(name), some(tally))
+  claim every name, counted in old @pairs {
+    names.has(name) or identical(@pairs.get(name), some(counted))
   }
 
   for name in names {
-    @tallies[name].start_again(is_to_blame)
+    @pairs[name].start_again(is_to_blame)
     @ignored.swap_remove(name)
   }
 }
@@ -199,10 +199,10 @@ pub fn Learner.doubt(edit self, names: [Name], pages: [Page]) -> Change {
   for name in names {
     if not @ignored.has(name) { continue }
 
-    edit tally = @tallies[name]
-    tally.contradictions += 1
-    if tally.contradictions * tolerance > tally.agreements + tally.contradictions {
-      tally.start_again()
+    edit counted = @pairs[name]
+    counted.contradictions += 1
+    if counted.contradictions * tolerance > counted.agreements + counted.contradictions {
+      counted.start_again()
       @ignored.swap_remove(name)
       @by_key = index(pages, @ignored)
     }

@@ -7,13 +7,14 @@ pub data Pages { count: Int }
 
 pub data Quota { floor: Pages? = none, ceiling: Pages? = none }
 
-pub data Tally { quota: Quota, count: Int }
+// A section's quota, and how many of its pages have been handed out.
+pub data Section { quota: Quota, count: Int }
 
 // What the quotas that cover a group call for now.
 pub data Bounds { is_under_floor: Bool, is_at_ceiling: Bool }
 
 pub type Quotas {
-  pub readonly by_start: Map<Text, Tally> = Map(),
+  pub readonly by_start: Map<Text, Section> = Map(),
   // How many pages of each shape have been handed out, for the quotas that are yet to be set.
   pub readonly handed_out: Map<Text, Int> = Map(),
 }
@@ -57,9 +58,9 @@ pub spec fn Quotas.has_one_more(self, shape: Str, earlier: Quotas) -> Bool {
 
 pub fn Quota.is_empty(self) -> Bool { @floor is none and @ceiling is none }
 
-fn Tally.is_under_floor(self) -> Bool { @quota.floor is some(least) and @count < least.count }
+fn Section.is_under_floor(self) -> Bool { @quota.floor is some(least) and @count < least.count }
 
-fn Tally.is_at_ceiling(self) -> Bool { @quota.ceiling is some(most) and @count >= most.count }
+fn Section.is_at_ceiling(self) -> Bool { @quota.ceiling is some(most) and @count >= most.count }
 
 pub fn Quotas.new() -> Quotas { Quotas {} }
 
@@ -89,7 +90,7 @@ pub fn Quotas.set(edit self, start: Str, quota: Quota) {
   }
 
   count = @handed_out.map((shape, pages) => if shape.starts_with(start) { pages } else { 0 }).sum()
-  @by_start[start] = Tally { quota, count }
+  @by_start[start] = Section { quota, count }
 }
 
 // Counts a page that was handed out. Returns the starts of the quotas whose floor or ceiling this

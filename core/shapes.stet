@@ -140,8 +140,8 @@ pub fn own_shape(request: Request) -> (Text, List<Text>) {
   (path_pattern(request.path, not request.parameters.is_empty()), parameter_names(request))
 }
 
-// Returns a shape without its parameters' names.
-pub fn path_of(shape: Str) -> Str { shape.cut('?').0 }
+// Returns a shape without its parameters' names. Parameters are learned for each such scope.
+pub fn scope_of(shape: Str) -> Str { shape.cut('?').0 }
 
 fn path_pattern(path: Str, has_parameters: Bool) -> Text {
   if path == "/" { return "/" }

@@ -403,7 +403,7 @@ fn Site.resemblance(self, id: Id, ledger: Ledger) -> Resemblance? {
   @parameters.resemblance(@scope_of(id), requests.request_of(ledger.address(id)))
 }
 
-fn Site.scope_of(self, id: Id) -> Str { shapes.path_of(@shape_of(id)) }
+fn Site.scope_of(self, id: Id) -> Str { shapes.scope_of(@shape_of(id)) }
 
 // Learns from a page that was fetched, and returns whether it may be a copy of an earlier one.
 pub fn Site.observe(edit self, take seen: Sighting, evidence: Evidence) -> Bool {
@@ -482,7 +482,7 @@ fn Site.apply(edit self, change: Change, scope: Str, ledger: Ledger) {
 // A scope's groups may have been dull for the copies in them, which will now be moved out.
 fn Site.pardon(edit self, scope: Str) {
   for group in 0..@groups.size {
-    is_in_scope = shapes.path_of(@groups.key_at(group)) == scope
+    is_in_scope = shapes.scope_of(@groups.key_at(group)) == scope
     if not is_in_scope or @groups.value_at(group).is_for_duplicates() { continue }
 
     @groups.value_at(group).relieve(0)

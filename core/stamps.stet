@@ -12,7 +12,7 @@ import ./shapes
 
 pub type Stamps {
   min_pages: Size,
-  tallies: Map<Name, Tally> = Map(),
+  votes: Map<Name, Votes> = Map(),
   pub readonly names: Set<Name> = Set(),
   // The scope's pages that were fetched, and the key of each, which leaves out the stamps.
   pages: List<Id> = [],
@@ -34,7 +34,7 @@ data Redirects {
 }
 
 // Counts the pages that were asked for with a parameter, and have links with it.
-data Tally {
+data Votes {
   // The hashes of the values that pages gave nearly all of their links, in place of their own. One
   // that comes from a clock is given out by several pages, which count as one.
   stamps: Set<u64> = Set(),
@@ -157,8 +157,7 @@ pub fn Stamps.adopt_for_redirects(edit self, elsewhere: Set<Name>, ledger: Ledge
 }
 
 fn Stamps.adopt(edit self, name: Name, elsewhere: Set<Name>) -> Change {
-  is_new =
-    name.is_site_wide() and elsewhere.has(name) and not @tallies.has(name) and @names.add(name)
+  is_new = name.is_site_wide() and elsewhere.has(name) and not @votes.has(name) and @names.add(name)
   if is_new { :gains_stamp } else { :nothing }
 }
 
@@ -172,7 +171,7 @@ pub fn Stamps.observe_redirect(
   elsewhere: Set<Name>,
   ledger: Ledger,
 ) -> Change {
-  edit redirects = @redirects.get_or_insert(kind_of(request), Redirects {})
+  edit redirects = @redirects.get_or_insert(names_of(request), Redirects {})
   first = redirects.first.get_or_insert(target, redirect)
   if first == redirect { return @observe(redirect, request, [], elsewhere, ledger) }
 
@@ -203,7 +202,7 @@ pub fn Stamps.note_dead_end(
   target: Id,
   few: Size,
 ) -> Bool {
-  edit redirects = @redirects.get_or_insert(kind_of(request), Redirects {})
+  edit redirects = @redirects.get_or_insert(names_of(request), Redirects {})
 
   // One may be a passing error, so it takes two of them to make a visit.
   key = request.unordered_key(@names)
@@ -214,7 +213,7 @@ pub fn Stamps.note_dead_end(
   redirects.repeats <= few
 }
 
-fn kind_of(request: Request) -> List<Name> {
+fn names_of(request: Request) -> List<Name> {
   request.parameters.map(parameter => parameter.name.stand_in() else parameter.name)
 }
 
@@ -224,16 +223,16 @@ fn keys_of(pages: [Id], stamps: Set<Name>, ledger: Ledger) -> Set<u64> {
 
 // A count has to double to undo a change, which keeps a scope from being indexed again and again.
 fn Stamps.count(edit self, name: Name, usual: u64?, own: u64) -> Change {
-  edit tally = @tallies.get_or_insert(name, Tally {})
+  edit cast = @votes.get_or_insert(name, Votes {})
   match usual {
-    some(value) if value != own => tally.stamps.add(value)
+    some(value) if value != own => cast.stamps.add(value)
     // The clock may not have moved on since this page's address was stamped.
-    some(value) if tally.stamps.has(value) => {}
-    else => tally.others += 1
+    some(value) if cast.stamps.has(value) => {}
+    else => cast.others += 1
   }
 
-  stamped = tally.stamps.size
-  if stamped >= @min_pages and stamped > tally.others and @names.add(name) { return :gains_stamp }
+  stamped = cast.stamps.size
+  if stamped >= @min_pages and stamped > cast.others and @names.add(name) { return :gains_stamp }
 
-  if tally.others > 2 * stamped and @names.swap_remove(name) { :counts_again } else { :nothing }
+  if cast.others > 2 * stamped and @names.swap_remove(name) { :counts_again } else { :nothing }
 }

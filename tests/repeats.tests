@@ -151,11 +151,11 @@ test "a difference too small to be new changes nothing that's learned or fetched
 type Noise = u64 where it < 80
 
 // How many dull pages come first.
-type Lead = Int where 0 <= it < 15
+type EmptyPages = Int where 0 <= it < 15
 
 test "a parameter still counts if it selects new words, pictures or lists" (
   noise: Noise,
-  empty: Lead,
+  empty: EmptyPages,
 ) {
   selects = each("words", "pictures", "lists")
   var crawl = Crawl.new([home], usual), served = 0
