@@ -18,7 +18,7 @@ fn Crawl.credit_new_material(edit self, id: Id) {
 fn Crawl.credit_way_to(edit self, page: Id) {
   var way: List<Id> = [page]
   while way.pop() is some(at) {
-    if @leads.is_credited(at) { continue }
+    if @yields.is_credited(at) { continue }
 
     @credit(at)
     if @redirected_from.get(at) is some(redirect) { way.push(redirect) }
@@ -27,7 +27,7 @@ fn Crawl.credit_way_to(edit self, page: Id) {
 }
 
 fn Crawl.credit(edit self, page: Id) {
-  @leads.credit(page)
+  @yields.credit(page)
   @sites.wake(@site_of(page)).credit(page)
 
   for redirect in @unobserved_redirects.swap_remove(page) else [] {
@@ -49,11 +49,11 @@ fn Crawl.note_redirect(edit self, id: Id, target: Id) {
   while start >= target { start = @redirected_from.get(start) else return }
 
   @redirected_from[target] = id
-  if @leads.is_credited(target) { @credit_way_to(id) }
+  if @yields.is_credited(target) { @credit_way_to(id) }
 }
 
 fn Crawl.note_original(edit self, page: Id) {
-  if @leads.is_original(page) and @trails[page].found_on is some(source) { @reconsider(source) }
+  if @yields.is_original(page) and @trails[page].found_on is some(source) { @reconsider(source) }
 }
 
 // A page that has led to new material, itself or through a file, may now be seen to differ from its
@@ -61,8 +61,8 @@ fn Crawl.note_original(edit self, page: Id) {
 fn Crawl.reconsider(edit self, source: Id) {
   var at = @note_inner_files(source)
   while @trails[at].site is some(site) {
-    is_copy = @sites.wake(site).reconsider(at, Evidence { ledger: @ledger, leads: @leads })
-    if is_copy or not @leads.tell_apart(at) or not @leads.is_credited(at) { return }
+    is_copy = @sites.wake(site).reconsider(at, Evidence { ledger: @ledger, yields: @yields })
+    if is_copy or not @yields.tell_apart(at) or not @yields.is_credited(at) { return }
     at = @note_inner_files(@trails[at].found_on else return)
   }
 }
@@ -70,7 +70,7 @@ fn Crawl.reconsider(edit self, source: Id) {
 // Notes a file that has yielded new material, and the files between it and its page's own. Returns
 // that page.
 fn Crawl.note_inner_files(edit self, id: Id) -> Id {
-  walk_to_page(@trails, id, file => @leads.note_new_file(file))
+  walk_to_page(@trails, id, file => @yields.note_new_file(file))
 }
 
 // Returns the page that a file was embedded in, or a page itself.

@@ -9,18 +9,19 @@ pub module
 part credit, files, learning, links, progress, records, reports, settings, steering, summary
 
 import ./core/address { Address, Link }
+import ./core/compare/links { Evidence }
 import ./core/contents { Contents }
 import ./core/endings { Endings }
 import ./core/families { Families, FamilyId, Source }
-import ./core/leads { Leads }
 import ./core/ledger { Id, Ledger, Refusal }
 import ./core/likeness { Likeness }
 import ./core/material
 import ./core/quotas
 import ./core/requests
-import ./core/sighting { Evidence, Sighting }
+import ./core/sighting { Sighting }
 import ./core/site { Policy, Site }
 import ./core/sites { SiteId, Sites }
+import ./core/yields { Yields }
 
 // Why an address is being fetched. A sample is a page of a group that's set aside, or what one
 // redirects to.
@@ -86,7 +87,7 @@ pub type Crawl {
   sections: Set<Text> = Set(),
   families: Families,
   contents: Contents = Contents.new(),
-  leads: Leads = Leads.new(),
+  yields: Yields = Yields.new(),
   // The page that redirected to an address, if its redirects began before the address was found.
   redirected_from: Map<Id, Id> = Map(),
   // The pages that redirected to an address that's yet to yield new material.

@@ -29,7 +29,7 @@ fn Crawl.note_content(
   if @trails[id].site is none { return }
 
   // With no words of its own, it's taken for a copy until it has been compared.
-  if not @leads.is_credited(id) { @leads.note_copy(id) }
+  if not @yields.is_credited(id) { @yields.note_copy(id) }
 
   request = requests.request_of(@ledger.address(id))
   seen = Sighting {
@@ -74,13 +74,13 @@ fn Crawl.observe_ready(edit self, id: Id) {
     invariant every done in all[..at] { not @is_under_way(done.id) }
 
     page = seen.id
-    judged = Sighting { ..seen, is_new: @leads.is_credited(page) }
-    evidence = Evidence { ledger: @ledger, leads: @leads }
+    judged = Sighting { ..seen, is_new: @yields.is_credited(page) }
+    evidence = Evidence { ledger: @ledger, yields: @yields }
     is_copy = @sites.wake(@site_of(page)).observe(judged, evidence)
     if is_copy {
-      @leads.note_copy(page)
-      if @leads.is_credited(page) { @reconsider(page) }
-    } else if @leads.tell_apart(page) {
+      @yields.note_copy(page)
+      if @yields.is_credited(page) { @reconsider(page) }
+    } else if @yields.tell_apart(page) {
       @note_original(page)
     }
 
@@ -97,7 +97,7 @@ fn Crawl.finish_page(edit self, id: Id) {
 
 // Shows a site one of its redirects, once the target has yielded new material.
 fn Crawl.observe_redirect(edit self, id: Id, target: Id) {
-  if not @leads.is_credited(target) {
+  if not @yields.is_credited(target) {
     @unobserved_redirects.get_or_insert(target, []).push(id)
     return
   }

@@ -134,7 +134,7 @@ fn Crawl.add_site(edit self, name: Str) -> SiteId {
           and not @trails[page].is_seed)
     }
 
-    @leads.adopt(id)
+    @yields.adopt(id)
     if @ledger.states[id] is not :refused(:other_site) { continue }
     if @unwanted.covers(@ledger.address(id)) {
       @ledger.refuse_again(id, :unwanted)

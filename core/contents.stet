@@ -1,12 +1,13 @@
 // Remembers what each address held, and keeps a page from being compared with others until that's
 // known of its files. Their addresses can't tell a new picture from an old style with a session id.
 
-import ./leads { Verdict, worse }
+import ./compare/links { Evidence }
+import ./compare/verdict { Verdict, worse }
 import ./ledger { Id, Ledger }
 import ./likeness { Likeness }
 import ./material
 import ./names { Name }
-import ./sighting { Evidence, Sighting }
+import ./sighting { Sighting }
 
 pub type File {
   // A hash of its address, as far as any ";".
@@ -44,15 +45,13 @@ pub spec fn File.bears_out(
   suspects: Set<Name>,
   evidence: Evidence,
 ) -> Bool {
-  (leads, ledger) = (evidence.leads, evidence.ledger)
   (verdict != :same or @holds_the_same(other))
     and if @named is some(own) and other.named is some(theirs) {
       (verdict != :same
-          or (leads.covers(own, theirs, suspects, ledger)
-            and leads.covers(theirs, own, suspects, ledger)))
+          or (evidence.covers(own, theirs, suspects) and evidence.covers(theirs, own, suspects)))
         and (not verdict.may_be_same()
-          or (leads.may_cover(own, theirs, suspects, ledger)
-            and leads.may_cover(theirs, own, suspects, ledger)))
+          or (evidence.may_cover(own, theirs, suspects)
+            and evidence.may_cover(theirs, own, suspects)))
     }
 }
 
@@ -62,7 +61,7 @@ pub fn File.compare(self, other: File, suspects: Set<Name>, evidence: Evidence) 
 
   verdict = @compare_blocks(other)
   if @named is some(own) and other.named is some(theirs) and own != theirs {
-    worse(verdict, evidence.leads.compare(own, theirs, suspects, evidence.ledger))
+    worse(verdict, evidence.compare_links(own, theirs, suspects))
   } else {
     verdict
   }

@@ -221,7 +221,7 @@ fn index(pages: [Page], ignored: Set<Name>) -> Map<u64, Size> {
 // one that's known to lead somewhere, or that lacks fewer of its files.
 fn enter(edit by_key: Map<u64, Size>, pages: [Page], at: Size, ignored: Set<Name>) {
   edit chosen = by_key.get_or_insert(pages[at].request.key(ignored), at)
-  if pages[at].leads > 0 or pages[at].missing_files() < pages[chosen].missing_files() {
+  if pages[at].yielding_links > 0 or pages[at].missing_files() < pages[chosen].missing_files() {
     chosen = at
   }
 }

@@ -5,15 +5,16 @@
 
 import xxh
 import ./changes { Change, greater }
+import ./compare/links { Evidence }
+import ./compare/verdict { Verdict }
 import ./copies { Resemblance }
 import ./holds { Keys }
-import ./leads { Verdict }
 import ./learner { Learner }
 import ./ledger { Id, Ledger }
 import ./names { Name }
 import ./requests { Request }
 import ./sessions { Sessions }
-import ./sighting { Evidence, Page, PlainPages, Sighting, plain_page }
+import ./sighting { Page, PlainPages, Sighting, plain_page }
 import ./stamps { Stamps }
 
 pub type Parameters {
@@ -232,13 +233,13 @@ pub fn Parameters.note_dead_end(
 
 // Looks again at a page that has just led to new material.
 pub fn Parameters.reconsider(edit self, scope: Str, id: Id, evidence: Evidence) -> Lesson {
-  was_copy = evidence.leads.is_copy(id)
+  was_copy = evidence.yields.is_copy(id)
   edit known = @scopes.get(scope) else return Lesson { is_copy: was_copy }
   at = known.positions.get(id) else return Lesson { is_copy: was_copy }
-  known.pages[at].leads += 1
+  known.pages[at].yielding_links += 1
 
   // A comparison reads all of a page's links, so it's only made when the count has doubled.
-  count = known.pages[at].leads
+  count = known.pages[at].yielding_links
   if (count & (count - 1)) != 0 { return Lesson { is_copy: was_copy } }
 
   page = known.pages[at]
@@ -377,7 +378,7 @@ fn Scope.promote(edit self, at: Size, evidence: Evidence) {
   @last_to_lead = at
   @strict.note(@pages, at)
   for mark in @pages[at].marks(with_blocks: false) {
-    if not evidence.leads.is_credited(@pages[@by_mark[mark]].seen.id) { @by_mark[mark] = at }
+    if not evidence.yields.is_credited(@pages[@by_mark[mark]].seen.id) { @by_mark[mark] = at }
   }
 }
 
@@ -420,7 +421,7 @@ fn Scope.closest_of(
   // need the same links, until one of them has shown where such pages lead, or their addresses only
   // differ in stamps.
   is_substantial = judged.any(((other, _)) => other.seen.is_new)
-  has_led = judged.any(((other, _)) => evidence.leads.is_credited(other.seen.id))
+  has_led = judged.any(((other, _)) => evidence.yields.is_credited(other.seen.id))
   usable = judged.filter(((other, verdict)) => {
     is_substantial
       or other.seen.likeness.digest == page.seen.likeness.digest

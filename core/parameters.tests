@@ -1,8 +1,8 @@
-import ./leads { Leads }
 import ./ledger { Ledger }
 import ./likeness { Likeness }
 import ./material { Block }
 import ./requests
+import ./yields { Yields }
 
 // Observes a page with the given content, which is new the first time that a test uses it.
 fn Parameters.see(edit self, path: Str, digest: u64) {
@@ -11,8 +11,8 @@ fn Parameters.see(edit self, path: Str, digest: u64) {
     not @scopes.any((_, scope) => scope.pages.any(page => page.seen.likeness.matches(likeness)))
   id = @scopes.get("/*")?.pages.size else 0
   seen = Sighting { id, likeness, links: [], links_digest: 0, is_new }
-  (ledger, leads) = (Ledger.new(0), Leads.new())
-  _ = @observe("/*", requests.request_of("http://a.test{path}"), seen, Evidence { ledger, leads })
+  (ledger, yields) = (Ledger.new(0), Yields.new())
+  _ = @observe("/*", requests.request_of("http://a.test{path}"), seen, Evidence { ledger, yields })
 }
 
 fn Parameters.repeats(self, path: Str) -> Bool {

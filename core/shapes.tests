@@ -1,5 +1,5 @@
-import ./requests
 import ./address
+import ./requests
 
 fn Shapes.add(edit self, path: Str) -> Text {
   whole = address.parse("http://a.test{path}") else panic("the test's address is invalid")

@@ -1,9 +1,10 @@
 // What's kept of a page that was fetched, so that others can be compared with it.
 
 import xxh
+import ./compare/links { Evidence }
+import ./compare/verdict { Verdict, worse }
 import ./contents { File }
-import ./leads { Leads, Verdict, worse }
-import ./ledger { Id, Ledger }
+import ./ledger { Id }
 import ./likeness { Likeness }
 import ./names { Name }
 import ./requests { Request }
@@ -23,11 +24,9 @@ pub data Sighting {
   is_new: Bool = false,
 }
 
-// What the crawl knows so far of the addresses that pages link.
-pub data Evidence { ledger: read Ledger, leads: read Leads }
-
-// `leads` counts the links that were first found on it, and have yielded new material since.
-pub data Page { request: Request, seen: Frozen<Sighting>, leads: Int = 0 }
+// `yielding_links` counts the links that were first found on it, and have yielded new material
+// since.
+pub data Page { request: Request, seen: Frozen<Sighting>, yielding_links: Int = 0 }
 
 // The pages that have no parameters, by the hash of their path.
 pub type PlainPages = Map<u64, Frozen<Sighting>>
@@ -62,7 +61,7 @@ pub fn Page.marks(self, with_blocks: Bool) -> List<u64> {
 
 // Returns its links to the sites that are the crawl's by now.
 fn Page.links(self, evidence: Evidence) -> List<Id> {
-  @seen.links + @seen.outer_links.filter(id => evidence.leads.is_adopted(id))
+  @seen.links + @seen.outer_links.filter(id => evidence.yields.is_adopted(id))
 }
 
 pub fn Page.missing_files(self) -> Int { @seen.files.count(file => file.is_missing()) }
@@ -85,7 +84,7 @@ pub fn Page.compare(self, other: Page, ignored: Set<Name>, evidence: Evidence) -
   suspects = @suspects(other, ignored)
   (own, theirs) = (@links(evidence), other.links(evidence))
   worse(
-    evidence.leads.compare(own, theirs, suspects, evidence.ledger),
+    evidence.compare_links(own, theirs, suspects),
     compare_files(@seen.files, other.seen.files, suspects, evidence),
   )
 }
@@ -133,8 +132,8 @@ pub spec fn Page.is_same_as(self, other: Page, ignored: Set<Name>, evidence: Evi
   (own, theirs) = (@links(evidence), other.links(evidence))
   @has_words_of(other)
     and @has_files_of(other, :same, ignored, evidence)
-    and evidence.leads.covers(own, theirs, @suspects(other, ignored), evidence.ledger)
-    and evidence.leads.covers(theirs, own, @suspects(other, ignored), evidence.ledger)
+    and evidence.covers(own, theirs, @suspects(other, ignored))
+    and evidence.covers(theirs, own, @suspects(other, ignored))
 }
 
 // Whether neither page has been seen to have words, or to lead to new material, that the other
@@ -143,8 +142,8 @@ pub spec fn Page.may_be_same_as(self, other: Page, ignored: Set<Name>, evidence:
   (own, theirs) = (@links(evidence), other.links(evidence))
   @has_words_of(other)
     and @has_files_of(other, :unsettled, ignored, evidence)
-    and evidence.leads.may_cover(own, theirs, @suspects(other, ignored), evidence.ledger)
-    and evidence.leads.may_cover(theirs, own, @suspects(other, ignored), evidence.ledger)
+    and evidence.may_cover(own, theirs, @suspects(other, ignored))
+    and evidence.may_cover(theirs, own, @suspects(other, ignored))
 }
 
 pub fn Page.conflicts_with(self, other: Page, ignored: Set<Name>, evidence: Evidence) -> Bool {

@@ -2,6 +2,7 @@
 
 import random { Rng }
 import ./changes { Change }
+import ./compare/links { Evidence }
 import ./copies { Resemblance }
 import ./group { Group, SampleSize }
 import ./holds { Holds }
@@ -11,7 +12,7 @@ import ./parameters { Parameters }
 import ./quotas { Quota, Quotas }
 import ./requests
 import ./shapes { Shapes }
-import ./sighting { Evidence, Sighting }
+import ./sighting { Sighting }
 import ./turns { Turns }
 
 // A group's position among its site's groups.
