@@ -84,7 +84,7 @@ fn Crawl.need(edit self, id: Id, trail: Trail, is_own: Bool) {
 
     @needed[at] = need
     way = Trail { found_on: at, nesting: way.nesting + 1 }
-    at = @contents.target_of(at) else return
+    at = @responses.target_of(at) else return
     if @settings.is_too_deep(way.nesting) or @ledger.states[at] is :refused(:not_web | :malformed) {
       return
     }
@@ -110,7 +110,7 @@ fn Crawl.family_under(
     family: @trails[id].family,
     nesting: @trails[id].nesting,
     is_new,
-    files_digest: material.files_digest(content.embedded),
+    files_digest: files_digest(content.embedded),
   }
 
   under = if files.is_empty() { none } else { @families.family_under(source) }

@@ -9,16 +9,18 @@ pub module
 part credit, files, learning, links, progress, records, reports, settings, steering, summary
 
 import ./core/address { Address, Link }
+import ./core/compare/backlog { Backlog }
+import ./core/compare/files { files_digest }
 import ./core/compare/links { Evidence }
-import ./core/contents { Contents }
+import ./core/compare/pages { Sighting }
+import ./core/compare/words { Words }
 import ./core/endings { Endings }
 import ./core/families { Families, FamilyId, Source }
 import ./core/ledger { Id, Ledger, Refusal }
-import ./core/likeness { Likeness }
-import ./core/material
+import ./core/novelty
 import ./core/quotas
 import ./core/requests
-import ./core/sighting { Sighting }
+import ./core/responses { Responses }
 import ./core/site { Policy, Site }
 import ./core/sites { SiteId, Sites }
 import ./core/yields { Yields }
@@ -86,7 +88,8 @@ pub type Crawl {
   // The sections that have quotas, in the order given. Their sites keep the quotas.
   sections: Set<Text> = Set(),
   families: Families,
-  contents: Contents = Contents.new(),
+  responses: Responses = Responses.new(),
+  backlog: Backlog = Backlog.new(),
   yields: Yields = Yields.new(),
   // The page that redirected to an address, if its redirects began before the address was found.
   redirected_from: Map<Id, Id> = Map(),

@@ -16,7 +16,7 @@ fn Crawl.note_content(
   claim if (old self).is_reporting(id) { @has_taken_in(id) }
 
   has_fingerprint = not content.fingerprint.is_empty()
-  words = Likeness.new(content.fingerprint, @settings.min_new_bytes)
+  words = Words.new(content.fingerprint, @settings.min_new_bytes)
   var inner = List<Id>(), outer = List<Id>()
   for at, link in links {
     :web(target) = link else continue
@@ -25,7 +25,7 @@ fn Crawl.note_content(
 
   // These lists are kept for good, and a copy has no spare room.
   named = @ids_of(web_addresses(files)) + inner + outer
-  @contents.note_fetch(id, if has_fingerprint { words } else { none }, copy named[..], @ledger)
+  @responses.note_fetch(id, if has_fingerprint { words } else { none }, copy named[..], @ledger)
   if @trails[id].site is none { return }
 
   // With no words of its own, it's taken for a copy until it has been compared.
@@ -34,14 +34,14 @@ fn Crawl.note_content(
   request = requests.request_of(@ledger.address(id))
   seen = Sighting {
     id,
-    likeness: words,
+    words,
     has_fingerprint,
     links: copy inner[..],
     outer_links: copy outer[..],
     links_digest: requests.links_digest(inner.map(link => @ledger.address(link)), request),
   }
 
-  @contents.complete(seen, @ids_of(files.map(file => file.text())), @ledger)
+  @backlog.complete(seen, @ids_of(files.map(file => file.text())), @responses, @ledger)
 }
 
 fn web_addresses(links: [Link]) -> List<Str> {
@@ -56,7 +56,7 @@ fn Crawl.note_target(edit self, id: Id, target: Id) {
   claim identical(@ledger, old @ledger)
   claim if (old self).is_reporting(id) { @has_taken_in(id) }
 
-  @contents.note_redirect(id, target)
+  @responses.note_redirect(id, target)
   @finish_page(id)
 }
 
@@ -66,7 +66,7 @@ fn Crawl.observe_ready(edit self, id: Id) {
   claim identical(@ledger, old @ledger)
   claim if (old self).has_taken_in(id) { @is_sound() }
 
-  var ready = @contents.take_ready(id, @ledger)
+  var ready = @backlog.take_ready(id, @responses, @ledger)
   spec all = ready
   spec taken = self
   for at, seen in take ready {
@@ -102,5 +102,5 @@ fn Crawl.observe_redirect(edit self, id: Id, target: Id) {
     return
   }
 
-  @sites.wake(@site_of(id)).observe_redirect(id, @contents.end_of(target), @ledger)
+  @sites.wake(@site_of(id)).observe_redirect(id, @responses.end_of(target), @ledger)
 }

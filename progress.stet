@@ -7,7 +7,7 @@ part of frontier
 
 // A new crawl is sound, and every call keeps it so.
 pub spec fn Crawl.is_sound(self) -> Bool {
-  @keeps_all_but(none) and @will_finish_all_but(none) and not @contents.has_ready()
+  @keeps_all_but(none) and @will_finish_all_but(none) and not @backlog.has_ready()
 }
 
 // Whether each waiting page has a place, apart from one that's `in_hand`.
@@ -36,8 +36,8 @@ spec fn Crawl.is_under_way(self, id: Id) -> Bool {
 spec fn Crawl.will_finish_all_but(self, reported: Id?) -> Bool {
   every id: Id {
     reported == id
-      or ((not @is_under_way(id) or @ledger.states.get(id) is :in_flight or @contents.has(id))
-        and (not @contents.waits_for(id) or @ledger.is_coming(id)))
+      or ((not @is_under_way(id) or @ledger.states.get(id) is :in_flight or @backlog.has(id))
+        and (not @backlog.waits_for(id) or @ledger.is_coming(id)))
   }
 }
 
@@ -45,7 +45,7 @@ spec fn Crawl.will_finish_all_but(self, reported: Id?) -> Bool {
 // fetch.
 spec fn Crawl.carries_on(self, earlier: Crawl, in_hand: Id?) -> Bool {
   @ledger.carries_on(earlier.ledger)
-    and identical(@contents, earlier.contents)
+    and identical(@backlog, earlier.backlog)
     and (not earlier.keeps_all_but(none) or @keeps_all_but(in_hand))
     and every id: Id {
       if @is_under_way(id) { earlier.is_under_way(id) }
@@ -70,7 +70,7 @@ proof fn goes_on_reporting(now: Crawl, earlier: Crawl, id: Id) {
 
 // Whether the crawl will be sound once the pages that were waiting for `id` have been observed.
 spec fn Crawl.has_taken_in(self, id: Id) -> Bool {
-  @is_reporting(id) and (not @is_under_way(id) or @contents.has(id))
+  @is_reporting(id) and (not @is_under_way(id) or @backlog.has(id))
 }
 
 proof fn Crawl.nothing_is_left(self, id: Id) {
@@ -83,7 +83,7 @@ proof fn Crawl.nothing_is_left(self, id: Id) {
 
   // No file is coming, so no page waits for one.
   prove every file: Id { not @ledger.is_coming(file) }
-  prove every page: Id { not @contents.has(page) }
+  prove every page: Id { not @backlog.has(page) }
 
   // Nor is any in flight, so no copy is held.
   prove every page: Id { not @is_under_way(page) }

@@ -2,7 +2,7 @@
 
 part of frontier
 
-pub type Block = material.Block
+pub type Block = novelty.Block
 
 // What the crawler found in a page or a file. Addresses may be relative to the one it fetched.
 pub data Content {

@@ -2,10 +2,10 @@
 // are ignored. Its caller says which pages agree, and which conflict.
 
 import ./changes { Change }
+import ./compare/pages as sighting { Page, PlainPages, plain_page }
 import ./ledger { Id }
 import ./names { Name }
 import ./requests { Request }
-import ./sighting { Page, PlainPages, plain_page }
 
 // An ignored parameter counts again once more than one comparison in this many goes against it. So
 // one page that was edited during the crawl doesn't undo what many others showed.

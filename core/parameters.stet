@@ -6,6 +6,7 @@
 import xxh
 import ./changes { Change, greater }
 import ./compare/links { Evidence }
+import ./compare/pages { Page, PlainPages, Sighting, plain_page }
 import ./compare/verdict { Verdict }
 import ./copies { Resemblance }
 import ./holds { Keys }
@@ -14,7 +15,6 @@ import ./ledger { Id, Ledger }
 import ./names { Name }
 import ./requests { Request }
 import ./sessions { Sessions }
-import ./sighting { Page, PlainPages, Sighting, plain_page }
 import ./stamps { Stamps }
 
 pub type Parameters {
@@ -424,7 +424,7 @@ fn Scope.closest_of(
   has_led = judged.any(((other, _)) => evidence.yields.is_credited(other.seen.id))
   usable = judged.filter(((other, verdict)) => {
     is_substantial
-      or other.seen.likeness.digest == page.seen.likeness.digest
+      or other.seen.words.digest == page.seen.words.digest
       or other.seen.links_digest == page.seen.links_digest
       or (verdict == :same and has_led)
       or (verdict == :same and page.cleared_if_same(other).all(name => @stamps.names.has(name)))

@@ -1,16 +1,15 @@
+import ./compare/words { Words }
 import ./ledger { Ledger }
-import ./likeness { Likeness }
-import ./material { Block }
+import ./novelty { Block }
 import ./requests
 import ./yields { Yields }
 
 // Observes a page with the given content, which is new the first time that a test uses it.
 fn Parameters.see(edit self, path: Str, digest: u64) {
-  likeness = Likeness.new([Block { hash: digest, size: 500 }], 100)
-  is_new =
-    not @scopes.any((_, scope) => scope.pages.any(page => page.seen.likeness.matches(likeness)))
+  words = Words.new([Block { hash: digest, size: 500 }], 100)
+  is_new = not @scopes.any((_, scope) => scope.pages.any(page => page.seen.words.matches(words)))
   id = @scopes.get("/*")?.pages.size else 0
-  seen = Sighting { id, likeness, links: [], links_digest: 0, is_new }
+  seen = Sighting { id, words, links: [], links_digest: 0, is_new }
   (ledger, yields) = (Ledger.new(0), Yields.new())
   _ = @observe("/*", requests.request_of("http://a.test{path}"), seen, Evidence { ledger, yields })
 }

@@ -1,9 +1,9 @@
 // Tells a scope's session ids from the other parameters that it ignores. An id has endless values,
 // so its copies would be the whole of any sample that they shared with the others'.
 
+import ./compare/pages as sighting { Page }
 import ./names { Name, Parameter }
 import ./requests { Request }
-import ./sighting { Page }
 
 pub type Sessions {
   // This is empty unless some other parameter is ignored too.

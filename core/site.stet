@@ -3,16 +3,16 @@
 import random { Rng }
 import ./changes { Change }
 import ./compare/links { Evidence }
+import ./compare/pages { Sighting }
 import ./copies { Resemblance }
 import ./group { Group, SampleSize }
 import ./holds { Holds }
 import ./ledger { Id, Ledger }
-import ./material { Block, Material }
+import ./novelty { Block, Novelty }
 import ./parameters { Parameters }
 import ./quotas { Quota, Quotas }
 import ./requests
 import ./shapes { Shapes }
-import ./sighting { Sighting }
 import ./turns { Turns }
 
 // A group's position among its site's groups.
@@ -35,7 +35,7 @@ pub type Site {
   pub readonly groups: Map<Text, Group> = Map(),
   members: Map<Id, GroupId> = Map(),
   turns: Turns = Turns.new(),
-  material: Material = Material.new(),
+  novelty: Novelty = Novelty.new(),
   pub readonly parameters: Parameters,
   holds: Holds = Holds.new(),
   pub readonly quotas: Quotas = Quotas.new(),
@@ -555,7 +555,7 @@ fn Site.hold_afresh(edit self, ledger: Ledger) {
 
 // Remembers what a page or a file holds, and returns whether enough of that is new to the site.
 pub fn Site.absorb(edit self, fingerprint: [Block]) -> Bool {
-  @material.absorb(fingerprint) is some(bytes) and bytes >= @policy.min_new_bytes
+  @novelty.absorb(fingerprint) is some(bytes) and bytes >= @policy.min_new_bytes
 }
 
 // Adds a page to its group's sample. One that only `passed_on` the crawl isn't dull.

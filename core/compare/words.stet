@@ -1,10 +1,11 @@
-// Keeps enough of a page's words to tell later whether another is the same, but for a difference
-// that's too small to be new material, such as a line that gives the time.
+// Compares two pages' words. They may have a difference that's too small to be new material, such
+// as a line that gives the time.
 
 import xxh
-import ./material { Block }
+import ../novelty { Block }
 
-pub type Likeness {
+// What's kept of a fingerprint.
+pub type Words {
   // A hash of all of its blocks.
   pub readonly digest: u64,
   // A hash of what can't differ at all: each block that would be new by itself.
@@ -14,7 +15,7 @@ pub type Likeness {
   min_new_bytes: Size,
 }
 
-pub fn Likeness.new(fingerprint: [Block], min_new_bytes: Size) -> Likeness {
+pub fn Words.new(fingerprint: [Block], min_new_bytes: Size) -> Words {
   var digest = xxh.Xxh64.new(), outline = xxh.Xxh64.new()
   for block in fingerprint { digest.add(block.hash.le_bytes()) }
 
@@ -24,7 +25,7 @@ pub fn Likeness.new(fingerprint: [Block], min_new_bytes: Size) -> Likeness {
     if block.size >= min_new_bytes { outline.add(block.hash.le_bytes()) }
   }
 
-  Likeness {
+  Words {
     digest: digest.digest(),
     outline: outline.digest(),
     small_blocks: blocks.filter(block => block.size < min_new_bytes),
@@ -33,18 +34,18 @@ pub fn Likeness.new(fingerprint: [Block], min_new_bytes: Size) -> Likeness {
 }
 
 // Returns whether neither of two pages would be new beside the other.
-pub fn Likeness.matches(self, other: Likeness) -> Bool {
+pub fn Words.matches(self, other: Words) -> Bool {
   claim if result { @is_within(other) and other.is_within(self) }
 
   @outline == other.outline and not @adds_to(other) and not other.adds_to(self)
 }
 
 // Whether `other` has the same large blocks, and lacks too few of the small ones to be new.
-pub spec fn Likeness.is_within(self, other: Likeness) -> Bool {
+pub spec fn Words.is_within(self, other: Words) -> Bool {
   @outline == other.outline and other.lacks(@small_blocks) < max(@min_new_bytes, 1)
 }
 
-spec fn Likeness.lacks(self, blocks: [Block]) -> Int {
+spec fn Words.lacks(self, blocks: [Block]) -> Int {
   blocks.sum(block => if @small_blocks.any(own => own.hash == block.hash) {
     0
   } else {
@@ -52,7 +53,7 @@ spec fn Likeness.lacks(self, blocks: [Block]) -> Int {
   })
 }
 
-fn Likeness.adds_to(self, other: Likeness) -> Bool {
+fn Words.adds_to(self, other: Words) -> Bool {
   claim result or other.lacks(@small_blocks) < max(@min_new_bytes, 1)
 
   var added: i128 = 0

@@ -1,18 +1,19 @@
-// What's kept of a page that was fetched, so that others can be compared with it.
+// Compares two pages that were fetched. They're the same if their words, their files and their
+// links all are, and this folder has a module for each of those.
 
 import xxh
-import ./compare/links { Evidence }
-import ./compare/verdict { Verdict, worse }
-import ./contents { File }
-import ./ledger { Id }
-import ./likeness { Likeness }
-import ./names { Name }
-import ./requests { Request }
+import ../ledger { Id }
+import ../names { Name }
+import ../requests { Request }
+import ./files { File }
+import ./links { Evidence }
+import ./verdict { Verdict, worse }
+import ./words { Words }
 
 // What came back for an address.
 pub data Sighting {
   id: Id,
-  likeness: Likeness,
+  words: Words,
   // Without one, its words aren't known, so it's never compared with another page.
   has_fingerprint: Bool = true,
   files: List<Frozen<File>> = [],
@@ -40,11 +41,11 @@ pub fn Page.marks(self, with_blocks: Bool) -> List<u64> {
   var files = xxh.Xxh64.new()
   for file in @seen.files { files.add(file.outline().le_bytes()) }
 
-  likeness = @seen.likeness
+  words = @seen.words
   path = xxh.xxh64(@request.path)
-  outline = likeness.outline ^ files.digest()
+  outline = words.outline ^ files.digest()
   var marks: List<u64> = [
-    path ^ likeness.digest ^ files.digest(),
+    path ^ words.digest ^ files.digest(),
     path ^ outline ^ @seen.links_digest,
     outline,
   ]
@@ -55,7 +56,7 @@ pub fn Page.marks(self, with_blocks: Bool) -> List<u64> {
   for hash in hashes { whole +%= hash }
   marks.extend(hashes.map(hash => whole -% hash))
 
-  if with_blocks { marks.extend(likeness.small_blocks.map(block => block.hash)) }
+  if with_blocks { marks.extend(words.small_blocks.map(block => block.hash)) }
   marks
 }
 
@@ -69,7 +70,7 @@ pub fn Page.missing_files(self) -> Int { @seen.files.count(file => file.is_missi
 // Returns whether two pages have the same words and files, as far as is known.
 pub fn Page.looks_like(self, other: Page) -> Bool {
   @request.path == other.request.path
-    and @seen.likeness.matches(other.seen.likeness)
+    and @seen.words.matches(other.seen.words)
     and @seen.files.size == other.seen.files.size
     and every at in 0..@seen.files.size { @seen.files[at].looks_like(other.seen.files[at]) }
 }
@@ -111,7 +112,7 @@ fn Page.suspects(self, other: Page, ignored: Set<Name>) -> Set<Name> {
 }
 
 spec fn Page.has_words_of(self, other: Page) -> Bool {
-  @seen.likeness.is_within(other.seen.likeness) and other.seen.likeness.is_within(@seen.likeness)
+  @seen.words.is_within(other.seen.words) and other.seen.words.is_within(@seen.words)
 }
 
 spec fn Page.has_files_of(

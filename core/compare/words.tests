@@ -4,7 +4,7 @@ fn page(numbers: [u8]) -> List<Block> {
 }
 
 fn is_new_beside(fingerprint: [Block], earlier: [Block], min_new_bytes: Size) -> Bool {
-  var seen = material.Material.new()
+  var seen = novelty.Novelty.new()
   _ = seen.absorb(earlier)
   seen.absorb(fingerprint) is some(bytes) and bytes >= min_new_bytes
 }
@@ -18,12 +18,12 @@ test "pages match exactly when neither would be new beside the other" (
   min_new_bytes = 1 + Int(threshold)
   a = page(shared + only_a)
   b = page(only_b + shared)
-  expect Likeness.new(a, min_new_bytes).matches(Likeness.new(b, min_new_bytes))
+  expect Words.new(a, min_new_bytes).matches(Words.new(b, min_new_bytes))
     == not (is_new_beside(a, b, min_new_bytes) or is_new_beside(b, a, min_new_bytes))
 }
 
 test "a page matches itself whatever counts as new" {
   min_new_bytes = each(0, 100)
-  likeness = Likeness.new(page([1, 7]), min_new_bytes)
-  expect likeness.matches(Likeness.new(page([1, 7]), min_new_bytes))
+  words = Words.new(page([1, 7]), min_new_bytes)
+  expect words.matches(Words.new(page([1, 7]), min_new_bytes))
 }
