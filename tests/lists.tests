@@ -2,8 +2,8 @@
 
 import frontier { Content, Crawl, Fetch, Settings }
 import ./web {
-  Order, Width, block, forum_page, topics_in, count_of, front, good, hollow, ignored_names,
-  number_after, path_of, run, run_overlapping, value_of,
+  Order, Width, block, count_of, forum_page, front, good, hollow, ignored_names, number_after,
+  path_of, run, run_overlapping, topics_in, value_of,
 }
 
 // Page `n` of a list, with its ten items and the numbers of the pages that it links.

@@ -1,6 +1,6 @@
 // Crawls sites whose sections have quotas.
 
-import frontier { BadSetting, Content, Crawl, Fetch, Quota, Settings }
+import frontier { BadSetting, Content, Crawl, Fetch, Pages, Quota, Settings }
 import ./web {
   block, count_of, front, good, hollow, minutes, news, number_after, numbered, path_of, quota_of,
   run, run_answering, run_overlapping, standings_of,

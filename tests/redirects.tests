@@ -1,22 +1,22 @@
 import frontier { Content, Crawl, Fetch, Settings }
 import ./web {
-  Answer, article, count_of, front, good, hollow, home, news, number_after, numbered, path_of,
-  productive_in, quick, run_answering,
+  Answer, count_of, front, good, hollow, news, number_after, numbered, path_of, productive_in,
+  quick, run_answering,
 }
 
-// Crawls to the end, and returns how many articles it got. The home page has `links`, and
+// Crawls to the end, and returns how many articles it got. The front page has `links`, and
 // `target_of` says where an address redirects to, if it does.
 fn articles_fetched(edit crawl: Crawl, links: [Text], target_of: fn(Str) -> Text?) -> Int {
   var articles = 0
   while crawl.next() is some(fetch) {
-    if fetch.address == home {
-      crawl.accept(fetch.id, article("home", links))
+    if path_of(fetch.address) == "/" {
+      crawl.accept(fetch.id, good("front", links))
     } else if target_of(fetch.address) is some(target) {
       crawl.redirect(fetch.id, target)
     } else if fetch.address.contains("/login") {
       crawl.accept(fetch.id, hollow("login"))
     } else {
-      crawl.accept(fetch.id, article(fetch.address))
+      crawl.accept(fetch.id, good(fetch.address))
       articles += 1
     }
   }
@@ -25,7 +25,7 @@ fn articles_fetched(edit crawl: Crawl, links: [Text], target_of: fn(Str) -> Text
 }
 
 test "a site that redirects every link to https, and then to www, loses no pages" {
-  var crawl = Crawl.new([home], quick())
+  var crawl = Crawl.new(["http://a.test/"], quick())
   articles = articles_fetched(edit crawl, numbered("/news/", 100), address => {
     if address.strip_prefix("http://") is some(rest) { return "https://{rest}" }
     "https://www.a.test{try address.strip_prefix("https://a.test")}"
@@ -35,9 +35,9 @@ test "a site that redirects every link to https, and then to www, loses no pages
 }
 
 test "an endless chain of redirects is set aside" {
-  var crawl = Crawl.new([home], quick())
+  var crawl = Crawl.new([front], quick())
   _ = articles_fetched(edit crawl, ["/go/0"], address => {
-    "/go/{(try number_after(address, "{home}go/")) + 1}"
+    "/go/{(try number_after(address, "{front}go/")) + 1}"
   })
 
   expect crawl.summary().spent == 1 + 8 + 5
@@ -45,13 +45,13 @@ test "an endless chain of redirects is set aside" {
 
 test "redirects that lead to nothing new are set aside" {
   target = each("/", "//b.test/", "/login?return=")
-  var crawl = Crawl.new([home], quick())
+  var crawl = Crawl.new([front], quick())
   _ = articles_fetched(edit crawl, numbered("/go/", 100), address => {
-    n = try number_after(address, "{home}go/")
+    n = try number_after(address, "{front}go/")
     if target == "/" { "/" } else { "{target}{n}" }
   })
 
-  expect crawl.look_up("{home}go/99")?.reason == :set_aside
+  expect crawl.look_up("{front}go/99")?.reason == :set_aside
 }
 
 // Crawls to the end, and returns the fetches that were accepted. `serve` gets a path and query.
@@ -104,7 +104,7 @@ test "a page yields new material exactly when one of its items is good, however 
   are_items_linked: Bool,
 ) {
   // Nothing is set aside, so that every item is fetched.
-  var crawl = Crawl.new([home], Settings { allowance: 100_000, min_sample: 100_000 })
+  var crawl = Crawl.new([front], Settings { allowance: 100_000, min_sample: 100_000 })
   _ = run_with_redirects(edit crawl, path => {
     if path == "/" { return :page(good(path, numbered("/list/", listing.size))) }
     if number_after(path, "/list/") is some(n) {
@@ -131,7 +131,7 @@ test "a page yields new material exactly when one of its items is good, however 
 
 test "a loop of redirects ends" {
   size = each(1, 2, 3)
-  var crawl = Crawl.new([home], quick())
+  var crawl = Crawl.new([front], quick())
   accepted = run_with_redirects(edit crawl, path => {
     if path == "/" { return :page(good(path, numbered("/go/", size) + ["/in"])) }
     if path == "/in" { return :moved("/go/0") }

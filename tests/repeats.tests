@@ -1,7 +1,7 @@
 import frontier { Content, Crawl, Settings }
 import ./web {
-  article, block, count_of, front, good, hollow, home, ignored_names, neighbors, number_after,
-  numbered, picture, run, topics_in, value_of,
+  block, count_of, front, good, hollow, ignored_names, neighbors, number_after, numbered, picture,
+  run, topics_in, value_of,
 }
 
 const usual = Settings { allowance: 5000 }
@@ -9,17 +9,17 @@ const usual = Settings { allowance: 5000 }
 test "a site that makes up a session id for every page is fetched once, and the crawl ends" {
   before_session = each("/forum?topic=", "/forum/topic-")
   mark = if before_session.has('?') { "&session=" } else { each("?session=", ";jsessionid=") }
-  var crawl = Crawl.new([home], usual), session = 0, topics = Set<Int>()
+  var crawl = Crawl.new([front], usual), session = 0, topics = Set<Int>()
   fetches = run(edit crawl, path => {
     session += 1
     topic = number_after(path.cut_text(mark).0, before_session) else 0
     topics.add(topic)
     linked = [0, topic / 2, (2 * topic + 1) % 200, (2 * topic + 2) % 200]
-    article("topic {topic}", linked.map(other => "{before_session}{other}{mark}{session}"))
+    good("topic {topic}", linked.map(other => "{before_session}{other}{mark}{session}"))
   })
 
   expect topics.size == 200 and fetches.size <= 260
-  expect crawl.look_up("http://a.test{before_session}0{mark}150")?.reason == :repeat
+  expect crawl.look_up("https://a.test{before_session}0{mark}150")?.reason == :repeat
 }
 
 test "each of two sites learns its own session id" {
@@ -41,36 +41,36 @@ test "each of two sites learns its own session id" {
 }
 
 test "an id that made no difference at first loses no pages" {
-  var crawl = Crawl.new([home], usual)
+  var crawl = Crawl.new([front], usual)
   fetches = run(edit crawl, path => {
-    id = number_after(path, "/item?id=") else return article(path, numbered("/item?id=", 300))
-    if id < 30 { hollow("withdrawn") } else { article(path) }
+    id = number_after(path, "/item?id=") else return good(path, numbered("/item?id=", 300))
+    if id < 30 { hollow("withdrawn") } else { good(path) }
   })
 
   expect count_of(fetches, "/item") == 300
 }
 
 test "pages that differ only in their pictures aren't repeats" {
-  var crawl = Crawl.new([home], usual)
+  var crawl = Crawl.new([front], usual)
   fetches = run(edit crawl, path => {
-    if path == "/" { return article(path, numbered("/view?photo=", 100)) }
+    if path == "/" { return good(path, numbered("/view?photo=", 100)) }
     n = number_after(path, "/view?photo=") else return picture(path)
     Content { ..hollow("gallery"), embedded: ["/image?id={n}"] }
   })
 
   expect count_of(fetches, "/image") == 100
-  expect crawl.look_up("{home}view?photo=99")?.group == "a.test/view?photo"
+  expect crawl.look_up("{front}view?photo=99")?.group == "a.test/view?photo"
 }
 
 test "an address with no parameters is fetched even if a copy of it was" {
-  var crawl = Crawl.new([home], usual)
+  var crawl = Crawl.new([front], usual)
   fetches = run(edit crawl, path => {
-    if path == "/" { return article(path, numbered("/news/1?from=", 100)) }
-    article("story", if path == "/news/1?from=15" { ["/news/1"] } else { [] })
+    if path == "/" { return good(path, numbered("/news/1?from=", 100)) }
+    good("story", if path == "/news/1?from=15" { ["/news/1"] } else { [] })
   })
 
-  expect fetches.any(fetch => fetch.address == "{home}news/1")
-  expect crawl.look_up("{home}news/1")?.group == `a.test/news/{n}`
+  expect fetches.any(fetch => fetch.address == "{front}news/1")
+  expect crawl.look_up("{front}news/1")?.group == `a.test/news/{n}`
 }
 
 test "a forum's session id is learned though its pages show the time" {
@@ -133,7 +133,7 @@ fn Forum.serve(self, topic: Int, served: Int) -> Content {
 }
 
 test "a difference too small to be new changes nothing that's learned or fetched" (forum: Forum) {
-  var crawl = Crawl.new([home], usual), served = 0, topics = Set<Int>()
+  var crawl = Crawl.new([front], usual), served = 0, topics = Set<Int>()
   fetches = run(edit crawl, path => {
     if path.starts_with("/picture/") { return picture(path) }
 
@@ -158,7 +158,7 @@ test "a parameter still counts if it selects new words, pictures or lists" (
   empty: EmptyPages,
 ) {
   selects = each("words", "pictures", "lists")
-  var crawl = Crawl.new([home], usual), served = 0
+  var crawl = Crawl.new([front], usual), served = 0
   fetches = run(edit crawl, path => {
     if path == "/" { return good(path, ["/view?n=0"]) }
 
@@ -182,7 +182,7 @@ test "a parameter still counts if it selects new words, pictures or lists" (
 
 test "empty topics don't keep a session id from being learned" {
   noise: u64 = each(0, 40)
-  var crawl = Crawl.new([home], usual), served = 0, topics = Set<Int>()
+  var crawl = Crawl.new([front], usual), served = 0, topics = Set<Int>()
   _ = run(edit crawl, path => {
     served += 1
     topic = number_after(path.cut('&').0, "/topic?t=")
@@ -200,7 +200,7 @@ test "empty topics don't keep a session id from being learned" {
 
 test "a parameter is learned from pages that have none, though they show the time" {
   has_changing_link = each(true, false)
-  var crawl = Crawl.new([home], usual), served = 0
+  var crawl = Crawl.new([front], usual), served = 0
   _ = run(edit crawl, path => {
     served += 1
     if path == "/" { return good(path, numbered("/news/", 10)) }
@@ -216,7 +216,7 @@ test "a parameter is learned from pages that have none, though they show the tim
 }
 
 test "a parameter is learned from dull pages that have none, if their links are the same" {
-  var crawl = Crawl.new([home], usual), served = 0
+  var crawl = Crawl.new([front], usual), served = 0
   _ = run(edit crawl, path => {
     served += 1
     tags = numbered("/tag/", 6)
@@ -230,7 +230,7 @@ test "a parameter is learned from dull pages that have none, if their links are 
 }
 
 test "a topic that gains a reply only counts once against the session id" {
-  var crawl = Crawl.new([home], usual), served = 0, topics = Set<Int>()
+  var crawl = Crawl.new([front], usual), served = 0, topics = Set<Int>()
   _ = run(edit crawl, path => {
     served += 1
     topic = number_after(path.cut('&').0, "/topic?t=") else 0

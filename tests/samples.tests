@@ -1,19 +1,19 @@
 import frontier { Content, Crawl, Settings }
 import ./web {
-  Order, Width, article, count_of, front, good, hollow, home, news, number_after, numbered, path_of,
-  quick, run, run_answering,
+  Order, Width, count_of, front, good, hollow, news, number_after, numbered, path_of, quick, run,
+  run_answering,
 }
 
 // Two endless calendars, beside `stories` pages of news.
 fn with_calendars(path: Str, stories: Size) -> Content {
   if number_after(path, "/month/") is some(n) { return hollow(path, ["/month/{n + 1}"]) }
   if number_after(path, "/week/") is some(n) { return hollow(path, ["/week/{n + 1}"]) }
-  if path != "/" { return article(path) }
-  article(path, numbered("/news/", stories) + ["/month/0", "/week/0"])
+  if path != "/" { return good(path) }
+  good(path, numbered("/news/", stories) + ["/month/0", "/week/0"])
 }
 
 test "set-aside groups take turns at one fetch for every ten others" {
-  var crawl = Crawl.new([home], Settings { ..quick(), sample_every: 10 })
+  var crawl = Crawl.new([front], Settings { ..quick(), sample_every: 10 })
   fetches = run(edit crawl, path => with_calendars(path, 220))
   last = fetches.last_items(111)[..110]
   samples = last.filter(fetch => fetch.purpose == :sample)
@@ -23,17 +23,17 @@ test "set-aside groups take turns at one fetch for every ten others" {
 }
 
 test "a crawl with nothing else to do takes a few last samples, and ends with allowance to spare" {
-  var crawl = Crawl.new([home], Settings { ..quick(), closing_samples: 3 })
+  var crawl = Crawl.new([front], Settings { ..quick(), closing_samples: 3 })
   fetches = run(edit crawl, path => with_calendars(path, 0))
   expect count_of(fetches, "/month/") == 5 + 3 and count_of(fetches, "/week/") == 5 + 3
   expect fetches.count(fetch => fetch.purpose == :sample) == 6
 }
 
 test "a sample that finds something brings its group back" {
-  var crawl = Crawl.new([home], Settings { ..quick(), closing_samples: 3 })
+  var crawl = Crawl.new([front], Settings { ..quick(), closing_samples: 3 })
   fetches = run(edit crawl, path => {
-    n = number_after(path, "/item/") else return article(path, numbered("/item/", 200))
-    if n < 8 { hollow("withdrawn") } else { article(path) }
+    n = number_after(path, "/item/") else return good(path, numbered("/item/", 200))
+    if n < 8 { hollow("withdrawn") } else { good(path) }
   })
 
   expect fetches[6].purpose == :sample
@@ -41,26 +41,26 @@ test "a sample that finds something brings its group back" {
 }
 
 test "a set-aside page is fetched if another page embeds it, and isn't sampled again" {
-  var crawl = Crawl.new([home], Settings { ..quick(), closing_samples: 3 })
+  var crawl = Crawl.new([front], Settings { ..quick(), closing_samples: 3 })
   fetches = run(edit crawl, path => {
     if path == "/" {
-      return article(path, numbered("/map/", 6) + numbered("/news/", 40))
+      return good(path, numbered("/map/", 6) + numbered("/news/", 40))
     }
 
-    if path == "/news/39" { return Content { ..article(path), embedded: ["/map/5"] } }
-    if path.starts_with("/map/") { hollow("map") } else { article(path) }
+    if path == "/news/39" { return Content { ..good(path), embedded: ["/map/5"] } }
+    if path.starts_with("/map/") { hollow("map") } else { good(path) }
   })
 
-  expect fetches.last()?.address == "{home}map/5" and fetches.last()?.purpose == :file
+  expect fetches.last()?.address == "{front}map/5" and fetches.last()?.purpose == :file
   expect count_of(fetches, "/map/5") == 1
 }
 
 test "a sample brings its group back though the site redirects every link to https" {
   var crawl = Crawl.new([front], Settings { allowance: 20_000 })
-  stories = numbered("{home}news/", 500)
+  stories = numbered("http://a.test/news/", 500)
   accepted = run_answering(edit crawl, 1, :oldest, address => {
     path = path_of(address)
-    if address.starts_with(home) { return :moved("https://a.test{path}") }
+    if address.starts_with("http:") { return :moved("https://a.test{path}") }
     if number_after(path, "/news/") is some(n) {
       return :page(if n < 30 { hollow("withdrawn") } else { good(path) })
     }

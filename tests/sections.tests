@@ -1,7 +1,7 @@
 // Crawls sites that have shown very many shapes by the time that a good section is found.
 
-import frontier { Content, Crawl, Settings }
-import ./web { count_of, front, good, hollow, news, number_after, run }
+import frontier { Crawl, Settings }
+import ./web { count_of, front, good, hollow, news, run }
 
 const maze: List<Text> = ["about/", "contact/", "help/", "terms/", "jobs/"]
 

@@ -1,14 +1,14 @@
-import frontier { Content, Crawl, Omission, Settings }
-import ./web { article, front, good, hollow, home, number_after, numbered, quick, run }
+import frontier { Content, Crawl, Omission, Pages, Settings }
+import ./web { front, good, hollow, number_after, numbered, quick, run }
 
 test "the explanation says where the allowance went, what was learned and what was left out" {
-  var crawl = Crawl.new([home], Settings { ..quick(allowance: 40), min_agreements: 2 })
+  var crawl = Crawl.new([front], Settings { ..quick(allowance: 40), min_agreements: 2 })
   _ = run(edit crawl, path => {
     if number_after(path, "/month/") is some(n) { return hollow(path, ["/month/{n + 1}"]) }
-    if path.starts_with("/about") { return article("about") }
-    if path != "/" { return article(path) }
+    if path.starts_with("/about") { return good("about") }
+    if path != "/" { return good(path) }
     links = numbered("/news/", 30) + numbered("/about?from=", 20)
-    article(path, links + ["/month/0", "//b.test/", "//c.test/", "tel:\n1"])
+    good(path, links + ["/month/0", "//b.test/", "//c.test/", "tel:\n1"])
   })
 
   expect crawl.explain() == """
@@ -27,15 +27,15 @@ test "the explanation says where the allowance went, what was learned and what w
 
     Left out:
          12  a.test/about?\{repeats}: the same as a fetched page, but for ignored parameters
-               such as http://a.test/about?from=8
+               such as https://a.test/about?from=8
           4  a.test/news/\{n}: the allowance ran out
-               such as http://a.test/news/26
+               such as https://a.test/news/26
           2  not on a seed's site
-               such as http://b.test/
+               such as https://b.test/
           1  not http or https
                such as tel:?1
           1  a.test/month/\{n}: its group stopped yielding new material
-               such as http://a.test/month/5
+               such as https://a.test/month/5
 
     """
 }
@@ -63,7 +63,7 @@ test "groups that are left out for the same reason are explained one by one" {
 }
 
 test "a crawl that's under way counts what's in flight and what's pending" {
-  var crawl = Crawl.new(numbered(home, 3), quick())
+  var crawl = Crawl.new(numbered(front, 3), quick())
   _ = crawl.next()
   expect crawl.explain()
     == "Spent 1 of 1,000 fetches.\nAddresses: 0 fetched, 1 in flight, 2 pending, 0 skipped.\n"
@@ -71,7 +71,7 @@ test "a crawl that's under way counts what's in flight and what's pending" {
 
 test "a long link is cut short in the explanation, and whole in its record" {
   link = "data:{"é".repeat(500)}"
-  var crawl = Crawl.new([home], quick())
+  var crawl = Crawl.new([front], quick())
   _ = run(edit crawl, _ => Content { embedded: [link] })
   expect crawl.explain().ends_with("such as data:{"é".repeat(97)}...\n")
   expect crawl.record(1)?.address == link

@@ -4,7 +4,7 @@ import frontier { Block, Content, Crawl, Fetch, Pages, Quota, Reason, Record, Se
 import random
 import xxh
 
-pub const home = "http://a.test/"
+pub const front = "https://a.test/"
 
 // Settings under which a group is set aside after five dull pages, and isn't sampled.
 pub fn quick(allowance: Size = 1000) -> Settings {
@@ -20,12 +20,9 @@ pub fn quota_of(floor: Int? = none, ceiling: Int? = none) -> Quota {
 
 pub fn block(text: Str, size: u64) -> Block { Block { hash: xxh.xxh64(text), size } }
 
-// A page with a menu, a heading and a few hundred words about `subject`.
-pub fn article(subject: Str, links: [Text] = []) -> Content {
-  Content {
-    links: copy links,
-    fingerprint: [block("menu", 900), block("heading {subject}", 20), block(subject, 2000)],
-  }
+// A page with the menu and 2,000 bytes of its own.
+pub fn good(subject: Str, links: [Text] = []) -> Content {
+  Content { links: copy links, fingerprint: [block("menu", 900), block(subject, 2000)] }
 }
 
 // A page with nothing of its own but its heading.
@@ -161,13 +158,6 @@ pub fn topics_in(fetches: [Fetch]) -> Int {
 
 pub fn count_of(fetches: [Fetch], part: Str) -> Int {
   fetches.count(fetch => fetch.address.contains(part))
-}
-
-pub const front = "https://a.test/"
-
-// A page with the menu and 2,000 bytes of its own.
-pub fn good(subject: Str, links: [Text] = []) -> Content {
-  Content { links: copy links, fingerprint: [block("menu", 900), block(subject, 2000)] }
 }
 
 // Serves "/news/1" to "/news/500", each of which links the next.
