@@ -2,8 +2,8 @@
 
 import frontier { BadSetting, Content, Crawl, Settings }
 import ./web {
-  Answer, block, count_of, front, good, hollow, news, number_after, numbered, path_of, picture,
-  quota_of, run, run_answering, skipped_as, standings_of,
+  Answer, block, count_of, front, good, hollow, news, number_after, numbered, picture, quota_of,
+  run, run_answering, skipped_as, standings_of,
 }
 
 fn illustrated(path: Str) -> Content {
@@ -42,31 +42,29 @@ test "an allowance can be cut to what's been spent, which counts the fetches in 
   expect run(edit crawl, path => news(path) else good(path)).size == 500
 }
 
-fn short_links(address: Str) -> Answer {
-  path = path_of(address)
+fn short_links(path: Str) -> Answer {
   if number_after(path, "/go/") is some(n) { return :moved("/story/{n}") }
   :page(good(path, if path == "/" { numbered("/go/", 101)[1..] } else { [] }))
 }
 
 test "a redirect isn't dull because the allowance ran out while it was in flight" {
   var crawl = Crawl.new([front], Settings { allowance: 33 })
-  _ = run_answering(edit crawl, 32, :oldest, short_links)
+  _ = run_answering(edit crawl, width: 32, short_links)
   expect skipped_as(crawl, :allowance_spent) == 100
   expect not crawl.summary().groups.any(group => group.is_set_aside)
 
   crawl.set_allowance(1000)
-  expect count_of(run_answering(edit crawl, 32, :oldest, short_links), "/story/") == 100
+  expect count_of(run_answering(edit crawl, width: 32, short_links), "/story/") == 100
 }
 
 test "it's still dull if something else would keep its target out too" {
   var crawl = Crawl.new([front], Settings { allowance: 33 })
   crawl.set_quota("a.test/story/", quota_of(ceiling: 0))
-  _ = run_answering(edit crawl, 32, :oldest, short_links)
+  _ = run_answering(edit crawl, width: 32, short_links)
   expect skipped_as(crawl, :over_quota) == 32 and skipped_as(crawl, :set_aside) == 68
 }
 
-fn framed_photographs(address: Str) -> Answer {
-  path = path_of(address)
+fn framed_photographs(path: Str) -> Answer {
   if number_after(path, "/img/") is some(n) { return :moved("/photo/{n}.jpg") }
   :page(match path {
     "/" => Content { ..good(path), embedded: ["/frame"] }
@@ -77,10 +75,10 @@ fn framed_photographs(address: Str) -> Answer {
 
 test "nor is a file's redirect, so a larger allowance gets the rest of its family" {
   var crawl = Crawl.new([front], Settings { allowance: 34 })
-  _ = run_answering(edit crawl, 32, :oldest, framed_photographs)
+  _ = run_answering(edit crawl, width: 32, framed_photographs)
   expect skipped_as(crawl, :allowance_spent) == 100
 
   crawl.set_allowance(1000)
-  expect count_of(run_answering(edit crawl, 32, :oldest, framed_photographs), "/photo/") == 100
+  expect count_of(run_answering(edit crawl, width: 32, framed_photographs), "/photo/") == 100
   expect crawl.summary().spent == 202
 }

@@ -2,8 +2,8 @@
 
 import frontier { Block, Content, Crawl, Settings }
 import ./web {
-  Answer, Order, Width, block, count_of, front, good, hollow, number_after, numbered, path_of,
-  picture, productive_in, run, run_answering,
+  Answer, Order, Width, block, count_of, front, good, hollow, number_after, numbered, picture,
+  productive_in, run, run_answering,
 }
 
 test "a list with no words is kept going by items that only have a picture" {
@@ -77,7 +77,7 @@ test "a page has yielded exactly when it's on the way to new material, of any ki
   order: Order,
 ) {
   var crawl = Crawl.new([front], Settings { allowance: 1000 })
-  _ = run_answering(edit crawl, width, order, address => tree.serve(path_of(address)))
+  _ = run_answering(edit crawl, width, order, path => tree.serve(path))
 
   for at, node in tree.nodes {
     expected = if tree.has_material_under(at) { 1 } else { 0 }

@@ -4,15 +4,15 @@
 import frontier { Content, Crawl, Settings }
 import xxh
 import ./web {
-  Order, Width, block, count_of, forum_page, front, good, hollow, ignored_names, run_overlapping,
-  topics_in, value_of,
+  Order, Width, block, count_of, forum_page, front, good, hollow, ignored_names, run, topics_in,
+  value_of,
 }
 
 fn file(subject: Str) -> Content { Content { fingerprint: [block(subject, 9000)] } }
 
 test "a forum loses no topic because its pages show five banners in rotation" {
   var crawl = Crawl.new([front], Settings { allowance: 20_000 }), served = 0
-  accepted = run_overlapping(edit crawl, each(1, 8, 32), :oldest, path => {
+  accepted = run(edit crawl, width: each(1, 8, 32), path => {
     if path.starts_with("/banner") { return file(path) }
 
     served += 1
@@ -27,7 +27,7 @@ test "a forum loses no topic because its pages show five banners in rotation" {
 
 test "a gallery with session ids loses no picture because its pages have no text at all" {
   var crawl = Crawl.new([front], Settings { allowance: 20_000 }), served = 0
-  accepted = run_overlapping(edit crawl, each(1, 8), :oldest, path => {
+  accepted = run(edit crawl, width: each(1, 8), path => {
     if path.starts_with("/picture") { return file(path) }
 
     served += 1
@@ -163,7 +163,7 @@ fn Place.expect_every_page(self, width: Width, order: Order) {
   is_endless = @variety is none
   allowance = 1500 + if is_endless { 200 * width } else { 0 }
   var crawl = Crawl.new([front], Settings { allowance }), served = 0, pages = Set<Int>()
-  _ = run_overlapping(edit crawl, width, order, path => {
+  _ = run(edit crawl, width, order, path => {
     if is_endless and pages.size == place_size { return none }
     if path.starts_with("/view") or path.starts_with("/index") { served += 1 }
     if number_of(path) is some(n) { pages.add(n) }
@@ -221,7 +221,7 @@ test "an id that comes from a clock is a stamp, though pages often give out thei
 
 test "a parameter that was taken for a stamp loses no pages, and stops being one" {
   var crawl = Crawl.new([front], Settings { allowance: 2000 })
-  accepted = run_overlapping(edit crawl, 1, :oldest, path => {
+  accepted = run(edit crawl, path => {
     n = value_of(path, "n") else return good(path, ["/view?n=0"])
     if path.starts_with("/print") { return hollow(path) }
 

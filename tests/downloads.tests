@@ -3,7 +3,7 @@
 import frontier { Content, Crawl, Settings }
 import ./web {
   Answer, Order, Width, block, count_of, front, good, hollow, ignored_names, neighbors,
-  number_after, numbered, path_of, run_answering, run_overlapping, value_of,
+  number_after, numbered, run, run_answering, value_of,
 }
 
 fn document(subject: Str) -> Content { Content { fingerprint: [block(subject, 9000)] } }
@@ -38,7 +38,7 @@ fn item_page(path: Str, holder: Holder, sid: Int?) -> Content {
 test "a session id costs no document that's behind a download page or a frame" {
   holder = each(Holder.all)
   var crawl = Crawl.new([front], Settings { allowance: 20_000 }), served = 0
-  accepted = run_overlapping(edit crawl, each(1, 8), :oldest, path => {
+  accepted = run(edit crawl, width: each(1, 8), path => {
     served += 1
     item_page(path, holder, served)
   })
@@ -50,7 +50,7 @@ test "a session id costs no document that's behind a download page or a frame" {
 test "an id isn't listed if each of its pages leads to a document" {
   holder = each(Holder.all)
   var crawl = Crawl.new([front], Settings { allowance: 20_000 })
-  _ = run_overlapping(edit crawl, each(1, 8), :oldest, path => item_page(path, holder, none))
+  _ = run(edit crawl, width: each(1, 8), path => item_page(path, holder, none))
   expect crawl.summary().spent == 1501 and ignored_names(crawl) == []
 }
 
@@ -152,9 +152,9 @@ fn Catalog.item(self, n: Int, served: Int) -> Content {
 
 fn Catalog.expect_every_document(self, width: Width, order: Order) {
   var crawl = Crawl.new([front], Settings { allowance: 2000 }), served = 0
-  accepted = run_answering(edit crawl, width, order, address => {
+  accepted = run_answering(edit crawl, width, order, path => {
     served += 1
-    @serve(path_of(address), served)
+    @serve(path, served)
   })
 
   expect count_of(accepted, "/doc") == catalog_size - @withdrawn and crawl.summary().spent < 2000

@@ -2,8 +2,8 @@
 
 import frontier { Content, Crawl, Fetch, Record, Settings }
 import ./web {
-  Answer, block, front, good, number_after, numbered, path_of, picture, quota_of, run,
-  run_answering, skipped_as, standings_of,
+  block, front, good, number_after, numbered, path_of, picture, quota_of, run, run_answering,
+  skipped_as, standings_of,
 }
 
 fn start(unwanted: List<Text> = [".mp4", ".tif"], seed: Str = front) -> Crawl {
@@ -67,9 +67,9 @@ test "a host has no ending" {
 
 test "links that redirect to films are dull" {
   var crawl = start()
-  _ = run_answering(edit crawl, 1, :oldest, address => {
-    if number_after(path_of(address), "/watch/") is some(n) { return :moved("/film/{n}.mp4") }
-    :page(good(address, numbered("/watch/", 101)[1..]))
+  _ = run_answering(edit crawl, path => {
+    if number_after(path, "/watch/") is some(n) { return :moved("/film/{n}.mp4") }
+    :page(good(path, numbered("/watch/", 101)[1..]))
   })
 
   expect crawl.summary().spent == 24
@@ -125,14 +125,11 @@ fn embedding(files: List<Text>, links: List<Text> = []) -> Content {
   Content { ..good(files.join(" "), links), embedded: files }
 }
 
-fn run_paths(edit crawl: Crawl, serve: fn(Str) -> Answer) -> List<Text> {
-  run_answering(edit crawl, 1, :oldest, address => serve(path_of(address)))
-    .map(fetch => copy path_of(fetch.address))
-}
+fn paths_of(fetches: [Fetch]) -> List<Text> { fetches.map(fetch => copy path_of(fetch.address)) }
 
 test "a page's own files go first whatever their endings, even if they'd been skipped" {
   var crawl = start()
-  fetched = run_paths(edit crawl, path => match path {
+  fetched = run_answering(edit crawl, path => match path {
     "/" => :page(good(path, ["/a.tif", "/story", "/later"]))
     "/story" => :page(embedding(["/a.tif", "/b.mp4", "/thumb"]))
     "/thumb" => :moved("/c.tif")
@@ -140,32 +137,32 @@ test "a page's own files go first whatever their endings, even if they'd been sk
     else => :page(picture(path))
   })
 
-  expect fetched == ["/", "/story", "/a.tif", "/b.mp4", "/d.tif", "/later"]
+  expect paths_of(fetched) == ["/", "/story", "/a.tif", "/b.mp4", "/d.tif", "/later"]
   expect skipped_as(crawl, :unwanted) == 0
 }
 
 test "so does a scan that a link had redirected to, once a page embeds that link" {
   var crawl = start()
-  fetched = run_paths(edit crawl, path => match path {
+  fetched = run_answering(edit crawl, path => match path {
     "/" => :page(good(path, ["/scan", "/story", "/later"]))
     "/scan" => :moved("/a.tif")
     "/story" => :page(embedding(["/scan"]))
     else => :page(picture(path))
   })
 
-  expect fetched == ["/", "/story", "/a.tif", "/later"]
+  expect paths_of(fetched) == ["/", "/story", "/a.tif", "/later"]
 }
 
 test "what other files embed or link is left out, on any host" {
   var crawl = start()
-  fetched = run_paths(edit crawl, path => match path {
+  fetched = run_answering(edit crawl, path => match path {
     "/" => :page(embedding(["/frame"], ["/a.tif", "//b.test/b.tif", "/later"]))
     "/frame" => :page(embedding(["/a.tif", "//b.test/b.tif", "//cdn.test/c.tif", "/d"], ["/e.mp4"]))
     "/d" => :moved("/d.tif")
     else => :page(good(path, ["/d.tif", "//cdn.test/c.tif"]))
   })
 
-  expect fetched == ["/", "/frame", "/later"]
+  expect paths_of(fetched) == ["/", "/frame", "/later"]
   expect standings_of(crawl, ["/a.tif", "/d.tif", "/e.mp4"]) == List.filled(3, "unwanted")
   expect crawl.look_up("https://b.test/b.tif")?.reason == :other_site
   expect crawl.look_up("https://cdn.test/c.tif")?.reason == :unwanted
@@ -176,7 +173,7 @@ test "what other files embed or link is left out, on any host" {
 
 test "files that redirect to scans are dull" {
   var crawl = start()
-  _ = run_paths(edit crawl, path => {
+  _ = run_answering(edit crawl, path => {
     if number_after(path, "/img/") is some(n) { return :moved("/scans/{n}.tif") }
     :page(
       if path == "/" { embedding(["/frame"]) } else { Content { embedded: numbered("/img/", 100) } }
@@ -188,20 +185,20 @@ test "files that redirect to scans are dull" {
 
 test "a scan that's nested too deeply is unwanted, so a link doesn't bring it back" {
   var crawl = Crawl.new([front], Settings { allowance: 100, max_nesting: 0, unwanted: [".tif"] })
-  fetched = run_paths(edit crawl, path => match path {
+  fetched = run_answering(edit crawl, path => match path {
     "/" => :page(embedding(["/a.css", "/thumb"], ["/later"]))
     "/a.css" => :page(embedding(["/a.tif"]))
     "/thumb" => :moved("/b.tif")
     else => :page(good(path, ["/a.tif", "/b.tif"]))
   })
 
-  expect fetched == ["/", "/a.css", "/later"] and skipped_as(crawl, :unwanted) == 2
+  expect paths_of(fetched) == ["/", "/a.css", "/later"] and skipped_as(crawl, :unwanted) == 2
 }
 
 test "a link that brings back a deep file doesn't make its target a page's own" {
   (is_embedded, hop) = (each(false, true), each("/hop", "/known"))
   var crawl = Crawl.new([front], Settings { allowance: 100, max_nesting: 2, unwanted: [".tif"] })
-  _ = run_paths(edit crawl, path => {
+  _ = run_answering(edit crawl, path => {
     match path {
       "/" => :page(embedding(["/first.css"], ["/known", "/story"]))
       "/first.css" => :page(embedding(["/second.css"]))
@@ -222,7 +219,7 @@ test "a link that brings back a deep file doesn't make its target a page's own" 
 
 test "deep files that only embed scans don't use up their site's 100 that may lead on" {
   var crawl = start()
-  _ = run_paths(edit crawl, path => match path {
+  _ = run_answering(edit crawl, path => match path {
     "/" => :page(embedding(["/a.css"]))
     "/a.css" => :page(embedding(["/b.css"]))
     "/b.css" => :page(embedding(numbered("/part/", 150)))

@@ -3,7 +3,7 @@
 import frontier { Block, Content, Crawl, Settings }
 import random
 import xxh
-import ./web { Order, Width, block, count_of, front, good, number_after, run_overlapping, value_of }
+import ./web { Order, Width, block, count_of, front, good, number_after, run, value_of }
 
 fn products() -> List<Block> { List.filled_by(20, n => block("product {n}", 300)) }
 
@@ -47,13 +47,13 @@ fn shop_and_stories(path: Str, abouts: Int) -> Content {
 test "a shop's filters don't take the stories of the same program with them" {
   (abouts, width) = (each(3, 100), each(1, 8))
   var crawl = Crawl.new([front], Settings { allowance: 20_000 })
-  accepted = run_overlapping(edit crawl, width, :oldest, path => shop_and_stories(path, abouts))
+  accepted = run(edit crawl, width: width, path => shop_and_stories(path, abouts))
   expect count_of(accepted, "story=") == 500 and crawl.summary().spent <= 1500
 }
 
 test "a trap of endless numbered names doesn't earn endless samples" {
   var crawl = Crawl.new([front], Settings { allowance: 20_000 })
-  _ = run_overlapping(edit crawl, each(1, 8), :oldest, path => {
+  _ = run(edit crawl, width: each(1, 8), path => {
     k = number_after(path.trim_suffix("=1"), "/index.php?f")
       else return shop_window(["/index.php?f1=1"])
 
@@ -132,7 +132,7 @@ test "a program's filters cost it no page that has a parameter of its own" (
 ) {
   set_time_limit(120s)
   var crawl = Crawl.new([front], Settings { allowance: 1000, min_sample: 5 })
-  accepted = run_overlapping(edit crawl, width, order, path => program.serve(path))
+  accepted = run(edit crawl, width, order, path => program.serve(path))
   expect count_of(accepted, "story") == run_size * program.delays.size
   expect crawl.summary().spent < 1000
 
@@ -145,7 +145,7 @@ test "a program's filters cost it no page that has a parameter of its own" (
 
 test "a trap that makes up words for its parameters' names doesn't earn endless samples" {
   var crawl = Crawl.new([front], Settings { allowance: 20_000 }), served = 0
-  _ = run_overlapping(edit crawl, each(1, 8), :oldest, path => {
+  _ = run(edit crawl, width: each(1, 8), path => {
     served += 1
     links = List.filled_by(3, at => "/index.php?{word(served)}={at}")
     if path == "/" { return shop_window(links) }

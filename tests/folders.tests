@@ -5,8 +5,7 @@ import random
 import xxh
 import ./random_web { Web }
 import ./web {
-  block, count_of, forum_links, front, good, ignored_names, path_of, run, run_overlapping,
-  topics_in, value_of,
+  block, count_of, forum_links, front, good, ignored_names, path_of, run, topics_in, value_of,
 }
 
 // Returns 24 letters and digits.
@@ -22,7 +21,7 @@ test "a forum loses no topic because its session id is in a folder" {
   (start, width) = (each("/(", "/forum/(X(1)"), each(1, 8))
   var crawl = Crawl.new([front], Settings { allowance: 20_000 }), served = 0
   var given = Set.of([copy "/"])
-  accepted = run_overlapping(edit crawl, width, :oldest, path => {
+  accepted = run(edit crawl, width: width, path => {
     served += 1
     page = page_in("{start}S({session_id(served)}))", path)
     given.extend(page.links)
@@ -38,7 +37,7 @@ test "a style in a session's folder is fetched for each page, and costs the foru
   var crawl = Crawl.new([front], Settings { allowance: 20_000 }), served = 0
 
   // This also expects each page's files to go out before any further page.
-  accepted = run_overlapping(edit crawl, each(1, 8), :oldest, path => {
+  accepted = run(edit crawl, width: each(1, 8), path => {
     if path.ends_with("/site.css") { return Content { fingerprint: [block("style", 5000)] } }
 
     served += 1
@@ -62,7 +61,7 @@ test "a parameter in a folder counts if it selects the page" {
 
 test "a folder's parameter is judged apart from one in the query that has the same letter" {
   var crawl = Crawl.new([front], Settings { allowance: 20_000 }), served = 0, topics = Set<Int>()
-  _ = run_overlapping(edit crawl, each(1, 8), :oldest, path => {
+  _ = run(edit crawl, width: each(1, 8), path => {
     served += 1
     topic = value_of(path, "S")
     if topic is some(n) { topics.add(n) }

@@ -126,9 +126,9 @@ fn Board.expect_every_page(
   most_fetches: Int = 1500,
 ) -> List<Text> {
   var crawl = Crawl.new([front], Settings { allowance: 20_000 }), served = 0
-  accepted = run_answering(edit crawl, width, order, address => {
+  accepted = run_answering(edit crawl, width, order, path => {
     served += 1
-    @serve(path_of(address), served)
+    @serve(path, served)
   })
 
   pages = Set.of(accepted.filter_map(fetch => @page_of(path_of(fetch.address))))
@@ -171,9 +171,9 @@ test "threads go out as they were written, and a quota on their program covers t
   board = Board { posts: 2, has_print: true }
   var crawl = Crawl.new([front], Settings { allowance: 20_000 }), served = 0
   crawl.set_quota("a.test/showthread.php", quota_of(ceiling: 300))
-  accepted = run_answering(edit crawl, each(1, 8), :oldest, address => {
+  accepted = run_answering(edit crawl, width: each(1, 8), path => {
     served += 1
-    board.serve(path_of(address), served)
+    board.serve(path, served)
   })
 
   threads = accepted.filter(fetch => fetch.address.contains("/showthread.php"))

@@ -1,7 +1,5 @@
 import frontier { Content, Crawl, Settings }
-import ./web {
-  count_of, front, good, hollow, number_after, numbered, picture, quick, run, run_overlapping,
-}
+import ./web { count_of, front, good, hollow, number_after, numbered, picture, quick, run }
 
 test "an endless calendar is set aside after its sample, and the news is all fetched" {
   var crawl = Crawl.new([front], quick())
@@ -106,7 +104,7 @@ test "fetches that fail are no part of a group's sample" {
 
 test "a run of dead links doesn't let a trap take the rest of the allowance" {
   var crawl = Crawl.new([front], Settings { allowance: 20_000 })
-  accepted = run_overlapping(edit crawl, 1, :oldest, path => {
+  accepted = run(edit crawl, path => {
     if path == "/" { return good(path, ["/babble/0"] + numbered("/news/", 550)) }
 
     if number_after(path, "/babble/") is some(n) { return good(path, ["/babble/{n + 1}"]) }

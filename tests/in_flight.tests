@@ -4,13 +4,13 @@ import frontier { Content, Crawl, Fetch, Settings }
 import random
 import ./web {
   Width, forum_page, front, good, ignored_names, number_after, numbered, path_of, picture, run,
-  run_overlapping, topics_in, value_of,
+  topics_in, value_of,
 }
 
 test "a forum's topics aren't fetched over and over while they're in flight" {
   width = each(8, 32)
   var crawl = Crawl.new([front], Settings { allowance: 20_000 }), served = 0
-  accepted = run_overlapping(edit crawl, width, :oldest, path => {
+  accepted = run(edit crawl, width: width, path => {
     served += 1
     forum_page(path, served)
   })
@@ -21,7 +21,7 @@ test "a forum's topics aren't fetched over and over while they're in flight" {
 
 test "a topic whose first fetch fails is fetched under another session id" {
   var crawl = Crawl.new([front], Settings { allowance: 2000 }), served = 0, failed = Set<Int>()
-  accepted = run_overlapping(edit crawl, 8, :oldest, path => {
+  accepted = run(edit crawl, width: 8, path => {
     if value_of(path, "t") is some(topic) and topic % 50 == 0 and failed.add(topic) { return none }
 
     served += 1
@@ -33,7 +33,7 @@ test "a topic whose first fetch fails is fetched under another session id" {
 
 test "a page isn't fetched for each of the pages that tag their links to it" {
   var crawl = Crawl.new([front], Settings { allowance: 20_000 })
-  accepted = run_overlapping(edit crawl, 8, :oldest, path => {
+  accepted = run(edit crawl, width: 8, path => {
     n = number_after(path.cut('?').0, "/news/") else return good(path, ["/news/1"])
     good("news {n}", List.filled_by(min(5, 500 - n), step => "/news/{n + 1 + step}?from={n}"))
   })
@@ -108,7 +108,7 @@ test "a copy waits while its page is in flight, and no longer, however the fetch
 
 test "a topic isn't fetched over and over because its session id can't be settled" {
   var crawl = Crawl.new([front], Settings { allowance: 2000 }), served = 0
-  accepted = run_overlapping(edit crawl, each(8, 32, 200), :oldest, path => {
+  accepted = run(edit crawl, width: each(8, 32, 200), path => {
     if path.starts_with("/counter") { return none }
 
     served += 1
@@ -130,14 +130,14 @@ fn chapters_in(fetches: [Fetch]) -> Int {
 
 test "a chapter's printable copy isn't fetched because the chapter is still in flight" {
   var crawl = Crawl.new([front], Settings { allowance: 600 })
-  accepted = run_overlapping(edit crawl, each(1, 2, 8), :oldest, path => chapter_page(path))
+  accepted = run(edit crawl, width: each(1, 2, 8), path => chapter_page(path))
   expect chapters_in(accepted) == 500 and crawl.summary().spent <= 540
   expect ignored_names(crawl) == ["print"]
 }
 
 test "a chapter whose first fetch fails is fetched as its printable copy" {
   var crawl = Crawl.new([front], Settings { allowance: 20_000 }), failed = Set<Int>()
-  accepted = run_overlapping(edit crawl, each(1, 2, 8), :oldest, path => {
+  accepted = run(edit crawl, width: each(1, 2, 8), path => {
     if value_of(path, "ch") is some(n) and n % 50 == 0 and failed.add(n) { return none }
     chapter_page(path)
   })

@@ -3,7 +3,7 @@
 import frontier { Content, Crawl, Fetch, Settings }
 import ./web {
   Order, Width, block, count_of, forum_page, front, good, hollow, ignored_names, number_after,
-  path_of, run, run_overlapping, topics_in, value_of,
+  path_of, run, topics_in, value_of,
 }
 
 // Page `n` of a list, with its ten items and the numbers of the pages that it links.
@@ -35,7 +35,7 @@ fn category_address(list: Int, n: Int, sid: Int?) -> Text {
 test "the page number of ten categories counts, though each has its own introduction" {
   (has_sid, width) = (each(true, false), each(1, 8))
   var crawl = Crawl.new([front], Settings { allowance: 20_000 }), served = 0
-  accepted = run_overlapping(edit crawl, width, :oldest, path => {
+  accepted = run(edit crawl, width: width, path => {
     served += 1
     sid = if has_sid { served } else { none }
     if path == "/" {
@@ -110,7 +110,7 @@ fn Lists.serve(self, path: Str, served: Int) -> Content {
 
 fn Lists.expect_every_item(self, width: Width, order: Order) {
   var crawl = Crawl.new([front], Settings { allowance: 2000 }), served = 0
-  accepted = run_overlapping(edit crawl, width, order, path => {
+  accepted = run(edit crawl, width, order, path => {
     served += 1
     @serve(path, served)
   })
@@ -206,7 +206,7 @@ test "a page number that was ignored while the items were in flight counts again
 
 test "a list's pages aren't taken to be the same because their items failed" {
   var crawl = Crawl.new([front], Settings { allowance: 2000 }), served = 0
-  accepted = run_overlapping(edit crawl, 1, :oldest, path => {
+  accepted = run(edit crawl, path => {
     served += 1
     if number_after(path, "/item/") is some(n) and n < 100 {
       none
@@ -243,7 +243,7 @@ test "no link that changes on each visit costs a forum a topic" (
 ) {
   set_time_limit(120s)
   var crawl = Crawl.new([front], Settings { allowance: 3000 }), served = 0
-  accepted = run_overlapping(edit crawl, width, order, path => {
+  accepted = run(edit crawl, width, order, path => {
     if path.starts_with("/ad/") {
       return if extra == :dull_page { hollow(path) } else { none }
     }

@@ -2,8 +2,8 @@
 
 import frontier { BadSetting, Content, Crawl, Fetch, Pages, Quota, Settings }
 import ./web {
-  block, count_of, front, good, hollow, minutes, news, number_after, numbered, path_of, quota_of,
-  run, run_answering, run_overlapping, standings_of,
+  block, count_of, front, good, hollow, minutes, news, number_after, numbered, quota_of, run,
+  run_answering, standings_of,
 }
 
 fn start(allowance: Int = 20_000) -> Crawl { Crawl.new([front], Settings { allowance }) }
@@ -133,7 +133,7 @@ test "where sections overlap, every quota applies, and a ceiling beats a floor" 
   crawl.set_quota("a.test/docs/", quota_of(ceiling: 50))
   crawl.set_quota("a.test/docs/a/", quota_of(floor: 80))
   crawl.set_quota("a.test/docs/b/", quota_of(ceiling: 10))
-  _ = run_overlapping(edit crawl, width, :oldest, path => {
+  _ = run(edit crawl, width: width, path => {
     if b_fails and path.starts_with("/docs/b/") { none } else { docs(path) }
   })
 
@@ -171,8 +171,7 @@ test "a new quota takes the old one's place, and counts from the start of the cr
 }
 
 fn run_shop(edit crawl: Crawl) -> List<Fetch> {
-  run_answering(edit crawl, 1, :oldest, address => {
-    path = path_of(address)
+  run_answering(edit crawl, path => {
     if path == "/" { return :page(good(path, numbered("/go/", 101)[1..])) }
     n = number_after(path, "/go/") else return :page(good(path))
     if n <= 20 { :page(hollow(path)) } else { :moved("/shop/{n}") }
@@ -225,7 +224,7 @@ test "a forum's copies count toward its ceiling, and none that was held gets pas
   var crawl = start(), served = 0
   ceiling = each(30, 31, 32, 200)
   crawl.set_quota("a.test/topic.php", quota_of(ceiling: ceiling))
-  _ = run_overlapping(edit crawl, each(1, 8, 32), :oldest, path => {
+  _ = run(edit crawl, width: each(1, 8, 32), path => {
     served += 1
     if served % 7 == 0 { none } else { web.forum_page(path, served) }
   })

@@ -1,25 +1,21 @@
-import frontier { Content, Crawl, Fetch, Settings }
+import frontier { Content, Crawl, Settings }
 import ./web {
-  Answer, count_of, front, good, hollow, news, number_after, numbered, path_of, productive_in,
-  quick, run_answering,
+  count_of, front, good, hollow, news, number_after, numbered, path_of, productive_in, quick,
+  run_answering, whole,
 }
 
 // Crawls to the end, and returns how many articles it got. The front page has `links`, and
-// `target_of` says where an address redirects to, if it does.
+// `target_of` says where a whole address redirects to, if it does.
 fn articles_fetched(edit crawl: Crawl, links: [Text], target_of: fn(Str) -> Text?) -> Int {
   var articles = 0
-  while crawl.next() is some(fetch) {
-    if path_of(fetch.address) == "/" {
-      crawl.accept(fetch.id, good("front", links))
-    } else if target_of(fetch.address) is some(target) {
-      crawl.redirect(fetch.id, target)
-    } else if fetch.address.contains("/login") {
-      crawl.accept(fetch.id, hollow("login"))
-    } else {
-      crawl.accept(fetch.id, good(fetch.address))
-      articles += 1
-    }
-  }
+  _ = run_answering(edit crawl, path => {
+    if path_of(path) == "/" { return :page(good("front", links)) }
+    if target_of(whole(path)) is some(target) { return :moved(target) }
+    if path.contains("/login") { return :page(hollow("login")) }
+
+    articles += 1
+    :page(good(path))
+  })
 
   articles
 }
@@ -54,15 +50,10 @@ test "redirects that lead to nothing new are set aside" {
   expect crawl.look_up("{front}go/99")?.reason == :set_aside
 }
 
-// Crawls to the end, and returns the fetches that were accepted. `serve` gets a path and query.
-fn run_with_redirects(edit crawl: Crawl, serve: fn(Str) -> Answer) -> List<Fetch> {
-  run_answering(edit crawl, 1, :oldest, address => serve(path_of(address)))
-}
-
 test "a list is kept going by items that it reaches through redirects" {
   has_two = each(false, true)
   var crawl = Crawl.new([front], Settings { allowance: 20_000 })
-  accepted = run_with_redirects(edit crawl, path => {
+  accepted = run_answering(edit crawl, path => {
     if path == "/" { return :page(good(path, ["/list/1"])) }
     if number_after(path, "/list/") is some(n) {
       items = numbered("/item/{n}", 10)
@@ -80,7 +71,7 @@ test "a list is kept going by items that it reaches through redirects" {
 
 test "an endless calendar isn't kept going by its redirects" {
   var crawl = Crawl.new([front], Settings { allowance: 20_000 })
-  accepted = run_with_redirects(edit crawl, path => {
+  accepted = run_answering(edit crawl, path => {
     if path == "/" { return :page(good(path, ["/news/1", "/cal/1"])) }
     n = number_after(path.trim_suffix("/"), "/cal/")
       else return :page(news(path) else panic("there's only news and a calendar"))
@@ -105,7 +96,7 @@ test "a page yields new material exactly when one of its items is good, however 
 ) {
   // Nothing is set aside, so that every item is fetched.
   var crawl = Crawl.new([front], Settings { allowance: 100_000, min_sample: 100_000 })
-  _ = run_with_redirects(edit crawl, path => {
+  _ = run_answering(edit crawl, path => {
     if path == "/" { return :page(good(path, numbered("/list/", listing.size))) }
     if number_after(path, "/list/") is some(n) {
       return :page(hollow(path, List.filled_by(listing[n].size, at => "/hop/{n}/{at}/0")))
@@ -132,7 +123,7 @@ test "a page yields new material exactly when one of its items is good, however 
 test "a loop of redirects ends" {
   size = each(1, 2, 3)
   var crawl = Crawl.new([front], quick())
-  accepted = run_with_redirects(edit crawl, path => {
+  accepted = run_answering(edit crawl, path => {
     if path == "/" { return :page(good(path, numbered("/go/", size) + ["/in"])) }
     if path == "/in" { return :moved("/go/0") }
     :moved("/go/{((number_after(path, "/go/") else 0) + 1) % size}")

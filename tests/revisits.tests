@@ -4,15 +4,15 @@
 import frontier { Content, Crawl, Settings }
 import ./web {
   Answer, Order, Width, count_of, front, good, hollow, news, number_after, numbered, path_of,
-  picture, run_answering, topics_in, value_of, with_quotation,
+  picture, run_answering, topics_in, value_of, whole, with_quotation,
 }
 
 test "the news isn't cut short by a story that links older ones as http://www" {
   (is_redirected, width) = (each(false, true), each(1, 8))
   var crawl = Crawl.new([front], Settings { allowance: 20_000 })
-  accepted = run_answering(edit crawl, width, :oldest, address => {
+  accepted = run_answering(edit crawl, width: width, address => {
     path = path_of(address)
-    if is_redirected and not address.starts_with(front) { return :moved("https://a.test{path}") }
+    if is_redirected and address != path { return :moved("https://a.test{path}") }
 
     var page = news(path) else good(path, ["/news/0"])
     if path == "/news/100" {
@@ -83,7 +83,7 @@ fn Archive.story(self, n: Int) -> Content {
 
 fn Archive.expect_every_story(self, width: Width, order: Order) {
   var crawl = Crawl.new([front], Settings { allowance: 1000 })
-  _ = run_answering(edit crawl, width, order, address => @serve(address))
+  _ = run_answering(edit crawl, width, order, path => @serve(whole(path)))
 
   var wanted = List.filled_by(archive_size, n => @address(n))
   if @handling == :serves_another_story { wanted.append(@old_links()) }
@@ -118,7 +118,7 @@ fn pinned_and_next(n: Int, size: Int) -> List<Int> {
 
 test "a forum loses no topic because its server takes the session id off by a redirect" {
   var crawl = Crawl.new([front], Settings { allowance: 20_000 }), served = 0
-  accepted = run_answering(edit crawl, each(1, 8), :oldest, address => {
+  accepted = run_answering(edit crawl, width: each(1, 8), address => {
     if address.cut_text("&sid=") is (bare, some(_)) { return :moved(bare) }
 
     served += 1
@@ -131,7 +131,7 @@ test "a forum loses no topic because its server takes the session id off by a re
 
 test "a forum loses no topic because five pinned ones redirect to a login page" {
   var crawl = Crawl.new([front], Settings { allowance: 20_000 }), served = 0
-  accepted = run_answering(edit crawl, 1, :oldest, address => {
+  accepted = run_answering(edit crawl, address => {
     if address.ends_with("/login") { return :page(hollow("login")) }
     n = value_of(address, "t") else 0
     if n < 0 { return :moved("/login") }
@@ -148,9 +148,8 @@ test "a forum loses no topic because five pinned ones redirect to a login page" 
 
 test "one dull redirect is no visit" {
   var crawl = Crawl.new([front], Settings { allowance: 20_000 }), served = 0, tries = List<Text>()
-  accepted = run_answering(edit crawl, 1, :oldest, address => {
+  accepted = run_answering(edit crawl, path => {
     served += 1
-    path = path_of(address)
     if path == "/busy" { return :page(hollow(path)) }
 
     n = value_of(path, "t") else return :page(
@@ -158,7 +157,7 @@ test "one dull redirect is no visit" {
     )
 
     if n == 50 {
-      tries.push(address)
+      tries.push(whole(path))
       if tries.size == 1 { return :moved("/busy") }
     }
 
@@ -292,7 +291,7 @@ fn crawl_posts(links: [Text], width: Int, order: Order, topic_for: fn(Str) -> In
   var crawl = Crawl.new([front], Settings { allowance: 20_000 })
   _ = run_answering(edit crawl, width, order, address => {
     if topic_for(address) is some(n) { return :moved("/topic/{n}") }
-    :page(if address == front { good(address, links) } else { good(address) })
+    :page(if address == "/" { good(address, links) } else { good(address) })
   })
 
   crawl

@@ -58,9 +58,8 @@ test "a set-aside page is fetched if another page embeds it, and isn't sampled a
 test "a sample brings its group back though the site redirects every link to https" {
   var crawl = Crawl.new([front], Settings { allowance: 20_000 })
   stories = numbered("http://a.test/news/", 500)
-  accepted = run_answering(edit crawl, 1, :oldest, address => {
-    path = path_of(address)
-    if address.starts_with("http:") { return :moved("https://a.test{path}") }
+  accepted = run_answering(edit crawl, path => {
+    if path.starts_with("http:") { return :moved("https://a.test{path_of(path)}") }
     if number_after(path, "/news/") is some(n) {
       return :page(if n < 30 { hollow("withdrawn") } else { good(path) })
     }
@@ -91,13 +90,13 @@ test "samples reach as far into a calendar with redirects as without" (
   first_event = 5 + closing_samples - 1
   folders = hops.map(hop => hop.folder) + ["month"]
   var crawl = Crawl.new([front], Settings { ..quick(), closing_samples })
-  accepted = run_answering(edit crawl, 1, :oldest, address => {
-    numbers = address.split('/').filter_map(piece => piece.to_int())
-    [n, hop] = numbers else return :page(good(address, ["/{folders[0]}/0/0"]))
+  accepted = run_answering(edit crawl, path => {
+    numbers = path.split('/').filter_map(piece => piece.to_int())
+    [n, hop] = numbers else return :page(good(path, ["/{folders[0]}/0/0"]))
     if hop < hops.size { return :moved("/{folders[hop + 1]}/{n}/{hop + 1}") }
 
     links: List<Text> = ["/{folders[0]}/{min(n + 1, 29)}/0"]
-    :page(if n < first_event { hollow(address, links) } else { good(address, links) })
+    :page(if n < first_event { hollow(path, links) } else { good(path, links) })
   })
 
   expect count_of(accepted, "/month") == 30
@@ -105,8 +104,7 @@ test "samples reach as far into a calendar with redirects as without" (
 
 test "a sample isn't followed down an endless chain of redirects" {
   var crawl = Crawl.new([front], Settings { allowance: 20_000 })
-  accepted = run_answering(edit crawl, 1, :oldest, address => {
-    path = path_of(address)
+  accepted = run_answering(edit crawl, path => {
     n = number_after(path, "/cal/")
       else return :page(news(path) else good(path, ["/news/1", "/cal/1"]))
     if n <= 20 { :page(hollow(path, ["/cal/{n + 1}"])) } else { :moved("/cal/{n + 1}") }
@@ -144,8 +142,7 @@ test "each sample of an endless chain costs at most MaxNesting further fetches" 
   }
 
   var crawl = Crawl.new([front], settings), months = 0
-  accepted = run_answering(edit crawl, width, order, address => {
-    path = path_of(address)
+  accepted = run_answering(edit crawl, width, order, path => {
     if path == "/" {
       return :page(good(path, numbered("/news/", 100) + [chain.address(0)]))
     }

@@ -11,8 +11,8 @@ fn start() -> Crawl { Crawl.new([front], Settings { allowance: 20_000 }) }
 fn take_next(edit crawl: Crawl) -> Fetch { crawl.next() else panic("nothing was handed out") }
 
 fn run_moved_site(edit crawl: Crawl) -> List<Fetch> {
-  run_answering(edit crawl, 1, :oldest, address => {
-    if address == front { return :moved("https://new.test/") }
+  run_answering(edit crawl, address => {
+    if address == "/" { return :moved("https://new.test/") }
     :page(news(path_of(address)) else good(address, ["/news/1"]))
   })
 }
@@ -55,14 +55,14 @@ test "a new site's skipped addresses wait in order, and count for the page that 
 
 // An endless chain of redirects, which moves to b.test after five.
 fn chain_to_new_site(address: Str) -> Answer {
-  if address == front { return :page(good(address, ["/r/1"])) }
+  if address == "/" { return :page(good(address, ["/r/1"])) }
   n = number_after(path_of(address), "/r/") else return :page(good(address))
   :moved(if n == 5 { "https://b.test/r/6" } else { "/r/{n + 1}" })
 }
 
 test "redirects are still counted after a site is added" {
   var crawl = start()
-  _ = run_answering(edit crawl, 1, :oldest, chain_to_new_site)
+  _ = run_answering(edit crawl, chain_to_new_site)
   expect crawl.summary().spent == 6 and crawl.look_up("https://b.test/r/6")?.reason == :other_site
 
   crawl.add_seed("https://b.test/")

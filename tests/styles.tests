@@ -3,14 +3,14 @@
 import frontier { Content, Crawl, Fetch, Settings }
 import ./web {
   Order, Width, block, count_of, forum_page, front, good, hollow, ignored_names, number_after,
-  path_of, run, run_overlapping, topics_in, value_of,
+  path_of, run, topics_in, value_of,
 }
 
 fn file(subject: Str, size: u64) -> Content { Content { fingerprint: [block(subject, size)] } }
 
 test "a forum's session id is learned though its style's address has it" {
   var crawl = Crawl.new([front], Settings { allowance: 20_000 }), served = 0
-  accepted = run_overlapping(edit crawl, 1, :oldest, path => {
+  accepted = run(edit crawl, path => {
     if path.starts_with("/style.php") { return file("style", 5000) }
 
     served += 1
@@ -80,7 +80,7 @@ test "pages are told apart by what their files hold, whatever their addresses ar
 ) {
   set_time_limit(120s)
   var crawl = Crawl.new([front], Settings { allowance: 2000 }), served = 0, styles = 0
-  accepted = run_overlapping(edit crawl, width, order, path => {
+  accepted = run(edit crawl, width, order, path => {
     if path.contains("/img") { return file("picture {value_of(path, "t") else 0}", 9000) }
     if path.starts_with("/font") { return file("font", 5000) }
     if not path.contains("/style") {
@@ -152,7 +152,7 @@ test "a gallery's id counts, whichever of its first pictures are missing or alik
   start = each("/img?id=", "/img;id=", "/frame?id=")
   (missing, alike) = each((0, 0), (1, 8), (10, 0), (0, 8))
   var crawl = Crawl.new([front], Settings { allowance: 2000 })
-  accepted = run_overlapping(edit crawl, each(1, 8), :oldest, path => {
+  accepted = run(edit crawl, width: each(1, 8), path => {
     if path == "/" { return good(path, List.filled_by(60, n => "/photo?id={n}")) }
     if number_after(path, "/photo?id=") is some(n) {
       return Content { ..hollow(path), embedded: ["{start}{n}"] }

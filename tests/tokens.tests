@@ -2,8 +2,8 @@
 
 import frontier { Crawl, Fetch, Settings }
 import ./web {
-  block, count_of, front, good, ignored_names, neighbors, path_of, productive_in, quota_of, run,
-  run_answering, run_overlapping, value_of, with_quotation,
+  block, count_of, front, good, ignored_names, neighbors, productive_in, quota_of, run,
+  run_answering, value_of, with_quotation,
 }
 
 fn topic_of(address: Str) -> Int? {
@@ -13,7 +13,7 @@ fn topic_of(address: Str) -> Int? {
 // Crawls 500 topics. Each link is `pattern`, with the topic for "N" and a count of fetches for "V".
 fn crawl_forum(edit crawl: Crawl, width: Int, pattern: Str) -> List<Fetch> {
   var served = 0
-  run_overlapping(edit crawl, width, :oldest, path => {
+  run(edit crawl, width: width, path => {
     served += 1
     topic = topic_of(path)
     linked: List<Int> = if topic is some(n) { neighbors(n) } else { [1] }
@@ -66,9 +66,8 @@ test "a token that begins a query is listed apart from a later one" {
 test "a token that begins a query is a stamp, but not for a program whose pages it selects" {
   var crawl = Crawl.new([front], Settings { allowance: 20_000 }), served = 0
   has_moved = each(false, true)
-  accepted = run_answering(edit crawl, each(1, 8), :oldest, address => {
+  accepted = run_answering(edit crawl, width: each(1, 8), path => {
     served += 1
-    path = path_of(address)
     if has_moved and path.strip_prefix("/member.php?") is some(name) {
       return :moved("/member/{name}")
     }

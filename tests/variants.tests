@@ -2,8 +2,7 @@
 
 import frontier { Content, Crawl, Fetch, Settings }
 import ./web {
-  Order, Width, block, front, good, ignored_names, neighbors, run, run_overlapping, value_of,
-  with_quotation,
+  Order, Width, block, front, good, ignored_names, neighbors, run, value_of, with_quotation,
 }
 
 fn is_translated(n: Int) -> Bool { n >= 15 and n % 5 == 0 }
@@ -25,7 +24,7 @@ fn values_in(fetches: [Fetch], name: Str, part: Str = "") -> List<Int> {
 test "a session id costs a site none of its translations" {
   (has_sid, width) = (each(true, false), each(1, 8))
   var crawl = Crawl.new([front], Settings { allowance: 20_000 }), served = 0
-  accepted = run_overlapping(edit crawl, width, :oldest, path => {
+  accepted = run(edit crawl, width: width, path => {
     served += 1
     story(path, if has_sid { "&sid=x{served}" } else { "" })
   })
@@ -37,7 +36,7 @@ test "a session id costs a site none of its translations" {
 
 test "a language that no story is translated into is learned along with the session id" {
   var crawl = Crawl.new([front], Settings { allowance: 20_000 }), served = 0
-  accepted = run_overlapping(edit crawl, each(1, 8), :oldest, path => {
+  accepted = run(edit crawl, width: each(1, 8), path => {
     served += 1
     story(path, "&sid=x{served}", has_translations: false)
   })
@@ -139,7 +138,7 @@ fn topic(path: Str, sid: Str) -> Content {
 test "a session id costs a forum none of its topics' second pages" {
   (has_sid, width) = (each(true, false), each(1, 8))
   var crawl = Crawl.new([front], Settings { allowance: 20_000 }), served = 0
-  accepted = run_overlapping(edit crawl, width, :oldest, path => {
+  accepted = run(edit crawl, width: width, path => {
     served += 1
     topic(path, if has_sid { "&sid=x{served}" } else { "" })
   })
@@ -211,7 +210,7 @@ fn Paper.serve(self, path: Str, served: Int) -> Content {
 
 fn Paper.expect_every_translation(self, width: Width, order: Order) {
   var crawl = Crawl.new([front], Settings { allowance: 2000 }), served = 0
-  accepted = run_overlapping(edit crawl, width, order, path => {
+  accepted = run(edit crawl, width, order, path => {
     served += 1
     @serve(path, served)
   })

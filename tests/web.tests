@@ -38,46 +38,32 @@ pub fn numbered(start: Str, count: Size) -> List<Text> { List.filled_by(count, n
 // Returns the number that follows `start` in a path, if the path begins that way.
 pub fn number_after(path: Str, start: Str) -> Int? { (try path.strip_prefix(start)).to_int() }
 
-// Crawls to the end, one fetch at a time, and returns the fetches. `serve` gets a path and query.
-pub fn run(edit crawl: Crawl, serve: fn(Str) -> Content) -> List<Fetch> {
-  var fetches = List<Fetch>()
-  while crawl.next() is some(fetch) {
-    crawl.accept(
-      fetch.id,
-      serve(fetch.address.trim_prefix("http://a.test").trim_prefix("https://a.test")),
-    )
-    fetches.push(fetch)
-  }
-
-  fetches
-}
-
 // How many fetches may be in flight.
 pub type Width = Int where 1 <= it <= 32
 
 // Which of the fetches in flight is reported next.
 pub type Order = oldest | newest | shuffled(u8)
 
-// `serve` gets a path and query, and the fetch is given up if it returns none.
-pub fn run_overlapping(
-  edit crawl: Crawl,
-  width: Int,
-  order: Order,
-  serve: fn(Str) -> Content?,
-) -> List<Fetch> {
-  run_answering(edit crawl, width, order, address => {
-    :page(serve(path_of(address)) else return :failed)
-  })
-}
-
 pub type Answer = page(Content) | moved(Text) | failed
 
-// Asks until it has `width` fetches or gets none, reports one, and asks again. `serve` gets a whole
-// address. Returns the fetches that were accepted.
+// Crawls a site that has no redirects. A fetch is given up if `serve` returns none.
+pub fn run(
+  edit crawl: Crawl,
+  width: Int = 1,
+  order: Order = :oldest,
+  serve: fn(Str) -> Content?,
+) -> List<Fetch> {
+  run_answering(edit crawl, width, order, path => :page(serve(path) else return :failed))
+}
+
+// Asks until it has `width` fetches or gets none, reports one, and asks again. Returns the fetches
+// that were accepted.
+//
+// `serve` gets the path and query of an address that begins as `front` does, and any other whole.
 pub fn run_answering(
   edit crawl: Crawl,
-  width: Int,
-  order: Order,
+  width: Int = 1,
+  order: Order = :oldest,
   serve: fn(Str) -> Answer,
 ) -> List<Fetch> {
   var in_flight = List<Fetch>(), accepted = List<Fetch>(), owed = Set<Text>()
@@ -97,7 +83,9 @@ pub fn run_answering(
       :shuffled(_) => rng.below(in_flight.size)
     })
 
-    match serve(fetch.address) {
+    match serve(
+      if fetch.address.starts_with(front) { path_of(fetch.address) } else { fetch.address }
+    ) {
       :failed => crawl.give_up(fetch.id, "503")
       :moved(target) => crawl.redirect(fetch.id, target)
       :page(content) => {
@@ -108,14 +96,14 @@ pub fn run_answering(
     }
   }
 
-  expect crawl.summary().pending == 0
+  // A test may be keeping a fetch of its own in flight, whose copies are held.
+  summary = crawl.summary()
+  expect summary.pending == 0 or summary.in_flight > 0
   accepted
 }
 
 fn pending_files(crawl: Crawl, content: Content) -> List<Text> {
-  content.embedded
-    .map(file => "https://a.test{file}")
-    .filter(address => crawl.look_up(address)?.status == :pending)
+  content.embedded.map(whole).filter(address => crawl.look_up(address)?.status == :pending)
 }
 
 pub fn productive_in(crawl: Crawl, name: Str) -> Int? {
@@ -172,10 +160,17 @@ pub fn minutes(path: Str) -> Content {
   if n % 30 == 0 { good(path) } else { hollow(path) }
 }
 
-// Returns the path and query of a whole address.
+// Returns the path and query of an address, whether or not it's whole.
 pub fn path_of(address: Str) -> Str {
-  rest = address.cut_text("://").1 else panic("the address isn't whole")
+  if address.starts_with("/") { return address }
+
+  rest = address.cut_text("://").1 else panic("an address begins with a slash or a scheme")
   rest[rest.find_or_end('/')..]
+}
+
+// Returns the whole address of a path on a.test, or of one that's whole already.
+pub fn whole(path: Str) -> Text {
+  if path.starts_with("/") { "https://a.test{path}" } else { path }
 }
 
 pub fn records_of(crawl: Crawl) -> List<Record> {
@@ -185,7 +180,7 @@ pub fn records_of(crawl: Crawl) -> List<Record> {
 // Returns why each of a.test's `paths` was skipped, or else its status.
 pub fn standings_of(crawl: Crawl, paths: [Text]) -> List<Text> {
   paths.map(path => {
-    record = crawl.look_up("https://a.test{path}") else panic("it wasn't discovered")
+    record = crawl.look_up(whole(path)) else panic("it wasn't discovered")
     "{record.reason?.name else record.status.name}"
   })
 }
