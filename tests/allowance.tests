@@ -1,19 +1,19 @@
 // Changes a crawl's allowance along the way.
 
-import frontier { BadSetting, Content, Crawl, Settings }
+import frontier { BadSetting, Content }
 import ./web {
-  Answer, block, count_of, front, good, hollow, news, number_after, numbered, picture, quota_of,
-  run, run_answering, skipped_as, standings_of,
+  Answer, count_of, file, front, good, hollow, news, number_after, numbered, quota_of, run,
+  run_answering, skipped_as, standings_of, start, take_next,
 }
 
 fn illustrated(path: Str) -> Content {
   if path == "/" { return good(path, ["/news/1"]) }
-  if path != "/news/1" { return picture(path) }
+  if path != "/news/1" { return file(path) }
   Content { ..good(path, ["/news/2"]), embedded: ["/a.png", "/b.png"] }
 }
 
 test "a larger allowance sets a crawl going again, and files still go first" {
-  var crawl = Crawl.new([front], Settings { allowance: 3 })
+  var crawl = start(allowance: 3)
   _ = run(edit crawl, illustrated)
   expect standings_of(crawl, ["/b.png", "/news/2"]) == ["allowance_spent", "allowance_spent"]
 
@@ -30,8 +30,8 @@ test "a larger allowance sets a crawl going again, and files still go first" {
 }
 
 test "an allowance can be cut to what's been spent, which counts the fetches in flight" {
-  var crawl = Crawl.new([front], Settings { allowance: 20_000 })
-  seed = crawl.next() else panic("it's a seed")
+  var crawl = start()
+  seed = take_next(edit crawl)
   expect crawl.set_allowance(0) fails :bad_setting(_)
   crawl.set_allowance(1)
   crawl.accept(seed.id, good("/", ["/news/1"]))
@@ -48,7 +48,7 @@ fn short_links(path: Str) -> Answer {
 }
 
 test "a redirect isn't dull because the allowance ran out while it was in flight" {
-  var crawl = Crawl.new([front], Settings { allowance: 33 })
+  var crawl = start(allowance: 33)
   _ = run_answering(edit crawl, width: 32, short_links)
   expect skipped_as(crawl, :allowance_spent) == 100
   expect not crawl.summary().groups.any(group => group.is_set_aside)
@@ -58,7 +58,7 @@ test "a redirect isn't dull because the allowance ran out while it was in flight
 }
 
 test "it's still dull if something else would keep its target out too" {
-  var crawl = Crawl.new([front], Settings { allowance: 33 })
+  var crawl = start(allowance: 33)
   crawl.set_quota("a.test/story/", quota_of(ceiling: 0))
   _ = run_answering(edit crawl, width: 32, short_links)
   expect skipped_as(crawl, :over_quota) == 32 and skipped_as(crawl, :set_aside) == 68
@@ -69,12 +69,12 @@ fn framed_photographs(path: Str) -> Answer {
   :page(match path {
     "/" => Content { ..good(path), embedded: ["/frame"] }
     "/frame" => Content { ..hollow(path), embedded: copy numbered("/img/", 101)[1..] }
-    else => Content { fingerprint: [block(path, 9000)] }
+    else => file(path)
   })
 }
 
 test "nor is a file's redirect, so a larger allowance gets the rest of its family" {
-  var crawl = Crawl.new([front], Settings { allowance: 34 })
+  var crawl = start(allowance: 34)
   _ = run_answering(edit crawl, width: 32, framed_photographs)
   expect skipped_as(crawl, :allowance_spent) == 100
 

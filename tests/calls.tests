@@ -1,19 +1,10 @@
 // Makes the library's calls one at a time, and checks each answer.
 
 import frontier { BadSetting, Content, Crawl, Problem, Reason, Record, Settings }
-import ./web { front }
-
-fn start(allowance: Size = 100) -> Crawl { Crawl.new([front], Settings { allowance }) }
-
-// Takes the next fetch, which has to be of `expected`.
-fn Crawl.take_next(edit self, expected: Str) -> Int {
-  fetch = @next() else panic("nothing was handed out")
-  expect fetch.address == expected
-  fetch.id
-}
+import ./web { front, start, take_next }
 
 fn Crawl.visit(edit self, expected: Str, content: Content = Content {}) {
-  id = @take_next(expected)
+  id = take_next(edit self, expected).id
   @accept(id, content)
 }
 
@@ -44,10 +35,10 @@ test "a link that's later embedded goes first, and only once" {
 test "a file that redirects is still a file, and a page that does is still a page" {
   var crawl = start()
   crawl.visit(front, Content { links: ["moved"], embedded: ["a.png"] })
-  file = crawl.take_next("https://a.test/a.png")
+  file = take_next(edit crawl, "https://a.test/a.png").id
   crawl.redirect(file, "//cdn.test/a.png")
   crawl.visit("https://cdn.test/a.png")
-  page = crawl.take_next("https://a.test/moved")
+  page = take_next(edit crawl, "https://a.test/moved").id
   crawl.redirect(page, "//b.test/")
   expect crawl.next() is none and crawl.reason("https://b.test") == :other_site
 }
@@ -66,7 +57,7 @@ test "each address that's left out has its reason" {
   var crawl = start(allowance: 2)
   crawl.visit(front, Content { links: ["gone", "late", "mailto:a@a.test", "http://", "//b.test"] })
   expect crawl.look_up("https://a.test/late")?.status == :pending
-  id = crawl.take_next("https://a.test/gone")
+  id = take_next(edit crawl, "https://a.test/gone").id
   crawl.give_up(id, "404")
 
   expect crawl.next() is none
@@ -170,7 +161,7 @@ test "pictures whose addresses have too few or too many slashes are fetched as a
 test "links and redirects with too few slashes are followed as a browser would" {
   var crawl = start()
   crawl.visit(front, Content { links: ["http:a.test/a"] })
-  id = crawl.take_next("http://a.test/a")
+  id = take_next(edit crawl, "http://a.test/a").id
   crawl.redirect(id, "http:/b")
   crawl.visit("http://a.test/b")
 }

@@ -2,15 +2,15 @@
 
 import frontier { Block, Content, Crawl, Settings }
 import ./web {
-  Answer, Order, Width, block, count_of, front, good, hollow, number_after, numbered, picture,
-  productive_in, run, run_answering,
+  Answer, Order, Width, block, count_of, file, front, good, hollow, number_after, numbered,
+  productive_in, run, run_answering, start,
 }
 
 test "a list with no words is kept going by items that only have a picture" {
-  var crawl = Crawl.new([front], Settings { allowance: 20_000 })
+  var crawl = start()
   fetches = run(edit crawl, path => {
     if path == "/" { return good(path, ["/list/1"]) }
-    if path.starts_with("/img/") { return picture(path) }
+    if path.starts_with("/img/") { return file(path) }
     n = number_after(path, "/list/")
       else return Content { ..hollow(path), embedded: ["/img{path}"] }
     hollow(path, numbered("/photo/{n}/", 5) + ["/list/{min(n + 1, 100)}"])
@@ -20,7 +20,7 @@ test "a list with no words is kept going by items that only have a picture" {
 }
 
 test "a journal's issues are kept going by articles that are two links away" {
-  var crawl = Crawl.new([front], Settings { allowance: 20_000 })
+  var crawl = start()
   fetches = run(edit crawl, path => {
     if path == "/" { return good(path, numbered("/issue/", 100)) }
     if number_after(path, "/issue/") is some(n) { return hollow(path, ["/contents/{n}"]) }
@@ -57,7 +57,7 @@ fn Tree.links_of(self, parent: Int) -> List<Text> {
 
 fn Tree.serve(self, path: Str) -> Answer {
   if path == "/" { return :page(good(path, @links_of(-1))) }
-  if path.ends_with(".jpg") { return :page(picture(path)) }
+  if path.ends_with(".jpg") { return :page(file(path)) }
   if path.ends_with(".html") { return :page(Content { embedded: ["{path}.jpg"] }) }
   if path.ends_with("/go") { return :moved("1") }
 
@@ -76,7 +76,7 @@ test "a page has yielded exactly when it's on the way to new material, of any ki
   width: Width,
   order: Order,
 ) {
-  var crawl = Crawl.new([front], Settings { allowance: 1000 })
+  var crawl = start(allowance: 1000)
   _ = run_answering(edit crawl, width, order, path => tree.serve(path))
 
   for at, node in tree.nodes {

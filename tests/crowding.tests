@@ -1,17 +1,15 @@
 // Crawls sites whose session ids make endless copies of each page, and whose pages are different in
 // some way on each visit. The copies mustn't crowd out the pages that are yet to be fetched.
 
-import frontier { Content, Crawl, Settings }
+import frontier { Content }
 import xxh
 import ./web {
-  Order, Width, block, count_of, forum_page, front, good, hollow, ignored_names, run, topics_in,
-  value_of,
+  Order, Width, block, count_of, file, forum_page, front, good, hollow, ignored_names, run, start,
+  topics_in, value_of,
 }
 
-fn file(subject: Str) -> Content { Content { fingerprint: [block(subject, 9000)] } }
-
 test "a forum loses no topic because its pages show five banners in rotation" {
-  var crawl = Crawl.new([front], Settings { allowance: 20_000 }), served = 0
+  var crawl = start(), served = 0
   accepted = run(edit crawl, width: each(1, 8, 32), path => {
     if path.starts_with("/banner") { return file(path) }
 
@@ -26,7 +24,7 @@ test "a forum loses no topic because its pages show five banners in rotation" {
 }
 
 test "a gallery with session ids loses no picture because its pages have no text at all" {
-  var crawl = Crawl.new([front], Settings { allowance: 20_000 }), served = 0
+  var crawl = start(), served = 0
   accepted = run(edit crawl, width: each(1, 8), path => {
     if path.starts_with("/picture") { return file(path) }
 
@@ -162,7 +160,7 @@ fn Place.expect_every_page(self, width: Width, order: Order) {
   // Copies that look new fill the places in flight while a chain of pages is followed.
   is_endless = @variety is none
   allowance = 1500 + if is_endless { 200 * width } else { 0 }
-  var crawl = Crawl.new([front], Settings { allowance }), served = 0, pages = Set<Int>()
+  var crawl = start(allowance), served = 0, pages = Set<Int>()
   _ = run(edit crawl, width, order, path => {
     if is_endless and pages.size == place_size { return none }
     if path.starts_with("/view") or path.starts_with("/index") { served += 1 }
@@ -220,7 +218,7 @@ test "an id that comes from a clock is a stamp, though pages often give out thei
 }
 
 test "a parameter that was taken for a stamp loses no pages, and stops being one" {
-  var crawl = Crawl.new([front], Settings { allowance: 2000 })
+  var crawl = start(allowance: 2000)
   accepted = run(edit crawl, path => {
     n = value_of(path, "n") else return good(path, ["/view?n=0"])
     if path.starts_with("/print") { return hollow(path) }

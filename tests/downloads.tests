@@ -1,19 +1,17 @@
 // Crawls catalogs whose pages all look the same, and each lead to a document of their own.
 
-import frontier { Content, Crawl, Settings }
+import frontier { Content }
 import ./web {
-  Answer, Order, Width, block, count_of, front, good, hollow, ignored_names, neighbors,
-  number_after, numbered, run, run_answering, value_of,
+  Answer, Order, Width, block, count_of, file, good, hollow, ignored_names, neighbors, number_after,
+  numbered, run, run_answering, start, value_of,
 }
-
-fn document(subject: Str) -> Content { Content { fingerprint: [block(subject, 9000)] } }
 
 // What has the link to an item's document.
 type Holder = download_page | frame
 
 // Serves 500 items. With a session id they link their neighbors, and else the front page links all.
 fn item_page(path: Str, holder: Holder, sid: Int?) -> Content {
-  if path.starts_with("/doc/") { return document(path) }
+  if path.starts_with("/doc/") { return file(path) }
 
   n = value_of(path, "id") else return good(
     path,
@@ -37,7 +35,7 @@ fn item_page(path: Str, holder: Holder, sid: Int?) -> Content {
 
 test "a session id costs no document that's behind a download page or a frame" {
   holder = each(Holder.all)
-  var crawl = Crawl.new([front], Settings { allowance: 20_000 }), served = 0
+  var crawl = start(), served = 0
   accepted = run(edit crawl, width: each(1, 8), path => {
     served += 1
     item_page(path, holder, served)
@@ -49,7 +47,7 @@ test "a session id costs no document that's behind a download page or a frame" {
 
 test "an id isn't listed if each of its pages leads to a document" {
   holder = each(Holder.all)
-  var crawl = Crawl.new([front], Settings { allowance: 20_000 })
+  var crawl = start()
   _ = run(edit crawl, width: each(1, 8), path => item_page(path, holder, none))
   expect crawl.summary().spent == 1501 and ignored_names(crawl) == []
 }
@@ -104,7 +102,7 @@ fn Catalog.stop_address(self, n: Int, at: Int, served: Int) -> Text {
 }
 
 fn Catalog.serve(self, path: Str, served: Int) -> Answer {
-  if path.starts_with("/banner") or path.starts_with("/terms") { return :page(document(path)) }
+  if path.starts_with("/banner") or path.starts_with("/terms") { return :page(file(path)) }
 
   n = value_of(path, "id") else number_after(path.trim_suffix(".pdf"), "/doc/") else {
     count = if @layout == :by_front_page { catalog_size } else { 1 }
@@ -113,7 +111,7 @@ fn Catalog.serve(self, path: Str, served: Int) -> Answer {
 
   if path.starts_with("/view") { return :page(@item(n, served)) }
   if path.starts_with("/doc") {
-    return if n > @withdrawn { :page(document(path)) } else { :failed }
+    return if n > @withdrawn { :page(file(path)) } else { :failed }
   }
 
   at = path.cut('?').0.count("s") - 1
@@ -151,7 +149,7 @@ fn Catalog.item(self, n: Int, served: Int) -> Content {
 }
 
 fn Catalog.expect_every_document(self, width: Width, order: Order) {
-  var crawl = Crawl.new([front], Settings { allowance: 2000 }), served = 0
+  var crawl = start(allowance: 2000), served = 0
   accepted = run_answering(edit crawl, width, order, path => {
     served += 1
     @serve(path, served)

@@ -2,27 +2,23 @@
 
 import frontier { Content, Crawl, Fetch, Record, Settings }
 import ./web {
-  block, front, good, number_after, numbered, path_of, picture, quota_of, run, run_answering,
-  skipped_as, standings_of,
+  file, front, good, number_after, numbered, path_of, quota_of, run, run_answering, skipped_as,
+  standings_of, start,
 }
 
-fn start(unwanted: List<Text> = [".mp4", ".tif"], seed: Str = front) -> Crawl {
-  Crawl.new([seed], Settings { allowance: 20_000, unwanted })
-}
-
-fn download(path: Str) -> Content { Content { fingerprint: [block(path, 9000)] } }
+const films_and_scans: List<Text> = [".mp4", ".tif"]
 
 fn talks(path: Str) -> Content {
   if path == "/" { return good(path, ["/talks/1"]) }
-  n = number_after(path, "/talks/") else return download(path)
+  n = number_after(path, "/talks/") else return file(path)
   var page = good(path, ["/talks/{n}.mp4", "/scans/{n}.tif"])
   if n < 200 { page.links.push("/talks/{n + 1}") }
   page
 }
 
 test "unwanted downloads cost no fetch and have no group" {
-  var whole = start([]), crawl = start()
-  expect run(edit whole, talks).size == 601
+  var unfiltered = start(), crawl = start(unwanted: films_and_scans)
+  expect run(edit unfiltered, talks).size == 601
   expect run(edit crawl, talks).size == 201 and crawl.summary().groups.size == 2
   expect crawl.explain().cut_text("Left out:\n").1 == """
         400  its ending isn't wanted
@@ -54,19 +50,19 @@ fn eleven_pages(path: Str) -> Content {
 }
 
 test "an ending is that of the path's last part, in capitals or not" {
-  var crawl = start(each([".mp4", ".tif"], [".MP4", ".Mp4"]))
+  var crawl = start(unwanted: each([".mp4", ".tif"], [".MP4", ".Mp4"]))
   expect run(edit crawl, eleven_pages).size == 7
   expect standings_of(crawl, films) == List.filled(5, "unwanted")
   expect standings_of(crawl, others) == List.filled(6, "fetched")
 }
 
 test "a host has no ending" {
-  var crawl = start([".test"])
+  var crawl = start(unwanted: [".test"])
   expect run(edit crawl, eleven_pages).size == 12
 }
 
 test "links that redirect to films are dull" {
-  var crawl = start()
+  var crawl = start(unwanted: films_and_scans)
   _ = run_answering(edit crawl, path => {
     if number_after(path, "/watch/") is some(n) { return :moved("/film/{n}.mp4") }
     :page(good(path, numbered("/watch/", 101)[1..]))
@@ -77,7 +73,7 @@ test "links that redirect to films are dull" {
 }
 
 test "a floor doesn't bring a film back, but making it a seed does" {
-  var crawl = start()
+  var crawl = start(unwanted: films_and_scans)
   crawl.set_quota("a.test/talks/", quota_of(floor: 1000))
   expect run(edit crawl, talks).size == 201 and crawl.summary().quotas[0].count == 200
   expect skipped_as(crawl, :unwanted) == 400 and crawl.summary().groups.size == 2
@@ -90,8 +86,9 @@ test "a floor doesn't bring a film back, but making it a seed does" {
 }
 
 test "a first seed goes out whatever its ending" {
-  var crawl = start(seed: "{front}intro.mp4")
-  _ = run(edit crawl, download)
+  var crawl =
+    Crawl.new(["{front}intro.mp4"], Settings { allowance: 20_000, unwanted: films_and_scans })
+  _ = run(edit crawl, path => file(path))
   expect standings_of(crawl, ["/intro.mp4"]) == ["fetched"]
 }
 
@@ -102,7 +99,7 @@ fn two_sites(path: Str) -> Content {
 }
 
 test "a film on another site is only unwanted once that site is added" {
-  var crawl = start()
+  var crawl = start(unwanted: films_and_scans)
   expect run(edit crawl, two_sites).size == 1 and skipped_as(crawl, :other_site) == 2
 
   crawl.add_seed("https://b.test/")
@@ -114,7 +111,7 @@ test "a film on another site is only unwanted once that site is added" {
 }
 
 test "the film may itself be the seed that adds its site" {
-  var crawl = start()
+  var crawl = start(unwanted: films_and_scans)
   _ = run(edit crawl, two_sites)
   crawl.add_seed(other_film)
   expect run(edit crawl, two_sites).map(fetch => fetch.address)
@@ -128,13 +125,13 @@ fn embedding(files: List<Text>, links: List<Text> = []) -> Content {
 fn paths_of(fetches: [Fetch]) -> List<Text> { fetches.map(fetch => copy path_of(fetch.address)) }
 
 test "a page's own files go first whatever their endings, even if they'd been skipped" {
-  var crawl = start()
+  var crawl = start(unwanted: films_and_scans)
   fetched = run_answering(edit crawl, path => match path {
     "/" => :page(good(path, ["/a.tif", "/story", "/later"]))
     "/story" => :page(embedding(["/a.tif", "/b.mp4", "/thumb"]))
     "/thumb" => :moved("/c.tif")
     "/c.tif" => :moved("//cdn.test/d.tif")
-    else => :page(picture(path))
+    else => :page(file(path))
   })
 
   expect paths_of(fetched) == ["/", "/story", "/a.tif", "/b.mp4", "/d.tif", "/later"]
@@ -142,19 +139,19 @@ test "a page's own files go first whatever their endings, even if they'd been sk
 }
 
 test "so does a scan that a link had redirected to, once a page embeds that link" {
-  var crawl = start()
+  var crawl = start(unwanted: films_and_scans)
   fetched = run_answering(edit crawl, path => match path {
     "/" => :page(good(path, ["/scan", "/story", "/later"]))
     "/scan" => :moved("/a.tif")
     "/story" => :page(embedding(["/scan"]))
-    else => :page(picture(path))
+    else => :page(file(path))
   })
 
   expect paths_of(fetched) == ["/", "/story", "/a.tif", "/later"]
 }
 
 test "what other files embed or link is left out, on any host" {
-  var crawl = start()
+  var crawl = start(unwanted: films_and_scans)
   fetched = run_answering(edit crawl, path => match path {
     "/" => :page(embedding(["/frame"], ["/a.tif", "//b.test/b.tif", "/later"]))
     "/frame" => :page(embedding(["/a.tif", "//b.test/b.tif", "//cdn.test/c.tif", "/d"], ["/e.mp4"]))
@@ -168,11 +165,11 @@ test "what other files embed or link is left out, on any host" {
   expect crawl.look_up("https://cdn.test/c.tif")?.reason == :unwanted
 
   crawl.add_seed("https://cdn.test/c.tif")
-  expect run(edit crawl, download).map(fetch => fetch.purpose) == [:seed]
+  expect run(edit crawl, path => file(path)).map(fetch => fetch.purpose) == [:seed]
 }
 
 test "files that redirect to scans are dull" {
-  var crawl = start()
+  var crawl = start(unwanted: films_and_scans)
   _ = run_answering(edit crawl, path => {
     if number_after(path, "/img/") is some(n) { return :moved("/scans/{n}.tif") }
     :page(
@@ -209,7 +206,7 @@ test "a link that brings back a deep file doesn't make its target a page's own" 
       "/hop" => :moved("/hop.tif")
       "/known" => :moved("/known.tif")
       "/later" if is_embedded => :page(embedding(["/deep"]))
-      else => :page(picture(path))
+      else => :page(file(path))
     }
   })
 
@@ -218,7 +215,7 @@ test "a link that brings back a deep file doesn't make its target a page's own" 
 }
 
 test "deep files that only embed scans don't use up their site's 100 that may lead on" {
-  var crawl = start()
+  var crawl = start(unwanted: films_and_scans)
   _ = run_answering(edit crawl, path => match path {
     "/" => :page(embedding(["/a.css"]))
     "/a.css" => :page(embedding(["/b.css"]))

@@ -1,10 +1,8 @@
 // Crawls sites whose files embed further files.
 
 import frontier { Content, Crawl, Fetch, Settings }
-import ./web { block, count_of, front, good, hollow, news, numbered, path_of, records_of, run }
-
-fn file(subject: Str, embedded: [Text] = [], size: u64 = 500) -> Content {
-  Content { embedded: copy embedded, fingerprint: [block(subject, size)] }
+import ./web {
+  count_of, file, front, good, hollow, news, numbered, path_of, records_of, run, start, take_next,
 }
 
 test "a missing picture whose error page embeds further files doesn't swallow the crawl" {
@@ -33,7 +31,7 @@ test "a missing picture whose error page embeds further files doesn't swallow th
 }
 
 test "the fonts of an imported style go ahead of further pages" {
-  var crawl = Crawl.new([front], Settings { allowance: 20_000 })
+  var crawl = start()
   fetches = run(edit crawl, path => match path {
     "/" => Content { ..good(path, ["/news/1"]), embedded: ["/a.css"] }
     "/a.css" => file(path, ["b.css"])
@@ -124,8 +122,6 @@ fn with_style(edit crawl: Crawl, serve: fn(Str) -> Content) -> List<Fetch> {
   })
 }
 
-fn start() -> Crawl { Crawl.new([front], Settings { allowance: 20_000 }) }
-
 test "a chain whose files all look new is cut off, however wide it is" {
   width = each(3, 60)
   var crawl = start()
@@ -191,9 +187,9 @@ test "a waiting file isn't set aside with its family if a page or a style wants 
 
 test "a file that was in flight brings its family back" {
   var crawl = start()
-  crawl.accept(crawl.take_id(), Content { ..good("front"), embedded: ["/a.css"] })
-  crawl.accept(crawl.take_id(), file("a", numbered("/pictures/", 100), size: 20))
-  slow = crawl.take_id()
+  crawl.accept(take_next(edit crawl).id, Content { ..good("front"), embedded: ["/a.css"] })
+  crawl.accept(take_next(edit crawl).id, file("a", numbered("/pictures/", 100), size: 20))
+  slow = take_next(edit crawl).id
   expect run(edit crawl, _ => hollow("not found")).size == 20
 
   crawl.accept(slow, file("a picture"))
@@ -202,8 +198,8 @@ test "a file that was in flight brings its family back" {
 
 test "redirects count against a family, but never against a page's own files" {
   var crawl = start(), own = 0, inner = 0
-  crawl.accept(crawl.take_id(), Content { embedded: ["/a.css"] + numbered("/own/", 100) })
-  crawl.accept(crawl.take_id(), file("a", numbered("/inner/", 100), size: 20))
+  crawl.accept(take_next(edit crawl).id, Content { embedded: ["/a.css"] + numbered("/own/", 100) })
+  crawl.accept(take_next(edit crawl).id, file("a", numbered("/inner/", 100), size: 20))
   while crawl.next() is some(fetch) {
     path = path_of(fetch.address)
     if path.starts_with("/own/") {
@@ -219,8 +215,6 @@ test "redirects count against a family, but never against a page's own files" {
 
   expect own == 100 and inner == 20
 }
-
-fn Crawl.take_id(edit self) -> Int { @next()?.id else panic("nothing was handed out") }
 
 test "a page isn't lost because a chain of files named it too far down" {
   var crawl = Crawl.new([front], Settings { allowance: 100, max_nesting: 0 })
@@ -250,7 +244,7 @@ test "a file on another host isn't set aside with its family if a page linked it
 }
 
 test "a serial isn't cut short because each part also shows the next in a frame" {
-  var crawl = Crawl.new([front], Settings { allowance: 20_000 })
+  var crawl = start()
   fetches = run(edit crawl, path => {
     part = news(path) else good(path, ["/news/1"])
     Content { ..part, embedded: part.links }

@@ -3,7 +3,7 @@
 import frontier { Block, Content, Crawl, Settings }
 import random
 import xxh
-import ./web { Order, Width, block, count_of, front, good, number_after, run, value_of }
+import ./web { Order, Width, block, count_of, front, good, number_after, run, start, value_of }
 
 fn products() -> List<Block> { List.filled_by(20, n => block("product {n}", 300)) }
 
@@ -46,13 +46,13 @@ fn shop_and_stories(path: Str, abouts: Int) -> Content {
 
 test "a shop's filters don't take the stories of the same program with them" {
   (abouts, width) = (each(3, 100), each(1, 8))
-  var crawl = Crawl.new([front], Settings { allowance: 20_000 })
+  var crawl = start()
   accepted = run(edit crawl, width: width, path => shop_and_stories(path, abouts))
   expect count_of(accepted, "story=") == 500 and crawl.summary().spent <= 1500
 }
 
 test "a trap of endless numbered names doesn't earn endless samples" {
-  var crawl = Crawl.new([front], Settings { allowance: 20_000 })
+  var crawl = start()
   _ = run(edit crawl, width: each(1, 8), path => {
     k = number_after(path.trim_suffix("=1"), "/index.php?f")
       else return shop_window(["/index.php?f1=1"])
@@ -144,7 +144,7 @@ test "a program's filters cost it no page that has a parameter of its own" (
 }
 
 test "a trap that makes up words for its parameters' names doesn't earn endless samples" {
-  var crawl = Crawl.new([front], Settings { allowance: 20_000 }), served = 0
+  var crawl = start(), served = 0
   _ = run(edit crawl, width: each(1, 8), path => {
     served += 1
     links = List.filled_by(3, at => "/index.php?{word(served)}={at}")

@@ -5,7 +5,7 @@ import random
 import xxh
 import ./random_web { Web }
 import ./web {
-  block, count_of, forum_links, front, good, ignored_names, path_of, run, topics_in, value_of,
+  count_of, file, forum_links, good, ignored_names, path_of, run, start, topics_in, value_of,
 }
 
 // Returns 24 letters and digits.
@@ -18,12 +18,12 @@ fn page_in(folder: Str, path: Str) -> Content {
 }
 
 test "a forum loses no topic because its session id is in a folder" {
-  (start, width) = (each("/(", "/forum/(X(1)"), each(1, 8))
-  var crawl = Crawl.new([front], Settings { allowance: 20_000 }), served = 0
+  (opening, width) = (each("/(", "/forum/(X(1)"), each(1, 8))
+  var crawl = start(), served = 0
   var given = Set.of([copy "/"])
   accepted = run(edit crawl, width: width, path => {
     served += 1
-    page = page_in("{start}S({session_id(served)}))", path)
+    page = page_in("{opening}S({session_id(served)}))", path)
     given.extend(page.links)
     page
   })
@@ -34,11 +34,11 @@ test "a forum loses no topic because its session id is in a folder" {
 }
 
 test "a style in a session's folder is fetched for each page, and costs the forum no topic" {
-  var crawl = Crawl.new([front], Settings { allowance: 20_000 }), served = 0
+  var crawl = start(), served = 0
 
   // This also expects each page's files to go out before any further page.
   accepted = run(edit crawl, width: each(1, 8), path => {
-    if path.ends_with("/site.css") { return Content { fingerprint: [block("style", 5000)] } }
+    if path.ends_with("/site.css") { return file("style") }
 
     served += 1
     folder = "/(S({session_id(served)}))"
@@ -50,7 +50,7 @@ test "a style in a session's folder is fetched for each page, and costs the foru
 }
 
 test "a parameter in a folder counts if it selects the page" {
-  var crawl = Crawl.new([front], Settings { allowance: 20_000 })
+  var crawl = start()
   fetches = run(edit crawl, path => {
     good(path, List.filled_by(if path == "/" { 300 } else { 0 }, n => "/(S({n + 1}))/report.aspx"))
   })
@@ -60,7 +60,7 @@ test "a parameter in a folder counts if it selects the page" {
 }
 
 test "a folder's parameter is judged apart from one in the query that has the same letter" {
-  var crawl = Crawl.new([front], Settings { allowance: 20_000 }), served = 0, topics = Set<Int>()
+  var crawl = start(), served = 0, topics = Set<Int>()
   _ = run(edit crawl, width: each(1, 8), path => {
     served += 1
     topic = value_of(path, "S")

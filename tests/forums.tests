@@ -1,9 +1,8 @@
 // Crawls forums whose threads are selected by a name, as in "/showthread.php?17-Title".
 
-import frontier { Content, Crawl, Settings }
 import ./web {
-  Answer, Order, Width, block, front, good, ignored_names, path_of, quota_of, run_answering,
-  value_of,
+  Answer, Order, Width, file, front, good, ignored_names, path_of, quota_of, run_answering, start,
+  value_of, with_quotation,
 }
 
 // Each address has its number in place of the "N".
@@ -85,7 +84,7 @@ fn Board.forum_links(self, forum: Int) -> List<Text> {
 }
 
 fn Board.serve(self, path: Str, served: Int) -> Answer {
-  if path.starts_with("/banner") { return :page(Content { fingerprint: [block(path, 9000)] }) }
+  if path.starts_with("/banner") { return :page(file(path)) }
   if @drops_session and @page_of(path) is not none and path.contains("&sid") {
     return :moved(path.cut_text("&sid").0)
   }
@@ -110,7 +109,7 @@ fn Board.serve(self, path: Str, served: Int) -> Answer {
   }
 
   match @change {
-    :quotation => page.fingerprint.push(block("quotation {served % 3}", 300))
+    :quotation => page = with_quotation(page, served)
     :banner => page.embedded.push("/banner{served % 5}.png")
     :nothing => {}
   }
@@ -125,7 +124,7 @@ fn Board.expect_every_page(
   order: Order = :oldest,
   most_fetches: Int = 1500,
 ) -> List<Text> {
-  var crawl = Crawl.new([front], Settings { allowance: 20_000 }), served = 0
+  var crawl = start(), served = 0
   accepted = run_answering(edit crawl, width, order, path => {
     served += 1
     @serve(path, served)
@@ -169,7 +168,7 @@ test "a name that isn't read as a first word is no token, if a thread's links ke
 
 test "threads go out as they were written, and a quota on their program covers them all" {
   board = Board { posts: 2, has_print: true }
-  var crawl = Crawl.new([front], Settings { allowance: 20_000 }), served = 0
+  var crawl = start(), served = 0
   crawl.set_quota("a.test/showthread.php", quota_of(ceiling: 300))
   accepted = run_answering(edit crawl, width: each(1, 8), path => {
     served += 1

@@ -1,5 +1,7 @@
 import frontier { Content, Crawl, Settings }
-import ./web { count_of, front, good, hollow, number_after, numbered, picture, quick, run }
+import ./web {
+  count_of, file, front, good, hollow, number_after, numbered, quick, run, start, take_next,
+}
 
 test "an endless calendar is set aside after its sample, and the news is all fetched" {
   var crawl = Crawl.new([front], quick())
@@ -39,7 +41,7 @@ test "a gallery with no words is kept going by its pictures, but not by one that
   are_different = each(true, false)
   var crawl = Crawl.new(["{front}photo/0"], quick())
   fetches = run(edit crawl, path => {
-    n = number_after(path, "/photo/") else return picture(if are_different { path } else { "dot" })
+    n = number_after(path, "/photo/") else return file(if are_different { path } else { "dot" })
     Content { ..hollow(path, ["/photo/{(n + 1) % 30}"]), embedded: ["/img/{n}.jpg"] }
   })
 
@@ -103,7 +105,7 @@ test "fetches that fail are no part of a group's sample" {
 }
 
 test "a run of dead links doesn't let a trap take the rest of the allowance" {
-  var crawl = Crawl.new([front], Settings { allowance: 20_000 })
+  var crawl = start()
   accepted = run(edit crawl, path => {
     if path == "/" { return good(path, ["/babble/0"] + numbered("/news/", 550)) }
 
@@ -117,7 +119,7 @@ test "a run of dead links doesn't let a trap take the rest of the allowance" {
 test "every seed is fetched, however dull its group is" {
   var crawl = Crawl.new(numbered("{front}page/", 12), quick())
   for _ in 0..8 {
-    fetch = crawl.next() else panic("there are seeds left")
+    fetch = take_next(edit crawl)
     crawl.accept(fetch.id, hollow("same"))
   }
 

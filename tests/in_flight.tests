@@ -3,13 +3,13 @@
 import frontier { Content, Crawl, Fetch, Settings }
 import random
 import ./web {
-  Width, forum_page, front, good, ignored_names, number_after, numbered, path_of, picture, run,
-  topics_in, value_of,
+  Width, file, forum_page, front, good, ignored_names, number_after, numbered, path_of, run, start,
+  take_next, topics_in, value_of,
 }
 
 test "a forum's topics aren't fetched over and over while they're in flight" {
   width = each(8, 32)
-  var crawl = Crawl.new([front], Settings { allowance: 20_000 }), served = 0
+  var crawl = start(), served = 0
   accepted = run(edit crawl, width: width, path => {
     served += 1
     forum_page(path, served)
@@ -20,7 +20,7 @@ test "a forum's topics aren't fetched over and over while they're in flight" {
 }
 
 test "a topic whose first fetch fails is fetched under another session id" {
-  var crawl = Crawl.new([front], Settings { allowance: 2000 }), served = 0, failed = Set<Int>()
+  var crawl = start(allowance: 2000), served = 0, failed = Set<Int>()
   accepted = run(edit crawl, width: 8, path => {
     if value_of(path, "t") is some(topic) and topic % 50 == 0 and failed.add(topic) { return none }
 
@@ -32,7 +32,7 @@ test "a topic whose first fetch fails is fetched under another session id" {
 }
 
 test "a page isn't fetched for each of the pages that tag their links to it" {
-  var crawl = Crawl.new([front], Settings { allowance: 20_000 })
+  var crawl = start()
   accepted = run(edit crawl, width: 8, path => {
     n = number_after(path.cut('?').0, "/news/") else return good(path, ["/news/1"])
     good("news {n}", List.filled_by(min(5, 500 - n), step => "/news/{n + 1 + step}?from={n}"))
@@ -49,7 +49,7 @@ test "a page isn't fetched for each of the pages that tag their links to it" {
 // a fetch in flight, whose id it also returns.
 fn knowing_sid(settings: Settings) -> (Crawl, Int) {
   var crawl = Crawl.new(["{front}late", front], settings)
-  late = crawl.next() else panic("it's a seed")
+  late = take_next(edit crawl)
   _ = run(edit crawl, path => good(path.cut('?').0, numbered("/topic/99?sid=", 6)))
   expect ignored_names(crawl) == ["sid"]
   (crawl, late.id)
@@ -107,7 +107,7 @@ test "a copy waits while its page is in flight, and no longer, however the fetch
 }
 
 test "a topic isn't fetched over and over because its session id can't be settled" {
-  var crawl = Crawl.new([front], Settings { allowance: 2000 }), served = 0
+  var crawl = start(allowance: 2000), served = 0
   accepted = run(edit crawl, width: each(8, 32, 200), path => {
     if path.starts_with("/counter") { return none }
 
@@ -129,14 +129,14 @@ fn chapters_in(fetches: [Fetch]) -> Int {
 }
 
 test "a chapter's printable copy isn't fetched because the chapter is still in flight" {
-  var crawl = Crawl.new([front], Settings { allowance: 600 })
+  var crawl = start(allowance: 600)
   accepted = run(edit crawl, width: each(1, 2, 8), path => chapter_page(path))
   expect chapters_in(accepted) == 500 and crawl.summary().spent <= 540
   expect ignored_names(crawl) == ["print"]
 }
 
 test "a chapter whose first fetch fails is fetched as its printable copy" {
-  var crawl = Crawl.new([front], Settings { allowance: 20_000 }), failed = Set<Int>()
+  var crawl = start(), failed = Set<Int>()
   accepted = run(edit crawl, width: each(1, 2, 8), path => {
     if value_of(path, "ch") is some(n) and n % 50 == 0 and failed.add(n) { return none }
     chapter_page(path)
@@ -204,7 +204,7 @@ test "no copy goes out beside its page, once they're known to differ in nothing 
   seed: u32,
 ) {
   set_time_limit(120s)
-  var crawl = Crawl.new([front], Settings { allowance: 5000 }), rng = random.new(seed)
+  var crawl = start(allowance: 5000), rng = random.new(seed)
   var in_flight = List<Fetch>(), accepted = List<Fetch>(), failed = Set<Int>()
   loop {
     while in_flight.size < width and crawl.next() is some(fetch) {
@@ -225,7 +225,7 @@ test "no copy goes out beside its page, once they're known to differ in nothing 
     fetch = in_flight.remove(rng.below(in_flight.size))
     n = chapter_of(fetch.address) else -1
     if fetch.purpose == :file {
-      crawl.accept(fetch.id, picture(fetch.address))
+      crawl.accept(fetch.id, file(fetch.address))
     } else if book.has_failures and n % 7 == 6 and failed.add(n) {
       crawl.give_up(fetch.id, "503")
     } else {
@@ -240,7 +240,7 @@ test "no copy goes out beside its page, once they're known to differ in nothing 
 
 test "chapters don't wait for each other, though their number is taken for a stamp" {
   var crawl = Crawl.new(["{front}contents", front], Settings { allowance: 20_000 })
-  contents = crawl.next() else panic("it's a seed")
+  contents = take_next(edit crawl)
   _ = run(edit crawl, path => chapter_page(path))
   links = List.filled_by(8, at => "/read?ch={501 + at}")
   crawl.accept(contents.id, good("contents", links + links.map(link => "{link}&print=1")))

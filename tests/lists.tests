@@ -1,9 +1,9 @@
 // Crawls lists whose pages share their words, and lead to different items.
 
-import frontier { Content, Crawl, Fetch, Settings }
+import frontier { Content, Fetch }
 import ./web {
-  Order, Width, block, count_of, forum_page, front, good, hollow, ignored_names, number_after,
-  path_of, run, topics_in, value_of,
+  Order, Width, block, count_of, forum_page, good, hollow, ignored_names, number_after, path_of,
+  run, start, topics_in, value_of,
 }
 
 // Page `n` of a list, with its ten items and the numbers of the pages that it links.
@@ -16,7 +16,7 @@ fn list_page(list: Int, n: Int, size: Int, address_of: fn(Int) -> Text) -> Conte
 }
 
 test "a list's page number counts, though its pages share an introduction" {
-  var crawl = Crawl.new([front], Settings { allowance: 20_000 }), served = 0
+  var crawl = start(), served = 0
   fetches = run(edit crawl, path => {
     served += 1
     if path == "/" { return good(path, ["/list"]) }
@@ -34,7 +34,7 @@ fn category_address(list: Int, n: Int, sid: Int?) -> Text {
 
 test "the page number of ten categories counts, though each has its own introduction" {
   (has_sid, width) = (each(true, false), each(1, 8))
-  var crawl = Crawl.new([front], Settings { allowance: 20_000 }), served = 0
+  var crawl = start(), served = 0
   accepted = run(edit crawl, width: width, path => {
     served += 1
     sid = if has_sid { served } else { none }
@@ -109,7 +109,7 @@ fn Lists.serve(self, path: Str, served: Int) -> Content {
 }
 
 fn Lists.expect_every_item(self, width: Width, order: Order) {
-  var crawl = Crawl.new([front], Settings { allowance: 2000 }), served = 0
+  var crawl = start(allowance: 2000), served = 0
   accepted = run(edit crawl, width, order, path => {
     served += 1
     @serve(path, served)
@@ -185,7 +185,7 @@ fn short_list(path: Str, served: Int) -> Content {
 }
 
 test "a page number that was ignored while the items were in flight counts again" {
-  var crawl = Crawl.new([front], Settings { allowance: 2000 }), served = 0, slow = List<Fetch>()
+  var crawl = start(allowance: 2000), served = 0, slow = List<Fetch>()
   while crawl.next() is some(fetch) {
     served += 1
     if fetch.address.contains("/item/") {
@@ -205,7 +205,7 @@ test "a page number that was ignored while the items were in flight counts again
 }
 
 test "a list's pages aren't taken to be the same because their items failed" {
-  var crawl = Crawl.new([front], Settings { allowance: 2000 }), served = 0
+  var crawl = start(allowance: 2000), served = 0
   accepted = run(edit crawl, path => {
     served += 1
     if number_after(path, "/item/") is some(n) and n < 100 {
@@ -219,7 +219,7 @@ test "a list's pages aren't taken to be the same because their items failed" {
 }
 
 test "a topic that gains a link to new material only counts once against the session id" {
-  var crawl = Crawl.new([front], Settings { allowance: 2000 }), served = 0
+  var crawl = start(allowance: 2000), served = 0
   fetches = run(edit crawl, path => {
     if path == "/story" { return good(path) }
 
@@ -242,7 +242,7 @@ test "no link that changes on each visit costs a forum a topic" (
   order: Order,
 ) {
   set_time_limit(120s)
-  var crawl = Crawl.new([front], Settings { allowance: 3000 }), served = 0
+  var crawl = start(allowance: 3000), served = 0
   accepted = run(edit crawl, width, order, path => {
     if path.starts_with("/ad/") {
       return if extra == :dull_page { hollow(path) } else { none }
@@ -266,7 +266,7 @@ test "no link that changes on each visit costs a forum a topic" (
 }
 
 test "a session id that leads to new stories isn't listed, and its copies get their own group" {
-  var crawl = Crawl.new([front], Settings { allowance: 2000 }), served = 0
+  var crawl = start(allowance: 2000), served = 0
   fetches = run(edit crawl, path => {
     if path.starts_with("/story/") { return good(path) }
 
@@ -282,7 +282,7 @@ test "a session id that leads to new stories isn't listed, and its copies get th
 }
 
 test "a page whose address changes on each visit isn't taken for a list's item" {
-  var crawl = Crawl.new([front], Settings { allowance: 2000 }), served = 0
+  var crawl = start(allowance: 2000), served = 0
   fetches = run(edit crawl, path => {
     if path == "/" { return good(path, ["/list?page=1&sid=0"]) }
     if path.starts_with("/login") { return good("login") }

@@ -1,12 +1,10 @@
 // Crawls sites whose sections have quotas.
 
-import frontier { BadSetting, Content, Crawl, Fetch, Pages, Quota, Settings }
+import frontier { BadSetting, Content, Crawl, Fetch, Pages, Quota }
 import ./web {
-  block, count_of, front, good, hollow, minutes, news, number_after, numbered, quota_of, run,
-  run_answering, standings_of,
+  block, count_of, file, front, good, hollow, minutes, news, number_after, numbered, quota_of, run,
+  run_answering, standings_of, start, take_next,
 }
-
-fn start(allowance: Int = 20_000) -> Crawl { Crawl.new([front], Settings { allowance }) }
 
 fn skipped_as(crawl: Crawl, reason: frontier.Reason) -> Int {
   crawl.summary().omissions.filter(omission => omission.reason == reason).sum(each => each.count)
@@ -54,7 +52,7 @@ test "a section's files don't count, and aren't held back" {
   var crawl = start()
   crawl.set_quota("a.test/cal/", quota_of(ceiling: 100))
   fetches = run(edit crawl, path => {
-    if path.ends_with(".png") { return Content { fingerprint: [block(path, 9000)] } }
+    if path.ends_with(".png") { return file(path) }
     page = dated_calendar(path)
     if path.starts_with("/cal/") { Content { ..page, embedded: ["{path}.png"] } } else { page }
   })
@@ -203,7 +201,7 @@ test "a ceiling that's set just after a sample has redirected still stops its ta
   var crawl = start(allowance: 21)
   _ = run_shop(edit crawl)
   crawl.set_allowance(20_000)
-  sample = crawl.next() else panic("the group has its closing samples")
+  sample = take_next(edit crawl)
   crawl.redirect(sample.id, "/shop/1")
   crawl.set_quota("a.test/shop/", quota_of(ceiling: 0))
   expect run_shop(edit crawl) == [] and standings_of(crawl, ["/shop/1"]) == ["over_quota"]

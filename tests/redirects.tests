@@ -1,7 +1,7 @@
 import frontier { Content, Crawl, Settings }
 import ./web {
   count_of, front, good, hollow, news, number_after, numbered, path_of, productive_in, quick,
-  run_answering, whole,
+  run_answering, start, take_next, whole,
 }
 
 // Crawls to the end, and returns how many articles it got. The front page has `links`, and
@@ -52,7 +52,7 @@ test "redirects that lead to nothing new are set aside" {
 
 test "a list is kept going by items that it reaches through redirects" {
   has_two = each(false, true)
-  var crawl = Crawl.new([front], Settings { allowance: 20_000 })
+  var crawl = start()
   accepted = run_answering(edit crawl, path => {
     if path == "/" { return :page(good(path, ["/list/1"])) }
     if number_after(path, "/list/") is some(n) {
@@ -70,7 +70,7 @@ test "a list is kept going by items that it reaches through redirects" {
 }
 
 test "an endless calendar isn't kept going by its redirects" {
-  var crawl = Crawl.new([front], Settings { allowance: 20_000 })
+  var crawl = start()
   accepted = run_answering(edit crawl, path => {
     if path == "/" { return :page(good(path, ["/news/1", "/cal/1"])) }
     n = number_after(path.trim_suffix("/"), "/cal/")
@@ -138,18 +138,18 @@ type Earlier = linked | in_a_style
 test "a page gets the picture that its file redirects to, though that had gone out for another reason" {
   (earlier, is_reported_first) = (each(Earlier.all), each(true, false))
   var crawl = Crawl.new([front], Settings { allowance: 100, min_sample: 1 })
-  crawl.accept(crawl.take_id(), match earlier {
+  crawl.accept(take_next(edit crawl).id, match earlier {
     :linked => good("front", ["/photo", "/story"])
     :in_a_style => Content { ..good("front", ["/story"]), embedded: ["/a.css"] }
   })
 
   if earlier == :in_a_style {
-    crawl.accept(crawl.take_id(), Content { embedded: ["/photo", "/dull"] })
+    crawl.accept(take_next(edit crawl).id, Content { embedded: ["/photo", "/dull"] })
   }
 
-  photo = crawl.take_id()
-  if earlier == :in_a_style { crawl.accept(crawl.take_id(), Content {}) }
-  story = crawl.take_id()
+  photo = take_next(edit crawl).id
+  if earlier == :in_a_style { crawl.accept(take_next(edit crawl).id, Content {}) }
+  story = take_next(edit crawl).id
 
   if is_reported_first { crawl.redirect(photo, "//cdn.test/photo") }
   crawl.accept(story, Content { ..good("story", ["/later"]), embedded: ["/photo"] })
@@ -159,5 +159,3 @@ test "a page gets the picture that its file redirects to, though that had gone o
     and fetch.address == "https://cdn.test/photo"
     and fetch.purpose == :file
 }
-
-fn Crawl.take_id(edit self) -> Int { @next()?.id else panic("nothing was handed out") }

@@ -1,15 +1,13 @@
 import frontier { Content, Crawl, Settings }
 import ./web {
-  block, count_of, front, good, hollow, ignored_names, neighbors, number_after, numbered, picture,
-  run, topics_in, value_of,
+  block, count_of, file, front, good, hollow, ignored_names, neighbors, number_after, numbered, run,
+  start, topics_in, value_of,
 }
-
-const usual = Settings { allowance: 5000 }
 
 test "a site that makes up a session id for every page is fetched once, and the crawl ends" {
   before_session = each("/forum?topic=", "/forum/topic-")
   mark = if before_session.has('?') { "&session=" } else { each("?session=", ";jsessionid=") }
-  var crawl = Crawl.new([front], usual), session = 0, topics = Set<Int>()
+  var crawl = start(allowance: 5000), session = 0, topics = Set<Int>()
   fetches = run(edit crawl, path => {
     session += 1
     topic = number_after(path.cut_text(mark).0, before_session) else 0
@@ -41,7 +39,7 @@ test "each of two sites learns its own session id" {
 }
 
 test "an id that made no difference at first loses no pages" {
-  var crawl = Crawl.new([front], usual)
+  var crawl = start(allowance: 5000)
   fetches = run(edit crawl, path => {
     id = number_after(path, "/item?id=") else return good(path, numbered("/item?id=", 300))
     if id < 30 { hollow("withdrawn") } else { good(path) }
@@ -51,10 +49,10 @@ test "an id that made no difference at first loses no pages" {
 }
 
 test "pages that differ only in their pictures aren't repeats" {
-  var crawl = Crawl.new([front], usual)
+  var crawl = start(allowance: 5000)
   fetches = run(edit crawl, path => {
     if path == "/" { return good(path, numbered("/view?photo=", 100)) }
-    n = number_after(path, "/view?photo=") else return picture(path)
+    n = number_after(path, "/view?photo=") else return file(path)
     Content { ..hollow("gallery"), embedded: ["/image?id={n}"] }
   })
 
@@ -63,7 +61,7 @@ test "pages that differ only in their pictures aren't repeats" {
 }
 
 test "an address with no parameters is fetched even if a copy of it was" {
-  var crawl = Crawl.new([front], usual)
+  var crawl = start(allowance: 5000)
   fetches = run(edit crawl, path => {
     if path == "/" { return good(path, numbered("/news/1?from=", 100)) }
     good("story", if path == "/news/1?from=15" { ["/news/1"] } else { [] })
@@ -74,7 +72,7 @@ test "an address with no parameters is fetched even if a copy of it was" {
 }
 
 test "a forum's session id is learned though its pages show the time" {
-  var crawl = Crawl.new([front], Settings { allowance: 20_000 }), served = 0, topics = Set<Int>()
+  var crawl = start(), served = 0, topics = Set<Int>()
   fetches = run(edit crawl, path => {
     served += 1
     topic = number_after(path.cut('&').0, "/topic.php?t=")
@@ -94,7 +92,7 @@ test "a forum's session id is learned though its pages show the time" {
 }
 
 test "a calendar's month still counts once the months are empty" {
-  var crawl = Crawl.new([front], Settings { allowance: 20_000 })
+  var crawl = start()
   fetches = run(edit crawl, path => {
     n = number_after(path, "/cal?month=") else return good(path, ["/cal?month=1"])
     links: List<Text> = ["/cal?month={n + 1}"]
@@ -133,9 +131,9 @@ fn Forum.serve(self, topic: Int, served: Int) -> Content {
 }
 
 test "a difference too small to be new changes nothing that's learned or fetched" (forum: Forum) {
-  var crawl = Crawl.new([front], usual), served = 0, topics = Set<Int>()
+  var crawl = start(allowance: 5000), served = 0, topics = Set<Int>()
   fetches = run(edit crawl, path => {
-    if path.starts_with("/picture/") { return picture(path) }
+    if path.starts_with("/picture/") { return file(path) }
 
     served += 1
     topic = number_after(path.cut('&').0, "/topic?t=") else 0
@@ -158,7 +156,7 @@ test "a parameter still counts if it selects new words, pictures or lists" (
   empty: EmptyPages,
 ) {
   selects = each("words", "pictures", "lists")
-  var crawl = Crawl.new([front], usual), served = 0
+  var crawl = start(allowance: 5000), served = 0
   fetches = run(edit crawl, path => {
     if path == "/" { return good(path, ["/view?n=0"]) }
 
@@ -182,7 +180,7 @@ test "a parameter still counts if it selects new words, pictures or lists" (
 
 test "empty topics don't keep a session id from being learned" {
   noise: u64 = each(0, 40)
-  var crawl = Crawl.new([front], usual), served = 0, topics = Set<Int>()
+  var crawl = start(allowance: 5000), served = 0, topics = Set<Int>()
   _ = run(edit crawl, path => {
     served += 1
     topic = number_after(path.cut('&').0, "/topic?t=")
@@ -200,7 +198,7 @@ test "empty topics don't keep a session id from being learned" {
 
 test "a parameter is learned from pages that have none, though they show the time" {
   has_changing_link = each(true, false)
-  var crawl = Crawl.new([front], usual), served = 0
+  var crawl = start(allowance: 5000), served = 0
   _ = run(edit crawl, path => {
     served += 1
     if path == "/" { return good(path, numbered("/news/", 10)) }
@@ -216,7 +214,7 @@ test "a parameter is learned from pages that have none, though they show the tim
 }
 
 test "a parameter is learned from dull pages that have none, if their links are the same" {
-  var crawl = Crawl.new([front], usual), served = 0
+  var crawl = start(allowance: 5000), served = 0
   _ = run(edit crawl, path => {
     served += 1
     tags = numbered("/tag/", 6)
@@ -230,7 +228,7 @@ test "a parameter is learned from dull pages that have none, if their links are 
 }
 
 test "a topic that gains a reply only counts once against the session id" {
-  var crawl = Crawl.new([front], usual), served = 0, topics = Set<Int>()
+  var crawl = start(allowance: 5000), served = 0, topics = Set<Int>()
   _ = run(edit crawl, path => {
     served += 1
     topic = number_after(path.cut('&').0, "/topic?t=") else 0

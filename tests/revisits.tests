@@ -1,15 +1,15 @@
 // Crawls sites that have several addresses for a page, where comparing pages can't show that. The
 // copies mustn't crowd out the pages that are yet to be fetched.
 
-import frontier { Content, Crawl, Settings }
+import frontier { Content, Crawl }
 import ./web {
-  Answer, Order, Width, count_of, front, good, hollow, news, number_after, numbered, path_of,
-  picture, run_answering, topics_in, value_of, whole, with_quotation,
+  Answer, Order, Width, count_of, file, front, good, hollow, news, number_after, numbered, path_of,
+  run_answering, start, topics_in, value_of, whole, with_quotation,
 }
 
 test "the news isn't cut short by a story that links older ones as http://www" {
   (is_redirected, width) = (each(false, true), each(1, 8))
-  var crawl = Crawl.new([front], Settings { allowance: 20_000 })
+  var crawl = start()
   accepted = run_answering(edit crawl, width: width, address => {
     path = path_of(address)
     if is_redirected and address != path { return :moved("https://a.test{path}") }
@@ -82,7 +82,7 @@ fn Archive.story(self, n: Int) -> Content {
 }
 
 fn Archive.expect_every_story(self, width: Width, order: Order) {
-  var crawl = Crawl.new([front], Settings { allowance: 1000 })
+  var crawl = start(allowance: 1000)
   _ = run_answering(edit crawl, width, order, path => @serve(whole(path)))
 
   var wanted = List.filled_by(archive_size, n => @address(n))
@@ -117,7 +117,7 @@ fn pinned_and_next(n: Int, size: Int) -> List<Int> {
 }
 
 test "a forum loses no topic because its server takes the session id off by a redirect" {
-  var crawl = Crawl.new([front], Settings { allowance: 20_000 }), served = 0
+  var crawl = start(), served = 0
   accepted = run_answering(edit crawl, width: each(1, 8), address => {
     if address.cut_text("&sid=") is (bare, some(_)) { return :moved(bare) }
 
@@ -130,7 +130,7 @@ test "a forum loses no topic because its server takes the session id off by a re
 }
 
 test "a forum loses no topic because five pinned ones redirect to a login page" {
-  var crawl = Crawl.new([front], Settings { allowance: 20_000 }), served = 0
+  var crawl = start(), served = 0
   accepted = run_answering(edit crawl, address => {
     if address.ends_with("/login") { return :page(hollow("login")) }
     n = value_of(address, "t") else 0
@@ -147,7 +147,7 @@ test "a forum loses no topic because five pinned ones redirect to a login page" 
 }
 
 test "one dull redirect is no visit" {
-  var crawl = Crawl.new([front], Settings { allowance: 20_000 }), served = 0, tries = List<Text>()
+  var crawl = start(), served = 0, tries = List<Text>()
   accepted = run_answering(edit crawl, path => {
     served += 1
     if path == "/busy" { return :page(hollow(path)) }
@@ -231,7 +231,7 @@ fn topic_of(path: Str) -> Int? {
 
 fn Forum.serve(self, address: Str, served: Int) -> Answer {
   path = path_of(address)
-  if path.starts_with("/img/") { return :page(picture(path)) }
+  if path.starts_with("/img/") { return :page(file(path)) }
   if path == "/login" { return :page(hollow(path)) }
   n = topic_of(path) else {
     direct = List.filled_by(if @has_direct_links { 10 } else { 0 }, at => @home_of(at))
@@ -248,7 +248,7 @@ fn Forum.serve(self, address: Str, served: Int) -> Answer {
 }
 
 fn Forum.expect_every_topic(self, width: Width, order: Order) {
-  var crawl = Crawl.new([front], Settings { allowance: 5000 }), served = 0, refused = Set<Int>()
+  var crawl = start(allowance: 5000), served = 0, refused = Set<Int>()
   _ = run_answering(edit crawl, width, order, address => {
     served += 1
     if @is_busy and address.contains("sid") and topic_of(path_of(address)) is some(n) {
@@ -288,7 +288,7 @@ test "the redirects that a stamp is learned from don't get their group set aside
 
 // The front page has `links`, and each that `topic_for` knows redirects to that topic.
 fn crawl_posts(links: [Text], width: Int, order: Order, topic_for: fn(Str) -> Int?) -> Crawl {
-  var crawl = Crawl.new([front], Settings { allowance: 20_000 })
+  var crawl = start()
   _ = run_answering(edit crawl, width, order, address => {
     if topic_for(address) is some(n) { return :moved("/topic/{n}") }
     :page(if address == "/" { good(address, links) } else { good(address) })

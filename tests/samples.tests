@@ -1,7 +1,7 @@
 import frontier { Content, Crawl, Settings }
 import ./web {
   Order, Width, count_of, front, good, hollow, news, number_after, numbered, path_of, quick, run,
-  run_answering,
+  run_answering, start,
 }
 
 // Two endless calendars, beside `stories` pages of news.
@@ -56,7 +56,7 @@ test "a set-aside page is fetched if another page embeds it, and isn't sampled a
 }
 
 test "a sample brings its group back though the site redirects every link to https" {
-  var crawl = Crawl.new([front], Settings { allowance: 20_000 })
+  var crawl = start()
   stories = numbered("http://a.test/news/", 500)
   accepted = run_answering(edit crawl, path => {
     if path.starts_with("http:") { return :moved("https://a.test{path_of(path)}") }
@@ -103,7 +103,7 @@ test "samples reach as far into a calendar with redirects as without" (
 }
 
 test "a sample isn't followed down an endless chain of redirects" {
-  var crawl = Crawl.new([front], Settings { allowance: 20_000 })
+  var crawl = start()
   accepted = run_answering(edit crawl, path => {
     n = number_after(path, "/cal/")
       else return :page(news(path) else good(path, ["/news/1", "/cal/1"]))

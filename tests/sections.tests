@@ -1,7 +1,7 @@
 // Crawls sites that have shown very many shapes by the time that a good section is found.
 
 import frontier { Crawl, Settings }
-import ./web { count_of, front, good, hollow, news, run }
+import ./web { count_of, good, hollow, news, run, start }
 
 const maze: List<Text> = ["about/", "contact/", "help/", "terms/", "jobs/"]
 
@@ -18,7 +18,7 @@ fn number_of(letters: Str) -> Int {
 
 test "reports that are found after a maze of relative links are all fetched" {
   set_time_limit(120s)
-  var crawl = Crawl.new([front], Settings { allowance: 20_000 })
+  var crawl = start()
   fetches = run(edit crawl, path => {
     if path == "/" { return good(path, ["/news/1"] + maze) }
     if path == "/news/500" {
@@ -35,7 +35,7 @@ test "reports that are found after a maze of relative links are all fetched" {
 
 test "a blog's PDFs aren't judged by the feeds under its posts" {
   set_time_limit(120s)
-  var crawl = Crawl.new([front], Settings { allowance: 20_000 })
+  var crawl = start()
   fetches = run(edit crawl, path => {
     if path == "/" { return good(path, ["/post-{word(1)}/"]) }
     if path.ends_with("/feed/") { return hollow(path) }

@@ -1,14 +1,10 @@
 // Adds seeds to crawls that have begun.
 
-import frontier { Content, Crawl, Fetch, Settings }
+import frontier { Content, Crawl, Fetch }
 import ./web {
-  Answer, front, good, hollow, ignored_names, minutes, news, number_after, numbered, path_of,
-  picture, productive_in, quota_of, run, run_answering, standings_of, value_of,
+  Answer, file, front, good, hollow, ignored_names, minutes, news, number_after, numbered, path_of,
+  productive_in, quota_of, run, run_answering, standings_of, start, take_next, value_of,
 }
-
-fn start() -> Crawl { Crawl.new([front], Settings { allowance: 20_000 }) }
-
-fn take_next(edit crawl: Crawl) -> Fetch { crawl.next() else panic("nothing was handed out") }
 
 fn run_moved_site(edit crawl: Crawl) -> List<Fetch> {
   run_answering(edit crawl, address => {
@@ -139,7 +135,7 @@ test "an address that was left out as a file can be a seed" {
   var crawl = with_dull_family()
   _ = run(edit crawl, _ => Content {})
   crawl.add_seed("{front}font/29")
-  expect run(edit crawl, path => picture(path)).map(fetch => fetch.purpose) == [:seed]
+  expect run(edit crawl, path => file(path)).map(fetch => fetch.purpose) == [:seed]
   expect crawl.look_up("{front}font/29")?.group == `a.test/font/{n}`
 }
 
@@ -178,7 +174,7 @@ fn forum(address: Str, served: Int) -> Content {
 }
 
 test "a page isn't told from its earlier copy by the links that both have to a new site" {
-  var crawl = Crawl.new([front], Settings { allowance: 60 }), served = 0
+  var crawl = start(allowance: 60), served = 0
   for _ in 0..2 {
     _ = run(edit crawl, address => {
       served += 1

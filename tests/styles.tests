@@ -1,17 +1,15 @@
 // Crawls pages whose files' addresses have parameters.
 
-import frontier { Content, Crawl, Fetch, Settings }
+import frontier { Content, Fetch }
 import ./web {
-  Order, Width, block, count_of, forum_page, front, good, hollow, ignored_names, number_after,
-  path_of, run, topics_in, value_of,
+  Order, Width, count_of, file, forum_page, good, hollow, ignored_names, number_after, path_of, run,
+  start, take_next, topics_in, value_of,
 }
 
-fn file(subject: Str, size: u64) -> Content { Content { fingerprint: [block(subject, size)] } }
-
 test "a forum's session id is learned though its style's address has it" {
-  var crawl = Crawl.new([front], Settings { allowance: 20_000 }), served = 0
+  var crawl = start(), served = 0
   accepted = run(edit crawl, path => {
-    if path.starts_with("/style.php") { return file("style", 5000) }
+    if path.starts_with("/style.php") { return file("style") }
 
     served += 1
     Content { ..forum_page(path, served), embedded: ["/style.php?sid={served}"] }
@@ -22,9 +20,9 @@ test "a forum's session id is learned though its style's address has it" {
 }
 
 test "a gallery's id counts if it selects the picture" {
-  var crawl = Crawl.new([front], Settings { allowance: 20_000 })
+  var crawl = start()
   fetches = run(edit crawl, path => {
-    if path.starts_with("/img") { return file(path, 9000) }
+    if path.starts_with("/img") { return file(path) }
 
     n = value_of(path, "id") else return good(path, ["/photo?id=1"])
     links: List<Text> = if n < 300 { ["/photo?id={n + 1}"] } else { [] }
@@ -79,10 +77,10 @@ test "pages are told apart by what their files hold, whatever their addresses ar
   order: Order,
 ) {
   set_time_limit(120s)
-  var crawl = Crawl.new([front], Settings { allowance: 2000 }), served = 0, styles = 0
+  var crawl = start(allowance: 2000), served = 0, styles = 0
   accepted = run(edit crawl, width, order, path => {
-    if path.contains("/img") { return file("picture {value_of(path, "t") else 0}", 9000) }
-    if path.starts_with("/font") { return file("font", 5000) }
+    if path.contains("/img") { return file("picture {value_of(path, "t") else 0}") }
+    if path.starts_with("/font") { return file("font") }
     if not path.contains("/style") {
       served += 1
       return board.page(path, served)
@@ -98,7 +96,7 @@ test "pages are told apart by what their files hold, whatever their addresses ar
     }
 
     fonts: List<Text> = if board.has_font { ["/font?sid={styles}"] } else { [] }
-    if has_failed { none } else { Content { ..file("style", 5000), embedded: fonts } }
+    if has_failed { none } else { Content { ..file("style"), embedded: fonts } }
   })
 
   expect topics_in(accepted.filter(fetch => fetch.purpose != :file)) == 40
@@ -111,11 +109,11 @@ test "pages are told apart by what their files hold, whatever their addresses ar
 
 test "a style is known by where its redirects end, even if that's nowhere" {
   target = each("/theme.css", "/loop", "//cdn.test/theme.css", "mailto:a@a.test")
-  var crawl = Crawl.new([front], Settings { allowance: 2000 }), served = 0, pages = List<Fetch>()
+  var crawl = start(allowance: 2000), served = 0, pages = List<Fetch>()
   while crawl.next() is some(fetch) {
     path = path_of(fetch.address)
     if path == "/theme.css" {
-      crawl.accept(fetch.id, file("style", 5000))
+      crawl.accept(fetch.id, file("style"))
     } else if fetch.purpose == :file {
       crawl.redirect(fetch.id, target)
     } else {
@@ -130,10 +128,10 @@ test "a style is known by where its redirects end, even if that's nowhere" {
 }
 
 test "a forum isn't lost because its style was reported after everything else" {
-  var crawl = Crawl.new([front], Settings { allowance: 2000 }), served = 0
-  seed = crawl.next() else panic("there's a seed")
+  var crawl = start(allowance: 2000), served = 0
+  seed = take_next(edit crawl)
   crawl.accept(seed.id, Content { ..forum_page("/", 0), embedded: ["/slow.css"] })
-  style = crawl.next() else panic("it's embedded")
+  style = take_next(edit crawl)
 
   var fetches = List<Fetch>()
   for round in 0..2 {
@@ -142,26 +140,26 @@ test "a forum isn't lost because its style was reported after everything else" {
       Content { ..forum_page(path, served, size: 60), embedded: ["/slow.css"] }
     }))
 
-    if round == 0 { crawl.accept(style.id, file("style", 5000)) }
+    if round == 0 { crawl.accept(style.id, file("style")) }
   }
 
   expect topics_in(fetches) == 60 and ignored_names(crawl) == ["sid"]
 }
 
 test "a gallery's id counts, whichever of its first pictures are missing or alike" {
-  start = each("/img?id=", "/img;id=", "/frame?id=")
+  stem = each("/img?id=", "/img;id=", "/frame?id=")
   (missing, alike) = each((0, 0), (1, 8), (10, 0), (0, 8))
-  var crawl = Crawl.new([front], Settings { allowance: 2000 })
+  var crawl = start(allowance: 2000)
   accepted = run(edit crawl, width: each(1, 8), path => {
     if path == "/" { return good(path, List.filled_by(60, n => "/photo?id={n}")) }
     if number_after(path, "/photo?id=") is some(n) {
-      return Content { ..hollow(path), embedded: ["{start}{n}"] }
+      return Content { ..hollow(path), embedded: ["{stem}{n}"] }
     }
 
-    n = number_after(path, start) else return file(path, 9000)
+    n = number_after(path, stem) else return file(path)
     if n < missing { return none }
     if not path.starts_with("/frame") {
-      return file(if n < alike { "soon" } else { path }, 9000)
+      return file(if n < alike { "soon" } else { path })
     }
 
     // Every frame has the same words.

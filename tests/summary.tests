@@ -1,5 +1,5 @@
 import frontier { Content, Crawl, Omission, Pages, Settings }
-import ./web { front, good, hollow, number_after, numbered, quick, run }
+import ./web { front, good, hollow, number_after, numbered, quick, run, start }
 
 test "the explanation says where the allowance went, what was learned and what was left out" {
   var crawl = Crawl.new([front], Settings { ..quick(allowance: 40), min_agreements: 2 })
@@ -41,7 +41,7 @@ test "the explanation says where the allowance went, what was learned and what w
 }
 
 test "groups that are left out for the same reason are explained one by one" {
-  var crawl = Crawl.new([front], Settings { allowance: 20_000 })
+  var crawl = start()
   fetches = run(edit crawl, path => {
     if path != "/" { return hollow(path) }
     good(path, numbered("/cal/", 101)[1..] + numbered("/day/", 51)[1..])

@@ -1,9 +1,9 @@
 // Crawls forums that write a token as a parameter's name, as in "/topic.php?t=6&x17=1".
 
-import frontier { Crawl, Fetch, Settings }
+import frontier { Crawl, Fetch }
 import ./web {
-  block, count_of, front, good, ignored_names, neighbors, productive_in, quota_of, run,
-  run_answering, value_of, with_quotation,
+  count_of, good, ignored_names, neighbors, productive_in, quota_of, run, run_answering, start,
+  value_of, with_quotation,
 }
 
 fn topic_of(address: Str) -> Int? {
@@ -28,14 +28,14 @@ fn topics_among(fetches: [Fetch]) -> Int {
 
 test "a token that's written as a name costs a forum no topic" {
   pattern = each("/topic.php?t=N&xV=1", "/topic.php?t=N&xV", "/topic/N?xV")
-  var crawl = Crawl.new([front], Settings { allowance: 20_000 })
+  var crawl = start()
   accepted = crawl_forum(edit crawl, each(1, 8), pattern)
   expect topics_among(accepted) == 500 and crawl.summary().spent <= 1000
   expect ignored_names(crawl) == [`{token}`]
 }
 
 test "one link to another path shows a token" {
-  var crawl = Crawl.new([front], Settings { allowance: 20_000 }), served = 0
+  var crawl = start(), served = 0
   fetches = run(edit crawl, path => {
     served += 1
     topic = topic_of(path)
@@ -51,20 +51,20 @@ test "one link to another path shows a token" {
 
 test "a token that begins a query is learned too" {
   pattern = each("/topic.php?xV&t=N", "/topic.php?V&t=N")
-  var crawl = Crawl.new([front], Settings { allowance: 20_000 })
+  var crawl = start()
   accepted = crawl_forum(edit crawl, each(1, 8), pattern)
   expect topics_among(accepted) == 500 and crawl.summary().spent <= 1000
   expect ignored_names(crawl) == [`{token}`]
 }
 
 test "a token that begins a query is listed apart from a later one" {
-  var crawl = Crawl.new([front], Settings { allowance: 20_000 })
+  var crawl = start()
   _ = crawl_forum(edit crawl, 1, "/topic.php?xV&t=N&yV")
   expect ignored_names(crawl).sorted() == [`{first}`, `{token}`]
 }
 
 test "a token that begins a query is a stamp, but not for a program whose pages it selects" {
-  var crawl = Crawl.new([front], Settings { allowance: 20_000 }), served = 0
+  var crawl = start(), served = 0
   has_moved = each(false, true)
   accepted = run_answering(edit crawl, width: each(1, 8), path => {
     served += 1
@@ -76,9 +76,7 @@ test "a token that begins a query is a stamp, but not for a program whose pages 
 
     n = topic_of(path) else return :page(good(path, ["/topic.php?x{served}&t=1"]))
     topics = neighbors(n).map(other => "/topic.php?x{served}&t={other}")
-    var page = good("topic {n}", topics + ["/member.php?{n}-Name"])
-    page.fingerprint.push(block("quotation {served % 3}", 300))
-    :page(page)
+    :page(with_quotation(good("topic {n}", topics + ["/member.php?{n}-Name"]), served))
   })
 
   expect topics_among(accepted) == 500 and count_of(accepted, "/topic.php") <= 600
@@ -86,13 +84,13 @@ test "a token that begins a query is a stamp, but not for a program whose pages 
 }
 
 test "a quota on a program covers its pages and their copies, whatever their tokens are" {
-  var crawl = Crawl.new([front], Settings { allowance: 20_000 })
+  var crawl = start()
   crawl.set_quota("a.test/topic.php", quota_of(ceiling: 100))
   expect crawl_forum(edit crawl, 1, "/topic.php?t=N&xV=1").size == 1 + 100
 }
 
 test "a token isn't ignored if another name with a digit selects the page" {
-  var crawl = Crawl.new([front], Settings { allowance: 20_000 })
+  var crawl = start()
   _ = run(edit crawl, path => {
     if path == "/" {
       return good(path, List.filled_by(60, at => "/view?p1={at / 2}&x{at}=1"))
@@ -105,7 +103,7 @@ test "a token isn't ignored if another name with a digit selects the page" {
 }
 
 test "parameters with digits in their names are learned apart, if the names stay the same" {
-  var crawl = Crawl.new([front], Settings { allowance: 20_000 })
+  var crawl = start()
   accepted = crawl_forum(edit crawl, each(1, 8), "/topic.php?t=N&p1=N&s1=xV&utf8=1")
   expect topics_among(accepted) == 500 and ignored_names(crawl) == ["s1"]
 }

@@ -1,9 +1,7 @@
 // Crawls sites with a session id, and a parameter that only sometimes makes a difference.
 
-import frontier { Content, Crawl, Fetch, Settings }
-import ./web {
-  Order, Width, block, front, good, ignored_names, neighbors, run, value_of, with_quotation,
-}
+import frontier { Content, Fetch }
+import ./web { Order, Width, good, ignored_names, neighbors, run, start, value_of, with_quotation }
 
 fn is_translated(n: Int) -> Bool { n >= 15 and n % 5 == 0 }
 
@@ -23,7 +21,7 @@ fn values_in(fetches: [Fetch], name: Str, part: Str = "") -> List<Int> {
 
 test "a session id costs a site none of its translations" {
   (has_sid, width) = (each(true, false), each(1, 8))
-  var crawl = Crawl.new([front], Settings { allowance: 20_000 }), served = 0
+  var crawl = start(), served = 0
   accepted = run(edit crawl, width: width, path => {
     served += 1
     story(path, if has_sid { "&sid=x{served}" } else { "" })
@@ -35,7 +33,7 @@ test "a session id costs a site none of its translations" {
 }
 
 test "a language that no story is translated into is learned along with the session id" {
-  var crawl = Crawl.new([front], Settings { allowance: 20_000 }), served = 0
+  var crawl = start(), served = 0
   accepted = run(edit crawl, width: each(1, 8), path => {
     served += 1
     story(path, "&sid=x{served}", has_translations: false)
@@ -75,7 +73,7 @@ fn stories_in(fetches: [Fetch]) -> Int {
 }
 
 test "a token for each link costs a site none of its translations" {
-  var crawl = Crawl.new([front], Settings { allowance: 20_000 }), links = 0
+  var crawl = start(), links = 0
   fetches = run(edit crawl, path => {
     var page = bilingual_page(path, is_translated, story => {
       if story is some(n) { neighbors(n, 200) } else { [1] }
@@ -91,7 +89,7 @@ test "a token for each link costs a site none of its translations" {
 }
 
 test "an id for each link costs a site none of its translations" {
-  var crawl = Crawl.new([front], Settings { allowance: 20_000 }), links = 0
+  var crawl = start(), links = 0
   fetches = run(edit crawl, path => {
     var page = bilingual_page(
       path,
@@ -113,7 +111,7 @@ test "an id for each link costs a site none of its translations" {
 fn is_translated_late(n: Int) -> Bool { n >= 60 and n % 2 == 0 }
 
 test "translations that begin late are all fetched, though their pages change" {
-  var crawl = Crawl.new([front], Settings { allowance: 20_000 }), served = 0
+  var crawl = start(), served = 0
   fetches = run(edit crawl, path => {
     served += 1
     var page = bilingual_page(path, is_translated_late, story => {
@@ -137,7 +135,7 @@ fn topic(path: Str, sid: Str) -> Content {
 
 test "a session id costs a forum none of its topics' second pages" {
   (has_sid, width) = (each(true, false), each(1, 8))
-  var crawl = Crawl.new([front], Settings { allowance: 20_000 }), served = 0
+  var crawl = start(), served = 0
   accepted = run(edit crawl, width: width, path => {
     served += 1
     topic(path, if has_sid { "&sid=x{served}" } else { "" })
@@ -203,13 +201,12 @@ fn Paper.serve(self, path: Str, served: Int) -> Content {
   translated: List<Int> = if @links_others { others + [n] } else { [n] }
   queries = others.map(other => "id={other}") + translated.map(other => "id={other}&lang=cy")
   links = List.filled_by(queries.size, at => @address(queries[at], served, at))
-  var page = good(@subject(path) else panic("it has an id"), links)
-  if @has_quotation { page.fingerprint.push(block("quotation {served % 3}", 300)) }
-  page
+  page = good(@subject(path) else panic("it has an id"), links)
+  if @has_quotation { with_quotation(page, served) } else { page }
 }
 
 fn Paper.expect_every_translation(self, width: Width, order: Order) {
-  var crawl = Crawl.new([front], Settings { allowance: 2000 }), served = 0
+  var crawl = start(allowance: 2000), served = 0
   accepted = run(edit crawl, width, order, path => {
     served += 1
     @serve(path, served)

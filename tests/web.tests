@@ -11,6 +11,18 @@ pub fn quick(allowance: Size = 1000) -> Settings {
   Settings { allowance, min_sample: 5, sample_every: 1_000_000, closing_samples: 0 }
 }
 
+// Starts a crawl of a.test from its front page, with the default settings.
+pub fn start(allowance: Int = 20_000, unwanted: List<Text> = []) -> Crawl {
+  Crawl.new([front], Settings { allowance, unwanted })
+}
+
+// Takes the next fetch, which has to be of the `expected` address if one is given.
+pub fn take_next(edit crawl: Crawl, expected: Str? = none) -> Fetch {
+  fetch = crawl.next() else panic("nothing was handed out")
+  expect expected is none or expected == fetch.address
+  fetch
+}
+
 pub fn quota_of(floor: Int? = none, ceiling: Int? = none) -> Quota {
   Quota {
     floor: floor.map(count => Pages { count }),
@@ -30,7 +42,10 @@ pub fn hollow(heading: Str, links: [Text] = []) -> Content {
   Content { links: copy links, fingerprint: [block("menu", 900), block("heading {heading}", 20)] }
 }
 
-pub fn picture(subject: Str) -> Content { Content { fingerprint: [block(subject, 40_000)] } }
+// A picture, a style or a download, whose bytes are all about `subject`.
+pub fn file(subject: Str, embedded: [Text] = [], size: u64 = 9000) -> Content {
+  Content { embedded: copy embedded, fingerprint: [block(subject, size)] }
+}
 
 // Returns addresses such as "/news/0" and "/news/1".
 pub fn numbered(start: Str, count: Size) -> List<Text> { List.filled_by(count, n => "{start}{n}") }
