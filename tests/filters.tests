@@ -3,7 +3,9 @@
 import frontier { Block, Content, Crawl, Settings }
 import random
 import xxh
-import ./web { Order, Width, block, count_of, front, good, number_after, run, start, value_of }
+import ./web {
+  Order, Width, block, count_of, front, good, number_after, run, start, value_of, word,
+}
 
 fn products() -> List<Block> { List.filled_by(20, n => block("product {n}", 300)) }
 
@@ -63,11 +65,6 @@ test "a trap of endless numbered names doesn't earn endless samples" {
   expect crawl.summary().spent <= 1000
 }
 
-// Returns a different word for each number.
-fn word(n: Int) -> Text {
-  "q" + "{n}".bytes.map(digit => "{Char(digit - '0' + 'a')}").join("")
-}
-
 // What tells the shop's addresses from the stories', apart from the filters.
 type Routing = by_name | by_value | by_nothing
 
@@ -102,14 +99,14 @@ fn Program.address(self, route: Str, own: [Text]) -> Text {
 
 fn Program.serve(self, path: Str) -> Content {
   if path == "/" {
-    others = List.filled_by(@neighbors, n => "{@folder()}/{word(n)}?n=1")
-    return shop_window(others + [@address("shop", ["{word(0)}=1"]), "/about/0"])
+    others = List.filled_by(@neighbors, n => "{@folder()}/q{word(n)}?n=1")
+    return shop_window(others + [@address("shop", ["q{word(0)}=1"]), "/about/0"])
   }
 
   if number_after(path, "/about/") is some(n) {
     var links: List<Text> = ["/about/{min(n + 1, 40)}"]
     for run, delay in @delays {
-      if delay == n { links.push(@address("news", ["story{word(run)}=1"])) }
+      if delay == n { links.push(@address("news", ["storyq{word(run)}=1"])) }
     }
 
     return good(path, links)
@@ -118,11 +115,11 @@ fn Program.serve(self, path: Str) -> Content {
   if not path.contains("index.php") { return good(path) }
 
   for run in 0..@delays.size {
-    n = value_of(path, "story{word(run)}") else continue
-    return good(path, [@address("news", ["story{word(run)}={min(n + 1, run_size)}"])])
+    n = value_of(path, "storyq{word(run)}") else continue
+    return good(path, [@address("news", ["storyq{word(run)}={min(n + 1, run_size)}"])])
   }
 
-  shelf(path, refinements(path, List.filled_by(@filters, word), 1))
+  shelf(path, refinements(path, List.filled_by(@filters, n => "q{word(n)}"), 1))
 }
 
 test "a program's filters cost it no page that has a parameter of its own" (
@@ -147,9 +144,9 @@ test "a trap that makes up words for its parameters' names doesn't earn endless 
   var crawl = start(), served = 0
   _ = run(edit crawl, width: each(1, 8), path => {
     served += 1
-    links = List.filled_by(3, at => "/index.php?{word(served)}={at}")
+    links = List.filled_by(3, at => "/index.php?q{word(served)}={at}")
     if path == "/" { return shop_window(links) }
-    shelf(path, links + ["{path}&{word(served)}=9"])
+    shelf(path, links + ["{path}&q{word(served)}=9"])
   })
 
   expect crawl.summary().spent <= 1000

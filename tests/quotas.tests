@@ -2,12 +2,8 @@
 
 import frontier { BadSetting, Content, Crawl, Fetch, Pages, Quota }
 import ./web {
-  block, count_of, file, front, good, hollow, minutes, news, number_after, numbered, quota_of, run,
-  run_answering, standings_of, start, take_next,
-}
-
-fn skipped_as(crawl: Crawl, reason: frontier.Reason) -> Int {
-  crawl.summary().omissions.filter(omission => omission.reason == reason).sum(each => each.count)
+  block, count_of, file, forum_page, front, good, hollow, minutes, news, number_after, numbered,
+  productive_in, quota_of, run, run_answering, skipped_as, standings_of, start, take_next,
 }
 
 fn counts_of(crawl: Crawl) -> List<Int> { crawl.summary().quotas.map(quota => quota.count) }
@@ -67,7 +63,7 @@ test "a floor brings back a group that was set aside" {
   crawl.set_quota("a.test/day/", quota_of(floor: 5000))
   expect crawl.summary().pending == 3627
   expect run(edit crawl, minutes).all(fetch => fetch.purpose == :page)
-  expect crawl.summary().spent == 3651 and web.productive_in(crawl, `a.test/day/{n}`) == 121
+  expect crawl.summary().spent == 3651 and productive_in(crawl, `a.test/day/{n}`) == 121
   expect crawl.explain().contains("\n  3,650  a.test/day/: at least 5,000\n")
 }
 
@@ -224,7 +220,7 @@ test "a forum's copies count toward its ceiling, and none that was held gets pas
   crawl.set_quota("a.test/topic.php", quota_of(ceiling: ceiling))
   _ = run(edit crawl, width: each(1, 8, 32), path => {
     served += 1
-    if served % 7 == 0 { none } else { web.forum_page(path, served) }
+    if served % 7 == 0 { none } else { forum_page(path, served) }
   })
 
   expect crawl.summary().spent == 1 + ceiling and counts_of(crawl) == [ceiling]

@@ -4,7 +4,7 @@
 import frontier { Content, Crawl }
 import ./web {
   Answer, Order, Width, count_of, file, front, good, hollow, news, number_after, numbered, path_of,
-  run_answering, start, topics_in, value_of, whole, with_quotation,
+  run_answering, start, topic_of, topics_in, value_of, whole, with_quotation,
 }
 
 test "the news isn't cut short by a story that links older ones as http://www" {
@@ -224,16 +224,16 @@ fn Forum.topic(self, n: Int, served: Int) -> Content {
   Content { ..hollow("topic {n}", links), embedded: ["/img/{n}"] }
 }
 
-fn topic_of(path: Str) -> Int? {
-  if value_of(path, "p") is some(post) { return post / 3 }
-  value_of(path, "t") else path.cut('?').0.cut_last('/').1?.to_int()
+// A post's number leads to its topic too, and so does the address where the topic really is.
+fn topic_behind(path: Str) -> Int? {
+  value_of(path, "p").map(post => post / 3) else topic_of(path) else number_after(path, "/read/")
 }
 
 fn Forum.serve(self, address: Str, served: Int) -> Answer {
   path = path_of(address)
   if path.starts_with("/img/") { return :page(file(path)) }
   if path == "/login" { return :page(hollow(path)) }
-  n = topic_of(path) else {
+  n = topic_behind(path) else {
     direct = List.filled_by(if @has_direct_links { 10 } else { 0 }, at => @home_of(at))
     return :page(good(path, direct + [@link(0, 0)]))
   }
@@ -251,7 +251,7 @@ fn Forum.expect_every_topic(self, width: Width, order: Order) {
   var crawl = start(allowance: 5000), served = 0, refused = Set<Int>()
   _ = run_answering(edit crawl, width, order, address => {
     served += 1
-    if @is_busy and address.contains("sid") and topic_of(path_of(address)) is some(n) {
+    if @is_busy and address.contains("sid") and topic_behind(path_of(address)) is some(n) {
       if n % 7 == 6 and refused.add(n) { return :moved("/busy?return={n}") }
     }
 

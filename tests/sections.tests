@@ -1,14 +1,9 @@
 // Crawls sites that have shown very many shapes by the time that a good section is found.
 
 import frontier { Crawl, Settings }
-import ./web { count_of, good, hollow, news, run, start }
+import ./web { count_of, good, hollow, news, run, start, word }
 
 const maze: List<Text> = ["about/", "contact/", "help/", "terms/", "jobs/"]
-
-// Spells a number in letters, so that an address with it has no digits.
-fn word(n: Int) -> Text {
-  "{n}".bytes.map(digit => "{Char(digit - '0' + 'a')}").join("")
-}
 
 fn number_of(letters: Str) -> Int {
   var n = 0

@@ -3,11 +3,7 @@
 import frontier { Crawl, Fetch }
 import ./web {
   count_of, good, ignored_names, neighbors, productive_in, quota_of, run, run_answering, start,
-  value_of, with_quotation,
-}
-
-fn topic_of(address: Str) -> Int? {
-  value_of(address, "t") else address.cut('?').0.cut_text("/topic/").1?.to_int()
+  topic_of, topics_in, with_quotation,
 }
 
 // Crawls 500 topics. Each link is `pattern`, with the topic for "N" and a count of fetches for "V".
@@ -22,15 +18,11 @@ fn crawl_forum(edit crawl: Crawl, width: Int, pattern: Str) -> List<Fetch> {
   })
 }
 
-fn topics_among(fetches: [Fetch]) -> Int {
-  Set.of(fetches.filter_map(fetch => topic_of(fetch.address))).size
-}
-
 test "a token that's written as a name costs a forum no topic" {
   pattern = each("/topic.php?t=N&xV=1", "/topic.php?t=N&xV", "/topic/N?xV")
   var crawl = start()
   accepted = crawl_forum(edit crawl, each(1, 8), pattern)
-  expect topics_among(accepted) == 500 and crawl.summary().spent <= 1000
+  expect topics_in(accepted) == 500 and crawl.summary().spent <= 1000
   expect ignored_names(crawl) == [`{token}`]
 }
 
@@ -43,7 +35,7 @@ test "one link to another path shows a token" {
     with_quotation(good("topic {topic else 0}", linked.map(n => "/topic/{n}?x{served}")), served)
   })
 
-  expect topics_among(fetches) == 200 and fetches.size == 224
+  expect topics_in(fetches) == 200 and fetches.size == 224
   expect crawl.summary().groups.any(group => {
     group.name == `a.test/topic/{n}?{revisits}` and group.is_set_aside
   })
@@ -53,7 +45,7 @@ test "a token that begins a query is learned too" {
   pattern = each("/topic.php?xV&t=N", "/topic.php?V&t=N")
   var crawl = start()
   accepted = crawl_forum(edit crawl, each(1, 8), pattern)
-  expect topics_among(accepted) == 500 and crawl.summary().spent <= 1000
+  expect topics_in(accepted) == 500 and crawl.summary().spent <= 1000
   expect ignored_names(crawl) == [`{token}`]
 }
 
@@ -79,7 +71,7 @@ test "a token that begins a query is a stamp, but not for a program whose pages 
     :page(with_quotation(good("topic {n}", topics + ["/member.php?{n}-Name"]), served))
   })
 
-  expect topics_among(accepted) == 500 and count_of(accepted, "/topic.php") <= 600
+  expect topics_in(accepted) == 500 and count_of(accepted, "/topic.php") <= 600
   expect productive_in(crawl, "a.test/member.php?*") == 500
 }
 
@@ -105,5 +97,5 @@ test "a token isn't ignored if another name with a digit selects the page" {
 test "parameters with digits in their names are learned apart, if the names stay the same" {
   var crawl = start()
   accepted = crawl_forum(edit crawl, each(1, 8), "/topic.php?t=N&p1=N&s1=xV&utf8=1")
-  expect topics_among(accepted) == 500 and ignored_names(crawl) == ["s1"]
+  expect topics_in(accepted) == 500 and ignored_names(crawl) == ["s1"]
 }

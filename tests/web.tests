@@ -50,6 +50,11 @@ pub fn file(subject: Str, embedded: [Text] = [], size: u64 = 9000) -> Content {
 // Returns addresses such as "/news/0" and "/news/1".
 pub fn numbered(start: Str, count: Size) -> List<Text> { List.filled_by(count, n => "{start}{n}") }
 
+// Spells a number in letters, so that an address with it has no digits.
+pub fn word(n: Int) -> Text {
+  "{n}".bytes.map(digit => "{Char(digit - '0' + 'a')}").join("")
+}
+
 // Returns the number that follows `start` in a path, if the path begins that way.
 pub fn number_after(path: Str, start: Str) -> Int? { (try path.strip_prefix(start)).to_int() }
 
@@ -154,9 +159,14 @@ pub fn forum_page(path: Str, served: Int, size: Int = 500) -> Content {
   page
 }
 
+// Returns the topic of an address such as "/topic.php?t=6" or "/topic/6?x17".
+pub fn topic_of(address: Str) -> Int? {
+  value_of(address, "t") else number_after(path_of(address).cut('?').0, "/topic/")
+}
+
 // Returns how many of a forum's topics are among the fetches.
 pub fn topics_in(fetches: [Fetch]) -> Int {
-  Set.of(fetches.filter_map(fetch => value_of(fetch.address, "t"))).size
+  Set.of(fetches.filter_map(fetch => topic_of(fetch.address))).size
 }
 
 pub fn count_of(fetches: [Fetch], part: Str) -> Int {
@@ -200,9 +210,13 @@ pub fn standings_of(crawl: Crawl, paths: [Text]) -> List<Text> {
   })
 }
 
-// Returns how many addresses were skipped for a reason.
+// Returns how many addresses were skipped for a reason, on which the records and the summary have
+// to agree.
 pub fn skipped_as(crawl: Crawl, reason: Reason) -> Int {
-  records_of(crawl).count(record => record.reason == reason)
+  count = records_of(crawl).count(record => record.reason == reason)
+  omissions = crawl.summary().omissions.filter(omission => omission.reason == reason)
+  expect omissions.sum(omission => omission.count) == count
+  count
 }
 
 // Adds one of three quotations, which take turns, so that a page differs from one visit to the
