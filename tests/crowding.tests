@@ -2,7 +2,7 @@
 // some way on each visit. The copies mustn't crowd out the pages that are yet to be fetched.
 
 import frontier { Content }
-import xxh
+import ./sessions { Session }
 import ./web {
   Order, Width, block, count_of, file, forum_page, front, good, hollow, ignored_names, run, start,
   topics_in, value_of,
@@ -45,19 +45,15 @@ type Layout = neighbors | tree | by_index | leaves
 // What says which page an address is of.
 type Naming = by_parameter | by_two_parameters | by_path
 
-// An id that comes from a clock is given out by several pages in a row.
-type Session =
-  | in_query
-  | after_semicolon
-  | in_folder
-  | two_ids
-  | from_clock
-  | as_name
-  | as_bare_name
-  | as_hex_name
-
 // Something that's different from one visit to the next.
-type Change = banner | quotation | occasional_file | file_order | failing_file | story | random_page
+type Variation =
+  | banner
+  | quotation
+  | occasional_file
+  | file_order
+  | failing_file
+  | story
+  | random_page
 
 type Variety = Int where 2 <= it <= 50
 
@@ -67,8 +63,9 @@ data Place {
   has_menu: Bool = true,
   layout: Layout,
   naming: Naming,
-  session: Session,
-  changes: List<Change> where it.size <= 3,
+  session: Session
+    where it is not :no_id | :in_top_folder | :for_each_link | :as_name | :as_bare_name,
+  changes: List<Variation> where it.size <= 3,
   // How many banners, quotations and stories there are. With none, each visit has new ones.
   variety: Variety?,
 }
@@ -76,26 +73,13 @@ data Place {
 const place_size = 40
 
 fn Place.address(self, n: Int, served: Int) -> Text {
-  (path, query) = match @naming {
-    :by_parameter => (copy "/view", "n={n}&")
-    :by_two_parameters => (copy "/view", "part={n / 8}&n={n % 8}&")
-    :by_path => ("/view/{n}", copy "")
+  link = match @naming {
+    :by_parameter => "/view?n={n}"
+    :by_two_parameters => "/view?part={n / 8}&n={n % 8}"
+    :by_path => "/view/{n}"
   }
 
-  @with_session(path, query, served)
-}
-
-fn Place.with_session(self, path: Str, query: Str, served: Int) -> Text {
-  match @session {
-    :in_query => "{path}?{query}sid={served}"
-    :after_semicolon => "{path};sid={served}?{query}"
-    :in_folder => "{path}/(S({served}))/?{query}"
-    :two_ids => "{path}?{query}sid={served}&at={served}"
-    :from_clock => "{path}?{query}sid={served / 3}"
-    :as_name => "{path}?{query}x{served}={served % 2}"
-    :as_bare_name => "{path};{served}?{query}"
-    :as_hex_name => "{path}?{xxh.xxh64("{served}").hex(16)}=1&{query}"
-  }
+  @session.add_to(link, served)
 }
 
 // Returns which of the place's pages a path is of, if any.
@@ -109,7 +93,7 @@ fn Place.serve(self, path: Str, served: Int) -> Content? {
   if path.starts_with("/counter") { return none }
   if path.starts_with("/file/") { return file(path) }
   if path.starts_with("/item/") or path.starts_with("/story/") { return good(path) }
-  index = @with_session("/index", "from=0&", served)
+  index = @session.add_to("/index?from=0", served)
   if path == "/" {
     return good(path, [if @layout == :leaves { index } else { @address(0, served) }])
   }
@@ -137,13 +121,13 @@ fn Place.serve(self, path: Str, served: Int) -> Content? {
 
 // Lists eight pages, and links the first part of the index and the next.
 fn Place.index(self, from: Int, served: Int) -> Content {
-  parts = [0, (from + 8) % place_size].map(at => @with_session("/index", "from={at}&", served))
+  parts = [0, (from + 8) % place_size].map(at => @session.add_to("/index?from={at}", served))
   var page = good("index {from}", List.filled_by(8, at => @address(from + at, served)) + parts)
   for change in @changes { @apply(change, edit page, served) }
   page
 }
 
-fn Place.apply(self, change: Change, edit page: Content, served: Int) {
+fn Place.apply(self, change: Variation, edit page: Content, served: Int) {
   shown = if @variety is some(count) { served % count } else { served }
   match change {
     :banner => page.embedded.push("/file/banner/{shown}")
@@ -201,7 +185,7 @@ test "a parameter that selects the page isn't a stamp, though most of a page's l
 }
 
 test "a parameter that selects the page isn't a stamp, though its one link always has a new value" {
-  changes: List<Change> = [:random_page, :file_order]
+  changes: List<Variation> = [:random_page, :file_order]
   place = Place { ..plain, layout: each(:by_index, :leaves), naming: :by_parameter, changes }
   place.expect_every_page(each(4, 6), each(:oldest, :shuffled(11)))
 }

@@ -1,6 +1,7 @@
 // Crawls catalogs whose pages all look the same, and each lead to a document of their own.
 
 import frontier { Content }
+import ./sessions { Session }
 import ./web {
   Answer, Order, Width, block, count_of, file, good, hollow, ignored_names, neighbors, number_after,
   numbered, run, run_answering, start, value_of,
@@ -61,11 +62,9 @@ data Stop { hop: Hop, has_sid: Bool }
 // How the items are found.
 type Layout = by_neighbors | by_front_page | by_tree
 
-type Session = no_id | for_each_page | for_each_link | as_name
-
 data Catalog {
   layout: Layout,
-  session: Session,
+  session: Session where it is :no_id | :in_query | :for_each_link | :as_bare_name,
   // Whether an item embeds its first stop, in place of linking it.
   is_framed: Bool = false,
   stops: List<Stop> where it.size <= 3,
@@ -82,23 +81,15 @@ data Catalog {
 
 const catalog_size = 40
 
-fn Catalog.sid(self, served: Int, at: Int = 0) -> Text {
-  match @session {
-    :no_id => ""
-    :for_each_page => "&sid={served}"
-    :for_each_link => "&sid={served}-{at}"
-    :as_name => "&x{served}"
-  }
-}
-
 fn Catalog.links_to(self, items: [Int], served: Int) -> List<Text> {
-  List.filled_by(items.size, at => "/view?id={items[at]}{@sid(served, at)}")
+  List.filled_by(items.size, at => @session.add_to("/view?id={items[at]}", served, at))
 }
 
 // Returns the address of the stop that's `at` some place on an item's way, or else of its document.
 fn Catalog.stop_address(self, n: Int, at: Int, served: Int) -> Text {
   stop = @stops.get(at) else return if @is_served_by_id { "/doc?id={n}" } else { "/doc/{n}.pdf" }
-  "/stop{"s".repeat(at)}?id={n}{if stop.has_sid { @sid(served) } else { "" }}"
+  link = "/stop{"s".repeat(at)}?id={n}"
+  if stop.has_sid { @session.add_to(link, served) } else { link }
 }
 
 fn Catalog.serve(self, path: Str, served: Int) -> Answer {
@@ -200,7 +191,7 @@ test "an id counts though the first page on the way to a document was slow to le
 test "an id that was ignored too soon gets its sample, though the session id is only a stamp" {
   catalog = Catalog {
     layout: :by_neighbors,
-    session: :for_each_page,
+    session: :in_query,
     stops: [],
     is_served_by_id: true,
     withdrawn: 3,
@@ -221,7 +212,7 @@ test "redirects that copies got set aside come back once the site's session id i
   // The banners stay in flight for over a hundred fetches, and no item is compared until then.
   catalog = Catalog {
     layout: :by_neighbors,
-    session: each(:for_each_page, :as_name),
+    session: each(:in_query, :as_bare_name),
     stops: [Stop { hop: :redirect, has_sid: true }],
     is_served_by_id: true,
     withdrawn: 0,
@@ -234,7 +225,7 @@ test "redirects that copies got set aside come back once the site's session id i
 test "a session id is listed though it was twice refuted along with the id" {
   catalog = Catalog {
     layout: :by_tree,
-    session: each(:for_each_page, :as_name),
+    session: each(:in_query, :as_bare_name),
     stops: [],
     is_served_by_id: true,
     withdrawn: 2,

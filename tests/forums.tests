@@ -1,5 +1,6 @@
 // Crawls forums whose threads are selected by a name, as in "/showthread.php?17-Title".
 
+import ./sessions { Session }
 import ./web {
   Answer, Order, Width, file, front, good, ignored_names, path_of, quota_of, run_answering, start,
   value_of, with_quotation,
@@ -19,9 +20,7 @@ table Spelling | forum: Str                    | thread: Str {
 }
 
 // What's different from one visit to the next.
-type Change = quotation | banner | nothing
-
-type Session = no_id | as_value | as_name
+type Variation = quotation | banner | nothing
 
 // Where a thread links, apart from its own addresses.
 type Exit = to_forum | to_sorted_forum | to_author | to_next_thread
@@ -33,8 +32,8 @@ data Board {
   // Otherwise the front page only links the first forum, and each of them links the next.
   lists_forums: Bool = true,
   exits: List<Exit> where it.size <= 3 = [:to_forum],
-  change: Change = :quotation,
-  session: Session = :as_value,
+  change: Variation = :quotation,
+  session: Session where it is :no_id | :in_query | :as_bare_name = :in_query,
   // Whether a thread's address with a session id redirects to the one without.
   drops_session: Bool = false,
   // How many of its posts a thread links. They're the same page, and so is its printable copy.
@@ -100,14 +99,7 @@ fn Board.serve(self, path: Str, served: Int) -> Answer {
     good(path, List.filled_by(listed, at => address_of(@spelling.forum, at + 1)))
   }
 
-  for edit link in page.links {
-    match @session {
-      :no_id => {}
-      :as_value => link.add("&sid=x{served}")
-      :as_name => link.add("&sid{served}")
-    }
-  }
-
+  page.links = page.links.map(link => @session.add_to(link, served))
   match @change {
     :quotation => page = with_quotation(page, served)
     :banner => page.embedded.push("/banner{served % 5}.png")
@@ -135,7 +127,7 @@ fn Board.expect_every_page(
   expect pages.count(((_, part)) => part == 1) == threads
   expect pages.count(((_, part)) => part == 2) == if @has_second_pages { threads / 3 } else { 0 }
   expect crawl.summary().spent <= most_fetches
-  expect @session == :as_name or not ignored_names(crawl).has(`{token}`)
+  expect @session == :as_bare_name or not ignored_names(crawl).has(`{token}`)
   ignored_names(crawl)
 }
 
@@ -204,7 +196,7 @@ test "a forum keeps every page, however its numbers are written and wherever its
   // links.
   if board.spelling is :second_word | :with_value | :after_number {
     drawn.has_print = true
-    if board.session == :as_name { drawn.session = :as_value }
+    if board.session == :as_bare_name { drawn.session = :in_query }
   }
 
   // A board may have 1,300 addresses, each with a redirect that leads to it.

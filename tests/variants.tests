@@ -1,6 +1,7 @@
 // Crawls sites with a session id, and a parameter that only sometimes makes a difference.
 
 import frontier { Content, Fetch }
+import ./sessions { Session }
 import ./web { Order, Width, good, ignored_names, neighbors, run, start, value_of, with_quotation }
 
 fn is_translated(n: Int) -> Bool { n >= 15 and n % 5 == 0 }
@@ -146,21 +147,13 @@ test "a session id costs a forum none of its topics' second pages" {
   expect ignored_names(crawl) == if has_sid { ["sid"] } else { [] }
 }
 
-// An id that comes from a clock is given out by several pages in a row.
-type Session =
-  | in_query
-  | after_semicolon
-  | in_folder
-  | two_ids
-  | from_clock
-  | for_each_link
-  | as_name
-
 type Layout = by_neighbors | by_tree | by_chain
 
 // A site of stories, whose translations begin late and are the same as the story where it has none.
 data Paper {
-  session: Session,
+  session: Session
+    where it is :in_query | :after_semicolon | :in_top_folder | :two_ids | :from_clock
+      | :for_each_link | :as_name,
   layout: Layout,
   first_translated: Int where 1 <= it <= 15,
   one_in: Int where 1 <= it <= 4,
@@ -173,15 +166,7 @@ data Paper {
 const paper_size = 60
 
 fn Paper.address(self, query: Str, served: Int, at: Int) -> Text {
-  match @session {
-    :in_query => "/news?{query}&sid={served}"
-    :after_semicolon => "/news;sid={served}?{query}"
-    :in_folder => "/(S({served}))/news?{query}"
-    :two_ids => "/news?{query}&sid={served}&at={served}"
-    :from_clock => "/news?{query}&sid={served / 3}"
-    :for_each_link => "/news?{query}&sid={served}-{at}"
-    :as_name => "/news?{query}&x{served}=1"
-  }
+  @session.add_to("/news?{query}", served, at)
 }
 
 fn Paper.subject(self, path: Str) -> Text? {
