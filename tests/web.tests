@@ -42,6 +42,12 @@ pub fn hollow(heading: Str, links: [Text] = []) -> Content {
   Content { links: copy links, fingerprint: [block("menu", 900), block("heading {heading}", 20)] }
 }
 
+// Adds one of three quotations, which take turns, so that a page differs from one visit to the
+// next.
+pub fn with_quotation(take page: Content, served: Int) -> Content {
+  Content { ..page, fingerprint: page.fingerprint + [block("quotation {served % 3}", 300)] }
+}
+
 // A picture, a style or a download, whose bytes are all about `subject`.
 pub fn file(subject: Str, embedded: [Text] = [], size: u64 = 9000) -> Content {
   Content { embedded: copy embedded, fingerprint: [block(subject, size)] }
@@ -103,9 +109,8 @@ pub fn run_answering(
       :shuffled(_) => rng.below(in_flight.size)
     })
 
-    match serve(
-      if fetch.address.starts_with(front) { path_of(fetch.address) } else { fetch.address }
-    ) {
+    is_local = fetch.address.starts_with(front)
+    match serve(if is_local { path_of(fetch.address) } else { fetch.address }) {
       :failed => crawl.give_up(fetch.id, "503")
       :moved(target) => crawl.redirect(fetch.id, target)
       :page(content) => {
@@ -217,10 +222,4 @@ pub fn skipped_as(crawl: Crawl, reason: Reason) -> Int {
   omissions = crawl.summary().omissions.filter(omission => omission.reason == reason)
   expect omissions.sum(omission => omission.count) == count
   count
-}
-
-// Adds one of three quotations, which take turns, so that a page differs from one visit to the
-// next.
-pub fn with_quotation(take page: Content, served: Int) -> Content {
-  Content { ..page, fingerprint: page.fingerprint + [block("quotation {served % 3}", 300)] }
 }
