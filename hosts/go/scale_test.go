@@ -11,6 +11,36 @@ import (
 
 var siteCount = flag.Int("sites", 10, "how many sites the large crawl has")
 
+// crawlToEnd keeps up to width fetches in flight, and reports the oldest first. A fetch is given up
+// if serve returns nil.
+func crawlToEnd(t *testing.T, crawl *Crawl, width int, serve func(*Fetch, *url.URL) *Content) {
+	t.Helper()
+	var inFlight []*Fetch
+	for {
+		for len(inFlight) < width {
+			fetch, err := crawl.Next()
+			must(t, err)
+			if fetch == nil {
+				break
+			}
+			inFlight = append(inFlight, fetch)
+		}
+		if len(inFlight) == 0 {
+			return
+		}
+		fetch := inFlight[0]
+		inFlight = inFlight[1:]
+		address, err := url.Parse(fetch.Address)
+		must(t, err)
+
+		if content := serve(fetch, address); content != nil {
+			must(t, crawl.Accept(fetch.ID, *content))
+		} else {
+			must(t, crawl.GiveUp(fetch.ID, "403"))
+		}
+	}
+}
+
 // Each site has a thousand stories with a picture each, session ids, a calendar and endless filters.
 func TestALargeCrawl(t *testing.T) {
 	const storiesPerSite = 1000
@@ -23,15 +53,7 @@ func TestALargeCrawl(t *testing.T) {
 	defer crawl.Close()
 
 	stories := map[string]bool{}
-	for {
-		fetch, err := crawl.Next()
-		must(t, err)
-		if fetch == nil {
-			break
-		}
-		address, err := url.Parse(fetch.Address)
-		must(t, err)
-
+	crawlToEnd(t, crawl, 1, func(fetch *Fetch, address *url.URL) *Content {
 		var content Content
 		switch address.Path {
 		case "/story":
@@ -53,11 +75,10 @@ func TestALargeCrawl(t *testing.T) {
 				content.Links = append(content.Links, fmt.Sprintf("%s&%c=1", fetch.Address, filter))
 			}
 		}
-		must(t, crawl.Accept(fetch.ID, content))
-	}
+		return &content
+	})
 
-	summary, err := crawl.Summary()
-	must(t, err)
+	summary := summaryOf(t, crawl)
 	t.Logf("%d fetched, %d skipped", summary.Fetched, summary.Skipped)
 	if len(stories) != *siteCount*storiesPerSite || summary.Spent == summary.Allowance {
 		t.Errorf("%d stories took %d of %d fetches", len(stories), summary.Spent, summary.Allowance)
@@ -73,28 +94,10 @@ func TestALargeForumWithManyFetchesInFlight(t *testing.T) {
 	defer crawl.Close()
 
 	topics := map[int]bool{}
-	var inFlight []*Fetch
-	for {
-		for len(inFlight) < width {
-			fetch, err := crawl.Next()
-			must(t, err)
-			if fetch == nil {
-				break
-			}
-			inFlight = append(inFlight, fetch)
-		}
-		if len(inFlight) == 0 {
-			break
-		}
-		fetch := inFlight[0]
-		inFlight = inFlight[1:]
-		address, err := url.Parse(fetch.Address)
-		must(t, err)
-
+	crawlToEnd(t, crawl, width, func(fetch *Fetch, address *url.URL) *Content {
 		topic, _ := strconv.Atoi(address.Query().Get("t"))
 		if topic == -1 {
-			must(t, crawl.GiveUp(fetch.ID, "403"))
-			continue
+			return nil
 		}
 		words := strings.Repeat(fmt.Sprint(address.Path, " ", topic), 20)
 		content := Content{Fingerprint: []Block{BlockOf([]byte(words))}}
@@ -105,11 +108,10 @@ func TestALargeForumWithManyFetchesInFlight(t *testing.T) {
 				content.Links = append(content.Links, fmt.Sprintf("?t=%d&sid=%d", other, fetch.ID))
 			}
 		}
-		must(t, crawl.Accept(fetch.ID, content))
-	}
+		return &content
+	})
 
-	summary, err := crawl.Summary()
-	must(t, err)
+	summary := summaryOf(t, crawl)
 	t.Logf("%d fetched, %d skipped", summary.Fetched, summary.Skipped)
 	if len(topics) != size || summary.Spent == summary.Allowance || summary.Pending != 0 {
 		t.Errorf("%d topics took %d fetches, and %d are pending", len(topics), summary.Spent, summary.Pending)
@@ -141,14 +143,7 @@ func TestALargeCrawlThatIsSteered(t *testing.T) {
 		must(t, crawl.AddSeed(fmt.Sprintf("http://site-%d.test/", n)))
 		must(t, crawl.SetQuota(fmt.Sprintf("site-%d.test/", n), Quota{Floor: Pages(1 << 56)}))
 	}
-	for {
-		fetch, err := crawl.Next()
-		must(t, err)
-		if fetch == nil {
-			break
-		}
-		must(t, crawl.Accept(fetch.ID, Content{}))
-	}
+	crawlToEnd(t, crawl, 1, func(*Fetch, *url.URL) *Content { return &Content{} })
 
 	summary := summaryOf(t, crawl)
 	t.Logf("%d fetched, %d skipped", summary.Fetched, summary.Skipped)
@@ -167,12 +162,9 @@ func TestALargeCrawlWithManyUnwantedEndings(t *testing.T) {
 	}
 	crawl := start(t, settings)
 
-	for talk := 1; ; talk++ {
-		fetch, err := crawl.Next()
-		must(t, err)
-		if fetch == nil {
-			break
-		}
+	talk := 0
+	crawlToEnd(t, crawl, 1, func(*Fetch, *url.URL) *Content {
+		talk++
 		content := Content{Fingerprint: []Block{{Hash: uint64(talk), Size: 2000}}}
 		for n := range downloadsEach {
 			ending := (talk*downloadsEach + n) % len(settings.Unwanted)
@@ -181,8 +173,8 @@ func TestALargeCrawlWithManyUnwantedEndings(t *testing.T) {
 		if talk < talks {
 			content.Links = append(content.Links, fmt.Sprint("/talks/", talk))
 		}
-		must(t, crawl.Accept(fetch.ID, content))
-	}
+		return &content
+	})
 
 	summary := summaryOf(t, crawl)
 	if summary.Fetched != int64(talks) || summary.Skipped != int64(talks*downloadsEach) {
@@ -199,15 +191,7 @@ func TestALargeCatalog(t *testing.T) {
 	defer crawl.Close()
 
 	documents := 0
-	for {
-		fetch, err := crawl.Next()
-		must(t, err)
-		if fetch == nil {
-			break
-		}
-		address, err := url.Parse(fetch.Address)
-		must(t, err)
-
+	crawlToEnd(t, crawl, 1, func(fetch *Fetch, address *url.URL) *Content {
 		id, _ := strconv.Atoi(address.Query().Get("id"))
 		content := Content{Fingerprint: []Block{BlockOf([]byte(address.Path))}}
 		switch address.Path {
@@ -223,8 +207,8 @@ func TestALargeCatalog(t *testing.T) {
 			documents++
 			content.Fingerprint[0].Size = 9000
 		}
-		must(t, crawl.Accept(fetch.ID, content))
-	}
+		return &content
+	})
 
 	summary := summaryOf(t, crawl)
 	t.Logf("%d fetched, %d skipped", summary.Fetched, summary.Skipped)
@@ -241,15 +225,8 @@ func TestALargeBoard(t *testing.T) {
 	crawl := start(t, DefaultSettings(int64(5*forums*threadsEach)))
 
 	threads := map[int]bool{}
-	for served := 0; ; served++ {
-		fetch, err := crawl.Next()
-		must(t, err)
-		if fetch == nil {
-			break
-		}
-		address, err := url.Parse(fetch.Address)
-		must(t, err)
-
+	served := 0
+	crawlToEnd(t, crawl, 1, func(_ *Fetch, address *url.URL) *Content {
 		word, _, _ := strings.Cut(address.RawQuery, "-")
 		n, _ := strconv.Atoi(word)
 		content := Content{Fingerprint: []Block{
@@ -274,8 +251,9 @@ func TestALargeBoard(t *testing.T) {
 				link("forumdisplay.php", forum, "")
 			}
 		}
-		must(t, crawl.Accept(fetch.ID, content))
-	}
+		served++
+		return &content
+	})
 
 	summary := summaryOf(t, crawl)
 	t.Logf("%d fetched, %d skipped", summary.Fetched, summary.Skipped)
