@@ -109,9 +109,7 @@ pub type Crawl {
   claim every method except [next, set_quota] { @has_quotas_of(old self) }
 
   // A site that has a page to fetch is in line for a turn, and so is that page's group.
-  claim every site in 0..@sites.count() {
-    @sites.at(site).is_fair() and (not @sites.at(site).has_work() or @sites.is_in_line(site))
-  }
+  claim @sites.is_fair()
 
   // Only a page that was handed out is under way, and only on its own site.
   claim every site in 0..@sites.count() {

@@ -117,7 +117,20 @@ pub fn Learner.agree(
   if not @ignored.is_empty()
       and checked_index(pages, alone, ready, plain, conflict) is some(by_key)
       and by_key.size < @by_key.size {
+    spec before = self
     @start_again(@ignored.keys())
+
+    // Nothing is ignored now, so nothing has a contradiction.
+    prove every name: Name { not @ignored.has(name) }
+    prove every _, counted in @pairs { counted.contradictions == 0 }
+
+    // None of those that are ready was ignored, so each keeps its count.
+    prove every name in alone {
+      before.pairs.get(name) is some(counted)
+        and counted.agreements >= @min_agreements
+        and identical(@pairs.get(name), some(counted))
+    }
+
     (@ignored, @by_key) = (alone, by_key)
     return :counts_again
   }

@@ -18,6 +18,13 @@ pub type Sites {
 
 pub spec fn Sites.is_in_line(self, site: SiteId) -> Bool { @turns.has(site) }
 
+// Whether each site that has a page to fetch is in line for a turn, and so is that page's group.
+pub spec fn Sites.is_fair(self) -> Bool {
+  every site in 0..@count() {
+    @at(site).is_fair() and (not @at(site).has_work() or @is_in_line(site))
+  }
+}
+
 pub fn Sites.new() -> Sites { Sites {} }
 
 pub fn Sites.count(self) -> Size { @by_name.size }
@@ -46,7 +53,11 @@ pub fn Sites.quietly(edit self, site: SiteId) -> edit Site { @by_name.value_at(s
 
 // Takes a page from the first site in line that has one.
 pub fn Sites.choose(edit self, ledger: Ledger) -> Choice? {
+  claim if (old self).is_fair() { @is_fair() }
+
   while @turns.next() is some(site) {
+    invariant if (old self).is_fair() { @is_fair() }
+
     choice = @by_name.value_at(site).choose(ledger) else continue
     @turns.join(site, choice.cost)
     return choice
