@@ -68,12 +68,15 @@ pub fn value_in(text: Str, name: Name) -> Str? {
 // Returns the path in the text of an Address, up to any ";" in its last part.
 pub fn path_in(text: Str) -> Str { parts_of(text).0 }
 
-fn is_whole(text: Str) -> Bool { text.cut_text("://").1 is some(rest) and rest.has('/') }
+fn is_whole(text: Str) -> Bool { after_scheme(text) is some(rest) and rest.has('/') }
+
+// A scheme ends at the first colon, which is quicker to find than "://".
+fn after_scheme(text: Str) -> Str? { (try text.cut(':').1).strip_prefix("//") }
 
 // Returns an address's path, the parameters at the end of that, and its query.
 fn parts_of(text: Str) -> (Str, Str, Str) {
-  after_scheme = text.cut_text("://").1 else panic("an address has a scheme")
-  (path, query) = after_scheme[after_scheme.find_or_end('/')..].cut('?')
+  rest = after_scheme(text) else panic("an address has a scheme")
+  (path, query) = rest[rest.find_or_end('/')..].cut('?')
   name_start = (path.find_last('/') else panic("an address has a path")) + 1
   (name, in_path) = path[name_start..].cut(';')
   (path[..name_start + name.size], in_path else "", query else "")
