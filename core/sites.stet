@@ -3,7 +3,7 @@
 // A site leaves the line when it has nothing to fetch, and most changes to it can give it
 // something. So a site is changed through `wake`, which puts it back in line.
 
-import ./ledger { Ledger }
+import ./ledger { Id, Ledger }
 import ./site { Choice, Site }
 import ./turns { Turns }
 
@@ -25,6 +25,12 @@ pub spec fn Sites.is_fair(self) -> Bool {
   }
 }
 
+pub spec fn Sites.has_pages_of(self, earlier: Sites) -> Bool {
+  @count() == earlier.count() and every site in 0..@count() {
+    every id: Id { @at(site).has_page(id) == earlier.at(site).has_page(id) }
+  }
+}
+
 pub fn Sites.new() -> Sites { Sites {} }
 
 pub fn Sites.count(self) -> Size { @by_name.size }
@@ -33,7 +39,11 @@ pub fn Sites.has(self, name: Str) -> Bool { @by_name.has(name) }
 
 pub fn Sites.find(self, name: Str) -> SiteId? { @by_name.position(name) }
 
-pub fn Sites.at(self, site: SiteId) -> read Site { @by_name.value_at(site) }
+pub fn Sites.at(self, site: SiteId) -> read Site {
+  require site < @count()
+
+  @by_name.value_at(site)
+}
 
 // Adds a site, which gets the next position.
 pub fn Sites.add(edit self, name: Str, take home: Site) {
@@ -54,9 +64,11 @@ pub fn Sites.quietly(edit self, site: SiteId) -> edit Site { @by_name.value_at(s
 // Takes a page from the first site in line that has one.
 pub fn Sites.choose(edit self, ledger: Ledger) -> Choice? {
   claim if (old self).is_fair() { @is_fair() }
+  claim @has_pages_of(old self)
 
   while @turns.next() is some(site) {
     invariant if (old self).is_fair() { @is_fair() }
+    invariant @has_pages_of(old self)
 
     choice = @by_name.value_at(site).choose(ledger) else continue
     @turns.join(site, choice.cost)
