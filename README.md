@@ -243,7 +243,7 @@ Rule 7 only knows what has been fetched.
 ### Size and speed
 A crawl is kept in memory, and isn't saved. Each fetched page keeps 16 bytes for each of its links, each of its files, and each of its blocks that's smaller than MinNewBytes. Each page is also checked against every quota of its site.
 
-A large index with filtered views can take minutes. A dull list of 40,000 items, with 20,000 views that had its words and one further item each, took 403 seconds. The large crawls in hosts/go/scale_test.go take these times:
+A large index with filtered views can take minutes. A dull list of 40,000 items, with 20,000 views that had its words and one further item each, took 403 seconds. The large crawls in hosts/go/scale_test.go take about these times:
 
 | Crawl | Time | `go test -run` |
 |-|-|-|
