@@ -222,6 +222,7 @@ Copies of such a site's pages share a group with its other pages. MinSample of t
 - A name that selects the page, and isn't read as a first word, may be mistaken (rule 10). One with a digit, as in `?do=show&17`, `?t17=1` or `/board/3?17`, may be taken for a token if there's a real one too, or if few of a thread's links keep it, as when it only links its forum. Names with no digit, as in `?Title`, use up the program's shapes, and the later threads share a catch-all with their copies.
 - Forums and threads of one shape, as in `/index.php?forums/news.1/` and `/index.php?threads/title.17/`, share a group (rule 10). So a run of threads that were already fetched by other addresses can get the forums set aside too.
 - A forum with a session id may lose most of its threads if forums and threads are both selected by `?id=`, and a thread only links its forum. 15 of 300 such boards lost pages, and none did with `?f=` and `?t=`.
+- A forum whose links have a token and all redirect may lose most of its topics, if several pinned ones end at a login page and fetches overlap. With five such topics, 39 of 320 crawls lost pages, and none did with four, or with an ordinary session id.
 - On any site, a page may be lost if the first of its addresses with a session id redirects to a good page, such as the front page, because of a passing error.
 
 ### Parameters that are listed wrongly
